@@ -1,0 +1,25 @@
+# Notes
+
+## Open questions
+SPEC.md is a brief, so these were decided here.
+
+- **What does a command declare?** The most descendants that it has at one time, so grandchildren
+  count. A child that splits again gets its share from its parent's number when it's spawned.
+- **Does the parent of an aborted command resume?** It's woken once, after its last child ends, but
+  it runs its routine's cleanup in place of its next step.
+- **What are "bytes per blocked command"?** The records that a command holds while none of its tasks
+  can run, and its entry in the table of commands. Buffers, and records that are only reserved, are
+  left out. The report has both the mean right now and the most that one command ever held.
+- **May a task hold several buffers?** No. It has one, which its children share. Tasks that waited
+  for a buffer while they held one could all wait for each other forever.
+
+## Rules that must always hold
+1. A command is admitted only when records are reserved for it and all of its declared children, so
+   a child that was declared always gets a record.
+2. A buffer is never given to another task while the hardware is using it, even after an abort.
+3. A parent resumes exactly once, after its last child ends.
+4. Every admitted command completes exactly once, and gives back all of its records and buffers.
+   None waits forever, as long as its steps come to an end and the hardware answers.
+5. A channel carries one transfer at a time, and an aborted command starts no more of them.
+6. A dispatch takes constant time and allocates nothing, however many commands are in flight.
+7. The report's records and bytes are the real ones.
