@@ -10,6 +10,8 @@ internal type Queue { first: u16 = 0, last: u16 = 0, internal readonly size: u16
 
 internal fn new_links(records: u16) -> List<Link> { List.filled(records, Link {}) }
 
+internal fn Queue.new() -> Queue { Queue {} }
+
 internal fn Queue.push(edit self, edit links: [Link], record: u16) {
   if @size == 0 { @first = record } else { links[@last].next = record }
   links[record].previous = @last

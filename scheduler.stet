@@ -1,0 +1,132 @@
+// Keeps the records of the tasks in flight, and decides which one runs next. It knows nothing of
+// what a step does, so it isn't generic, and its claims hold for any firmware.
+
+import ./queues { Link, Queue, new_links }
+
+// All of a kernel's memory is allocated from these when it's made. Records refer to each other by
+// 16-bit numbers, which is what keeps them small.
+pub data Limits {
+  // Commands have the ids from 0 up to this.
+  commands: u16,
+  records: u16,
+}
+
+// What a task keeps from one step to the next.
+pub type Saved = [u32; 3]
+
+// Why a command wasn't admitted. Only `no_room` is worth retrying as it is.
+pub type Refusal = no_such_id | id_in_use | no_room
+
+Refusal is Shown {
+  fn text(self) -> Text {
+    match self {
+      :no_such_id => "the command's id isn't below Limits.commands"
+      :id_in_use => "a command with that id is still in flight"
+      :no_room => "too few records are unreserved just now"
+    }
+  }
+}
+
+// A rule of the kernel that a step broke. It stops that step's command, and no other.
+pub type Fault = no_such_step
+
+Fault is Shown {
+  fn text(self) -> Text {
+    match self {
+      :no_such_step => "a step went to a position outside its routine"
+    }
+  }
+}
+
+pub type Outcome = succeeded | failed | faulted(Fault)
+
+// `saved` has the values that the command's first task ended with.
+pub data Completion { command: u16, outcome: Outcome, saved: Saved }
+
+type Status = free | ready | running
+
+// All that's kept of a task between its steps.
+internal type Record {
+  internal readonly saved: Saved = [0; 3],
+  status: Status = :free,
+  // Where the task resumes, as an index into the step table.
+  internal readonly step: u16 = 0,
+  internal readonly command: u16 = 0,
+  internal readonly has_failed: Bool = false,
+}
+
+type Command {
+  is_in_flight: Bool = false,
+  // Once this is set, none of the command's steps run, and it's how the command will complete.
+  stop: Outcome? = none,
+}
+
+internal type Scheduler {
+  internal readonly records: List<Record>,
+  commands: List<Command>,
+  // These link the queue that each record's status puts it in.
+  links: List<Link>,
+  free: Queue,
+  ready: Queue = Queue(),
+}
+
+internal fn Scheduler.new(limits: Limits) -> Scheduler {
+  var links = new_links(limits.records), free = Queue()
+  for record in 0..limits.records { free.push(edit links, record) }
+
+  Scheduler {
+    records: List.filled(limits.records, Record {}),
+    commands: List.filled(limits.commands, Command {}),
+    links,
+    free,
+  }
+}
+
+internal fn Scheduler.admit(edit self, id: Int, step: u16, saved: Saved) fails Refusal {
+  command = @commands.get(id) else fail :no_such_id
+  if command.is_in_flight { fail :id_in_use }
+  task = @free.pop(@links) else fail :no_room
+
+  @commands[id] = Command { is_in_flight: true }
+  @records[task] = Record { saved, step, command: u16(id) }
+  @make_ready(task)
+}
+
+// Returns the task that has been ready the longest. The caller has to say what becomes of it.
+internal fn Scheduler.start_next(edit self) -> u16? {
+  task = try @ready.pop(@links)
+  @records[task].status = :running
+  task
+}
+
+internal fn Scheduler.save(edit self, task: u16, step: u16, saved: Saved, has_failed: Bool) {
+  edit record = @records[task]
+  record.step = step
+  record.saved = saved
+  record.has_failed = has_failed
+}
+
+internal fn Scheduler.make_ready(edit self, task: u16) {
+  @records[task].status = :ready
+  @ready.push(edit @links, task)
+}
+
+internal fn Scheduler.is_stopped(self, command: u16) -> Bool { @commands[command].stop is not none }
+
+internal fn Scheduler.fault(edit self, command: u16, fault: Fault) {
+  @commands[command].stop = :faulted(fault)
+}
+
+// Ends the running task, and completes its command.
+internal fn Scheduler.end(edit self, task: u16) -> Completion {
+  record = @records[task]
+  @records[task].status = :free
+
+  // The record that was used last is the likeliest to be in the cache.
+  @free.push_front(edit @links, task)
+
+  edit command = @commands[record.command]
+  command.is_in_flight = false
+  outcome: Outcome = command.stop else if record.has_failed { :failed } else { :succeeded }
+  Completion { command: record.command, outcome, saved: record.saved }
+}

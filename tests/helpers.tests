@@ -1,0 +1,29 @@
+// A firmware for tests, whose state is a log of the steps that ran.
+import stackless { Completion, Event, Kernel, Next, Outcome, Task }
+
+pub type Trail = List<Text>
+
+// A step that logs its name and its task's first saved value, as in "read 7".
+pub fn note(edit trail: Trail, edit task: Task, name: Str, next: Next) -> Next {
+  trail.push("{name} {task.saved[0]}")
+  next
+}
+
+// Dispatches until no task is ready, and returns the events that ask something of the caller.
+pub fn settle(edit kernel: Kernel<Trail>, edit trail: Trail) -> List<Event> {
+  var events = List<Event>()
+  loop {
+    match kernel.dispatch(edit trail) {
+      :idle => return events
+      :ran => {}
+      event => events.push(event)
+    }
+  }
+}
+
+pub fn outcomes(events: [Event]) -> List<(u16, Outcome)> {
+  events.filter_map(event => {
+    :completed(completion) = event else return none
+    (completion.command, completion.outcome)
+  })
+}
