@@ -3,6 +3,9 @@
 
 import ./queues { Link, Queue, new_links }
 
+// Stands for no record. It's never one's number, since there are at most this many.
+const absent: u16 = 0xffff
+
 // All of a kernel's memory is allocated from these when it's made. Records refer to each other by
 // 16-bit numbers, which is what keeps them small.
 pub data Limits {
@@ -15,25 +18,28 @@ pub data Limits {
 pub type Saved = [u32; 3]
 
 // Why a command wasn't admitted. Only `no_room` is worth retrying as it is.
-pub type Refusal = no_such_id | id_in_use | no_room
+pub type Refusal = no_such_id | id_in_use | too_large | no_room
 
 Refusal is Shown {
   fn text(self) -> Text {
     match self {
       :no_such_id => "the command's id isn't below Limits.commands"
       :id_in_use => "a command with that id is still in flight"
+      :too_large => "the command and its children need more than Limits.records"
       :no_room => "too few records are unreserved just now"
     }
   }
 }
 
 // A rule of the kernel that a step broke. It stops that step's command, and no other.
-pub type Fault = no_such_step
+pub type Fault = no_such_step | too_many_children | not_joined
 
 Fault is Shown {
   fn text(self) -> Text {
     match self {
       :no_such_step => "a step went to a position outside its routine"
+      :too_many_children => "a step spawned more children than its task declared"
+      :not_joined => "a step spawned children and didn't join them"
     }
   }
 }
@@ -43,7 +49,12 @@ pub type Outcome = succeeded | failed | faulted(Fault)
 // `saved` has the values that the command's first task ended with.
 pub data Completion { command: u16, outcome: Outcome, saved: Saved }
 
-type Status = free | ready | running
+type Status =
+  | free
+  | ready
+  | running
+  // This many children haven't ended yet.
+  | joining(u16)
 
 // All that's kept of a task between its steps.
 internal type Record {
@@ -52,6 +63,9 @@ internal type Record {
   // Where the task resumes, as an index into the step table.
   internal readonly step: u16 = 0,
   internal readonly command: u16 = 0,
+  parent: u16 = absent,
+  // How many descendants the task may have at one time.
+  internal readonly declared: u16 = 0,
   internal readonly has_failed: Bool = false,
 }
 
@@ -68,6 +82,8 @@ internal type Scheduler {
   links: List<Link>,
   free: Queue,
   ready: Queue = Queue(),
+  // The records that are promised to the commands in flight, whether or not they're in use.
+  reserved: u16 = 0,
 }
 
 internal fn Scheduler.new(limits: Limits) -> Scheduler {
@@ -82,13 +98,26 @@ internal fn Scheduler.new(limits: Limits) -> Scheduler {
   }
 }
 
-internal fn Scheduler.admit(edit self, id: Int, step: u16, saved: Saved) fails Refusal {
+internal fn Scheduler.admit(edit self, id: Int, step: u16, saved: Saved, children: Size)
+    fails Refusal {
   command = @commands.get(id) else fail :no_such_id
   if command.is_in_flight { fail :id_in_use }
-  task = @free.pop(@links) else fail :no_room
+  if children >= @records.size { fail :too_large }
+  if children >= @records.size - @reserved { fail :no_room }
 
+  @reserved += u16(1 + children)
   @commands[id] = Command { is_in_flight: true }
-  @records[task] = Record { saved, step, command: u16(id) }
+  @create(Record { saved, step, command: u16(id), declared: u16(children) })
+}
+
+// The caller has checked that the parent declared this child and the child's own descendants.
+internal fn Scheduler.spawn(edit self, parent: u16, step: u16, saved: Saved, declared: u16) {
+  @create(Record { saved, step, command: @records[parent].command, parent, declared })
+}
+
+fn Scheduler.create(edit self, record: Record) {
+  task = @free.pop(@links) else panic("every task's record was reserved at admission")
+  @records[task] = record
   @make_ready(task)
 }
 
@@ -117,14 +146,33 @@ internal fn Scheduler.fault(edit self, command: u16, fault: Fault) {
   @commands[command].stop = :faulted(fault)
 }
 
-// Ends the running task, and completes its command.
-internal fn Scheduler.end(edit self, task: u16) -> Completion {
+// Has a task wait for its children, of which this many haven't ended.
+internal fn Scheduler.join(edit self, task: u16, children: u16) {
+  if children == 0 { @make_ready(task) } else { @records[task].status = :joining(children) }
+}
+
+// Ends the running task. If it was its command's first, then it's also the last.
+internal fn Scheduler.end(edit self, task: u16) -> Completion? {
   record = @records[task]
   @records[task].status = :free
 
   // The record that was used last is the likeliest to be in the cache.
   @free.push_front(edit @links, task)
 
+  if record.parent == absent { return @complete(record) }
+  @count_ended_child(record.parent, record.has_failed)
+  none
+}
+
+fn Scheduler.count_ended_child(edit self, parent: u16, has_failed: Bool) {
+  edit record = @records[parent]
+  :joining(children) = record.status else panic("a task's parent waits until it ends")
+  if has_failed { record.has_failed = true }
+  @join(parent, children - 1)
+}
+
+fn Scheduler.complete(edit self, record: Record) -> Completion {
+  @reserved -= 1 + record.declared
   edit command = @commands[record.command]
   command.is_in_flight = false
   outcome: Outcome = command.stop else if record.has_failed { :failed } else { :succeeded }

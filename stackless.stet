@@ -17,6 +17,8 @@ pub type Saved = scheduler.Saved
 pub type Next =
   // Lets the other ready tasks have their turn.
   | go_on
+  // Waits until the last of the children that this step spawned has ended.
+  | join
   // Ends the task, which has succeeded unless `has_failed` is set.
   | done
   | failed
@@ -50,7 +52,8 @@ pub fn StepTable.routine(edit self, steps: [Step<Firmware>]) -> Routine {
 // before each step. It owns the scheduler, since that's how a step's calls reach it.
 pub unique type Task {
   pub saved: Saved = [0; 3],
-  // This stays set until a step clears it, so a task that ignores a failure ends as failed.
+  // A child's failure sets this. It stays set until a step clears it, so a task that ignores a
+  // failure ends as failed.
   pub has_failed: Bool = false,
   pub readonly command: u16 = 0,
   // The step's position in its routine, from 0.
@@ -58,6 +61,9 @@ pub unique type Task {
   next_position: u16 = 0,
   routine: Routine = Routine { first: 0, size: 0 },
   record: u16 = 0,
+  // The children that this step has spawned, and how many of the declared records are left.
+  children: u16 = 0,
+  spare_records: u16 = 0,
   scheduler: Scheduler,
 }
 
@@ -65,6 +71,16 @@ pub unique type Task {
 pub fn Task.go_to(edit self, position: Int) fails Fault {
   if not 0 <= position < @routine.size { fail :no_such_step }
   @next_position = u16(position)
+}
+
+// Starts a child, which may itself have `children` descendants at one time. The child and those
+// count against what this task declared, until the join. The step has to return `:join`.
+pub fn Task.spawn(edit self, routine: Routine, saved: Saved = [0; 3], children: Size = 0)
+    fails Fault {
+  if children >= @spare_records { fail :too_many_children }
+  @spare_records -= u16(1 + children)
+  @children += 1
+  @scheduler.spawn(@record, routine.first, saved, u16(children))
 }
 
 fn Task.load(edit self, record: u16, routine: Routine) {
@@ -75,6 +91,8 @@ fn Task.load(edit self, record: u16, routine: Routine) {
   @position = stored.step - routine.first
   @routine = routine
   @record = record
+  @children = 0
+  @spare_records = stored.declared
 }
 
 fn Task.save(edit self, position: u16) {
@@ -83,24 +101,28 @@ fn Task.save(edit self, position: u16) {
 
 // Does what a step asked for. If it fails, the task is still running.
 fn Task.carry_out(edit self, next: Next) -> Event fails Fault {
+  if @children > 0 and next is not :join { fail :not_joined }
   if next is :failed { @has_failed = true }
   @save(@next_position)
   match next {
     :go_on => @scheduler.make_ready(@record)
+    :join => @scheduler.join(@record, @children)
     :done | :failed => return @end()
   }
 
   :ran
 }
 
-// Stops the task's command. The task ends at its next turn.
+// Stops the task's command. The task ends at its next turn, after any children that it spawned.
 fn Task.fault(edit self, fault: Fault) {
   @save(@position)
   @scheduler.fault(@command, fault)
-  @scheduler.make_ready(@record)
+  @scheduler.join(@record, @children)
 }
 
-fn Task.end(edit self) -> Event { :completed(@scheduler.end(@record)) }
+fn Task.end(edit self) -> Event {
+  if @scheduler.end(@record) is some(completion) { :completed(completion) } else { :ran }
+}
 
 // What a dispatch leaves for its caller to do.
 pub type Event =
@@ -117,9 +139,16 @@ pub fn Kernel.new(take table: StepTable<Firmware>, limits: Limits) -> Kernel<Fir
 }
 
 // Admits a command, whose first task will run the routine. The caller chooses its id, as a host
-// does for a drive. A refusal changes nothing.
-pub fn Kernel.submit(edit self, id: Int, routine: Routine, saved: Saved = [0; 3]) fails Refusal {
-  @task.scheduler.admit(id, routine.first, saved)
+// does for a drive. It reserves a record for that task, and one for each of the `children`
+// descendants that it may have at one time. A refusal changes nothing.
+pub fn Kernel.submit(
+  edit self,
+  id: Int,
+  routine: Routine,
+  saved: Saved = [0; 3],
+  children: Size = 0,
+) fails Refusal {
+  @task.scheduler.admit(id, routine.first, saved, children)
 }
 
 // Runs one step of the task that has been ready the longest.

@@ -1,5 +1,5 @@
 // A firmware for tests, whose state is a log of the steps that ran.
-import stackless { Completion, Event, Kernel, Next, Outcome, Task }
+import stackless { Completion, Event, Kernel, Next, Outcome, Routine, Task }
 
 pub type Trail = List<Text>
 
@@ -26,4 +26,16 @@ pub fn outcomes(events: [Event]) -> List<(u16, Outcome)> {
     :completed(completion) = event else return none
     (completion.command, completion.outcome)
   })
+}
+
+// A step that spawns children numbered from 1, each of which declares `declared` descendants.
+pub fn split(
+  edit _trail: Trail,
+  edit task: Task,
+  child: Routine,
+  count: u32,
+  declared: Size,
+) -> Next {
+  for number in 1..=count { task.spawn(child, [number, 0, 0], declared) }
+  :join
 }
