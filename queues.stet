@@ -1,4 +1,4 @@
-// Queues of record numbers. Their links are in a table that many queues share, so a queue needs no
+// Queues of record or buffer numbers. Their links are in a table that queues share, so one needs no
 // memory of its own, and every operation takes constant time.
 
 // A record's neighbors in the queue that it's in. Nothing reads the first record's `previous` or

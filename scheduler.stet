@@ -3,7 +3,7 @@
 
 import ./queues { Link, Queue, new_links }
 
-// Stands for no record. It's never one's number, since there are at most this many.
+// Stands for no record or no buffer. It's never one's number, since there are at most this many.
 const absent: u16 = 0xffff
 
 // All of a kernel's memory is allocated from these when it's made. Records refer to each other by
@@ -12,6 +12,8 @@ pub data Limits {
   // Commands have the ids from 0 up to this.
   commands: u16,
   records: u16,
+  buffers: u16 = 0,
+  buffer_size: u32 = 4096,
 }
 
 // What a task keeps from one step to the next.
@@ -32,7 +34,13 @@ Refusal is Shown {
 }
 
 // A rule of the kernel that a step broke. It stops that step's command, and no other.
-pub type Fault = no_such_step | too_many_children | not_joined
+pub type Fault =
+  | no_such_step
+  | too_many_children
+  | not_joined
+  | no_buffer
+  | second_buffer
+  | buffer_is_shared
 
 Fault is Shown {
   fn text(self) -> Text {
@@ -40,6 +48,9 @@ Fault is Shown {
       :no_such_step => "a step went to a position outside its routine"
       :too_many_children => "a step spawned more children than its task declared"
       :not_joined => "a step spawned children and didn't join them"
+      :no_buffer => "a step needed a buffer, and its task has none"
+      :second_buffer => "a step asked for a buffer, and its task has one already"
+      :buffer_is_shared => "a step released a buffer that its parent or its children share"
     }
   }
 }
@@ -55,6 +66,7 @@ type Status =
   | running
   // This many children haven't ended yet.
   | joining(u16)
+  | awaiting_buffer
 
 // All that's kept of a task between its steps.
 internal type Record {
@@ -66,6 +78,9 @@ internal type Record {
   parent: u16 = absent,
   // How many descendants the task may have at one time.
   internal readonly declared: u16 = 0,
+  buffer: u16 = absent,
+  // If this is false, any buffer is an ancestor's, who can't release it before this task ends.
+  owns_buffer: Bool = false,
   internal readonly has_failed: Bool = false,
 }
 
@@ -74,6 +89,9 @@ type Command {
   // Once this is set, none of the command's steps run, and it's how the command will complete.
   stop: Outcome? = none,
 }
+
+// Tasks wait only while no buffer is free.
+type Buffers { count: u16, links: List<Link>, free: Queue, waiting: Queue = Queue() }
 
 internal type Scheduler {
   internal readonly records: List<Record>,
@@ -84,18 +102,26 @@ internal type Scheduler {
   ready: Queue = Queue(),
   // The records that are promised to the commands in flight, whether or not they're in use.
   reserved: u16 = 0,
+  buffers: Buffers,
 }
 
 internal fn Scheduler.new(limits: Limits) -> Scheduler {
-  var links = new_links(limits.records), free = Queue()
-  for record in 0..limits.records { free.push(edit links, record) }
+  (links, free) = queue_of_all(limits.records)
+  (buffer_links, free_buffers) = queue_of_all(limits.buffers)
 
   Scheduler {
     records: List.filled(limits.records, Record {}),
     commands: List.filled(limits.commands, Command {}),
     links,
     free,
+    buffers: Buffers { count: limits.buffers, links: buffer_links, free: free_buffers },
   }
+}
+
+fn queue_of_all(count: u16) -> (List<Link>, Queue) {
+  var links = new_links(count), queue = Queue()
+  for number in 0..count { queue.push(edit links, number) }
+  (links, queue)
 }
 
 internal fn Scheduler.admit(edit self, id: Int, step: u16, saved: Saved, children: Size)
@@ -112,7 +138,8 @@ internal fn Scheduler.admit(edit self, id: Int, step: u16, saved: Saved, childre
 
 // The caller has checked that the parent declared this child and the child's own descendants.
 internal fn Scheduler.spawn(edit self, parent: u16, step: u16, saved: Saved, declared: u16) {
-  @create(Record { saved, step, command: @records[parent].command, parent, declared })
+  Record { command, buffer, .. } = @records[parent]
+  @create(Record { saved, step, command, parent, declared, buffer })
 }
 
 fn Scheduler.create(edit self, record: Record) {
@@ -151,10 +178,54 @@ internal fn Scheduler.join(edit self, task: u16, children: u16) {
   if children == 0 { @make_ready(task) } else { @records[task].status = :joining(children) }
 }
 
+internal fn Scheduler.buffer_of(self, task: u16) -> u16 fails Fault {
+  buffer = @records[task].buffer
+  if buffer == absent { fail :no_buffer }
+  buffer
+}
+
+// A task that has a buffer, even its parent's, may not wait for another. So no holder of a buffer
+// depends on a task that's waiting for one, and the waiting always ends.
+internal fn Scheduler.take_buffer(edit self, task: u16) fails Fault {
+  if @records[task].buffer != absent { fail :second_buffer }
+  if @buffers.count == 0 { fail :no_buffer }
+  if @buffers.free.pop(@buffers.links) is some(buffer) { return @give_buffer(task, buffer) }
+
+  @records[task].status = :awaiting_buffer
+  @buffers.waiting.push(edit @links, task)
+}
+
+fn Scheduler.give_buffer(edit self, task: u16, buffer: u16) {
+  edit record = @records[task]
+  record.buffer = buffer
+  record.owns_buffer = true
+  @make_ready(task)
+}
+
+// `children` is how many the running task has spawned in this step.
+internal fn Scheduler.release_buffer(edit self, task: u16, children: u16) fails Fault {
+  buffer = @buffer_of(task)
+  edit record = @records[task]
+  if children > 0 or not record.owns_buffer { fail :buffer_is_shared }
+  record.buffer = absent
+  record.owns_buffer = false
+  @pass_on(buffer)
+}
+
+// A buffer goes straight to the task that has waited longest, so that no later one can take it.
+fn Scheduler.pass_on(edit self, buffer: u16) {
+  if @buffers.waiting.pop(@links) is some(task) {
+    @give_buffer(task, buffer)
+  } else {
+    @buffers.free.push_front(edit @buffers.links, buffer)
+  }
+}
+
 // Ends the running task. If it was its command's first, then it's also the last.
 internal fn Scheduler.end(edit self, task: u16) -> Completion? {
   record = @records[task]
-  @records[task].status = :free
+  if record.owns_buffer { @pass_on(record.buffer) }
+  @records[task] = Record {}
 
   // The record that was used last is the likeliest to be in the cache.
   @free.push_front(edit @links, task)

@@ -19,6 +19,8 @@ pub type Next =
   | go_on
   // Waits until the last of the children that this step spawned has ended.
   | join
+  // Waits for a buffer, which the task holds until it releases it or ends.
+  | take_buffer
   // Ends the task, which has succeeded unless `has_failed` is set.
   | done
   | failed
@@ -49,7 +51,8 @@ pub fn StepTable.routine(edit self, steps: [Step<Firmware>]) -> Routine {
 }
 
 // The task that's running, as its step sees it. A kernel has just one, which it loads from a record
-// before each step. It owns the scheduler, since that's how a step's calls reach it.
+// before each step. It owns the scheduler and the buffers, since that's how a step's calls reach
+// them.
 pub unique type Task {
   pub saved: Saved = [0; 3],
   // A child's failure sets this. It stays set until a step clears it, so a task that ignores a
@@ -65,6 +68,14 @@ pub unique type Task {
   children: u16 = 0,
   spare_records: u16 = 0,
   scheduler: Scheduler,
+  memory: BufferMemory,
+}
+
+type BufferMemory { bytes: List<u8>, buffer_size: u32 }
+
+fn BufferMemory.buffer(self, number: u16) -> edit [u8] {
+  start = Int(number) * @buffer_size
+  @bytes[start..start + @buffer_size]
 }
 
 // Has the task resume at this position in its routine, after whatever the step returns.
@@ -74,7 +85,8 @@ pub fn Task.go_to(edit self, position: Int) fails Fault {
 }
 
 // Starts a child, which may itself have `children` descendants at one time. The child and those
-// count against what this task declared, until the join. The step has to return `:join`.
+// count against what this task declared, until the join. The step has to return `:join`. If this
+// task has a buffer, the child shares it.
 pub fn Task.spawn(edit self, routine: Routine, saved: Saved = [0; 3], children: Size = 0)
     fails Fault {
   if children >= @spare_records { fail :too_many_children }
@@ -82,6 +94,12 @@ pub fn Task.spawn(edit self, routine: Routine, saved: Saved = [0; 3], children: 
   @children += 1
   @scheduler.spawn(@record, routine.first, saved, u16(children))
 }
+
+// The bytes of the task's buffer. A new buffer still has what its last holder left in it.
+pub fn Task.buffer(self) -> edit [u8] fails Fault { @memory.buffer(@scheduler.buffer_of(@record)) }
+
+// Gives up the task's buffer before the task ends.
+pub fn Task.release_buffer(edit self) fails Fault { @scheduler.release_buffer(@record, @children) }
 
 fn Task.load(edit self, record: u16, routine: Routine) {
   stored = @scheduler.records[record]
@@ -107,6 +125,7 @@ fn Task.carry_out(edit self, next: Next) -> Event fails Fault {
   match next {
     :go_on => @scheduler.make_ready(@record)
     :join => @scheduler.join(@record, @children)
+    :take_buffer => @scheduler.take_buffer(@record)
     :done | :failed => return @end()
   }
 
@@ -135,7 +154,9 @@ pub type Event =
 pub unique type Kernel<Firmware> { entries: List<Entry<Firmware>>, task: Task }
 
 pub fn Kernel.new(take table: StepTable<Firmware>, limits: Limits) -> Kernel<Firmware> {
-  Kernel { entries: table.entries, task: Task { scheduler: Scheduler.new(limits) } }
+  bytes = List.filled(Int(limits.buffers) * limits.buffer_size, u8(0))
+  memory = BufferMemory { bytes, buffer_size: limits.buffer_size }
+  Kernel { entries: table.entries, task: Task { scheduler: Scheduler.new(limits), memory } }
 }
 
 // Admits a command, whose first task will run the routine. The caller chooses its id, as a host
