@@ -14,6 +14,7 @@ pub data Limits {
   records: u16,
   buffers: u16 = 0,
   buffer_size: u32 = 4096,
+  channels: u16 = 0,
 }
 
 // What a task keeps from one step to the next.
@@ -41,6 +42,7 @@ pub type Fault =
   | no_buffer
   | second_buffer
   | buffer_is_shared
+  | no_such_channel
 
 Fault is Shown {
   fn text(self) -> Text {
@@ -51,6 +53,7 @@ Fault is Shown {
       :no_buffer => "a step needed a buffer, and its task has none"
       :second_buffer => "a step asked for a buffer, and its task has one already"
       :buffer_is_shared => "a step released a buffer that its parent or its children share"
+      :no_such_channel => "a step named a channel that isn't below Limits.channels"
     }
   }
 }
@@ -60,6 +63,19 @@ pub type Outcome = succeeded | failed | faulted(Fault)
 // `saved` has the values that the command's first task ended with.
 pub data Completion { command: u16, outcome: Outcome, saved: Saved }
 
+// An erase clears the block that the page is in.
+pub type Operation = read | program | erase
+
+// Work for the hardware. An erase has no buffer.
+pub data Transfer { operation: Operation, channel: u16, page: u32, buffer: u16?, command: u16 }
+
+// The hardware reported the end of a transfer on a channel that had none.
+pub data NoTransfer { channel: Int }
+
+NoTransfer is Shown {
+  fn text(self) -> Text { "channel {@channel} has no transfer in progress" }
+}
+
 type Status =
   | free
   | ready
@@ -67,6 +83,9 @@ type Status =
   // This many children haven't ended yet.
   | joining(u16)
   | awaiting_buffer
+  // This has the channel and the page. As a record of their own, they'd add 4 bytes to a Record.
+  | awaiting_channel(Operation, u16, u32)
+  | on_flash(Operation)
 
 // All that's kept of a task between its steps.
 internal type Record {
@@ -93,6 +112,9 @@ type Command {
 // Tasks wait only while no buffer is free.
 type Buffers { count: u16, links: List<Link>, free: Queue, waiting: Queue = Queue() }
 
+// `active` is the task whose transfer the hardware has. Tasks wait only while there is one.
+type Channel { active: u16 = absent, waiting: Queue = Queue() }
+
 internal type Scheduler {
   internal readonly records: List<Record>,
   commands: List<Command>,
@@ -103,6 +125,7 @@ internal type Scheduler {
   // The records that are promised to the commands in flight, whether or not they're in use.
   reserved: u16 = 0,
   buffers: Buffers,
+  channels: List<Channel>,
 }
 
 internal fn Scheduler.new(limits: Limits) -> Scheduler {
@@ -115,6 +138,7 @@ internal fn Scheduler.new(limits: Limits) -> Scheduler {
     links,
     free,
     buffers: Buffers { count: limits.buffers, links: buffer_links, free: free_buffers },
+    channels: List.filled(limits.channels, Channel {}),
   }
 }
 
@@ -219,6 +243,68 @@ fn Scheduler.pass_on(edit self, buffer: u16) {
   } else {
     @buffers.free.push_front(edit @buffers.links, buffer)
   }
+}
+
+// Returns the transfer to start, or none if the task has to wait for the channel.
+internal fn Scheduler.request(
+  edit self,
+  task: u16,
+  operation: Operation,
+  channel: Int,
+  page: u32,
+) -> Transfer? fails Fault {
+  if not 0 <= channel < @channels.size { fail :no_such_channel }
+  if operation is not :erase and @records[task].buffer == absent { fail :no_buffer }
+  if @channels[channel].active == absent {
+    return @start_transfer(task, operation, u16(channel), page)
+  }
+
+  @records[task].status = :awaiting_channel(operation, u16(channel), page)
+  @channels[channel].waiting.push(edit @links, task)
+  none
+}
+
+fn Scheduler.start_transfer(
+  edit self,
+  task: u16,
+  operation: Operation,
+  channel: u16,
+  page: u32,
+) -> Transfer {
+  @channels[channel].active = task
+  @records[task].status = :on_flash(operation)
+  Transfer {
+    operation,
+    channel,
+    page,
+    buffer: @buffer_on(channel),
+    command: @records[task].command,
+  }
+}
+
+// The buffer that the hardware is using on this channel.
+internal fn Scheduler.buffer_on(self, channel: Int) -> u16? {
+  record = @records[try @active_on(channel)]
+  if record.status is :on_flash(:erase) { none } else { record.buffer }
+}
+
+fn Scheduler.active_on(self, channel: Int) -> u16? {
+  task = (try @channels.get(channel)).active
+  if task == absent { none } else { task }
+}
+
+// Wakes the task whose transfer has ended, and returns the channel's next transfer.
+internal fn Scheduler.finish_transfer(edit self, channel: Int, is_ok: Bool) -> Transfer?
+    fails NoTransfer {
+  task = @active_on(channel) else fail NoTransfer { channel }
+  @channels[channel].active = absent
+  if not is_ok { @records[task].has_failed = true }
+  @make_ready(task)
+
+  next = try @channels[channel].waiting.pop(@links)
+  :awaiting_channel(operation, _, page) =
+    @records[next].status else panic("a task in a channel's queue has a request")
+  @start_transfer(next, operation, u16(channel), page)
 }
 
 // Ends the running task. If it was its command's first, then it's also the last.

@@ -8,9 +8,12 @@ import ./scheduler { Scheduler }
 pub type Completion = scheduler.Completion
 pub type Fault = scheduler.Fault
 pub type Limits = scheduler.Limits
+pub type NoTransfer = scheduler.NoTransfer
+pub type Operation = scheduler.Operation
 pub type Outcome = scheduler.Outcome
 pub type Refusal = scheduler.Refusal
 pub type Saved = scheduler.Saved
+pub type Transfer = scheduler.Transfer
 
 // What a task does after a step. Unless it ends, it resumes at the following step of its routine,
 // or where `go_to` said. A task that resumes after its last step is done.
@@ -21,6 +24,11 @@ pub type Next =
   | join
   // Waits for a buffer, which the task holds until it releases it or ends.
   | take_buffer
+  // These have a channel and a page. They wait for the channel, and then for the hardware. A read
+  // fills the task's buffer, a program writes it to the page, and an erase needs none.
+  | read(Int, u32)
+  | program(Int, u32)
+  | erase(Int, u32)
   // Ends the task, which has succeeded unless `has_failed` is set.
   | done
   | failed
@@ -55,8 +63,8 @@ pub fn StepTable.routine(edit self, steps: [Step<Firmware>]) -> Routine {
 // them.
 pub unique type Task {
   pub saved: Saved = [0; 3],
-  // A child's failure sets this. It stays set until a step clears it, so a task that ignores a
-  // failure ends as failed.
+  // A failed transfer or child sets this. It stays set until a step clears it, so a task that
+  // ignores a failure ends as failed.
   pub has_failed: Bool = false,
   pub readonly command: u16 = 0,
   // The step's position in its routine, from 0.
@@ -126,10 +134,18 @@ fn Task.carry_out(edit self, next: Next) -> Event fails Fault {
     :go_on => @scheduler.make_ready(@record)
     :join => @scheduler.join(@record, @children)
     :take_buffer => @scheduler.take_buffer(@record)
+    :read(channel, page) => return @request(:read, channel, page)
+    :program(channel, page) => return @request(:program, channel, page)
+    :erase(channel, page) => return @request(:erase, channel, page)
     :done | :failed => return @end()
   }
 
   :ran
+}
+
+fn Task.request(edit self, operation: Operation, channel: Int, page: u32) -> Event fails Fault {
+  transfer = @scheduler.request(@record, operation, channel, page) else return :ran
+  :start(transfer)
 }
 
 // Stops the task's command. The task ends at its next turn, after any children that it spawned.
@@ -148,6 +164,8 @@ pub type Event =
   // No task was ready.
   | idle
   | ran
+  // Give this to the hardware, and call `finish_transfer` when that's done with it.
+  | start(Transfer)
   // The command is over, and its id may be used again.
   | completed(Completion)
 
@@ -186,4 +204,17 @@ pub fn Kernel.dispatch(edit self, edit firmware: Firmware) -> Event {
     task.fault(fault)
     :ran
   }
+}
+
+// The bytes that the hardware may read or fill for the transfer that's in progress on a channel.
+pub fn Kernel.transfer_bytes(self, channel: Int) -> edit [u8]? {
+  @task.memory.buffer(try @task.scheduler.buffer_on(channel))
+}
+
+// Reports that the hardware is done with a channel's transfer. If another was waiting for the
+// channel, it's returned, and the caller has to start it. That keeps the channel busy however many
+// tasks are ready.
+pub fn Kernel.finish_transfer(edit self, channel: Int, is_ok: Bool = true) -> Transfer?
+    fails NoTransfer {
+  @task.scheduler.finish_transfer(channel, is_ok)
 }

@@ -1,9 +1,7 @@
 import stackless { Fault, Kernel, Limits, Next, Routine, StepTable, Task }
-import ./helpers { Trail, note, outcomes, settle, split }
+import ./helpers { Trail, note, outcomes, settle, split, take_buffer }
 
 fn limits(buffers: u16) -> Limits { Limits { commands: 4, records: 8, buffers, buffer_size: 2 } }
-
-fn take_buffer(edit _trail: Trail, edit _task: Task) -> Next { :take_buffer }
 
 fn fill(edit _trail: Trail, edit task: Task) -> Next {
   task.buffer().fill(u8(task.saved[0]))

@@ -1,5 +1,5 @@
 // A firmware for tests, whose state is a log of the steps that ran.
-import stackless { Completion, Event, Kernel, Next, Outcome, Routine, Task }
+import stackless { Completion, Event, Kernel, Next, Outcome, Routine, Task, Transfer }
 
 pub type Trail = List<Text>
 
@@ -38,4 +38,15 @@ pub fn split(
 ) -> Next {
   for number in 1..=count { task.spawn(child, [number, 0, 0], declared) }
   :join
+}
+
+pub fn transfers(events: [Event]) -> List<Transfer> {
+  events.filter_map(event => if event is :start(transfer) { transfer } else { none })
+}
+
+pub fn take_buffer(edit _trail: Trail, edit _task: Task) -> Next { :take_buffer }
+
+// A step that reads the page in its task's first saved value.
+pub fn read_from(edit _trail: Trail, edit task: Task, channel: Int) -> Next {
+  :read(channel, task.saved[0])
 }
