@@ -58,7 +58,7 @@ Fault is Shown {
   }
 }
 
-pub type Outcome = succeeded | failed | faulted(Fault)
+pub type Outcome = succeeded | failed | aborted | faulted(Fault)
 
 // `saved` has the values that the command's first task ended with.
 pub data Completion { command: u16, outcome: Outcome, saved: Saved }
@@ -104,7 +104,8 @@ internal type Record {
 }
 
 type Command {
-  is_in_flight: Bool = false,
+  // The command is in flight while it has any.
+  tasks: Queue = Queue(),
   // Once this is set, none of the command's steps run, and it's how the command will complete.
   stop: Outcome? = none,
 }
@@ -120,6 +121,8 @@ internal type Scheduler {
   commands: List<Command>,
   // These link the queue that each record's status puts it in.
   links: List<Link>,
+  // These link each command's tasks, so that an abort can find them.
+  command_links: List<Link>,
   free: Queue,
   ready: Queue = Queue(),
   // The records that are promised to the commands in flight, whether or not they're in use.
@@ -136,6 +139,7 @@ internal fn Scheduler.new(limits: Limits) -> Scheduler {
     records: List.filled(limits.records, Record {}),
     commands: List.filled(limits.commands, Command {}),
     links,
+    command_links: new_links(limits.records),
     free,
     buffers: Buffers { count: limits.buffers, links: buffer_links, free: free_buffers },
     channels: List.filled(limits.channels, Channel {}),
@@ -151,12 +155,12 @@ fn queue_of_all(count: u16) -> (List<Link>, Queue) {
 internal fn Scheduler.admit(edit self, id: Int, step: u16, saved: Saved, children: Size)
     fails Refusal {
   command = @commands.get(id) else fail :no_such_id
-  if command.is_in_flight { fail :id_in_use }
+  if command.tasks.size > 0 { fail :id_in_use }
   if children >= @records.size { fail :too_large }
   if children >= @records.size - @reserved { fail :no_room }
 
   @reserved += u16(1 + children)
-  @commands[id] = Command { is_in_flight: true }
+  @commands[id] = Command {}
   @create(Record { saved, step, command: u16(id), declared: u16(children) })
 }
 
@@ -169,6 +173,7 @@ internal fn Scheduler.spawn(edit self, parent: u16, step: u16, saved: Saved, dec
 fn Scheduler.create(edit self, record: Record) {
   task = @free.pop(@links) else panic("every task's record was reserved at admission")
   @records[task] = record
+  @commands[record.command].tasks.push(edit @command_links, task)
   @make_ready(task)
 }
 
@@ -195,6 +200,30 @@ internal fn Scheduler.is_stopped(self, command: u16) -> Bool { @commands[command
 
 internal fn Scheduler.fault(edit self, command: u16, fault: Fault) {
   @commands[command].stop = :faulted(fault)
+}
+
+// Stops a command, and wakes those of its tasks that wait in a queue, so that they can end. It
+// frees nothing itself: a buffer is released only when its owner ends.
+internal fn Scheduler.abort(edit self, id: Int) -> Bool {
+  edit command = @commands.get(id) else return false
+  if command.tasks.size == 0 { return false }
+  if command.stop is none { command.stop = :aborted }
+
+  var unvisited = copy command.tasks
+  while unvisited.pop(@command_links) is some(task) { @cancel_wait(task) }
+  true
+}
+
+fn Scheduler.cancel_wait(edit self, task: u16) {
+  match @records[task].status {
+    :awaiting_buffer => @buffers.waiting.remove(edit @links, task)
+    :awaiting_channel(_, channel, _) => @channels[channel].waiting.remove(edit @links, task)
+    // The hardware can't be interrupted, and a parent has to outlast its children.
+    :on_flash(_) | :joining(_) => return
+    :free | :ready | :running => return
+  }
+
+  @make_ready(task)
 }
 
 // Has a task wait for its children, of which this many haven't ended.
@@ -312,6 +341,7 @@ internal fn Scheduler.end(edit self, task: u16) -> Completion? {
   record = @records[task]
   if record.owns_buffer { @pass_on(record.buffer) }
   @records[task] = Record {}
+  @commands[record.command].tasks.remove(edit @command_links, task)
 
   // The record that was used last is the likeliest to be in the cache.
   @free.push_front(edit @links, task)
@@ -330,8 +360,7 @@ fn Scheduler.count_ended_child(edit self, parent: u16, has_failed: Bool) {
 
 fn Scheduler.complete(edit self, record: Record) -> Completion {
   @reserved -= 1 + record.declared
-  edit command = @commands[record.command]
-  command.is_in_flight = false
+  command = @commands[record.command]
   outcome: Outcome = command.stop else if record.has_failed { :failed } else { :succeeded }
   Completion { command: record.command, outcome, saved: record.saved }
 }

@@ -36,11 +36,15 @@ pub type Next =
 // Firmware is the author's own state, which all steps share.
 pub type Step<Firmware> = fn(edit Firmware, edit Task) -> Next fails Fault
 
+// Runs in place of a task's next step if its command was aborted or has faulted. By then the task's
+// children and its transfer have ended, and it still has its buffer.
+pub type Cleanup<Firmware> = fn(edit Firmware, Task)
+
 // A run of steps in a StepTable. Use it only with the kernel that was given that table.
 pub type Routine { first: u16, size: u16 }
 
 // A routine has an entry for each of its steps, and then one with no step, which ends the task.
-type Entry<Firmware> { step: Step<Firmware>?, routine: Routine }
+type Entry<Firmware> { step: Step<Firmware>?, on_stop: Cleanup<Firmware>?, routine: Routine }
 
 pub type StepTable<Firmware> { entries: List<Entry<Firmware>> }
 
@@ -49,12 +53,16 @@ const max_entries = 1 << 16
 
 pub fn StepTable.new() -> StepTable<Firmware> { StepTable { entries: [] } }
 
-pub fn StepTable.routine(edit self, steps: [Step<Firmware>]) -> Routine {
+pub fn StepTable.routine(
+  edit self,
+  steps: [Step<Firmware>],
+  take on_stop: Cleanup<Firmware>? = none,
+) -> Routine {
   require @entries.size + steps.size < max_entries
 
   routine = Routine { first: u16(@entries.size), size: u16(steps.size) }
-  for step in steps { @entries.push(Entry { step, routine }) }
-  @entries.push(Entry { step: none, routine })
+  for step in steps { @entries.push(Entry { step, on_stop, routine }) }
+  @entries.push(Entry { step: none, on_stop, routine })
   routine
 }
 
@@ -196,7 +204,10 @@ pub fn Kernel.dispatch(edit self, edit firmware: Firmware) -> Event {
   record = task.scheduler.start_next() else return :idle
   entry = @entries[task.scheduler.records[record].step]
   task.load(record, entry.routine)
-  if task.scheduler.is_stopped(task.command) { return task.end() }
+  if task.scheduler.is_stopped(task.command) {
+    if entry.on_stop is some(clean_up) { clean_up(edit firmware, task) }
+    return task.end()
+  }
 
   step = entry.step else return task.end()
   task.next_position = task.position + 1
@@ -205,6 +216,12 @@ pub fn Kernel.dispatch(edit self, edit firmware: Firmware) -> Event {
     :ran
   }
 }
+
+// Stops a command, so that it runs no more steps and starts no more transfers. It completes once
+// the hardware has finished those that it had started, and keeps their buffers until then. Returns
+// false if no command with this id is in flight. It takes time in proportion to the command's
+// tasks.
+pub fn Kernel.abort(edit self, id: Int) -> Bool { @task.scheduler.abort(id) }
 
 // The bytes that the hardware may read or fill for the transfer that's in progress on a channel.
 pub fn Kernel.transfer_bytes(self, channel: Int) -> edit [u8]? {

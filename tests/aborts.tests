@@ -1,0 +1,102 @@
+import stackless { Kernel, Limits, StepTable, Task }
+import ./helpers { Trail, note, outcomes, read_from, settle, split, take_buffer, transfers }
+
+fn limits(buffers: u16) -> Limits {
+  Limits { commands: 4, records: 8, buffers, buffer_size: 1, channels: 2 }
+}
+
+fn clean_up(edit trail: Trail, task: Task) {
+  trail.push("stopped {task.saved[0]} at {task.position}")
+}
+
+test "an aborted command keeps its buffer and its id until the hardware is done" {
+  var table = StepTable<Trail>.new(), trail = Trail()
+  reader = table.routine([take_buffer, read_from(_, _, 0), note(_, _, "read", :done)], clean_up)
+  waiter = table.routine([take_buffer, note(_, _, "has buffer", :done)])
+  var kernel = Kernel.new(table, limits(1))
+  kernel.submit(0, reader, [1, 0, 0])
+  kernel.submit(1, waiter, [2, 0, 0])
+  expect transfers(settle(edit kernel, edit trail)).size == 1
+
+  expect kernel.abort(0) and kernel.abort(0)
+  expect settle(edit kernel, edit trail).is_empty() and trail.is_empty()
+  expect kernel.transfer_bytes(0) is not none
+  expect kernel.submit(0, reader) fails :id_in_use
+
+  expect kernel.finish_transfer(0, is_ok: each(true, false)) is none
+  expect outcomes(settle(edit kernel, edit trail)) == [(0, :aborted), (1, :succeeded)]
+  expect trail == ["stopped 1 at 2", "has buffer 2"]
+}
+
+test "a parent keeps a buffer that the hardware has through its child" {
+  var table = StepTable<Trail>.new(), trail = Trail()
+  child = table.routine([read_from(_, _, 0)], clean_up)
+  parent = table.routine([take_buffer, split(_, _, child, 2, 0)], clean_up)
+  waiter = table.routine([take_buffer, note(_, _, "has buffer", :done)])
+  var kernel = Kernel.new(table, limits(1))
+  kernel.submit(0, parent, children: 2)
+  kernel.submit(1, waiter, [9, 0, 0])
+  expect transfers(settle(edit kernel, edit trail)).size == 1
+
+  expect kernel.abort(0)
+  expect settle(edit kernel, edit trail).is_empty()
+  expect trail == ["stopped 2 at 1"]
+
+  expect kernel.finish_transfer(0) is none
+  expect outcomes(settle(edit kernel, edit trail)) == [(0, :aborted), (1, :succeeded)]
+  expect trail[1..] == ["stopped 1 at 1", "stopped 0 at 2", "has buffer 9"]
+}
+
+// With one buffer the others wait for it, and with four they wait for the channel.
+test "an abort doesn't wait for other commands, and leaves them in their order" {
+  var table = StepTable<Trail>.new(), trail = Trail()
+  reader = table.routine([take_buffer, read_from(_, _, 0)])
+  var kernel = Kernel.new(table, limits(each(u16(1), 4)))
+  for id in 0..4 { kernel.submit(id, reader) }
+  expect transfers(settle(edit kernel, edit trail)).size == 1
+
+  victim = each(u16(1), 2, 3)
+  expect kernel.abort(victim)
+  expect outcomes(settle(edit kernel, edit trail)) == [(victim, :aborted)]
+
+  var finished = List<u16>()
+  for _ in 0..3 {
+    _ = kernel.finish_transfer(0)
+    for (id, outcome) in outcomes(settle(edit kernel, edit trail)) {
+      expect outcome == :succeeded
+      finished.push(id)
+    }
+  }
+
+  expect finished == [u16(0), 1, 2, 3].filter(id => id != victim)
+}
+
+test "an abort that comes too late doesn't touch the id's next command" {
+  var table = StepTable<Trail>.new(), trail = Trail()
+  routine = table.routine([note(_, _, "ran", :done)], clean_up)
+  var kernel = Kernel.new(table, limits(1))
+  kernel.submit(0, routine, [1, 0, 0])
+  expect kernel.abort(0)
+  expect outcomes(settle(edit kernel, edit trail)) == [(0, :aborted)]
+
+  expect not kernel.abort(each(-1, 0, 4))
+  kernel.submit(0, routine, [2, 0, 0])
+  expect outcomes(settle(edit kernel, edit trail)) == [(0, :succeeded)]
+  expect trail == ["stopped 1 at 0", "ran 2"]
+}
+
+test "a fault waits for the hardware too, and a later abort doesn't hide it" {
+  var table = StepTable<Trail>.new(), trail = Trail()
+  child = table.routine([take_buffer, read_from(_, _, 0), read_from(_, _, 7)], clean_up)
+  parent = table.routine([split(_, _, child, 2, 0)], clean_up)
+  var kernel = Kernel.new(table, limits(2))
+  kernel.submit(0, parent, children: 2)
+  expect transfers(settle(edit kernel, edit trail)).size == 1
+  expect kernel.finish_transfer(0) is not none
+  expect settle(edit kernel, edit trail).is_empty()
+
+  expect kernel.abort(0)
+  expect kernel.finish_transfer(0) is none
+  expect outcomes(settle(edit kernel, edit trail)) == [(0, :faulted(:no_such_channel))]
+  expect trail == ["stopped 1 at 2", "stopped 2 at 2", "stopped 0 at 1"]
+}
