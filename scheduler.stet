@@ -2,6 +2,7 @@
 // what a step does, so it isn't generic, and its claims hold for any firmware.
 
 import ./queues { Link, Queue, new_links }
+import ./report { Report, command_bytes, record_bytes }
 
 // Stands for no record or no buffer. It's never one's number, since there are at most this many.
 const absent: u16 = 0xffff
@@ -103,9 +104,16 @@ internal type Record {
   internal readonly has_failed: Bool = false,
 }
 
+fn Record.own(edit self, buffer: u16) {
+  @buffer = buffer
+  @owns_buffer = true
+}
+
 type Command {
   // The command is in flight while it has any.
   tasks: Queue = Queue(),
+  // How many of those are ready or running. The command is blocked while none are.
+  runnable: u16 = 0,
   // Once this is set, none of the command's steps run, and it's how the command will complete.
   stop: Outcome? = none,
 }
@@ -115,6 +123,19 @@ type Buffers { count: u16, links: List<Link>, free: Queue, waiting: Queue = Queu
 
 // `active` is the task whose transfer the hardware has. Tasks wait only while there is one.
 type Channel { active: u16 = absent, waiting: Queue = Queue() }
+
+fn Command.bytes(self) -> Int { command_bytes + record_bytes * Int(@tasks.size) }
+
+// These are kept up as tasks change, so that a report takes constant time too.
+type Counts {
+  commands: Int = 0,
+  peak_commands: Int = 0,
+  peak_records: Int = 0,
+  peak_reserved: Int = 0,
+  blocked_commands: Int = 0,
+  blocked_bytes: Int = 0,
+  peak_blocked_bytes: Int = 0,
+}
 
 internal type Scheduler {
   internal readonly records: List<Record>,
@@ -129,6 +150,7 @@ internal type Scheduler {
   reserved: u16 = 0,
   buffers: Buffers,
   channels: List<Channel>,
+  counts: Counts = Counts {},
 }
 
 internal fn Scheduler.new(limits: Limits) -> Scheduler {
@@ -160,6 +182,9 @@ internal fn Scheduler.admit(edit self, id: Int, step: u16, saved: Saved, childre
   if children >= @records.size - @reserved { fail :no_room }
 
   @reserved += u16(1 + children)
+  @counts.peak_reserved = max(@counts.peak_reserved, @reserved)
+  @counts.commands += 1
+  @counts.peak_commands = max(@counts.peak_commands, @counts.commands)
   @commands[id] = Command {}
   @create(Record { saved, step, command: u16(id), declared: u16(children) })
 }
@@ -173,7 +198,10 @@ internal fn Scheduler.spawn(edit self, parent: u16, step: u16, saved: Saved, dec
 fn Scheduler.create(edit self, record: Record) {
   task = @free.pop(@links) else panic("every task's record was reserved at admission")
   @records[task] = record
-  @commands[record.command].tasks.push(edit @command_links, task)
+  edit command = @commands[record.command]
+  command.tasks.push(edit @command_links, task)
+  command.runnable += 1
+  @counts.peak_records = max(@counts.peak_records, @records.size - @free.size)
   @make_ready(task)
 }
 
@@ -194,6 +222,34 @@ internal fn Scheduler.save(edit self, task: u16, step: u16, saved: Saved, has_fa
 internal fn Scheduler.make_ready(edit self, task: u16) {
   @records[task].status = :ready
   @ready.push(edit @links, task)
+}
+
+// Takes the running task off the processor until something wakes it.
+fn Scheduler.suspend(edit self, task: u16, status: Status) {
+  @records[task].status = status
+  @lose_runnable(@records[task].command)
+}
+
+fn Scheduler.lose_runnable(edit self, id: u16) {
+  edit command = @commands[id]
+  command.runnable -= 1
+  if command.runnable > 0 { return }
+  @counts.blocked_commands += 1
+  @counts.blocked_bytes += command.bytes()
+  @counts.peak_blocked_bytes = max(@counts.peak_blocked_bytes, command.bytes())
+}
+
+// Makes a task ready that was waiting. No task of a blocked command starts or ends, so the command
+// has the same bytes as when it blocked.
+fn Scheduler.wake(edit self, task: u16) {
+  edit command = @commands[@records[task].command]
+  if command.runnable == 0 {
+    @counts.blocked_commands -= 1
+    @counts.blocked_bytes -= command.bytes()
+  }
+
+  command.runnable += 1
+  @make_ready(task)
 }
 
 internal fn Scheduler.is_stopped(self, command: u16) -> Bool { @commands[command].stop is not none }
@@ -223,12 +279,12 @@ fn Scheduler.cancel_wait(edit self, task: u16) {
     :free | :ready | :running => return
   }
 
-  @make_ready(task)
+  @wake(task)
 }
 
-// Has a task wait for its children, of which this many haven't ended.
+// Has the running task wait for the children that it has just spawned. None of them has run yet.
 internal fn Scheduler.join(edit self, task: u16, children: u16) {
-  if children == 0 { @make_ready(task) } else { @records[task].status = :joining(children) }
+  if children == 0 { @make_ready(task) } else { @suspend(task, :joining(children)) }
 }
 
 internal fn Scheduler.buffer_of(self, task: u16) -> u16 fails Fault {
@@ -242,17 +298,13 @@ internal fn Scheduler.buffer_of(self, task: u16) -> u16 fails Fault {
 internal fn Scheduler.take_buffer(edit self, task: u16) fails Fault {
   if @records[task].buffer != absent { fail :second_buffer }
   if @buffers.count == 0 { fail :no_buffer }
-  if @buffers.free.pop(@buffers.links) is some(buffer) { return @give_buffer(task, buffer) }
+  if @buffers.free.pop(@buffers.links) is some(buffer) {
+    @records[task].own(buffer)
+    return @make_ready(task)
+  }
 
-  @records[task].status = :awaiting_buffer
+  @suspend(task, :awaiting_buffer)
   @buffers.waiting.push(edit @links, task)
-}
-
-fn Scheduler.give_buffer(edit self, task: u16, buffer: u16) {
-  edit record = @records[task]
-  record.buffer = buffer
-  record.owns_buffer = true
-  @make_ready(task)
 }
 
 // `children` is how many the running task has spawned in this step.
@@ -268,7 +320,8 @@ internal fn Scheduler.release_buffer(edit self, task: u16, children: u16) fails 
 // A buffer goes straight to the task that has waited longest, so that no later one can take it.
 fn Scheduler.pass_on(edit self, buffer: u16) {
   if @buffers.waiting.pop(@links) is some(task) {
-    @give_buffer(task, buffer)
+    @records[task].own(buffer)
+    @wake(task)
   } else {
     @buffers.free.push_front(edit @buffers.links, buffer)
   }
@@ -284,22 +337,17 @@ internal fn Scheduler.request(
 ) -> Transfer? fails Fault {
   if not 0 <= channel < @channels.size { fail :no_such_channel }
   if operation is not :erase and @records[task].buffer == absent { fail :no_buffer }
-  if @channels[channel].active == absent {
-    return @start_transfer(task, operation, u16(channel), page)
-  }
 
-  @records[task].status = :awaiting_channel(operation, u16(channel), page)
+  @suspend(task, :awaiting_channel(operation, u16(channel), page))
+  if @channels[channel].active == absent { return @start_transfer(task) }
   @channels[channel].waiting.push(edit @links, task)
   none
 }
 
-fn Scheduler.start_transfer(
-  edit self,
-  task: u16,
-  operation: Operation,
-  channel: u16,
-  page: u32,
-) -> Transfer {
+fn Scheduler.start_transfer(edit self, task: u16) -> Transfer {
+  :awaiting_channel(operation, channel, page) =
+    @records[task].status else panic("only a task with a request gets a channel")
+
   @channels[channel].active = task
   @records[task].status = :on_flash(operation)
   Transfer {
@@ -328,12 +376,8 @@ internal fn Scheduler.finish_transfer(edit self, channel: Int, is_ok: Bool) -> T
   task = @active_on(channel) else fail NoTransfer { channel }
   @channels[channel].active = absent
   if not is_ok { @records[task].has_failed = true }
-  @make_ready(task)
-
-  next = try @channels[channel].waiting.pop(@links)
-  :awaiting_channel(operation, _, page) =
-    @records[next].status else panic("a task in a channel's queue has a request")
-  @start_transfer(next, operation, u16(channel), page)
+  @wake(task)
+  @start_transfer(try @channels[channel].waiting.pop(@links))
 }
 
 // Ends the running task. If it was its command's first, then it's also the last.
@@ -348,6 +392,9 @@ internal fn Scheduler.end(edit self, task: u16) -> Completion? {
 
   if record.parent == absent { return @complete(record) }
   @count_ended_child(record.parent, record.has_failed)
+
+  // This comes after any parent has been woken, so the command isn't counted as blocked in between.
+  @lose_runnable(record.command)
   none
 }
 
@@ -355,12 +402,28 @@ fn Scheduler.count_ended_child(edit self, parent: u16, has_failed: Bool) {
   edit record = @records[parent]
   :joining(children) = record.status else panic("a task's parent waits until it ends")
   if has_failed { record.has_failed = true }
-  @join(parent, children - 1)
+  if children == 1 { @wake(parent) } else { record.status = :joining(children - 1) }
 }
 
 fn Scheduler.complete(edit self, record: Record) -> Completion {
   @reserved -= 1 + record.declared
+  @counts.commands -= 1
   command = @commands[record.command]
   outcome: Outcome = command.stop else if record.has_failed { :failed } else { :succeeded }
   Completion { command: record.command, outcome, saved: record.saved }
+}
+
+internal fn Scheduler.report(self) -> Report {
+  Report {
+    commands: @counts.commands,
+    peak_commands: @counts.peak_commands,
+    records: @records.size - @free.size,
+    peak_records: @counts.peak_records,
+    reserved_records: @reserved,
+    peak_reserved_records: @counts.peak_reserved,
+    free_buffers: @buffers.free.size,
+    blocked_commands: @counts.blocked_commands,
+    blocked_bytes: @counts.blocked_bytes,
+    peak_bytes_per_blocked_command: @counts.peak_blocked_bytes,
+  }
 }

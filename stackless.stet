@@ -3,6 +3,7 @@
 
 pub module
 
+import ./report
 import ./scheduler { Scheduler }
 
 pub type Completion = scheduler.Completion
@@ -12,8 +13,13 @@ pub type NoTransfer = scheduler.NoTransfer
 pub type Operation = scheduler.Operation
 pub type Outcome = scheduler.Outcome
 pub type Refusal = scheduler.Refusal
+pub type Report = report.Report
 pub type Saved = scheduler.Saved
 pub type Transfer = scheduler.Transfer
+
+// The memory that a kernel takes for each of Limits.records, and for each of Limits.commands.
+pub const record_bytes = report.record_bytes
+pub const command_bytes = report.command_bytes
 
 // What a task does after a step. Unless it ends, it resumes at the following step of its routine,
 // or where `go_to` said. A task that resumes after its last step is done.
@@ -235,3 +241,5 @@ pub fn Kernel.finish_transfer(edit self, channel: Int, is_ok: Bool = true) -> Tr
     fails NoTransfer {
   @task.scheduler.finish_transfer(channel, is_ok)
 }
+
+pub fn Kernel.report(self) -> Report { @task.scheduler.report() }
