@@ -1,0 +1,219 @@
+// A slow, plain kernel, written from the rules. It keeps one list of tasks, and searches that for
+// everything that the real kernel links or counts. It uses only the package's data types.
+import stackless { Fault, Limits, Next, Operation, Outcome, Refusal, Report }
+
+pub type Release = keep | before_spawning | after_spawning
+
+// What the next step will do. `spawns` has what each of its children declares.
+pub data Plan { release: Release, spawns: List<Size>, recovers: Bool, is_last: Bool, next: Next }
+
+// What can be seen of a dispatch. Tasks are named by numbers that are never reused.
+pub type Turn = step(Int, Bool) | cleanup(Int)
+pub data Request { operation: Operation, channel: Int, page: u32, command: Int }
+pub type Effect = idle | ran | start(Request) | completed(Int, Outcome)
+
+type Wait = for_turn | for_children | for_buffer | for_channel(Request) | for_hardware(Request)
+
+type Job {
+  name: Int,
+  command: Int,
+  parent: Int?,
+  declared: Size,
+  wait: Wait = :for_turn,
+  since: Int = 0,
+  holds_buffer: Bool = false,
+  has_failed: Bool = false,
+  is_past_end: Bool = false,
+}
+
+pub type Model {
+  limits: Limits,
+  jobs: List<Job> = [],
+  stops: Map<Int, Outcome> = Map(),
+  names: Int = 0,
+  clock: Int = 0,
+  peak_commands: Int = 0,
+  peak_records: Int = 0,
+  peak_reserved: Int = 0,
+  peak_blocked: Int = 0,
+}
+
+pub fn Model.new(limits: Limits) -> Model { Model { limits } }
+
+fn Model.job(self, name: Int) -> edit Job {
+  @jobs.first_where(job => job.name == name) else panic("no task {name}")
+}
+
+fn Model.longest_waiting(self, is_wanted: fn(Wait) -> Bool) -> Int? {
+  @jobs.filter(job => is_wanted(job.wait)).min_by(job => job.since)?.name
+}
+
+fn Model.set_wait(edit self, name: Int, wait: Wait) {
+  @clock += 1
+  @job(name).wait = wait
+  @job(name).since = @clock
+}
+
+fn Model.add(edit self, command: Int, parent: Int?, declared: Size) {
+  @names += 1
+  @jobs.push(Job { name: @names, command, parent, declared })
+  @set_wait(@names, :for_turn)
+}
+
+fn Model.roots(self) -> List<Job> { @jobs.filter(job => job.parent is none) }
+fn Model.reserved(self) -> Int { @roots().sum(root => 1 + root.declared) }
+fn Model.free_buffers(self) -> Int { @limits.buffers - @jobs.count(job => job.holds_buffer) }
+fn Model.has_children(self, name: Int) -> Bool { @jobs.any(job => job.parent == name) }
+
+fn Model.has_buffer(self, name: Int) -> Bool {
+  @job(name).holds_buffer or (@job(name).parent is some(parent) and @has_buffer(parent))
+}
+
+pub fn Model.submit(edit self, id: Int, children: Size) -> Refusal? {
+  if id < 0 or id >= @limits.commands { return :no_such_id }
+  if @jobs.any(job => job.command == id) { return :id_in_use }
+  if 1 + children > @limits.records { return :too_large }
+  if @reserved() + 1 + children > @limits.records { return :no_room }
+  @add(id, none, children)
+  none
+}
+
+pub fn Model.dispatch(edit self, plan: Plan) -> (Turn?, Effect) {
+  name = @longest_waiting(wait => wait is :for_turn) else return (none, :idle)
+  job = copy @job(name)
+  if @stops.has(job.command) { return (:cleanup(name), @end(name)) }
+  if job.is_past_end { return (none, @end(name)) }
+
+  effect = @follow(name, plan) catch fault {
+    @stops[job.command] = :faulted(fault)
+    @set_wait(name, if @has_children(name) { :for_children } else { :for_turn })
+    Effect.ran
+  }
+
+  (:step(name, job.has_failed), effect)
+}
+
+fn Model.follow(edit self, name: Int, plan: Plan) -> Effect fails Fault {
+  job = copy @job(name)
+  if plan.recovers { @job(name).has_failed = false }
+  if plan.release is :before_spawning { @release(name) }
+  for at, declared in plan.spawns {
+    if plan.spawns[..=at].sum(each => 1 + each) > job.declared { fail :too_many_children }
+    @add(job.command, name, declared)
+  }
+
+  if plan.release is :after_spawning { @release(name) }
+  if @has_children(name) and plan.next is not :join { fail :not_joined }
+  @job(name).is_past_end = plan.is_last
+  match plan.next {
+    :go_on => @set_wait(name, :for_turn)
+    :join => @set_wait(name, if @has_children(name) { :for_children } else { :for_turn })
+    :take_buffer => {
+      if @has_buffer(name) { fail :second_buffer }
+      if @limits.buffers == 0 { fail :no_buffer }
+      @set_wait(name, :for_buffer)
+      @hand_out_buffer()
+    }
+    :read(channel, page) => return @request(name, :read, channel, page)
+    :program(channel, page) => return @request(name, :program, channel, page)
+    :erase(channel, page) => return @request(name, :erase, channel, page)
+    :done => return @end(name)
+    :failed => {
+      @job(name).has_failed = true
+      return @end(name)
+    }
+  }
+
+  :ran
+}
+
+fn Model.release(edit self, name: Int) fails Fault {
+  if not @has_buffer(name) { fail :no_buffer }
+  if not @job(name).holds_buffer or @has_children(name) { fail :buffer_is_shared }
+  @job(name).holds_buffer = false
+  @hand_out_buffer()
+}
+
+fn Model.hand_out_buffer(edit self) {
+  if @free_buffers() == 0 { return }
+  name = @longest_waiting(wait => wait is :for_buffer) else return
+  @job(name).holds_buffer = true
+  @set_wait(name, :for_turn)
+}
+
+fn Model.request(edit self, name: Int, operation: Operation, channel: Int, page: u32) -> Effect
+    fails Fault {
+  if channel < 0 or channel >= @limits.channels { fail :no_such_channel }
+  if operation is not :erase and not @has_buffer(name) { fail :no_buffer }
+  @set_wait(name, :for_channel(Request { operation, channel, page, command: @job(name).command }))
+  if @start(channel) is some(request) { :start(request) } else { :ran }
+}
+
+fn Model.on_hardware(self, channel: Int) -> Int? {
+  @longest_waiting(wait => wait is :for_hardware(request) and request.channel == channel)
+}
+
+fn Model.start(edit self, channel: Int) -> Request? {
+  if @on_hardware(channel) is not none { return none }
+  name = try @longest_waiting(wait => wait is :for_channel(request) and request.channel == channel)
+  :for_channel(request) = @job(name).wait else panic("it was found by its wait")
+  @set_wait(name, :for_hardware(request))
+  request
+}
+
+pub fn Model.finish_transfer(edit self, channel: Int, is_ok: Bool) -> Request? {
+  name = @on_hardware(channel) else panic("channel {channel} is idle in the model")
+  if not is_ok { @job(name).has_failed = true }
+  @set_wait(name, :for_turn)
+  @start(channel)
+}
+
+fn Model.end(edit self, name: Int) -> Effect {
+  job = copy @job(name)
+  @jobs.retain(other => other.name != name)
+  @hand_out_buffer()
+  parent = job.parent else {
+    outcome: Outcome = if job.has_failed { :failed } else { :succeeded }
+    return :completed(job.command, @stops.swap_remove(job.command) else outcome)
+  }
+
+  if job.has_failed { @job(parent).has_failed = true }
+  if not @has_children(parent) { @set_wait(parent, :for_turn) }
+  :ran
+}
+
+pub fn Model.abort(edit self, id: Int) -> Bool {
+  jobs = @jobs.filter(job => job.command == id)
+  if jobs.is_empty() { return false }
+  if not @stops.has(id) { @stops[id] = :aborted }
+  for job in jobs {
+    if job.wait is :for_buffer | :for_channel(_) { @set_wait(job.name, :for_turn) }
+  }
+
+  true
+}
+
+// This has to be called after every change, since it's what notices the peaks.
+pub fn Model.report(edit self) -> Report {
+  blocked = @roots().filter_map(root => {
+    jobs = @jobs.filter(job => job.command == root.command)
+    if jobs.any(job => job.wait is :for_turn) { none } else { 10 + 40 * jobs.size }
+  })
+
+  @peak_commands = max(@peak_commands, @roots().size)
+  @peak_records = max(@peak_records, @jobs.size)
+  @peak_reserved = max(@peak_reserved, @reserved())
+  for bytes in blocked { @peak_blocked = max(@peak_blocked, bytes) }
+  Report {
+    commands: @roots().size,
+    peak_commands: @peak_commands,
+    records: @jobs.size,
+    peak_records: @peak_records,
+    reserved_records: @reserved(),
+    peak_reserved_records: @peak_reserved,
+    free_buffers: @free_buffers(),
+    blocked_commands: blocked.size,
+    blocked_bytes: blocked.sum(),
+    peak_bytes_per_blocked_command: @peak_blocked,
+  }
+}
