@@ -382,19 +382,19 @@ internal fn Scheduler.finish_transfer(edit self, channel: Int, is_ok: Bool) -> T
 
 // Ends the running task. If it was its command's first, then it's also the last.
 internal fn Scheduler.end(edit self, task: u16) -> Completion? {
-  record = @records[task]
-  if record.owns_buffer { @pass_on(record.buffer) }
-  @records[task] = Record {}
-  @commands[record.command].tasks.remove(edit @command_links, task)
+  Record { command, parent, buffer, owns_buffer, has_failed, .. } = @records[task]
+  if owns_buffer { @pass_on(buffer) }
+  @records[task].status = :free
+  @commands[command].tasks.remove(edit @command_links, task)
 
   // The record that was used last is the likeliest to be in the cache.
   @free.push_front(edit @links, task)
 
-  if record.parent == absent { return @complete(record) }
-  @count_ended_child(record.parent, record.has_failed)
+  if parent == absent { return @complete(task) }
+  @count_ended_child(parent, has_failed)
 
   // This comes after any parent has been woken, so the command isn't counted as blocked in between.
-  @lose_runnable(record.command)
+  @lose_runnable(command)
   none
 }
 
@@ -405,7 +405,8 @@ fn Scheduler.count_ended_child(edit self, parent: u16, has_failed: Bool) {
   if children == 1 { @wake(parent) } else { record.status = :joining(children - 1) }
 }
 
-fn Scheduler.complete(edit self, record: Record) -> Completion {
+fn Scheduler.complete(edit self, task: u16) -> Completion {
+  record = @records[task]
   @reserved -= 1 + record.declared
   @counts.commands -= 1
   command = @commands[record.command]

@@ -140,7 +140,7 @@ fn Task.save(edit self, position: u16) {
 }
 
 // Does what a step asked for. If it fails, the task is still running.
-fn Task.carry_out(edit self, next: Next) -> Event fails Fault {
+inline fn Task.carry_out(edit self, next: Next) -> Event fails Fault {
   if @children > 0 and next is not :join { fail :not_joined }
   if next is :failed { @has_failed = true }
   @save(@next_position)
