@@ -176,6 +176,14 @@ fn queue_of_all(count: u16) -> (List<Link>, Queue) {
 
 internal fn Scheduler.admit(edit self, id: Int, step: u16, saved: Saved, children: Size)
     fails Refusal {
+  spec is_id_free = (old @commands).get(id) is some(slot) and slot.tasks.size == 0
+
+  claim succeeds == (is_id_free and old @reserved + 1 + children <= @records.size)
+  claim if succeeds { @reserved == old @reserved + 1 + children } else { identical(self, old self) }
+
+  // No record is promised twice.
+  claim if succeeds { @reserved <= @records.size }
+
   command = @commands.get(id) else fail :no_such_id
   if command.tasks.size > 0 { fail :id_in_use }
   if children >= @records.size { fail :too_large }
@@ -261,13 +269,36 @@ internal fn Scheduler.fault(edit self, command: u16, fault: Fault) {
 // Stops a command, and wakes those of its tasks that wait in a queue, so that they can end. It
 // frees nothing itself: a buffer is released only when its owner ends.
 internal fn Scheduler.abort(edit self, id: Int) -> Bool {
+  claim leaves_hardware_alone(old self, self)
+
   edit command = @commands.get(id) else return false
   if command.tasks.size == 0 { return false }
   if command.stop is none { command.stop = :aborted }
 
   var unvisited = copy command.tasks
-  while unvisited.pop(@command_links) is some(task) { @cancel_wait(task) }
+  while unvisited.pop(@command_links) is some(task) {
+    invariant leaves_hardware_alone(old self, self)
+
+    @cancel_wait(task)
+  }
+
   true
+}
+
+// No buffer has changed hands, no channel has been freed, and no task that waits for the hardware
+// or for its children has been woken.
+spec fn leaves_hardware_alone(before: Scheduler, after: Scheduler) -> Bool {
+  after.buffers.free == before.buffers.free
+    and after.channels.size == before.channels.size
+    and (every at, channel in before.channels { after.channels[at].active == channel.active })
+    and after.records.size == before.records.size
+    and every task, record in before.records {
+      after.records[task].buffer == record.buffer
+        and after.records[task].owns_buffer == record.owns_buffer
+        and if record.status is :on_flash(_) | :joining(_) {
+          after.records[task].status == record.status
+        }
+    }
 }
 
 fn Scheduler.cancel_wait(edit self, task: u16) {
@@ -335,6 +366,10 @@ internal fn Scheduler.request(
   channel: Int,
   page: u32,
 ) -> Transfer? fails Fault {
+  claim if succeeds {
+    (result is not none) == ((old @channels)[channel].active == absent)
+  }
+
   if not 0 <= channel < @channels.size { fail :no_such_channel }
   if operation is not :erase and @records[task].buffer == absent { fail :no_buffer }
 
@@ -399,6 +434,13 @@ internal fn Scheduler.end(edit self, task: u16) -> Completion? {
 }
 
 fn Scheduler.count_ended_child(edit self, parent: u16, has_failed: Bool) {
+  claim (old @records)[parent].status is :joining(children)
+    and if children == 1 {
+      @records[parent].status is :ready and @ready.size == old @ready.size + 1
+    } else {
+      @records[parent].status is :joining(left) and left == children - 1 and @ready == old @ready
+    }
+
   edit record = @records[parent]
   :joining(children) = record.status else panic("a task's parent waits until it ends")
   if has_failed { record.has_failed = true }
