@@ -23,3 +23,20 @@ SPEC.md is a brief, so these were decided here.
 5. A channel carries one transfer at a time, and an aborted command starts no more of them.
 6. A dispatch takes constant time and allocates nothing, however many commands are in flight.
 7. The report's records and bytes are the real ones.
+
+## Other rules that a user would notice
+- Ready tasks, tasks that wait for a buffer and each channel's requests are served in the order that
+  they came. There are no priorities.
+- A refused command isn't queued, so a caller that lets small commands pass a large one can starve it.
+- A command's reservation is held until it completes, even if its children have all ended.
+- A step that spawns has to return `:join`, so a parent never runs beside its children.
+- A child's failure doesn't stop its siblings.
+- Children that share a buffer aren't kept from using it at the same time, and can't release it.
+- A buffer isn't cleared between its holders.
+- An abort undoes nothing, so a program or an erase that has started still happens.
+- A command that's aborted before it completes always completes as aborted, unless it had faulted.
+- After a fault, the command's tasks that already wait in a queue are still served, transfers
+  included, since finding them wouldn't take constant time. An abort takes them out.
+- An id names whatever command has it now, so don't abort an id after its completion was returned.
+- In the simulated flash, a transfer that fails changes nothing, and every 20 dispatches take 1 us
+  unless its options say otherwise.
