@@ -276,11 +276,7 @@ internal fn Scheduler.abort(edit self, id: Int) -> Bool {
   if command.stop is none { command.stop = :aborted }
 
   var unvisited = copy command.tasks
-  while unvisited.pop(@command_links) is some(task) {
-    invariant leaves_hardware_alone(old self, self)
-
-    @cancel_wait(task)
-  }
+  while unvisited.pop(@command_links) is some(task) { @cancel_wait(task) }
 
   true
 }
