@@ -97,9 +97,9 @@ aborts 65,535 tasks took 0.2 ms. test/largest.sh repeats those timings.
 The first of these is about the whole kernel. The others are each about one operation, and hold for
 calls that return.
 
-- `dispatch`, `submit` and `finish_transfer` run no loop, so they take constant time, and neither
-  they nor `abort` allocate or free memory. That leaves out the firmware's own steps and cleanups,
-  but covers each call that a step can make on its task.
+- `dispatch`, `submit`, `finish_transfer` and `abort` always come to an end, and never allocate or
+  free memory. That's shown for a firmware whose step can make each call on its task and return
+  anything. What your own steps do is up to you.
 - A command is admitted exactly when its id is free and its records fit beside those already
   reserved. A refusal changes nothing.
 - A spawn succeeds exactly when the child fits in what the step has left of its task's declaration.
@@ -116,6 +116,9 @@ that every command completes and gives everything back. Random firmware, with ab
 at random times, is compared with a plain model after every call, and watched for those harms. The
 report and the simulated flash are tested too, and the report's sizes are measured in an optimized
 build.
+
+That a dispatch takes constant time is measured, and not proved. It has no loop, and test/largest.sh
+fails if one with every record in use takes ten times as long as one with 20.
 
 Indexes and counts are checked at run time, and the kernel panics if a reserved record is ever
 missing or a child's parent isn't waiting. Nothing checks that a routine came from the kernel's own

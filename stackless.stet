@@ -209,33 +209,18 @@ pub fn Kernel.submit(
 
 // Runs one step of the task that has been ready the longest.
 pub fn Kernel.dispatch(edit self, edit firmware: Firmware) -> Event {
-  @dispatch_through(
-    edit firmware,
-    (step, edit state, edit task) => step(edit state, edit task),
-    (clean_up, edit state, task) => clean_up(edit state, task),
-  )
-}
-
-// All of a dispatch but its calls of the firmware, which may cost any amount. That lets proved.stet
-// put a limit on the rest.
-internal inline fn Kernel.dispatch_through(
-  edit self,
-  edit firmware: Firmware,
-  run_step: fn(Step<Firmware>, edit Firmware, edit Task) -> Next fails Fault,
-  run_cleanup: fn(Cleanup<Firmware>, edit Firmware, Task),
-) -> Event {
   edit task = @task
   record = task.scheduler.start_next() else return :idle
   entry = @entries[task.scheduler.records[record].step]
   task.load(record, entry.routine)
   if task.scheduler.is_stopped(task.command) {
-    if entry.on_stop is some(clean_up) { run_cleanup(clean_up, edit firmware, task) }
+    if entry.on_stop is some(clean_up) { clean_up(edit firmware, task) }
     return task.end()
   }
 
   step = entry.step else return task.end()
   task.next_position = task.position + 1
-  task.carry_out(run_step(step, edit firmware, edit task)) catch fault {
+  task.carry_out(step(edit firmware, edit task)) catch fault {
     task.fault(fault)
     :ran
   }

@@ -53,8 +53,9 @@ fn new_kernel(load: Load) -> (Kernel<Tally>, Routine) {
   (Kernel.new(table, limits), parent)
 }
 
-// Keeps the load's commands in flight, by submitting another as each one completes.
-fn time_dispatches(load: Load) {
+// Keeps the load's commands in flight, by submitting another as each one completes. Returns the
+// nanoseconds that a dispatch took.
+fn time_dispatches(load: Load) -> F64 {
   var (kernel, routine) = new_kernel(load)
   var tally = Tally {}, is_busy = [false; channels], submitted = Int(load.commands), dispatches = 0
   total = pages_per_load / Int(load.children)
@@ -90,6 +91,8 @@ fn time_dispatches(load: Load) {
   Console.print(
     "{load.commands} commands of {load.children} children, {load.buffers} buffers: {nanoseconds.to_fixed(1)} ns a dispatch"
   )
+
+  nanoseconds
 }
 
 // Aborts one command that has every record, while each channel is busy with one of its children.
@@ -114,11 +117,18 @@ fn time_abort() {
 }
 
 fn main() {
-  for commands in [u16(4), 256, 4096, max_records / 5] {
-    time_dispatches(Load { commands, children: 4, buffers: 128 })
+  base = time_dispatches(Load { commands: 4, children: 4, buffers: 128 })
+  for load in [
+    Load { commands: 256, children: 4, buffers: 128 },
+    Load { commands: 4096, children: 4, buffers: 128 },
+    Load { commands: max_records / 5, children: 4, buffers: 128 },
+    Load { commands: max_records / 2, children: 1, buffers: max_records },
+    Load { commands: 1, children: max_records - 1, buffers: 1 },
+  ] {
+    // This leaves room for a busy machine. A dispatch that searched would be hundreds of times
+    // slower.
+    if time_dispatches(load) > 10.0 * base { fail Wrong { what: "time for a dispatch" } }
   }
 
-  time_dispatches(Load { commands: max_records / 2, children: 1, buffers: max_records })
-  time_dispatches(Load { commands: 1, children: max_records - 1, buffers: 1 })
   time_abort()
 }

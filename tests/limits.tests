@@ -22,7 +22,7 @@ fn add_all(edit total: Int, edit _task: Task, numbers: [Int]) -> Next {
 
 fn subtract_all(edit total: Int, _task: Task, numbers: [Int]) { total -= numbers.sum() }
 
-// proved.stet leaves out the call of the stored step, which is where its list could be copied.
+// The step in bench/no_heap.stet has nothing stored with it.
 test "a dispatch doesn't copy what's stored with a step or a cleanup" {
   var table = StepTable<Int>.new(), total = 0
   routine = table.routine([add_all(_, _, [10, 20])], subtract_all(_, _, [1, 2]))

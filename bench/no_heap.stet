@@ -1,11 +1,8 @@
-// This file is only here for its proofs, and the package's users can't import it.
-//
-// What a dispatch costs depends on the firmware's steps, so that can't be claimed of `dispatch`
-// itself. It's claimed here, of a step that can make each call on its task and return anything. The
-// prover's "steps" count turns of loops and long copies, so 0 means straight-line code.
+// This program is only here for its claims. Whether a dispatch allocates or ends depends on the
+// firmware's steps, so it can only be checked in a program. This one's step can make each call on
+// its task, and return anything.
 
-import cost
-import ./stackless { Event, Kernel, Next, Routine, Saved, Task, Transfer }
+import stackless { Event, Kernel, Limits, Next, Routine, Saved, StepTable, Task, Transfer }
 
 pub data Order {
   child: (Routine, Saved, Size)?,
@@ -23,20 +20,18 @@ fn obey(edit order: Order, edit task: Task) -> Next {
   order.next
 }
 
+fn clean_up(edit order: Order, _task: Task) { order.next = :done }
+
 pub fn dispatch(edit kernel: Kernel<Order>, edit order: Order) -> Event {
-  claim cost.steps() == 0
+  claim terminates
   claim never allocates
   claim never frees
 
-  kernel.dispatch_through(
-    edit order,
-    (_, edit state, edit task) => obey(edit state, edit task),
-    (_, edit _state, _) => {},
-  )
+  kernel.dispatch(edit order)
 }
 
 pub fn submit(edit kernel: Kernel<Order>, id: Int, routine: Routine, saved: Saved, children: Size) {
-  claim cost.steps() == 0
+  claim terminates
   claim never allocates
   claim never frees
 
@@ -44,7 +39,7 @@ pub fn submit(edit kernel: Kernel<Order>, id: Int, routine: Routine, saved: Save
 }
 
 pub fn finish_transfer(edit kernel: Kernel<Order>, channel: Int, is_ok: Bool) -> Transfer? {
-  claim cost.steps() == 0
+  claim terminates
   claim never allocates
   claim never frees
 
@@ -57,4 +52,22 @@ pub fn abort(edit kernel: Kernel<Order>, id: Int) -> Bool {
   claim never frees
 
   kernel.abort(id)
+}
+
+fn main() {
+  var table = StepTable<Order>.new()
+  routine = table.routine([obey], clean_up)
+  var kernel = Kernel.new(table, Limits { commands: 1, records: 1, channels: 1 })
+  var order = Order {
+    child: none,
+    releases: false,
+    reads_buffer: false,
+    position: none,
+    next: :erase(0, 0),
+  }
+
+  submit(edit kernel, 0, routine, [0; 3], 0)
+  _ = dispatch(edit kernel, edit order)
+  _ = abort(edit kernel, 0)
+  _ = finish_transfer(edit kernel, 0, true)
 }
