@@ -1,4 +1,4 @@
-import stackless { Kernel, Limits, StepTable, Task }
+import stackless { Kernel, Limits, Next, Routine, StepTable, Task }
 import ./helpers { Trail, note, outcomes, read_from, settle, split, take_buffer, transfers }
 
 fn limits(buffers: u16) -> Limits {
@@ -99,4 +99,32 @@ test "a fault waits for the hardware too, and a later abort doesn't hide it" {
   expect kernel.finish_transfer(0) is none
   expect outcomes(settle(edit kernel, edit trail)) == [(0, :faulted(:no_such_channel))]
   expect trail == ["stopped 1 at 2", "stopped 2 at 2", "stopped 0 at 1"]
+}
+
+// The child with the lowest number takes the most turns, and so splits last.
+fn split_late(edit _trail: Trail, edit task: Task, child: Routine) -> Next {
+  [number, turns, _] = task.saved
+  if number + turns < 3 {
+    task.saved[1] += 1
+    task.go_to(0)
+    return :go_on
+  }
+
+  for at in 1..=u32(2) { task.spawn(child, [10 * number + at, 0, 0]) }
+  :join
+}
+
+test "an abort wakes tasks in the order that they were spawned, whoever their parents are" {
+  var table = StepTable<Trail>.new(), trail = Trail()
+  leaf = table.routine([take_buffer, read_from(_, _, 0)], clean_up)
+  middle = table.routine([split_late(_, _, leaf)])
+  top = table.routine([split(_, _, middle, 3, 2)])
+  var kernel = Kernel.new(table, Limits { ..limits(each(u16(1), 4, 7)), records: 11 })
+  kernel.submit(0, leaf)
+  kernel.submit(1, top, children: 9)
+  expect transfers(settle(edit kernel, edit trail)).size == 1
+
+  expect kernel.abort(1)
+  expect outcomes(settle(edit kernel, edit trail)) == [(1, :aborted)]
+  expect trail.filter_map(line => line.words().get(1)?.to_int()) == [31, 32, 21, 22, 11, 12]
 }

@@ -1,6 +1,8 @@
 // A slow, plain kernel, written from the rules. It keeps one list of tasks, and searches that for
 // everything that the real kernel links or counts. It uses only the package's data types.
-import stackless { Fault, Limits, Next, Operation, Outcome, Refusal, Report }
+import stackless {
+  Fault, Limits, Next, Operation, Outcome, Refusal, Report, command_bytes, record_bytes,
+}
 
 pub type Release = keep | before_spawning | after_spawning
 
@@ -9,7 +11,7 @@ pub data Plan { release: Release, spawns: List<Size>, recovers: Bool, is_last: B
 
 // What can be seen of a dispatch. Tasks are named by numbers that are never reused.
 pub type Turn = step(Int, Bool) | cleanup(Int)
-pub data Request { operation: Operation, channel: Int, page: u32, command: Int }
+pub data Request { operation: Operation, channel: Int, page: u32, buffer: u16?, command: Int }
 pub type Effect = idle | ran | start(Request) | completed(Int, Outcome)
 
 type Wait = for_turn | for_children | for_buffer | for_channel(Request) | for_hardware(Request)
@@ -21,13 +23,15 @@ type Job {
   declared: Size,
   wait: Wait = :for_turn,
   since: Int = 0,
-  holds_buffer: Bool = false,
+  own_buffer: u16? = none,
   has_failed: Bool = false,
   is_past_end: Bool = false,
 }
 
 pub type Model {
   limits: Limits,
+  // The last of these is handed out first.
+  free_buffers: List<u16>,
   jobs: List<Job> = [],
   stops: Map<Int, Outcome> = Map(),
   names: Int = 0,
@@ -38,7 +42,9 @@ pub type Model {
   peak_blocked: Int = 0,
 }
 
-pub fn Model.new(limits: Limits) -> Model { Model { limits } }
+pub fn Model.new(limits: Limits) -> Model {
+  Model { limits, free_buffers: List.filled_by(limits.buffers, number => u16(number)).reversed() }
+}
 
 fn Model.job(self, name: Int) -> edit Job {
   @jobs.first_where(job => job.name == name) else panic("no task {name}")
@@ -62,12 +68,13 @@ fn Model.add(edit self, command: Int, parent: Int?, declared: Size) {
 
 fn Model.roots(self) -> List<Job> { @jobs.filter(job => job.parent is none) }
 fn Model.reserved(self) -> Int { @roots().sum(root => 1 + root.declared) }
-fn Model.free_buffers(self) -> Int { @limits.buffers - @jobs.count(job => job.holds_buffer) }
 fn Model.has_children(self, name: Int) -> Bool { @jobs.any(job => job.parent == name) }
 
-fn Model.has_buffer(self, name: Int) -> Bool {
-  @job(name).holds_buffer or (@job(name).parent is some(parent) and @has_buffer(parent))
+fn Model.buffer(self, name: Int) -> u16? {
+  @job(name).own_buffer else @buffer(try @job(name).parent)
 }
+
+fn Model.has_buffer(self, name: Int) -> Bool { @buffer(name) is not none }
 
 pub fn Model.submit(edit self, id: Int, children: Size) -> Refusal? {
   if id < 0 or id >= @limits.commands { return :no_such_id }
@@ -129,15 +136,16 @@ fn Model.follow(edit self, name: Int, plan: Plan) -> Effect fails Fault {
 
 fn Model.release(edit self, name: Int) fails Fault {
   if not @has_buffer(name) { fail :no_buffer }
-  if not @job(name).holds_buffer or @has_children(name) { fail :buffer_is_shared }
-  @job(name).holds_buffer = false
+  if @has_children(name) { fail :buffer_is_shared }
+  buffer = @job(name).own_buffer.take() else fail :buffer_is_shared
+  @free_buffers.push(buffer)
   @hand_out_buffer()
 }
 
 fn Model.hand_out_buffer(edit self) {
-  if @free_buffers() == 0 { return }
+  if @free_buffers.is_empty() { return }
   name = @longest_waiting(wait => wait is :for_buffer) else return
-  @job(name).holds_buffer = true
+  @job(name).own_buffer = @free_buffers.pop()
   @set_wait(name, :for_turn)
 }
 
@@ -145,8 +153,10 @@ fn Model.request(edit self, name: Int, operation: Operation, channel: Int, page:
     fails Fault {
   if channel < 0 or channel >= @limits.channels { fail :no_such_channel }
   if operation is not :erase and not @has_buffer(name) { fail :no_buffer }
-  @set_wait(name, :for_channel(Request { operation, channel, page, command: @job(name).command }))
-  if @start(channel) is some(request) { :start(request) } else { :ran }
+  buffer = if operation is :erase { none } else { @buffer(name) }
+  request = Request { operation, channel, page, buffer, command: @job(name).command }
+  @set_wait(name, :for_channel(request))
+  if @start(channel) is some(started) { :start(started) } else { :ran }
 }
 
 fn Model.on_hardware(self, channel: Int) -> Int? {
@@ -171,6 +181,7 @@ pub fn Model.finish_transfer(edit self, channel: Int, is_ok: Bool) -> Request? {
 fn Model.end(edit self, name: Int) -> Effect {
   job = copy @job(name)
   @jobs.retain(other => other.name != name)
+  if job.own_buffer is some(buffer) { @free_buffers.push(buffer) }
   @hand_out_buffer()
   parent = job.parent else {
     outcome: Outcome = if job.has_failed { :failed } else { :succeeded }
@@ -197,7 +208,11 @@ pub fn Model.abort(edit self, id: Int) -> Bool {
 pub fn Model.report(edit self) -> Report {
   blocked = @roots().filter_map(root => {
     jobs = @jobs.filter(job => job.command == root.command)
-    if jobs.any(job => job.wait is :for_turn) { none } else { 10 + 40 * jobs.size }
+    if jobs.any(job => job.wait is :for_turn) {
+      none
+    } else {
+      command_bytes + record_bytes * jobs.size
+    }
   })
 
   @peak_commands = max(@peak_commands, @roots().size)
@@ -211,7 +226,7 @@ pub fn Model.report(edit self) -> Report {
     peak_records: @peak_records,
     reserved_records: @reserved(),
     peak_reserved_records: @peak_reserved,
-    free_buffers: @free_buffers(),
+    free_buffers: @free_buffers.size,
     blocked_commands: blocked.size,
     blocked_bytes: blocked.sum(),
     peak_bytes_per_blocked_command: @peak_blocked,

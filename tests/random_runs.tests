@@ -7,6 +7,8 @@ import ./model { Effect, Model, Plan, Request, Turn }
 // A task saves its name, the name of its buffer's owner (or 0), and whether that buffer is new.
 type Firmware {
   rng: random.Rng,
+  // A child declares fewer descendants than this.
+  spread: Int,
   routine: Routine? = none,
   names: u32 = 0,
   // What the last dispatch did.
@@ -19,7 +21,7 @@ type Firmware {
 }
 
 // Most plans keep the kernel's rules, so that commands live long enough to get in each other's way.
-fn choose_plan(edit rng: random.Rng, has_buffer: Bool) -> Plan {
+fn choose_plan(edit rng: random.Rng, has_buffer: Bool, spread: Int) -> Plan {
   channel = rng.below(2)
   page = u32(rng.below(100))
   var plan = Plan {
@@ -39,7 +41,7 @@ fn choose_plan(edit rng: random.Rng, has_buffer: Bool) -> Plan {
   }
 
   match rng.below(12) {
-    0..=3 => plan.spawns = List.filled_by(Size(rng.below(4)), _ => Size(rng.below(3)))
+    0..=3 => plan.spawns = List.filled_by(Size(rng.below(4)), _ => Size(rng.below(spread)))
     4..=6 => plan.next = if has_buffer { :read(channel, page) } else { :take_buffer }
     7 => plan.next = if has_buffer { :program(channel, page) } else { :go_on }
     8 => plan.next = :erase(channel, page)
@@ -69,7 +71,7 @@ fn improvise(edit firmware: Firmware, edit task: Task) -> Next {
   if task.saved[2] == 1 { task.buffer().store_le32(0, name) }
   task.saved[2] = 0
 
-  var plan = choose_plan(edit firmware.rng, task.saved[1] != 0)
+  var plan = choose_plan(edit firmware.rng, task.saved[1] != 0, firmware.spread)
   if task.saved[1] == name and firmware.rng.chance(0.2) and plan.next is :join | :erase(_, _) {
     plan.release = :before_spawning
   }
@@ -134,10 +136,10 @@ fn Run.submit(edit self, id: Int, children: Size) {
 }
 
 fn Run.start(edit self, transfer: Transfer) -> Request {
-  Transfer { operation, channel, page, command, .. } = transfer
+  Transfer { operation, channel, page, buffer, command } = transfer
   expect not @stamps.has(channel) and not @aborted.has(command)
   @stamps[channel] = @kernel.transfer_bytes(channel)?.le32(0)
-  Request { operation, channel, page, command }
+  Request { operation, channel, page, buffer, command }
 }
 
 fn Run.dispatch(edit self) -> Bool {
@@ -176,17 +178,22 @@ fn Run.compare(edit self) {
 type Records = u16 where it <= 24
 type Buffers = u16 where it <= 3
 
-fn run_at_random(seed: u32, records: Records, buffers: Buffers) {
+fn run_at_random(seed: u32, records: u16, buffers: u16, spread: Int = 3) {
   limits = Limits { commands: 5, records, buffers, buffer_size: 4, channels: 2 }
   var table = StepTable<Firmware>.new(), rng = random.stream(seed, 0)
-  firmware = Firmware { rng: random.stream(seed, 1), routine: table.routine([improvise], clean_up) }
+  firmware = Firmware {
+    rng: random.stream(seed, 1),
+    spread,
+    routine: table.routine([improvise], clean_up),
+  }
+
   var run = Run { kernel: Kernel.new(table, limits), firmware, model: Model.new(limits) }
 
   // Slow hardware leaves long queues for aborts to cut into.
   interrupts = rng.between(2, 12)
   for _ in 0..400 {
     match rng.below(40) {
-      0..=5 => run.submit(rng.below(6), Size(rng.below(8)))
+      0..=5 => run.submit(rng.below(6), Size(rng.below(spread * spread - 1)))
       6 => run.abort(rng.below(6))
       n if n < 7 + interrupts => run.interrupt(rng.below(2), rng.chance(0.9))
       else => _ = run.dispatch()
@@ -221,4 +228,11 @@ test "the kernel agrees with the model at any size" (
 
 test "the kernel agrees with the model while commands compete for buffers" {
   run_at_random(u32(each(0..40)), 24, each(u16(1), 3))
+}
+
+test "the kernel agrees with the model while children split again and again" (
+  seed: u32,
+  buffers: Buffers,
+) {
+  run_at_random(seed, records: 64, buffers: 3 * buffers, spread: 8)
 }
