@@ -8,7 +8,7 @@ internal type Link { previous: u16 = 0, next: u16 = 0 }
 // A record may be in only one of the queues that share a table. An empty queue's ends are stale.
 internal type Queue { first: u16 = 0, last: u16 = 0, internal readonly size: u16 = 0 }
 
-internal fn new_links(records: u16) -> List<Link> { List.filled(records, Link {}) }
+internal fn new_links(records: Size) -> List<Link> { List.filled(records, Link {}) }
 
 internal fn Queue.new() -> Queue { Queue {} }
 

@@ -3,8 +3,8 @@
 // A task's record, with its links, and a command's entry in the table of commands. A package can't
 // ask for a type's size, so test/sizes.sh measures these in an optimized build. A test or
 // development build lays them out less tightly.
-pub const record_bytes = 40
-pub const command_bytes = 10
+pub const record_bytes = 38
+pub const command_bytes = 8
 
 // A command is blocked while all of its tasks wait for a buffer, a channel, the hardware or their
 // children. Its bytes are its entry and the records that it's using. Peaks are since the kernel was

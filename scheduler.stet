@@ -3,9 +3,13 @@
 
 import ./queues { Link, Queue, new_links }
 import ./report { Report, command_bytes, record_bytes }
+import ./rings { Rings }
 
-// Stands for no record or no buffer. It's never one's number, since there are at most this many.
-const absent: u16 = 0xffff
+// Tasks are numbered from 1. This number has a record too, but no task ever gets it.
+const no_task: u16 = 0
+
+// This is never a buffer's number, since there are at most this many.
+const no_buffer: u16 = 0xffff
 
 // All of a kernel's memory is allocated from these when it's made. Records refer to each other by
 // 16-bit numbers, which is what keeps them small.
@@ -78,11 +82,12 @@ NoTransfer is Shown {
 }
 
 type Status =
-  | free
+  | ended
   | ready
   | running
-  // This many children haven't ended yet.
-  | joining(u16)
+  // This has how many children haven't ended yet, and where they are in their command's ring: the
+  // record before the first of them, and the last.
+  | joining(u16, u16, u16)
   | awaiting_buffer
   // This has the channel and the page. As a record of their own, they'd add 4 bytes to a Record.
   | awaiting_channel(Operation, u16, u32)
@@ -91,14 +96,14 @@ type Status =
 // All that's kept of a task between its steps.
 internal type Record {
   internal readonly saved: Saved = [0; 3],
-  status: Status = :free,
+  status: Status = :ended,
   // Where the task resumes, as an index into the step table.
   internal readonly step: u16 = 0,
   internal readonly command: u16 = 0,
-  parent: u16 = absent,
+  parent: u16 = no_task,
   // How many descendants the task may have at one time.
   internal readonly declared: u16 = 0,
-  buffer: u16 = absent,
+  buffer: u16 = no_buffer,
   // If this is false, any buffer is an ancestor's, who can't release it before this task ends.
   owns_buffer: Bool = false,
   internal readonly has_failed: Bool = false,
@@ -111,9 +116,11 @@ fn Record.own(edit self, buffer: u16) {
 
 type Command {
   // The command is in flight while it has any.
-  tasks: Queue = Queue(),
+  tasks: u16 = 0,
   // How many of those are ready or running. The command is blocked while none are.
   runnable: u16 = 0,
+  // The last record in the command's ring, which its first task follows.
+  newest: u16 = no_task,
   // Once this is set, none of the command's steps run, and it's how the command will complete.
   stop: Outcome? = none,
 }
@@ -122,14 +129,15 @@ type Command {
 type Buffers { count: u16, links: List<Link>, free: Queue, waiting: Queue = Queue() }
 
 // `active` is the task whose transfer the hardware has. Tasks wait only while there is one.
-type Channel { active: u16 = absent, waiting: Queue = Queue() }
+type Channel { active: u16 = no_task, waiting: Queue = Queue() }
 
-fn Command.bytes(self) -> Int { command_bytes + record_bytes * Int(@tasks.size) }
+fn Command.bytes(self) -> Int { command_bytes + record_bytes * Int(@tasks) }
 
 // These are kept up as tasks change, so that a report takes constant time too.
 type Counts {
   commands: Int = 0,
   peak_commands: Int = 0,
+  records: Int = 0,
   peak_records: Int = 0,
   peak_reserved: Int = 0,
   blocked_commands: Int = 0,
@@ -137,14 +145,22 @@ type Counts {
   peak_blocked_bytes: Int = 0,
 }
 
+fn Counts.add_records(edit self, count: u16) {
+  @records += count
+  @peak_records = max(@peak_records, @records)
+}
+
 internal type Scheduler {
   internal readonly records: List<Record>,
   commands: List<Command>,
   // These link the queue that each record's status puts it in.
   links: List<Link>,
-  // These link each command's tasks, so that an abort can find them.
-  command_links: List<Link>,
-  free: Queue,
+  // Each command has a ring of its records in the order that they were made, so that an abort can
+  // find them. The free records are in a ring with no_task. A step's children move between the two
+  // together, so one that has ended keeps its place until the join, for which time it's reserved.
+  rings: Rings,
+  // The running step's children are the free records up to this one.
+  newest_child: u16 = no_task,
   ready: Queue = Queue(),
   // The records that are promised to the commands in flight, whether or not they're in use.
   reserved: u16 = 0,
@@ -154,15 +170,13 @@ internal type Scheduler {
 }
 
 internal fn Scheduler.new(limits: Limits) -> Scheduler {
-  (links, free) = queue_of_all(limits.records)
   (buffer_links, free_buffers) = queue_of_all(limits.buffers)
 
   Scheduler {
-    records: List.filled(limits.records, Record {}),
+    records: List.filled(Int(limits.records) + 1, Record {}),
     commands: List.filled(limits.commands, Command {}),
-    links,
-    command_links: new_links(limits.records),
-    free,
+    links: new_links(Int(limits.records) + 1),
+    rings: Rings.new(limits.records),
     buffers: Buffers { count: limits.buffers, links: buffer_links, free: free_buffers },
     channels: List.filled(limits.channels, Channel {}),
   }
@@ -174,42 +188,47 @@ fn queue_of_all(count: u16) -> (List<Link>, Queue) {
   (links, queue)
 }
 
+fn Scheduler.capacity(self) -> Int { @records.size - 1 }
+
 internal fn Scheduler.admit(edit self, id: Int, step: u16, saved: Saved, children: Size)
     fails Refusal {
-  spec is_id_free = (old @commands).get(id) is some(slot) and slot.tasks.size == 0
+  spec is_id_free = (old @commands).get(id) is some(slot) and slot.tasks == 0
 
-  claim succeeds == (is_id_free and old @reserved + 1 + children <= @records.size)
-  claim if succeeds { @reserved == old @reserved + 1 + children } else { identical(self, old self) }
+  tested claim succeeds == (is_id_free and old @reserved + 1 + children <= @capacity())
+  tested claim if succeeds {
+    @reserved == old @reserved + 1 + children
+  } else {
+    identical(self, old self)
+  }
 
   // No record is promised twice.
-  claim if succeeds { @reserved <= @records.size }
+  tested claim if succeeds { @reserved <= @capacity() }
 
   command = @commands.get(id) else fail :no_such_id
-  if command.tasks.size > 0 { fail :id_in_use }
-  if children >= @records.size { fail :too_large }
-  if children >= @records.size - @reserved { fail :no_room }
+  if command.tasks > 0 { fail :id_in_use }
+  if children >= @capacity() { fail :too_large }
+  if children >= @capacity() - @reserved { fail :no_room }
 
   @reserved += u16(1 + children)
   @counts.peak_reserved = max(@counts.peak_reserved, @reserved)
   @counts.commands += 1
   @counts.peak_commands = max(@counts.peak_commands, @counts.commands)
-  @commands[id] = Command {}
-  @create(Record { saved, step, command: u16(id), declared: u16(children) })
+  task = @rings.split_off(no_task)
+  @commands[id] = Command { tasks: 1, runnable: 1, newest: task }
+  @counts.add_records(1)
+  @create(task, Record { saved, step, command: u16(id), declared: u16(children) })
 }
 
 // The caller has checked that the parent declared this child and the child's own descendants.
 internal fn Scheduler.spawn(edit self, parent: u16, step: u16, saved: Saved, declared: u16) {
   Record { command, buffer, .. } = @records[parent]
-  @create(Record { saved, step, command, parent, declared, buffer })
+  @newest_child = @rings.after(@newest_child)
+  @create(@newest_child, Record { saved, step, command, parent, declared, buffer })
 }
 
-fn Scheduler.create(edit self, record: Record) {
-  task = @free.pop(@links) else panic("every task's record was reserved at admission")
+fn Scheduler.create(edit self, task: u16, record: Record) {
+  if task == no_task { panic("every task's record was reserved at admission") }
   @records[task] = record
-  edit command = @commands[record.command]
-  command.tasks.push(edit @command_links, task)
-  command.runnable += 1
-  @counts.peak_records = max(@counts.peak_records, @records.size - @free.size)
   @make_ready(task)
 }
 
@@ -269,16 +288,23 @@ internal fn Scheduler.fault(edit self, command: u16, fault: Fault) {
 // Stops a command, and wakes those of its tasks that wait in a queue, so that they can end. It
 // frees nothing itself: a buffer is released only when its owner ends.
 internal fn Scheduler.abort(edit self, id: Int) -> Bool {
-  claim leaves_hardware_alone(old self, self)
+  tested claim leaves_hardware_alone(old self, self)
 
   edit command = @commands.get(id) else return false
-  if command.tasks.size == 0 { return false }
+  if command.tasks == 0 { return false }
   if command.stop is none { command.stop = :aborted }
 
-  var unvisited = copy command.tasks
-  while unvisited.pop(@command_links) is some(task) { @cancel_wait(task) }
+  newest = command.newest
+  var task = newest
 
-  true
+  // A ring has no more records than there are, and saying so shows that this ends.
+  for _ in 0..@records.size {
+    task = @rings.after(task)
+    @cancel_wait(task)
+    if task == newest { return true }
+  }
+
+  panic("a command's ring comes back to its newest record")
 }
 
 // No buffer has changed hands, no channel has been freed, and no task that waits for the hardware
@@ -291,7 +317,7 @@ spec fn leaves_hardware_alone(before: Scheduler, after: Scheduler) -> Bool {
     and every task, record in before.records {
       after.records[task].buffer == record.buffer
         and after.records[task].owns_buffer == record.owns_buffer
-        and if record.status is :on_flash(_) | :joining(_) {
+        and if record.status is :on_flash(_) | :joining(_, _, _) {
           after.records[task].status == record.status
         }
     }
@@ -302,8 +328,8 @@ fn Scheduler.cancel_wait(edit self, task: u16) {
     :awaiting_buffer => @buffers.waiting.remove(edit @links, task)
     :awaiting_channel(_, channel, _) => @channels[channel].waiting.remove(edit @links, task)
     // The hardware can't be interrupted, and a parent has to outlast its children.
-    :on_flash(_) | :joining(_) => return
-    :free | :ready | :running => return
+    :on_flash(_) | :joining(_, _, _) => return
+    :ended | :ready | :running => return
   }
 
   @wake(task)
@@ -311,19 +337,28 @@ fn Scheduler.cancel_wait(edit self, task: u16) {
 
 // Has the running task wait for the children that it has just spawned. None of them has run yet.
 internal fn Scheduler.join(edit self, task: u16, children: u16) {
-  if children == 0 { @make_ready(task) } else { @suspend(task, :joining(children)) }
+  if children == 0 { return @make_ready(task) }
+  edit command = @commands[@records[task].command]
+  before = command.newest
+  last = replace(edit @newest_child, no_task)
+  command.newest = last
+  command.tasks += children
+  command.runnable += children
+  @rings.move_run(no_task, last, target: before)
+  @counts.add_records(children)
+  @suspend(task, :joining(children, before, last))
 }
 
 internal fn Scheduler.buffer_of(self, task: u16) -> u16 fails Fault {
   buffer = @records[task].buffer
-  if buffer == absent { fail :no_buffer }
+  if buffer == no_buffer { fail :no_buffer }
   buffer
 }
 
 // A task that has a buffer, even its parent's, may not wait for another. So no holder of a buffer
 // depends on a task that's waiting for one, and the waiting always ends.
 internal fn Scheduler.take_buffer(edit self, task: u16) fails Fault {
-  if @records[task].buffer != absent { fail :second_buffer }
+  if @records[task].buffer != no_buffer { fail :second_buffer }
   if @buffers.count == 0 { fail :no_buffer }
   if @buffers.free.pop(@buffers.links) is some(buffer) {
     @records[task].own(buffer)
@@ -339,7 +374,7 @@ internal fn Scheduler.release_buffer(edit self, task: u16, children: u16) fails 
   buffer = @buffer_of(task)
   edit record = @records[task]
   if children > 0 or not record.owns_buffer { fail :buffer_is_shared }
-  record.buffer = absent
+  record.buffer = no_buffer
   record.owns_buffer = false
   @pass_on(buffer)
 }
@@ -362,15 +397,15 @@ internal fn Scheduler.request(
   channel: Int,
   page: u32,
 ) -> Transfer? fails Fault {
-  claim if succeeds {
-    (result is not none) == ((old @channels)[channel].active == absent)
+  tested claim if succeeds {
+    (result is not none) == ((old @channels)[channel].active == no_task)
   }
 
   if not 0 <= channel < @channels.size { fail :no_such_channel }
-  if operation is not :erase and @records[task].buffer == absent { fail :no_buffer }
+  if operation is not :erase and @records[task].buffer == no_buffer { fail :no_buffer }
 
   @suspend(task, :awaiting_channel(operation, u16(channel), page))
-  if @channels[channel].active == absent { return @start_transfer(task) }
+  if @channels[channel].active == no_task { return @start_transfer(task) }
   @channels[channel].waiting.push(edit @links, task)
   none
 }
@@ -398,14 +433,14 @@ internal fn Scheduler.buffer_on(self, channel: Int) -> u16? {
 
 fn Scheduler.active_on(self, channel: Int) -> u16? {
   task = (try @channels.get(channel)).active
-  if task == absent { none } else { task }
+  if task == no_task { none } else { task }
 }
 
 // Wakes the task whose transfer has ended, and returns the channel's next transfer.
 internal fn Scheduler.finish_transfer(edit self, channel: Int, is_ok: Bool) -> Transfer?
     fails NoTransfer {
   task = @active_on(channel) else fail NoTransfer { channel }
-  @channels[channel].active = absent
+  @channels[channel].active = no_task
   if not is_ok { @records[task].has_failed = true }
   @wake(task)
   @start_transfer(try @channels[channel].waiting.pop(@links))
@@ -415,13 +450,10 @@ internal fn Scheduler.finish_transfer(edit self, channel: Int, is_ok: Bool) -> T
 internal fn Scheduler.end(edit self, task: u16) -> Completion? {
   Record { command, parent, buffer, owns_buffer, has_failed, .. } = @records[task]
   if owns_buffer { @pass_on(buffer) }
-  @records[task].status = :free
-  @commands[command].tasks.remove(edit @command_links, task)
-
-  // The record that was used last is the likeliest to be in the cache.
-  @free.push_front(edit @links, task)
-
-  if parent == absent { return @complete(task) }
+  @records[task].status = :ended
+  @commands[command].tasks -= 1
+  @counts.records -= 1
+  if parent == no_task { return @complete(task) }
   @count_ended_child(parent, has_failed)
 
   // This comes after any parent has been woken, so the command isn't counted as blocked in between.
@@ -430,21 +462,45 @@ internal fn Scheduler.end(edit self, task: u16) -> Completion? {
 }
 
 fn Scheduler.count_ended_child(edit self, parent: u16, has_failed: Bool) {
-  claim (old @records)[parent].status is :joining(children)
+  tested claim (old @records)[parent].status is :joining(children, _, _)
     and if children == 1 {
       @records[parent].status is :ready and @ready.size == old @ready.size + 1
     } else {
-      @records[parent].status is :joining(left) and left == children - 1 and @ready == old @ready
+      @records[parent].status is :joining(left, _, _)
+        and left == children - 1
+        and @ready == old @ready
     }
 
   edit record = @records[parent]
-  :joining(children) = record.status else panic("a task's parent waits until it ends")
+  :joining(children, before, last) = record.status else panic("a task's parent waits until it ends")
   if has_failed { record.has_failed = true }
-  if children == 1 { @wake(parent) } else { record.status = :joining(children - 1) }
+  if children != 1 {
+    record.status = :joining(children - 1, before, last)
+    return
+  }
+
+  @free_children(record.command, before, last)
+  @wake(parent)
+}
+
+// The records go to the front of the free ones, since they're the likeliest to be in the cache.
+fn Scheduler.free_children(edit self, id: u16, before: u16, last: u16) {
+  edit command = @commands[id]
+  if last == command.newest {
+    command.newest = before
+  } else {
+    edit neighbor = @records[@records[@rings.after(last)].parent]
+    :joining(children, _, its_last) =
+      neighbor.status else panic("a task's parent waits until it ends")
+    neighbor.status = :joining(children, before, its_last)
+  }
+
+  @rings.move_run(before, last, target: no_task)
 }
 
 fn Scheduler.complete(edit self, task: u16) -> Completion {
   record = @records[task]
+  @rings.move_run(task, task, target: no_task)
   @reserved -= 1 + record.declared
   @counts.commands -= 1
   command = @commands[record.command]
@@ -456,7 +512,7 @@ internal fn Scheduler.report(self) -> Report {
   Report {
     commands: @counts.commands,
     peak_commands: @counts.peak_commands,
-    records: @records.size - @free.size,
+    records: @counts.records,
     peak_records: @counts.peak_records,
     reserved_records: @reserved,
     peak_reserved_records: @counts.peak_reserved,

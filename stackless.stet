@@ -111,8 +111,8 @@ pub fn Task.go_to(edit self, position: Int) fails Fault {
 // task has a buffer, the child shares it.
 pub fn Task.spawn(edit self, routine: Routine, saved: Saved = [0; 3], children: Size = 0)
     fails Fault {
-  claim succeeds == (1 + children <= old @spare_records)
-  claim @spare_records == old @spare_records - if succeeds { 1 + children } else { 0 }
+  tested claim succeeds == (1 + children <= old @spare_records)
+  tested claim @spare_records == old @spare_records - if succeeds { 1 + children } else { 0 }
 
   if children >= @spare_records { fail :too_many_children }
   @spare_records -= u16(1 + children)
