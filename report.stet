@@ -1,9 +1,9 @@
 // What a kernel says about its use of memory.
 
-// A task's record, with its links, and a command's entry in the table of commands. A package can't
-// ask for a type's size, so test/sizes.sh measures these in an optimized build. A test or
-// development build lays them out less tightly.
-pub const record_bytes = 38
+// A task's record, with its link in a ring, and a command's entry in the table of commands. A
+// package can't ask for a type's size, so test/sizes.sh measures these in an optimized build. A
+// test or development build lays them out less tightly.
+pub const record_bytes = 34
 pub const command_bytes = 8
 
 // A command is blocked while all of its tasks wait for a buffer, a channel, the hardware or their

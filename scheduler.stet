@@ -1,15 +1,11 @@
 // Keeps the records of the tasks in flight, and decides which one runs next. It knows nothing of
 // what a step does, so it isn't generic, and its claims hold for any firmware.
 
-import ./queues { Link, Queue, new_links }
+import ./records {
+  Operation, ReadyQueue, Record, Saved, Status, WaitQueue, awaiting, no_buffer, no_task, unlink,
+}
 import ./report { Report, command_bytes, record_bytes }
 import ./rings { Rings }
-
-// Tasks are numbered from 1. This number has a record too, but no task ever gets it.
-const no_task: u16 = 0
-
-// This is never a buffer's number, since there are at most this many.
-const no_buffer: u16 = 0xffff
 
 // All of a kernel's memory is allocated from these when it's made. Records refer to each other by
 // 16-bit numbers, which is what keeps them small.
@@ -21,9 +17,6 @@ pub data Limits {
   buffer_size: u32 = 4096,
   channels: u16 = 0,
 }
-
-// What a task keeps from one step to the next.
-pub type Saved = [u32; 3]
 
 // Why a command wasn't admitted. Only `no_room` is worth retrying as it is.
 pub type Refusal = no_such_id | id_in_use | too_large | no_room
@@ -68,9 +61,6 @@ pub type Outcome = succeeded | failed | aborted | faulted(Fault)
 // `saved` has the values that the command's first task ended with.
 pub data Completion { command: u16, outcome: Outcome, saved: Saved }
 
-// An erase clears the block that the page is in.
-pub type Operation = read | program | erase
-
 // Work for the hardware. An erase has no buffer.
 pub data Transfer { operation: Operation, channel: u16, page: u32, buffer: u16?, command: u16 }
 
@@ -79,39 +69,6 @@ pub data NoTransfer { channel: Int }
 
 NoTransfer is Shown {
   fn text(self) -> Text { "channel {@channel} has no transfer in progress" }
-}
-
-type Status =
-  | ended
-  | ready
-  | running
-  // This has how many children haven't ended yet, and where they are in their command's ring: the
-  // record before the first of them, and the last.
-  | joining(u16, u16, u16)
-  | awaiting_buffer
-  // This has the channel and the page. As a record of their own, they'd add 4 bytes to a Record.
-  | awaiting_channel(Operation, u16, u32)
-  | on_flash(Operation)
-
-// All that's kept of a task between its steps.
-internal type Record {
-  internal readonly saved: Saved = [0; 3],
-  status: Status = :ended,
-  // Where the task resumes, as an index into the step table.
-  internal readonly step: u16 = 0,
-  internal readonly command: u16 = 0,
-  parent: u16 = no_task,
-  // How many descendants the task may have at one time.
-  internal readonly declared: u16 = 0,
-  buffer: u16 = no_buffer,
-  // If this is false, any buffer is an ancestor's, who can't release it before this task ends.
-  owns_buffer: Bool = false,
-  internal readonly has_failed: Bool = false,
-}
-
-fn Record.own(edit self, buffer: u16) {
-  @buffer = buffer
-  @owns_buffer = true
 }
 
 type Command {
@@ -125,11 +82,11 @@ type Command {
   stop: Outcome? = none,
 }
 
-// Tasks wait only while no buffer is free.
-type Buffers { count: u16, links: List<Link>, free: Queue, waiting: Queue = Queue() }
+// The free buffers are a stack, of the first `free` numbers. Tasks wait only while it's empty.
+type Buffers { numbers: List<u16>, free: u16, waiting: WaitQueue = WaitQueue() }
 
-// `active` is the task whose transfer the hardware has. Tasks wait only while there is one.
-type Channel { active: u16 = no_task, waiting: Queue = Queue() }
+// The hardware has the transfer of the first task in the queue, and `operation` is that one's.
+type Channel { queue: WaitQueue = WaitQueue(), operation: Operation = :read }
 
 fn Command.bytes(self) -> Int { command_bytes + record_bytes * Int(@tasks) }
 
@@ -153,15 +110,13 @@ fn Counts.add_records(edit self, count: u16) {
 internal type Scheduler {
   internal readonly records: List<Record>,
   commands: List<Command>,
-  // These link the queue that each record's status puts it in.
-  links: List<Link>,
   // Each command has a ring of its records in the order that they were made, so that an abort can
   // find them. The free records are in a ring with no_task. A step's children move between the two
   // together, so one that has ended keeps its place until the join, for which time it's reserved.
   rings: Rings,
   // The running step's children are the free records up to this one.
   newest_child: u16 = no_task,
-  ready: Queue = Queue(),
+  ready: ReadyQueue = ReadyQueue(),
   // The records that are promised to the commands in flight, whether or not they're in use.
   reserved: u16 = 0,
   buffers: Buffers,
@@ -170,22 +125,14 @@ internal type Scheduler {
 }
 
 internal fn Scheduler.new(limits: Limits) -> Scheduler {
-  (buffer_links, free_buffers) = queue_of_all(limits.buffers)
-
+  numbers = List.filled_by(limits.buffers, at => u16(limits.buffers - 1 - at))
   Scheduler {
     records: List.filled(Int(limits.records) + 1, Record {}),
     commands: List.filled(limits.commands, Command {}),
-    links: new_links(Int(limits.records) + 1),
     rings: Rings.new(limits.records),
-    buffers: Buffers { count: limits.buffers, links: buffer_links, free: free_buffers },
+    buffers: Buffers { numbers, free: limits.buffers },
     channels: List.filled(limits.channels, Channel {}),
   }
-}
-
-fn queue_of_all(count: u16) -> (List<Link>, Queue) {
-  var links = new_links(count), queue = Queue()
-  for number in 0..count { queue.push(edit links, number) }
-  (links, queue)
 }
 
 fn Scheduler.capacity(self) -> Int { @records.size - 1 }
@@ -233,11 +180,7 @@ fn Scheduler.create(edit self, task: u16, record: Record) {
 }
 
 // Returns the task that has been ready the longest. The caller has to say what becomes of it.
-internal fn Scheduler.start_next(edit self) -> u16? {
-  task = try @ready.pop(@links)
-  @records[task].status = :running
-  task
-}
+internal fn Scheduler.start_next(edit self) -> u16? { @ready.pop(edit @records) }
 
 internal fn Scheduler.save(edit self, task: u16, step: u16, saved: Saved, has_failed: Bool) {
   edit record = @records[task]
@@ -246,10 +189,7 @@ internal fn Scheduler.save(edit self, task: u16, step: u16, saved: Saved, has_fa
   record.has_failed = has_failed
 }
 
-internal fn Scheduler.make_ready(edit self, task: u16) {
-  @records[task].status = :ready
-  @ready.push(edit @links, task)
-}
+internal fn Scheduler.make_ready(edit self, task: u16) { @ready.push(edit @records, task) }
 
 // Takes the running task off the processor until something wakes it.
 fn Scheduler.suspend(edit self, task: u16, status: Status) {
@@ -276,6 +216,7 @@ fn Scheduler.wake(edit self, task: u16) {
   }
 
   command.runnable += 1
+  @records[task].status = :not_waiting
   @make_ready(task)
 }
 
@@ -311,28 +252,38 @@ internal fn Scheduler.abort(edit self, id: Int) -> Bool {
 // or for its children has been woken.
 spec fn leaves_hardware_alone(before: Scheduler, after: Scheduler) -> Bool {
   after.buffers.free == before.buffers.free
+    and after.buffers.numbers == before.buffers.numbers
     and after.channels.size == before.channels.size
-    and (every at, channel in before.channels { after.channels[at].active == channel.active })
+    and (every at, channel in before.channels {
+      after.channels[at].queue.first == channel.queue.first
+    })
     and after.records.size == before.records.size
     and every task, record in before.records {
       after.records[task].buffer == record.buffer
-        and after.records[task].owns_buffer == record.owns_buffer
-        and if record.status is :on_flash(_) | :joining(_, _, _) {
-          after.records[task].status == record.status
-        }
+        and after.records[task].parent == record.parent
+        and if record.status is :on_flash | :joining { after.records[task].status == record.status }
     }
 }
 
 fn Scheduler.cancel_wait(edit self, task: u16) {
   match @records[task].status {
-    :awaiting_buffer => @buffers.waiting.remove(edit @links, task)
-    :awaiting_channel(_, channel, _) => @channels[channel].waiting.remove(edit @links, task)
+    :awaiting_buffer => @buffers.waiting.remove(edit @records, task)
+    :awaiting_read | :awaiting_program | :awaiting_erase => @leave_channel(task)
     // The hardware can't be interrupted, and a parent has to outlast its children.
-    :on_flash(_) | :joining(_, _, _) => return
-    :ended | :ready | :running => return
+    :on_flash | :joining => return
+    :not_waiting => return
   }
 
   @wake(task)
+}
+
+// Only the last task in a channel's queue knows its channel, and only that one needs to.
+fn Scheduler.leave_channel(edit self, task: u16) {
+  if edit @channels.get(@records[task].next) is some(channel) and channel.queue.last == task {
+    channel.queue.remove(edit @records, task)
+  } else {
+    unlink(edit @records, task)
+  }
 }
 
 // Has the running task wait for the children that it has just spawned. None of them has run yet.
@@ -346,7 +297,11 @@ internal fn Scheduler.join(edit self, task: u16, children: u16) {
   command.runnable += children
   @rings.move_run(no_task, last, target: before)
   @counts.add_records(children)
-  @suspend(task, :joining(children, before, last))
+  edit record = @records[task]
+  record.awaited = children
+  record.previous = before
+  record.next = last
+  @suspend(task, :joining)
 }
 
 internal fn Scheduler.buffer_of(self, task: u16) -> u16 fails Fault {
@@ -359,33 +314,38 @@ internal fn Scheduler.buffer_of(self, task: u16) -> u16 fails Fault {
 // depends on a task that's waiting for one, and the waiting always ends.
 internal fn Scheduler.take_buffer(edit self, task: u16) fails Fault {
   if @records[task].buffer != no_buffer { fail :second_buffer }
-  if @buffers.count == 0 { fail :no_buffer }
-  if @buffers.free.pop(@buffers.links) is some(buffer) {
-    @records[task].own(buffer)
+  if @buffers.free > 0 {
+    @buffers.free -= 1
+    @records[task].buffer = @buffers.numbers[@buffers.free]
     return @make_ready(task)
   }
 
+  if @buffers.numbers.is_empty() { fail :no_buffer }
   @suspend(task, :awaiting_buffer)
-  @buffers.waiting.push(edit @links, task)
+  @buffers.waiting.push(edit @records, task)
+}
+
+// A parent can't take or release a buffer while it has children, and no_task's record has none.
+fn Scheduler.owns_buffer(self, task: u16) -> Bool {
+  @records[task].buffer != @records[@records[task].parent].buffer
 }
 
 // `children` is how many the running task has spawned in this step.
 internal fn Scheduler.release_buffer(edit self, task: u16, children: u16) fails Fault {
   buffer = @buffer_of(task)
-  edit record = @records[task]
-  if children > 0 or not record.owns_buffer { fail :buffer_is_shared }
-  record.buffer = no_buffer
-  record.owns_buffer = false
+  if children > 0 or not @owns_buffer(task) { fail :buffer_is_shared }
+  @records[task].buffer = no_buffer
   @pass_on(buffer)
 }
 
 // A buffer goes straight to the task that has waited longest, so that no later one can take it.
 fn Scheduler.pass_on(edit self, buffer: u16) {
-  if @buffers.waiting.pop(@links) is some(task) {
-    @records[task].own(buffer)
+  if @buffers.waiting.pop(@records) is some(task) {
+    @records[task].buffer = buffer
     @wake(task)
   } else {
-    @buffers.free.push_front(edit @buffers.links, buffer)
+    @buffers.numbers[@buffers.free] = buffer
+    @buffers.free += 1
   }
 }
 
@@ -398,59 +358,50 @@ internal fn Scheduler.request(
   page: u32,
 ) -> Transfer? fails Fault {
   tested claim if succeeds {
-    (result is not none) == ((old @channels)[channel].active == no_task)
+    (result is not none) == ((old @channels)[channel].queue.first == no_task)
   }
 
   if not 0 <= channel < @channels.size { fail :no_such_channel }
   if operation is not :erase and @records[task].buffer == no_buffer { fail :no_buffer }
 
-  @suspend(task, :awaiting_channel(operation, u16(channel), page))
-  if @channels[channel].active == no_task { return @start_transfer(task) }
-  @channels[channel].waiting.push(edit @links, task)
-  none
+  @suspend(task, awaiting(operation))
+  @records[task].awaited = page
+  is_idle = @channels[channel].queue.first == no_task
+  @channels[channel].queue.push(edit @records, task, label: u16(channel))
+  if is_idle { @start_transfer(task, operation, u16(channel)) } else { none }
 }
 
-fn Scheduler.start_transfer(edit self, task: u16) -> Transfer {
-  :awaiting_channel(operation, channel, page) =
-    @records[task].status else panic("only a task with a request gets a channel")
-
-  @channels[channel].active = task
-  @records[task].status = :on_flash(operation)
-  Transfer {
-    operation,
-    channel,
-    page,
-    buffer: @buffer_on(channel),
-    command: @records[task].command,
-  }
+fn Scheduler.start_transfer(edit self, task: u16, operation: Operation, channel: u16) -> Transfer {
+  edit record = @records[task]
+  record.status = :on_flash
+  @channels[channel].operation = operation
+  buffer: u16? = if operation is :erase { none } else { record.buffer }
+  Transfer { operation, channel, page: record.awaited, buffer, command: record.command }
 }
 
 // The buffer that the hardware is using on this channel.
 internal fn Scheduler.buffer_on(self, channel: Int) -> u16? {
-  record = @records[try @active_on(channel)]
-  if record.status is :on_flash(:erase) { none } else { record.buffer }
-}
-
-fn Scheduler.active_on(self, channel: Int) -> u16? {
-  task = (try @channels.get(channel)).active
-  if task == no_task { none } else { task }
+  Channel { queue, operation } = try @channels.get(channel)
+  if queue.first == no_task or operation is :erase { none } else { @records[queue.first].buffer }
 }
 
 // Wakes the task whose transfer has ended, and returns the channel's next transfer.
 internal fn Scheduler.finish_transfer(edit self, channel: Int, is_ok: Bool) -> Transfer?
     fails NoTransfer {
-  task = @active_on(channel) else fail NoTransfer { channel }
-  @channels[channel].active = no_task
+  if not 0 <= channel < @channels.size { fail NoTransfer { channel } }
+  task = @channels[channel].queue.pop(@records) else fail NoTransfer { channel }
+  next = @channels[channel].queue.first
   if not is_ok { @records[task].has_failed = true }
   @wake(task)
-  @start_transfer(try @channels[channel].waiting.pop(@links))
+  if next == no_task { return none }
+  operation = @records[next].status.request else panic("only a task with a request gets a channel")
+  @start_transfer(next, operation, u16(channel))
 }
 
 // Ends the running task. If it was its command's first, then it's also the last.
 internal fn Scheduler.end(edit self, task: u16) -> Completion? {
-  Record { command, parent, buffer, owns_buffer, has_failed, .. } = @records[task]
-  if owns_buffer { @pass_on(buffer) }
-  @records[task].status = :ended
+  Record { command, parent, buffer, has_failed, .. } = @records[task]
+  if @owns_buffer(task) { @pass_on(buffer) }
   @commands[command].tasks -= 1
   @counts.records -= 1
   if parent == no_task { return @complete(task) }
@@ -462,24 +413,22 @@ internal fn Scheduler.end(edit self, task: u16) -> Completion? {
 }
 
 fn Scheduler.count_ended_child(edit self, parent: u16, has_failed: Bool) {
-  tested claim (old @records)[parent].status is :joining(children, _, _)
+  spec children = (old @records)[parent].awaited
+
+  tested claim (old @records)[parent].status is :joining
+    and @records[parent].awaited == children - 1
     and if children == 1 {
-      @records[parent].status is :ready and @ready.size == old @ready.size + 1
+      @records[parent].status is :not_waiting and @ready.last == parent
     } else {
-      @records[parent].status is :joining(left, _, _)
-        and left == children - 1
-        and @ready == old @ready
+      @records[parent].status is :joining and @ready == old @ready
     }
 
   edit record = @records[parent]
-  :joining(children, before, last) = record.status else panic("a task's parent waits until it ends")
+  if record.status is not :joining { panic("a task's parent waits until it ends") }
   if has_failed { record.has_failed = true }
-  if children != 1 {
-    record.status = :joining(children - 1, before, last)
-    return
-  }
-
-  @free_children(record.command, before, last)
+  record.awaited -= 1
+  if record.awaited > 0 { return }
+  @free_children(record.command, before: record.previous, last: record.next)
   @wake(parent)
 }
 
@@ -489,10 +438,7 @@ fn Scheduler.free_children(edit self, id: u16, before: u16, last: u16) {
   if last == command.newest {
     command.newest = before
   } else {
-    edit neighbor = @records[@records[@rings.after(last)].parent]
-    :joining(children, _, its_last) =
-      neighbor.status else panic("a task's parent waits until it ends")
-    neighbor.status = :joining(children, before, its_last)
+    @records[@records[@rings.after(last)].parent].previous = before
   }
 
   @rings.move_run(before, last, target: no_task)
@@ -516,7 +462,7 @@ internal fn Scheduler.report(self) -> Report {
     peak_records: @counts.peak_records,
     reserved_records: @reserved,
     peak_reserved_records: @counts.peak_reserved,
-    free_buffers: @buffers.free.size,
+    free_buffers: @buffers.free,
     blocked_commands: @counts.blocked_commands,
     blocked_bytes: @counts.blocked_bytes,
     peak_bytes_per_blocked_command: @counts.peak_blocked_bytes,

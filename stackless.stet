@@ -3,6 +3,7 @@
 
 pub module
 
+import ./records
 import ./report
 import ./scheduler { Scheduler }
 
@@ -10,11 +11,11 @@ pub type Completion = scheduler.Completion
 pub type Fault = scheduler.Fault
 pub type Limits = scheduler.Limits
 pub type NoTransfer = scheduler.NoTransfer
-pub type Operation = scheduler.Operation
+pub type Operation = records.Operation
 pub type Outcome = scheduler.Outcome
 pub type Refusal = scheduler.Refusal
 pub type Report = report.Report
-pub type Saved = scheduler.Saved
+pub type Saved = records.Saved
 pub type Transfer = scheduler.Transfer
 
 // The memory that a kernel takes for each of Limits.records, and for each of Limits.commands.
