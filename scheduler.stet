@@ -88,7 +88,9 @@ type Buffers { numbers: List<u16>, free: u16, waiting: WaitQueue = WaitQueue() }
 // The hardware has the transfer of the first task in the queue, and `operation` is that one's.
 type Channel { queue: WaitQueue = WaitQueue(), operation: Operation = :read }
 
-fn Command.bytes(self) -> Int { command_bytes + record_bytes * Int(@tasks) }
+fn bytes_of(commands: Int, records: Int) -> Int {
+  command_bytes * commands + record_bytes * records
+}
 
 // These are kept up as tasks change, so that a report takes constant time too.
 type Counts {
@@ -98,8 +100,9 @@ type Counts {
   peak_records: Int = 0,
   peak_reserved: Int = 0,
   blocked_commands: Int = 0,
-  blocked_bytes: Int = 0,
-  peak_blocked_bytes: Int = 0,
+  blocked_records: Int = 0,
+  // The most that any one command had.
+  peak_blocked_records: Int = 0,
 }
 
 fn Counts.add_records(edit self, count: u16) {
@@ -197,24 +200,23 @@ fn Scheduler.suspend(edit self, task: u16, status: Status) {
   @lose_runnable(@records[task].command)
 }
 
+// Whether a command blocks is close to a coin toss, so this and `wake` count it with no branch.
 fn Scheduler.lose_runnable(edit self, id: u16) {
   edit command = @commands[id]
   command.runnable -= 1
-  if command.runnable > 0 { return }
-  @counts.blocked_commands += 1
-  @counts.blocked_bytes += command.bytes()
-  @counts.peak_blocked_bytes = max(@counts.peak_blocked_bytes, command.bytes())
+  blocked = Int(command.runnable == 0)
+  @counts.blocked_commands += blocked
+  @counts.blocked_records += blocked * command.tasks
+  @counts.peak_blocked_records = max(@counts.peak_blocked_records, blocked * command.tasks)
 }
 
 // Makes a task ready that was waiting. No task of a blocked command starts or ends, so the command
 // has the same bytes as when it blocked.
 fn Scheduler.wake(edit self, task: u16) {
   edit command = @commands[@records[task].command]
-  if command.runnable == 0 {
-    @counts.blocked_commands -= 1
-    @counts.blocked_bytes -= command.bytes()
-  }
-
+  blocked = Int(command.runnable == 0)
+  @counts.blocked_commands -= blocked
+  @counts.blocked_records -= blocked * command.tasks
   command.runnable += 1
   @records[task].status = :not_waiting
   @make_ready(task)
@@ -341,6 +343,9 @@ internal fn Scheduler.release_buffer(edit self, task: u16, children: u16) fails 
 // A buffer goes straight to the task that has waited longest, so that no later one can take it.
 fn Scheduler.pass_on(edit self, buffer: u16) {
   if @buffers.waiting.pop(@records) is some(task) {
+    // This queue can be so long that its records have left the cache.
+    @records.prefetch(@buffers.waiting.first)
+    @records.prefetch(@records[task].parent)
     @records[task].buffer = buffer
     @wake(task)
   } else {
@@ -455,6 +460,7 @@ fn Scheduler.complete(edit self, task: u16) -> Completion {
 }
 
 internal fn Scheduler.report(self) -> Report {
+  peak = @counts.peak_blocked_records
   Report {
     commands: @counts.commands,
     peak_commands: @counts.peak_commands,
@@ -464,7 +470,7 @@ internal fn Scheduler.report(self) -> Report {
     peak_reserved_records: @counts.peak_reserved,
     free_buffers: @buffers.free,
     blocked_commands: @counts.blocked_commands,
-    blocked_bytes: @counts.blocked_bytes,
-    peak_bytes_per_blocked_command: @counts.peak_blocked_bytes,
+    blocked_bytes: bytes_of(@counts.blocked_commands, @counts.blocked_records),
+    peak_bytes_per_blocked_command: if peak == 0 { 0 } else { bytes_of(1, peak) },
   }
 }
