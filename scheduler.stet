@@ -1,6 +1,7 @@
 // Keeps the records of the tasks in flight, and decides which one runs next. It knows nothing of
 // what a step does, so it isn't generic, and its claims hold for any firmware.
 
+import ./blocked { Blocked, TaskCount }
 import ./records {
   Operation, ReadyQueue, Record, Saved, Status, WaitQueue, awaiting, no_buffer, no_task, unlink,
 }
@@ -73,9 +74,7 @@ NoTransfer is Shown {
 
 type Command {
   // The command is in flight while it has any.
-  tasks: u16 = 0,
-  // How many of those are ready or running. The command is blocked while none are.
-  runnable: u16 = 0,
+  tasks: TaskCount = TaskCount(0),
   // The last record in the command's ring, which its first task follows.
   newest: u16 = no_task,
   // Once this is set, none of the command's steps run, and it's how the command will complete.
@@ -99,10 +98,7 @@ type Counts {
   records: Int = 0,
   peak_records: Int = 0,
   peak_reserved: Int = 0,
-  blocked_commands: Int = 0,
-  blocked_records: Int = 0,
-  // The most that any one command had.
-  peak_blocked_records: Int = 0,
+  blocked: Blocked = Blocked(),
 }
 
 fn Counts.add_records(edit self, count: u16) {
@@ -142,7 +138,7 @@ fn Scheduler.capacity(self) -> Int { @records.size - 1 }
 
 internal fn Scheduler.admit(edit self, id: Int, step: u16, saved: Saved, children: Size)
     fails Refusal {
-  spec is_id_free = (old @commands).get(id) is some(slot) and slot.tasks == 0
+  spec is_id_free = (old @commands).get(id) is some(slot) and slot.tasks.is_zero()
 
   tested claim succeeds == (is_id_free and old @reserved + 1 + children <= @capacity())
   tested claim if succeeds {
@@ -155,7 +151,7 @@ internal fn Scheduler.admit(edit self, id: Int, step: u16, saved: Saved, childre
   tested claim if succeeds { @reserved <= @capacity() }
 
   command = @commands.get(id) else fail :no_such_id
-  if command.tasks > 0 { fail :id_in_use }
+  if not command.tasks.is_zero() { fail :id_in_use }
   if children >= @capacity() { fail :too_large }
   if children >= @capacity() - @reserved { fail :no_room }
 
@@ -164,7 +160,7 @@ internal fn Scheduler.admit(edit self, id: Int, step: u16, saved: Saved, childre
   @counts.commands += 1
   @counts.peak_commands = max(@counts.peak_commands, @counts.commands)
   task = @rings.split_off(no_task)
-  @commands[id] = Command { tasks: 1, runnable: 1, newest: task }
+  @commands[id] = Command { tasks: TaskCount(1), newest: task }
   @counts.add_records(1)
   @create(task, Record { saved, step, command: u16(id), declared: u16(children) })
 }
@@ -196,28 +192,13 @@ internal fn Scheduler.make_ready(edit self, task: u16) { @ready.push(edit @recor
 
 // Takes the running task off the processor until something wakes it.
 fn Scheduler.suspend(edit self, task: u16, status: Status) {
+  @counts.blocked.count_wait(edit @commands[@records[task].command].tasks)
   @records[task].status = status
-  @lose_runnable(@records[task].command)
 }
 
-// Whether a command blocks is close to a coin toss, so this and `wake` count it with no branch.
-fn Scheduler.lose_runnable(edit self, id: u16) {
-  edit command = @commands[id]
-  command.runnable -= 1
-  blocked = Int(command.runnable == 0)
-  @counts.blocked_commands += blocked
-  @counts.blocked_records += blocked * command.tasks
-  @counts.peak_blocked_records = max(@counts.peak_blocked_records, blocked * command.tasks)
-}
-
-// Makes a task ready that was waiting. No task of a blocked command starts or ends, so the command
-// has the same bytes as when it blocked.
+// Makes a task ready that was waiting.
 fn Scheduler.wake(edit self, task: u16) {
-  edit command = @commands[@records[task].command]
-  blocked = Int(command.runnable == 0)
-  @counts.blocked_commands -= blocked
-  @counts.blocked_records -= blocked * command.tasks
-  command.runnable += 1
+  @counts.blocked.count_wake(edit @commands[@records[task].command].tasks)
   @records[task].status = :not_waiting
   @make_ready(task)
 }
@@ -234,7 +215,7 @@ internal fn Scheduler.abort(edit self, id: Int) -> Bool {
   tested claim leaves_hardware_alone(old self, self)
 
   edit command = @commands.get(id) else return false
-  if command.tasks == 0 { return false }
+  if command.tasks.is_zero() { return false }
   if command.stop is none { command.stop = :aborted }
 
   newest = command.newest
@@ -295,8 +276,7 @@ internal fn Scheduler.join(edit self, task: u16, children: u16) {
   before = command.newest
   last = replace(edit @newest_child, no_task)
   command.newest = last
-  command.tasks += children
-  command.runnable += children
+  command.tasks.add_runnable(children)
   @rings.move_run(no_task, last, target: before)
   @counts.add_records(children)
   edit record = @records[task]
@@ -407,13 +387,12 @@ internal fn Scheduler.finish_transfer(edit self, channel: Int, is_ok: Bool) -> T
 internal fn Scheduler.end(edit self, task: u16) -> Completion? {
   Record { command, parent, buffer, has_failed, .. } = @records[task]
   if @owns_buffer(task) { @pass_on(buffer) }
-  @commands[command].tasks -= 1
   @counts.records -= 1
   if parent == no_task { return @complete(task) }
   @count_ended_child(parent, has_failed)
 
   // This comes after any parent has been woken, so the command isn't counted as blocked in between.
-  @lose_runnable(command)
+  @counts.blocked.count_end(edit @commands[command].tasks)
   none
 }
 
@@ -454,13 +433,14 @@ fn Scheduler.complete(edit self, task: u16) -> Completion {
   @rings.move_run(task, task, target: no_task)
   @reserved -= 1 + record.declared
   @counts.commands -= 1
-  command = @commands[record.command]
+  edit command = @commands[record.command]
+  command.tasks = TaskCount(0)
   outcome: Outcome = command.stop else if record.has_failed { :failed } else { :succeeded }
   Completion { command: record.command, outcome, saved: record.saved }
 }
 
 internal fn Scheduler.report(self) -> Report {
-  peak = @counts.peak_blocked_records
+  peak = @counts.blocked.peak_records()
   Report {
     commands: @counts.commands,
     peak_commands: @counts.peak_commands,
@@ -469,8 +449,8 @@ internal fn Scheduler.report(self) -> Report {
     reserved_records: @reserved,
     peak_reserved_records: @counts.peak_reserved,
     free_buffers: @buffers.free,
-    blocked_commands: @counts.blocked_commands,
-    blocked_bytes: bytes_of(@counts.blocked_commands, @counts.blocked_records),
+    blocked_commands: @counts.blocked.commands(),
+    blocked_bytes: bytes_of(@counts.blocked.commands(), @counts.blocked.records()),
     peak_bytes_per_blocked_command: if peak == 0 { 0 } else { bytes_of(1, peak) },
   }
 }
