@@ -67,7 +67,9 @@ internal fn ReadyQueue.push(edit self, edit records: [Record], task: u16) {
 internal fn ReadyQueue.pop(edit self, edit records: [Record]) -> u16? {
   if @last == no_task { return none }
   task = records[no_task].next
-  records[no_task].next = records[task].next
+  next = records[task].next
+  records[no_task].next = next
+  records.prefetch(next)
   @last = if task == @last { no_task } else { @last }
   task
 }

@@ -106,6 +106,10 @@ fn Counts.add_records(edit self, count: u16) {
   @peak_records = max(@peak_records, @records)
 }
 
+// The children of the step that's running. They're the free records up to `last`, and `records`
+// counts them and the descendants that they've declared.
+type Spawned { children: u16 = 0, records: u16 = 0, last: u16 = no_task }
+
 internal type Scheduler {
   internal readonly records: List<Record>,
   commands: List<Command>,
@@ -113,8 +117,7 @@ internal type Scheduler {
   // find them. The free records are in a ring with no_task. A step's children move between the two
   // together, so one that has ended keeps its place until the join, for which time it's reserved.
   rings: Rings,
-  // The running step's children are the free records up to this one.
-  newest_child: u16 = no_task,
+  spawned: Spawned = Spawned {},
   ready: ReadyQueue = ReadyQueue(),
   // The records that are promised to the commands in flight, whether or not they're in use.
   reserved: u16 = 0,
@@ -165,12 +168,25 @@ internal fn Scheduler.admit(edit self, id: Int, step: u16, saved: Saved, childre
   @create(task, Record { saved, step, command: u16(id), declared: u16(children) })
 }
 
-// The caller has checked that the parent declared this child and the child's own descendants.
-internal fn Scheduler.spawn(edit self, parent: u16, step: u16, saved: Saved, declared: u16) {
-  Record { command, buffer, .. } = @records[parent]
-  @newest_child = @rings.after(@newest_child)
-  @create(@newest_child, Record { saved, step, command, parent, declared, buffer })
+// What the running step has left of its task's declaration.
+fn Scheduler.spare_records(self, task: u16) -> Int {
+  Int(@records[task].declared) - @spawned.records
 }
+
+internal fn Scheduler.spawn(edit self, parent: u16, step: u16, saved: Saved, children: Size)
+    fails Fault {
+  tested claim succeeds == (1 + children <= (old self).spare_records(parent))
+  tested claim @spawned.records == old @spawned.records + if succeeds { 1 + children } else { 0 }
+
+  if children >= @spare_records(parent) { fail :too_many_children }
+  Record { command, buffer, .. } = @records[parent]
+  @spawned.records += u16(1 + children)
+  @spawned.children += 1
+  @spawned.last = @rings.after(@spawned.last)
+  @create(@spawned.last, Record { saved, step, command, parent, declared: u16(children), buffer })
+}
+
+internal fn Scheduler.has_spawned(self) -> Bool { @spawned.children > 0 }
 
 fn Scheduler.create(edit self, task: u16, record: Record) {
   if task == no_task { panic("every task's record was reserved at admission") }
@@ -181,9 +197,10 @@ fn Scheduler.create(edit self, task: u16, record: Record) {
 // Returns the task that has been ready the longest. The caller has to say what becomes of it.
 internal fn Scheduler.start_next(edit self) -> u16? { @ready.pop(edit @records) }
 
-internal fn Scheduler.save(edit self, task: u16, step: u16, saved: Saved, has_failed: Bool) {
+internal fn Scheduler.set_step(edit self, task: u16, step: u16) { @records[task].step = step }
+
+internal fn Scheduler.save(edit self, task: u16, saved: Saved, has_failed: Bool) {
   edit record = @records[task]
-  record.step = step
   record.saved = saved
   record.has_failed = has_failed
 }
@@ -270,11 +287,11 @@ fn Scheduler.leave_channel(edit self, task: u16) {
 }
 
 // Has the running task wait for the children that it has just spawned. None of them has run yet.
-internal fn Scheduler.join(edit self, task: u16, children: u16) {
+internal fn Scheduler.join(edit self, task: u16) {
+  Spawned { children, last, .. } = replace(edit @spawned, Spawned {})
   if children == 0 { return @make_ready(task) }
   edit command = @commands[@records[task].command]
   before = command.newest
-  last = replace(edit @newest_child, no_task)
   command.newest = last
   command.tasks.add_runnable(children)
   @rings.move_run(no_task, last, target: before)
@@ -312,10 +329,9 @@ fn Scheduler.owns_buffer(self, task: u16) -> Bool {
   @records[task].buffer != @records[@records[task].parent].buffer
 }
 
-// `children` is how many the running task has spawned in this step.
-internal fn Scheduler.release_buffer(edit self, task: u16, children: u16) fails Fault {
+internal fn Scheduler.release_buffer(edit self, task: u16) fails Fault {
   buffer = @buffer_of(task)
-  if children > 0 or not @owns_buffer(task) { fail :buffer_is_shared }
+  if @has_spawned() or not @owns_buffer(task) { fail :buffer_is_shared }
   @records[task].buffer = no_buffer
   @pass_on(buffer)
 }
@@ -384,11 +400,11 @@ internal fn Scheduler.finish_transfer(edit self, channel: Int, is_ok: Bool) -> T
 }
 
 // Ends the running task. If it was its command's first, then it's also the last.
-internal fn Scheduler.end(edit self, task: u16) -> Completion? {
-  Record { command, parent, buffer, has_failed, .. } = @records[task]
+internal fn Scheduler.end(edit self, task: u16, has_failed: Bool) -> Completion? {
+  Record { command, parent, buffer, .. } = @records[task]
   if @owns_buffer(task) { @pass_on(buffer) }
   @counts.records -= 1
-  if parent == no_task { return @complete(task) }
+  if parent == no_task { return @complete(task, has_failed) }
   @count_ended_child(parent, has_failed)
 
   // This comes after any parent has been woken, so the command isn't counted as blocked in between.
@@ -428,14 +444,14 @@ fn Scheduler.free_children(edit self, id: u16, before: u16, last: u16) {
   @rings.move_run(before, last, target: no_task)
 }
 
-fn Scheduler.complete(edit self, task: u16) -> Completion {
+fn Scheduler.complete(edit self, task: u16, has_failed: Bool) -> Completion {
   record = @records[task]
   @rings.move_run(task, task, target: no_task)
   @reserved -= 1 + record.declared
   @counts.commands -= 1
   edit command = @commands[record.command]
   command.tasks = TaskCount(0)
-  outcome: Outcome = command.stop else if record.has_failed { :failed } else { :succeeded }
+  outcome: Outcome = command.stop else if has_failed { :failed } else { :succeeded }
   Completion { command: record.command, outcome, saved: record.saved }
 }
 

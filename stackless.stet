@@ -51,7 +51,13 @@ pub type Cleanup<Firmware> = fn(edit Firmware, Task)
 pub type Routine { first: u16, size: u16 }
 
 // A routine has an entry for each of its steps, and then one with no step, which ends the task.
-type Entry<Firmware> { step: Step<Firmware>?, on_stop: Cleanup<Firmware>?, routine: Routine }
+type Entry<Firmware> {
+  step: Step<Firmware>?,
+  on_stop: Cleanup<Firmware>?,
+  routine: Routine,
+  position: u16,
+  next_step: u16,
+}
 
 pub type StepTable<Firmware> { entries: List<Entry<Firmware>> }
 
@@ -68,8 +74,12 @@ pub fn StepTable.routine(
   require @entries.size + steps.size < max_entries
 
   routine = Routine { first: u16(@entries.size), size: u16(steps.size) }
-  for step in steps { @entries.push(Entry { step, on_stop, routine }) }
-  @entries.push(Entry { step: none, on_stop, routine })
+  for position, step in steps {
+    next_step = u16(@entries.size + 1)
+    @entries.push(Entry { step, on_stop, routine, position: u16(position), next_step })
+  }
+
+  @entries.push(Entry { step: none, on_stop, routine, position: routine.size, next_step: 0 })
   routine
 }
 
@@ -84,12 +94,8 @@ pub unique type Task {
   pub readonly command: u16 = 0,
   // The step's position in its routine, from 0.
   pub readonly position: u16 = 0,
-  next_position: u16 = 0,
   routine: Routine = Routine { first: 0, size: 0 },
   record: u16 = 0,
-  // The children that this step has spawned, and how many of the declared records are left.
-  children: u16 = 0,
-  spare_records: u16 = 0,
   scheduler: Scheduler,
   memory: BufferMemory,
 }
@@ -104,7 +110,11 @@ fn BufferMemory.buffer(self, number: u16) -> edit [u8] {
 // Has the task resume at this position in its routine, after whatever the step returns.
 pub fn Task.go_to(edit self, position: Int) fails Fault {
   if not 0 <= position < @routine.size { fail :no_such_step }
-  @next_position = u16(position)
+  @resume_at(u16(position))
+}
+
+fn Task.resume_at(edit self, position: u16) {
+  @scheduler.set_step(@record, @routine.first + position)
 }
 
 // Starts a child, which may itself have `children` descendants at one time. The child and those
@@ -112,50 +122,44 @@ pub fn Task.go_to(edit self, position: Int) fails Fault {
 // task has a buffer, the child shares it.
 pub fn Task.spawn(edit self, routine: Routine, saved: Saved = [0; 3], children: Size = 0)
     fails Fault {
-  tested claim succeeds == (1 + children <= old @spare_records)
-  tested claim @spare_records == old @spare_records - if succeeds { 1 + children } else { 0 }
-
-  if children >= @spare_records { fail :too_many_children }
-  @spare_records -= u16(1 + children)
-  @children += 1
-  @scheduler.spawn(@record, routine.first, saved, u16(children))
+  @scheduler.spawn(@record, routine.first, saved, children)
 }
 
 // The bytes of the task's buffer. A new buffer still has what its last holder left in it.
 pub fn Task.buffer(self) -> edit [u8] fails Fault { @memory.buffer(@scheduler.buffer_of(@record)) }
 
 // Gives up the task's buffer before the task ends.
-pub fn Task.release_buffer(edit self) fails Fault { @scheduler.release_buffer(@record, @children) }
+pub fn Task.release_buffer(edit self) fails Fault { @scheduler.release_buffer(@record) }
 
-fn Task.load(edit self, record: u16, routine: Routine) {
+fn Task.load<Firmware>(edit self, record: u16, entry: Entry<Firmware>) {
   stored = @scheduler.records[record]
   @saved = stored.saved
   @has_failed = stored.has_failed
   @command = stored.command
-  @position = stored.step - routine.first
-  @routine = routine
+  @position = entry.position
+  @routine = entry.routine
   @record = record
-  @children = 0
-  @spare_records = stored.declared
+  @scheduler.set_step(record, entry.next_step)
 }
 
-fn Task.save(edit self, position: u16) {
-  @scheduler.save(@record, @routine.first + position, @saved, @has_failed)
-}
+fn Task.save(edit self) { @scheduler.save(@record, @saved, @has_failed) }
 
 // Does what a step asked for. If it fails, the task is still running.
 inline fn Task.carry_out(edit self, next: Next) -> Event fails Fault {
-  if @children > 0 and next is not :join { fail :not_joined }
-  if next is :failed { @has_failed = true }
-  @save(@next_position)
+  @save()
+  if @scheduler.has_spawned() {
+    if next is not :join { fail :not_joined }
+    @scheduler.join(@record)
+    return :ran
+  }
+
   match next {
-    :go_on => @scheduler.make_ready(@record)
-    :join => @scheduler.join(@record, @children)
+    :go_on | :join => @scheduler.make_ready(@record)
     :take_buffer => @scheduler.take_buffer(@record)
     :read(channel, page) => return @request(:read, channel, page)
     :program(channel, page) => return @request(:program, channel, page)
     :erase(channel, page) => return @request(:erase, channel, page)
-    :done | :failed => return @end()
+    :done | :failed => return @end(@has_failed | (next is :failed))
   }
 
   :ran
@@ -168,13 +172,18 @@ fn Task.request(edit self, operation: Operation, channel: Int, page: u32) -> Eve
 
 // Stops the task's command. The task ends at its next turn, after any children that it spawned.
 fn Task.fault(edit self, fault: Fault) {
-  @save(@position)
+  @save()
+  @resume_at(@position)
   @scheduler.fault(@command, fault)
-  @scheduler.join(@record, @children)
+  @scheduler.join(@record)
 }
 
-fn Task.end(edit self) -> Event {
-  if @scheduler.end(@record) is some(completion) { :completed(completion) } else { :ran }
+fn Task.end(edit self, has_failed: Bool) -> Event {
+  if @scheduler.end(@record, has_failed) is some(completion) {
+    :completed(completion)
+  } else {
+    :ran
+  }
 }
 
 // What a dispatch leaves for its caller to do.
@@ -213,14 +222,13 @@ pub fn Kernel.dispatch(edit self, edit firmware: Firmware) -> Event {
   edit task = @task
   record = task.scheduler.start_next() else return :idle
   entry = @entries[task.scheduler.records[record].step]
-  task.load(record, entry.routine)
+  task.load(record, entry)
   if task.scheduler.is_stopped(task.command) {
     if entry.on_stop is some(clean_up) { clean_up(edit firmware, task) }
-    return task.end()
+    return task.end(task.has_failed)
   }
 
-  step = entry.step else return task.end()
-  task.next_position = task.position + 1
+  step = entry.step else return task.end(task.has_failed)
   task.carry_out(step(edit firmware, edit task)) catch fault {
     task.fault(fault)
     :ran
