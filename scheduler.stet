@@ -400,7 +400,7 @@ internal fn Scheduler.finish_transfer(edit self, channel: Int, is_ok: Bool) -> T
 }
 
 // Ends the running task. If it was its command's first, then it's also the last.
-internal fn Scheduler.end(edit self, task: u16, has_failed: Bool) -> Completion? {
+internal inline fn Scheduler.end(edit self, task: u16, has_failed: Bool) -> Completion? {
   Record { command, parent, buffer, .. } = @records[task]
   if @owns_buffer(task) { @pass_on(buffer) }
   @counts.records -= 1

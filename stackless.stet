@@ -142,48 +142,46 @@ fn Task.load<Firmware>(edit self, record: u16, entry: Entry<Firmware>) {
   @scheduler.set_step(record, entry.next_step)
 }
 
-fn Task.save(edit self) { @scheduler.save(@record, @saved, @has_failed) }
+fn Task.save(edit self, record: u16) { @scheduler.save(record, @saved, @has_failed) }
 
-// Does what a step asked for. If it fails, the task is still running.
-inline fn Task.carry_out(edit self, next: Next) -> Event fails Fault {
-  @save()
+// Does what a step asked for. If it fails, the task is still running. The record is passed
+// along, since after a step `@record` would have to be loaded and checked again.
+inline fn Task.carry_out(edit self, record: u16, next: Next) -> Event fails Fault {
+  @save(record)
   if @scheduler.has_spawned() {
     if next is not :join { fail :not_joined }
-    @scheduler.join(@record)
+    @scheduler.join(record)
     return :ran
   }
 
   match next {
-    :go_on | :join => @scheduler.make_ready(@record)
-    :take_buffer => @scheduler.take_buffer(@record)
-    :read(channel, page) => return @request(:read, channel, page)
-    :program(channel, page) => return @request(:program, channel, page)
-    :erase(channel, page) => return @request(:erase, channel, page)
-    :done | :failed => return @end(@has_failed | (next is :failed))
+    :go_on | :join => @scheduler.make_ready(record)
+    :take_buffer => @scheduler.take_buffer(record)
+    :read(channel, page) => return @request(record, :read, channel, page)
+    :program(channel, page) => return @request(record, :program, channel, page)
+    :erase(channel, page) => return @request(record, :erase, channel, page)
+    :done | :failed => return @end(record, @has_failed | (next is :failed))
   }
 
   :ran
 }
 
-fn Task.request(edit self, operation: Operation, channel: Int, page: u32) -> Event fails Fault {
-  transfer = @scheduler.request(@record, operation, channel, page) else return :ran
+fn Task.request(edit self, record: u16, operation: Operation, channel: Int, page: u32) -> Event
+    fails Fault {
+  transfer = @scheduler.request(record, operation, channel, page) else return :ran
   :start(transfer)
 }
 
 // Stops the task's command. The task ends at its next turn, after any children that it spawned.
-fn Task.fault(edit self, fault: Fault) {
-  @save()
+fn Task.fault(edit self, record: u16, fault: Fault) {
+  @save(record)
   @resume_at(@position)
   @scheduler.fault(@command, fault)
-  @scheduler.join(@record)
+  @scheduler.join(record)
 }
 
-fn Task.end(edit self, has_failed: Bool) -> Event {
-  if @scheduler.end(@record, has_failed) is some(completion) {
-    :completed(completion)
-  } else {
-    :ran
-  }
+inline fn Task.end(edit self, record: u16, has_failed: Bool) -> Event {
+  if @scheduler.end(record, has_failed) is some(completion) { :completed(completion) } else { :ran }
 }
 
 // What a dispatch leaves for its caller to do.
@@ -217,20 +215,26 @@ pub fn Kernel.submit(
   @task.scheduler.admit(id, routine.first, saved, children)
 }
 
+// Runs the entry's step, or its cleanup. Every way to end gives a `:done`, so that a dispatch has
+// just one copy of the code for that.
+inline fn Entry.run(self, edit firmware: Firmware, edit task: Task) -> Next fails Fault {
+  if task.scheduler.is_stopped(task.command) {
+    if @on_stop is some(clean_up) { clean_up(edit firmware, task) }
+    return :done
+  }
+
+  step = @step else return :done
+  step(edit firmware, edit task)
+}
+
 // Runs one step of the task that has been ready the longest.
-pub fn Kernel.dispatch(edit self, edit firmware: Firmware) -> Event {
+pub inline fn Kernel.dispatch(edit self, edit firmware: Firmware) -> Event {
   edit task = @task
   record = task.scheduler.start_next() else return :idle
   entry = @entries[task.scheduler.records[record].step]
   task.load(record, entry)
-  if task.scheduler.is_stopped(task.command) {
-    if entry.on_stop is some(clean_up) { clean_up(edit firmware, task) }
-    return task.end(task.has_failed)
-  }
-
-  step = entry.step else return task.end(task.has_failed)
-  task.carry_out(step(edit firmware, edit task)) catch fault {
-    task.fault(fault)
+  task.carry_out(record, entry.run(edit firmware, edit task)) catch fault {
+    task.fault(record, fault)
     :ran
   }
 }
