@@ -104,11 +104,17 @@ internal fn WaitQueue.remove(edit self, edit records: [Record], task: u16) {
   if task == @first {
     _ = @pop(records)
   } else if task == @last {
-    @last = records[task].previous
-    records[@last].next = records[task].next
+    @remove_last(edit records)
   } else {
     unlink(edit records, task)
   }
+}
+
+// There has to be a task before it, which inherits the label.
+internal fn WaitQueue.remove_last(edit self, edit records: [Record]) {
+  Record { previous, next, .. } = records[@last]
+  records[previous].next = next
+  @last = previous
 }
 
 // Takes a task out of whichever WaitQueue it's in. It can't be the first or the last.

@@ -137,21 +137,19 @@ internal fn Scheduler.new(limits: Limits) -> Scheduler {
   }
 }
 
+// Limits.records, which leaves out no_task's.
 fn Scheduler.capacity(self) -> Int { @records.size - 1 }
 
 internal fn Scheduler.admit(edit self, id: Int, step: u16, saved: Saved, children: Size)
     fails Refusal {
   spec is_id_free = (old @commands).get(id) is some(slot) and slot.tasks.is_zero()
+  spec usable_records = (old @records).size - 1
 
-  tested claim succeeds == (is_id_free and old @reserved + 1 + children <= @capacity())
-  tested claim if succeeds {
-    @reserved == old @reserved + 1 + children
-  } else {
-    identical(self, old self)
-  }
+  claim succeeds == (is_id_free and old @reserved + 1 + children <= usable_records)
+  claim if succeeds { @reserved == old @reserved + 1 + children } else { identical(self, old self) }
 
   // No record is promised twice.
-  tested claim if succeeds { @reserved <= @capacity() }
+  claim if succeeds { @reserved <= usable_records }
 
   command = @commands.get(id) else fail :no_such_id
   if not command.tasks.is_zero() { fail :id_in_use }
@@ -175,8 +173,8 @@ fn Scheduler.spare_records(self, task: u16) -> Int {
 
 internal fn Scheduler.spawn(edit self, parent: u16, step: u16, saved: Saved, children: Size)
     fails Fault {
-  tested claim succeeds == (1 + children <= (old self).spare_records(parent))
-  tested claim @spawned.records == old @spawned.records + if succeeds { 1 + children } else { 0 }
+  claim succeeds == (old @spawned.records + 1 + children <= (old @records)[parent].declared)
+  claim @spawned.records == old @spawned.records + if succeeds { 1 + children } else { 0 }
 
   if children >= @spare_records(parent) { fail :too_many_children }
   Record { command, buffer, .. } = @records[parent]
@@ -229,7 +227,7 @@ internal fn Scheduler.fault(edit self, command: u16, fault: Fault) {
 // Stops a command, and wakes those of its tasks that wait in a queue, so that they can end. It
 // frees nothing itself: a buffer is released only when its owner ends.
 internal fn Scheduler.abort(edit self, id: Int) -> Bool {
-  tested claim leaves_hardware_alone(old self, self)
+  claim leaves_hardware_alone(old self, self)
 
   edit command = @commands.get(id) else return false
   if command.tasks.is_zero() { return false }
@@ -278,9 +276,10 @@ fn Scheduler.cancel_wait(edit self, task: u16) {
 }
 
 // Only the last task in a channel's queue knows its channel, and only that one needs to.
+// Another's `next` may happen to be a channel's number, but it won't be that channel's last task.
 fn Scheduler.leave_channel(edit self, task: u16) {
   if edit @channels.get(@records[task].next) is some(channel) and channel.queue.last == task {
-    channel.queue.remove(edit @records, task)
+    channel.queue.remove_last(edit @records)
   } else {
     unlink(edit @records, task)
   }
@@ -339,7 +338,7 @@ internal fn Scheduler.release_buffer(edit self, task: u16) fails Fault {
 // A buffer goes straight to the task that has waited longest, so that no later one can take it.
 fn Scheduler.pass_on(edit self, buffer: u16) {
   if @buffers.waiting.pop(@records) is some(task) {
-    // This queue can be so long that its records have left the cache.
+    // This queue can be so long that its tasks' records, and their parents', have left the cache.
     @records.prefetch(@buffers.waiting.first)
     @records.prefetch(@records[task].parent)
     @records[task].buffer = buffer
@@ -358,7 +357,7 @@ internal fn Scheduler.request(
   channel: Int,
   page: u32,
 ) -> Transfer? fails Fault {
-  tested claim if succeeds {
+  claim if succeeds {
     (result is not none) == ((old @channels)[channel].queue.first == no_task)
   }
 
@@ -415,10 +414,12 @@ internal inline fn Scheduler.end(edit self, task: u16, has_failed: Bool) -> Comp
 fn Scheduler.count_ended_child(edit self, parent: u16, has_failed: Bool) {
   spec children = (old @records)[parent].awaited
 
-  tested claim (old @records)[parent].status is :joining
+  claim (old @records)[parent].status is :joining
     and @records[parent].awaited == children - 1
     and if children == 1 {
-      @records[parent].status is :not_waiting and @ready.last == parent
+      @records[parent].status is :not_waiting
+        and @records[old @ready.last].next == parent
+        and @ready.last == parent
     } else {
       @records[parent].status is :joining and @ready == old @ready
     }
