@@ -128,3 +128,40 @@ test "an abort wakes tasks in the order that they were spawned, whoever their pa
   expect outcomes(settle(edit kernel, edit trail)) == [(1, :aborted)]
   expect trail.filter_map(line => line.words().get(1)?.to_int()) == [31, 32, 21, 22, 11, 12]
 }
+
+// There are more channels than records, so every link between records is also a channel's number.
+test "an abort takes tasks from the middle and the end of a queue, on any channel" {
+  var table = StepTable<Trail>.new(), trail = Trail()
+  channel = each(0..10)
+  reader = table.routine([take_buffer, read_from(_, _, channel)])
+  var kernel = Kernel.new(table, Limits { ..limits(4), channels: 10 })
+  for id in 0..4 { kernel.submit(id, reader, [u32(id), 0, 0]) }
+  expect transfers(settle(edit kernel, edit trail)).size == 1
+
+  (first, second) = each((u16(2), u16(3)), (u16(3), u16(2)))
+  expect kernel.abort(first) and kernel.abort(second)
+  expect outcomes(settle(edit kernel, edit trail)) == [(first, :aborted), (second, :aborted)]
+
+  kernel.submit(2, reader, [9, 0, 0])
+  expect settle(edit kernel, edit trail).is_empty()
+  expect kernel.finish_transfer(channel)?.page == 1
+  expect kernel.finish_transfer(channel)?.page == 9
+  expect kernel.finish_transfer(channel) is none
+}
+
+fn jump_then_fault(edit _trail: Trail, edit task: Task) -> Next {
+  task.saved[0] = 7
+  task.go_to(0)
+  :take_buffer
+}
+
+test "a cleanup sees the step that faulted, and what that step saved" {
+  var table = StepTable<Trail>.new(), trail = Trail()
+  _ = table.routine([take_buffer])
+  routine = table.routine([take_buffer, jump_then_fault], clean_up)
+  var kernel = Kernel.new(table, limits(2))
+  kernel.submit(0, routine)
+
+  expect outcomes(settle(edit kernel, edit trail)) == [(0, :faulted(:second_buffer))]
+  expect trail == ["stopped 7 at 1"]
+}
