@@ -9,7 +9,10 @@ SPEC.md is a brief, so these were decided here.
   it runs its routine's cleanup in place of its next step.
 - **What are "bytes per blocked command"?** The records that a command holds while none of its tasks
   can run, and its entry in the table of commands. Buffers, and records that are only reserved, are
-  left out. The report has both the mean right now and the most that one command ever held.
+  left out, and a child's record is only reserved once that child has ended. The report has both the
+  mean right now and the most that one command ever held.
+- **May tuning change the report's bytes?** Yes, since they're the real ones (rule 7). They follow
+  `record_bytes` and `command_bytes`, so a caller should use those and not their values.
 - **May a task hold several buffers?** No. It has one, which its children share. Tasks that waited
   for a buffer while they held one could all wait for each other forever.
 

@@ -1,7 +1,7 @@
 # stackless
 
 A firmware kernel, as a Stet package, that keeps thousands of storage commands in flight with no
-stack for any of them. A task is a 40-byte record that holds its next step and three saved values.
+stack for any of them. A task is a 34-byte record that holds its next step and three saved values.
 Tasks split into children, wait for buffers and flash channels, and join again. An abort waits for
 the hardware. Simulated flash comes with it.
 
@@ -50,7 +50,7 @@ fn main() {
 ```
 ```text
 succeeded: 16384 bytes in 60 us
-5 records, 210 bytes
+5 records, 178 bytes
 ```
 
 demo/ is a larger drive, with writes, retries, aborts and 3,276 commands in flight. Run it with
@@ -86,12 +86,21 @@ the following step. After its last step, it's done.
 | `transfer_bytes(channel)` | The buffer that the hardware may use for a channel's transfer. |
 | `finish_transfer(channel, is_ok)` | Reports an interrupt, and returns the channel's next transfer, which you have to start. |
 
-`Flash.run` makes the last three calls for you. bench/dispatch.stet drives hardware of its own.
+`Flash.run` makes the last three calls for you. bench/busy_drive/ drives hardware of its own.
 
 A kernel allocates everything when it's made. It can have up to 65,535 each of commands, records,
-buffers and channels, and a table holds 65,536 steps, less one for each routine. When last
-measured, a dispatch took 16 to 19 ns with anything from 20 to 65,535 records in use, and the call that
-aborts 65,535 tasks took 0.2 ms. test/largest.sh repeats those timings.
+buffers and channels, and a table holds 65,536 steps, less one for each routine.
+
+## Speed and size
+A kernel takes 34 bytes for each record and 8 for each command, beside its buffers. When last
+measured, a dispatch took 10 to 16 ns with anything from 20 to 65,535 records in use, and the call that
+aborts 65,535 tasks took 0.14 ms. test/largest.sh repeats those timings.
+
+bench/busy_drive/ is the load that it's tuned on: 5 million reads, writes and garbage collections on
+49,152 records, with retries and aborts. That took 2.2 to 4.6 s, depending on the hardware's pace and
+on how busy the machine was, in 1.8 MB. Its hardware never touches the 2 MB of buffers.
+
+`dispatch` is inlined where it's called, so call it from one loop if the size of your code matters.
 
 ## What's proved
 The first of these is about the whole kernel. The others are each about one operation, and hold for
@@ -114,8 +123,9 @@ That those operations add up to the rules in NOTES.md is tested, and not proved:
 always gets a record, that no buffer is reused under the hardware, that a parent resumes once, and
 that every command completes and gives everything back. Random firmware, with aborts and interrupts
 at random times, is compared with a plain model after every call, and watched for those harms. The
-report and the simulated flash are tested too, and the report's sizes are measured in an optimized
-build.
+busy drive has to give the digests of transfers, completions and reports that it gave before the
+kernel was tuned. The report and the simulated flash are tested too, and the report's sizes are
+measured in an optimized build.
 
 That a dispatch takes constant time is measured, and not proved. It has no loop, and test/largest.sh
 fails if one with every record in use takes ten times as long as one with 20.

@@ -242,7 +242,7 @@ pub inline fn Kernel.dispatch(edit self, edit firmware: Firmware) -> Event {
 // Stops a command, so that it runs no more steps and starts no more transfers. It completes once
 // the hardware has finished those that it had started, and keeps their buffers until then. Returns
 // false if no command with this id is in flight. It takes time in proportion to the command's
-// tasks.
+// tasks, counting the children that have ended but haven't been joined.
 pub fn Kernel.abort(edit self, id: Int) -> Bool { @task.scheduler.abort(id) }
 
 // The bytes that the hardware may read or fill for the transfer that's in progress on a channel.

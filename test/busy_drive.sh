@@ -1,6 +1,6 @@
 #!/bin/sh
-# These digests came from the kernel as it was before it was tuned. One changes if any transfer,
-# completion or report does, or their order.
+# These digests came from the kernel as it was before it was tuned. They cover the order of the
+# transfers and completions, each transfer's page and buffer, and the reports' counts.
 set -e
 mkdir -p tmp
 stet build bench/busy_drive/main.stet -o tmp/busy_drive
