@@ -75,6 +75,9 @@ the following step. After its last step, it's done.
   which completes as `:faulted(reason)`.
 - If a command is aborted or faults, each of its tasks runs its routine's cleanup in place of its next
   step: `table.routine(steps, on_stop: clean_up)`.
+- A routine from another table is refused by `submit` and faults a `spawn`, as `:no_such_routine`.
+  Tables are told apart by a 32-bit hash of the names of their steps. If two may differ only in the
+  values that are stored with their steps, name them: `StepTable<Drive>.new("left")`.
 
 ## The kernel
 | Call | What it does |
@@ -131,5 +134,4 @@ That a dispatch takes constant time is measured, and not proved. It has no loop,
 fails if one with every record in use takes ten times as long as one with 20.
 
 Indexes and counts are checked at run time, and the kernel panics if a reserved record is ever
-missing or a child's parent isn't waiting. Nothing checks that a routine came from the kernel's own
-table.
+missing or a child's parent isn't waiting.

@@ -20,11 +20,12 @@ pub data Limits {
 }
 
 // Why a command wasn't admitted. Only `no_room` is worth retrying as it is.
-pub type Refusal = no_such_id | id_in_use | too_large | no_room
+pub type Refusal = no_such_routine | no_such_id | id_in_use | too_large | no_room
 
 Refusal is Shown {
   fn text(self) -> Text {
     match self {
+      :no_such_routine => "the command's routine isn't from this kernel's table"
       :no_such_id => "the command's id isn't below Limits.commands"
       :id_in_use => "a command with that id is still in flight"
       :too_large => "the command and its children need more than Limits.records"
@@ -36,6 +37,7 @@ Refusal is Shown {
 // A rule of the kernel that a step broke. It stops that step's command, and no other.
 pub type Fault =
   | no_such_step
+  | no_such_routine
   | too_many_children
   | not_joined
   | no_buffer
@@ -47,6 +49,7 @@ Fault is Shown {
   fn text(self) -> Text {
     match self {
       :no_such_step => "a step went to a position outside its routine"
+      :no_such_routine => "a step spawned a routine that isn't from its kernel's table"
       :too_many_children => "a step spawned more children than its task declared"
       :not_joined => "a step spawned children and didn't join them"
       :no_buffer => "a step needed a buffer, and its task has none"

@@ -3,6 +3,7 @@
 
 pub module
 
+import fnv
 import ./records
 import ./report
 import ./scheduler { Scheduler }
@@ -47,8 +48,9 @@ pub type Step<Firmware> = fn(edit Firmware, edit Task) -> Next fails Fault
 // children and its transfer have ended, and it still has its buffer.
 pub type Cleanup<Firmware> = fn(edit Firmware, Task)
 
-// A run of steps in a StepTable. Use it only with the kernel that was given that table.
-pub type Routine { first: u16, size: u16 }
+// A run of steps in a StepTable. A kernel refuses one that isn't from the table that it was given,
+// which it tells by the fingerprint that the table had once the routine was added.
+pub type Routine { first: u16, size: u16, fingerprint: u32 }
 
 // A routine has an entry for each of its steps, and then one with no step, which ends the task.
 type Entry<Firmware> {
@@ -59,12 +61,18 @@ type Entry<Firmware> {
   next_step: u16,
 }
 
-pub type StepTable<Firmware> { entries: List<Entry<Firmware>> }
+// The fingerprint is a hash of the table's name, and the names of its steps and cleanups in order.
+// A serial number would need a port, which every program that imports this would have to grant.
+pub type StepTable<Firmware> { entries: List<Entry<Firmware>>, fingerprint: u32 }
 
 // A record has 16 bits for its next step.
 const max_entries = 1 << 16
 
-pub fn StepTable.new() -> StepTable<Firmware> { StepTable { entries: [] } }
+// A package can't see the values that are stored with a step, such as the 4 in `read(_, _, 4)`. So
+// if two tables may differ only in those, give each a name, and their routines can't be mixed up.
+pub fn StepTable.new(name: Str = "") -> StepTable<Firmware> {
+  StepTable { entries: [], fingerprint: fnv.hash_32(name) }
+}
 
 pub fn StepTable.routine(
   edit self,
@@ -73,7 +81,12 @@ pub fn StepTable.routine(
 ) -> Routine {
   require @entries.size + steps.size < max_entries
 
-  routine = Routine { first: u16(@entries.size), size: u16(steps.size) }
+  @fingerprint = fnv.hash_32("{steps}", earlier: @fingerprint)
+  if on_stop is some(clean_up) {
+    @fingerprint = fnv.hash_32("{clean_up}", earlier: @fingerprint)
+  }
+
+  routine = Routine { first: u16(@entries.size), size: u16(steps.size), fingerprint: @fingerprint }
   for position, step in steps {
     next_step = u16(@entries.size + 1)
     @entries.push(Entry { step, on_stop, routine, position: u16(position), next_step })
@@ -94,8 +107,10 @@ pub unique type Task {
   pub readonly command: u16 = 0,
   // The step's position in its routine, from 0.
   pub readonly position: u16 = 0,
-  routine: Routine = Routine { first: 0, size: 0 },
+  routine: Routine = Routine { first: 0, size: 0, fingerprint: 0 },
   record: u16 = 0,
+  // The routine of each entry in the kernel's table, which a task isn't generic enough to hold.
+  routines: List<Routine>,
   scheduler: Scheduler,
   memory: BufferMemory,
 }
@@ -117,11 +132,14 @@ fn Task.resume_at(edit self, position: u16) {
   @scheduler.set_step(@record, @routine.first + position)
 }
 
+fn Task.can_run(self, routine: Routine) -> Bool { @routines.get(routine.first) == routine }
+
 // Starts a child, which may itself have `children` descendants at one time. The child and those
 // count against what this task declared, until the join. The step has to return `:join`. If this
 // task has a buffer, the child shares it.
 pub fn Task.spawn(edit self, routine: Routine, saved: Saved = [0; 3], children: Size = 0)
     fails Fault {
+  if not @can_run(routine) { fail :no_such_routine }
   @scheduler.spawn(@record, routine.first, saved, children)
 }
 
@@ -199,7 +217,9 @@ pub unique type Kernel<Firmware> { entries: List<Entry<Firmware>>, task: Task }
 pub fn Kernel.new(take table: StepTable<Firmware>, limits: Limits) -> Kernel<Firmware> {
   bytes = List.filled(Int(limits.buffers) * limits.buffer_size, u8(0))
   memory = BufferMemory { bytes, buffer_size: limits.buffer_size }
-  Kernel { entries: table.entries, task: Task { scheduler: Scheduler.new(limits), memory } }
+  routines = table.entries.map(entry => entry.routine)
+  task = Task { routines, scheduler: Scheduler.new(limits), memory }
+  Kernel { entries: table.entries, task }
 }
 
 // Admits a command, whose first task will run the routine. The caller chooses its id, as a host
@@ -212,6 +232,7 @@ pub fn Kernel.submit(
   saved: Saved = [0; 3],
   children: Size = 0,
 ) fails Refusal {
+  if not @task.can_run(routine) { fail :no_such_routine }
   @task.scheduler.admit(id, routine.first, saved, children)
 }
 
