@@ -6,11 +6,21 @@ import stackless {
 
 pub type Release = keep | before_spawning | after_spawning
 
-// What the next step will do. `spawns` has what each of its children declares.
-pub data Plan { release: Release, spawns: List<Size>, recovers: Bool, is_last: Bool, next: Next }
+// What the model knows of a routine. One that's foreign came from another table.
+pub data Shape { number: Int, steps: Int, has_cleanup: Bool, is_foreign: Bool }
+pub data Child { shape: Shape, declared: Size }
+
+// What the next step will do, in this order.
+pub data Plan {
+  recovers: Bool = false,
+  release: Release = :keep,
+  spawns: List<Child> = [],
+  jump: Int? = none,
+  next: Next = :join,
+}
 
 // What can be seen of a dispatch. Tasks are named by numbers that are never reused.
-pub type Turn = step(Int, Bool) | cleanup(Int)
+pub data Turn { name: Int, routine: Int, position: Int, has_failed: Bool, is_cleanup: Bool }
 pub data Request { operation: Operation, channel: Int, page: u32, buffer: u16?, command: Int }
 pub type Effect = idle | ran | start(Request) | completed(Int, Outcome)
 
@@ -21,11 +31,12 @@ type Job {
   command: Int,
   parent: Int?,
   declared: Size,
+  shape: Shape,
+  position: Int = 0,
   wait: Wait = :for_turn,
   since: Int = 0,
   own_buffer: u16? = none,
   has_failed: Bool = false,
-  is_past_end: Bool = false,
 }
 
 pub type Model {
@@ -60,9 +71,9 @@ fn Model.set_wait(edit self, name: Int, wait: Wait) {
   @job(name).since = @clock
 }
 
-fn Model.add(edit self, command: Int, parent: Int?, declared: Size) {
+fn Model.add(edit self, command: Int, parent: Int?, shape: Shape, declared: Size) {
   @names += 1
-  @jobs.push(Job { name: @names, command, parent, declared })
+  @jobs.push(Job { name: @names, command, parent, declared, shape })
   @set_wait(@names, :for_turn)
 }
 
@@ -76,42 +87,58 @@ fn Model.buffer(self, name: Int) -> u16? {
 
 fn Model.has_buffer(self, name: Int) -> Bool { @buffer(name) is not none }
 
-pub fn Model.submit(edit self, id: Int, children: Size) -> Refusal? {
+pub fn Model.submit(edit self, id: Int, shape: Shape, children: Size) -> Refusal? {
+  if shape.is_foreign { return :no_such_routine }
   if id < 0 or id >= @limits.commands { return :no_such_id }
   if @jobs.any(job => job.command == id) { return :id_in_use }
   if 1 + children > @limits.records { return :too_large }
   if @reserved() + 1 + children > @limits.records { return :no_room }
-  @add(id, none, children)
+  @add(id, none, shape, children)
   none
 }
 
 pub fn Model.dispatch(edit self, plan: Plan) -> (Turn?, Effect) {
   name = @longest_waiting(wait => wait is :for_turn) else return (none, :idle)
   job = copy @job(name)
-  if @stops.has(job.command) { return (:cleanup(name), @end(name)) }
-  if job.is_past_end { return (none, @end(name)) }
+  Job { shape, position, has_failed, .. } = job
+  turn = Turn {
+    name,
+    routine: shape.number,
+    position,
+    has_failed,
+    is_cleanup: @stops.has(job.command),
+  }
+
+  if turn.is_cleanup {
+    return (if shape.has_cleanup { turn } else { none }, @end(name))
+  }
+
+  if position == shape.steps { return (none, @end(name)) }
 
   effect = @follow(name, plan) catch fault {
     @stops[job.command] = :faulted(fault)
+    @job(name).position = position
     @set_wait(name, if @has_children(name) { :for_children } else { :for_turn })
     Effect.ran
   }
 
-  (:step(name, job.has_failed), effect)
+  (turn, effect)
 }
 
 fn Model.follow(edit self, name: Int, plan: Plan) -> Effect fails Fault {
   job = copy @job(name)
   if plan.recovers { @job(name).has_failed = false }
   if plan.release is :before_spawning { @release(name) }
-  for at, declared in plan.spawns {
-    if plan.spawns[..=at].sum(each => 1 + each) > job.declared { fail :too_many_children }
-    @add(job.command, name, declared)
+  for at, child in plan.spawns {
+    if child.shape.is_foreign { fail :no_such_routine }
+    if plan.spawns[..=at].sum(each => 1 + each.declared) > job.declared { fail :too_many_children }
+    @add(job.command, name, child.shape, child.declared)
   }
 
   if plan.release is :after_spawning { @release(name) }
+  if plan.jump is some(position) and not 0 <= position < job.shape.steps { fail :no_such_step }
   if @has_children(name) and plan.next is not :join { fail :not_joined }
-  @job(name).is_past_end = plan.is_last
+  @job(name).position = plan.jump else job.position + 1
   match plan.next {
     :go_on => @set_wait(name, :for_turn)
     :join => @set_wait(name, if @has_children(name) { :for_children } else { :for_turn })

@@ -1,47 +1,88 @@
 // Runs random firmware on the kernel and on the model, with aborts and interrupts at random times.
 // Beside that comparison, the firmware and the hardware watch for harm without asking the model.
 import random
-import stackless { Event, Kernel, Limits, Next, Routine, StepTable, Task, Transfer }
-import ./model { Effect, Model, Plan, Request, Turn }
+import stackless {
+  Cleanup, Event, Kernel, Limits, Next, NoTransfer, Routine, StepTable, Task, Transfer,
+}
+import ./model { Child, Effect, Model, Plan, Request, Shape, Turn }
 
 // A task saves its name, the name of its buffer's owner (or 0), and whether that buffer is new.
 type Firmware {
   rng: random.Rng,
   // A child declares fewer descendants than this.
   spread: Int,
-  routine: Routine? = none,
+  // The channels that steps use, and the first number that the kernel has no channel for.
+  channels: List<Int>,
+  channel_limit: Int,
+  // These are by a routine's number. The last is from another table.
+  shapes: List<Shape> = [],
+  routines: List<Routine> = [],
   names: u32 = 0,
   // What the last dispatch did.
-  plan: Plan = Plan { release: :keep, spawns: [], recovers: false, is_last: false, next: :done },
+  plan: Plan = Plan {},
   turn: Turn? = none,
-  // The parent of each child that still has steps or a cleanup to run.
+  // The parent of each child that's sure to run another step or a cleanup.
   parents: Map<u32, u32> = Map(),
+  // How many turns each task has had, and each child's parent with its turns as it spawned.
+  turns: Map<u32, Int> = Map(),
+  births: Map<u32, (u32, Int)> = Map(),
   is_winding_down: Bool = false,
   harms: List<Text> = [],
 }
 
-// Most plans keep the kernel's rules, so that commands live long enough to get in each other's way.
-fn choose_plan(edit rng: random.Rng, has_buffer: Bool, spread: Int) -> Plan {
-  channel = rng.below(2)
-  page = u32(rng.below(100))
-  var plan = Plan {
-    release: :keep,
-    spawns: [],
-    recovers: rng.chance(0.3),
-    is_last: rng.chance(0.05),
-    next: :join,
+// Makes a table of a few routines, which may be empty or long, and may have no cleanup.
+fn Firmware.build_table(edit self) -> StepTable<Firmware> {
+  var table = StepTable<Firmware>.new()
+  for number in 0..@rng.between(1, 6) {
+    steps = @pick([0, 1, 1, 2, 2, 3, 3, 4, 5, 300])
+    has_cleanup = @rng.chance(0.7)
+    on_stop: Cleanup<Firmware>? = if has_cleanup { clean_up(_, _, number) } else { none }
+    @shapes.push(Shape { number, steps, has_cleanup, is_foreign: false })
+    @routines.push(
+      table.routine(List.filled_by(Size(steps), at => improvise(_, _, number, at)), on_stop)
+    )
   }
 
-  if rng.chance(0.03) {
-    plan.release = rng.choice(model.Release.all) else :keep
-    plan.spawns = List.filled_by(Size(rng.below(3)), _ => Size(rng.below(3)))
+  var other = StepTable<Firmware>.new("other")
+  @shapes.push(Shape { number: @shapes.size, steps: 1, has_cleanup: false, is_foreign: true })
+  @routines.push(other.routine([improvise(_, _, -1, 0)]))
+  table
+}
+
+fn Firmware.pick<T: Copy>(edit self, choices: [T]) -> T {
+  @rng.choice(choices) else panic("there's always a choice")
+}
+
+fn Firmware.choose_shape(edit self) -> Shape {
+  own = @shapes.size - 1
+  @shapes[if @rng.chance(0.01) { own } else { @rng.below(own) }]
+}
+
+fn Firmware.choose_children(edit self, count: Int, spread: Int) -> List<Child> {
+  List.filled_by(Size(count), _ => Child {
+    shape: @choose_shape(),
+    declared: Size(@rng.below(spread)),
+  })
+}
+
+// Most plans keep the kernel's rules, so that commands live long enough to get in each other's way.
+fn Firmware.choose_plan(edit self, has_buffer: Bool, steps: Int, position: Int) -> Plan {
+  channel = @pick(@channels)
+  page = u32.wrap(@rng.next())
+  var plan = Plan { recovers: @rng.chance(0.3) }
+  if @rng.chance(if position == steps - 1 { 0.9 } else { 0.3 }) { plan.jump = @rng.below(steps) }
+
+  if @rng.chance(0.03) {
+    plan.release = @pick(model.Release.all)
+    plan.spawns = @choose_children(@rng.below(3), 3)
+    if @rng.chance(0.2) { plan.jump = @pick([-1, steps]) }
     plan.next =
-      rng.choice([Next.join, :go_on, :take_buffer, :read(0, page), :erase(2, page)]) else :join
+      @pick([Next.join, :go_on, :take_buffer, :read(channel, page), :erase(@channel_limit, page)])
     return plan
   }
 
-  match rng.below(12) {
-    0..=3 => plan.spawns = List.filled_by(Size(rng.below(4)), _ => Size(rng.below(spread)))
+  match @rng.below(12) {
+    0..=3 => plan.spawns = @choose_children(@rng.below(4), @spread)
     4..=6 => plan.next = if has_buffer { :read(channel, page) } else { :take_buffer }
     7 => plan.next = if has_buffer { :program(channel, page) } else { :go_on }
     8 => plan.next = :erase(channel, page)
@@ -53,10 +94,23 @@ fn choose_plan(edit rng: random.Rng, has_buffer: Bool, spread: Int) -> Plan {
 }
 
 // Each owner stamps its buffer with its name, so a buffer with two owners loses a stamp.
-fn check_in(edit firmware: Firmware, task: Task) {
+fn check_in(edit firmware: Firmware, task: Task, routine: Int, is_cleanup: Bool) {
   [name, owner, is_new] = task.saved
+  firmware.turn = Turn {
+    name,
+    routine,
+    position: task.position,
+    has_failed: task.has_failed,
+    is_cleanup,
+  }
+
+  firmware.turns.increment(name)
   if firmware.parents.any((_, parent) => parent == name) {
     firmware.harms.push("task {name} resumed before its last child ended")
+  }
+
+  if firmware.births.get(name) is some((parent, turns)) and firmware.turns[parent] != turns {
+    firmware.harms.push("task {name} ran after its parent had resumed")
   }
 
   if owner != 0 and is_new == 0 and (task.buffer().le32(0) catch _ { none }) != owner {
@@ -64,14 +118,15 @@ fn check_in(edit firmware: Firmware, task: Task) {
   }
 }
 
-fn improvise(edit firmware: Firmware, edit task: Task) -> Next {
-  check_in(edit firmware, task)
+fn improvise(edit firmware: Firmware, edit task: Task, routine: Int, position: Int) -> Next {
+  check_in(edit firmware, task, routine, is_cleanup: false)
   name = task.saved[0]
-  firmware.turn = :step(name, task.has_failed)
+  if task.position != position { firmware.harms.push("task {name} ran the wrong step") }
   if task.saved[2] == 1 { task.buffer().store_le32(0, name) }
   task.saved[2] = 0
 
-  var plan = choose_plan(edit firmware.rng, task.saved[1] != 0, firmware.spread)
+  steps = firmware.shapes[routine].steps
+  var plan = firmware.choose_plan(task.saved[1] != 0, steps, position)
   if task.saved[1] == name and firmware.rng.chance(0.2) and plan.next is :join | :erase(_, _) {
     plan.release = :before_spawning
   }
@@ -80,25 +135,31 @@ fn improvise(edit firmware: Firmware, edit task: Task) -> Next {
   firmware.plan = plan
   if plan.recovers { task.has_failed = false }
   if plan.release is :before_spawning { release(edit task) }
-  for at, declared in plan.spawns {
-    routine = firmware.routine else panic("it's set before the first step")
-    task.spawn(routine, [firmware.names + 1, task.saved[1], 0], declared) catch fault {
+  spawn_children(edit firmware, edit task, plan.spawns)
+  if plan.release is :after_spawning { release(edit task) }
+  if plan.next is :take_buffer and task.saved[1] == 0 { task.saved = [name, name, 1] }
+  if plan.jump is some(target) { task.go_to(target) }
+  is_last = plan.jump is none and position == steps - 1
+  if is_last or plan.next is :done | :failed { _ = firmware.parents.swap_remove(name) }
+  plan.next
+}
+
+fn spawn_children(edit firmware: Firmware, edit task: Task, children: [Child]) {
+  [name, owner, _] = task.saved
+  for at, child in children {
+    routine = firmware.routines[child.shape.number]
+    task.spawn(routine, [firmware.names + 1, owner, 0], child.declared) catch fault {
       // A step may make do with the children that fit.
       firmware.plan.spawns.truncate(at + 1)
       if firmware.rng.chance(0.05) { fail fault }
       firmware.plan.spawns.truncate(at)
-      break
+      return
     }
 
     firmware.names += 1
-    firmware.parents[firmware.names] = name
+    firmware.births[firmware.names] = (name, firmware.turns[name])
+    if child.shape.steps > 0 and child.shape.has_cleanup { firmware.parents[firmware.names] = name }
   }
-
-  if plan.release is :after_spawning { release(edit task) }
-  if plan.next is :take_buffer and task.saved[1] == 0 { task.saved = [name, name, 1] }
-  if not plan.is_last { task.go_to(0) }
-  if plan.is_last or plan.next is :done | :failed { _ = firmware.parents.swap_remove(name) }
-  plan.next
 }
 
 fn release(edit task: Task) {
@@ -106,9 +167,8 @@ fn release(edit task: Task) {
   task.saved[1] = 0
 }
 
-fn clean_up(edit firmware: Firmware, task: Task) {
-  check_in(edit firmware, task)
-  firmware.turn = :cleanup(task.saved[0])
+fn clean_up(edit firmware: Firmware, task: Task, routine: Int) {
+  check_in(edit firmware, task, routine, is_cleanup: true)
   _ = firmware.parents.swap_remove(task.saved[0])
 }
 
@@ -123,8 +183,9 @@ type Run {
 }
 
 fn Run.submit(edit self, id: Int, children: Size) {
-  routine = @firmware.routine else panic("it's set before the first command")
-  refusal = @model.submit(id, children)
+  shape = @firmware.choose_shape()
+  routine = @firmware.routines[shape.number]
+  refusal = @model.submit(id, shape, children)
   @kernel.submit(id, routine, [@firmware.names + 1, 0, 0], children) catch reason {
     expect refusal == reason
     return
@@ -160,7 +221,11 @@ fn Run.dispatch(edit self) -> Bool {
 }
 
 fn Run.interrupt(edit self, channel: Int, is_ok: Bool) {
-  stamp = @stamps.swap_remove(channel) else return
+  stamp = @stamps.swap_remove(channel) else {
+    expect @kernel.finish_transfer(channel, is_ok) fails NoTransfer { .. }
+    return
+  }
+
   expect @kernel.transfer_bytes(channel)?.le32(0) == stamp
   next = @kernel.finish_transfer(channel, is_ok).map(transfer => @start(transfer))
   expect next == @model.finish_transfer(channel, is_ok)
@@ -178,24 +243,31 @@ fn Run.compare(edit self) {
 type Records = u16 where it <= 24
 type Buffers = u16 where it <= 3
 
-fn run_at_random(seed: u32, records: u16, buffers: u16, spread: Int = 3) {
-  limits = Limits { commands: 5, records, buffers, buffer_size: 4, channels: 2 }
-  var table = StepTable<Firmware>.new(), rng = random.stream(seed, 0)
-  firmware = Firmware {
-    rng: random.stream(seed, 1),
-    spread,
-    routine: table.routine([improvise], clean_up),
-  }
+// Spaces some numbers out, so that they're either also records' numbers or alike in their low bits.
+// Returns them with the limit that they're below.
+fn spaced(edit rng: random.Rng, count: Int) -> (List<Int>, u16) {
+  gap = rng.choice([1, 1, 3, 0x100, 0x2000]) else 1
+  (List.filled_by(Size(count), at => at * gap), u16((count - 1) * gap + 1))
+}
 
+fn run_at_random(seed: u32, records: u16, buffers: u16, spread: Int = 3) {
+  var rng = random.stream(seed, 0)
+  (ids, commands) = spaced(edit rng, 5)
+  channel_count = rng.between(1, 6)
+  (channels, channel_limit) = spaced(edit rng, channel_count)
+  limits = Limits { commands, records, buffers, buffer_size: 4, channels: channel_limit }
+  var firmware = Firmware { rng: random.stream(seed, 1), spread, channels, channel_limit }
+  table = firmware.build_table()
   var run = Run { kernel: Kernel.new(table, limits), firmware, model: Model.new(limits) }
 
   // Slow hardware leaves long queues for aborts to cut into.
   interrupts = rng.between(2, 12)
   for _ in 0..400 {
+    id = ids.get(rng.below(ids.size + 1)) else commands
     match rng.below(40) {
-      0..=5 => run.submit(rng.below(6), Size(rng.below(spread * spread - 1)))
-      6 => run.abort(rng.below(6))
-      n if n < 7 + interrupts => run.interrupt(rng.below(2), rng.chance(0.9))
+      0..=5 => run.submit(id, Size(rng.below(spread * spread - 1)))
+      6 => run.abort(id)
+      n if n < 7 + interrupts => run.interrupt(channels[rng.below(channels.size)], rng.chance(0.9))
       else => _ = run.dispatch()
     }
 
