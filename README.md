@@ -130,8 +130,10 @@ busy drive has to give the digests of transfers, completions and reports that it
 kernel was tuned. The report and the simulated flash are tested too, and the report's sizes are
 measured in an optimized build.
 
-That a dispatch takes constant time is measured, and not proved. It has no loop, and test/largest.sh
-fails if one with every record in use takes ten times as long as one with 20.
+Constant time is measured, and not proved. test/constant_time.sh counts the instructions of each
+dispatch, submit, spawn and interrupt, under long queues, wide joins and deep trees. The longest has
+to take exactly as many with 512 tasks as with 16. test/largest.sh fails if a dispatch with every
+record in use takes ten times as long as one with 20.
 
 Indexes and counts are checked at run time, and the kernel panics if a reserved record is ever
 missing or a child's parent isn't waiting.
