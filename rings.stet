@@ -1,30 +1,107 @@
 // Circular lists of record numbers. Each number is in exactly one ring, and a run of neighbors
 // moves to another in constant time, however long it is.
 
-internal type Rings { successors: List<u16> }
+// Where a number is. A ring is known by the number that it has at 0.
+internal spec data Seat { ring: Int, at: Int }
+
+// Each number's seat, and the size of the ring that's known by it, which is 0 if there's none.
+internal spec data Seating { seats: List<Seat>, sizes: List<Int> }
+
+internal type Rings { successors: List<u16>, internal readonly seating: ProofOnly<Seating> }
+  claim @seating.seats.size == @successors.size, @seating.sizes.size == @successors.size
+  claim @seating.sizes.sum() == @successors.size
+  claim every ring, size in @seating.sizes {
+    size == 0 or (size > 0 and @seating.seats[ring] == Seat { ring, at: 0 })
+  }
+  claim every seat in @seating.seats {
+    0 <= seat.ring < @successors.size and 0 <= seat.at < @seating.sizes[seat.ring]
+  }
+  claim every a, seat_a in @seating.seats {
+    every b, seat_b in @seating.seats { a == b or seat_a != seat_b }
+  }
+  claim every number, successor in @successors {
+    successor < @successors.size
+      and @seating.seats[successor] == @seating.after(@seating.seats[number])
+  }
+
+internal spec fn Seating.after(self, seat: Seat) -> Seat {
+  require 0 <= seat.ring < @sizes.size
+
+  Seat { ..seat, at: if seat.at + 1 == @sizes[seat.ring] { 0 } else { seat.at + 1 } }
+}
+
+// Where this seat's number is once the `count` from `first` on have moved, and start at `target`.
+internal spec fn Seat.moved(self, first: Seat, count: Int, target: Seat) -> Seat {
+  if @ring == target.ring and @at >= target.at { return Seat { ..self, at: @at + count } }
+  if @ring != first.ring or @at < first.at { return self }
+  if @at >= first.at + count { return Seat { ..self, at: @at - count } }
+  Seat { ..target, at: target.at + @at - first.at }
+}
+
+internal spec fn Seating.moved(self, first: Seat, count: Int, target: Seat) -> Seating {
+  require 0 <= first.ring < @sizes.size, 0 <= target.ring < @sizes.size
+
+  sizes = @sizes.with_item_at(first.ring, @sizes[first.ring] - count)
+  Seating {
+    seats: @seats.map(seat => seat.moved(first, count, target)),
+    sizes: sizes.with_item_at(target.ring, sizes[target.ring] + count),
+  }
+}
+
+spec fn one_ring(size: Int) -> Seating {
+  require size > 0
+
+  Seating {
+    seats: range_list(0, size).map(at => Seat { ring: 0, at }),
+    sizes: range_list(0, size).map(_ => 0).with_item_at(0, size),
+  }
+}
 
 // Starts with one ring, of the numbers from 0 to `last` in order.
 internal fn Rings.new(last: u16) -> Rings {
   var successors = List.filled(Int(last) + 1, u16(0))
   for number in 0..last { successors[number] = number + 1 }
-  Rings { successors }
+  Rings { successors, seating: proof_only(one_ring(last + 1)) }
 }
 
 internal fn Rings.after(self, number: u16) -> u16 { @successors[number] }
 
 // Puts the number that follows `before` in a ring of its own, and returns it.
 internal fn Rings.split_off(edit self, before: u16) -> u16 {
+  proved require before < @seating.seats.size, @seating.after(@seating.seats[before]).at > 0
+
   number = @successors[before]
   @successors[before] = @successors[number]
   @successors[number] = number
+  @seating = proof_only(@seating.moved(@seating.seats[number], 1, Seat { ring: number, at: 0 }))
   number
+}
+
+// There's a run that follows `before` and ends with `last`, and it doesn't pass its ring's start.
+internal spec fn Seating.has_run(self, before: Int, last: Int) -> Bool {
+  0 <= before < @seats.size
+    and 0 <= last < @seats.size
+    and @seats[before].ring == @seats[last].ring
+    and if before == last {
+      @sizes.get(@seats[last].ring) == @seats[last].at + 1
+    } else {
+      @seats[before].at < @seats[last].at
+    }
 }
 
 // Moves the run that follows `before` and ends with `last`, so that it follows `target`, which has
 // to be in another ring. If `before` is `last`, the run is the whole of its ring.
 internal fn Rings.move_run(edit self, before: u16, last: u16, target: u16) {
+  proved require @seating.has_run(before, last), target < @seating.seats.size
+  proved require @seating.seats[target].ring != @seating.seats[last].ring
+
   first = @successors[before]
   @successors[before] = @successors[last]
   @successors[last] = @successors[target]
   @successors[target] = first
+
+  spec seats = @seating.seats
+  spec count = seats[last].at + 1 - seats[first].at
+  spec destination = Seat { ..seats[target], at: seats[target].at + 1 }
+  @seating = proof_only(@seating.moved(seats[first], count, destination))
 }
