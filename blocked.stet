@@ -2,14 +2,18 @@
 // and whether it does is close to a coin toss, so each pair of 16-bit counts shares a word and is
 // changed with no branch.
 
-const high_one: u32 = 1 << 16
+internal const high_one: u32 = 1 << 16
 
 // A command's tasks. The low half counts them all, and the high half those that are ready or
 // running.
-internal type TaskCount { word: u32 }
+internal type TaskCount { internal readonly word: u32 }
 
 // All of the tasks are runnable.
 internal fn TaskCount.new(tasks: u16) -> TaskCount { TaskCount { word: tasks * (high_one + 1) } }
+
+internal spec fn TaskCount.counts(self, all: Int, runnable: Int) -> Bool {
+  @word == all + runnable * high_one
+}
 
 internal fn TaskCount.is_zero(self) -> Bool { @word == 0 }
 

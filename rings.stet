@@ -5,20 +5,23 @@
 internal spec data Seat { ring: Int, at: Int }
 
 // Each number's seat, and the size of the ring that's known by it, which is 0 if there's none.
-internal spec data Seating { seats: List<Seat>, sizes: List<Int> }
+internal spec type Seating {
+  internal readonly seats: List<Seat>,
+  internal readonly sizes: List<Int>,
+}
+  claim @sizes.size == @seats.size, @sizes.sum() == @seats.size
+  claim every ring, size in @sizes {
+    size == 0 or (size > 0 and @seats[ring] == Seat { ring, at: 0 })
+  }
+  claim every seat in @seats {
+    0 <= seat.ring < @seats.size and 0 <= seat.at < @sizes[seat.ring]
+  }
+  claim every a, seat_a in @seats {
+    every b, seat_b in @seats { a == b or seat_a != seat_b }
+  }
 
 internal type Rings { successors: List<u16>, internal readonly seating: ProofOnly<Seating> }
-  claim @seating.seats.size == @successors.size, @seating.sizes.size == @successors.size
-  claim @seating.sizes.sum() == @successors.size
-  claim every ring, size in @seating.sizes {
-    size == 0 or (size > 0 and @seating.seats[ring] == Seat { ring, at: 0 })
-  }
-  claim every seat in @seating.seats {
-    0 <= seat.ring < @successors.size and 0 <= seat.at < @seating.sizes[seat.ring]
-  }
-  claim every a, seat_a in @seating.seats {
-    every b, seat_b in @seating.seats { a == b or seat_a != seat_b }
-  }
+  claim @seating.seats.size == @successors.size
   claim every number, successor in @successors {
     successor < @successors.size
       and @seating.seats[successor] == @seating.after(@seating.seats[number])
@@ -39,7 +42,13 @@ internal spec fn Seat.moved(self, first: Seat, count: Int, target: Seat) -> Seat
 }
 
 internal spec fn Seating.moved(self, first: Seat, count: Int, target: Seat) -> Seating {
-  require 0 <= first.ring < @sizes.size, 0 <= target.ring < @sizes.size
+  require 0 <= first.ring < @sizes.size, 0 <= target.ring < @sizes.size, first.ring != target.ring
+  require count > 0, 0 <= first.at <= @sizes[first.ring] - count
+
+  // A ring keeps its first number for as long as it has any.
+  require first.at > 0 or count == @sizes[first.ring]
+  require 0 < target.at <= @sizes[target.ring] or (target.at == 0 and @seats[target.ring] == first)
+  claim result.seats.size == @seats.size
 
   sizes = @sizes.with_item_at(first.ring, @sizes[first.ring] - count)
   Seating {
@@ -48,8 +57,9 @@ internal spec fn Seating.moved(self, first: Seat, count: Int, target: Seat) -> S
   }
 }
 
-spec fn one_ring(size: Int) -> Seating {
+internal spec fn Seating.new(size: Int) -> Seating {
   require size > 0
+  claim result.seats.size == size
 
   Seating {
     seats: range_list(0, size).map(at => Seat { ring: 0, at }),
@@ -61,7 +71,7 @@ spec fn one_ring(size: Int) -> Seating {
 internal fn Rings.new(last: u16) -> Rings {
   var successors = List.filled(Int(last) + 1, u16(0))
   for number in 0..last { successors[number] = number + 1 }
-  Rings { successors, seating: proof_only(one_ring(last + 1)) }
+  Rings { successors, seating: proof_only(Seating.new(last + 1)) }
 }
 
 internal fn Rings.after(self, number: u16) -> u16 { @successors[number] }
@@ -77,11 +87,13 @@ internal fn Rings.split_off(edit self, before: u16) -> u16 {
   number
 }
 
-// There's a run that follows `before` and ends with `last`, and it doesn't pass its ring's start.
-internal spec fn Seating.has_run(self, before: Int, last: Int) -> Bool {
+// A run can't go past the end of its ring, or move within it.
+internal spec fn Seating.can_move_run(self, before: Int, last: Int, target: Int) -> Bool {
   0 <= before < @seats.size
     and 0 <= last < @seats.size
+    and 0 <= target < @seats.size
     and @seats[before].ring == @seats[last].ring
+    and @seats[target].ring != @seats[last].ring
     and if before == last {
       @sizes.get(@seats[last].ring) == @seats[last].at + 1
     } else {
@@ -89,19 +101,27 @@ internal spec fn Seating.has_run(self, before: Int, last: Int) -> Bool {
     }
 }
 
+internal spec fn Seating.with_run_moved(self, before: Int, last: Int, target: Int) -> Seating {
+  opaque
+
+  require @can_move_run(before, last, target)
+
+  first = @after(@seats[before])
+  @moved(first, @seats[last].at + 1 - first.at, Seat {
+    ..@seats[target],
+    at: @seats[target].at + 1,
+  })
+}
+
 // Moves the run that follows `before` and ends with `last`, so that it follows `target`, which has
 // to be in another ring. If `before` is `last`, the run is the whole of its ring.
 internal fn Rings.move_run(edit self, before: u16, last: u16, target: u16) {
-  proved require @seating.has_run(before, last), target < @seating.seats.size
-  proved require @seating.seats[target].ring != @seating.seats[last].ring
+  proved require @seating.can_move_run(before, last, target)
+  claim @seating == (old @seating).with_run_moved(before, last, target)
 
   first = @successors[before]
   @successors[before] = @successors[last]
   @successors[last] = @successors[target]
   @successors[target] = first
-
-  spec seats = @seating.seats
-  spec count = seats[last].at + 1 - seats[first].at
-  spec destination = Seat { ..seats[target], at: seats[target].at + 1 }
-  @seating = proof_only(@seating.moved(seats[first], count, destination))
+  @seating = proof_only(@seating.with_run_moved(before, last, target))
 }

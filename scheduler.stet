@@ -1,12 +1,16 @@
 // Keeps the records of the tasks in flight, and decides which one runs next. It knows nothing of
 // what a step does, so it isn't generic, and its claims hold for any firmware.
 
-import ./blocked { Blocked, TaskCount }
+import ./blocked { Blocked, TaskCount, high_one }
+import ./ledger { Ledger, Tally, buffer_queue, channel_queues, ready_queue, tally_bounds }
 import ./records {
   Operation, ReadyQueue, Record, Saved, Status, WaitQueue, awaiting, no_buffer, no_task, unlink,
 }
 import ./report { Report, command_bytes, record_bytes }
 import ./rings { Rings }
+import ./tree { Tree, ends_last, has_child, spare_is_free }
+
+part soundness
 
 // All of a kernel's memory is allocated from these when it's made. Records refer to each other by
 // 16-bit numbers, which is what keeps them small.
@@ -120,6 +124,8 @@ internal type Scheduler {
   // find them. The free records are in a ring with no_task. A step's children move between the two
   // together, so one that has ended keeps its place until the join, for which time it's reserved.
   rings: Rings,
+  // The task whose step is running, if any.
+  internal readonly running: u16 = no_task,
   spawned: Spawned = Spawned {},
   ready: ReadyQueue = ReadyQueue(),
   // The records that are promised to the commands in flight, whether or not they're in use.
@@ -127,9 +133,13 @@ internal type Scheduler {
   buffers: Buffers,
   channels: List<Channel>,
   counts: Counts = Counts {},
+  ledger: ProofOnly<Ledger>,
+  tree: ProofOnly<Tree>,
 }
 
 internal fn Scheduler.new(limits: Limits) -> Scheduler {
+  claim result.is_sound(), result.running == no_task
+
   numbers = List.filled_by(limits.buffers, at => u16(limits.buffers - 1 - at))
   Scheduler {
     records: List.filled(Int(limits.records) + 1, Record {}),
@@ -137,6 +147,8 @@ internal fn Scheduler.new(limits: Limits) -> Scheduler {
     rings: Rings.new(limits.records),
     buffers: Buffers { numbers, free: limits.buffers },
     channels: List.filled(limits.channels, Channel {}),
+    ledger: proof_only(Ledger.new(limits.records + 1, limits.commands, limits.channels)),
+    tree: proof_only(Tree.new(limits.records + 1, limits.commands)),
   }
 }
 
@@ -148,6 +160,8 @@ internal fn Scheduler.admit(edit self, id: Int, step: u16, saved: Saved, childre
   spec is_id_free = (old @commands).get(id) is some(slot) and slot.tasks.is_zero()
   spec usable_records = (old @records).size - 1
 
+  proved require @is_sound(), @running == no_task
+  claim @is_sound(), @running == no_task
   claim succeeds == (is_id_free and old @reserved + 1 + children <= usable_records)
   claim if succeeds { @reserved == old @reserved + 1 + children } else { identical(self, old self) }
 
@@ -163,7 +177,13 @@ internal fn Scheduler.admit(edit self, id: Int, step: u16, saved: Saved, childre
   @counts.peak_reserved = max(@counts.peak_reserved, @reserved)
   @counts.commands += 1
   @counts.peak_commands = max(@counts.peak_commands, @counts.commands)
+  proof {
+    spare_is_free(@tree, no_task)
+    in_flight(@ledger, @tree, id)
+  }
+
   task = @rings.split_off(no_task)
+  @tree = proof_only(@tree.admitted(task, id, children))
   @commands[id] = Command { tasks: TaskCount(1), newest: task }
   @counts.add_records(1)
   @create(task, Record { saved, step, command: u16(id), declared: u16(children) })
@@ -176,6 +196,8 @@ fn Scheduler.spare_records(self, task: u16) -> Int {
 
 internal fn Scheduler.spawn(edit self, parent: u16, step: u16, saved: Saved, children: Size)
     fails Fault {
+  proved require @is_sound(), parent == @running
+  claim @is_sound(), @running == parent
   claim succeeds == (old @spawned.records + 1 + children <= (old @records)[parent].declared)
   claim @spawned.records == old @spawned.records + if succeeds { 1 + children } else { 0 }
 
@@ -184,38 +206,84 @@ internal fn Scheduler.spawn(edit self, parent: u16, step: u16, saved: Saved, chi
   @spawned.records += u16(1 + children)
   @spawned.children += 1
   @spawned.last = @rings.after(@spawned.last)
+  proof spare_is_free(@tree, parent)
+  @tree = proof_only(@tree.spawned(@spawned.last, parent, children))
   @create(@spawned.last, Record { saved, step, command, parent, declared: u16(children), buffer })
 }
 
 internal fn Scheduler.has_spawned(self) -> Bool { @spawned.children > 0 }
 
 fn Scheduler.create(edit self, task: u16, record: Record) {
+  proved require @is_linked(), 0 < task < @records.size, @ledger.jobs[task].place is :nowhere
+  proved require record.command < @commands.size
+  claim @is_linked()
+
   if task == no_task { panic("every task's record was reserved at admission") }
   @records[task] = record
+  @ledger = proof_only(@ledger.added(task, record.command))
   @make_ready(task)
 }
 
 // Returns the task that has been ready the longest. The caller has to say what becomes of it.
-internal fn Scheduler.start_next(edit self) -> u16? { @ready.pop(edit @records) }
+internal fn Scheduler.start_next(edit self) -> u16? {
+  proved require @is_sound(), @running == no_task
+  claim @is_sound(), @running == (result else no_task), result != no_task
 
-internal fn Scheduler.set_step(edit self, task: u16, step: u16) { @records[task].step = step }
+  task = try @ready.pop(edit @records)
+  @running = task
+  @ledger = proof_only(@ledger.taken(ready_queue, at: 0))
+  task
+}
+
+internal fn Scheduler.set_step(edit self, task: u16, step: u16) {
+  proved require @is_sound()
+  claim @is_sound(), @running == old @running
+
+  @records[task].step = step
+}
 
 internal fn Scheduler.save(edit self, task: u16, saved: Saved, has_failed: Bool) {
+  proved require @is_sound()
+  claim @is_sound(), @running == old @running
+
   edit record = @records[task]
   record.saved = saved
   record.has_failed = has_failed
 }
 
-internal fn Scheduler.make_ready(edit self, task: u16) { @ready.push(edit @records, task) }
+fn Scheduler.make_ready(edit self, task: u16) {
+  proved require @is_linked(), @is_unqueued(task)
+  claim @is_linked()
+
+  @ready.push(edit @records, task)
+  @ledger = proof_only(@ledger.moved(task, :queued(ready_queue)))
+}
+
+// Puts the running task behind the others that are ready.
+internal fn Scheduler.go_on(edit self, task: u16) {
+  proved require @is_sound(), @runs_alone(task)
+  claim @is_sound(), @running == no_task
+
+  @running = no_task
+  @make_ready(task)
+}
 
 // Takes the running task off the processor until something wakes it.
 fn Scheduler.suspend(edit self, task: u16, status: Status) {
+  proved require @is_linked(), @is_unqueued(task)
+  claim @is_linked(), @ledger == (old @ledger).moved(task, :aside)
+
   @counts.blocked.count_wait(edit @commands[@records[task].command].tasks)
   @records[task].status = status
+  @running = no_task
+  @ledger = proof_only(@ledger.moved(task, :aside))
 }
 
 // Makes a task ready that was waiting.
 fn Scheduler.wake(edit self, task: u16) {
+  proved require @is_linked(), @is_unqueued(task)
+  claim @is_linked(), @ledger == (old @ledger).moved(task, :queued(ready_queue))
+
   @counts.blocked.count_wake(edit @commands[@records[task].command].tasks)
   @records[task].status = :not_waiting
   @make_ready(task)
@@ -224,12 +292,17 @@ fn Scheduler.wake(edit self, task: u16) {
 internal fn Scheduler.is_stopped(self, command: u16) -> Bool { @commands[command].stop is not none }
 
 internal fn Scheduler.fault(edit self, command: u16, fault: Fault) {
+  proved require @is_sound()
+  claim @is_sound(), @running == old @running
+
   @commands[command].stop = :faulted(fault)
 }
 
 // Stops a command, and wakes those of its tasks that wait in a queue, so that they can end. It
 // frees nothing itself: a buffer is released only when its owner ends.
 internal fn Scheduler.abort(edit self, id: Int) -> Bool {
+  proved require @is_sound(), @running == no_task
+  claim @is_sound(), @running == no_task
   claim leaves_hardware_alone(old self, self)
 
   edit command = @commands.get(id) else return false
@@ -241,6 +314,8 @@ internal fn Scheduler.abort(edit self, id: Int) -> Bool {
 
   // A ring has no more records than there are, and saying so shows that this ends.
   for _ in 0..@records.size {
+    invariant @is_sound(), @running == no_task, leaves_hardware_alone(old self, self)
+
     task = @rings.after(task)
     @cancel_wait(task)
     if task == newest { return true }
@@ -267,8 +342,12 @@ spec fn leaves_hardware_alone(before: Scheduler, after: Scheduler) -> Bool {
 }
 
 fn Scheduler.cancel_wait(edit self, task: u16) {
+  proved require @is_sound(), @running == no_task
+  claim @is_sound(), @running == no_task
+  claim leaves_hardware_alone(old self, self)
+
   match @records[task].status {
-    :awaiting_buffer => @buffers.waiting.remove(edit @records, task)
+    :awaiting_buffer => @leave_buffer_queue(task)
     :awaiting_read | :awaiting_program | :awaiting_erase => @leave_channel(task)
     // The hardware can't be interrupted, and a parent has to outlast its children.
     :on_flash | :joining => return
@@ -278,25 +357,47 @@ fn Scheduler.cancel_wait(edit self, task: u16) {
   @wake(task)
 }
 
+fn Scheduler.leave_buffer_queue(edit self, task: u16) {
+  proved require @is_linked(),
+    task < @records.size,
+    @ledger.jobs[task].place == :queued(buffer_queue)
+  claim @is_linked()
+
+  @buffers.waiting.remove(edit @records, task)
+  @ledger = proof_only(@ledger.withdrawn(task))
+}
+
 // Only the last task in a channel's queue knows its channel, and only that one needs to.
 // Another's `next` may happen to be a channel's number, but it won't be that channel's last task.
 fn Scheduler.leave_channel(edit self, task: u16) {
+  proved require @is_linked(), task < @records.size
+  proved require @ledger.jobs[task].place is :queued(queue)
+    and queue >= channel_queues
+    and @ledger.queues[queue][0] != task
+  claim @is_linked()
+
   if edit @channels.get(@records[task].next) is some(channel) and channel.queue.last == task {
     channel.queue.remove_last(edit @records)
   } else {
     unlink(edit @records, task)
   }
+
+  @ledger = proof_only(@ledger.withdrawn(task))
 }
 
 // Has the running task wait for the children that it has just spawned. None of them has run yet.
 internal fn Scheduler.join(edit self, task: u16) {
+  proved require @is_sound(), task != no_task, task == @running
+  claim @is_sound(), @running == no_task
+
   Spawned { children, last, .. } = replace(edit @spawned, Spawned {})
-  if children == 0 { return @make_ready(task) }
+  if children == 0 { return @go_on(task) }
   edit command = @commands[@records[task].command]
   before = command.newest
   command.newest = last
   command.tasks.add_runnable(children)
   @rings.move_run(no_task, last, target: before)
+  @tree = proof_only(@tree.joined(last))
   @counts.add_records(children)
   edit record = @records[task]
   record.awaited = children
@@ -314,16 +415,20 @@ internal fn Scheduler.buffer_of(self, task: u16) -> u16 fails Fault {
 // A task that has a buffer, even its parent's, may not wait for another. So no holder of a buffer
 // depends on a task that's waiting for one, and the waiting always ends.
 internal fn Scheduler.take_buffer(edit self, task: u16) fails Fault {
+  proved require @is_sound(), @runs_alone(task)
+  claim @is_sound(), @running == if succeeds { no_task } else { task }
+
   if @records[task].buffer != no_buffer { fail :second_buffer }
   if @buffers.free > 0 {
     @buffers.free -= 1
     @records[task].buffer = @buffers.numbers[@buffers.free]
-    return @make_ready(task)
+    return @go_on(task)
   }
 
   if @buffers.numbers.is_empty() { fail :no_buffer }
   @suspend(task, :awaiting_buffer)
   @buffers.waiting.push(edit @records, task)
+  @ledger = proof_only(@ledger.moved(task, :queued(buffer_queue)))
 }
 
 // A parent can't take or release a buffer while it has children, and no_task's record has none.
@@ -332,6 +437,9 @@ fn Scheduler.owns_buffer(self, task: u16) -> Bool {
 }
 
 internal fn Scheduler.release_buffer(edit self, task: u16) fails Fault {
+  proved require @is_sound(), task == @running
+  claim @is_sound(), @running == task
+
   buffer = @buffer_of(task)
   if @has_spawned() or not @owns_buffer(task) { fail :buffer_is_shared }
   @records[task].buffer = no_buffer
@@ -340,11 +448,15 @@ internal fn Scheduler.release_buffer(edit self, task: u16) fails Fault {
 
 // A buffer goes straight to the task that has waited longest, so that no later one can take it.
 fn Scheduler.pass_on(edit self, buffer: u16) {
+  proved require @is_sound(), @spawned.children == 0
+  claim @is_sound()
+
   if @buffers.waiting.pop(@records) is some(task) {
     // This queue can be so long that its tasks' records, and their parents', have left the cache.
     @records.prefetch(@buffers.waiting.first)
     @records.prefetch(@records[task].parent)
     @records[task].buffer = buffer
+    @ledger = proof_only(@ledger.taken(buffer_queue, at: 0))
     @wake(task)
   } else {
     @buffers.numbers[@buffers.free] = buffer
@@ -360,6 +472,8 @@ internal fn Scheduler.request(
   channel: Int,
   page: u32,
 ) -> Transfer? fails Fault {
+  proved require @is_sound(), @runs_alone(task)
+  claim @is_sound(), @running == if succeeds { no_task } else { task }
   claim if succeeds {
     (result is not none) == ((old @channels)[channel].queue.first == no_task)
   }
@@ -371,6 +485,7 @@ internal fn Scheduler.request(
   @records[task].awaited = page
   is_idle = @channels[channel].queue.first == no_task
   @channels[channel].queue.push(edit @records, task, label: u16(channel))
+  @ledger = proof_only(@ledger.moved(task, :queued(channel_queues + channel)))
   if is_idle { @start_transfer(task, operation, u16(channel)) } else { none }
 }
 
@@ -391,8 +506,12 @@ internal fn Scheduler.buffer_on(self, channel: Int) -> u16? {
 // Wakes the task whose transfer has ended, and returns the channel's next transfer.
 internal fn Scheduler.finish_transfer(edit self, channel: Int, is_ok: Bool) -> Transfer?
     fails NoTransfer {
+  proved require @is_sound(), @running == no_task
+  claim @is_sound(), @running == no_task
+
   if not 0 <= channel < @channels.size { fail NoTransfer { channel } }
   task = @channels[channel].queue.pop(@records) else fail NoTransfer { channel }
+  @ledger = proof_only(@ledger.taken(channel_queues + channel, at: 0))
   next = @channels[channel].queue.first
   if not is_ok { @records[task].has_failed = true }
   @wake(task)
@@ -403,41 +522,73 @@ internal fn Scheduler.finish_transfer(edit self, channel: Int, is_ok: Bool) -> T
 
 // Ends the running task. If it was its command's first, then it's also the last.
 internal inline fn Scheduler.end(edit self, task: u16, has_failed: Bool) -> Completion? {
-  Record { command, parent, buffer, .. } = @records[task]
+  proved require @is_sound(), @runs_alone(task)
+  claim @is_sound(), @running == no_task
+
+  Record { parent, buffer, .. } = @records[task]
   if @owns_buffer(task) { @pass_on(buffer) }
   @counts.records -= 1
   if parent == no_task { return @complete(task, has_failed) }
-  @count_ended_child(parent, has_failed)
-
-  // This comes after any parent has been woken, so the command isn't counted as blocked in between.
-  @counts.blocked.count_end(edit @commands[command].tasks)
+  @end_child(task, has_failed)
   none
 }
 
-fn Scheduler.count_ended_child(edit self, parent: u16, has_failed: Bool) {
-  spec children = (old @records)[parent].awaited
+fn Scheduler.end_child(edit self, task: u16, has_failed: Bool) {
+  spec waiter = (old self).parent_of(task)
 
-  claim (old @records)[parent].status is :joining
-    and @records[parent].awaited == children - 1
-    and if children == 1 {
-      @records[parent].status is :not_waiting
-        and @records[old @ready.last].next == parent
-        and @ready.last == parent
-    } else {
-      @records[parent].status is :joining and @ready == old @ready
-    }
+  proved require @is_sound(), @runs_alone(task), @records[task].parent != no_task
+  claim @is_sound(), @running == no_task
 
+  // The parent is made ready, once, if this was its last child, and otherwise it goes on waiting.
+  claim not @is_live(task), @is_joining(waiter) == @has_children(waiter)
+  claim @ready_tasks()
+    == (old self).ready_tasks() + if @has_children(waiter) { [] } else { [waiter] }
+
+  Record { command, parent, .. } = @records[task]
+  @running = no_task
+  @ledger = proof_only(@ledger.moved(task, :nowhere))
+  @tree = proof_only(@tree.child_ended(task))
   edit record = @records[parent]
   if record.status is not :joining { panic("a task's parent waits until it ends") }
   if has_failed { record.has_failed = true }
   record.awaited -= 1
-  if record.awaited > 0 { return }
-  @free_children(record.command, before: record.previous, last: record.next)
+  if record.awaited == 0 { @resume(parent) }
+
+  // This comes after any parent has been woken, so the command isn't counted as blocked in between.
+  @counts.blocked.count_end(edit @commands[command].tasks)
+  proof has_child(@tree, parent)
+}
+
+fn Scheduler.resume(edit self, parent: u16) {
+  proved require @is_consistent(),
+    @running == no_task,
+    @tree.is_joining(parent) and @records[parent].awaited == 0
+  claim @is_consistent()
+  claim @ledger == (old @ledger).moved(parent, :queued(ready_queue))
+  claim every task, node in @tree.nodes {
+    if node.stage is :joining {
+      task != parent
+        and node.children == (old @tree).nodes[task].children
+        and (old @tree).is_joining(task)
+    }
+  }
+
+  claim every id, command in @commands {
+    command.tasks.word
+      == (old @commands)[id].tasks.word
+        + if id == (old @records)[parent].command { high_one } else { 0 }
+  }
+
+  Record { command, previous, next, .. } = @records[parent]
+  @tree = proof_only(@tree.resumed(parent, following: @rings.after(next)))
+  @free_children(command, before: previous, last: next)
   @wake(parent)
 }
 
 // The records go to the front of the free ones, since they're the likeliest to be in the cache.
 fn Scheduler.free_children(edit self, id: u16, before: u16, last: u16) {
+  proved require @rings.seating.can_move_run(before, last, target: no_task)
+
   edit command = @commands[id]
   if last == command.newest {
     command.newest = before
@@ -449,7 +600,15 @@ fn Scheduler.free_children(edit self, id: u16, before: u16, last: u16) {
 }
 
 fn Scheduler.complete(edit self, task: u16, has_failed: Bool) -> Completion {
+  proved require @is_sound(), @runs_alone(task), @records[task].parent == no_task
+  claim @is_sound(), @running == no_task
+
   record = @records[task]
+  proof ends_last(@tree, task, @rings.after(task))
+  @running = no_task
+  @ledger = proof_only(@ledger.moved(task, :nowhere))
+  @tree = proof_only(@tree.completed(task))
+  proof in_flight(@ledger, @tree, record.command)
   @rings.move_run(task, task, target: no_task)
   @reserved -= 1 + record.declared
   @counts.commands -= 1

@@ -4,7 +4,7 @@
 pub module
 
 import fnv
-import ./records
+import ./records { no_task }
 import ./report
 import ./scheduler { Scheduler }
 
@@ -108,12 +108,12 @@ pub unique type Task {
   // The step's position in its routine, from 0.
   pub readonly position: u16 = 0,
   routine: Routine = Routine { first: 0, size: 0, fingerprint: 0 },
-  record: u16 = 0,
   // The routine of each entry in the kernel's table, which a task isn't generic enough to hold.
   routines: List<Routine>,
   scheduler: Scheduler,
   memory: BufferMemory,
 }
+  claim @scheduler.is_sound()
 
 type BufferMemory { bytes: List<u8>, buffer_size: u32 }
 
@@ -129,7 +129,7 @@ pub fn Task.go_to(edit self, position: Int) fails Fault {
 }
 
 fn Task.resume_at(edit self, position: u16) {
-  @scheduler.set_step(@record, @routine.first + position)
+  @scheduler.set_step(@scheduler.running, @routine.first + position)
 }
 
 fn Task.can_run(self, routine: Routine) -> Bool { @routines.get(routine.first) == routine }
@@ -140,14 +140,16 @@ fn Task.can_run(self, routine: Routine) -> Bool { @routines.get(routine.first) =
 pub fn Task.spawn(edit self, routine: Routine, saved: Saved = [0; 3], children: Size = 0)
     fails Fault {
   if not @can_run(routine) { fail :no_such_routine }
-  @scheduler.spawn(@record, routine.first, saved, children)
+  @scheduler.spawn(@scheduler.running, routine.first, saved, children)
 }
 
 // The bytes of the task's buffer. A new buffer still has what its last holder left in it.
-pub fn Task.buffer(self) -> edit [u8] fails Fault { @memory.buffer(@scheduler.buffer_of(@record)) }
+pub fn Task.buffer(self) -> edit [u8] fails Fault {
+  @memory.buffer(@scheduler.buffer_of(@scheduler.running))
+}
 
 // Gives up the task's buffer before the task ends.
-pub fn Task.release_buffer(edit self) fails Fault { @scheduler.release_buffer(@record) }
+pub fn Task.release_buffer(edit self) fails Fault { @scheduler.release_buffer(@scheduler.running) }
 
 fn Task.load<Firmware>(edit self, record: u16, entry: Entry<Firmware>) {
   stored = @scheduler.records[record]
@@ -156,15 +158,21 @@ fn Task.load<Firmware>(edit self, record: u16, entry: Entry<Firmware>) {
   @command = stored.command
   @position = entry.position
   @routine = entry.routine
-  @record = record
   @scheduler.set_step(record, entry.next_step)
+}
+
+spec fn Task.is_running(self, record: u16) -> Bool {
+  record != no_task and record == @scheduler.running
 }
 
 fn Task.save(edit self, record: u16) { @scheduler.save(record, @saved, @has_failed) }
 
 // Does what a step asked for. If it fails, the task is still running. The record is passed
-// along, since after a step `@record` would have to be loaded and checked again.
+// along, since after a step `running` would have to be loaded and checked again.
 inline fn Task.carry_out(edit self, record: u16, next: Next) -> Event fails Fault {
+  proved require @is_running(record)
+  claim @scheduler.running == if succeeds { no_task } else { record }
+
   @save(record)
   if @scheduler.has_spawned() {
     if next is not :join { fail :not_joined }
@@ -173,7 +181,7 @@ inline fn Task.carry_out(edit self, record: u16, next: Next) -> Event fails Faul
   }
 
   match next {
-    :go_on | :join => @scheduler.make_ready(record)
+    :go_on | :join => @scheduler.go_on(record)
     :take_buffer => @scheduler.take_buffer(record)
     :read(channel, page) => return @request(record, :read, channel, page)
     :program(channel, page) => return @request(record, :program, channel, page)
@@ -186,12 +194,16 @@ inline fn Task.carry_out(edit self, record: u16, next: Next) -> Event fails Faul
 
 fn Task.request(edit self, record: u16, operation: Operation, channel: Int, page: u32) -> Event
     fails Fault {
+  proved require @scheduler.runs_alone(record)
+
   transfer = @scheduler.request(record, operation, channel, page) else return :ran
   :start(transfer)
 }
 
 // Stops the task's command. The task ends at its next turn, after any children that it spawned.
 fn Task.fault(edit self, record: u16, fault: Fault) {
+  proved require @is_running(record)
+
   @save(record)
   @resume_at(@position)
   @scheduler.fault(@command, fault)
@@ -199,6 +211,8 @@ fn Task.fault(edit self, record: u16, fault: Fault) {
 }
 
 inline fn Task.end(edit self, record: u16, has_failed: Bool) -> Event {
+  proved require @scheduler.runs_alone(record)
+
   if @scheduler.end(record, has_failed) is some(completion) { :completed(completion) } else { :ran }
 }
 
@@ -213,6 +227,7 @@ pub type Event =
   | completed(Completion)
 
 pub unique type Kernel<Firmware> { entries: List<Entry<Firmware>>, task: Task }
+  claim @task.scheduler.running == no_task
 
 pub fn Kernel.new(take table: StepTable<Firmware>, limits: Limits) -> Kernel<Firmware> {
   bytes = List.filled(Int(limits.buffers) * limits.buffer_size, u8(0))
@@ -236,6 +251,11 @@ pub fn Kernel.submit(
   @task.scheduler.admit(id, routine.first, saved, children)
 }
 
+// A step can't make or copy a Task, but it could swap its own with that of another kernel's step.
+fn Task.check_running(self, record: u16) {
+  if @scheduler.running != record { panic("a step keeps the task that it was given") }
+}
+
 // Runs the entry's step, or its cleanup. Every way to end gives a `:done`, so that a dispatch has
 // just one copy of the code for that.
 inline fn Entry.run(self, edit firmware: Firmware, edit task: Task) -> Next fails Fault {
@@ -245,7 +265,14 @@ inline fn Entry.run(self, edit firmware: Firmware, edit task: Task) -> Next fail
   }
 
   step = @step else return :done
-  step(edit firmware, edit task)
+  record = task.scheduler.running
+  next = step(edit firmware, edit task) catch fault {
+    task.check_running(record)
+    fail fault
+  }
+
+  task.check_running(record)
+  next
 }
 
 // Runs one step of the task that has been ready the longest.
