@@ -101,7 +101,7 @@ internal spec fn Ledger.moved(self, task: u16, place: Place) -> Ledger {
 
 // Takes a task out of a queue. If it was ready then it's running, and otherwise it's aside.
 internal spec fn Ledger.taken(self, queue: Int, at: Int) -> Ledger {
-  require 0 <= queue < @queues.size, 0 <= at < @queues[queue].size
+  require 0 <= queue < @queues.size and 0 <= at < @queues[queue].size
   claim result.is_shaped_like(self)
 
   task = @queues[queue][at]
@@ -115,7 +115,7 @@ internal spec fn Ledger.taken(self, queue: Int, at: Int) -> Ledger {
 
 // Gives a record to a new task, which is about to be made ready.
 internal spec fn Ledger.added(self, task: u16, command: u16) -> Ledger {
-  require 0 < task < @jobs.size, @jobs[task].place is :nowhere, command < @tallies.size
+  require 0 < task < @jobs.size and @jobs[task].place is :nowhere, command < @tallies.size
   claim result.is_shaped_like(self)
 
   Ledger {
@@ -127,7 +127,7 @@ internal spec fn Ledger.added(self, task: u16, command: u16) -> Ledger {
 
 // Takes a task out of its queue, wherever it is in that.
 internal spec fn Ledger.withdrawn(self, task: u16) -> Ledger {
-  require task < @jobs.size, @jobs[task].place is :queued(_)
+  require task < @jobs.size and @jobs[task].place is :queued(_)
   claim result.is_shaped_like(self)
 
   :queued(queue) = @jobs[task].place else return self

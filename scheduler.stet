@@ -8,7 +8,7 @@ import ./records {
 }
 import ./report { Report, command_bytes, record_bytes }
 import ./rings { Rings }
-import ./tree { Tree, ends_last, has_child, spare_is_free }
+import ./tree { Tree, ends_last, has_child, has_ring, spare_is_free }
 
 part soundness
 
@@ -148,7 +148,7 @@ internal fn Scheduler.new(limits: Limits) -> Scheduler {
     buffers: Buffers { numbers, free: limits.buffers },
     channels: List.filled(limits.channels, Channel {}),
     ledger: proof_only(Ledger.new(limits.records + 1, limits.commands, limits.channels)),
-    tree: proof_only(Tree.new(limits.records + 1, limits.commands)),
+    tree: proof_only(Tree.new(limits.records + 1, limits.commands, limits.buffers)),
   }
 }
 
@@ -422,6 +422,7 @@ internal fn Scheduler.take_buffer(edit self, task: u16) fails Fault {
   if @buffers.free > 0 {
     @buffers.free -= 1
     @records[task].buffer = @buffers.numbers[@buffers.free]
+    @tree = proof_only(@tree.given_buffer(task, @records[task].buffer))
     return @go_on(task)
   }
 
@@ -440,22 +441,24 @@ internal fn Scheduler.release_buffer(edit self, task: u16) fails Fault {
   proved require @is_sound(), task == @running
   claim @is_sound(), @running == task
 
-  buffer = @buffer_of(task)
+  if @records[task].buffer == no_buffer { fail :no_buffer }
   if @has_spawned() or not @owns_buffer(task) { fail :buffer_is_shared }
-  @records[task].buffer = no_buffer
-  @pass_on(buffer)
+  @pass_on(task)
 }
 
 // A buffer goes straight to the task that has waited longest, so that no later one can take it.
-fn Scheduler.pass_on(edit self, buffer: u16) {
-  proved require @is_sound(), @spawned.children == 0
-  claim @is_sound()
+fn Scheduler.pass_on(edit self, owner: u16) {
+  proved require @is_sound(), @runs_alone(owner), @owns_buffer(owner)
+  claim @is_sound(), not @owns_buffer(owner), @records[owner].parent == (old @records)[owner].parent
 
+  @tree = proof_only(@tree.released_buffer(owner))
+  buffer = replace(edit @records[owner].buffer, no_buffer)
   if @buffers.waiting.pop(@records) is some(task) {
     // This queue can be so long that its tasks' records, and their parents', have left the cache.
     @records.prefetch(@buffers.waiting.first)
     @records.prefetch(@records[task].parent)
     @records[task].buffer = buffer
+    @tree = proof_only(@tree.given_buffer(task, buffer))
     @ledger = proof_only(@ledger.taken(buffer_queue, at: 0))
     @wake(task)
   } else {
@@ -525,8 +528,8 @@ internal inline fn Scheduler.end(edit self, task: u16, has_failed: Bool) -> Comp
   proved require @is_sound(), @runs_alone(task)
   claim @is_sound(), @running == no_task
 
-  Record { parent, buffer, .. } = @records[task]
-  if @owns_buffer(task) { @pass_on(buffer) }
+  parent = @records[task].parent
+  if @owns_buffer(task) { @pass_on(task) }
   @counts.records -= 1
   if parent == no_task { return @complete(task, has_failed) }
   @end_child(task, has_failed)
@@ -536,7 +539,10 @@ internal inline fn Scheduler.end(edit self, task: u16, has_failed: Bool) -> Comp
 fn Scheduler.end_child(edit self, task: u16, has_failed: Bool) {
   spec waiter = (old self).parent_of(task)
 
-  proved require @is_sound(), @runs_alone(task), @records[task].parent != no_task
+  proved require @is_sound(),
+    @runs_alone(task),
+    @records[task].parent != no_task,
+    not @owns_buffer(task)
   claim @is_sound(), @running == no_task
 
   // The parent is made ready, once, if this was its last child, and otherwise it goes on waiting.
@@ -545,18 +551,29 @@ fn Scheduler.end_child(edit self, task: u16, has_failed: Bool) {
     == (old self).ready_tasks() + if @has_children(waiter) { [] } else { [waiter] }
 
   Record { command, parent, .. } = @records[task]
-  @running = no_task
-  @ledger = proof_only(@ledger.moved(task, :nowhere))
-  @tree = proof_only(@tree.child_ended(task))
-  edit record = @records[parent]
-  if record.status is not :joining { panic("a task's parent waits until it ends") }
-  if has_failed { record.has_failed = true }
-  record.awaited -= 1
-  if record.awaited == 0 { @resume(parent) }
+  @leave_parent(task, has_failed)
+  if @records[parent].awaited == 0 { @resume(parent) }
 
   // This comes after any parent has been woken, so the command isn't counted as blocked in between.
   @counts.blocked.count_end(edit @commands[command].tasks)
   proof has_child(@tree, parent)
+}
+
+fn Scheduler.leave_parent(edit self, task: u16, has_failed: Bool) {
+  proved require @is_sound(),
+    @runs_alone(task),
+    @records[task].parent != no_task,
+    not @owns_buffer(task)
+  claim @is_consistent(), @running == no_task
+  claim @ledger == (old @ledger).moved(task, :nowhere), @tree == (old @tree).child_ended(task)
+
+  @running = no_task
+  @ledger = proof_only(@ledger.moved(task, :nowhere))
+  @tree = proof_only(@tree.child_ended(task))
+  edit record = @records[@records[task].parent]
+  if record.status is not :joining { panic("a task's parent waits until it ends") }
+  if has_failed { record.has_failed = true }
+  record.awaited -= 1
 }
 
 fn Scheduler.resume(edit self, parent: u16) {
@@ -600,7 +617,10 @@ fn Scheduler.free_children(edit self, id: u16, before: u16, last: u16) {
 }
 
 fn Scheduler.complete(edit self, task: u16, has_failed: Bool) -> Completion {
-  proved require @is_sound(), @runs_alone(task), @records[task].parent == no_task
+  proved require @is_sound(),
+    @runs_alone(task),
+    @records[task].parent == no_task,
+    not @owns_buffer(task)
   claim @is_sound(), @running == no_task
 
   record = @records[task]

@@ -5,17 +5,17 @@
 part of scheduler
 
 internal spec fn Scheduler.is_sound(self) -> Bool {
-  @has_sizes()
-    and @are_queues_linked()
-    and @do_records_match()
-    and @does_tree_match()
-    and @are_tasks_counted()
-    and @are_joins_pending()
+  @is_consistent() and @are_tasks_counted() and @are_joins_pending()
 }
 
 // The part that holds even halfway through the end of a child.
 spec fn Scheduler.is_consistent(self) -> Bool {
-  @is_linked() and @do_records_match() and @does_tree_match()
+  @has_sizes()
+    and @are_queues_linked()
+    and @do_records_match()
+    and @does_tree_match()
+    and is_free_stack_right(@buffers.numbers, @buffers.free, @tree.owners)
+    and (@buffers.waiting.first == no_task or @buffers.free == 0 < @buffers.numbers.size)
 }
 
 spec fn Scheduler.are_joins_pending(self) -> Bool {
@@ -85,6 +85,7 @@ spec fn Scheduler.do_records_match(self) -> Bool {
     record.command == job.command == node.command
       and record.parent == node.parent
       and record.declared == node.declared
+      and record.buffer == node.buffer
       and (job.place is :nowhere) == (node.stage is :gone)
       and (job.place is :aside) == (node.stage is :joining)
       and (job.place is :running) == (task == @running and task != no_task)
@@ -95,10 +96,13 @@ spec fn Scheduler.do_records_match(self) -> Bool {
           and record.previous == node.before
           and record.next == node.last
         :queued(queue) if queue == ready_queue => record.status is :not_waiting
-        :queued(queue) if queue == buffer_queue => record.status is :awaiting_buffer
-        :queued(queue) if @channels[queue - channel_queues].queue.first == task =>
-          record.status is :on_flash
-        :queued(_) => record.status is :awaiting_read | :awaiting_program | :awaiting_erase
+        :queued(queue) if queue == buffer_queue =>
+          record.status is :awaiting_buffer and record.buffer == no_buffer
+        :queued(queue) if @channels[queue - channel_queues].queue.first == task => record.status
+            is :on_flash
+          and (record.buffer != no_buffer or @channels[queue - channel_queues].operation is :erase)
+        :queued(_) => record.status.request is some(operation)
+          and (record.buffer != no_buffer or operation is :erase)
       }
   }
 }
@@ -116,6 +120,19 @@ spec fn Scheduler.does_tree_match(self) -> Bool {
     and every id, newest in @tree.newest { newest == no_task or newest == @commands[id].newest }
 }
 
+// The stack has each buffer that has no owner, once.
+spec fn is_free_stack_right(numbers: [u16], free: u16, owners: [Int]) -> Bool {
+  opaque
+
+  free <= numbers.size <= no_buffer
+    and owners.size == numbers.size
+    and free == owners.count(owner => owner == no_task)
+    and (every at in 0..free { owners.get(numbers[at]) == no_task })
+    and every j in 0..free {
+      every i in 0..j { numbers[i] != numbers[j] }
+    }
+}
+
 // A command's count is zero exactly when it has no ring.
 proof fn in_flight(ledger: Ledger, tree: Tree, id: Int) {
   require ledger.jobs.size == tree.nodes.size, 0 <= id < ledger.tallies.size == tree.newest.size
@@ -128,9 +145,7 @@ proof fn in_flight(ledger: Ledger, tree: Tree, id: Int) {
   claim 0 <= ledger.tallies[id].runnable <= ledger.tallies[id].all < ledger.jobs.size
 
   tally_bounds(ledger, id)
-  if tree.newest[id] != no_task {
-    prove ledger.jobs[tree.seating.seats[tree.newest[id]].ring].command == id
-  }
+  has_ring(tree, id)
 }
 
 spec fn Scheduler.is_linked(self) -> Bool { @has_sizes() and @are_queues_linked() }

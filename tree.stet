@@ -1,7 +1,7 @@
 // An account of which task is whose child, which only proofs read. It says how a command's reserved
 // records are shared out among its tasks, and where the rings keep each task's children.
 
-import ./records { no_task }
+import ./records { no_buffer, no_task }
 import ./rings { Seat, Seating }
 
 internal spec type Stage = gone | active | joining
@@ -21,6 +21,7 @@ internal spec data Node {
   // A joining task's children follow `before` in its command's ring, and end with `last`.
   before: Int = no_task,
   last: Int = no_task,
+  buffer: Int = no_buffer,
 }
 
 internal spec fn Node.is_live(self) -> Bool { @stage is not :gone }
@@ -34,14 +35,12 @@ internal spec type Tree {
   // The task that has spawned children and has yet to wait for them, if any.
   internal readonly spawner: Int,
   internal readonly unreserved: Int,
+  // For each buffer, the task that took it, or no_task if it's free.
+  internal readonly owners: List<Int>,
 }
   claim 0 <= @spawner < @nodes.size, @nodes.size == @seating.seats.size
   claim @nodes[no_task] == Node {}, @seating.seats[no_task] == Seat { ring: no_task, at: 0 }
-  claim every node in @nodes {
-    0 <= node.parent < @nodes.size
-      and 0 <= node.before < @nodes.size
-      and 0 <= node.last < @nodes.size
-  }
+  claim are_in_range(@nodes)
   claim every task, node in @nodes {
     (node.brood > 0) == (node.stage is :joining or (task == @spawner and task != no_task))
       and 0 <= node.children <= node.brood
@@ -53,30 +52,17 @@ internal spec type Tree {
   claim @nodes[@spawner].children == @nodes[@spawner].brood
   claim count_children(@nodes)
   claim share_declarations(@nodes)
+  claim @owners.size <= no_buffer, are_buffers_owned(@nodes, @owners)
   // There's a free record for all that the tasks have left of their declarations.
   claim @unreserved >= 0,
     @seating.sizes[no_task] - 1 - @nodes[@spawner].brood == @unreserved + all_spare(@nodes)
-  claim is_free_ring_right(@nodes, @seating.seats, @spawner)
-  claim are_rings_commands(@nodes, @seating, @newest)
-  // A joining task's run comes after it, and has just its children, whether or not they've ended.
-  claim every task, node in @nodes {
-    seats = @seating.seats
-    if node.stage is :joining {
-      seats[node.before].ring == seats[task].ring == seats[node.last].ring
-        and seats[task].at <= seats[node.before].at
-        and seats[node.last].at == seats[node.before].at + node.brood
-    }
+  claim is_seated(@nodes, @seating, @newest, @spawner)
+
+spec fn are_in_range(nodes: [Node]) -> Bool {
+  every node in nodes {
+    0 <= node.parent < nodes.size and 0 <= node.before < nodes.size and 0 <= node.last < nodes.size
   }
-  claim every task, node in @nodes {
-    if @seating.seats[task].ring != no_task and node.parent != no_task {
-      @nodes[node.parent].stage is :joining and is_in_run(@seating.seats, task, @nodes[node.parent])
-    }
-  }
-  claim every task, node in @nodes {
-    every other, child in @nodes {
-      if node.stage is :joining and is_in_run(@seating.seats, other, node) { child.parent == task }
-    }
-  }
+}
 
 spec fn all_spare(nodes: [Node]) -> Int { nodes.sum(node => node.spare) }
 
@@ -100,6 +86,53 @@ spec fn share_declarations(nodes: [Node]) -> Bool {
       node.spare + node.brood + lent_by(nodes, task) == node.declared
     }
   }
+}
+
+// A task has its parent's buffer if that has one, and otherwise it owns any that it has.
+spec fn are_buffers_owned(nodes: [Node], owners: [Int]) -> Bool {
+  opaque
+
+  (every task, node in nodes {
+    if node.is_live() {
+      if nodes.get(node.parent) is some(parent) and parent.buffer != no_buffer {
+        node.buffer == parent.buffer
+      } else {
+        node.buffer == no_buffer or owners.get(node.buffer) == task
+      }
+    }
+  })
+    and every buffer, owner in owners {
+      owner == no_task
+        or (nodes.get(owner) is some(node)
+          and node.is_live()
+          and node.buffer == buffer
+          and nodes.get(node.parent)?.buffer == no_buffer)
+    }
+}
+
+// This is kept from the scheduler's proofs, which it would slow down. What they need of it is in
+// the claims of the changes below.
+spec fn is_seated(nodes: [Node], seating: Seating, newest: [Int], spawner: Int) -> Bool {
+  opaque
+
+  seating.seats.size == nodes.size
+    and 0 <= spawner < nodes.size
+    and are_in_range(nodes)
+    and is_free_ring_right(nodes, seating.seats, spawner)
+    and are_rings_commands(nodes, seating, newest)
+    and are_runs_whole(nodes, seating.seats)
+    and are_children_in_runs(nodes, seating.seats)
+    and are_runs_only_children(nodes, seating.seats)
+}
+
+proof fn seating_rules(tree: Tree) {
+  claim is_free_ring_right(tree.nodes, tree.seating.seats, tree.spawner)
+  claim are_rings_commands(tree.nodes, tree.seating, tree.newest)
+  claim are_runs_whole(tree.nodes, tree.seating.seats)
+  claim are_children_in_runs(tree.nodes, tree.seating.seats)
+  claim are_runs_only_children(tree.nodes, tree.seating.seats)
+
+  unfold is_seated(tree.nodes, tree.seating, tree.newest, tree.spawner)
 }
 
 // The free ring starts with the spawner's children, and has no other tasks.
@@ -147,7 +180,41 @@ spec fn is_in_run(seats: [Seat], record: Int, node: Node) -> Bool {
     and seats[node.before].at < seats[record].at <= seats[node.last].at
 }
 
-internal spec fn Tree.new(records: Int, commands: Int) -> Tree {
+// A joining task's run comes after it in its ring, and has a record for each of its brood.
+spec fn are_runs_whole(nodes: [Node], seats: [Seat]) -> Bool {
+  require seats.size == nodes.size and are_in_range(nodes)
+
+  every task, node in nodes {
+    if node.stage is :joining {
+      seats[node.before].ring == seats[task].ring == seats[node.last].ring
+        and seats[task].at <= seats[node.before].at
+        and seats[node.last].at == seats[node.before].at + node.brood
+    }
+  }
+}
+
+// A child keeps its place in its parent's run even once it has ended.
+spec fn are_children_in_runs(nodes: [Node], seats: [Seat]) -> Bool {
+  require seats.size == nodes.size and are_in_range(nodes)
+
+  every task, node in nodes {
+    if seats[task].ring != no_task and node.parent != no_task {
+      nodes[node.parent].stage is :joining and is_in_run(seats, task, nodes[node.parent])
+    }
+  }
+}
+
+spec fn are_runs_only_children(nodes: [Node], seats: [Seat]) -> Bool {
+  require seats.size == nodes.size and are_in_range(nodes)
+
+  every task, node in nodes {
+    every other, child in nodes {
+      if node.stage is :joining and is_in_run(seats, other, node) { child.parent == task }
+    }
+  }
+}
+
+internal spec fn Tree.new(records: Int, commands: Int, buffers: u16) -> Tree {
   require records > 0
   claim result.nodes.size == records
 
@@ -157,6 +224,7 @@ internal spec fn Tree.new(records: Int, commands: Int) -> Tree {
     newest: range_list(0, commands).map(_ => no_task),
     spawner: no_task,
     unreserved: records - 1,
+    owners: range_list(0, buffers).map(_ => no_task),
   }
 }
 
@@ -173,10 +241,46 @@ internal spec fn Tree.is_alone(self, task: Int) -> Bool {
   0 <= task < @nodes.size and @nodes[task].stage is :active and @spawner == no_task
 }
 
+internal spec fn Tree.owns_buffer(self, task: Int) -> Bool {
+  @nodes.get(task) is some(node) and @nodes.get(node.parent)?.buffer != node.buffer
+}
+
+internal spec fn Tree.given_buffer(self, task: Int, buffer: Int) -> Tree {
+  require @is_alone(task) and @nodes[task].buffer == no_buffer, @owners.get(buffer) == no_task
+  claim result.is_shaped_like(self)
+
+  proof seating_rules(self)
+  proof childless(self, task)
+
+  Tree {
+    ..self,
+    nodes: @nodes.with_item_at(task, Node { ..@nodes[task], buffer }),
+    owners: @owners.with_item_at(buffer, task),
+  }
+}
+
+internal spec fn Tree.released_buffer(self, task: Int) -> Tree {
+  require @is_alone(task), @owns_buffer(task)
+  claim result.is_shaped_like(self)
+  claim @owners.get(@nodes[task].buffer) == task, not result.owns_buffer(task)
+
+  proof seating_rules(self)
+  proof childless(self, task)
+
+  Tree {
+    ..self,
+    nodes: @nodes.with_item_at(task, Node { ..@nodes[task], buffer: no_buffer }),
+    owners: @owners.with_item_at(@nodes[task].buffer, no_task),
+  }
+}
+
 internal spec fn Tree.admitted(self, task: Int, command: Int, declared: Int) -> Tree {
   require @spawner == no_task, @is_free(task, at: 1), @newest.get(command) == no_task
   require 0 <= declared < @unreserved
   claim result.is_shaped_like(self)
+  claim task != no_task and @nodes[task].stage is :gone
+
+  proof seating_rules(self)
 
   Tree {
     ..self,
@@ -189,11 +293,16 @@ internal spec fn Tree.admitted(self, task: Int, command: Int, declared: Int) -> 
 
 internal spec fn Tree.spawned(self, task: Int, parent: Int, declared: Int) -> Tree {
   require @is_alone(parent) or (parent == @spawner and parent != no_task)
-  require @is_free(task, at: @nodes[parent].brood + 1), 0 <= declared < @nodes[parent].spare
+  require @nodes.get(parent) is some(own)
+    and @is_free(task, at: own.brood + 1)
+    and 0 <= declared < own.spare
   claim result.is_shaped_like(self)
+  claim task != no_task and @nodes[task].stage is :gone
+
+  proof seating_rules(self)
 
   node = @nodes[parent]
-  Node { command, brood, children, spare, .. } = node
+  Node { command, brood, children, spare, buffer, .. } = node
   Tree {
     ..self,
     nodes: @nodes
@@ -203,15 +312,27 @@ internal spec fn Tree.spawned(self, task: Int, parent: Int, declared: Int) -> Tr
         children: children + 1,
         spare: spare - 1 - declared,
       })
-      .with_item_at(task, Node { stage: :active, command, parent, declared, spare: declared }),
+      .with_item_at(task, Node {
+        stage: :active,
+        command,
+        parent,
+        declared,
+        spare: declared,
+        buffer,
+      }),
     spawner: parent,
   }
 }
 
 // The spawner starts to wait, and its children move to the end of their command's ring.
 internal spec fn Tree.joined(self, last: Int) -> Tree {
-  require @spawner != no_task, @is_free(last, at: @nodes[@spawner].brood)
+  require @nodes.get(@spawner) is some(own) and own.brood > 0 and @is_free(last, at: own.brood)
   claim result.is_shaped_like(self)
+  claim @newest.get(@nodes[@spawner].command) is some(before)
+    and @seating.can_move_run(no_task, last, before)
+  claim every node in @nodes { node.stage is :gone or @newest.get(node.command) != no_task }
+
+  proof seating_rules(self)
 
   node = @nodes[@spawner]
   before = @newest[node.command]
@@ -238,8 +359,12 @@ internal spec fn Tree.joined(self, last: Int) -> Tree {
 }
 
 internal spec fn Tree.child_ended(self, task: Int) -> Tree {
-  require @is_alone(task) and @nodes[task].parent != no_task
+  require @is_alone(task) and @nodes[task].parent != no_task, not @owns_buffer(task)
   claim result.is_shaped_like(self)
+  claim @is_joining(@nodes[task].parent),
+    @nodes[@nodes[task].parent].command == @nodes[task].command
+
+  proof seating_rules(self)
 
   node = @nodes[task]
   parent = @nodes[node.parent]
@@ -273,7 +398,13 @@ internal spec fn Tree.resumed(self, task: Int, following: Int) -> Tree {
     and @follows(following, @nodes[task].last)
   require @spawner == no_task
   claim result.is_shaped_like(self)
+  claim @seating.can_move_run(@nodes[task].before, @nodes[task].last, no_task)
+  claim @newest.get(@nodes[task].command) is some(newest)
+    and newest != no_task
+    and (newest == @nodes[task].last
+      or (@is_joining(@nodes[following].parent) and @nodes[following].parent != task))
 
+  proof seating_rules(self)
   proof childless(self, task)
   proof runs_are_apart(self, task, following)
 
@@ -290,7 +421,22 @@ internal spec fn Tree.resumed(self, task: Int, following: Int) -> Tree {
 
   seats = @seating.seats
   seating = @seating.with_run_moved(node.before, node.last, target: no_task)
-  proof unfold @seating.with_run_moved(node.before, node.last, target: no_task)
+  end = seats[node.last]
+  prove every other, seat in seats {
+    if seat.ring == no_task {
+      seating.seats[other]
+        == Seat { ..seat, at: if seat.at == 0 { 0 } else { seat.at + node.brood } }
+    } else if is_in_run(seats, other, node) {
+      seating.seats[other].ring == no_task
+    } else {
+      seating.seats[other] == Seat {
+        ..seat,
+        at: if seat.ring == end.ring and seat.at > end.at { seat.at - node.brood } else { seat.at },
+      }
+    }
+  } by {
+    unfold @seating.with_run_moved(node.before, node.last, target: no_task)
+  }
 
   // Every other run keeps the records that it had.
   prove every owner, run in @nodes {
@@ -309,12 +455,20 @@ internal spec fn Tree.resumed(self, task: Int, following: Int) -> Tree {
       run.before == node.last
   }
 
+  prove is_free_ring_right(nodes, seating.seats, @spawner)
+  prove are_rings_commands(nodes, seating, newest)
+  prove are_runs_whole(nodes, seating.seats)
+  prove are_children_in_runs(nodes, seating.seats)
+  prove are_runs_only_children(nodes, seating.seats)
   Tree { ..self, nodes, seating, newest }
 }
 
 internal spec fn Tree.completed(self, task: Int) -> Tree {
-  require @is_alone(task), @seating.sizes.get(task) == 1
+  require @is_alone(task), @seating.sizes.get(task) == 1, not @owns_buffer(task)
   claim result.is_shaped_like(self)
+  claim @seating.can_move_run(task, task, no_task)
+
+  proof seating_rules(self)
 
   node = @nodes[task]
   seating = @seating.with_run_moved(task, task, target: no_task)
@@ -336,7 +490,7 @@ internal spec fn Tree.completed(self, task: Int) -> Tree {
   }
 }
 
-internal proof fn childless(tree: Tree, task: Int) {
+proof fn childless(tree: Tree, task: Int) {
   require 0 < task < tree.nodes.size, tree.nodes[task].children == 0
   claim every child in tree.nodes { not child.is_live() or child.parent != task }
   claim lent_by(tree.nodes, task) == 0
@@ -346,6 +500,8 @@ internal proof fn childless(tree: Tree, task: Int) {
 internal proof fn ends_last(tree: Tree, task: Int, following: Int) {
   require tree.is_alone(task), tree.nodes[task].parent == no_task, tree.follows(following, task)
   claim tree.seating.sizes[task] == 1, tree.seating.seats[task] == Seat { ring: task, at: 0 }
+
+  seating_rules(tree)
 }
 
 internal proof fn spare_is_free(tree: Tree, task: Int) {
@@ -373,10 +529,23 @@ proof fn runs_are_apart(tree: Tree, task: Int, following: Int) {
     neighbor = tree.nodes[tree.nodes[following].parent]
     neighbor.stage is :joining and neighbor.before == node.last
   }
+
+  seating_rules(tree)
 }
 
 internal proof fn has_child(tree: Tree, task: Int) {
   require 0 < task < tree.nodes.size
   claim (tree.nodes[task].children > 0)
     == any child in tree.nodes { child.is_live() and child.parent == task }
+}
+
+internal proof fn has_ring(tree: Tree, command: Int) {
+  require 0 <= command < tree.newest.size
+  claim (tree.newest[command] != no_task)
+    == any node in tree.nodes { node.is_live() and node.command == command }
+
+  seating_rules(tree)
+  if tree.newest[command] != no_task {
+    prove tree.nodes[tree.seating.seats[tree.newest[command]].ring].is_live()
+  }
 }
