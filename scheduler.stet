@@ -8,7 +8,7 @@ import ./records {
 }
 import ./report { Report, command_bytes, record_bytes }
 import ./rings { Rings }
-import ./tree { Tree, ends_last, has_child, has_ring, spare_is_free }
+import ./tree { Tree, ends_last, has_child, has_ring, owner_of, sole_holder, spare_is_free }
 
 part soundness
 
@@ -136,6 +136,8 @@ internal type Scheduler {
   ledger: ProofOnly<Ledger>,
   tree: ProofOnly<Tree>,
 }
+  // Only a request starts a transfer, and only an interrupt ends one or starts the next.
+  claim every pub method except [request, finish_transfer] { keeps_transfers(old self, self) }
 
 internal fn Scheduler.new(limits: Limits) -> Scheduler {
   claim result.is_sound(), result.running == no_task
@@ -314,7 +316,8 @@ internal fn Scheduler.abort(edit self, id: Int) -> Bool {
 
   // A ring has no more records than there are, and saying so shows that this ends.
   for _ in 0..@records.size {
-    invariant @is_sound(), @running == no_task, leaves_hardware_alone(old self, self)
+    invariant @is_sound(), @running == no_task
+    invariant leaves_hardware_alone(old self, self), keeps_transfers(old self, self)
 
     task = @rings.after(task)
     @cancel_wait(task)
@@ -344,7 +347,7 @@ spec fn leaves_hardware_alone(before: Scheduler, after: Scheduler) -> Bool {
 fn Scheduler.cancel_wait(edit self, task: u16) {
   proved require @is_sound(), @running == no_task
   claim @is_sound(), @running == no_task
-  claim leaves_hardware_alone(old self, self)
+  claim leaves_hardware_alone(old self, self), keeps_transfers(old self, self)
 
   match @records[task].status {
     :awaiting_buffer => @leave_buffer_queue(task)
@@ -450,6 +453,14 @@ internal fn Scheduler.release_buffer(edit self, task: u16) fails Fault {
 fn Scheduler.pass_on(edit self, owner: u16) {
   proved require @is_sound(), @runs_alone(owner), @owns_buffer(owner)
   claim @is_sound(), not @owns_buffer(owner), @records[owner].parent == (old @records)[owner].parent
+  claim keeps_transfers(old self, self)
+
+  // The hardware isn't using the buffer, since no other task has it.
+  claim every channel in 0..@channels.size {
+    @transfer_on(channel)?.buffer != (old @records)[owner].buffer
+  }
+
+  proof sole_holder(@tree, owner)
 
   @tree = proof_only(@tree.released_buffer(owner))
   buffer = replace(edit @records[owner].buffer, no_buffer)
@@ -477,6 +488,19 @@ internal fn Scheduler.request(
 ) -> Transfer? fails Fault {
   proved require @is_sound(), @runs_alone(task)
   claim @is_sound(), @running == if succeeds { no_task } else { task }
+  claim keeps_other_transfers(
+    old self,
+    self,
+    except: if succeeds and result is not none { channel } else { -1 },
+  )
+  claim if succeeds and result is some(transfer) {
+    @transfer_on(channel) == transfer
+      and transfer.operation == operation
+      and transfer.page == page
+      and transfer.command == (old @records)[task].command
+      and (operation is :erase or transfer.buffer == (old @records)[task].buffer)
+  }
+
   claim if succeeds {
     (result is not none) == ((old @channels)[channel].queue.first == no_task)
   }
@@ -502,6 +526,9 @@ fn Scheduler.start_transfer(edit self, task: u16, operation: Operation, channel:
 
 // The buffer that the hardware is using on this channel.
 internal fn Scheduler.buffer_on(self, channel: Int) -> u16? {
+  proved require @is_sound()
+  claim result == @transfer_on(channel)?.buffer
+
   Channel { queue, operation } = try @channels.get(channel)
   if queue.first == no_task or operation is :erase { none } else { @records[queue.first].buffer }
 }
@@ -511,6 +538,9 @@ internal fn Scheduler.finish_transfer(edit self, channel: Int, is_ok: Bool) -> T
     fails NoTransfer {
   proved require @is_sound(), @running == no_task
   claim @is_sound(), @running == no_task
+  claim succeeds == ((old self).transfer_on(channel) is not none)
+  claim keeps_other_transfers(old self, self, except: channel)
+  claim @transfer_on(channel) == if succeeds { result } else { none }
 
   if not 0 <= channel < @channels.size { fail NoTransfer { channel } }
   task = @channels[channel].queue.pop(@records) else fail NoTransfer { channel }
@@ -545,6 +575,8 @@ fn Scheduler.end_child(edit self, task: u16, has_failed: Bool) {
     not @owns_buffer(task)
   claim @is_sound(), @running == no_task
 
+  claim keeps_transfers(old self, self)
+
   // The parent is made ready, once, if this was its last child, and otherwise it goes on waiting.
   claim not @is_live(task), @is_joining(waiter) == @has_children(waiter)
   claim @ready_tasks()
@@ -564,7 +596,7 @@ fn Scheduler.leave_parent(edit self, task: u16, has_failed: Bool) {
     @runs_alone(task),
     @records[task].parent != no_task,
     not @owns_buffer(task)
-  claim @is_consistent(), @running == no_task
+  claim @is_consistent(), @running == no_task, keeps_transfers(old self, self)
   claim @ledger == (old @ledger).moved(task, :nowhere), @tree == (old @tree).child_ended(task)
 
   @running = no_task
@@ -580,7 +612,7 @@ fn Scheduler.resume(edit self, parent: u16) {
   proved require @is_consistent(),
     @running == no_task,
     @tree.is_joining(parent) and @records[parent].awaited == 0
-  claim @is_consistent()
+  claim @is_consistent(), keeps_transfers(old self, self)
   claim @ledger == (old @ledger).moved(parent, :queued(ready_queue))
   claim every task, node in @tree.nodes {
     if node.stage is :joining {

@@ -549,3 +549,60 @@ internal proof fn has_ring(tree: Tree, command: Int) {
     prove tree.nodes[tree.seating.seats[tree.newest[command]].ring].is_live()
   }
 }
+
+// A number that's smaller for a parent than for its live children.
+spec fn Tree.rank(self, task: Int) -> Int {
+  seat = @seating.seats.get(task) else return 0
+  if seat.ring == no_task { @nodes.size } else { seat.at }
+}
+
+proof fn parent_is_older(tree: Tree, task: Int) {
+  spec parent = tree.nodes[task].parent
+
+  require 0 <= task < tree.nodes.size and tree.nodes[task].is_live() and parent != no_task
+
+  claim 0 <= tree.rank(parent) < tree.rank(task) <= tree.nodes.size
+  claim tree.nodes[parent].is_live() and tree.nodes[parent].command == tree.nodes[task].command
+
+  seating_rules(tree)
+}
+
+// Whether a task is this ancestor, or its child, or its child's child, and so on.
+internal spec fn Tree.descends_from(self, task: Int, ancestor: Int) -> Bool {
+  decreases max(0, @rank(task))
+
+  parent = @nodes.get(task)?.parent else return false
+  task == ancestor or (0 <= @rank(parent) < @rank(task) and @descends_from(parent, ancestor))
+}
+
+// Whoever has a buffer has it from the one task that took it.
+internal proof fn owner_of(tree: Tree, task: Int) {
+  spec node = tree.nodes[task]
+
+  require 0 <= task < tree.nodes.size and node.is_live() and node.buffer != no_buffer
+  decreases tree.rank(task)
+
+  claim tree.owners.get(node.buffer) is some(owner)
+    and tree.descends_from(task, owner)
+    and tree.nodes.get(owner) is some(holder)
+    and holder.is_live()
+    and holder.command == node.command
+    and (owner == task or holder.children > 0)
+
+  if not tree.owns_buffer(task) {
+    parent_is_older(tree, task)
+    has_child(tree, node.parent)
+    owner_of(tree, node.parent)
+  }
+}
+
+// Nobody shares the buffer of an owner that has no children.
+internal proof fn sole_holder(tree: Tree, owner: Int) {
+  require tree.is_alone(owner) and tree.owns_buffer(owner)
+  claim tree.nodes[owner].buffer != no_buffer
+  claim every task, node in tree.nodes {
+    if node.is_live() and node.buffer == tree.nodes[owner].buffer { task == owner }
+  } by {
+    owner_of(tree, task)
+  }
+}
