@@ -10,7 +10,7 @@ import ./report { Report, command_bytes, record_bytes }
 import ./rings { Rings }
 import ./tree { Tree, ends_last, has_child, has_ring, owner_of, sole_holder, spare_is_free }
 
-part soundness
+part rules, soundness
 
 // All of a kernel's memory is allocated from these when it's made. Records refer to each other by
 // 16-bit numbers, which is what keeps them small.
@@ -159,18 +159,21 @@ fn Scheduler.capacity(self) -> Int { @records.size - 1 }
 
 internal fn Scheduler.admit(edit self, id: Int, step: u16, saved: Saved, children: Size)
     fails Refusal {
-  spec is_id_free = (old @commands).get(id) is some(slot) and slot.tasks.is_zero()
-  spec usable_records = (old @records).size - 1
-
   proved require @is_sound(), @running == no_task
   claim @is_sound(), @running == no_task
-  claim succeeds == (is_id_free and old @reserved + 1 + children <= usable_records)
-  claim if succeeds { @reserved == old @reserved + 1 + children } else { identical(self, old self) }
-
-  // No record is promised twice.
-  claim if succeeds { @reserved <= usable_records }
+  claim succeeds == (old self).can_admit(id, children)
+  claim if succeeds {
+    has_admitted(old self, self, id, step, saved, children)
+  } else {
+    identical(self, old self)
+  }
 
   command = @commands.get(id) else fail :no_such_id
+  proof {
+    in_flight(@ledger, @tree, id)
+    has_ring(@tree, id)
+  }
+
   if not command.tasks.is_zero() { fail :id_in_use }
   if children >= @capacity() { fail :too_large }
   if children >= @capacity() - @reserved { fail :no_room }
@@ -179,11 +182,7 @@ internal fn Scheduler.admit(edit self, id: Int, step: u16, saved: Saved, childre
   @counts.peak_reserved = max(@counts.peak_reserved, @reserved)
   @counts.commands += 1
   @counts.peak_commands = max(@counts.peak_commands, @counts.commands)
-  proof {
-    spare_is_free(@tree, no_task)
-    in_flight(@ledger, @tree, id)
-  }
-
+  proof spare_is_free(@tree, no_task)
   task = @rings.split_off(no_task)
   @tree = proof_only(@tree.admitted(task, id, children))
   @commands[id] = Command { tasks: TaskCount(1), newest: task }
@@ -200,8 +199,12 @@ internal fn Scheduler.spawn(edit self, parent: u16, step: u16, saved: Saved, chi
     fails Fault {
   proved require @is_sound(), parent == @running
   claim @is_sound(), @running == parent
-  claim succeeds == (old @spawned.records + 1 + children <= (old @records)[parent].declared)
-  claim @spawned.records == old @spawned.records + if succeeds { 1 + children } else { 0 }
+  claim succeeds == (old self).can_spawn(children)
+  claim if succeeds {
+    has_spawned_child(old self, self, step, saved, children)
+  } else {
+    identical(self, old self)
+  }
 
   if children >= @spare_records(parent) { fail :too_many_children }
   Record { command, buffer, .. } = @records[parent]
@@ -230,16 +233,21 @@ fn Scheduler.create(edit self, task: u16, record: Record) {
 internal fn Scheduler.start_next(edit self) -> u16? {
   proved require @is_sound(), @running == no_task
   claim @is_sound(), @running == (result else no_task), result != no_task
+  claim (old self).ready_tasks() == if result is some(task) { [task] + @ready_tasks() } else { [] }
+
+  // No task runs before its last child has ended.
+  claim if result is some(task) { not @has_children(task) }
 
   task = try @ready.pop(edit @records)
   @running = task
   @ledger = proof_only(@ledger.taken(ready_queue, at: 0))
+  proof has_child(@tree, task)
   task
 }
 
 internal fn Scheduler.set_step(edit self, task: u16, step: u16) {
   proved require @is_sound()
-  claim @is_sound(), @running == old @running
+  claim @is_sound(), @running == old @running, @records[task].step == step
 
   @records[task].step = step
 }
@@ -305,7 +313,12 @@ internal fn Scheduler.fault(edit self, command: u16, fault: Fault) {
 internal fn Scheduler.abort(edit self, id: Int) -> Bool {
   proved require @is_sound(), @running == no_task
   claim @is_sound(), @running == no_task
-  claim leaves_hardware_alone(old self, self)
+  claim leaves_hardware_alone(old self, self), result == (old self).is_in_flight(id)
+
+  proof if 0 <= id < @commands.size {
+    in_flight(@ledger, @tree, id)
+    has_ring(@tree, id)
+  }
 
   edit command = @commands.get(id) else return false
   if command.tasks.is_zero() { return false }
@@ -325,23 +338,6 @@ internal fn Scheduler.abort(edit self, id: Int) -> Bool {
   }
 
   panic("a command's ring comes back to its newest record")
-}
-
-// No buffer has changed hands, no channel has been freed, and no task that waits for the hardware
-// or for its children has been woken.
-spec fn leaves_hardware_alone(before: Scheduler, after: Scheduler) -> Bool {
-  after.buffers.free == before.buffers.free
-    and after.buffers.numbers == before.buffers.numbers
-    and after.channels.size == before.channels.size
-    and (every at, channel in before.channels {
-      after.channels[at].queue.first == channel.queue.first
-    })
-    and after.records.size == before.records.size
-    and every task, record in before.records {
-      after.records[task].buffer == record.buffer
-        and after.records[task].parent == record.parent
-        and if record.status is :on_flash | :joining { after.records[task].status == record.status }
-    }
 }
 
 fn Scheduler.cancel_wait(edit self, task: u16) {

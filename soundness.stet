@@ -158,73 +158,3 @@ spec fn Scheduler.is_unqueued(self, task: u16) -> Bool {
 internal spec fn Scheduler.runs_alone(self, task: u16) -> Bool {
   task != no_task and task == @running and @spawned.children == 0
 }
-
-internal spec fn Scheduler.is_live(self, task: Int) -> Bool {
-  @tree.nodes.get(task) is some(node) and node.is_live()
-}
-
-internal spec fn Scheduler.is_joining(self, task: Int) -> Bool {
-  @records.get(task) is some(record) and record.status is :joining
-}
-
-internal spec fn Scheduler.parent_of(self, task: Int) -> u16 {
-  @records.get(task)?.parent else no_task
-}
-
-// Whether any task that hasn't ended has this one as its parent.
-internal spec fn Scheduler.has_children(self, parent: Int) -> Bool {
-  any task, record in @records { @is_live(task) and record.parent == parent }
-}
-
-// The tasks that are ready, in the order that they'll run.
-internal spec fn Scheduler.ready_tasks(self) -> [u16] { @ledger.queues.get(ready_queue) else [] }
-
-// The transfer that a channel's hardware is working on.
-internal spec fn Scheduler.transfer_on(self, channel: Int) -> Transfer? {
-  if not 0 <= channel <= 0xffff { return none }
-  Channel { queue, operation } = try @channels.get(channel)
-  if queue.first == no_task { return none }
-  Record { awaited, buffer, command, .. } = try @records.get(queue.first)
-  Transfer {
-    operation,
-    channel: u16(channel),
-    page: awaited,
-    buffer: if operation is :erase { none } else { buffer },
-    command,
-  }
-}
-
-internal spec fn keeps_transfers(before: Scheduler, after: Scheduler) -> Bool {
-  keeps_other_transfers(before, after, except: -1)
-}
-
-// Each channel but one has the same transfer for the same task, or still has none.
-internal spec fn keeps_other_transfers(before: Scheduler, after: Scheduler, except: Int) -> Bool {
-  after.channels.size == before.channels.size and every number, channel in before.channels {
-    number == except
-      or (after.channels[number].queue.first == channel.queue.first
-        and after.transfer_on(number) == before.transfer_on(number))
-  }
-}
-
-// A buffer that the hardware is using isn't free, and only tasks of the transfer's own command have
-// it. They're the one task that took it, which hasn't ended, and its descendants.
-internal proof fn hardware_keeps_buffer(scheduler: Scheduler, channel: Int, buffer: u16) {
-  spec buffers = scheduler.buffers
-
-  require scheduler.is_sound() and scheduler.transfer_on(channel)?.buffer == buffer
-
-  claim buffer < buffers.numbers.size
-  claim every at in 0..buffers.free { buffers.numbers[at] != buffer }
-  claim scheduler.is_live(scheduler.tree.owners[buffer])
-  claim every task, record in scheduler.records {
-    if scheduler.is_live(task) and record.buffer == buffer {
-      scheduler.transfer_on(channel)?.command == record.command
-        and scheduler.tree.descends_from(task, scheduler.tree.owners[buffer])
-    }
-  } by {
-    owner_of(scheduler.tree, task)
-  }
-
-  owner_of(scheduler.tree, scheduler.channels[channel].queue.first)
-}

@@ -6,7 +6,10 @@ pub module
 import fnv
 import ./records { no_task }
 import ./report
-import ./scheduler { Scheduler }
+import ./scheduler {
+  Scheduler, has_admitted, has_spawned_child, keeps_other_transfers, keeps_transfers,
+  leaves_hardware_alone,
+}
 
 pub type Completion = scheduler.Completion
 pub type Fault = scheduler.Fault
@@ -114,6 +117,8 @@ pub unique type Task {
   memory: BufferMemory,
 }
   claim @scheduler.is_sound()
+  // Nothing that a step does to its task can disturb a transfer.
+  claim every pub method except [buffer] { keeps_transfers(old @scheduler, @scheduler) }
 
 type BufferMemory { bytes: List<u8>, buffer_size: u32 }
 
@@ -124,6 +129,11 @@ fn BufferMemory.buffer(self, number: u16) -> edit [u8] {
 
 // Has the task resume at this position in its routine, after whatever the step returns.
 pub fn Task.go_to(edit self, position: Int) fails Fault {
+  claim succeeds == (0 <= position < @routine.size)
+  claim if succeeds {
+    @scheduler.records[@scheduler.running].step == @routine.first + position
+  }
+
   if not 0 <= position < @routine.size { fail :no_such_step }
   @resume_at(u16(position))
 }
@@ -139,6 +149,14 @@ fn Task.can_run(self, routine: Routine) -> Bool { @routines.get(routine.first) =
 // task has a buffer, the child shares it.
 pub fn Task.spawn(edit self, routine: Routine, saved: Saved = [0; 3], children: Size = 0)
     fails Fault {
+  claim succeeds
+    == (@routines.get(routine.first) == routine and (old @scheduler).can_spawn(children))
+  claim if succeeds {
+    has_spawned_child(old @scheduler, @scheduler, routine.first, saved, children)
+  } else {
+    identical(self, old self)
+  }
+
   if not @can_run(routine) { fail :no_such_routine }
   @scheduler.spawn(@scheduler.running, routine.first, saved, children)
 }
@@ -172,6 +190,15 @@ fn Task.save(edit self, record: u16) { @scheduler.save(record, @saved, @has_fail
 inline fn Task.carry_out(edit self, record: u16, next: Next) -> Event fails Fault {
   proved require @is_running(record)
   claim @scheduler.running == if succeeds { no_task } else { record }
+
+  // The caller is told of any transfer that starts, which is on an idle channel.
+  claim if succeeds and result is :start(transfer) {
+    (old @scheduler).transfer_on(transfer.channel) is none
+      and @scheduler.transfer_on(transfer.channel) == transfer
+      and keeps_other_transfers(old @scheduler, @scheduler, except: transfer.channel)
+  } else {
+    keeps_transfers(old @scheduler, @scheduler)
+  }
 
   @save(record)
   if @scheduler.has_spawned() {
@@ -247,6 +274,18 @@ pub fn Kernel.submit(
   saved: Saved = [0; 3],
   children: Size = 0,
 ) fails Refusal {
+  spec before = old @task.scheduler
+
+  claim succeeds
+    == (@task.routines.get(routine.first) == routine and before.can_admit(id, children))
+  claim if succeeds {
+    has_admitted(before, @task.scheduler, id, routine.first, saved, children)
+  } else {
+    identical(@task, old @task)
+  }
+
+  claim keeps_transfers(before, @task.scheduler)
+
   if not @task.can_run(routine) { fail :no_such_routine }
   @task.scheduler.admit(id, routine.first, saved, children)
 }
@@ -291,7 +330,14 @@ pub inline fn Kernel.dispatch(edit self, edit firmware: Firmware) -> Event {
 // the hardware has finished those that it had started, and keeps their buffers until then. Returns
 // false if no command with this id is in flight. It takes time in proportion to the command's
 // tasks, counting the children that have ended but haven't been joined.
-pub fn Kernel.abort(edit self, id: Int) -> Bool { @task.scheduler.abort(id) }
+pub fn Kernel.abort(edit self, id: Int) -> Bool {
+  spec before = old @task.scheduler
+
+  claim result == before.is_in_flight(id)
+  claim leaves_hardware_alone(before, @task.scheduler), keeps_transfers(before, @task.scheduler)
+
+  @task.scheduler.abort(id)
+}
 
 // The bytes that the hardware may read or fill for the transfer that's in progress on a channel.
 pub fn Kernel.transfer_bytes(self, channel: Int) -> edit [u8]? {
@@ -303,6 +349,12 @@ pub fn Kernel.transfer_bytes(self, channel: Int) -> edit [u8]? {
 // tasks are ready.
 pub fn Kernel.finish_transfer(edit self, channel: Int, is_ok: Bool = true) -> Transfer?
     fails NoTransfer {
+  spec before = old @task.scheduler
+
+  claim succeeds == (before.transfer_on(channel) is not none)
+  claim @task.scheduler.transfer_on(channel) == if succeeds { result } else { none }
+  claim keeps_other_transfers(before, @task.scheduler, except: channel)
+
   @task.scheduler.finish_transfer(channel, is_ok)
 }
 

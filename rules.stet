@@ -1,0 +1,153 @@
+// The words that the kernel's claims are written in, and what follows from a scheduler's being
+// sound.
+
+part of scheduler
+
+internal spec fn Scheduler.is_live(self, task: Int) -> Bool {
+  @tree.nodes.get(task) is some(node) and node.is_live()
+}
+
+internal spec fn Scheduler.is_joining(self, task: Int) -> Bool {
+  @records.get(task) is some(record) and record.status is :joining
+}
+
+internal spec fn Scheduler.parent_of(self, task: Int) -> u16 {
+  @records.get(task)?.parent else no_task
+}
+
+// Whether any task that hasn't ended has this one as its parent.
+internal spec fn Scheduler.has_children(self, parent: Int) -> Bool {
+  any task, record in @records { @is_live(task) and record.parent == parent }
+}
+
+// The tasks that are ready, in the order that they'll run.
+internal spec fn Scheduler.ready_tasks(self) -> [u16] { @ledger.queues.get(ready_queue) else [] }
+
+// The transfer that a channel's hardware is working on.
+internal spec fn Scheduler.transfer_on(self, channel: Int) -> Transfer? {
+  if not 0 <= channel <= 0xffff { return none }
+  Channel { queue, operation } = try @channels.get(channel)
+  if queue.first == no_task { return none }
+  Record { awaited, buffer, command, .. } = try @records.get(queue.first)
+  Transfer {
+    operation,
+    channel: u16(channel),
+    page: awaited,
+    buffer: if operation is :erase { none } else { buffer },
+    command,
+  }
+}
+
+internal spec fn keeps_transfers(before: Scheduler, after: Scheduler) -> Bool {
+  keeps_other_transfers(before, after, except: -1)
+}
+
+// Each channel but one has the same transfer for the same task, or still has none.
+internal spec fn keeps_other_transfers(before: Scheduler, after: Scheduler, except: Int) -> Bool {
+  after.channels.size == before.channels.size and every number, channel in before.channels {
+    number == except
+      or (after.channels[number].queue.first == channel.queue.first
+        and after.transfer_on(number) == before.transfer_on(number))
+  }
+}
+
+// A buffer that the hardware is using isn't free, and only tasks of the transfer's own command have
+// it. They're the one task that took it, which hasn't ended, and its descendants.
+internal proof fn hardware_keeps_buffer(scheduler: Scheduler, channel: Int, buffer: u16) {
+  spec buffers = scheduler.buffers
+
+  require scheduler.is_sound() and scheduler.transfer_on(channel)?.buffer == buffer
+
+  claim buffer < buffers.numbers.size
+  claim every at in 0..buffers.free { buffers.numbers[at] != buffer }
+  claim scheduler.is_live(scheduler.tree.owners[buffer])
+  claim every task, record in scheduler.records {
+    if scheduler.is_live(task) and record.buffer == buffer {
+      scheduler.transfer_on(channel)?.command == record.command
+        and scheduler.tree.descends_from(task, scheduler.tree.owners[buffer])
+    }
+  } by {
+    owner_of(scheduler.tree, task)
+  }
+
+  owner_of(scheduler.tree, scheduler.channels[channel].queue.first)
+}
+
+// No buffer has changed hands, no channel has been freed, and no task that waits for the hardware
+// or for its children has been woken.
+internal spec fn leaves_hardware_alone(before: Scheduler, after: Scheduler) -> Bool {
+  after.buffers.free == before.buffers.free
+    and after.buffers.numbers == before.buffers.numbers
+    and after.channels.size == before.channels.size
+    and (every at, channel in before.channels {
+      after.channels[at].queue.first == channel.queue.first
+    })
+    and after.records.size == before.records.size
+    and every task, record in before.records {
+      after.records[task].buffer == record.buffer
+        and after.records[task].parent == record.parent
+        and if record.status is :on_flash | :joining { after.records[task].status == record.status }
+    }
+}
+
+internal spec fn Scheduler.is_in_flight(self, id: Int) -> Bool {
+  any task, record in @records { @is_live(task) and record.command == id }
+}
+
+internal spec fn Scheduler.can_admit(self, id: Int, children: Int) -> Bool {
+  0 <= id < @commands.size
+    and not @is_in_flight(id)
+    and @reserved + 1 + children <= @records.size - 1
+}
+
+// The child fits in what the running step has left of its task's declaration.
+internal spec fn Scheduler.can_spawn(self, children: Int) -> Bool {
+  @records.get(@running) is some(record) and @spawned.records + 1 + children <= record.declared
+}
+
+// One more task is ready, in a record that no task had, and it's just as it was asked for.
+spec fn has_new_task(
+  before: Scheduler,
+  after: Scheduler,
+  id: Int,
+  step: u16,
+  saved: Saved,
+  children: Int,
+) -> Bool {
+  task = after.ready.last
+  after.ready_tasks() == before.ready_tasks() + [task]
+    and not before.is_live(task)
+    and after.is_live(task)
+    and after.records.get(task) is some(record)
+    and record.command == id
+    and record.parent == before.running
+    and record.step == step
+    and record.saved == saved
+    and record.declared == children
+    and not record.has_failed
+}
+
+internal spec fn has_admitted(
+  before: Scheduler,
+  after: Scheduler,
+  id: Int,
+  step: u16,
+  saved: Saved,
+  children: Int,
+) -> Bool {
+  has_new_task(before, after, id, step, saved, children)
+    and after.reserved == before.reserved + 1 + children
+    and after.reserved <= after.records.size - 1
+}
+
+internal spec fn has_spawned_child(
+  before: Scheduler,
+  after: Scheduler,
+  step: u16,
+  saved: Saved,
+  children: Int,
+) -> Bool {
+  before.records.get(before.running) is some(parent)
+    and has_new_task(before, after, parent.command, step, saved, children)
+    and after.spawned.records == before.spawned.records + 1 + children
+}
