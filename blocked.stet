@@ -2,11 +2,11 @@
 // and whether it does is close to a coin toss, so each pair of 16-bit counts shares a word and is
 // changed with no branch.
 
-internal const high_one: u32 = 1 << 16
+const high_one: u32 = 1 << 16
 
 // A command's tasks. The low half counts them all, and the high half those that are ready or
 // running.
-internal type TaskCount { internal readonly word: u32 }
+internal type TaskCount { word: u32 }
 
 // All of the tasks are runnable.
 internal fn TaskCount.new(tasks: u16) -> TaskCount { TaskCount { word: tasks * (high_one + 1) } }
@@ -28,6 +28,10 @@ fn TaskCount.share(self) -> u32 {
 // The high halves count commands, and the low halves their records, which can't carry since a
 // kernel has under 65,536. `largest` is the largest share that any one command has had.
 internal type Blocked { total: u32 = 0, largest: u32 = 0 }
+
+internal spec fn Blocked.counts(self, commands: Int, records: Int) -> Bool {
+  @total == records + commands * high_one
+}
 
 internal fn Blocked.new() -> Blocked { Blocked {} }
 internal fn Blocked.commands(self) -> Int { @total / high_one }

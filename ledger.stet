@@ -24,6 +24,7 @@ internal spec type Ledger {
   internal readonly jobs: List<Job>,
   internal readonly queues: List<List<u16>>,
   internal readonly tallies: List<Tally>,
+  internal readonly totals: Totals,
 }
   claim 1 <= @jobs.size <= 0x1_0000, @jobs[0].place is :nowhere
   claim every job in @jobs { job.place is :nowhere or 0 <= job.command < @tallies.size }
@@ -39,7 +40,8 @@ internal spec type Ledger {
   claim every task, job in @jobs {
     if job.place is :queued(queue) { 0 <= queue < @queues.size and @queues[queue].has(task) }
   }
-  claim are_tallied(@jobs, @tallies)
+  claim are_tallied(@jobs, @tallies), are_totaled(@jobs, @tallies, @totals)
+  claim are_bounded(@jobs, @tallies, @totals)
 
 spec fn are_tallied(jobs: [Job], tallies: [Tally]) -> Bool {
   opaque
@@ -50,9 +52,66 @@ spec fn are_tallied(jobs: [Job], tallies: [Tally]) -> Bool {
   }
 }
 
-internal proof fn tally_bounds(ledger: Ledger, command: Int) {
+// What's added up over all of the commands. One is blocked if it has tasks and none can run.
+internal spec data Totals {
+  tasks: Int = 0,
+  commands: Int = 0,
+  blocked_tasks: Int = 0,
+  blocked_commands: Int = 0,
+}
+
+spec fn Tally.is_blocked(self) -> Bool { @all > 0 and @runnable == 0 }
+
+internal spec fn Totals.plus(self, times: Int, tally: Tally) -> Totals {
+  Totals {
+    tasks: @tasks + times * tally.all,
+    commands: @commands + times * Int(tally.all > 0),
+    blocked_tasks: @blocked_tasks + times * if tally.is_blocked() { tally.all } else { 0 },
+    blocked_commands: @blocked_commands + times * Int(tally.is_blocked()),
+  }
+}
+
+spec fn are_totaled(jobs: [Job], tallies: [Tally], totals: Totals) -> Bool {
+  opaque
+
+  totals.tasks == jobs.count(job => job.place is not :nowhere)
+    and totals.tasks == tallies.sum(tally => tally.all)
+    and totals.commands == tallies.count(tally => tally.all > 0)
+    and totals.blocked_tasks == tallies.sum(tally => if tally.is_blocked() { tally.all } else { 0 })
+    and totals.blocked_commands == tallies.count(tally => tally.is_blocked())
+}
+
+// These follow from the counts, and are what the scheduler needs to fit them into 16 bits.
+spec fn are_bounded(jobs: [Job], tallies: [Tally], totals: Totals) -> Bool {
+  0 <= totals.blocked_commands <= totals.blocked_tasks <= totals.tasks < jobs.size
+    and (every job in jobs {
+      job.place is :nowhere
+        or (tallies.get(job.command) is some(tally)
+          and tally.all > 0
+          and tally.runnable >= Int(job.place.is_runnable()))
+    })
+    and 0 <= totals.commands <= totals.tasks
+    and every tally in tallies {
+      0 <= tally.runnable <= tally.all <= totals.tasks
+        and if tally.is_blocked() {
+          tally.all <= totals.blocked_tasks and totals.blocked_commands > 0
+        }
+    }
+}
+
+proof fn counts_are_bounded(jobs: [Job], tallies: [Tally], totals: Totals) {
+  require jobs.size > 0 and jobs[0].place is :nowhere
+  require every job in jobs { job.place is :nowhere or 0 <= job.command < tallies.size }
+  require are_tallied(jobs, tallies), are_totaled(jobs, tallies, totals)
+  claim are_bounded(jobs, tallies, totals)
+
+  unfold are_tallied(jobs, tallies)
+  unfold are_totaled(jobs, tallies, totals)
+  prove every tally in tallies { 0 <= tally.runnable <= tally.all }
+}
+
+internal proof fn has_tasks(ledger: Ledger, command: Int) {
   require 0 <= command < ledger.tallies.size
-  claim 0 <= ledger.tallies[command].runnable <= ledger.tallies[command].all < ledger.jobs.size
   claim (ledger.tallies[command].all == 0)
     == every job in ledger.jobs { job.command != command or job.place is :nowhere }
 }
@@ -65,6 +124,7 @@ internal spec fn Ledger.new(records: Int, commands: Int, channels: Int) -> Ledge
     jobs: range_list(0, records).map(_ => Job {}),
     queues: range_list(0, channel_queues + channels).map(_ => []),
     tallies: range_list(0, commands).map(_ => Tally {}),
+    totals: Totals {},
   }
 }
 
@@ -74,7 +134,7 @@ spec fn Ledger.is_shaped_like(self, other: Ledger) -> Bool {
     and @tallies.size == other.tallies.size
 }
 
-spec fn Tally.moved(self, from: Place, to: Place) -> Tally {
+internal spec fn Tally.moved(self, from: Place, to: Place) -> Tally {
   Tally {
     all: @all + Int(from is :nowhere) - Int(to is :nowhere),
     runnable: @runnable - Int(from.is_runnable()) + Int(to.is_runnable()),
@@ -88,15 +148,18 @@ internal spec fn Ledger.moved(self, task: u16, place: Place) -> Ledger {
   claim result.is_shaped_like(self)
 
   job = @jobs[task]
-  Ledger {
-    jobs: @jobs.with_item_at(task, Job { ..job, place }),
-    queues: if place is :queued(queue) {
-      @queues.with_item_at(queue, @queues[queue] + [task])
-    } else {
-      @queues
-    },
-    tallies: @tallies.with_item_at(job.command, @tallies[job.command].moved(job.place, place)),
+  jobs = @jobs.with_item_at(task, Job { ..job, place })
+  queues = if place is :queued(queue) {
+    @queues.with_item_at(queue, @queues[queue] + [task])
+  } else {
+    @queues
   }
+
+  tally = @tallies[job.command].moved(job.place, place)
+  tallies = @tallies.with_item_at(job.command, tally)
+  totals = @totals.plus(-1, @tallies[job.command]).plus(1, tally)
+  proof counts_are_bounded(jobs, tallies, totals)
+  Ledger { jobs, queues, tallies, totals }
 }
 
 // Takes a task out of a queue. If it was ready then it's running, and otherwise it's aside.
@@ -118,11 +181,12 @@ internal spec fn Ledger.added(self, task: u16, command: u16) -> Ledger {
   require 0 < task < @jobs.size and @jobs[task].place is :nowhere, command < @tallies.size
   claim result.is_shaped_like(self)
 
-  Ledger {
-    ..self,
-    jobs: @jobs.with_item_at(task, Job { place: :running, command }),
-    tallies: @tallies.with_item_at(command, @tallies[command].moved(:nowhere, :running)),
-  }
+  jobs = @jobs.with_item_at(task, Job { place: :running, command })
+  tally = @tallies[command].moved(:nowhere, :running)
+  tallies = @tallies.with_item_at(command, tally)
+  totals = @totals.plus(-1, @tallies[command]).plus(1, tally)
+  proof counts_are_bounded(jobs, tallies, totals)
+  Ledger { ..self, jobs, tallies, totals }
 }
 
 // Takes a task out of its queue, wherever it is in that.

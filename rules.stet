@@ -151,3 +151,14 @@ internal spec fn has_spawned_child(
     and has_new_task(before, after, parent.command, step, saved, children)
     and after.spawned.records == before.spawned.records + 1 + children
 }
+
+// All of a report but its peaks is what a count of the tasks, commands and buffers would give.
+internal spec fn Scheduler.is_reported_by(self, report: Report) -> Bool {
+  Totals { tasks, commands, blocked_tasks, blocked_commands } = @ledger.totals
+  report.records == tasks
+    and report.commands == commands
+    and report.blocked_commands == blocked_commands
+    and report.blocked_bytes == blocked_commands * command_bytes + blocked_tasks * record_bytes
+    and reserves_declarations(@tree.nodes, report.reserved_records)
+    and report.free_buffers == @tree.owners.count(owner => owner == no_task)
+}

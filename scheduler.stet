@@ -1,14 +1,16 @@
 // Keeps the records of the tasks in flight, and decides which one runs next. It knows nothing of
 // what a step does, so it isn't generic, and its claims hold for any firmware.
 
-import ./blocked { Blocked, TaskCount, high_one }
-import ./ledger { Ledger, Tally, buffer_queue, channel_queues, ready_queue, tally_bounds }
+import ./blocked { Blocked, TaskCount }
+import ./ledger { Ledger, Tally, Totals, buffer_queue, channel_queues, has_tasks, ready_queue }
 import ./records {
   Operation, ReadyQueue, Record, Saved, Status, WaitQueue, awaiting, no_buffer, no_task, unlink,
 }
 import ./report { Report, command_bytes, record_bytes }
 import ./rings { Rings }
-import ./tree { Tree, ends_last, has_child, has_ring, owner_of, sole_holder, spare_is_free }
+import ./tree {
+  Tree, ends_last, has_child, has_ring, owner_of, reserves_declarations, sole_holder, spare_is_free,
+}
 
 part rules, soundness
 
@@ -556,7 +558,6 @@ internal inline fn Scheduler.end(edit self, task: u16, has_failed: Bool) -> Comp
 
   parent = @records[task].parent
   if @owns_buffer(task) { @pass_on(task) }
-  @counts.records -= 1
   if parent == no_task { return @complete(task, has_failed) }
   @end_child(task, has_failed)
   none
@@ -583,8 +584,16 @@ fn Scheduler.end_child(edit self, task: u16, has_failed: Bool) {
   if @records[parent].awaited == 0 { @resume(parent) }
 
   // This comes after any parent has been woken, so the command isn't counted as blocked in between.
-  @counts.blocked.count_end(edit @commands[command].tasks)
+  @count_end(command)
   proof has_child(@tree, parent)
+}
+
+fn Scheduler.count_end(edit self, command: u16) {
+  proved require @is_consistent() and @still_counts_task(command)
+  claim @is_consistent() and @are_tasks_counted() and @are_totals_kept()
+
+  @counts.blocked.count_end(edit @commands[command].tasks)
+  @counts.records -= 1
 }
 
 fn Scheduler.leave_parent(edit self, task: u16, has_failed: Bool) {
@@ -592,7 +601,8 @@ fn Scheduler.leave_parent(edit self, task: u16, has_failed: Bool) {
     @runs_alone(task),
     @records[task].parent != no_task,
     not @owns_buffer(task)
-  claim @is_consistent(), @running == no_task, keeps_transfers(old self, self)
+  claim @is_consistent() and @still_counts_task((old @records)[task].command)
+  claim @running == no_task, keeps_transfers(old self, self)
   claim @ledger == (old @ledger).moved(task, :nowhere), @tree == (old @tree).child_ended(task)
 
   @running = no_task
@@ -605,10 +615,10 @@ fn Scheduler.leave_parent(edit self, task: u16, has_failed: Bool) {
 }
 
 fn Scheduler.resume(edit self, parent: u16) {
-  proved require @is_consistent(),
-    @running == no_task,
-    @tree.is_joining(parent) and @records[parent].awaited == 0
-  claim @is_consistent(), keeps_transfers(old self, self)
+  proved require @is_consistent() and @tree.is_joining(parent) and @records[parent].awaited == 0
+  proved require @still_counts_task(@records[parent].command)
+  claim @is_consistent() and @still_counts_task((old @records)[parent].command)
+  claim keeps_transfers(old self, self)
   claim @ledger == (old @ledger).moved(parent, :queued(ready_queue))
   claim every task, node in @tree.nodes {
     if node.stage is :joining {
@@ -616,12 +626,6 @@ fn Scheduler.resume(edit self, parent: u16) {
         and node.children == (old @tree).nodes[task].children
         and (old @tree).is_joining(task)
     }
-  }
-
-  claim every id, command in @commands {
-    command.tasks.word
-      == (old @commands)[id].tasks.word
-        + if id == (old @records)[parent].command { high_one } else { 0 }
   }
 
   Record { command, previous, next, .. } = @records[parent]
@@ -660,6 +664,7 @@ fn Scheduler.complete(edit self, task: u16, has_failed: Bool) -> Completion {
   @rings.move_run(task, task, target: no_task)
   @reserved -= 1 + record.declared
   @counts.commands -= 1
+  @counts.records -= 1
   edit command = @commands[record.command]
   command.tasks = TaskCount(0)
   outcome: Outcome = command.stop else if has_failed { :failed } else { :succeeded }
@@ -667,6 +672,9 @@ fn Scheduler.complete(edit self, task: u16, has_failed: Bool) -> Completion {
 }
 
 internal fn Scheduler.report(self) -> Report {
+  proved require @is_sound(), @running == no_task
+  claim @is_reported_by(result)
+
   peak = @counts.blocked.peak_records()
   Report {
     commands: @counts.commands,

@@ -5,7 +5,7 @@
 part of scheduler
 
 internal spec fn Scheduler.is_sound(self) -> Bool {
-  @is_consistent() and @are_tasks_counted() and @are_joins_pending()
+  @is_consistent() and @are_tasks_counted() and @are_totals_kept() and @are_joins_pending()
 }
 
 // The part that holds even halfway through the end of a child.
@@ -75,6 +75,31 @@ spec fn Scheduler.are_tasks_counted(self) -> Bool {
   }
 }
 
+spec fn Scheduler.are_totals_kept(self) -> Bool {
+  Totals { tasks, commands, blocked_tasks, blocked_commands } = @ledger.totals
+  @counts.records == tasks - @spawned.children
+    and @counts.commands == commands
+    and @counts.blocked.counts(blocked_commands, records: blocked_tasks)
+}
+
+// The counts are right, except that they still have a task of this command that has just ended.
+spec fn Scheduler.still_counts_task(self, command: Int) -> Bool {
+  tally = @ledger.tallies.get(command) else return false
+  earlier = tally.moved(:nowhere, :running)
+  totals = @ledger.totals.plus(-1, tally).plus(1, earlier)
+  @running == no_task
+    and tally.all > 0
+    and earlier.all < @records.size
+    and totals.tasks < @records.size
+    and @counts.records == totals.tasks
+    and @counts.commands == totals.commands
+    and @counts.blocked.counts(totals.blocked_commands, records: totals.blocked_tasks)
+    and every id, each in @ledger.tallies {
+      Tally { all, runnable } = if id == command { earlier } else { each }
+      @commands.get(id) is some(entry) and entry.tasks.counts(all, runnable)
+    }
+}
+
 // What a record's status means, and what `awaited`, `previous` and `next` mean while it's joining.
 spec fn Scheduler.do_records_match(self) -> Bool {
   require @has_sizes()
@@ -142,9 +167,8 @@ proof fn in_flight(ledger: Ledger, tree: Tree, id: Int) {
   }
 
   claim (ledger.tallies[id].all == 0) == (tree.newest[id] == no_task)
-  claim 0 <= ledger.tallies[id].runnable <= ledger.tallies[id].all < ledger.jobs.size
 
-  tally_bounds(ledger, id)
+  has_tasks(ledger, id)
   has_ring(tree, id)
 }
 

@@ -358,4 +358,8 @@ pub fn Kernel.finish_transfer(edit self, channel: Int, is_ok: Bool = true) -> Tr
   @task.scheduler.finish_transfer(channel, is_ok)
 }
 
-pub fn Kernel.report(self) -> Report { @task.scheduler.report() }
+pub fn Kernel.report(self) -> Report {
+  claim @task.scheduler.is_reported_by(result)
+
+  @task.scheduler.report()
+}

@@ -45,6 +45,7 @@ internal spec type Tree {
     (node.brood > 0) == (node.stage is :joining or (task == @spawner and task != no_task))
       and 0 <= node.children <= node.brood
       and node.spare >= 0
+      and node.declared >= 0
       and (node.is_live() or node.spare == 0)
       and (node.stage is :gone or node.brood > 0 or node.spare == node.declared)
   }
@@ -56,6 +57,7 @@ internal spec type Tree {
   // There's a free record for all that the tasks have left of their declarations.
   claim @unreserved >= 0,
     @seating.sizes[no_task] - 1 - @nodes[@spawner].brood == @unreserved + all_spare(@nodes)
+  claim @unreserved < @nodes.size, reserves_declarations(@nodes, @nodes.size - 1 - @unreserved)
   claim is_seated(@nodes, @seating, @newest, @spawner)
 
 spec fn are_in_range(nodes: [Node]) -> Bool {
@@ -65,6 +67,17 @@ spec fn are_in_range(nodes: [Node]) -> Bool {
 }
 
 spec fn all_spare(nodes: [Node]) -> Int { nodes.sum(node => node.spare) }
+
+// What's reserved is a record for each command's first task, and those that it declared.
+internal spec fn reserves_declarations(nodes: [Node], reserved: Int) -> Bool {
+  opaque
+
+  reserved == nodes.sum(node => if node.is_live() and node.parent == no_task {
+    1 + node.declared
+  } else {
+    0
+  })
+}
 
 spec fn count_children(nodes: [Node]) -> Bool {
   opaque
