@@ -162,3 +162,23 @@ internal spec fn Scheduler.is_reported_by(self, report: Report) -> Bool {
     and reserves_declarations(@tree.nodes, report.reserved_records)
     and report.free_buffers == @tree.owners.count(owner => owner == no_task)
 }
+
+// Whether a task is queued for a buffer or a channel, which it doesn't have yet.
+spec fn Scheduler.awaits_turn(self, task: Int) -> Bool {
+  @records.get(task) is some(record)
+    and record.status is :awaiting_buffer | :awaiting_read | :awaiting_program | :awaiting_erase
+}
+
+// None of the command's tasks is left in line for a buffer or a channel, and no other command's
+// wait has been cut short.
+internal spec fn has_stopped(before: Scheduler, after: Scheduler, id: Int) -> Bool {
+  after.commands.get(id) is some(command)
+    and command.stop is not none
+    and every task, record in before.records {
+      if record.command == id {
+        not after.awaits_turn(task)
+      } else {
+        after.records.get(task)?.status == record.status
+      }
+    }
+}

@@ -7,9 +7,10 @@ import ./records {
   Operation, ReadyQueue, Record, Saved, Status, WaitQueue, awaiting, no_buffer, no_task, unlink,
 }
 import ./report { Report, command_bytes, record_bytes }
-import ./rings { Rings }
+import ./rings { Rings, Seat }
 import ./tree {
-  Tree, ends_last, has_child, has_ring, owner_of, reserves_declarations, sole_holder, spare_is_free,
+  Tree, ends_last, has_child, has_ring, owner_of, reserves_declarations, ring_of, sole_holder,
+  spare_is_free,
 }
 
 part rules, soundness
@@ -316,6 +317,7 @@ internal fn Scheduler.abort(edit self, id: Int) -> Bool {
   proved require @is_sound(), @running == no_task
   claim @is_sound(), @running == no_task
   claim leaves_hardware_alone(old self, self), result == (old self).is_in_flight(id)
+  claim if result { has_stopped(old self, self, id) } else { identical(self, old self) }
 
   proof if 0 <= id < @commands.size {
     in_flight(@ledger, @tree, id)
@@ -328,10 +330,22 @@ internal fn Scheduler.abort(edit self, id: Int) -> Bool {
 
   newest = command.newest
   var task = newest
+  spec ring = @tree.seating.seats[newest].ring
+  proof ring_of(@tree, id)
 
   // A ring has no more records than there are, and saying so shows that this ends.
-  for _ in 0..@records.size {
-    invariant @is_sound(), @running == no_task
+  for visited in 0..@records.size {
+    invariant @is_sound(), @running == no_task, @is_stopped(u16(id))
+    invariant visited < @tree.seating.sizes[ring]
+    invariant @tree.seating.after(@tree.seating.seats[task]) == Seat { ring, at: visited }
+    invariant every other, seat in @tree.seating.seats {
+      if seat.ring == ring and seat.at < visited {
+        not @awaits_turn(other)
+      } else {
+        @records[other].status == (old @records)[other].status
+      }
+    }
+
     invariant leaves_hardware_alone(old self, self), keeps_transfers(old self, self)
 
     task = @rings.after(task)
@@ -346,6 +360,12 @@ fn Scheduler.cancel_wait(edit self, task: u16) {
   proved require @is_sound(), @running == no_task
   claim @is_sound(), @running == no_task
   claim leaves_hardware_alone(old self, self), keeps_transfers(old self, self)
+  claim not @awaits_turn(task)
+  claim every other, record in old @records {
+    other == task or @records[other].status == record.status
+  }
+
+  claim every id, command in old @commands { @commands[id].stop == command.stop }
 
   match @records[task].status {
     :awaiting_buffer => @leave_buffer_queue(task)

@@ -7,7 +7,7 @@ import fnv
 import ./records { no_task }
 import ./report
 import ./scheduler {
-  Scheduler, has_admitted, has_spawned_child, keeps_other_transfers, keeps_transfers,
+  Scheduler, has_admitted, has_spawned_child, has_stopped, keeps_other_transfers, keeps_transfers,
   leaves_hardware_alone,
 }
 
@@ -298,6 +298,9 @@ fn Task.check_running(self, record: u16) {
 // Runs the entry's step, or its cleanup. Every way to end gives a `:done`, so that a dispatch has
 // just one copy of the code for that.
 inline fn Entry.run(self, edit firmware: Firmware, edit task: Task) -> Next fails Fault {
+  // A task of a stopped command asks for nothing more.
+  claim if (old task.scheduler).is_stopped(old task.command) { succeeds and result is :done }
+
   if task.scheduler.is_stopped(task.command) {
     if @on_stop is some(clean_up) { clean_up(edit firmware, task) }
     return :done
@@ -334,6 +337,7 @@ pub fn Kernel.abort(edit self, id: Int) -> Bool {
   spec before = old @task.scheduler
 
   claim result == before.is_in_flight(id)
+  claim if result { has_stopped(before, @task.scheduler, id) } else { identical(@task, old @task) }
   claim leaves_hardware_alone(before, @task.scheduler), keeps_transfers(before, @task.scheduler)
 
   @task.scheduler.abort(id)

@@ -554,6 +554,7 @@ internal proof fn has_child(tree: Tree, task: Int) {
 
 internal proof fn has_ring(tree: Tree, command: Int) {
   require 0 <= command < tree.newest.size
+  claim 0 <= tree.newest[command] < tree.nodes.size
   claim (tree.newest[command] != no_task)
     == any node in tree.nodes { node.is_live() and node.command == command }
 
@@ -618,4 +619,24 @@ internal proof fn sole_holder(tree: Tree, owner: Int) {
   } by {
     owner_of(tree, task)
   }
+}
+
+// A command's ring has all of its tasks, and no others.
+internal proof fn ring_of(tree: Tree, command: Int) {
+  spec end = tree.seating.seats[tree.newest[command]]
+
+  require tree.spawner == no_task
+    and 0 <= command < tree.newest.size
+    and 0 < tree.newest[command] < tree.nodes.size
+
+  claim end.at + 1 == tree.seating.sizes[end.ring] <= tree.nodes.size
+  claim every task, node in tree.nodes {
+    if tree.seating.seats[task].ring == end.ring {
+      node.command == command
+    } else {
+      not node.is_live() or node.command != command
+    }
+  }
+
+  seating_rules(tree)
 }
