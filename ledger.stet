@@ -84,17 +84,18 @@ spec fn are_totaled(jobs: [Job], tallies: [Tally], totals: Totals) -> Bool {
 // These follow from the counts, and are what the scheduler needs to fit them into 16 bits.
 spec fn are_bounded(jobs: [Job], tallies: [Tally], totals: Totals) -> Bool {
   0 <= totals.blocked_commands <= totals.blocked_tasks <= totals.tasks < jobs.size
+    and 0 <= totals.commands <= totals.tasks
     and (every job in jobs {
       job.place is :nowhere
         or (tallies.get(job.command) is some(tally)
-          and tally.all > 0
-          and tally.runnable >= Int(job.place.is_runnable()))
+          and if job.place.is_runnable() { tally.runnable > 0 } else { tally.runnable < tally.all })
     })
-    and 0 <= totals.commands <= totals.tasks
     and every tally in tallies {
-      0 <= tally.runnable <= tally.all <= totals.tasks
+      0 <= tally.runnable <= tally.all
         and if tally.is_blocked() {
           tally.all <= totals.blocked_tasks and totals.blocked_commands > 0
+        } else {
+          tally.all + totals.blocked_tasks <= totals.tasks
         }
     }
 }
@@ -108,6 +109,14 @@ proof fn counts_are_bounded(jobs: [Job], tallies: [Tally], totals: Totals) {
   unfold are_tallied(jobs, tallies)
   unfold are_totaled(jobs, tallies, totals)
   prove every tally in tallies { 0 <= tally.runnable <= tally.all }
+  prove every command, tally in tallies {
+    tally.all - tally.runnable == jobs.count(
+      job => job.command == command and job.place is not :nowhere and not job.place.is_runnable()
+    )
+  }
+
+  prove totals.tasks - totals.blocked_tasks
+    == tallies.sum(tally => if tally.is_blocked() { 0 } else { tally.all })
 }
 
 internal proof fn has_tasks(ledger: Ledger, command: Int) {

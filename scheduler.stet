@@ -163,6 +163,7 @@ fn Scheduler.capacity(self) -> Int { @records.size - 1 }
 internal fn Scheduler.admit(edit self, id: Int, step: u16, saved: Saved, children: Size)
     fails Refusal {
   proved require @is_sound(), @running == no_task
+  claim never panics
   claim @is_sound(), @running == no_task
   claim succeeds == (old self).can_admit(id, children)
   claim if succeeds {
@@ -201,6 +202,7 @@ fn Scheduler.spare_records(self, task: u16) -> Int {
 internal fn Scheduler.spawn(edit self, parent: u16, step: u16, saved: Saved, children: Size)
     fails Fault {
   proved require @is_sound(), parent == @running
+  claim never panics
   claim @is_sound(), @running == parent
   claim succeeds == (old self).can_spawn(children)
   claim if succeeds {
@@ -224,6 +226,7 @@ internal fn Scheduler.has_spawned(self) -> Bool { @spawned.children > 0 }
 fn Scheduler.create(edit self, task: u16, record: Record) {
   proved require @is_linked(), 0 < task < @records.size, @ledger.jobs[task].place is :nowhere
   proved require record.command < @commands.size
+  claim never panics
   claim @is_linked()
 
   if task == no_task { panic("every task's record was reserved at admission") }
@@ -235,6 +238,7 @@ fn Scheduler.create(edit self, task: u16, record: Record) {
 // Returns the task that has been ready the longest. The caller has to say what becomes of it.
 internal fn Scheduler.start_next(edit self) -> u16? {
   proved require @is_sound(), @running == no_task
+  claim never panics
   claim @is_sound(), @running == (result else no_task), result != no_task
   claim (old self).ready_tasks() == if result is some(task) { [task] + @ready_tasks() } else { [] }
 
@@ -249,15 +253,18 @@ internal fn Scheduler.start_next(edit self) -> u16? {
 }
 
 internal fn Scheduler.set_step(edit self, task: u16, step: u16) {
-  proved require @is_sound()
+  proved require @is_sound(), task == @running
+  claim never panics
   claim @is_sound(), @running == old @running, @records[task].step == step
 
   @records[task].step = step
 }
 
 internal fn Scheduler.save(edit self, task: u16, saved: Saved, has_failed: Bool) {
-  proved require @is_sound()
+  proved require @is_sound(), task == @running
+  claim never panics
   claim @is_sound(), @running == old @running
+  claim @records[task].saved == saved, @records[task].has_failed == has_failed
 
   edit record = @records[task]
   record.saved = saved
@@ -266,6 +273,7 @@ internal fn Scheduler.save(edit self, task: u16, saved: Saved, has_failed: Bool)
 
 fn Scheduler.make_ready(edit self, task: u16) {
   proved require @is_linked(), @is_unqueued(task)
+  claim never panics
   claim @is_linked()
 
   @ready.push(edit @records, task)
@@ -275,6 +283,7 @@ fn Scheduler.make_ready(edit self, task: u16) {
 // Puts the running task behind the others that are ready.
 internal fn Scheduler.go_on(edit self, task: u16) {
   proved require @is_sound(), @runs_alone(task)
+  claim never panics
   claim @is_sound(), @running == no_task
 
   @running = no_task
@@ -304,17 +313,20 @@ fn Scheduler.wake(edit self, task: u16) {
 
 internal fn Scheduler.is_stopped(self, command: u16) -> Bool { @commands[command].stop is not none }
 
-internal fn Scheduler.fault(edit self, command: u16, fault: Fault) {
-  proved require @is_sound()
+// Stops the running task's command.
+internal fn Scheduler.fault(edit self, fault: Fault) {
+  proved require @is_sound(), @running != no_task
+  claim never panics
   claim @is_sound(), @running == old @running
 
-  @commands[command].stop = :faulted(fault)
+  @commands[@records[@running].command].stop = :faulted(fault)
 }
 
 // Stops a command, and wakes those of its tasks that wait in a queue, so that they can end. It
 // frees nothing itself: a buffer is released only when its owner ends.
 internal fn Scheduler.abort(edit self, id: Int) -> Bool {
   proved require @is_sound(), @running == no_task
+  claim never panics
   claim @is_sound(), @running == no_task
   claim leaves_hardware_alone(old self, self), result == (old self).is_in_flight(id)
   claim if result { has_stopped(old self, self, id) } else { identical(self, old self) }
@@ -357,7 +369,8 @@ internal fn Scheduler.abort(edit self, id: Int) -> Bool {
 }
 
 fn Scheduler.cancel_wait(edit self, task: u16) {
-  proved require @is_sound(), @running == no_task
+  proved require @is_sound(), @running == no_task, task < @records.size
+  claim never panics
   claim @is_sound(), @running == no_task
   claim leaves_hardware_alone(old self, self), keeps_transfers(old self, self)
   claim not @awaits_turn(task)
@@ -382,6 +395,7 @@ fn Scheduler.leave_buffer_queue(edit self, task: u16) {
   proved require @is_linked(),
     task < @records.size,
     @ledger.jobs[task].place == :queued(buffer_queue)
+  claim never panics
   claim @is_linked()
 
   @buffers.waiting.remove(edit @records, task)
@@ -395,6 +409,7 @@ fn Scheduler.leave_channel(edit self, task: u16) {
   proved require @ledger.jobs[task].place is :queued(queue)
     and queue >= channel_queues
     and @ledger.queues[queue][0] != task
+  claim never panics
   claim @is_linked()
 
   if edit @channels.get(@records[task].next) is some(channel) and channel.queue.last == task {
@@ -409,6 +424,7 @@ fn Scheduler.leave_channel(edit self, task: u16) {
 // Has the running task wait for the children that it has just spawned. None of them has run yet.
 internal fn Scheduler.join(edit self, task: u16) {
   proved require @is_sound(), task != no_task, task == @running
+  claim never panics
   claim @is_sound(), @running == no_task
 
   Spawned { children, last, .. } = replace(edit @spawned, Spawned {})
@@ -437,6 +453,7 @@ internal fn Scheduler.buffer_of(self, task: u16) -> u16 fails Fault {
 // depends on a task that's waiting for one, and the waiting always ends.
 internal fn Scheduler.take_buffer(edit self, task: u16) fails Fault {
   proved require @is_sound(), @runs_alone(task)
+  claim never panics
   claim @is_sound(), @running == if succeeds { no_task } else { task }
 
   if @records[task].buffer != no_buffer { fail :second_buffer }
@@ -460,6 +477,7 @@ fn Scheduler.owns_buffer(self, task: u16) -> Bool {
 
 internal fn Scheduler.release_buffer(edit self, task: u16) fails Fault {
   proved require @is_sound(), task == @running
+  claim never panics
   claim @is_sound(), @running == task
 
   if @records[task].buffer == no_buffer { fail :no_buffer }
@@ -470,6 +488,7 @@ internal fn Scheduler.release_buffer(edit self, task: u16) fails Fault {
 // A buffer goes straight to the task that has waited longest, so that no later one can take it.
 fn Scheduler.pass_on(edit self, owner: u16) {
   proved require @is_sound(), @runs_alone(owner), @owns_buffer(owner)
+  claim never panics
   claim @is_sound(), not @owns_buffer(owner), @records[owner].parent == (old @records)[owner].parent
   claim keeps_transfers(old self, self)
 
@@ -505,6 +524,7 @@ internal fn Scheduler.request(
   page: u32,
 ) -> Transfer? fails Fault {
   proved require @is_sound(), @runs_alone(task)
+  claim never panics
   claim @is_sound(), @running == if succeeds { no_task } else { task }
   claim keeps_other_transfers(
     old self,
@@ -545,6 +565,7 @@ fn Scheduler.start_transfer(edit self, task: u16, operation: Operation, channel:
 // The buffer that the hardware is using on this channel.
 internal fn Scheduler.buffer_on(self, channel: Int) -> u16? {
   proved require @is_sound()
+  claim never panics
   claim result == @transfer_on(channel)?.buffer
 
   Channel { queue, operation } = try @channels.get(channel)
@@ -555,6 +576,7 @@ internal fn Scheduler.buffer_on(self, channel: Int) -> u16? {
 internal fn Scheduler.finish_transfer(edit self, channel: Int, is_ok: Bool) -> Transfer?
     fails NoTransfer {
   proved require @is_sound(), @running == no_task
+  claim never panics
   claim @is_sound(), @running == no_task
   claim succeeds == ((old self).transfer_on(channel) is not none)
   claim keeps_other_transfers(old self, self, except: channel)
@@ -574,6 +596,7 @@ internal fn Scheduler.finish_transfer(edit self, channel: Int, is_ok: Bool) -> T
 // Ends the running task. If it was its command's first, then it's also the last.
 internal inline fn Scheduler.end(edit self, task: u16, has_failed: Bool) -> Completion? {
   proved require @is_sound(), @runs_alone(task)
+  claim never panics
   claim @is_sound(), @running == no_task
 
   parent = @records[task].parent
@@ -590,6 +613,7 @@ fn Scheduler.end_child(edit self, task: u16, has_failed: Bool) {
     @runs_alone(task),
     @records[task].parent != no_task,
     not @owns_buffer(task)
+  claim never panics
   claim @is_sound(), @running == no_task
 
   claim keeps_transfers(old self, self)
@@ -610,6 +634,7 @@ fn Scheduler.end_child(edit self, task: u16, has_failed: Bool) {
 
 fn Scheduler.count_end(edit self, command: u16) {
   proved require @is_consistent() and @still_counts_task(command)
+  claim never panics
   claim @is_consistent() and @are_tasks_counted() and @are_totals_kept()
 
   @counts.blocked.count_end(edit @commands[command].tasks)
@@ -621,6 +646,7 @@ fn Scheduler.leave_parent(edit self, task: u16, has_failed: Bool) {
     @runs_alone(task),
     @records[task].parent != no_task,
     not @owns_buffer(task)
+  claim never panics
   claim @is_consistent() and @still_counts_task((old @records)[task].command)
   claim @running == no_task, keeps_transfers(old self, self)
   claim @ledger == (old @ledger).moved(task, :nowhere), @tree == (old @tree).child_ended(task)
@@ -637,6 +663,7 @@ fn Scheduler.leave_parent(edit self, task: u16, has_failed: Bool) {
 fn Scheduler.resume(edit self, parent: u16) {
   proved require @is_consistent() and @tree.is_joining(parent) and @records[parent].awaited == 0
   proved require @still_counts_task(@records[parent].command)
+  claim never panics
   claim @is_consistent() and @still_counts_task((old @records)[parent].command)
   claim keeps_transfers(old self, self)
   claim @ledger == (old @ledger).moved(parent, :queued(ready_queue))
@@ -673,6 +700,7 @@ fn Scheduler.complete(edit self, task: u16, has_failed: Bool) -> Completion {
     @runs_alone(task),
     @records[task].parent == no_task,
     not @owns_buffer(task)
+  claim never panics
   claim @is_sound(), @running == no_task
 
   record = @records[task]
@@ -693,6 +721,7 @@ fn Scheduler.complete(edit self, task: u16, has_failed: Bool) -> Completion {
 
 internal fn Scheduler.report(self) -> Report {
   proved require @is_sound(), @running == no_task
+  claim never panics
   claim @is_reported_by(result)
 
   peak = @counts.blocked.peak_records()

@@ -53,7 +53,7 @@ pub type Cleanup<Firmware> = fn(edit Firmware, Task)
 
 // A run of steps in a StepTable. A kernel refuses one that isn't from the table that it was given,
 // which it tells by the fingerprint that the table had once the routine was added.
-pub type Routine { first: u16, size: u16, fingerprint: u32 }
+pub type Routine { first: u16, size: u16, fingerprint: u32 } where first + size < max_entries
 
 // A routine has an entry for each of its steps, and then one with no step, which ends the task.
 type Entry<Firmware> {
@@ -62,7 +62,7 @@ type Entry<Firmware> {
   routine: Routine,
   position: u16,
   next_step: u16,
-}
+} where position <= routine.size
 
 // The fingerprint is a hash of the table's name, and the names of its steps and cleanups in order.
 // A serial number would need a port, which every program that imports this would have to grant.
@@ -116,7 +116,7 @@ pub unique type Task {
   scheduler: Scheduler,
   memory: BufferMemory,
 }
-  claim @scheduler.is_sound()
+  claim @scheduler.is_sound(), @position <= @routine.size
   // Nothing that a step does to its task can disturb a transfer.
   claim every pub method except [buffer] { keeps_transfers(old @scheduler, @scheduler) }
 
@@ -129,6 +129,7 @@ fn BufferMemory.buffer(self, number: u16) -> edit [u8] {
 
 // Has the task resume at this position in its routine, after whatever the step returns.
 pub fn Task.go_to(edit self, position: Int) fails Fault {
+  claim never panics
   claim succeeds == (0 <= position < @routine.size)
   claim if succeeds {
     @scheduler.records[@scheduler.running].step == @routine.first + position
@@ -139,6 +140,9 @@ pub fn Task.go_to(edit self, position: Int) fails Fault {
 }
 
 fn Task.resume_at(edit self, position: u16) {
+  proved require position <= @routine.size
+  claim never panics
+
   @scheduler.set_step(@scheduler.running, @routine.first + position)
 }
 
@@ -149,6 +153,7 @@ fn Task.can_run(self, routine: Routine) -> Bool { @routines.get(routine.first) =
 // task has a buffer, the child shares it.
 pub fn Task.spawn(edit self, routine: Routine, saved: Saved = [0; 3], children: Size = 0)
     fails Fault {
+  claim never panics
   claim succeeds
     == (@routines.get(routine.first) == routine and (old @scheduler).can_spawn(children))
   claim if succeeds {
@@ -167,9 +172,15 @@ pub fn Task.buffer(self) -> edit [u8] fails Fault {
 }
 
 // Gives up the task's buffer before the task ends.
-pub fn Task.release_buffer(edit self) fails Fault { @scheduler.release_buffer(@scheduler.running) }
+pub fn Task.release_buffer(edit self) fails Fault {
+  claim never panics
+
+  @scheduler.release_buffer(@scheduler.running)
+}
 
 fn Task.load<Firmware>(edit self, record: u16, entry: Entry<Firmware>) {
+  proved require @is_running(record)
+
   stored = @scheduler.records[record]
   @saved = stored.saved
   @has_failed = stored.has_failed
@@ -183,12 +194,17 @@ spec fn Task.is_running(self, record: u16) -> Bool {
   record != no_task and record == @scheduler.running
 }
 
-fn Task.save(edit self, record: u16) { @scheduler.save(record, @saved, @has_failed) }
+fn Task.save(edit self, record: u16) {
+  proved require @is_running(record)
+
+  @scheduler.save(record, @saved, @has_failed)
+}
 
 // Does what a step asked for. If it fails, the task is still running. The record is passed
 // along, since after a step `running` would have to be loaded and checked again.
 inline fn Task.carry_out(edit self, record: u16, next: Next) -> Event fails Fault {
   proved require @is_running(record)
+  claim never panics
   claim @scheduler.running == if succeeds { no_task } else { record }
 
   // The caller is told of any transfer that starts, which is on an idle channel.
@@ -230,10 +246,11 @@ fn Task.request(edit self, record: u16, operation: Operation, channel: Int, page
 // Stops the task's command. The task ends at its next turn, after any children that it spawned.
 fn Task.fault(edit self, record: u16, fault: Fault) {
   proved require @is_running(record)
+  claim never panics
 
   @save(record)
   @resume_at(@position)
-  @scheduler.fault(@command, fault)
+  @scheduler.fault(fault)
   @scheduler.join(record)
 }
 
@@ -276,6 +293,7 @@ pub fn Kernel.submit(
 ) fails Refusal {
   spec before = old @task.scheduler
 
+  claim never panics
   claim succeeds
     == (@task.routines.get(routine.first) == routine and before.can_admit(id, children))
   claim if succeeds {
@@ -336,6 +354,7 @@ pub inline fn Kernel.dispatch(edit self, edit firmware: Firmware) -> Event {
 pub fn Kernel.abort(edit self, id: Int) -> Bool {
   spec before = old @task.scheduler
 
+  claim never panics
   claim result == before.is_in_flight(id)
   claim if result { has_stopped(before, @task.scheduler, id) } else { identical(@task, old @task) }
   claim leaves_hardware_alone(before, @task.scheduler), keeps_transfers(before, @task.scheduler)
@@ -355,6 +374,7 @@ pub fn Kernel.finish_transfer(edit self, channel: Int, is_ok: Bool = true) -> Tr
     fails NoTransfer {
   spec before = old @task.scheduler
 
+  claim never panics
   claim succeeds == (before.transfer_on(channel) is not none)
   claim @task.scheduler.transfer_on(channel) == if succeeds { result } else { none }
   claim keeps_other_transfers(before, @task.scheduler, except: channel)
@@ -363,6 +383,7 @@ pub fn Kernel.finish_transfer(edit self, channel: Int, is_ok: Bool = true) -> Tr
 }
 
 pub fn Kernel.report(self) -> Report {
+  claim never panics
   claim @task.scheduler.is_reported_by(result)
 
   @task.scheduler.report()
