@@ -182,3 +182,35 @@ internal spec fn has_stopped(before: Scheduler, after: Scheduler, id: Int) -> Bo
       }
     }
 }
+
+// Some transfer has yet to end, or else every command has completed and given everything back.
+internal spec fn Scheduler.is_done_or_awaits_hardware(self) -> Bool {
+  (any channel in 0..@channels.size { @transfer_on(channel) is not none })
+    or ((every task in 0..@records.size { not @is_live(task) })
+      and @reserved == 0
+      and @buffers.free == @buffers.numbers.size)
+}
+
+// Tasks can't all be waiting for each other.
+proof fn no_deadlock(scheduler: Scheduler) {
+  require scheduler.is_sound() and scheduler.running == no_task and scheduler.ready_tasks() == []
+  claim scheduler.is_done_or_awaits_hardware()
+
+  if every channel in 0..scheduler.channels.size { scheduler.transfer_on(channel) is none } {
+    prove every number, channel in scheduler.channels { channel.queue.first == no_task } by {
+      prove scheduler.transfer_on(number) is none
+    }
+
+    prove every task, node in scheduler.tree.nodes {
+      if node.stage is :active {
+        scheduler.ledger.jobs[task].place == :queued(buffer_queue) and node.buffer == no_buffer
+      }
+    }
+
+    has_holder(scheduler.tree)
+    unfold is_free_stack_right(
+      scheduler.buffers.numbers, scheduler.buffers.free, scheduler.tree.owners,
+    )
+    prove scheduler.buffers.free == scheduler.buffers.numbers.size
+  }
+}

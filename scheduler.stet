@@ -9,8 +9,8 @@ import ./records {
 import ./report { Report, command_bytes, record_bytes }
 import ./rings { Rings, Seat }
 import ./tree {
-  Tree, ends_last, has_child, has_ring, owner_of, reserves_declarations, ring_of, sole_holder,
-  spare_is_free,
+  Tree, ends_last, has_child, has_holder, has_ring, owner_of, reserves_declarations, ring_of,
+  sole_holder, spare_is_free,
 }
 
 part rules, soundness
@@ -244,7 +244,9 @@ internal fn Scheduler.start_next(edit self) -> u16? {
 
   // No task runs before its last child has ended.
   claim if result is some(task) { not @has_children(task) }
+  claim if result is none { @is_done_or_awaits_hardware() }
 
+  proof if @ready.last == no_task { no_deadlock(self) }
   task = try @ready.pop(edit @records)
   @running = task
   @ledger = proof_only(@ledger.taken(ready_queue, at: 0))
@@ -489,7 +491,10 @@ internal fn Scheduler.release_buffer(edit self, task: u16) fails Fault {
 fn Scheduler.pass_on(edit self, owner: u16) {
   proved require @is_sound(), @runs_alone(owner), @owns_buffer(owner)
   claim never panics
-  claim @is_sound(), not @owns_buffer(owner), @records[owner].parent == (old @records)[owner].parent
+  claim @is_sound(),
+    not @owns_buffer(owner),
+    @records[owner].parent == (old @records)[owner].parent,
+    @records[owner].command == (old @records)[owner].command
   claim keeps_transfers(old self, self)
 
   // The hardware isn't using the buffer, since no other task has it.
@@ -598,6 +603,8 @@ internal inline fn Scheduler.end(edit self, task: u16, has_failed: Bool) -> Comp
   proved require @is_sound(), @runs_alone(task)
   claim never panics
   claim @is_sound(), @running == no_task
+  claim @is_in_flight((old @records)[task].command) == (result is none)
+  claim if result is some(completion) { completion.command == (old @records)[task].command }
 
   parent = @records[task].parent
   if @owns_buffer(task) { @pass_on(task) }
@@ -619,7 +626,8 @@ fn Scheduler.end_child(edit self, task: u16, has_failed: Bool) {
   claim keeps_transfers(old self, self)
 
   // The parent is made ready, once, if this was its last child, and otherwise it goes on waiting.
-  claim not @is_live(task), @is_joining(waiter) == @has_children(waiter)
+  claim not @is_live(task), @is_in_flight((old @records)[task].command)
+  claim @is_joining(waiter) == @has_children(waiter)
   claim @ready_tasks()
     == (old self).ready_tasks() + if @has_children(waiter) { [] } else { [waiter] }
 
@@ -702,13 +710,18 @@ fn Scheduler.complete(edit self, task: u16, has_failed: Bool) -> Completion {
     not @owns_buffer(task)
   claim never panics
   claim @is_sound(), @running == no_task
+  claim result.command == (old @records)[task].command, not @is_in_flight(result.command)
 
   record = @records[task]
   proof ends_last(@tree, task, @rings.after(task))
   @running = no_task
   @ledger = proof_only(@ledger.moved(task, :nowhere))
   @tree = proof_only(@tree.completed(task))
-  proof in_flight(@ledger, @tree, record.command)
+  proof {
+    in_flight(@ledger, @tree, record.command)
+    has_ring(@tree, record.command)
+  }
+
   @rings.move_run(task, task, target: no_task)
   @reserved -= 1 + record.declared
   @counts.commands -= 1

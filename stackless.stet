@@ -207,6 +207,11 @@ inline fn Task.carry_out(edit self, record: u16, next: Next) -> Event fails Faul
   claim never panics
   claim @scheduler.running == if succeeds { no_task } else { record }
 
+  claim if succeeds { result is not :idle }
+  claim if succeeds and result is :completed(completion) {
+    not @scheduler.is_in_flight(completion.command)
+  }
+
   // The caller is told of any transfer that starts, which is on an idle channel.
   claim if succeeds and result is :start(transfer) {
     (old @scheduler).transfer_on(transfer.channel) is none
@@ -337,6 +342,11 @@ inline fn Entry.run(self, edit firmware: Firmware, edit task: Task) -> Next fail
 
 // Runs one step of the task that has been ready the longest.
 pub inline fn Kernel.dispatch(edit self, edit firmware: Firmware) -> Event {
+  claim (result is :idle) == ((old @task.scheduler).ready_tasks() == [])
+  claim if result is :idle { @task.scheduler.is_done_or_awaits_hardware() }
+  claim if result is :completed(completion) { not @task.scheduler.is_in_flight(completion.command) }
+  claim if result is :start(transfer) { @task.scheduler.transfer_on(transfer.channel) == transfer }
+
   edit task = @task
   record = task.scheduler.start_next() else return :idle
   entry = @entries[task.scheduler.records[record].step]

@@ -640,3 +640,40 @@ internal proof fn ring_of(tree: Tree, command: Int) {
 
   seating_rules(tree)
 }
+
+// Below any task there's one that isn't joining, and it shares any buffer that the first has.
+proof fn has_leaf(tree: Tree, task: Int) {
+  spec buffer = tree.nodes[task].buffer
+
+  require 0 <= task < tree.nodes.size and tree.nodes[task].is_live()
+  require every node in tree.nodes { node.stage is not :joining or node.children > 0 }
+  decreases tree.nodes.size - tree.rank(task)
+
+  claim any leaf in tree.nodes {
+    leaf.stage is :active and (buffer == no_buffer or leaf.buffer == buffer)
+  }
+
+  if tree.nodes[task].stage is :joining {
+    has_child(tree, task)
+    if tree.nodes.find_where(child => child.is_live() and child.parent == task) is some(child) {
+      parent_is_older(tree, child)
+      has_leaf(tree, child)
+    }
+  }
+}
+
+// With no tasks, nothing is reserved and no buffer is owned. Otherwise some task isn't joining, and
+// if any buffer is owned, then such a task has one.
+internal proof fn has_holder(tree: Tree) {
+  require every node in tree.nodes { node.stage is not :joining or node.children > 0 }
+  claim (every node in tree.nodes { not node.is_live() })
+    or any leaf in tree.nodes { leaf.stage is :active }
+  claim (every owner in tree.owners { owner == no_task })
+    or any leaf in tree.nodes { leaf.stage is :active and leaf.buffer != no_buffer }
+  claim if (every node in tree.nodes { not node.is_live() }) {
+    tree.unreserved == tree.nodes.size - 1
+  }
+
+  if tree.nodes.find_where(node => node.is_live()) is some(task) { has_leaf(tree, task) }
+  if tree.owners.first_where(owner => owner != no_task) is some(owner) { has_leaf(tree, owner) }
+}
