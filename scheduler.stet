@@ -503,7 +503,6 @@ fn Scheduler.pass_on(edit self, owner: u16) {
   }
 
   proof sole_holder(@tree, owner)
-
   @tree = proof_only(@tree.released_buffer(owner))
   buffer = replace(edit @records[owner].buffer, no_buffer)
   if @buffers.waiting.pop(@records) is some(task) {
@@ -514,6 +513,11 @@ fn Scheduler.pass_on(edit self, owner: u16) {
     @tree = proof_only(@tree.given_buffer(task, buffer))
     @ledger = proof_only(@ledger.taken(buffer_queue, at: 0))
     @wake(task)
+
+    // As one goal, these take the prover several times as long.
+    prove @do_records_match()
+    prove @does_tree_match()
+    prove @are_tasks_counted() and @are_totals_kept()
   } else {
     @buffers.numbers[@buffers.free] = buffer
     @buffers.free += 1
