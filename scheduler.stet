@@ -229,7 +229,6 @@ fn Scheduler.create(edit self, task: u16, record: Record) {
   claim never panics
   claim @is_linked()
 
-  if task == no_task { panic("every task's record was reserved at admission") }
   @records[task] = record
   @ledger = proof_only(@ledger.added(task, record.command))
   @make_ready(task)
@@ -319,7 +318,7 @@ internal fn Scheduler.is_stopped(self, command: u16) -> Bool { @commands[command
 internal fn Scheduler.fault(edit self, fault: Fault) {
   proved require @is_sound(), @running != no_task
   claim never panics
-  claim @is_sound(), @running == old @running
+  claim @is_sound(), @running == old @running, @is_stopped(@records[@running].command)
 
   @commands[@records[@running].command].stop = :faulted(fault)
 }
@@ -667,7 +666,6 @@ fn Scheduler.leave_parent(edit self, task: u16, has_failed: Bool) {
   @ledger = proof_only(@ledger.moved(task, :nowhere))
   @tree = proof_only(@tree.child_ended(task))
   edit record = @records[@records[task].parent]
-  if record.status is not :joining { panic("a task's parent waits until it ends") }
   if has_failed { record.has_failed = true }
   record.awaited -= 1
 }
