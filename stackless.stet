@@ -74,6 +74,8 @@ const max_entries = 1 << 16
 // A package can't see the values that are stored with a step, such as the 4 in `read(_, _, 4)`. So
 // if two tables may differ only in those, give each a name, and their routines can't be mixed up.
 pub fn StepTable.new(name: Str = "") -> StepTable<Firmware> {
+  claim result.entries.is_empty()
+
   StepTable { entries: [], fingerprint: fnv.hash_32(name) }
 }
 
@@ -83,6 +85,9 @@ pub fn StepTable.routine(
   take on_stop: Cleanup<Firmware>? = none,
 ) -> Routine {
   require @entries.size + steps.size < max_entries
+
+  // With this, a caller can prove that its next routine fits too.
+  claim @entries.size == old @entries.size + steps.size + 1
 
   @fingerprint = fnv.hash_32("{steps}", earlier: @fingerprint)
   if on_stop is some(clean_up) {

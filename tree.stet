@@ -380,6 +380,13 @@ internal spec fn Tree.child_ended(self, task: Int) -> Tree {
   proof seating_rules(self)
 
   node = @nodes[task]
+
+  // The search can do without these, but then it may fail in a program that imports the package.
+  proof {
+    childless(self, task)
+    has_child(self, node.parent)
+  }
+
   parent = @nodes[node.parent]
   Tree {
     ..self,

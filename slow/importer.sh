@@ -1,0 +1,27 @@
+#!/bin/sh
+# Releases the README's example as a program of its own, with a claim about a call of the kernel.
+# That proves the package's invariants again, with none of proofs/found/, which takes a minute.
+set -e
+package=$(pwd)
+app=$(mktemp -d)
+trap 'rm -rf "$app"' EXIT
+cd "$app"
+mkdir src
+cp "$package/package.stet" .
+stet add "$package" firmware/stackless
+
+awk '/^```/ { is_code = /stet/; next } is_code' "$package/README.md" |
+  sed -e 's/^data Drive/must only panic explicitly\n\n&/' -e 's/bytes_read: Int/bytes_read: i128/' \
+    -e 's/^  var kernel = .*/&\n  _ = steps_run(edit kernel)/' > src/main.stet
+cat >> src/main.stet <<'END'
+
+fn steps_run(edit kernel: Kernel<Drive>) -> Int {
+  claim result <= 1
+
+  var drive = Drive {}
+  if kernel.dispatch(edit drive) is :idle { 0 } else { 1 }
+}
+END
+
+stet release
+[ "$(out/main)" = "$(awk '/^```/ { is_output = /text/; next } is_output' "$package/README.md")" ]
