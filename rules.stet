@@ -197,9 +197,7 @@ proof fn no_deadlock(scheduler: Scheduler) {
   claim scheduler.is_done_or_awaits_hardware()
 
   if every channel in 0..scheduler.channels.size { scheduler.transfer_on(channel) is none } {
-    prove every number, channel in scheduler.channels { channel.queue.first == no_task } by {
-      prove scheduler.transfer_on(number) is none
-    }
+    prove every number, channel in scheduler.channels { channel.queue.first == no_task }
 
     prove every task, node in scheduler.tree.nodes {
       if node.stage is :active {
@@ -208,9 +206,5 @@ proof fn no_deadlock(scheduler: Scheduler) {
     }
 
     has_holder(scheduler.tree)
-    unfold is_free_stack_right(
-      scheduler.buffers.numbers, scheduler.buffers.free, scheduler.tree.owners,
-    )
-    prove scheduler.buffers.free == scheduler.buffers.numbers.size
   }
 }

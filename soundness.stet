@@ -169,7 +169,6 @@ proof fn in_flight(ledger: Ledger, tree: Tree, id: Int) {
   claim (ledger.tallies[id].all == 0) == (tree.newest[id] == no_task)
 
   has_tasks(ledger, id)
-  has_ring(tree, id)
 }
 
 spec fn Scheduler.is_linked(self) -> Bool { @has_sizes() and @are_queues_linked() }

@@ -144,8 +144,6 @@ proof fn seating_rules(tree: Tree) {
   claim are_runs_whole(tree.nodes, tree.seating.seats)
   claim are_children_in_runs(tree.nodes, tree.seating.seats)
   claim are_runs_only_children(tree.nodes, tree.seating.seats)
-
-  unfold is_seated(tree.nodes, tree.seating, tree.newest, tree.spawner)
 }
 
 // The free ring starts with the spawner's children, and has no other tasks.
@@ -521,6 +519,7 @@ internal proof fn ends_last(tree: Tree, task: Int, following: Int) {
   require tree.is_alone(task), tree.nodes[task].parent == no_task, tree.follows(following, task)
   claim tree.seating.sizes[task] == 1, tree.seating.seats[task] == Seat { ring: task, at: 0 }
 
+  // A second record in the ring would be this task's child, since a parent comes before its run.
   seating_rules(tree)
 }
 
@@ -564,11 +563,6 @@ internal proof fn has_ring(tree: Tree, command: Int) {
   claim 0 <= tree.newest[command] < tree.nodes.size
   claim (tree.newest[command] != no_task)
     == any node in tree.nodes { node.is_live() and node.command == command }
-
-  seating_rules(tree)
-  if tree.newest[command] != no_task {
-    prove tree.nodes[tree.seating.seats[tree.newest[command]].ring].is_live()
-  }
 }
 
 // A number that's smaller for a parent than for its live children.
@@ -612,7 +606,6 @@ internal proof fn owner_of(tree: Tree, task: Int) {
 
   if not tree.owns_buffer(task) {
     parent_is_older(tree, task)
-    has_child(tree, node.parent)
     owner_of(tree, node.parent)
   }
 }
@@ -644,8 +637,6 @@ internal proof fn ring_of(tree: Tree, command: Int) {
       not node.is_live() or node.command != command
     }
   }
-
-  seating_rules(tree)
 }
 
 // Below any task there's one that isn't joining, and it shares any buffer that the first has.
@@ -661,6 +652,7 @@ proof fn has_leaf(tree: Tree, task: Int) {
   }
 
   if tree.nodes[task].stage is :joining {
+    // A joining task has a child that hasn't ended, so the search can go down a level.
     has_child(tree, task)
     if tree.nodes.find_where(child => child.is_live() and child.parent == task) is some(child) {
       parent_is_older(tree, child)
