@@ -32,7 +32,8 @@ internal table awaiting(operation: Operation) -> Status {
 }
 
 // All that's kept of a task between its steps. It's exactly 32 bytes, or half a cache line, which
-// is why three fields have a meaning that depends on the status.
+// is why three fields have a meaning that depends on the status. soundness.stet proves each
+// meaning.
 internal data Record {
   saved: Saved = [0; 3],
   // The page that the task awaits a channel for, or how many children it's still joining.

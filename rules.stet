@@ -90,6 +90,15 @@ internal spec fn leaves_hardware_alone(before: Scheduler, after: Scheduler) -> B
     }
 }
 
+// It has just what the limits allow, and none of it is in use.
+internal spec fn Scheduler.is_new(self, limits: Limits) -> Bool {
+  @records.size - 1 == limits.records
+    and @commands.size == limits.commands
+    and @channels.size == limits.channels
+    and @buffers.free == @buffers.numbers.size == limits.buffers
+    and @reserved == 0
+}
+
 internal spec fn Scheduler.is_in_flight(self, id: Int) -> Bool {
   any task, record in @records { @is_live(task) and record.command == id }
 }

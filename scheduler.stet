@@ -136,6 +136,7 @@ internal type Scheduler {
   buffers: Buffers,
   channels: List<Channel>,
   counts: Counts = Counts {},
+  // These say what the other fields stand for. They're never built, and only proofs read them.
   ledger: ProofOnly<Ledger>,
   tree: ProofOnly<Tree>,
 }
@@ -143,7 +144,7 @@ internal type Scheduler {
   claim every pub method except [request, finish_transfer] { keeps_transfers(old self, self) }
 
 internal fn Scheduler.new(limits: Limits) -> Scheduler {
-  claim result.is_sound(), result.running == no_task
+  claim result.is_sound(), result.running == no_task, result.is_new(limits)
 
   numbers = List.filled_by(limits.buffers, at => u16(limits.buffers - 1 - at))
   Scheduler {
@@ -625,7 +626,6 @@ fn Scheduler.end_child(edit self, task: u16, has_failed: Bool) {
     not @owns_buffer(task)
   claim never panics
   claim @is_sound(), @running == no_task
-
   claim keeps_transfers(old self, self)
 
   // The parent is made ready, once, if this was its last child, and otherwise it goes on waiting.
@@ -652,6 +652,7 @@ fn Scheduler.count_end(edit self, command: u16) {
   @counts.records -= 1
 }
 
+// Has the parent wait for one child fewer. The command's counts are left to `count_end`.
 fn Scheduler.leave_parent(edit self, task: u16, has_failed: Bool) {
   proved require @is_sound(),
     @runs_alone(task),

@@ -123,12 +123,18 @@ spec fn Scheduler.do_records_match(self) -> Bool {
         :queued(queue) if queue == ready_queue => record.status is :not_waiting
         :queued(queue) if queue == buffer_queue =>
           record.status is :awaiting_buffer and record.buffer == no_buffer
-        :queued(queue) if @channels[queue - channel_queues].queue.first == task => record.status
-            is :on_flash
-          and (record.buffer != no_buffer or @channels[queue - channel_queues].operation is :erase)
-        :queued(_) => record.status.request is some(operation)
-          and (record.buffer != no_buffer or operation is :erase)
+        :queued(queue) => is_on_channel(record, task, @channels[queue - channel_queues])
       }
+  }
+}
+
+// The hardware has the first task in a channel's queue. Each has a buffer, unless it's to erase.
+inline spec fn is_on_channel(record: Record, task: Int, channel: Channel) -> Bool {
+  has_buffer = record.buffer != no_buffer
+  if channel.queue.first == task {
+    record.status is :on_flash and (has_buffer or channel.operation is :erase)
+  } else {
+    record.status.request is some(operation) and (has_buffer or operation is :erase)
   }
 }
 

@@ -206,7 +206,7 @@ fn Task.save(edit self, record: u16) {
 }
 
 // Does what a step asked for. If it fails, the task is still running. The record is passed
-// along, since after a step `running` would have to be loaded and checked again.
+// along, since `running` would have to be loaded and checked again.
 inline fn Task.carry_out(edit self, record: u16, next: Next) -> Event fails Fault {
   proved require @is_running(record)
   claim never panics
@@ -284,6 +284,8 @@ pub unique type Kernel<Firmware> { entries: List<Entry<Firmware>>, task: Task }
   claim @task.scheduler.running == no_task
 
 pub fn Kernel.new(take table: StepTable<Firmware>, limits: Limits) -> Kernel<Firmware> {
+  claim result.task.scheduler.is_new(limits)
+
   bytes = List.filled(Int(limits.buffers) * limits.buffer_size, u8(0))
   memory = BufferMemory { bytes, buffer_size: limits.buffer_size }
   routines = table.entries.map(entry => entry.routine)
