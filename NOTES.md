@@ -13,6 +13,10 @@ SPEC.md is a brief, so these were decided here.
   mean right now and the most that one command ever held.
 - **May tuning change the report's bytes?** Yes, since they're the real ones (rule 7). They follow
   `record_bytes` and `command_bytes`, so a caller should use those and not their values.
+- **How sure must the check on a routine's table be?** A package can't make a unique number without
+  a port, which every importer would have to grant, and it can't hash the values that are stored
+  with a step. So a table is known by its name and the names of its steps. Two unnamed tables that
+  differ only in stored values pass for each other, and the kernel then runs its own table's steps.
 - **May a task hold several buffers?** No. It has one, which its children share. Tasks that waited
   for a buffer while they held one could all wait for each other forever.
 
@@ -26,11 +30,14 @@ SPEC.md is a brief, so these were decided here.
 5. A channel carries one transfer at a time, and an aborted command starts no more of them.
 6. A dispatch takes constant time and allocates nothing, however many commands are in flight.
 7. The report's records and bytes are the real ones.
+8. A kernel runs a routine only if it's from the table that the kernel was given, as far as their
+   fingerprints can tell.
 
 ## Other rules that a user would notice
 - Ready tasks, tasks that wait for a buffer and each channel's requests are served in the order that
   they came. There are no priorities.
 - A refused command isn't queued, so a caller that lets small commands pass a large one can starve it.
+- A routine that's added to a table after its kernel was made is refused, as another table's is.
 - A command's reservation is held until it completes, even if its children have all ended.
 - A step that spawns has to return `:join`, so a parent never runs beside its children.
 - A child's failure doesn't stop its siblings.

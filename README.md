@@ -97,7 +97,8 @@ buffers and channels, and a table holds 65,536 steps, less one for each routine.
 ## Speed and size
 A kernel takes 34 bytes for each record and 8 for each command, beside its buffers. When last
 measured, a dispatch took 10 to 16 ns with anything from 20 to 65,535 records in use, and the call that
-aborts 65,535 tasks took 0.14 ms. test/largest.sh repeats those timings.
+aborts 65,535 tasks took 0.14 ms. test/largest.sh repeats those timings. What the proofs keep takes
+no memory and no time.
 
 bench/busy_drive/ is the load that it's tuned on: 5 million reads, writes and garbage collections on
 49,152 records, with retries and aborts. That took 2.2 to 4.6 s, depending on the hardware's pace and
@@ -106,34 +107,62 @@ on how busy the machine was, in 1.8 MB. Its hardware never touches the 2 MB of b
 `dispatch` is inlined where it's called, so call it from one loop if the size of your code matters.
 
 ## What's proved
-The first of these is about the whole kernel. The others are each about one operation, and hold for
-calls that return.
+These hold over a whole run, for any firmware, any limits, and any order of submits, dispatches,
+aborts and interrupts. They rest on one invariant, in soundness.stet, which every call keeps. It
+ties the real fields to a ledger of queues and a tree of tasks, which only proofs read. The
+scheduler knows nothing of your types, and `Kernel`'s generic calls are proved for those used here.
 
-- `dispatch`, `submit`, `finish_transfer` and `abort` always come to an end, and never allocate or
-  free memory. That's shown for a firmware whose step can make each call on its task and return
-  anything. What your own steps do is up to you.
-- A command is admitted exactly when its id is free and its records fit beside those already
-  reserved. A refusal changes nothing.
-- A spawn succeeds exactly when the child fits in what the step has left of its task's declaration.
-- When a child's end is counted, its parent is made ready if that was the last, and otherwise goes on
-  waiting for one fewer.
-- A read, a program or an erase that doesn't fault starts at once exactly when its channel is idle.
-- The call of `abort` frees no buffer and no channel, and wakes no task that waits for the hardware or
-  for its children.
+- **A declared child always gets a record.** `submit` admits a command exactly when its routine's
+  fingerprint matches, its id is free and its records fit beside those already reserved. `spawn`
+  succeeds exactly when the fingerprint matches and the child fits in what the step has left of its
+  task's declaration. The new task is just as it was asked for, and a refusal changes nothing.
+- **The hardware keeps its buffer.** Nothing but `finish_transfer` ends or changes a transfer, not
+  even an abort. Until then its buffer isn't free, and only the task that took it and that task's
+  descendants have it. A channel has one transfer at a time, and a request starts at once exactly
+  when its channel is idle.
+- **A parent resumes once, after its last child ends.** That child's end puts the parent at the back
+  of the ready queue, and any other child's leaves it waiting. No task is in two queues or in one
+  twice, and none is dispatched while it has children.
+- **An abort finds all of its tasks.** It leaves none in line for a buffer or a channel, wakes none
+  that waits for the hardware or for its children, and wakes no other command's.
+- **Tasks never all wait for each other.** If `dispatch` returns `:idle`, then some transfer has yet
+  to end, or else no command is in flight and every record and buffer is free. A command has no
+  tasks left once it's returned as completed.
+- **The report's current counts are right:** commands, records, reserved records, free buffers, and
+  the blocked commands and their bytes, given the two sizes.
+- **The scheduler never panics.** Nor do `submit`, `abort`, `finish_transfer`, `report`, `spawn`,
+  `go_to` or `release_buffer`.
+
+`dispatch`, `submit`, `finish_transfer` and `abort` are also proved to come to an end, and never to
+allocate or free memory. That's shown for a firmware whose step can make each call on its task and
+return anything. What your own steps do is up to you.
+
+If you put a claim on a function that calls the kernel, your own `stet prove` proves the invariant
+again, which takes about a minute the first time. slow/importer.sh tries that.
 
 ## What's only tested
-That those operations add up to the rules in NOTES.md is tested, and not proved: that a declared child
-always gets a record, that no buffer is reused under the hardware, that a parent resumes once, and
-that every command completes and gives everything back. Random firmware, with aborts and interrupts
-at random times, is compared with a plain model after every call, and watched for those harms. The
-busy drive has to give the digests of transfers, completions and reports that it gave before the
-kernel was tuned. The report and the simulated flash are tested too, and the report's sizes are
-measured in an optimized build.
+The proofs stop at which task has which record, buffer and channel. These are only tested:
+- that a task resumes at the right step with its saved values, that a stopped one runs its cleanup,
+  that failures reach parents, and that a command completes with the right outcome
+- that a transfer has the operation, channel and page that its step asked for, and that buffers and
+  channels are served in order
+- that every command does complete in the end, and that an aborted one starts no more transfers
+- that `task.buffer()` and `transfer_bytes` give the right bytes for a buffer
+- that another table's routine has another fingerprint. It doesn't if the tables have the same name
+  and differ only in what's stored with their steps
+- the simulated flash, the report's peaks, and its two sizes, which are measured in an optimized
+  build
+
+Random firmware, with several routines and up to six channels, and aborts and interrupts at random
+times, is compared with a plain model after every call, and watched for harm. Other tests try large
+numbers in each of a record's fields. The busy drive has to give the digests of transfers,
+completions and reports that it gave before the kernel was tuned.
 
 Constant time is measured, and not proved. test/constant_time.sh counts the instructions of each
 dispatch, submit, spawn and interrupt, under long queues, wide joins and deep trees. The longest has
-to take exactly as many with 512 tasks as with 16. test/largest.sh fails if a dispatch with every
-record in use takes ten times as long as one with 20.
+to take exactly as many with 512 tasks as with 16. It needs valgrind, and is skipped without it.
+test/largest.sh fails if a dispatch with every record in use takes ten times as long as one with 20.
 
-Indexes and counts are checked at run time, and the kernel panics if a reserved record is ever
-missing or a child's parent isn't waiting.
+Three things are checked at run time, and would panic: that a task's step is in the table, that a
+buffer's bytes are in the kernel's memory, and that a step hasn't swapped its `Task` for another
+kernel's.
