@@ -159,9 +159,10 @@ numbers in each of a record's fields. The busy drive has to give the digests of 
 completions and reports that it gave before the kernel was tuned.
 
 Constant time is measured, and not proved. test/constant_time.sh counts the instructions of each
-dispatch, submit, spawn and interrupt, under long queues, wide joins and deep trees. The longest has
-to take exactly as many with 512 tasks as with 16. It needs valgrind, and is skipped without it.
-test/largest.sh fails if a dispatch with every record in use takes ten times as long as one with 20.
+dispatch, submit, spawn and interrupt in a development build, under long queues, wide joins and deep
+trees. The longest has to take exactly as many with 256 tasks as with 16. It needs valgrind, and is
+skipped without it. test/largest.sh fails if an optimized dispatch with every record in use takes
+ten times as long as one with 20.
 
 Three things are checked at run time, and would panic: that a task's step is in the table, that a
 buffer's bytes are in the kernel's memory, and that a step hasn't swapped its `Task` for another

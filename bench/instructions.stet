@@ -3,33 +3,27 @@
 //
 // Usage: instructions TASKS
 
-import hint
 import stackless { Event, Kernel, Limits, Next, Routine, Step, StepTable, Task }
 
 fn counted_submit(edit kernel: Kernel<Int>, id: Int, routine: Routine, tasks: u16) {
-  hint.no_inline()
   kernel.submit(id, routine, [u32(tasks - 1), 0, 0], children: tasks - 1)
 }
 
 fn counted_dispatch(edit kernel: Kernel<Int>, edit steps: Int) -> Event {
-  hint.no_inline()
   kernel.dispatch(edit steps)
 }
 
 fn counted_spawn(edit task: Task, routine: Routine, descendants: u32) {
-  hint.no_inline()
   task.spawn(routine, [descendants, 0, 0], children: descendants)
 }
 
 fn counted_interrupt(edit kernel: Kernel<Int>, channel: Int) -> Bool {
-  hint.no_inline()
   _ = kernel.finish_transfer(channel) catch _ { return false }
   true
 }
 
 // This loop is the firmware's own, so it's left out of its dispatch.
 fn uncounted_loop(edit task: Task, child: Routine) {
-  hint.no_inline()
   for _ in 0..task.saved[0] { counted_spawn(edit task, child, 0) }
 }
 

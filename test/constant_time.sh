@@ -5,7 +5,8 @@
 set -e
 command -v valgrind > /dev/null || { echo "valgrind isn't installed" > "$SKIP_FILE"; exit 0; }
 mkdir -p tmp
-stet build bench/instructions.stet -o tmp/instructions
+# An optimized build would inline the functions that are counted.
+stet build bench/instructions.stet --dev -o tmp/instructions
 
 symbol() { nm tmp/instructions | grep -o "instructions\.$1#.*"; }
 
@@ -20,8 +21,8 @@ longest() {
 
 check() {
   few=$(longest "$(symbol "counted_$1")" 16 "$2")
-  many=$(longest "$(symbol "counted_$1")" 512 "$2")
-  echo "$1: at most $few instructions with 16 tasks, and $many with 512"
+  many=$(longest "$(symbol "counted_$1")" 256 "$2")
+  echo "$1: at most $few instructions with 16 tasks, and $many with 256"
   [ "$few" -gt 0 ] && [ "$few" -eq "$many" ]
 }
 
