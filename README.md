@@ -166,4 +166,4 @@ ten times as long as one with 20.
 
 Three things are checked at run time, and would panic: that a task's step is in the table, that a
 buffer's bytes are in the kernel's memory, and that a step hasn't swapped its `Task` for another
-kernel's.
+kernel's. That last check goes by the routine's fingerprint, so it's only as sure as that is.

@@ -321,8 +321,11 @@ pub fn Kernel.submit(
 }
 
 // A step can't make or copy a Task, but it could swap its own with that of another kernel's step.
-fn Task.check_running(self, record: u16) {
-  if @scheduler.running != record { panic("a step keeps the task that it was given") }
+// Every kernel numbers its records alike, so it's the routine that tells the two apart.
+fn Task.check_running(self, record: u16, routine: Routine) {
+  if @scheduler.running != record or @routine.fingerprint != routine.fingerprint {
+    panic("a step keeps the task that it was given")
+  }
 }
 
 // Runs the entry's step, or its cleanup. Every way to end gives a `:done`, so that a dispatch has
@@ -339,11 +342,11 @@ inline fn Entry.run(self, edit firmware: Firmware, edit task: Task) -> Next fail
   step = @step else return :done
   record = task.scheduler.running
   next = step(edit firmware, edit task) catch fault {
-    task.check_running(record)
+    task.check_running(record, @routine)
     fail fault
   }
 
-  task.check_running(record)
+  task.check_running(record, @routine)
   next
 }
 
