@@ -1,5 +1,7 @@
 import sim
-import stackless { Completion, Event, Kernel, Limits, Next, Routine, StepTable, Task, Transfer }
+import stackless {
+  Completion, Event, Kernel, Limits, Next, Routine, Step, StepTable, Task, Transfer,
+}
 import ./helpers { Trail, note, outcomes, settle, split, take_buffer, transfers }
 
 test "the last step of a full table reaches the last channel, for the last id" {
@@ -36,6 +38,14 @@ test "a dispatch doesn't copy what's stored with a step or a cleanup" {
   }) == 0
 
   expect total == 27
+}
+
+test "a long routine keeps one copy of what's stored with its cleanup" {
+  numbers = List.filled(10_000, 1)
+  steps: List<Step<Int>> = List.filled(100, add_all(_, _, []))
+  var table = StepTable<Int>.new()
+  bytes = sim.bytes_allocated(() => { _ = table.routine(steps, subtract_all(_, _, numbers)) })
+  expect bytes < 2 * 8 * numbers.size
 }
 
 // Each of these is just past a byte, just past 15 bits, or the most that there's room for.
