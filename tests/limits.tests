@@ -48,6 +48,27 @@ test "a long routine keeps one copy of what's stored with its cleanup" {
   expect bytes < 2 * 8 * numbers.size
 }
 
+type StepCount = Size where it <= 40
+
+// What a table and its kernel allocate, if each step and cleanup has this many numbers stored.
+fn bytes_to_build(step_counts: [StepCount], stored: Size) -> Int {
+  numbers = List.filled(stored, 1)
+  var table = StepTable<Int>.new(), bytes = 0
+  for count in step_counts {
+    steps: List<Step<Int>> = List.filled(count, add_all(_, _, numbers))
+    bytes += sim.bytes_allocated(() => { _ = table.routine(steps, subtract_all(_, _, numbers)) })
+  }
+
+  bytes + sim.bytes_allocated(() => {
+    _ = Kernel.new(replace(edit table, StepTable.new()), Limits { commands: 2, records: 2 })
+  })
+}
+
+test "a kernel and its table copy each stored value just once" (step_counts: [StepCount; 4]) {
+  functions = step_counts.sum(count => count + 1)
+  expect bytes_to_build(step_counts, 200) - bytes_to_build(step_counts, 100) == functions * 8 * 100
+}
+
 // Each of these is just past a byte, just past 15 bits, or the most that there's room for.
 const large: [u16; 3] = [0x100, 0x8001, 0xfffd]
 
