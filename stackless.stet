@@ -56,6 +56,7 @@ pub type Cleanup<Firmware> = fn(edit Firmware, Task)
 pub type Routine { first: u16, size: u16, fingerprint: u32 } where first + size < max_entries
 
 // A routine has an entry for each of its steps, and then one with no step, which ends the task.
+// Only that one has the routine's cleanup, since what's stored with that may be large.
 type Entry<Firmware> {
   step: Step<Firmware>?,
   on_stop: Cleanup<Firmware>?,
@@ -97,7 +98,7 @@ pub fn StepTable.routine(
   routine = Routine { first: u16(@entries.size), size: u16(steps.size), fingerprint: @fingerprint }
   for position, step in steps {
     next_step = u16(@entries.size + 1)
-    @entries.push(Entry { step, on_stop, routine, position: u16(position), next_step })
+    @entries.push(Entry { step, on_stop: none, routine, position: u16(position), next_step })
   }
 
   @entries.push(Entry { step: none, on_stop, routine, position: routine.size, next_step: 0 })
@@ -328,14 +329,20 @@ fn Task.check_running(self, record: u16, routine: Routine) {
   }
 }
 
-// Runs the entry's step, or its cleanup. Every way to end gives a `:done`, so that a dispatch has
-// just one copy of the code for that.
-inline fn Entry.run(self, edit firmware: Firmware, edit task: Task) -> Next fails Fault {
+// Runs the entry's step, or its routine's cleanup. Every way to end gives a `:done`, so that a
+// dispatch has just one copy of the code for that.
+inline fn Entry.run(
+  self,
+  entries: [Entry<Firmware>],
+  edit firmware: Firmware,
+  edit task: Task,
+) -> Next fails Fault {
   // A task of a stopped command asks for nothing more.
   claim if (old task.scheduler).is_stopped(old task.command) { succeeds and result is :done }
 
   if task.scheduler.is_stopped(task.command) {
-    if @on_stop is some(clean_up) { clean_up(edit firmware, task) }
+    last = entries[@routine.first + @routine.size]
+    if last.on_stop is some(clean_up) { clean_up(edit firmware, task) }
     return :done
   }
 
@@ -361,7 +368,7 @@ pub inline fn Kernel.dispatch(edit self, edit firmware: Firmware) -> Event {
   record = task.scheduler.start_next() else return :idle
   entry = @entries[task.scheduler.records[record].step]
   task.load(record, entry)
-  task.carry_out(record, entry.run(edit firmware, edit task)) catch fault {
+  task.carry_out(record, entry.run(@entries, edit firmware, edit task)) catch fault {
     task.fault(record, fault)
     :ran
   }
