@@ -99,14 +99,14 @@ internal spec fn Scheduler.is_new(self, limits: Limits) -> Bool {
     and @reserved == 0
 }
 
+internal spec fn Scheduler.has_id(self, id: Int) -> Bool { 0 <= id < @commands.size }
+
 internal spec fn Scheduler.is_in_flight(self, id: Int) -> Bool {
   any task, record in @records { @is_live(task) and record.command == id }
 }
 
 internal spec fn Scheduler.can_admit(self, id: Int, children: Int) -> Bool {
-  0 <= id < @commands.size
-    and not @is_in_flight(id)
-    and @reserved + 1 + children <= @records.size - 1
+  @has_id(id) and not @is_in_flight(id) and @reserved + 1 + children <= @records.size - 1
 }
 
 // The child fits in what the running step has left of its task's declaration.
@@ -178,11 +178,18 @@ spec fn Scheduler.awaits_turn(self, task: Int) -> Bool {
     and record.status is :awaiting_buffer | :awaiting_read | :awaiting_program | :awaiting_erase
 }
 
-// None of the command's tasks is left in line for a buffer or a channel, and no other command's
-// wait has been cut short.
+spec fn stops_no_other(before: Scheduler, after: Scheduler, id: Int) -> Bool {
+  after.commands.size == before.commands.size and every other, command in before.commands {
+    other == id or after.commands[other].stop == command.stop
+  }
+}
+
+// None of the command's tasks is left in line for a buffer or a channel, and no other command has
+// been stopped, or had a wait cut short.
 internal spec fn has_stopped(before: Scheduler, after: Scheduler, id: Int) -> Bool {
   after.commands.get(id) is some(command)
     and command.stop is not none
+    and stops_no_other(before, after, id)
     and every task, record in before.records {
       if record.command == id {
         not after.awaits_turn(task)

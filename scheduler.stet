@@ -144,6 +144,7 @@ internal type Scheduler {
   claim every pub method except [request, finish_transfer] { keeps_transfers(old self, self) }
 
 internal fn Scheduler.new(limits: Limits) -> Scheduler {
+  claim never panics
   claim result.is_sound(), result.running == no_task, result.is_new(limits)
 
   numbers = List.filled_by(limits.buffers, at => u16(limits.buffers - 1 - at))
@@ -313,7 +314,12 @@ fn Scheduler.wake(edit self, task: u16) {
   @make_ready(task)
 }
 
-internal fn Scheduler.is_stopped(self, command: u16) -> Bool { @commands[command].stop is not none }
+internal fn Scheduler.is_stopped(self, command: u16) -> Bool {
+  proved require @has_id(command)
+  claim never panics
+
+  @commands[command].stop is not none
+}
 
 // Stops the running task's command.
 internal fn Scheduler.fault(edit self, fault: Fault) {
@@ -361,6 +367,7 @@ internal fn Scheduler.abort(edit self, id: Int) -> Bool {
     }
 
     invariant leaves_hardware_alone(old self, self), keeps_transfers(old self, self)
+    invariant stops_no_other(old self, self, id)
 
     task = @rings.after(task)
     @cancel_wait(task)
@@ -446,6 +453,11 @@ internal fn Scheduler.join(edit self, task: u16) {
 }
 
 internal fn Scheduler.buffer_of(self, task: u16) -> u16 fails Fault {
+  proved require @is_sound(), task == @running
+  claim never panics
+  claim succeeds == (@records[task].buffer != no_buffer)
+  claim if succeeds { result == @records[task].buffer }
+
   buffer = @records[task].buffer
   if buffer == no_buffer { fail :no_buffer }
   buffer
@@ -457,6 +469,7 @@ internal fn Scheduler.take_buffer(edit self, task: u16) fails Fault {
   proved require @is_sound(), @runs_alone(task)
   claim never panics
   claim @is_sound(), @running == if succeeds { no_task } else { task }
+  claim succeeds == ((old @records)[task].buffer == no_buffer and old @buffers.numbers.size > 0)
 
   if @records[task].buffer != no_buffer { fail :second_buffer }
   if @buffers.free > 0 {
@@ -481,6 +494,8 @@ internal fn Scheduler.release_buffer(edit self, task: u16) fails Fault {
   proved require @is_sound(), task == @running
   claim never panics
   claim @is_sound(), @running == task
+  claim succeeds == ((old @tree).owns_buffer(task) and old @spawned.children == 0)
+  claim if succeeds { not @tree.owns_buffer(task) }
 
   if @records[task].buffer == no_buffer { fail :no_buffer }
   if @has_spawned() or not @owns_buffer(task) { fail :buffer_is_shared }
@@ -535,6 +550,9 @@ internal fn Scheduler.request(
   proved require @is_sound(), @runs_alone(task)
   claim never panics
   claim @is_sound(), @running == if succeeds { no_task } else { task }
+  claim succeeds
+    == (0 <= channel < @channels.size
+      and (operation is :erase or (old @records)[task].buffer != no_buffer))
   claim keeps_other_transfers(
     old self,
     self,

@@ -90,6 +90,10 @@ pub fn StepTable.routine(
   // With this, a caller can prove that its next routine fits too.
   claim @entries.size == old @entries.size + steps.size + 1
 
+  // A kernel accepts the routine that's at its first entry, so this one and all earlier ones.
+  claim @entries.get(result.first)?.routine == result
+  claim every at, entry in old @entries { @entries[at].routine == entry.routine }
+
   @fingerprint = fnv.hash_32("{steps}", earlier: @fingerprint)
   if on_stop is some(clean_up) {
     @fingerprint = fnv.hash_32("{clean_up}", earlier: @fingerprint)
@@ -218,6 +222,12 @@ inline fn Task.carry_out(edit self, record: u16, next: Next) -> Event fails Faul
     not @scheduler.is_in_flight(completion.command)
   }
 
+  // The caller is told when a command's first task ends.
+  claim if succeeds {
+    (result is :completed(_))
+      == (next is :done | :failed and (old @scheduler).parent_of(record) == no_task)
+  }
+
   // The caller is told of any transfer that starts, which is on an idle channel.
   claim if succeeds and result is :start(transfer) {
     (old @scheduler).transfer_on(transfer.channel) is none
@@ -258,6 +268,7 @@ fn Task.request(edit self, record: u16, operation: Operation, channel: Int, page
 fn Task.fault(edit self, record: u16, fault: Fault) {
   proved require @is_running(record)
   claim never panics
+  claim @scheduler.running == no_task, keeps_transfers(old @scheduler, @scheduler)
 
   @save(record)
   @resume_at(@position)
@@ -286,6 +297,7 @@ pub unique type Kernel<Firmware> { entries: List<Entry<Firmware>>, task: Task }
 
 pub fn Kernel.new(take table: StepTable<Firmware>, limits: Limits) -> Kernel<Firmware> {
   claim result.task.scheduler.is_new(limits)
+  claim result.task.routines == table.entries.map(entry => entry.routine)
 
   bytes = List.filled(Int(limits.buffers) * limits.buffer_size, u8(0))
   memory = BufferMemory { bytes, buffer_size: limits.buffer_size }
@@ -337,6 +349,8 @@ inline fn Entry.run(
   edit firmware: Firmware,
   edit task: Task,
 ) -> Next fails Fault {
+  proved require task.scheduler.has_id(task.command)
+
   // A task of a stopped command asks for nothing more.
   claim if (old task.scheduler).is_stopped(old task.command) { succeeds and result is :done }
 
