@@ -1,4 +1,4 @@
-import stackless { Kernel, Limits, Next, Routine, StepTable, Task }
+import stackless { Kernel, Limits, Next, Routine, Step, StepTable, Task }
 import ./helpers { Trail, note, outcomes, settle, split, transfers }
 
 const limits = Limits { commands: 2, records: 4, channels: 1 }
@@ -69,4 +69,33 @@ test "names tell apart tables that differ only in what's stored with their steps
   var kernel = Kernel.new(left, limits)
 
   expect kernel.submit(0, counting) fails :no_such_routine
+}
+
+fn other_clean_up(edit trail: Trail, _task: Task) { trail.push("also stopped") }
+
+// Adds two routines of three steps, and returns the second. A bit chooses each step and cleanup.
+fn add_chosen(edit table: StepTable<Trail>, choices: u8) -> Routine {
+  _ = add_routine(edit table, choices % 16)
+  add_routine(edit table, choices / 16)
+}
+
+fn add_routine(edit table: StepTable<Trail>, bits: u8) -> Routine {
+  var steps = List<Step<Trail>>()
+  for at in 0..3 {
+    steps.push(if (bits >> at) % 2 == 0 { count } else { erase })
+  }
+
+  table.routine(steps, if bits < 8 { clean_up } else { other_clean_up })
+}
+
+test "a routine is refused if any one step or cleanup differs, up to the end of that routine" (
+  choices: u8,
+) {
+  var table = StepTable<Trail>.new(), other = StepTable<Trail>.new()
+  own = add_chosen(edit table, choices)
+  foreign = add_chosen(edit other, choices ^ (u8(1) << each(0..8)))
+  var kernel = Kernel.new(table, limits)
+
+  expect kernel.submit(0, foreign) fails :no_such_routine
+  expect kernel.submit(0, own) succeeds
 }
