@@ -1,8 +1,27 @@
 # Notes
 
 ## Open questions
-SPEC.md is a brief, so these were decided here.
+SPEC.md is a brief, so these were decided here. The first four can lose data, and need the owner's
+answer most.
 
+- **Should a cleanup be told that an abort cut its task's wait short?** It isn't. A task whose page
+  was programmed and one that was still in line for the channel both reach their cleanups at the
+  next position, with `has_failed` false. So firmware can't tell which pages an aborted write used.
+  The alternative is for an abort to set `has_failed` on each task that it takes out of a queue.
+- **Should a fault cancel its command's queued transfers?** It doesn't, since finding them wouldn't
+  take constant time. If a command has 100 erases in line when a child faults, all 100 happen,
+  unless the caller aborts it. The alternatives are a dispatch that takes as long as an abort when a
+  step faults, or an event that tells the caller of the fault, so that it can abort at once.
+- **May children use a shared buffer at the same time?** They may. Two that each fill their parent's
+  buffer and program a page both write the second one's bytes, and the command succeeds. The
+  alternative is to fault a task that touches a buffer while another's transfer has it or is in line
+  with it, which takes a count for each buffer.
+- **How sure must the check on a routine's table be?** A table is known by its name and the bare
+  names of its steps. So two with the same name, or none, pass for each other if their steps differ
+  only in their modules or stored values, and so can two copies of a named table. The kernel then
+  runs its own table's steps, which may erase where the caller's wouldn't. The alternatives are to
+  require a name and forbid copies, to take a serial number from a port that every importer would
+  have to grant, or to compare the steps themselves, and all that's stored with them, at each spawn.
 - **What does a command declare?** The most descendants that it has at one time, so grandchildren
   count. A child that splits again gets its share from its parent's number when it's spawned.
 - **Does the parent of an aborted command resume?** It's woken once, after its last child ends, but
@@ -13,10 +32,6 @@ SPEC.md is a brief, so these were decided here.
   mean right now and the most that one command ever held.
 - **May tuning change the report's bytes?** Yes, since they're the real ones (rule 7). They follow
   `record_bytes` and `command_bytes`, so a caller should use those and not their values.
-- **How sure must the check on a routine's table be?** A package can't make a unique number without
-  a port, which every importer would have to grant, and it can't hash the values that are stored
-  with a step. So a table is known by its name and the names of its steps. Two unnamed tables that
-  differ only in stored values pass for each other, and the kernel then runs its own table's steps.
 - **May a task hold several buffers?** No. It has one, which its children share. Tasks that waited
   for a buffer while they held one could all wait for each other forever.
 
@@ -41,12 +56,10 @@ SPEC.md is a brief, so these were decided here.
 - A command's reservation is held until it completes, even if its children have all ended.
 - A step that spawns has to return `:join`, so a parent never runs beside its children.
 - A child's failure doesn't stop its siblings.
-- Children that share a buffer aren't kept from using it at the same time, and can't release it.
+- Children that share a buffer can't release it.
 - A buffer isn't cleared between its holders.
 - An abort undoes nothing, so a program or an erase that has started still happens.
 - A command that's aborted before it completes always completes as aborted, unless it had faulted.
-- After a fault, the command's tasks that already wait in a queue are still served, transfers
-  included, since finding them wouldn't take constant time. An abort takes them out.
 - An id names whatever command has it now, so don't abort an id after its completion was returned.
 - In the simulated flash, a transfer that fails changes nothing, and every 20 dispatches take 1 us
   unless its options say otherwise.

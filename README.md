@@ -70,14 +70,18 @@ the following step. After its last step, it's done.
 
 - `task.go_to(position)` resumes elsewhere in the routine, for a loop or a retry.
   `task.release_buffer()` gives up a buffer early.
+- Children that share a buffer share all of it, and nothing makes them take turns. If they each have
+  a page to read or program, let each take its own buffer, as above, and not their parent.
 - A failed transfer or child sets `task.has_failed`. Unless a step clears it, the task ends as failed.
 - A step that breaks a rule, as by spawning a child that wasn't declared, stops its own command,
-  which completes as `:faulted(reason)`.
+  which completes as `:faulted(reason)`. Transfers that it had already asked for still happen.
 - If a command is aborted or faults, each of its tasks runs its routine's cleanup in place of its next
-  step: `table.routine(steps, on_stop: clean_up)`.
+  step: `table.routine(steps, on_stop: clean_up)`. After an abort, a cleanup can't assume that its
+  task got the buffer or the transfer that it last asked for, even if `has_failed` is false.
 - A routine from another table is refused by `submit` and faults a `spawn`, as `:no_such_routine`.
-  Tables are told apart by a 32-bit hash of the names of their steps. If two may differ only in the
-  values that are stored with their steps, name them: `StepTable<Drive>.new("left")`.
+  Tables are told apart by a 32-bit hash of their own names and their steps', which leaves out a
+  step's module and the values that are stored with it. So if you have several tables, give each its
+  own name, as in `StepTable<Drive>.new("left")`, and don't make one by copying another.
 
 ## The kernel
 | Call | What it does |
@@ -92,7 +96,7 @@ the following step. After its last step, it's done.
 `Flash.run` makes the last three calls for you. bench/busy_drive/ drives hardware of its own.
 
 A kernel allocates everything when it's made. It can have up to 65,535 each of commands, records,
-buffers and channels, and a table holds 65,536 steps, less one for each routine.
+buffers and channels, and a table holds 65,536 steps, less one for each routine. Adding more panics.
 
 ## Speed and size
 A kernel takes 34 bytes for each record and 8 for each command, beside its buffers. When last
@@ -107,24 +111,26 @@ on how busy the machine was, in 1.8 MB. Its hardware never touches the 2 MB of b
 `dispatch` is inlined where it's called, so call it from one loop if the size of your code matters.
 
 ## What's proved
-These hold over a whole run, for any firmware, any limits, and any order of submits, dispatches,
-aborts and interrupts. They rest on one invariant, in soundness.stet, which every call keeps. It
-ties the real fields to a ledger of queues and a tree of tasks, which only proofs read. The
-scheduler knows nothing of your types, and `Kernel`'s generic calls are proved for those used here.
+These hold over a whole run, for any limits, any order of submits, dispatches, aborts and
+interrupts, and any firmware whose steps keep the `Task` that they're given. They rest on one
+invariant, in soundness.stet, which every call keeps. It ties the real fields to a ledger of queues
+and a tree of tasks, which only proofs read. The scheduler knows nothing of your types, and
+`Kernel`'s generic calls are proved for those used here.
 
 - **A declared child always gets a record.** `submit` admits a command exactly when its routine's
   fingerprint matches, its id is free and its records fit beside those already reserved. `spawn`
   succeeds exactly when the fingerprint matches and the child fits in what the step has left of its
   task's declaration. The new task is just as it was asked for, and a refusal changes nothing.
-- **The hardware keeps its buffer.** Nothing but `finish_transfer` ends or changes a transfer, not
-  even an abort. Until then its buffer isn't free, and only the task that took it and that task's
-  descendants have it. A channel has one transfer at a time, and a request starts at once exactly
-  when its channel is idle.
+- **The hardware keeps its buffer.** No submit, abort or fault ends or changes a transfer, and nor
+  does anything that a step calls or asks for. Until `finish_transfer` ends it, its buffer isn't
+  free, and only the task that took it and that task's descendants have it. A channel has one
+  transfer at a time. A request is accepted exactly when its channel exists and it has any buffer
+  that it needs, and starts at once exactly when that channel is idle.
 - **A parent resumes once, after its last child ends.** That child's end puts the parent at the back
   of the ready queue, and any other child's leaves it waiting. No task is in two queues or in one
   twice, and none is dispatched while it has children.
 - **An abort finds all of its tasks.** It leaves none in line for a buffer or a channel, wakes none
-  that waits for the hardware or for its children, and wakes no other command's.
+  that waits for the hardware or for its children, and stops or wakes no other command.
 - **Tasks never all wait for each other.** If `dispatch` returns `:idle`, then some transfer has yet
   to end, or else no command is in flight and every record and buffer is free. A command has no
   tasks left once it's returned as completed.
@@ -147,16 +153,20 @@ The proofs stop at which task has which record, buffer and channel. These are on
 - that a transfer has the operation, channel and page that its step asked for, and that buffers and
   channels are served in order
 - that every command does complete in the end, and that an aborted one starts no more transfers
+- that `dispatch` itself, which puts the proved calls together, ends no transfer, and returns every
+  start and completion that they give it
 - that `task.buffer()` and `transfer_bytes` give the right bytes for a buffer
-- that another table's routine has another fingerprint. It doesn't if the tables have the same name
-  and differ only in what's stored with their steps
+- that another table's routine has another fingerprint. It doesn't if the tables have the same name,
+  and their steps do too
+- that a table keeps one copy of what's stored with each step and cleanup
 - the simulated flash, the report's peaks, and its two sizes, which are measured in an optimized
   build
 
 Random firmware, with several routines and up to six channels, and aborts and interrupts at random
 times, is compared with a plain model after every call, and watched for harm. Other tests try large
-numbers in each of a record's fields. The busy drive has to give the digests of transfers,
-completions and reports that it gave before the kernel was tuned.
+numbers in each of a record's fields, and compare the simulated flash with a model. The busy drive
+has to give the digests of transfers, completions and reports that it gave before the kernel was
+tuned.
 
 Constant time is measured, and not proved. test/constant_time.sh counts the instructions of each
 dispatch, submit, spawn and interrupt in a development build, under long queues, wide joins and deep
@@ -164,6 +174,7 @@ trees. The longest has to take exactly as many with 256 tasks as with 16. It nee
 skipped without it. test/largest.sh fails if an optimized dispatch with every record in use takes
 ten times as long as one with 20.
 
-Three things are checked at run time, and would panic: that a task's step is in the table, that a
-buffer's bytes are in the kernel's memory, and that a step hasn't swapped its `Task` for another
-kernel's. That last check goes by the routine's fingerprint, so it's only as sure as that is.
+Three things are checked at run time, and would panic: that a task's step and its cleanup are in the
+table, that a buffer's bytes are in the kernel's memory, and that a step hasn't swapped its `Task`
+for another kernel's. That last check goes by the routine's fingerprint, so it's only as sure as
+that is.

@@ -48,7 +48,9 @@ pub type Next =
 pub type Step<Firmware> = fn(edit Firmware, edit Task) -> Next fails Fault
 
 // Runs in place of a task's next step if its command was aborted or has faulted. By then the task's
-// children and its transfer have ended, and it still has its buffer.
+// children have ended, the hardware is done with it, and it still has any buffer that it got. An
+// abort may have cut its last wait short, so the buffer or transfer that it asked for may never
+// have come, and `has_failed` doesn't say so.
 pub type Cleanup<Firmware> = fn(edit Firmware, Task)
 
 // A run of steps in a StepTable. A kernel refuses one that isn't from the table that it was given,
@@ -72,8 +74,9 @@ pub type StepTable<Firmware> { entries: List<Entry<Firmware>>, fingerprint: u32 
 // A record has 16 bits for its next step.
 const max_entries = 1 << 16
 
-// A package can't see the values that are stored with a step, such as the 4 in `read(_, _, 4)`. So
-// if two tables may differ only in those, give each a name, and their routines can't be mixed up.
+// A package can't hash a step's module, or the values that are stored with it, such as the 4 in
+// `read(_, _, 4)`. So if a program has several tables, give each a name of its own, and their
+// routines can't be mixed up. A copy of a table has the same name.
 pub fn StepTable.new(name: Str = "") -> StepTable<Firmware> {
   claim result.entries.is_empty()
 
