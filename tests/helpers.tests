@@ -50,3 +50,14 @@ pub fn take_buffer(edit _trail: Trail, edit _task: Task) -> Next { :take_buffer 
 pub fn read_from(edit _trail: Trail, edit task: Task, channel: Int) -> Next {
   :read(channel, task.saved[0])
 }
+
+// A step that programs the page in its task's first saved value.
+pub fn program_on(edit _trail: Trail, edit task: Task, channel: Int) -> Next {
+  :program(channel, task.saved[0])
+}
+
+// A step that spawns a child for each routine, numbered from 0.
+pub fn spawn_each(edit _trail: Trail, edit task: Task, children: [Routine]) -> Next {
+  for number, child in children { task.spawn(child, [u32(number), 0, 0]) }
+  :join
+}
