@@ -1,5 +1,6 @@
 import stackless { Next, Routine, StepTable, Task }
-import ./helpers { Trail, program_on, spawn_each, take_buffer }
+import stackless/flash { Options }
+import ./helpers { Trail, note, program_on, spawn_each, take_buffer }
 import ./rig { Rig, erased }
 
 const pages_per_block = 256
@@ -31,4 +32,34 @@ test "on simulated flash, a fault stops the erases that are in line" {
   drive.kernel.submit(1, eraser, children: 101)
   expect drive.finish() == (:faulted(:no_such_channel), start + 3000us)
   expect drive.read(first_pages()) == List.filled(1, erased) + List.filled(99, 0)
+}
+
+fn fault_later(edit trail: Trail, edit task: Task, turns: u32) -> Next {
+  if task.saved[1] == turns { return note(edit trail, edit task, "fault", :take_buffer) }
+  task.saved[1] += 1
+  task.go_to(0)
+  note(edit trail, edit task, "poll", :go_on)
+}
+
+type Few = u32 where it <= 12
+
+// Each dispatch takes 1 us and adds a line to the trail, so a line's index gives its time. Some
+// faults come just as a program is due to end.
+test "the flash starts a command's transfers until it faults, and then none" (
+  pages: Few,
+  program_time: Few,
+) {
+  var table = StepTable<Trail>.new()
+  numbers = List.filled_by(pages, page => u32(page))
+  var children = numbers.map(page => table.routine([note(_, _, "program", :program(0, page))]))
+  children.push(table.routine([fault_later(_, _, u32(each(0..12)))]))
+  parent = table.routine([take_buffer, spawn_each(_, _, children)])
+  options = Options { program_time: program_time * 1us, dispatches_per_microsecond: 1 }
+  var drive = Rig.new(table, options)
+  drive.kernel.submit(1, parent, children: children.size)
+  expect drive.finish().0 == :faulted(:second_buffer)
+
+  fault_time = drive.trail.size - 1
+  expect drive.read(numbers)
+    == numbers.map(page => if page * program_time < fault_time { 0 } else { erased })
 }
