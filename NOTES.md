@@ -1,17 +1,13 @@
 # Notes
 
 ## Open questions
-SPEC.md is a brief, so these were decided here. The first four can lose data, and need the owner's
+SPEC.md is a brief, so these were decided here. The first three can lose data, and need the owner's
 answer most.
 
 - **Should a cleanup be told that an abort cut its task's wait short?** It isn't. A task whose page
   was programmed and one that was still in line for the channel both reach their cleanups at the
   next position, with `has_failed` false. So firmware can't tell which pages an aborted write used.
   The alternative is for an abort to set `has_failed` on each task that it takes out of a queue.
-- **Should a fault cancel its command's queued transfers?** It doesn't, since finding them wouldn't
-  take constant time. If a command has 100 erases in line when a child faults, all 100 happen,
-  unless the caller aborts it. The alternatives are a dispatch that takes as long as an abort when a
-  step faults, or an event that tells the caller of the fault, so that it can abort at once.
 - **May children use a shared buffer at the same time?** They may. Two that each fill their parent's
   buffer and program a page both write the second one's bytes, and the command succeeds. The
   alternative is to fault a task that touches a buffer while another's transfer has it or is in line
@@ -43,10 +39,12 @@ answer most.
 4. Every admitted command completes exactly once, and gives back all of its records and buffers.
    None waits forever, as long as its steps come to an end and the hardware answers.
 5. A channel carries one transfer at a time, and an aborted command starts no more of them.
-6. A dispatch takes constant time and allocates nothing, however many commands are in flight.
+6. A dispatch takes constant time and allocates nothing, however many commands are in flight, and
+   even when its step faults.
 7. The report's records and bytes are the real ones.
 8. A kernel runs a routine only if it's from the table that the kernel was given, as far as their
    fingerprints can tell.
+9. The dispatch in which a step faults says so, once for each faulted command, and cancels nothing.
 
 ## Other rules that a user would notice
 - Ready tasks, tasks that wait for a buffer and each channel's requests are served in the order that

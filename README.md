@@ -74,7 +74,8 @@ the following step. After its last step, it's done.
   a page to read or program, let each take its own buffer, as above, and not their parent.
 - A failed transfer or child sets `task.has_failed`. Unless a step clears it, the task ends as failed.
 - A step that breaks a rule, as by spawning a child that wasn't declared, stops its own command,
-  which completes as `:faulted(reason)`. Transfers that it had already asked for still happen.
+  which completes as `:faulted(reason)`. `Flash.run` aborts it at once, so only the transfers that had
+  started still happen.
 - If a command is aborted or faults, each of its tasks runs its routine's cleanup in place of its next
   step: `table.routine(steps, on_stop: clean_up)`. After an abort, a cleanup can't assume that its
   task got the buffer or the transfer that it last asked for, even if `has_failed` is false.
@@ -87,13 +88,18 @@ the following step. After its last step, it's done.
 | Call | What it does |
 |-|-|
 | `submit(id, routine, saved, children)` | Reserves `1 + children` records and admits the command, or fails. Grandchildren count. After `:no_room`, try again when a command completes. |
-| `abort(id)` | Stops a command. It completes as `:aborted` once the hardware has finished its transfers. |
+| `abort(id)` | Stops a command. It completes once the hardware has finished its transfers, as `:aborted` unless it had faulted. |
 | `report()` | Current and peak records, and bytes per blocked command. |
-| `dispatch(edit firmware)` | Runs one step, and returns `:idle`, `:ran`, `:start(transfer)` or `:completed(completion)`. |
+| `dispatch(edit firmware)` | Runs one step, and returns `:idle`, `:ran`, `:start(transfer)`, `:completed(completion)` or `:faulted(id, reason)`. |
 | `transfer_bytes(channel)` | The buffer that the hardware may use for a channel's transfer. |
 | `finish_transfer(channel, is_ok)` | Reports an interrupt, and returns the channel's next transfer, which you have to start. |
 
 `Flash.run` makes the last three calls for you. bench/busy_drive/ drives hardware of its own.
+
+**If you drive your own hardware, call `abort(id)` as soon as a dispatch returns
+`:faulted(id, reason)`,** before you finish or start any other transfer. That event comes once for
+each faulted command, and cancels nothing by itself. Without the abort, every read, program and erase
+that the command has in line still happens.
 
 A kernel allocates everything when it's made. It can have up to 65,535 each of commands, records,
 buffers and channels, and a table holds 65,536 steps, less one for each routine. Adding more panics.

@@ -57,8 +57,9 @@ pub fn Flash.fail_next(edit self, channel: u16, page: u32, times: Size = 1) {
 }
 
 // Runs the firmware until a command completes, and returns its completion. It returns none once the
-// clock reaches `until`, or without one, once there's nothing left to do. Use a Flash with just one
-// kernel, and leave that kernel's dispatches and transfers to it.
+// clock reaches `until`, or without one, once there's nothing left to do. It aborts a command as
+// soon as it faults. Use a Flash with just one kernel, and leave that kernel's dispatches and
+// transfers to it.
 pub fn Flash.run<Firmware>(
   edit self,
   edit kernel: Kernel<Firmware>,
@@ -79,6 +80,10 @@ pub fn Flash.run<Firmware>(
       :completed(completion) => {
         @count_dispatch()
         return completion
+      }
+      :faulted(command, _) => {
+        @count_dispatch()
+        _ = kernel.abort(command)
       }
     }
   }

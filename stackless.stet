@@ -294,6 +294,9 @@ pub type Event =
   | start(Transfer)
   // The command is over, and its id may be used again.
   | completed(Completion)
+  // A step broke a rule, which stopped the command with this id. Abort it before you finish any
+  // transfer, or those that it has in line will still start. Either way, it completes as faulted.
+  | faulted(u16, Fault)
 
 pub unique type Kernel<Firmware> { entries: List<Entry<Firmware>>, task: Task }
   claim @task.scheduler.running == no_task
@@ -387,14 +390,15 @@ pub inline fn Kernel.dispatch(edit self, edit firmware: Firmware) -> Event {
   task.load(record, entry)
   task.carry_out(record, entry.run(@entries, edit firmware, edit task)) catch fault {
     task.fault(record, fault)
-    :ran
+    :faulted(task.command, fault)
   }
 }
 
 // Stops a command, so that it runs no more steps and starts no more transfers. It completes once
-// the hardware has finished those that it had started, and keeps their buffers until then. Returns
-// false if no command with this id is in flight. It takes time in proportion to the command's
-// tasks, counting the children that have ended but haven't been joined.
+// the hardware has finished those that it had started, and keeps their buffers until then. One
+// that has faulted still completes as faulted. Returns false if no command with this id is in
+// flight. It takes time in proportion to the command's tasks, counting the children that have ended
+// but haven't been joined.
 pub fn Kernel.abort(edit self, id: Int) -> Bool {
   spec before = old @task.scheduler
 

@@ -78,6 +78,7 @@ fn time_dispatches(load: Load) -> F64 {
         kernel.submit(completion.command, routine, saved, load.children)
         submitted += 1
       }
+      :faulted(_, _) => fail Wrong { what: "step" }
     }
 
     dispatches += 1

@@ -93,7 +93,7 @@ test "a fault waits for the hardware too, and a later abort doesn't hide it" {
   kernel.submit(0, parent, children: 2)
   expect transfers(settle(edit kernel, edit trail)).size == 1
   expect kernel.finish_transfer(0) is not none
-  expect settle(edit kernel, edit trail).is_empty()
+  expect settle(edit kernel, edit trail) == [:faulted(0, :no_such_channel)]
 
   expect kernel.abort(0)
   expect kernel.finish_transfer(0) is none

@@ -1,6 +1,6 @@
-import stackless { Next, Routine, StepTable, Task }
+import stackless { Kernel, Next, Routine, StepTable, Task }
 import stackless/flash { Options }
-import ./helpers { Trail, note, program_on, spawn_each, take_buffer }
+import ./helpers { Trail, note, outcomes, program_on, settle, spawn_each, take_buffer, transfers }
 import ./rig { Rig, erased }
 
 const pages_per_block = 256
@@ -34,6 +34,25 @@ test "on simulated flash, a fault stops the erases that are in line" {
   expect drive.read(first_pages()) == List.filled(1, erased) + List.filled(99, 0)
 }
 
+test "a dispatch tells of a fault once, and cancels nothing" {
+  var table = StepTable<Trail>.new(), trail = Trail()
+  eraser = add_faulty_eraser(edit table)
+  var kernel = Kernel.new(table, rig.limits)
+  kernel.submit(1, eraser, children: 101)
+  var events = List.filled_by(102, _ => kernel.dispatch(edit trail))
+  expect events[101] == :faulted(1, :no_such_channel)
+
+  for _ in 0..100 {
+    events += settle(edit kernel, edit trail)
+    if kernel.finish_transfer(0) is some(next) { events.push(:start(next)) }
+  }
+
+  events += settle(edit kernel, edit trail)
+  expect events.count(event => event is :faulted(_, _)) == 1
+  expect transfers(events).map(transfer => transfer.page) == first_pages()
+  expect outcomes(events) == [(1, :faulted(:no_such_channel))]
+}
+
 fn fault_later(edit trail: Trail, edit task: Task, turns: u32) -> Next {
   if task.saved[1] == turns { return note(edit trail, edit task, "fault", :take_buffer) }
   task.saved[1] += 1
@@ -51,7 +70,10 @@ test "the flash starts a command's transfers until it faults, and then none" (
 ) {
   var table = StepTable<Trail>.new()
   numbers = List.filled_by(pages, page => u32(page))
-  var children = numbers.map(page => table.routine([note(_, _, "program", :program(0, page))]))
+  var children = numbers.map(page => table.routine([
+    note(_, _, "program", :program(0, page)),
+    note(_, _, "end", :done),
+  ]))
   children.push(table.routine([fault_later(_, _, u32(each(0..12)))]))
   parent = table.routine([take_buffer, spawn_each(_, _, children)])
   options = Options { program_time: program_time * 1us, dispatches_per_microsecond: 1 }

@@ -22,7 +22,7 @@ pub data Plan {
 // What can be seen of a dispatch. Tasks are named by numbers that are never reused.
 pub data Turn { name: Int, routine: Int, position: Int, has_failed: Bool, is_cleanup: Bool }
 pub data Request { operation: Operation, channel: Int, page: u32, buffer: u16?, command: Int }
-pub type Effect = idle | ran | start(Request) | completed(Int, Outcome)
+pub type Effect = idle | ran | start(Request) | completed(Int, Outcome) | faulted(Int, Fault)
 
 type Wait = for_turn | for_children | for_buffer | for_channel(Request) | for_hardware(Request)
 
@@ -119,7 +119,7 @@ pub fn Model.dispatch(edit self, plan: Plan) -> (Turn?, Effect) {
     @stops[job.command] = :faulted(fault)
     @job(name).position = position
     @set_wait(name, if @has_children(name) { :for_children } else { :for_turn })
-    Effect.ran
+    Effect.faulted(job.command, fault)
   }
 
   (turn, effect)

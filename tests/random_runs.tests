@@ -2,7 +2,7 @@
 // Beside that comparison, the firmware and the hardware watch for harm without asking the model.
 import random
 import stackless {
-  Cleanup, Event, Kernel, Limits, Next, NoTransfer, Routine, StepTable, Task, Transfer,
+  Cleanup, Event, Fault, Kernel, Limits, Next, NoTransfer, Routine, StepTable, Task, Transfer,
 }
 import ./model { Child, Effect, Model, Plan, Request, Shape, Turn }
 
@@ -180,6 +180,8 @@ type Run {
   stamps: Map<Int, u32?> = Map(),
   in_flight: Set<Int> = Set(),
   aborted: Set<Int> = Set(),
+  // What dispatches have said of the commands in flight.
+  faults: Map<Int, Fault> = Map(),
 }
 
 fn Run.submit(edit self, id: Int, children: Size) {
@@ -212,11 +214,19 @@ fn Run.dispatch(edit self) -> Bool {
     :completed(completion) => {
       expect @in_flight.swap_remove(completion.command)
       _ = @aborted.swap_remove(completion.command)
+      fault: Fault? = if completion.outcome is :faulted(reason) { reason } else { none }
+      expect @faults.swap_remove(completion.command) == fault
       :completed(completion.command, completion.outcome)
+    }
+    :faulted(command, fault) => {
+      expect @in_flight.has(command) and not @faults.has(command)
+      @faults[command] = fault
+      :faulted(command, fault)
     }
   }
 
   expect (@firmware.turn, effect) == @model.dispatch(@firmware.plan)
+  if effect is :faulted(command, _) and @firmware.rng.chance(0.5) { @abort(command) }
   effect is not :idle
 }
 

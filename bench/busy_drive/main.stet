@@ -117,6 +117,7 @@ fn run(commands: Int, pace: Int) {
         :ran => {}
         :start(transfer) => host.start(transfer)
         :completed(completion) => host.complete(completion)
+        :faulted(command, _) => _ = host.kernel.abort(command)
       }
     }
 
