@@ -191,6 +191,8 @@ pub fn Task.release_buffer(edit self) fails Fault {
   @scheduler.release_buffer(@scheduler.running)
 }
 
+pub fn Task.is_canceled(self) -> Bool { false }
+
 fn Task.load<Firmware>(edit self, record: u16, entry: Entry<Firmware>) {
   proved require @is_running(record)
 

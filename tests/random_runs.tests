@@ -2,9 +2,13 @@
 // Beside that comparison, the firmware and the hardware watch for harm without asking the model.
 import random
 import stackless {
-  Cleanup, Event, Fault, Kernel, Limits, Next, NoTransfer, Routine, StepTable, Task, Transfer,
+  Cleanup, Event, Fault, Kernel, Limits, Next, NoTransfer, Operation, Routine, StepTable, Task,
+  Transfer,
 }
 import ./model { Child, Effect, Model, Plan, Request, Shape, Turn }
+
+// A transfer that a step asked for, and that the hardware hasn't finished.
+data Order { operation: Operation, channel: Int, page: u32, has_started: Bool = false }
 
 // A task saves its name, the name of its buffer's owner (or 0), and whether that buffer is new.
 type Firmware {
@@ -26,6 +30,9 @@ type Firmware {
   // How many turns each task has had, and each child's parent with its turns as it spawned.
   turns: Map<u32, Int> = Map(),
   births: Map<u32, (u32, Int)> = Map(),
+  // These are by a task's name.
+  orders: Map<u32, Order> = Map(),
+  faulted: Set<u32> = Set(),
   is_winding_down: Bool = false,
   harms: List<Text> = [],
 }
@@ -141,7 +148,17 @@ fn improvise(edit firmware: Firmware, edit task: Task, routine: Int, position: I
   if plan.jump is some(target) { task.go_to(target) }
   is_last = plan.jump is none and position == steps - 1
   if is_last or plan.next is :done | :failed { _ = firmware.parents.swap_remove(name) }
+  if order_of(plan.next) is some(order) { firmware.orders[name] = order }
   plan.next
+}
+
+fn order_of(next: Next) -> Order? {
+  match next {
+    :read(channel, page) => Order { operation: :read, channel, page }
+    :program(channel, page) => Order { operation: :program, channel, page }
+    :erase(channel, page) => Order { operation: :erase, channel, page }
+    else => none
+  }
 }
 
 fn spawn_children(edit firmware: Firmware, edit task: Task, children: [Child]) {
@@ -169,7 +186,15 @@ fn release(edit task: Task) {
 
 fn clean_up(edit firmware: Firmware, task: Task, routine: Int) {
   check_in(edit firmware, task, routine, is_cleanup: true)
-  _ = firmware.parents.swap_remove(task.saved[0])
+  [name, _, is_new] = task.saved
+  _ = firmware.parents.swap_remove(name)
+
+  // A step that faulted never waited for what it asked for.
+  lacks_buffer = is_new == 1 and (task.buffer().size catch _ { 0 }) == 0
+  lacks_transfer = firmware.orders.swap_remove(name) is not none
+  if task.is_canceled() != ((lacks_buffer or lacks_transfer) and not firmware.faulted.has(name)) {
+    firmware.harms.push("task {name} was misled about its last wait")
+  }
 }
 
 type Run {
@@ -202,6 +227,10 @@ fn Run.start(edit self, transfer: Transfer) -> Request {
   Transfer { operation, channel, page, buffer, command } = transfer
   expect not @stamps.has(channel) and not @aborted.has(command)
   @stamps[channel] = @kernel.transfer_bytes(channel)?.le32(0)
+  for _, edit order in @firmware.orders {
+    if order == Order { operation, channel, page } { order.has_started = true }
+  }
+
   Request { operation, channel, page, buffer, command }
 }
 
@@ -221,6 +250,8 @@ fn Run.dispatch(edit self) -> Bool {
     :faulted(command, fault) => {
       expect @in_flight.has(command) and not @faults.has(command)
       @faults[command] = fault
+      turn = @firmware.turn else panic("only a step faults")
+      @firmware.faulted.add(u32(turn.name))
       :faulted(command, fault)
     }
   }
@@ -237,6 +268,7 @@ fn Run.interrupt(edit self, channel: Int, is_ok: Bool) {
   }
 
   expect @kernel.transfer_bytes(channel)?.le32(0) == stamp
+  @firmware.orders.retain((_, order) => not (order.has_started and order.channel == channel))
   next = @kernel.finish_transfer(channel, is_ok).map(transfer => @start(transfer))
   expect next == @model.finish_transfer(channel, is_ok)
 }
