@@ -1,13 +1,9 @@
 # Notes
 
 ## Open questions
-SPEC.md is a brief, so these were decided here. The first three can lose data, and need the owner's
+SPEC.md is a brief, so these were decided here. The first two can lose data, and need the owner's
 answer most.
 
-- **Should a cleanup be told that an abort cut its task's wait short?** It isn't. A task whose page
-  was programmed and one that was still in line for the channel both reach their cleanups at the
-  next position, with `has_failed` false. So firmware can't tell which pages an aborted write used.
-  The alternative is for an abort to set `has_failed` on each task that it takes out of a queue.
 - **May children use a shared buffer at the same time?** They may. Two that each fill their parent's
   buffer and program a page both write the second one's bytes, and the command succeeds. The
   alternative is to fault a task that touches a buffer while another's transfer has it or is in line
@@ -45,6 +41,8 @@ answer most.
 8. A kernel runs a routine only if it's from the table that the kernel was given, as far as their
    fingerprints can tell.
 9. The dispatch in which a step faults says so, once for each faulted command, and cancels nothing.
+10. A cleanup sees that its task was canceled exactly when the task waited for a buffer that it never
+    got, or a transfer that never started. An abort leaves `has_failed` alone.
 
 ## Other rules that a user would notice
 - Ready tasks, tasks that wait for a buffer and each channel's requests are served in the order that

@@ -77,8 +77,11 @@ the following step. After its last step, it's done.
   which completes as `:faulted(reason)`. `Flash.run` aborts it at once, so only the transfers that had
   started still happen.
 - If a command is aborted or faults, each of its tasks runs its routine's cleanup in place of its next
-  step: `table.routine(steps, on_stop: clean_up)`. After an abort, a cleanup can't assume that its
-  task got the buffer or the transfer that it last asked for, even if `has_failed` is false.
+  step: `table.routine(steps, on_stop: clean_up)`.
+- In a cleanup, `task.is_canceled()` says that an abort took the task out of line, so it never got the
+  buffer that it waited for, or its transfer never started. A task that was ready, on the hardware or
+  joining isn't canceled, even if its children are. An abort leaves `has_failed` alone, so a program
+  that failed can be told from one that was never tried.
 - A routine from another table is refused by `submit` and faults a `spawn`, as `:no_such_routine`.
   Tables are told apart by a 32-bit hash of their own names and their steps', which leaves out a
   step's module and the values that are stored with it. So if you have several tables, give each its

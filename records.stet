@@ -13,8 +13,9 @@ pub type Saved = [u32; 3]
 // An erase clears the block that the page is in.
 pub type Operation = read | program | erase
 
-// A task that's ready or running, or has ended, is `not_waiting`. `request` is what a task awaits
-// its channel for. As a case's payload, it would take a second byte.
+// A task that's ready or running, or has ended, is `not_waiting`, or `canceled` if an abort took it
+// out of line. `request` is what a task awaits its channel for. As a case's payload, it would take
+// a second byte.
 internal table Status | request: Operation? {
   awaiting_read       | :read
   awaiting_program    | :program
@@ -23,6 +24,7 @@ internal table Status | request: Operation? {
   on_flash            | none
   joining             | none
   not_waiting         | none
+  canceled            | none
 }
 
 internal table awaiting(operation: Operation) -> Status {

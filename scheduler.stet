@@ -330,7 +330,7 @@ internal fn Scheduler.fault(edit self, fault: Fault) {
   @commands[@records[@running].command].stop = :faulted(fault)
 }
 
-// Stops a command, and wakes those of its tasks that wait in a queue, so that they can end. It
+// Stops a command, and cancels those of its tasks that wait in a queue, so that they can end. It
 // frees nothing itself: a buffer is released only when its owner ends.
 internal fn Scheduler.abort(edit self, id: Int) -> Bool {
   proved require @is_sound(), @running == no_task
@@ -394,10 +394,11 @@ fn Scheduler.cancel_wait(edit self, task: u16) {
     :awaiting_read | :awaiting_program | :awaiting_erase => @leave_channel(task)
     // The hardware can't be interrupted, and a parent has to outlast its children.
     :on_flash | :joining => return
-    :not_waiting => return
+    :not_waiting | :canceled => return
   }
 
   @wake(task)
+  @records[task].status = :canceled
 }
 
 fn Scheduler.leave_buffer_queue(edit self, task: u16) {

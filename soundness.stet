@@ -115,12 +115,12 @@ spec fn Scheduler.do_records_match(self) -> Bool {
       and (job.place is :aside) == (node.stage is :joining)
       and (job.place is :running) == (task == @running and task != no_task)
       and match job.place {
-        :nowhere | :running => record.status is :not_waiting
+        :nowhere | :running => record.status is :not_waiting | :canceled
         :aside => record.status is :joining
           and record.awaited == node.children
           and record.previous == node.before
           and record.next == node.last
-        :queued(queue) if queue == ready_queue => record.status is :not_waiting
+        :queued(queue) if queue == ready_queue => record.status is :not_waiting | :canceled
         :queued(queue) if queue == buffer_queue =>
           record.status is :awaiting_buffer and record.buffer == no_buffer
         :queued(queue) => is_on_channel(record, task, @channels[queue - channel_queues])

@@ -48,9 +48,8 @@ pub type Next =
 pub type Step<Firmware> = fn(edit Firmware, edit Task) -> Next fails Fault
 
 // Runs in place of a task's next step if its command was aborted or has faulted. By then the task's
-// children have ended, the hardware is done with it, and it still has any buffer that it got. An
-// abort may have cut its last wait short, so the buffer or transfer that it asked for may never
-// have come, and `has_failed` doesn't say so.
+// children have ended, the hardware is done with it, and it still has any buffer that it got.
+// `task.is_canceled()` says whether an abort cut its last wait short.
 pub type Cleanup<Firmware> = fn(edit Firmware, Task)
 
 // A run of steps in a StepTable. A kernel refuses one that isn't from the table that it was given,
@@ -191,7 +190,14 @@ pub fn Task.release_buffer(edit self) fails Fault {
   @scheduler.release_buffer(@scheduler.running)
 }
 
-pub fn Task.is_canceled(self) -> Bool { false }
+// Whether an abort took the task out of line, so that it never got the buffer that it waited for,
+// or its transfer never started. Only a cleanup can see this be true. It isn't a failure, and it
+// doesn't pass to a parent.
+pub fn Task.is_canceled(self) -> Bool {
+  claim never panics
+
+  @scheduler.records[@scheduler.running].status is :canceled
+}
 
 fn Task.load<Firmware>(edit self, record: u16, entry: Entry<Firmware>) {
   proved require @is_running(record)

@@ -11,11 +11,15 @@ fn erase_block(edit _trail: Trail, edit task: Task, channel: Int) -> Next {
   :erase(channel, task.saved[0] * pages_per_block)
 }
 
+fn note_if_canceled(edit trail: Trail, task: Task) {
+  if task.is_canceled() { trail.push("canceled {task.saved[0]}") }
+}
+
 // The first 100 children each erase a block, and the last one faults.
 fn add_faulty_eraser(edit table: StepTable<Trail>) -> Routine {
-  var children = List.filled(100, table.routine([erase_block(_, _, 0)]))
-  children.push(table.routine([erase_block(_, _, 9)]))
-  table.routine([spawn_each(_, _, children)])
+  var children = List.filled(100, table.routine([erase_block(_, _, 0)], note_if_canceled))
+  children.push(table.routine([erase_block(_, _, 9)], note_if_canceled))
+  table.routine([spawn_each(_, _, children)], note_if_canceled)
 }
 
 test "on simulated flash, a fault stops the erases that are in line" {
@@ -31,6 +35,7 @@ test "on simulated flash, a fault stops the erases that are in line" {
   start = drive.flash.now
   drive.kernel.submit(1, eraser, children: 101)
   expect drive.finish() == (:faulted(:no_such_channel), start + 3000us)
+  expect drive.trail == List.filled_by(99, at => "canceled {at + 1}")
   expect drive.read(first_pages()) == List.filled(1, erased) + List.filled(99, 0)
 }
 
@@ -50,7 +55,7 @@ test "a dispatch tells of a fault once, and cancels nothing" {
   events += settle(edit kernel, edit trail)
   expect events.count(event => event is :faulted(_, _)) == 1
   expect transfers(events).map(transfer => transfer.page) == first_pages()
-  expect outcomes(events) == [(1, :faulted(:no_such_channel))]
+  expect outcomes(events) == [(1, :faulted(:no_such_channel))] and trail.is_empty()
 }
 
 fn fault_later(edit trail: Trail, edit task: Task, turns: u32) -> Next {

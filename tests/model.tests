@@ -20,7 +20,15 @@ pub data Plan {
 }
 
 // What can be seen of a dispatch. Tasks are named by numbers that are never reused.
-pub data Turn { name: Int, routine: Int, position: Int, has_failed: Bool, is_cleanup: Bool }
+pub data Turn {
+  name: Int,
+  routine: Int,
+  position: Int,
+  has_failed: Bool,
+  is_canceled: Bool,
+  is_cleanup: Bool,
+}
+
 pub data Request { operation: Operation, channel: Int, page: u32, buffer: u16?, command: Int }
 pub type Effect = idle | ran | start(Request) | completed(Int, Outcome) | faulted(Int, Fault)
 
@@ -37,6 +45,7 @@ type Job {
   since: Int = 0,
   own_buffer: u16? = none,
   has_failed: Bool = false,
+  is_canceled: Bool = false,
 }
 
 pub type Model {
@@ -100,12 +109,13 @@ pub fn Model.submit(edit self, id: Int, shape: Shape, children: Size) -> Refusal
 pub fn Model.dispatch(edit self, plan: Plan) -> (Turn?, Effect) {
   name = @longest_waiting(wait => wait is :for_turn) else return (none, :idle)
   job = copy @job(name)
-  Job { shape, position, has_failed, .. } = job
+  Job { shape, position, has_failed, is_canceled, .. } = job
   turn = Turn {
     name,
     routine: shape.number,
     position,
     has_failed,
+    is_canceled,
     is_cleanup: @stops.has(job.command),
   }
 
@@ -225,7 +235,10 @@ pub fn Model.abort(edit self, id: Int) -> Bool {
   if jobs.is_empty() { return false }
   if not @stops.has(id) { @stops[id] = :aborted }
   for job in jobs {
-    if job.wait is :for_buffer | :for_channel(_) { @set_wait(job.name, :for_turn) }
+    if job.wait is :for_buffer | :for_channel(_) {
+      @job(job.name).is_canceled = true
+      @set_wait(job.name, :for_turn)
+    }
   }
 
   true

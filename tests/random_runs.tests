@@ -108,6 +108,7 @@ fn check_in(edit firmware: Firmware, task: Task, routine: Int, is_cleanup: Bool)
     routine,
     position: task.position,
     has_failed: task.has_failed,
+    is_canceled: task.is_canceled(),
     is_cleanup,
   }
 

@@ -3,7 +3,7 @@ import stackless { Kernel, Limits, Next, Outcome, Routine, StepTable, Task }
 import stackless/flash { Flash, Options }
 import ./helpers { Trail, read_from, take_buffer }
 
-pub const limits = Limits { commands: 2, records: 128, buffers: 2, buffer_size: 4, channels: 2 }
+pub const limits = Limits { commands: 4, records: 128, buffers: 2, buffer_size: 4, channels: 2 }
 pub const erased = 0xff
 
 pub data Rig { kernel: Kernel<Trail>, flash: Flash, reader: Routine, trail: Trail = [] }
