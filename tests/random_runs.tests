@@ -8,7 +8,22 @@ import stackless {
 import ./model { Child, Effect, Model, Plan, Request, Shape, Turn }
 
 // A transfer that a step asked for, and that the hardware hasn't finished.
-data Order { operation: Operation, channel: Int, page: u32, has_started: Bool = false }
+data Order {
+  operation: Operation,
+  channel: Int,
+  page: u32,
+  command: Int,
+  // The name of its buffer's owner, and what was in that buffer when the step asked.
+  owner: u32,
+  contents: u64?,
+  stage: Stage = :in_line,
+}
+
+type Stage = in_line | started | dropped
+
+fn Order.uses_buffer_of(self, owner: u32) -> Bool {
+  @owner == owner and @operation is not :erase and @stage is not :dropped
+}
 
 // A task saves its name, the name of its buffer's owner (or 0), and whether that buffer is new.
 type Firmware {
@@ -121,7 +136,10 @@ fn check_in(edit firmware: Firmware, task: Task, routine: Int, is_cleanup: Bool)
     firmware.harms.push("task {name} ran after its parent had resumed")
   }
 
-  if owner != 0 and is_new == 0 and (task.buffer().le32(0) catch _ { none }) != owner {
+  stamp = task.buffer().le32(0) catch _ { none }
+  if firmware.is_busy(owner) {
+    if stamp is not none { firmware.harms.push("task {name} saw a busy buffer") }
+  } else if owner != 0 and is_new == 0 and stamp != owner {
     firmware.harms.push("task {name} lost its buffer")
   }
 }
@@ -132,6 +150,9 @@ fn improvise(edit firmware: Firmware, edit task: Task, routine: Int, position: I
   if task.position != position { firmware.harms.push("task {name} ran the wrong step") }
   if task.saved[2] == 1 { task.buffer().store_le32(0, name) }
   task.saved[2] = 0
+
+  // Every step changes the rest of its buffer, if it's let.
+  task.buffer().store_le32(4, u32.wrap(firmware.rng.next())) catch _ {}
 
   steps = firmware.shapes[routine].steps
   var plan = firmware.choose_plan(task.saved[1] != 0, steps, position)
@@ -149,17 +170,25 @@ fn improvise(edit firmware: Firmware, edit task: Task, routine: Int, position: I
   if plan.jump is some(target) { task.go_to(target) }
   is_last = plan.jump is none and position == steps - 1
   if is_last or plan.next is :done | :failed { _ = firmware.parents.swap_remove(name) }
-  if order_of(plan.next) is some(order) { firmware.orders[name] = order }
+  firmware.note_order(task, plan.next)
   plan.next
 }
 
-fn order_of(next: Next) -> Order? {
-  match next {
-    :read(channel, page) => Order { operation: :read, channel, page }
-    :program(channel, page) => Order { operation: :program, channel, page }
-    :erase(channel, page) => Order { operation: :erase, channel, page }
-    else => none
+fn Firmware.note_order(edit self, task: Task, next: Next) {
+  (operation, channel, page) = match next {
+    :read(channel, page) => (Operation.read, channel, page)
+    :program(channel, page) => (Operation.program, channel, page)
+    :erase(channel, page) => (Operation.erase, channel, page)
+    else => return
   }
+
+  [name, owner, _] = task.saved
+  contents = task.buffer().le64(0) catch _ { none }
+  @orders[name] = Order { operation, channel, page, command: task.command, owner, contents }
+}
+
+fn Firmware.is_busy(self, owner: u32) -> Bool {
+  @orders.any((_, order) => order.uses_buffer_of(owner))
 }
 
 fn spawn_children(edit firmware: Firmware, edit task: Task, children: [Child]) {
@@ -203,7 +232,7 @@ type Run {
   firmware: Firmware,
   model: Model,
   // What was in the buffer of each busy channel when its transfer started.
-  stamps: Map<Int, u32?> = Map(),
+  stamps: Map<Int, u64?> = Map(),
   in_flight: Set<Int> = Set(),
   aborted: Set<Int> = Set(),
   // What dispatches have said of the commands in flight.
@@ -227,9 +256,12 @@ fn Run.submit(edit self, id: Int, children: Size) {
 fn Run.start(edit self, transfer: Transfer) -> Request {
   Transfer { operation, channel, page, buffer, command } = transfer
   expect not @stamps.has(channel) and not @aborted.has(command)
-  @stamps[channel] = @kernel.transfer_bytes(channel)?.le32(0)
+  @stamps[channel] = @kernel.transfer_bytes(channel)?.le64(0)
   for _, edit order in @firmware.orders {
-    if order == Order { operation, channel, page } { order.has_started = true }
+    if order.channel != channel or order.page != page { continue }
+    expect order.stage is :in_line
+      and @stamps[channel] == if operation is :erase { none } else { order.contents }
+    order.stage = :started
   }
 
   Request { operation, channel, page, buffer, command }
@@ -253,6 +285,7 @@ fn Run.dispatch(edit self) -> Bool {
       @faults[command] = fault
       turn = @firmware.turn else panic("only a step faults")
       @firmware.faulted.add(u32(turn.name))
+      _ = @firmware.orders.swap_remove(u32(turn.name))
       :faulted(command, fault)
     }
   }
@@ -268,8 +301,8 @@ fn Run.interrupt(edit self, channel: Int, is_ok: Bool) {
     return
   }
 
-  expect @kernel.transfer_bytes(channel)?.le32(0) == stamp
-  @firmware.orders.retain((_, order) => not (order.has_started and order.channel == channel))
+  expect @kernel.transfer_bytes(channel)?.le64(0) == stamp
+  @firmware.orders.retain((_, order) => not (order.stage is :started and order.channel == channel))
   next = @kernel.finish_transfer(channel, is_ok).map(transfer => @start(transfer))
   expect next == @model.finish_transfer(channel, is_ok)
 }
@@ -277,10 +310,18 @@ fn Run.interrupt(edit self, channel: Int, is_ok: Bool) {
 fn Run.abort(edit self, id: Int) {
   expect @kernel.abort(id) == @model.abort(id)
   if @in_flight.has(id) { @aborted.add(id) }
+  for _, edit order in @firmware.orders {
+    if order.command == id and order.stage is :in_line { order.stage = :dropped }
+  }
 }
 
 fn Run.compare(edit self) {
   expect @firmware.harms == [] and @kernel.report() == @model.report()
+  for _, order in @firmware.orders {
+    if order.operation is :read and order.stage is not :dropped {
+      expect @firmware.orders.count((_, other) => other.uses_buffer_of(order.owner)) == 1
+    }
+  }
 }
 
 type Records = u16 where it <= 24
@@ -298,7 +339,7 @@ fn run_at_random(seed: u32, records: u16, buffers: u16, spread: Int = 3) {
   (ids, commands) = spaced(edit rng, 5)
   channel_count = rng.between(1, 6)
   (channels, channel_limit) = spaced(edit rng, channel_count)
-  limits = Limits { commands, records, buffers, buffer_size: 4, channels: channel_limit }
+  limits = Limits { commands, records, buffers, buffer_size: 8, channels: channel_limit }
   var firmware = Firmware { rng: random.stream(seed, 1), spread, channels, channel_limit }
   table = firmware.build_table()
   var run = Run { kernel: Kernel.new(table, limits), firmware, model: Model.new(limits) }
