@@ -1,13 +1,9 @@
 # Notes
 
 ## Open questions
-SPEC.md is a brief, so these were decided here. The first two can lose data, and need the owner's
+SPEC.md is a brief, so these were decided here. The first can lose data, and needs the owner's
 answer most.
 
-- **May children use a shared buffer at the same time?** They may. Two that each fill their parent's
-  buffer and program a page both write the second one's bytes, and the command succeeds. The
-  alternative is to fault a task that touches a buffer while another's transfer has it or is in line
-  with it, which takes a count for each buffer.
 - **How sure must the check on a routine's table be?** A table is known by its name and the bare
   names of its steps. So two with the same name, or none, pass for each other if their steps differ
   only in their modules or stored values, and so can two copies of a named table. The kernel then
@@ -43,6 +39,8 @@ answer most.
 9. The dispatch in which a step faults says so, once for each faulted command, and cancels nothing.
 10. A cleanup sees that its task was canceled exactly when the task waited for a buffer that it never
     got, or a transfer that never started. An abort leaves `has_failed` alone.
+11. No step or cleanup sees or changes a busy buffer, and a read never shares its buffer with another
+    transfer, so a page gets the bytes that its buffer had when the program was asked for.
 
 ## Other rules that a user would notice
 - Ready tasks, tasks that wait for a buffer and each channel's requests are served in the order that

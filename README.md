@@ -70,8 +70,15 @@ the following step. After its last step, it's done.
 
 - `task.go_to(position)` resumes elsewhere in the routine, for a loop or a retry.
   `task.release_buffer()` gives up a buffer early.
-- Children that share a buffer share all of it, and nothing makes them take turns. If they each have
-  a page to read or program, let each take its own buffer, as above, and not their parent.
+- A buffer is *busy* from when a read or a program is asked for with it, until that transfer is
+  finished or an abort takes it out of line. An erase makes no buffer busy. While a buffer is busy,
+  `task.buffer()` fails with `:buffer_is_busy`, in steps and cleanups alike, and a step that catches
+  that goes on. Asking for a read or a program with it gives the same fault, unless another applies
+  too. But any number of programs may use it together, so that children can mirror a page.
+- Between transfers, children that share a buffer have to take turns by themselves. If one fills it and
+  programs in a later step, or reads a page and then uses the bytes, a sibling can change them in
+  between, with no fault. If they each have a page of their own, let each take its own buffer, as
+  above, and not their parent.
 - A failed transfer or child sets `task.has_failed`. Unless a step clears it, the task ends as failed.
 - A step that breaks a rule, as by spawning a child that wasn't declared, stops its own command,
   which completes as `:faulted(reason)`. `Flash.run` aborts it at once, so only the transfers that had

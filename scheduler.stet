@@ -2,6 +2,7 @@
 // what a step does, so it isn't generic, and its claims hold for any firmware.
 
 import ./blocked { Blocked, TaskCount }
+import ./busy { BusyBuffers }
 import ./ledger { Ledger, Tally, Totals, buffer_queue, channel_queues, has_tasks, ready_queue }
 import ./records {
   Operation, ReadyQueue, Record, Saved, Status, WaitQueue, awaiting, no_buffer, no_task, unlink,
@@ -51,6 +52,7 @@ pub type Fault =
   | second_buffer
   | buffer_is_shared
   | no_such_channel
+  | buffer_is_busy
 
 Fault is Shown {
   fn text(self) -> Text {
@@ -63,6 +65,7 @@ Fault is Shown {
       :second_buffer => "a step asked for a buffer, and its task has one already"
       :buffer_is_shared => "a step released a buffer that its parent or its children share"
       :no_such_channel => "a step named a channel that isn't below Limits.channels"
+      :buffer_is_busy => "a step used a buffer that's busy with another task's read or program"
     }
   }
 }
@@ -134,6 +137,7 @@ internal type Scheduler {
   // The records that are promised to the commands in flight, whether or not they're in use.
   reserved: u16 = 0,
   buffers: Buffers,
+  busy: BusyBuffers,
   channels: List<Channel>,
   counts: Counts = Counts {},
   // These say what the other fields stand for. They're never built, and only proofs read them.
@@ -153,6 +157,7 @@ internal fn Scheduler.new(limits: Limits) -> Scheduler {
     commands: List.filled(limits.commands, Command {}),
     rings: Rings.new(limits.records),
     buffers: Buffers { numbers, free: limits.buffers },
+    busy: BusyBuffers.new(limits.buffers),
     channels: List.filled(limits.channels, Channel {}),
     ledger: proof_only(Ledger.new(limits.records + 1, limits.commands, limits.channels)),
     tree: proof_only(Tree.new(limits.records + 1, limits.commands, limits.buffers)),
@@ -391,7 +396,11 @@ fn Scheduler.cancel_wait(edit self, task: u16) {
 
   match @records[task].status {
     :awaiting_buffer => @leave_buffer_queue(task)
-    :awaiting_read | :awaiting_program | :awaiting_erase => @leave_channel(task)
+    :awaiting_read | :awaiting_program => {
+      @busy.remove(@records[task].buffer)
+      @leave_channel(task)
+    }
+    :awaiting_erase => @leave_channel(task)
     // The hardware can't be interrupted, and a parent has to outlast its children.
     :on_flash | :joining => return
     :not_waiting | :canceled => return
@@ -461,6 +470,7 @@ internal fn Scheduler.buffer_of(self, task: u16) -> u16 fails Fault {
 
   buffer = @records[task].buffer
   if buffer == no_buffer { fail :no_buffer }
+  if @busy.has(buffer) { fail :buffer_is_busy }
   buffer
 }
 
@@ -572,7 +582,12 @@ internal fn Scheduler.request(
   }
 
   if not 0 <= channel < @channels.size { fail :no_such_channel }
-  if operation is not :erase and @records[task].buffer == no_buffer { fail :no_buffer }
+  if operation is not :erase {
+    buffer = @records[task].buffer
+    if buffer == no_buffer { fail :no_buffer }
+    if not @busy.allows(buffer, operation) { fail :buffer_is_busy }
+    @busy.add(buffer, operation)
+  }
 
   @suspend(task, awaiting(operation))
   @records[task].awaited = page
@@ -614,6 +629,7 @@ internal fn Scheduler.finish_transfer(edit self, channel: Int, is_ok: Bool) -> T
   task = @channels[channel].queue.pop(@records) else fail NoTransfer { channel }
   @ledger = proof_only(@ledger.taken(channel_queues + channel, at: 0))
   next = @channels[channel].queue.first
+  if @channels[channel].operation is not :erase { @busy.remove(@records[task].buffer) }
   if not is_ok { @records[task].has_failed = true }
   @wake(task)
   if next == no_task { return none }

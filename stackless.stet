@@ -36,7 +36,8 @@ pub type Next =
   // Waits for a buffer, which the task holds until it releases it or ends.
   | take_buffer
   // These have a channel and a page. They wait for the channel, and then for the hardware. A read
-  // fills the task's buffer, a program writes it to the page, and an erase needs none.
+  // fills the task's buffer, a program writes it to the page, and an erase needs none. Only
+  // programs may use a buffer together.
   | read(Int, u32)
   | program(Int, u32)
   | erase(Int, u32)
@@ -178,7 +179,9 @@ pub fn Task.spawn(edit self, routine: Routine, saved: Saved = [0; 3], children: 
   @scheduler.spawn(@scheduler.running, routine.first, saved, children)
 }
 
-// The bytes of the task's buffer. A new buffer still has what its last holder left in it.
+// The bytes of the task's buffer. A new buffer still has what its last holder left in it. It fails
+// while the buffer is busy, which is from when a read or a program is asked for with it, until that
+// is finished or an abort takes it out of line.
 pub fn Task.buffer(self) -> edit [u8] fails Fault {
   @memory.buffer(@scheduler.buffer_of(@scheduler.running))
 }

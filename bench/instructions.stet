@@ -53,7 +53,8 @@ fn add_loads(edit table: StepTable<Int>, tasks: u16) -> List<(Routine, u16, u16)
   take_buffer: Step<Int> = ask(_, _, :take_buffer)
   read: Step<Int> = ask(_, _, :read(0, 0))
   reader = table.routine([take_buffer, read, release, ask(_, _, :erase(1, 0))])
-  sharer = table.routine([take_buffer, split(_, _, table.routine([read]))])
+  sharer = table.routine([take_buffer, split(_, _, table.routine([ask(_, _, :program(0, 0))]))])
+  clasher = table.routine([take_buffer, split(_, _, table.routine([read]))])
   faulty = table.routine([take_buffer, read, take_buffer])
   var chain = reader
   for _ in 1..tasks { chain = table.routine([descend(_, _, chain)]) }
@@ -63,6 +64,7 @@ fn add_loads(edit table: StepTable<Int>, tasks: u16) -> List<(Routine, u16, u16)
     (table.routine([split(_, _, reader)]), tasks / 4, 4),
     (table.routine([split(_, _, faulty)]), 1, tasks),
     (sharer, 1, tasks),
+    (clasher, 1, tasks),
     (chain, 1, tasks),
   ]
 }

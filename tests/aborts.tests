@@ -1,5 +1,7 @@
 import stackless { Kernel, Limits, Next, Routine, StepTable, Task }
-import ./helpers { Trail, note, outcomes, read_from, settle, split, take_buffer, transfers }
+import ./helpers {
+  Trail, note, outcomes, program_on, read_from, settle, split, take_buffer, transfers,
+}
 
 fn limits(buffers: u16) -> Limits {
   Limits { commands: 4, records: 8, buffers, buffer_size: 1, channels: 2 }
@@ -30,7 +32,7 @@ test "an aborted command keeps its buffer and its id until the hardware is done"
 
 test "a parent keeps a buffer that the hardware has through its child" {
   var table = StepTable<Trail>.new(), trail = Trail()
-  child = table.routine([read_from(_, _, 0)], clean_up)
+  child = table.routine([program_on(_, _, 0)], clean_up)
   parent = table.routine([take_buffer, split(_, _, child, 2, 0)], clean_up)
   waiter = table.routine([take_buffer, note(_, _, "has buffer", :done)])
   var kernel = Kernel.new(table, limits(1))

@@ -1,5 +1,5 @@
 import stackless { Fault, Kernel, Limits, Next, Routine, StepTable, Task }
-import ./helpers { Trail, note, outcomes, settle, split, take_buffer }
+import ./helpers { Trail, note, outcomes, release, settle, split, take_buffer }
 
 fn limits(buffers: u16) -> Limits { Limits { commands: 4, records: 8, buffers, buffer_size: 2 } }
 
@@ -10,11 +10,6 @@ fn fill(edit _trail: Trail, edit task: Task) -> Next {
 
 fn show(edit trail: Trail, edit task: Task) -> Next {
   trail.push("{task.saved[0]} sees {task.buffer().map(Int)}")
-  :go_on
-}
-
-fn release(edit _trail: Trail, edit task: Task) -> Next {
-  task.release_buffer()
   :go_on
 }
 

@@ -61,3 +61,8 @@ pub fn spawn_each(edit _trail: Trail, edit task: Task, children: [Routine]) -> N
   for number, child in children { task.spawn(child, [u32(number), 0, 0]) }
   :join
 }
+
+pub fn release(edit _trail: Trail, edit task: Task) -> Next {
+  task.release_buffer()
+  :go_on
+}

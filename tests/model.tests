@@ -27,6 +27,8 @@ pub data Turn {
   has_failed: Bool,
   is_canceled: Bool,
   is_cleanup: Bool,
+  // Why the task can't have its buffer's bytes.
+  buffer_fault: Fault?,
 }
 
 pub data Request { operation: Operation, channel: Int, page: u32, buffer: u16?, command: Int }
@@ -96,6 +98,20 @@ fn Model.buffer(self, name: Int) -> u16? {
 
 fn Model.has_buffer(self, name: Int) -> Bool { @buffer(name) is not none }
 
+// The reads and programs that are in line or on the hardware with this task's buffer.
+fn Model.buffer_uses(self, name: Int) -> List<Operation> {
+  buffer = @buffer(name) else return []
+  @jobs.filter_map(job => match job.wait {
+    :for_channel(request) | :for_hardware(request) if request.buffer == buffer => request.operation
+    else => none
+  })
+}
+
+fn Model.buffer_fault(self, name: Int) -> Fault? {
+  if not @has_buffer(name) { return :no_buffer }
+  if @buffer_uses(name).is_empty() { none } else { :buffer_is_busy }
+}
+
 pub fn Model.submit(edit self, id: Int, shape: Shape, children: Size) -> Refusal? {
   if shape.is_foreign { return :no_such_routine }
   if id < 0 or id >= @limits.commands { return :no_such_id }
@@ -117,6 +133,7 @@ pub fn Model.dispatch(edit self, plan: Plan) -> (Turn?, Effect) {
     has_failed,
     is_canceled,
     is_cleanup: @stops.has(job.command),
+    buffer_fault: @buffer_fault(name),
   }
 
   if turn.is_cleanup {
@@ -190,6 +207,10 @@ fn Model.request(edit self, name: Int, operation: Operation, channel: Int, page:
     fails Fault {
   if channel < 0 or channel >= @limits.channels { fail :no_such_channel }
   if operation is not :erase and not @has_buffer(name) { fail :no_buffer }
+  for other in @buffer_uses(name) {
+    if operation is :read or (operation is :program and other is :read) { fail :buffer_is_busy }
+  }
+
   buffer = if operation is :erase { none } else { @buffer(name) }
   request = Request { operation, channel, page, buffer, command: @job(name).command }
   @set_wait(name, :for_channel(request))

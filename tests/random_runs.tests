@@ -48,6 +48,8 @@ type Firmware {
   // These are by a task's name.
   orders: Map<u32, Order> = Map(),
   faulted: Set<u32> = Set(),
+  // What was last written to each owner's buffer.
+  contents: Map<u32, u64> = Map(),
   is_winding_down: Bool = false,
   harms: List<Text> = [],
 }
@@ -118,6 +120,12 @@ fn Firmware.choose_plan(edit self, has_buffer: Bool, steps: Int, position: Int) 
 // Each owner stamps its buffer with its name, so a buffer with two owners loses a stamp.
 fn check_in(edit firmware: Firmware, task: Task, routine: Int, is_cleanup: Bool) {
   [name, owner, is_new] = task.saved
+  var buffer_fault: Fault? = none
+  stamp = task.buffer().le32(0) catch fault {
+    buffer_fault = fault
+    none
+  }
+
   firmware.turn = Turn {
     name,
     routine,
@@ -125,6 +133,7 @@ fn check_in(edit firmware: Firmware, task: Task, routine: Int, is_cleanup: Bool)
     has_failed: task.has_failed,
     is_canceled: task.is_canceled(),
     is_cleanup,
+    buffer_fault,
   }
 
   firmware.turns.increment(name)
@@ -136,7 +145,6 @@ fn check_in(edit firmware: Firmware, task: Task, routine: Int, is_cleanup: Bool)
     firmware.harms.push("task {name} ran after its parent had resumed")
   }
 
-  stamp = task.buffer().le32(0) catch _ { none }
   if firmware.is_busy(owner) {
     if stamp is not none { firmware.harms.push("task {name} saw a busy buffer") }
   } else if owner != 0 and is_new == 0 and stamp != owner {
@@ -150,14 +158,19 @@ fn improvise(edit firmware: Firmware, edit task: Task, routine: Int, position: I
   if task.position != position { firmware.harms.push("task {name} ran the wrong step") }
   if task.saved[2] == 1 { task.buffer().store_le32(0, name) }
   task.saved[2] = 0
-
-  // Every step changes the rest of its buffer, if it's let.
-  task.buffer().store_le32(4, u32.wrap(firmware.rng.next())) catch _ {}
+  firmware.scribble(edit task)
 
   steps = firmware.shapes[routine].steps
   var plan = firmware.choose_plan(task.saved[1] != 0, steps, position)
   if task.saved[1] == name and firmware.rng.chance(0.2) and plan.next is :join | :erase(_, _) {
     plan.release = :before_spawning
+  }
+
+  // Most reads of a busy buffer become programs, which have a chance of being accepted.
+  if plan.next is :read(channel, page)
+      and firmware.is_busy(task.saved[1])
+      and firmware.rng.chance(0.7) {
+    plan.next = :program(channel, page)
   }
 
   if firmware.is_winding_down { plan = Plan { ..plan, spawns: [], next: :done } }
@@ -174,6 +187,13 @@ fn improvise(edit firmware: Firmware, edit task: Task, routine: Int, position: I
   plan.next
 }
 
+// Changes what follows the stamp, if the kernel allows it.
+fn Firmware.scribble(edit self, edit task: Task) {
+  edit bytes = task.buffer() catch _ { return }
+  bytes.store_le32(4, u32.wrap(@rng.next()))
+  @contents[task.saved[1]] = bytes.load_le64(0)
+}
+
 fn Firmware.note_order(edit self, task: Task, next: Next) {
   (operation, channel, page) = match next {
     :read(channel, page) => (Operation.read, channel, page)
@@ -183,7 +203,7 @@ fn Firmware.note_order(edit self, task: Task, next: Next) {
   }
 
   [name, owner, _] = task.saved
-  contents = task.buffer().le64(0) catch _ { none }
+  contents = @contents.get(owner)
   @orders[name] = Order { operation, channel, page, command: task.command, owner, contents }
 }
 
