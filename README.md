@@ -140,8 +140,12 @@ and a tree of tasks, which only proofs read. The scheduler knows nothing of your
 - **The hardware keeps its buffer.** No submit, abort or fault ends or changes a transfer, and nor
   does anything that a step calls or asks for. Until `finish_transfer` ends it, its buffer isn't
   free, and only the task that took it and that task's descendants have it. A channel has one
-  transfer at a time. A request is accepted exactly when its channel exists and it has any buffer
-  that it needs, and starts at once exactly when that channel is idle.
+  transfer at a time. A request is accepted exactly when its channel exists and it has and may use any
+  buffer that it needs, and starts at once exactly when that channel is idle.
+- **A busy buffer is left to its transfers.** The check that `task.buffer()` makes passes exactly when
+  the task has a buffer with no read or program in line or on the hardware. No other call on a task
+  changes a buffer's bytes. Transfers may use a buffer together exactly when all are programs, so a
+  read never shares one.
 - **A parent resumes once, after its last child ends.** That child's end puts the parent at the back
   of the ready queue, and any other child's leaves it waiting. No task is in two queues or in one
   twice, and none is dispatched while it has children.
@@ -171,7 +175,8 @@ The proofs stop at which task has which record, buffer and channel. These are on
 - that every command does complete in the end, and that an aborted one starts no more transfers
 - that `dispatch` itself, which puts the proved calls together, ends no transfer, and returns every
   start and completion that they give it
-- that `task.buffer()` and `transfer_bytes` give the right bytes for a buffer
+- that `task.buffer()` and `transfer_bytes` give the right bytes for a buffer, and so that a page gets
+  those that its buffer had when the program was asked for
 - that another table's routine has another fingerprint. It doesn't if the tables have the same name,
   and their steps do too
 - that a table keeps one copy of what's stored with each step and cleanup

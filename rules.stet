@@ -51,14 +51,55 @@ internal spec fn keeps_other_transfers(before: Scheduler, after: Scheduler, exce
   }
 }
 
-// A buffer that the hardware is using isn't free, and only tasks of the transfer's own command have
-// it. They're the one task that took it, which hasn't ended, and its descendants.
+// The read or the program that a task has in line or on the hardware.
+spec fn Scheduler.loan_of(self, task: Int) -> Loan? {
+  Record { status, buffer, .. } = try @records.get(task)
+  operation = if status is :on_flash and @ledger.jobs.get(task)?.place is some(:queued(queue)) {
+    try @channels.get(queue - channel_queues)?.operation
+  } else {
+    try status.request
+  }
+
+  if operation is :erase { none } else { Loan { buffer, operation } }
+}
+
+spec fn Scheduler.is_busy(self, buffer: u16) -> Bool {
+  any task in 0..@records.size { @loan_of(task)?.buffer == buffer }
+}
+
+spec fn Scheduler.may_touch_buffer(self, task: Int) -> Bool {
+  @records.get(task)?.buffer is some(buffer) and buffer != no_buffer and not @is_busy(buffer)
+}
+
+// The task has a buffer, and would share it with another transfer only if both are programs.
+spec fn Scheduler.may_lend_buffer(self, task: Int, operation: Operation) -> Bool {
+  @records.get(task)?.buffer is some(buffer)
+    and buffer != no_buffer
+    and every other in 0..@records.size {
+      if @loan_of(other) is some(loan) and loan.buffer == buffer {
+        loan.operation is :program and operation is :program
+      }
+    }
+}
+
+// No other transfer, in line or on the hardware, has the buffer of a read.
+internal proof fn read_keeps_buffer(scheduler: Scheduler, reader: Int, buffer: u16) {
+  require scheduler.is_sound(), scheduler.loan_of(reader) == Loan { buffer, operation: :read }
+  claim every task in 0..scheduler.records.size {
+    task == reader or scheduler.loan_of(task)?.buffer != buffer
+  }
+
+  sole_reader(scheduler.busy, reader, buffer)
+}
+
+// A buffer that the hardware is using is busy and isn't free, and only tasks of the transfer's own
+// command have it. They're the one task that took it, which hasn't ended, and its descendants.
 internal proof fn hardware_keeps_buffer(scheduler: Scheduler, channel: Int, buffer: u16) {
   spec buffers = scheduler.buffers
 
   require scheduler.is_sound() and scheduler.transfer_on(channel)?.buffer == buffer
 
-  claim buffer < buffers.numbers.size
+  claim buffer < buffers.numbers.size, scheduler.is_busy(buffer)
   claim every at in 0..buffers.free { buffers.numbers[at] != buffer }
   claim scheduler.is_live(scheduler.tree.owners[buffer])
   claim every task, record in scheduler.records {

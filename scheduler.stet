@@ -2,7 +2,7 @@
 // what a step does, so it isn't generic, and its claims hold for any firmware.
 
 import ./blocked { Blocked, TaskCount }
-import ./busy { BusyBuffers }
+import ./busy { BusyBuffers, Loan, sole_reader }
 import ./ledger { Ledger, Tally, Totals, buffer_queue, channel_queues, has_tasks, ready_queue }
 import ./records {
   Operation, ReadyQueue, Record, Saved, Status, WaitQueue, awaiting, no_buffer, no_task, unlink,
@@ -157,7 +157,7 @@ internal fn Scheduler.new(limits: Limits) -> Scheduler {
     commands: List.filled(limits.commands, Command {}),
     rings: Rings.new(limits.records),
     buffers: Buffers { numbers, free: limits.buffers },
-    busy: BusyBuffers.new(limits.buffers),
+    busy: BusyBuffers.new(limits.buffers, limits.records),
     channels: List.filled(limits.channels, Channel {}),
     ledger: proof_only(Ledger.new(limits.records + 1, limits.commands, limits.channels)),
     tree: proof_only(Tree.new(limits.records + 1, limits.commands, limits.buffers)),
@@ -397,7 +397,7 @@ fn Scheduler.cancel_wait(edit self, task: u16) {
   match @records[task].status {
     :awaiting_buffer => @leave_buffer_queue(task)
     :awaiting_read | :awaiting_program => {
-      @busy.remove(@records[task].buffer)
+      @busy.remove(task, @records[task].buffer)
       @leave_channel(task)
     }
     :awaiting_erase => @leave_channel(task)
@@ -465,11 +465,12 @@ internal fn Scheduler.join(edit self, task: u16) {
 internal fn Scheduler.buffer_of(self, task: u16) -> u16 fails Fault {
   proved require @is_sound(), task == @running
   claim never panics
-  claim succeeds == (@records[task].buffer != no_buffer)
+  claim succeeds == @may_touch_buffer(task)
   claim if succeeds { result == @records[task].buffer }
 
   buffer = @records[task].buffer
   if buffer == no_buffer { fail :no_buffer }
+  proof owner_of(@tree, task)
   if @busy.has(buffer) { fail :buffer_is_busy }
   buffer
 }
@@ -543,6 +544,7 @@ fn Scheduler.pass_on(edit self, owner: u16) {
     // As one goal, these take the prover several times as long.
     prove @do_records_match()
     prove @does_tree_match()
+    prove @do_loans_match()
     prove @are_tasks_counted() and @are_totals_kept()
   } else {
     @buffers.numbers[@buffers.free] = buffer
@@ -563,7 +565,7 @@ internal fn Scheduler.request(
   claim @is_sound(), @running == if succeeds { no_task } else { task }
   claim succeeds
     == (0 <= channel < @channels.size
-      and (operation is :erase or (old @records)[task].buffer != no_buffer))
+      and (operation is :erase or (old self).may_lend_buffer(task, operation)))
   claim keeps_other_transfers(
     old self,
     self,
@@ -585,8 +587,9 @@ internal fn Scheduler.request(
   if operation is not :erase {
     buffer = @records[task].buffer
     if buffer == no_buffer { fail :no_buffer }
+    proof owner_of(@tree, task)
     if not @busy.allows(buffer, operation) { fail :buffer_is_busy }
-    @busy.add(buffer, operation)
+    @busy.add(task, buffer, operation)
   }
 
   @suspend(task, awaiting(operation))
@@ -629,7 +632,7 @@ internal fn Scheduler.finish_transfer(edit self, channel: Int, is_ok: Bool) -> T
   task = @channels[channel].queue.pop(@records) else fail NoTransfer { channel }
   @ledger = proof_only(@ledger.taken(channel_queues + channel, at: 0))
   next = @channels[channel].queue.first
-  if @channels[channel].operation is not :erase { @busy.remove(@records[task].buffer) }
+  if @channels[channel].operation is not :erase { @busy.remove(task, @records[task].buffer) }
   if not is_ok { @records[task].has_failed = true }
   @wake(task)
   if next == no_task { return none }

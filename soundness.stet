@@ -14,6 +14,7 @@ spec fn Scheduler.is_consistent(self) -> Bool {
     and @are_queues_linked()
     and @do_records_match()
     and @does_tree_match()
+    and @do_loans_match()
     and is_free_stack_right(@buffers.numbers, @buffers.free, @tree.owners)
     and (@buffers.waiting.first == no_task or @buffers.free == 0 < @buffers.numbers.size)
 }
@@ -25,6 +26,8 @@ spec fn Scheduler.are_joins_pending(self) -> Bool {
 spec fn Scheduler.has_sizes(self) -> Bool {
   @ledger.jobs.size == @records.size
     and @tree.nodes.size == @records.size
+    and @busy.loans.size == @records.size
+    and @busy.uses.size == @buffers.numbers.size
     and @ledger.tallies.size == @commands.size
     and @tree.newest.size == @commands.size
     and @ledger.queues.size == channel_queues + @channels.size
@@ -149,6 +152,10 @@ spec fn Scheduler.does_tree_match(self) -> Bool {
     and @spawned.records == node.declared - node.spare
     and @tree.is_free(@spawned.last, at: @spawned.children)
     and every id, newest in @tree.newest { newest == no_task or newest == @commands[id].newest }
+}
+
+spec fn Scheduler.do_loans_match(self) -> Bool {
+  every task, loan in @busy.loans { loan == @loan_of(task) }
 }
 
 // The stack has each buffer that has no owner, once.

@@ -132,6 +132,7 @@ pub unique type Task {
   claim @scheduler.is_sound(), @position <= @routine.size
   // Nothing that a step does to its task can disturb a transfer.
   claim every pub method except [buffer] { keeps_transfers(old @scheduler, @scheduler) }
+  claim every pub method except [buffer] { identical(@memory, old @memory) }
 
 type BufferMemory { bytes: List<u8>, buffer_size: u32 }
 
