@@ -149,19 +149,23 @@ and a tree of tasks, which only proofs read. The scheduler knows nothing of your
 - **A parent resumes once, after its last child ends.** That child's end puts the parent at the back
   of the ready queue, and any other child's leaves it waiting. No task is in two queues or in one
   twice, and none is dispatched while it has children.
-- **An abort finds all of its tasks.** It leaves none in line for a buffer or a channel, wakes none
-  that waits for the hardware or for its children, and stops or wakes no other command.
+- **An abort cancels just the tasks that are in line.** It cancels each of its command's tasks that
+  waits for a buffer or a channel, wakes no other task, and stops no other command. It doesn't hide
+  a fault. No other call of the scheduler cancels a task, or takes one out of line without its buffer
+  or its channel. A new task isn't canceled, and a canceled one stays so until its turn.
+- **A fault's event is true.** The command that it names has been stopped for that reason, and
+  stopping it canceled nothing.
 - **Tasks never all wait for each other.** If `dispatch` returns `:idle`, then some transfer has yet
   to end, or else no command is in flight and every record and buffer is free. A command has no
   tasks left once it's returned as completed.
 - **The report's current counts are right:** commands, records, reserved records, free buffers, and
   the blocked commands and their bytes, given the two sizes.
 - **The scheduler never panics.** Nor do `submit`, `abort`, `finish_transfer`, `report`, `spawn`,
-  `go_to` or `release_buffer`.
+  `go_to`, `is_canceled` or `release_buffer`.
 
 `dispatch`, `submit`, `finish_transfer` and `abort` are also proved to come to an end, and never to
-allocate or free memory. That's shown for a firmware whose step can make each call on its task and
-return anything. What your own steps do is up to you.
+allocate or free memory. That's shown for a firmware that can make each call on its task,
+return anything and fault. What your own steps do is up to you.
 
 If you put a claim on a function that calls the kernel, your own `stet prove` proves the invariant
 again, which takes about a minute the first time. slow/importer.sh tries that.
@@ -169,12 +173,13 @@ again, which takes about a minute the first time. slow/importer.sh tries that.
 ## What's only tested
 The proofs stop at which task has which record, buffer and channel. These are only tested:
 - that a task resumes at the right step with its saved values, that a stopped one runs its cleanup,
-  that failures reach parents, and that a command completes with the right outcome
+  that failures reach parents and an abort adds none, and that a command completes with the right outcome
 - that a transfer has the operation, channel and page that its step asked for, and that buffers and
   channels are served in order
 - that every command does complete in the end, and that an aborted one starts no more transfers
 - that `dispatch` itself, which puts the proved calls together, ends no transfer, and returns every
-  start and completion that they give it
+  start, completion and fault that they give it
+- that a command faults at most once, and that `Flash.run` then aborts it at once
 - that `task.buffer()` and `transfer_bytes` give the right bytes for a buffer, and so that a page gets
   those that its buffer had when the program was asked for
 - that another table's routine has another fingerprint. It doesn't if the tables have the same name,

@@ -146,6 +146,9 @@ internal spec fn Scheduler.is_in_flight(self, id: Int) -> Bool {
   any task, record in @records { @is_live(task) and record.command == id }
 }
 
+// How a command that has been stopped is to complete.
+internal spec fn Scheduler.stop_of(self, id: Int) -> Outcome? { (try @commands.get(id)).stop }
+
 internal spec fn Scheduler.can_admit(self, id: Int, children: Int) -> Bool {
   @has_id(id) and not @is_in_flight(id) and @reserved + 1 + children <= @records.size - 1
 }
@@ -175,6 +178,7 @@ spec fn has_new_task(
     and record.saved == saved
     and record.declared == children
     and not record.has_failed
+    and not after.is_canceled(task)
 }
 
 internal spec fn has_admitted(
@@ -219,21 +223,45 @@ spec fn Scheduler.awaits_turn(self, task: Int) -> Bool {
     and record.status is :awaiting_buffer | :awaiting_read | :awaiting_program | :awaiting_erase
 }
 
+internal spec fn Scheduler.is_canceled(self, task: Int) -> Bool {
+  @records.get(task) is some(record) and record.status is :canceled
+}
+
+spec fn keeps_statuses(before: Scheduler, after: Scheduler, except: Int) -> Bool {
+  after.records.size == before.records.size and every task, record in before.records {
+    task == except or after.records[task].status == record.status
+  }
+}
+
+// A task leaves its line only with the buffer or the channel that it waited for. None is canceled,
+// and one that was before still is, unless it has had its turn.
+internal spec fn keeps_waits(before: Scheduler, after: Scheduler) -> Bool {
+  after.records.size == before.records.size and every task, record in before.records {
+    Record { status, buffer, .. } = after.records[task]
+    status == record.status or match record.status {
+      :awaiting_buffer => status is :not_waiting and buffer != no_buffer
+      :awaiting_read | :awaiting_program | :awaiting_erase => status is :on_flash
+      :canceled => task == before.running or not before.is_live(task)
+      :on_flash | :joining | :not_waiting => status is not :canceled
+    }
+  }
+}
+
 spec fn stops_no_other(before: Scheduler, after: Scheduler, id: Int) -> Bool {
   after.commands.size == before.commands.size and every other, command in before.commands {
     other == id or after.commands[other].stop == command.stop
   }
 }
 
-// None of the command's tasks is left in line for a buffer or a channel, and no other command has
-// been stopped, or had a wait cut short.
+// Each of the command's tasks that was in line for a buffer or a channel is canceled. No other task
+// has had its wait cut short or been canceled, and no other command has been stopped.
 internal spec fn has_stopped(before: Scheduler, after: Scheduler, id: Int) -> Bool {
   after.commands.get(id) is some(command)
-    and command.stop is not none
+    and command.stop == (before.stop_of(id) else :aborted)
     and stops_no_other(before, after, id)
     and every task, record in before.records {
-      if record.command == id {
-        not after.awaits_turn(task)
+      if record.command == id and before.awaits_turn(task) {
+        after.is_canceled(task)
       } else {
         after.records.get(task)?.status == record.status
       }

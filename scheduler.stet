@@ -146,6 +146,7 @@ internal type Scheduler {
 }
   // Only a request starts a transfer, and only an interrupt ends one or starts the next.
   claim every pub method except [request, finish_transfer] { keeps_transfers(old self, self) }
+  claim every pub method except [abort] { keeps_waits(old self, self) }
 
 internal fn Scheduler.new(limits: Limits) -> Scheduler {
   claim never panics
@@ -360,12 +361,13 @@ internal fn Scheduler.abort(edit self, id: Int) -> Bool {
 
   // A ring has no more records than there are, and saying so shows that this ends.
   for visited in 0..@records.size {
-    invariant @is_sound(), @running == no_task, @is_stopped(u16(id))
+    invariant @is_sound(), @running == no_task
+    invariant @stop_of(id) == ((old self).stop_of(id) else :aborted)
     invariant visited < @tree.seating.sizes[ring]
     invariant @tree.seating.after(@tree.seating.seats[task]) == Seat { ring, at: visited }
     invariant every other, seat in @tree.seating.seats {
-      if seat.ring == ring and seat.at < visited {
-        not @awaits_turn(other)
+      if seat.ring == ring and seat.at < visited and (old self).awaits_turn(other) {
+        @is_canceled(other)
       } else {
         @records[other].status == (old @records)[other].status
       }
@@ -387,11 +389,9 @@ fn Scheduler.cancel_wait(edit self, task: u16) {
   claim never panics
   claim @is_sound(), @running == no_task
   claim leaves_hardware_alone(old self, self), keeps_transfers(old self, self)
-  claim not @awaits_turn(task)
-  claim every other, record in old @records {
-    other == task or @records[other].status == record.status
-  }
-
+  claim @records[task].status
+    == if (old self).awaits_turn(task) { :canceled } else { (old @records)[task].status }
+  claim keeps_statuses(old self, self, except: task)
   claim every id, command in old @commands { @commands[id].stop == command.stop }
 
   match @records[task].status {
@@ -522,7 +522,7 @@ fn Scheduler.pass_on(edit self, owner: u16) {
     not @owns_buffer(owner),
     @records[owner].parent == (old @records)[owner].parent,
     @records[owner].command == (old @records)[owner].command
-  claim keeps_transfers(old self, self)
+  claim keeps_transfers(old self, self), keeps_waits(old self, self)
 
   // The hardware isn't using the buffer, since no other task has it.
   claim every channel in 0..@channels.size {
@@ -664,7 +664,8 @@ fn Scheduler.end_child(edit self, task: u16, has_failed: Bool) {
     not @owns_buffer(task)
   claim never panics
   claim @is_sound(), @running == no_task
-  claim keeps_transfers(old self, self)
+  claim keeps_transfers(old self, self), keeps_statuses(old self, self, except: waiter)
+  claim (old self).is_joining(waiter), not @is_canceled(waiter)
 
   // The parent is made ready, once, if this was its last child, and otherwise it goes on waiting.
   claim not @is_live(task), @is_in_flight((old @records)[task].command)
@@ -699,6 +700,7 @@ fn Scheduler.leave_parent(edit self, task: u16, has_failed: Bool) {
   claim never panics
   claim @is_consistent() and @still_counts_task((old @records)[task].command)
   claim @running == no_task, keeps_transfers(old self, self)
+  claim keeps_statuses(old self, self, except: -1)
   claim @ledger == (old @ledger).moved(task, :nowhere), @tree == (old @tree).child_ended(task)
 
   @running = no_task
@@ -714,7 +716,8 @@ fn Scheduler.resume(edit self, parent: u16) {
   proved require @still_counts_task(@records[parent].command)
   claim never panics
   claim @is_consistent() and @still_counts_task((old @records)[parent].command)
-  claim keeps_transfers(old self, self)
+  claim keeps_transfers(old self, self), keeps_statuses(old self, self, except: parent)
+  claim not @is_canceled(parent)
   claim @ledger == (old @ledger).moved(parent, :queued(ready_queue))
   claim every task, node in @tree.nodes {
     if node.stage is :joining {

@@ -8,7 +8,7 @@ import ./records { no_task }
 import ./report
 import ./scheduler {
   Scheduler, has_admitted, has_spawned_child, has_stopped, keeps_other_transfers, keeps_transfers,
-  leaves_hardware_alone,
+  keeps_waits, leaves_hardware_alone,
 }
 
 pub type Completion = scheduler.Completion
@@ -199,6 +199,7 @@ pub fn Task.release_buffer(edit self) fails Fault {
 // doesn't pass to a parent.
 pub fn Task.is_canceled(self) -> Bool {
   claim never panics
+  claim result == @scheduler.is_canceled(@scheduler.running)
 
   @scheduler.records[@scheduler.running].status is :canceled
 }
@@ -232,7 +233,7 @@ inline fn Task.carry_out(edit self, record: u16, next: Next) -> Event fails Faul
   claim never panics
   claim @scheduler.running == if succeeds { no_task } else { record }
 
-  claim if succeeds { result is not :idle }
+  claim if succeeds { result is :ran | :start(_) | :completed(_) }
   claim if succeeds and result is :completed(completion) {
     not @scheduler.is_in_flight(completion.command)
   }
@@ -280,15 +281,20 @@ fn Task.request(edit self, record: u16, operation: Operation, channel: Int, page
 }
 
 // Stops the task's command. The task ends at its next turn, after any children that it spawned.
-fn Task.fault(edit self, record: u16, fault: Fault) {
+fn Task.fault(edit self, record: u16, fault: Fault) -> Event {
+  spec id = (old @scheduler).records[record].command
+
   proved require @is_running(record)
   claim never panics
   claim @scheduler.running == no_task, keeps_transfers(old @scheduler, @scheduler)
+  claim keeps_waits(old @scheduler, @scheduler)
+  claim result == :faulted(id, fault), @scheduler.stop_of(id) == :faulted(fault)
 
   @save(record)
   @resume_at(@position)
   @scheduler.fault(fault)
   @scheduler.join(record)
+  :faulted(@scheduler.records[record].command, fault)
 }
 
 inline fn Task.end(edit self, record: u16, has_failed: Bool) -> Event {
@@ -395,6 +401,7 @@ pub inline fn Kernel.dispatch(edit self, edit firmware: Firmware) -> Event {
   claim if result is :idle { @task.scheduler.is_done_or_awaits_hardware() }
   claim if result is :completed(completion) { not @task.scheduler.is_in_flight(completion.command) }
   claim if result is :start(transfer) { @task.scheduler.transfer_on(transfer.channel) == transfer }
+  claim if result is :faulted(id, fault) { @task.scheduler.stop_of(id) == :faulted(fault) }
 
   edit task = @task
   record = task.scheduler.start_next() else return :idle
@@ -402,7 +409,6 @@ pub inline fn Kernel.dispatch(edit self, edit firmware: Firmware) -> Event {
   task.load(record, entry)
   task.carry_out(record, entry.run(@entries, edit firmware, edit task)) catch fault {
     task.fault(record, fault)
-    :faulted(task.command, fault)
   }
 }
 

@@ -1,6 +1,6 @@
 // This program is only here for its claims. Whether a dispatch allocates or ends depends on the
-// firmware's steps, so it can only be checked in a program. This one's step can make each call on
-// its task, and return anything.
+// firmware's steps, so it can only be checked in a program. This one's step and cleanup can make
+// each call on their task, and the step can return anything.
 
 import stackless { Event, Kernel, Limits, Next, Routine, Saved, StepTable, Task, Transfer }
 
@@ -20,7 +20,7 @@ fn obey(edit order: Order, edit task: Task) -> Next {
   order.next
 }
 
-fn clean_up(edit order: Order, _task: Task) { order.next = :done }
+fn clean_up(edit order: Order, task: Task) { order.reads_buffer = not task.is_canceled() }
 
 pub fn dispatch(edit kernel: Kernel<Order>, edit order: Order) -> Event {
   claim terminates
