@@ -178,3 +178,30 @@ test "every command can have a buffer and a channel of its own, and its saved va
     expect kernel.dispatch(edit trail) == :completed(completion)
   }
 }
+
+fn mirror_or_read(edit _trail: Trail, edit task: Task, reader: u32) -> Next {
+  if task.saved[0] == reader { :read(0, 0) } else { :program(0, task.saved[0]) }
+}
+
+fn note_buffer(edit trail: Trail, task: Task) {
+  if task.is_canceled() { trail.push("canceled") }
+  _ = task.buffer() catch _ { return }
+  trail.push("{task.saved[0]} has its buffer")
+}
+
+test "a buffer stays busy for the last of its programs, however many an abort takes out of line" {
+  count = each(large) + 1
+  var table = StepTable<Trail>.new(), trail = Trail()
+  child = table.routine([mirror_or_read(_, _, count)], note_buffer)
+  parent = table.routine([take_buffer, split(_, _, child, count, 0)])
+  var kernel =
+    Kernel.new(table, Limits { commands: 1, records: count + 1, buffers: 1, channels: 1 })
+  kernel.submit(0, parent, children: count)
+  expect settle(edit kernel, edit trail)[1..] == [:faulted(0, :buffer_is_busy)]
+
+  expect kernel.abort(0) and settle(edit kernel, edit trail).is_empty()
+  expect trail == List.filled(count - 2, "canceled")
+  expect kernel.finish_transfer(0) is none
+  expect outcomes(settle(edit kernel, edit trail)) == [(0, :faulted(:buffer_is_busy))]
+  expect trail[count - 2..] == ["1 has its buffer"]
+}
