@@ -1,27 +1,7 @@
 # Notes
 
 ## Open questions
-SPEC.md is a brief, so these were decided here. The first can lose data, and needs the owner's
-answer most.
-
-- **How sure must the check on a routine's table be?** A table is known by its name and the bare
-  names of its steps. So two with the same name, or none, pass for each other if their steps differ
-  only in their modules or stored values, and so can two copies of a named table. The kernel then
-  runs its own table's steps, which may erase where the caller's wouldn't. The alternatives are to
-  require a name and forbid copies, to take a serial number from a port that every importer would
-  have to grant, or to compare the steps themselves, and all that's stored with them, at each spawn.
-- **What does a command declare?** The most descendants that it has at one time, so grandchildren
-  count. A child that splits again gets its share from its parent's number when it's spawned.
-- **Does the parent of an aborted command resume?** It's woken once, after its last child ends, but
-  it runs its routine's cleanup in place of its next step.
-- **What are "bytes per blocked command"?** The records that a command holds while none of its tasks
-  can run, and its entry in the table of commands. Buffers, and records that are only reserved, are
-  left out, and a child's record is only reserved once that child has ended. The report has both the
-  mean right now and the most that one command ever held.
-- **May tuning change the report's bytes?** Yes, since they're the real ones (rule 7). They follow
-  `record_bytes` and `command_bytes`, so a caller should use those and not their values.
-- **May a task hold several buffers?** No. It has one, which its children share. Tasks that waited
-  for a buffer while they held one could all wait for each other forever.
+None.
 
 ## Rules that must always hold
 1. A command is admitted only when records are reserved for it and all of its declared children, so
@@ -35,7 +15,7 @@ answer most.
    even when its step faults.
 7. The report's records and bytes are the real ones.
 8. A kernel runs a routine only if it's from the table that the kernel was given, as far as their
-   fingerprints can tell.
+   fingerprints can tell. An importer doesn't have to grant a port or name its tables.
 9. The dispatch in which a step faults says so, once for each faulted command, and cancels nothing.
 10. A cleanup sees that its task was canceled exactly when the task waited for a buffer that it never
     got, or a transfer that never started. An abort leaves `has_failed` alone.
@@ -43,6 +23,15 @@ answer most.
     transfer, so a page gets the bytes that its buffer had when the program was asked for.
 
 ## Other rules that a user would notice
+- A command declares the most descendants that it has at one time. A child that splits again gets its
+  share from its parent's number when it's spawned.
+- The parent in a stopped command is woken once, after its last child ends, to run its cleanup.
+- "Bytes per blocked command" are the records that a command holds while none of its tasks can run,
+  and its entry in the table of commands. Buffers are left out, and so are records that are only
+  reserved, as a child's is once it has ended. The report has both the mean right now and the most
+  that one command ever held.
+- Tuning may change the report's bytes, so a caller should use `record_bytes` and `command_bytes`, and
+  not their values.
 - Ready tasks, tasks that wait for a buffer and each channel's requests are served in the order that
   they came. There are no priorities.
 - A refused command isn't queued, so a caller that lets small commands pass a large one can starve it.
@@ -50,7 +39,7 @@ answer most.
 - A command's reservation is held until it completes, even if its children have all ended.
 - A step that spawns has to return `:join`, so a parent never runs beside its children.
 - A child's failure doesn't stop its siblings.
-- Children that share a buffer can't release it.
+- Children that share a buffer can't release it, or take another.
 - A buffer isn't cleared between its holders.
 - An abort undoes nothing, so a program or an erase that has started still happens.
 - A command that's aborted before it completes always completes as aborted, unless it had faulted.

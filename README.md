@@ -115,7 +115,7 @@ A kernel allocates everything when it's made. It can have up to 65,535 each of c
 buffers and channels, and a table holds 65,536 steps, less one for each routine. Adding more panics.
 
 ## Speed and size
-A kernel takes 34 bytes for each record and 8 for each command, beside its buffers. When last
+A kernel takes 34 bytes for each record, 8 for each command and 5 beside each buffer's own. When last
 measured, a dispatch took 10 to 16 ns with anything from 20 to 65,535 records in use, and the call that
 aborts 65,535 tasks took 0.14 ms. test/largest.sh repeats those timings. What the proofs keep takes
 no memory and no time.
