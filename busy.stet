@@ -68,8 +68,4 @@ internal fn BusyBuffers.remove(edit self, task: u16, buffer: u16) {
 internal proof fn sole_reader(busy: BusyBuffers, reader: Int, buffer: u16) {
   require 0 <= reader < busy.loans.size, busy.loans[reader] == Loan { buffer, operation: :read }
   claim every task, loan in busy.loans { task == reader or loan?.buffer != buffer }
-
-  unfold are_counted(busy.uses, busy.loans)
-  count_with(busy.loans, reader, none, loan => loan?.buffer == buffer)
-  count_range(busy.loans.with_item_at(reader, none), loan => loan?.buffer == buffer)
 }
