@@ -406,8 +406,25 @@ fn Scheduler.cancel_wait(edit self, task: u16) {
     :not_waiting | :canceled => return
   }
 
+  // The task is still counted as waiting, so waking it can't overflow a count.
+  prove @ledger.jobs[task] == ledger.Job { place: :aside, command: @records[task].command }
+  prove @are_tasks_counted() and @are_totals_kept()
   @wake(task)
   @records[task].status = :canceled
+
+  // As one goal, these are too much for the prover in a program that imports the package.
+  prove keeps_statuses(old self, self, except: task)
+  prove @is_linked()
+  prove @do_records_match()
+  prove @are_tasks_counted() and @are_totals_kept()
+
+  // Just this task's loan has ended.
+  prove @busy.loans[task] is none
+  prove every other in 0..@records.size {
+    other == task or @loan_of(other) == (old self).loan_of(other)
+  }
+
+  prove @do_loans_match()
 }
 
 fn Scheduler.leave_buffer_queue(edit self, task: u16) {
@@ -631,13 +648,25 @@ internal fn Scheduler.finish_transfer(edit self, channel: Int, is_ok: Bool) -> T
   if not 0 <= channel < @channels.size { fail NoTransfer { channel } }
   task = @channels[channel].queue.pop(@records) else fail NoTransfer { channel }
   @ledger = proof_only(@ledger.taken(channel_queues + channel, at: 0))
-  next = @channels[channel].queue.first
   if @channels[channel].operation is not :erase { @busy.remove(task, @records[task].buffer) }
   if not is_ok { @records[task].has_failed = true }
   @wake(task)
-  if next == no_task { return none }
-  operation = @records[next].status.request else panic("only a task with a request gets a channel")
-  @start_transfer(next, operation, u16(channel))
+  next = @start_waiting(u16(channel))
+
+  // As one goal, these are too much for the prover in a program that imports the package.
+  prove @is_linked()
+  prove @do_records_match()
+  prove @do_loans_match()
+  prove @are_tasks_counted() and @are_totals_kept()
+  next
+}
+
+// Starts the transfer that's first in line for a channel that has just been freed, if there is one.
+fn Scheduler.start_waiting(edit self, channel: u16) -> Transfer? {
+  task = @channels[channel].queue.first
+  if task == no_task { return none }
+  operation = @records[task].status.request else panic("only a task with a request gets a channel")
+  @start_transfer(task, operation, channel)
 }
 
 // Ends the running task. If it was its command's first, then it's also the last.
