@@ -115,10 +115,10 @@ A kernel allocates everything when it's made. It can have up to 65,535 each of c
 buffers and channels, and a table holds 65,536 steps, less one for each routine. Adding more panics.
 
 ## Speed and size
-A kernel takes 34 bytes for each record, 8 for each command and 5 beside each buffer's own. When last
-measured, a dispatch took 10 to 16 ns with anything from 20 to 65,535 records in use, and the call that
-aborts 65,535 tasks took 0.14 ms. test/largest.sh repeats those timings. What the proofs keep takes
-no memory and no time.
+A kernel takes 34 bytes for each record, 8 for each command and 5 for each buffer, beside what the
+buffers hold. When last measured, a dispatch took 10 to 16 ns with anything from 20 to 65,535 records
+in use, and the call that aborts 65,535 tasks took 0.14 ms. test/largest.sh repeats those timings.
+What the proofs keep takes no memory and no time.
 
 bench/busy_drive/ is the load that it's tuned on: 5 million reads, writes and garbage collections on
 49,152 records, with retries and aborts. That took 2.2 to 4.6 s, depending on the hardware's pace and
@@ -173,15 +173,16 @@ again, which takes about a minute the first time. slow/importer.sh tries that.
 ## What's only tested
 The proofs stop at which task has which record, buffer and channel. These are only tested:
 - that a task resumes at the right step with its saved values, that a stopped one runs its cleanup,
-  that failures reach parents and an abort adds none, and that a command completes with the right outcome
+  that failures reach parents and an abort adds none, and that a command completes with the right
+  outcome
 - that a transfer has the operation, channel and page that its step asked for, and that buffers and
   channels are served in order
 - that every command does complete in the end, and that an aborted one starts no more transfers
-- that `dispatch` itself, which puts the proved calls together, ends no transfer, and returns every
-  start, completion and fault that they give it
+- that `dispatch` itself, which puts the proved calls together, ends no transfer, cancels no task, and
+  returns every start, completion and fault that they give it
 - that a command faults at most once, and that `Flash.run` then aborts it at once
-- that `task.buffer()` and `transfer_bytes` give the right bytes for a buffer, and so that a page gets
-  those that its buffer had when the program was asked for
+- that `task.buffer()` goes by its check, that it and `transfer_bytes` give the right bytes for a
+  buffer, and so that a page gets those that its buffer had when the program was asked for
 - that another table's routine has another fingerprint. It doesn't if the tables have the same name,
   and their steps do too
 - that a table keeps one copy of what's stored with each step and cleanup
