@@ -8,19 +8,28 @@ None.
    a child that was declared always gets a record.
 2. A buffer is never given to another task while the hardware is using it, even after an abort.
 3. A parent resumes exactly once, after its last child ends.
-4. Every admitted command completes exactly once, and gives back all of its records and buffers.
-   None waits forever, as long as its steps come to an end and the hardware answers.
+4. Every admitted command completes exactly once, and gives back all of its records, buffers and
+   locks. No use of locks, buffers, children and aborts leaves one waiting forever, as long as steps
+   come to an end and the hardware answers.
 5. A channel carries one transfer at a time, and an aborted command starts no more of them.
-6. A dispatch takes constant time and allocates nothing, however many commands are in flight, and
-   even when its step faults.
+6. A dispatch takes constant time and allocates nothing, however many commands are in flight or
+   tasks wait for a lock, and even when its step faults.
 7. The report's records and bytes are the real ones.
 8. A kernel runs a routine only if it's from the table that the kernel was given, as far as their
    fingerprints can tell. An importer doesn't have to grant a port or name its tables.
 9. The dispatch in which a step faults says so, once for each faulted command, and cancels nothing.
-10. A cleanup sees that its task was canceled exactly when the task waited for a buffer that it never
-    got, or a transfer that never started. An abort leaves `has_failed` alone.
+10. A cleanup sees that its task was canceled exactly when the task waited for a buffer or a lock
+    that it never got, or a transfer that never started. An abort leaves `has_failed` alone.
 11. No step or cleanup sees or changes a busy buffer, and a read never shares its buffer with another
     transfer, so a page gets the bytes that its buffer had when the program was asked for.
+12. While a task holds a lock exclusive, no other holds it.
+13. A task never loses its lock before it gives it up or ends, even after an abort. When it ends, it
+    gives the lock up after any cleanup.
+14. Each lock serves its requests in the order that they came, and a dispatch is never idle while the
+    first in a line could have its lock.
+15. A task has at most one lock of its own, with a higher number than all that its ancestors hold, and
+    never asks for one while it has a buffer.
+16. An abort takes all of its command's tasks out of the locks' lines before any task moves up.
 
 ## Other rules that a user would notice
 - A command declares the most descendants that it has at one time. A child that splits again gets its
@@ -41,6 +50,11 @@ None.
 - A child's failure doesn't stop its siblings.
 - Children that share a buffer can't release it, or take another.
 - A buffer isn't cleared between its holders.
+- If a task's end makes several tasks ready, the buffer's waiter goes first, then the lock's first
+  waiter, and then the parent.
+- Giving up a lock lets in the first in its line at once, if that can have it. Those behind it, and
+  those behind a canceled task, get in one at a time, at the start of later dispatches, and the locks
+  take turns at that. Until then they're still in line, for the report and for an abort.
 - An abort undoes nothing, so a program or an erase that has started still happens.
 - A command that's aborted before it completes always completes as aborted, unless it had faulted.
 - An id names whatever command has it now, so don't abort an id after its completion was returned.
