@@ -1,7 +1,7 @@
 # stackless
 
 A firmware kernel, as a Stet package, that keeps thousands of storage commands in flight with no
-stack for any of them. A task is a 34-byte record that holds its next step and three saved values.
+stack for any of them. A task is a 36-byte record that holds its next step and three saved values.
 Tasks split into children, wait for buffers and flash channels, and join again. An abort waits for
 the hardware. Simulated flash comes with it.
 
@@ -50,7 +50,7 @@ fn main() {
 ```
 ```text
 succeeded: 16384 bytes in 60 us
-5 records, 178 bytes
+5 records, 188 bytes
 ```
 
 demo/ is a larger drive, with writes, retries, aborts and 3,276 commands in flight. Run it with
@@ -115,7 +115,7 @@ A kernel allocates everything when it's made. It can have up to 65,535 each of c
 buffers and channels, and a table holds 65,536 steps, less one for each routine. Adding more panics.
 
 ## Speed and size
-A kernel takes 34 bytes for each record, 8 for each command and 5 for each buffer, beside what the
+A kernel takes 36 bytes for each record, 8 for each command and 5 for each buffer, beside what the
 buffers hold. When last measured, a dispatch took 10 to 16 ns with anything from 20 to 65,535 records
 in use, and the call that aborts 65,535 tasks took 0.14 ms. test/largest.sh repeats those timings.
 What the proofs keep takes no memory and no time.

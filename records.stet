@@ -13,24 +13,34 @@ pub type Saved = [u32; 3]
 // An erase clears the block that the page is in.
 pub type Operation = read | program | erase
 
+// Any number of tasks may hold a lock shared, or one may hold it exclusive.
+pub type LockMode = shared | exclusive
+
 // A task that's ready or running, or has ended, is `not_waiting`, or `canceled` if an abort took it
-// out of line. `request` is what a task awaits its channel for. As a case's payload, it would take
-// a second byte.
-internal table Status | request: Operation? {
-  awaiting_read       | :read
-  awaiting_program    | :program
-  awaiting_erase      | :erase
-  awaiting_buffer     | none
-  on_flash            | none
-  joining             | none
-  not_waiting         | none
-  canceled            | none
+// out of line. `request` is what a task awaits its channel for, and `lock_mode` is how it wants the
+// lock that it awaits. As a case's payload, either would take a second byte.
+internal table Status | request: Operation? | lock_mode: LockMode? {
+  awaiting_read       | :read               | none
+  awaiting_program    | :program            | none
+  awaiting_erase      | :erase              | none
+  awaiting_buffer     | none                | none
+  awaiting_shared     | none                | :shared
+  awaiting_exclusive  | none                | :exclusive
+  on_flash            | none                | none
+  joining             | none                | none
+  not_waiting         | none                | none
+  canceled            | none                | none
 }
 
 internal table awaiting(operation: Operation) -> Status {
   :read    => :awaiting_read
   :program => :awaiting_program
   :erase   => :awaiting_erase
+}
+
+internal table awaiting_lock(mode: LockMode) -> Status {
+  :shared    => :awaiting_shared
+  :exclusive => :awaiting_exclusive
 }
 
 // All that's kept of a task between its steps. It's exactly 32 bytes, or half a cache line, which

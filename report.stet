@@ -1,14 +1,14 @@
 // What a kernel says about its use of memory.
 
-// A task's record, with its link in a ring, and a command's entry in the table of commands. A
-// package can't ask for a type's size, so test/sizes.sh measures these in an optimized build. A
-// test or development build lays them out less tightly.
-pub const record_bytes = 34
+// A task's record, with its link in a ring and its level among the locks, and a command's entry in
+// the table of commands. A package can't ask for a type's size, so test/sizes.sh measures these in
+// an optimized build. A test or development build lays them out less tightly.
+pub const record_bytes = 36
 pub const command_bytes = 8
 
-// A command is blocked while all of its tasks wait for a buffer, a channel, the hardware or their
-// children. Its bytes are its entry and the records that it's using. Peaks are since the kernel was
-// made.
+// A command is blocked while all of its tasks wait for a lock, a buffer, a channel, the hardware or
+// their children. Its bytes are its entry and the records that it's using. Peaks are since the
+// kernel was made.
 pub data Report {
   commands: Int,
   peak_commands: Int,
@@ -18,6 +18,10 @@ pub data Report {
   reserved_records: Int,
   peak_reserved_records: Int,
   free_buffers: Int,
+  // A lock counts once, however many tasks share it.
+  held_locks: Int = 0,
+  // The tasks that are in line for a lock.
+  lock_waiters: Int = 0,
   blocked_commands: Int,
   blocked_bytes: Int,
   // The most that any one command held while it was blocked.

@@ -241,6 +241,7 @@ internal spec fn keeps_waits(before: Scheduler, after: Scheduler) -> Bool {
     status == record.status or match record.status {
       :awaiting_buffer => status is :not_waiting and buffer != no_buffer
       :awaiting_read | :awaiting_program | :awaiting_erase => status is :on_flash
+      :awaiting_shared | :awaiting_exclusive => status is :not_waiting
       :canceled => task == before.running or not before.is_live(task)
       :on_flash | :joining | :not_waiting => status is not :canceled
     }

@@ -4,8 +4,10 @@
 import ./blocked { Blocked, TaskCount }
 import ./busy { BusyBuffers, Loan, sole_reader }
 import ./ledger { Ledger, Tally, Totals, buffer_queue, channel_queues, has_tasks, ready_queue }
+import ./locks { Locks }
 import ./records {
-  Operation, ReadyQueue, Record, Saved, Status, WaitQueue, awaiting, no_buffer, no_task, unlink,
+  LockMode, Operation, ReadyQueue, Record, Saved, Status, WaitQueue, awaiting, awaiting_lock,
+  no_buffer, no_task, unlink,
 }
 import ./report { Report, command_bytes, record_bytes }
 import ./rings { Rings, Seat }
@@ -14,7 +16,7 @@ import ./tree {
   sole_holder, spare_is_free,
 }
 
-part rules, soundness
+part locking, rules, soundness
 
 // All of a kernel's memory is allocated from these when it's made. Records refer to each other by
 // 16-bit numbers, which is what keeps them small.
@@ -25,6 +27,8 @@ pub data Limits {
   buffers: u16 = 0,
   buffer_size: u32 = 4096,
   channels: u16 = 0,
+  // Locks have the numbers from 0 up to this.
+  locks: u16 = 0,
 }
 
 // Why a command wasn't admitted. Only `no_room` is worth retrying as it is.
@@ -53,6 +57,8 @@ pub type Fault =
   | buffer_is_shared
   | no_such_channel
   | buffer_is_busy
+  | no_such_lock
+  | out_of_order
 
 Fault is Shown {
   fn text(self) -> Text {
@@ -66,6 +72,8 @@ Fault is Shown {
       :buffer_is_shared => "a step released a buffer that its parent or its children share"
       :no_such_channel => "a step named a channel that isn't below Limits.channels"
       :buffer_is_busy => "a step used a buffer that's busy with another task's read or program"
+      :no_such_lock => "a step named a lock that isn't below Limits.locks"
+      :out_of_order => "a step asked for a lock out of order"
     }
   }
 }
@@ -139,6 +147,9 @@ internal type Scheduler {
   buffers: Buffers,
   busy: BusyBuffers,
   channels: List<Channel>,
+  locks: Locks,
+  // The tasks that wait for each lock.
+  lines: List<WaitQueue>,
   counts: Counts = Counts {},
   // These say what the other fields stand for. They're never built, and only proofs read them.
   ledger: ProofOnly<Ledger>,
@@ -160,6 +171,8 @@ internal fn Scheduler.new(limits: Limits) -> Scheduler {
     buffers: Buffers { numbers, free: limits.buffers },
     busy: BusyBuffers.new(limits.buffers, limits.records),
     channels: List.filled(limits.channels, Channel {}),
+    locks: Locks.new(limits.locks, limits.records),
+    lines: List.filled(limits.locks, WaitQueue()),
     ledger: proof_only(Ledger.new(limits.records + 1, limits.commands, limits.channels)),
     tree: proof_only(Tree.new(limits.records + 1, limits.commands, limits.buffers)),
   }
@@ -238,6 +251,7 @@ fn Scheduler.create(edit self, task: u16, record: Record) {
   claim @is_linked()
 
   @records[task] = record
+  @locks.inherit(task, record.parent)
   @ledger = proof_only(@ledger.added(task, record.command))
   @make_ready(task)
 }
@@ -403,6 +417,7 @@ fn Scheduler.cancel_wait(edit self, task: u16) {
     :awaiting_erase => @leave_channel(task)
     // The hardware can't be interrupted, and a parent has to outlast its children.
     :on_flash | :joining => return
+    :awaiting_shared | :awaiting_exclusive => return
     :not_waiting | :canceled => return
   }
 
@@ -679,6 +694,7 @@ internal inline fn Scheduler.end(edit self, task: u16, has_failed: Bool) -> Comp
 
   parent = @records[task].parent
   if @owns_buffer(task) { @pass_on(task) }
+  if @owns_lock(task) { @pass_lock_on(task) }
   if parent == no_task { return @complete(task, has_failed) }
   @end_child(task, has_failed)
   none
@@ -819,6 +835,8 @@ internal fn Scheduler.report(self) -> Report {
     reserved_records: @reserved,
     peak_reserved_records: @counts.peak_reserved,
     free_buffers: @buffers.free,
+    held_locks: @locks.held,
+    lock_waiters: @locks.waiters,
     blocked_commands: @counts.blocked.commands(),
     blocked_bytes: bytes_of(@counts.blocked.commands(), @counts.blocked.records()),
     peak_bytes_per_blocked_command: if peak == 0 { 0 } else { bytes_of(1, peak) },

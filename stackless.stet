@@ -14,6 +14,7 @@ import ./scheduler {
 pub type Completion = scheduler.Completion
 pub type Fault = scheduler.Fault
 pub type Limits = scheduler.Limits
+pub type LockMode = records.LockMode
 pub type NoTransfer = scheduler.NoTransfer
 pub type Operation = records.Operation
 pub type Outcome = scheduler.Outcome
@@ -33,6 +34,9 @@ pub type Next =
   | go_on
   // Waits until the last of the children that this step spawned has ended.
   | join
+  // Waits for the lock with this number, which the task holds until it releases it or ends. The
+  // task can't have a buffer or a lock of its own, and its ancestors' locks have to be lower.
+  | take_lock(Int, LockMode)
   // Waits for a buffer, which the task holds until it releases it or ends.
   | take_buffer
   // These have a channel and a page. They wait for the channel, and then for the hardware. A read
@@ -262,6 +266,7 @@ inline fn Task.carry_out(edit self, record: u16, next: Next) -> Event fails Faul
 
   match next {
     :go_on | :join => @scheduler.go_on(record)
+    :take_lock(lock, mode) => @scheduler.take_lock(record, lock, mode)
     :take_buffer => @scheduler.take_buffer(record)
     :read(channel, page) => return @request(record, :read, channel, page)
     :program(channel, page) => return @request(record, :program, channel, page)

@@ -169,6 +169,7 @@ fn Model.follow(edit self, name: Int, plan: Plan) -> Effect fails Fault {
   match plan.next {
     :go_on => @set_wait(name, :for_turn)
     :join => @set_wait(name, if @has_children(name) { :for_children } else { :for_turn })
+    :take_lock(_, _) => panic("the random firmware takes no locks yet")
     :take_buffer => {
       if @has_buffer(name) { fail :second_buffer }
       if @limits.buffers == 0 { fail :no_buffer }

@@ -23,15 +23,15 @@ test "the report follows two commands from admission to completion" {
     peak_reserved_records: 7,
     free_buffers: 0,
     blocked_commands: 2,
-    blocked_bytes: 42 + 144,
-    peak_bytes_per_blocked_command: 144,
+    blocked_bytes: 44 + 152,
+    peak_bytes_per_blocked_command: 152,
   }
 
-  expect kernel.report() == busy and busy.bytes_per_blocked_command() == 93
+  expect kernel.report() == busy and busy.bytes_per_blocked_command() == 98
 
   _ = kernel.finish_transfer(0)
   expect kernel.report().blocked_commands == 1
-    and kernel.report().bytes_per_blocked_command() == 144
+    and kernel.report().bytes_per_blocked_command() == 152
 
   for _ in 0..3 {
     _ = settle(edit kernel, edit trail)

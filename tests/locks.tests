@@ -1,0 +1,141 @@
+import stackless { Fault, Kernel, Limits, LockMode, Next, Routine, Step, StepTable, Task }
+import ./lock_rig { Drive, LockRig, ask, erase, lock, locked_erase, routine, split, take_buffer }
+
+fn read_mapped(edit drive: Drive, edit _task: Task) -> Next { :read(0, drive.mapped) }
+
+fn add_one(edit drive: Drive, edit task: Task) -> Next {
+  edit bytes = task.buffer()
+  bytes[0] = bytes[0] +% 1
+  drive.newest += 1
+  task.saved[1] = drive.newest
+  :program(0, drive.newest)
+}
+
+fn remap(edit drive: Drive, edit task: Task) -> Next {
+  drive.mapped = task.saved[1]
+  :done
+}
+
+fn note_byte(edit drive: Drive, edit task: Task) -> Next {
+  drive.trail.push("read {task.buffer()[0]}")
+  :done
+}
+
+test "updates of one page take turns, and none is lost" {
+  var table = StepTable<Drive>.new()
+  update = routine(edit table, [lock(0, :exclusive), take_buffer, read_mapped, add_one, remap])
+  check = routine(edit table, [take_buffer, read_mapped, note_byte])
+  var rig = LockRig.new(table, [update; 3])
+  expect rig.run(until: 100us) == [] and rig.held_and_waiting() == (1, 2)
+  expect rig.kernel.report().blocked_commands == 3 and rig.kernel.report().free_buffers == 1
+  expect rig.times() == [660, 1320, 1980]
+
+  rig.kernel.submit(0, check)
+  expect rig.times() == [2040] and rig.drive.trail == ["read 2"]
+}
+
+test "a parent keeps its lock while its children take turns at a higher one" {
+  var table = StepTable<Drive>.new()
+  child = locked_erase(edit table, 2, :exclusive)
+  parent = routine(edit table, [lock(1, :exclusive), split(_, _, [child, child])])
+  other = locked_erase(edit table, 1, :shared)
+  var rig = LockRig.new(table, [parent, other])
+  expect rig.times() == [6000, 9000]
+}
+
+test "a child's lock has to be higher than its parent's, whatever the modes" {
+  var table = StepTable<Drive>.new()
+  child = locked_erase(edit table, each(0, 1), each(LockMode.all))
+  parent = routine(edit table, [lock(1, each(LockMode.all)), split(_, _, [child, child])])
+  other = locked_erase(edit table, 1, :shared)
+  var rig = LockRig.new(table, [parent, other])
+  expect rig.run() == [(0, :faulted(:out_of_order), 0), (1, :succeeded, 3000)]
+}
+
+// Runs one command by itself, which has to leave no lock held, and returns its fault.
+fn fault_of(take table: StepTable<Drive>, steps: [Step<Drive>]) -> Fault? {
+  command = routine(edit table, steps)
+  var rig = LockRig.new(table, [command])
+  [(_, outcome, _)] = rig.run() else panic("the command didn't complete")
+  expect rig.held_and_waiting() == (0, 0)
+  if outcome is :faulted(fault) { return fault }
+  expect outcome == :succeeded
+  none
+}
+
+test "a number outside the limits is no such lock, even if it's also out of order" {
+  first = each(Next.go_on, Next.take_buffer, Next.take_lock(2, :shared))
+  second = lock(each(4, -1, 0xffff, 0x1_0000, Int.min_value()), each(LockMode.all))
+  expect fault_of(StepTable.new(), [ask(_, _, first), second]) == :no_such_lock
+}
+
+test "a kernel has no locks unless its limits say so" {
+  var table = StepTable<Drive>.new(), drive = Drive {}
+  command = locked_erase(edit table, 0, :shared)
+  var kernel = Kernel.new(table, Limits { commands: 1, records: 1 })
+  kernel.submit(0, command)
+  expect kernel.dispatch(edit drive) == :faulted(0, :no_such_lock)
+}
+
+test "a task that has a lock or a buffer may not ask for a lock" {
+  var table = StepTable<Drive>.new()
+  request = lock(3, each(LockMode.all))
+  child = routine(edit table, [request])
+  expect fault_of(table, [lock(each(2, 3), :shared), request]) == :out_of_order
+  expect fault_of(table, [take_buffer, request]) == :out_of_order
+  expect fault_of(table, [take_buffer, split(_, _, [child])]) == :out_of_order
+}
+
+fn spawn_then(edit _drive: Drive, edit task: Task, child: Routine, next: Next) -> Next {
+  task.spawn(child, children: 1)
+  next
+}
+
+test "a grandparent's lock counts, though the parent has none" {
+  var table = StepTable<Drive>.new()
+  number = each(0..4)
+  grandchild = routine(edit table, [lock(number, :shared)])
+  child = routine(edit table, [split(_, _, [grandchild])])
+  fault = fault_of(table, [lock(2, :shared), spawn_then(_, _, child, :join)])
+  expect fault == if number == 3 { none } else { :out_of_order }
+}
+
+test "spawning without joining comes before a lock's faults" {
+  var table = StepTable<Drive>.new()
+  child = routine(edit table, [])
+  request = Next.take_lock(each(0, 4), :shared)
+  expect fault_of(table, [take_buffer, spawn_then(_, _, child, request)]) == :not_joined
+}
+
+test "a task that gets a free lock goes behind the ready tasks, and is never blocked" {
+  var table = StepTable<Drive>.new()
+  locker = routine(edit table, [lock(0, each(LockMode.all))])
+  other = routine(edit table, [])
+  var rig = LockRig.new(table, [locker, other])
+  expect rig.run() == [(1, :succeeded, 0), (0, :succeeded, 0)]
+  expect rig.kernel.report().peak_bytes_per_blocked_command == 0
+}
+
+test "a task gives up its lock however it ends" {
+  var table = StepTable<Drive>.new()
+  last = each(Next.go_on, Next.done, Next.failed, Next.erase(8, 0))
+  holder = routine(edit table, [lock(0, :exclusive), erase, ask(_, _, last)])
+  waiter = locked_erase(edit table, 0, :exclusive)
+  var rig = LockRig.new(table, [holder, waiter])
+  expect rig.run()[1] == (1, :succeeded, 6000)
+}
+
+test "an end wakes the buffer's waiter, then the lock's, and then the parent" {
+  var table = StepTable<Drive>.new()
+  child = routine(edit table, [lock(0, :exclusive), take_buffer, read_mapped])
+  parent = routine(edit table, [split(_, _, [child]), erase])
+  hoarder = routine(edit table, [take_buffer, ask(_, _, :erase(7, 0))])
+  lock_waiter = locked_erase(edit table, 0, each(LockMode.all))
+  buffer_waiter = routine(edit table, [take_buffer, erase])
+  var rig = LockRig.new(table, [parent, hoarder])
+  expect rig.run(until: 10us) == []
+  rig.kernel.submit(2, lock_waiter)
+  rig.kernel.submit(3, buffer_waiter)
+  expect rig.times() == [3060, 3000, 3060, 3060]
+  expect rig.drive.trail == ["3.0 erases", "2.0 erases", "0.0 erases"]
+}
