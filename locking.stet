@@ -38,4 +38,12 @@ fn Scheduler.serve(edit self, lock: u16) {
   _ = @lines[lock].pop(@records)
   @locks.grant(task, mode)
   @wake(task)
+  @backlog.add(lock)
+}
+
+// Each dispatch starts by serving one lock of the backlog, so that any number of shared requests
+// get in, and no dispatch is long. A lock only joins the backlog as a task is made ready, so there
+// are enough dispatches for all of them before the next idle one.
+internal inline fn Scheduler.serve_backlog(edit self) {
+  if @backlog.pop() is some(lock) { @serve(lock) }
 }

@@ -1,6 +1,7 @@
 // Keeps the records of the tasks in flight, and decides which one runs next. It knows nothing of
 // what a step does, so it isn't generic, and its claims hold for any firmware.
 
+import ./backlog { Backlog }
 import ./blocked { Blocked, TaskCount }
 import ./busy { BusyBuffers, Loan, sole_reader }
 import ./ledger { Ledger, Tally, Totals, buffer_queue, channel_queues, has_tasks, ready_queue }
@@ -150,6 +151,8 @@ internal type Scheduler {
   locks: Locks,
   // The tasks that wait for each lock.
   lines: List<WaitQueue>,
+  // The locks whose lines have lost a task since they were last served.
+  backlog: Backlog,
   counts: Counts = Counts {},
   // These say what the other fields stand for. They're never built, and only proofs read them.
   ledger: ProofOnly<Ledger>,
@@ -173,6 +176,7 @@ internal fn Scheduler.new(limits: Limits) -> Scheduler {
     channels: List.filled(limits.channels, Channel {}),
     locks: Locks.new(limits.locks, limits.records),
     lines: List.filled(limits.locks, WaitQueue()),
+    backlog: Backlog.new(limits.locks),
     ledger: proof_only(Ledger.new(limits.records + 1, limits.commands, limits.channels)),
     tree: proof_only(Tree.new(limits.records + 1, limits.commands, limits.buffers)),
   }

@@ -409,6 +409,7 @@ pub inline fn Kernel.dispatch(edit self, edit firmware: Firmware) -> Event {
   claim if result is :faulted(id, fault) { @task.scheduler.stop_of(id) == :faulted(fault) }
 
   edit task = @task
+  task.scheduler.serve_backlog()
   record = task.scheduler.start_next() else return :idle
   entry = @entries[task.scheduler.records[record].step]
   task.load(record, entry)

@@ -80,3 +80,12 @@ pub fn LockRig.held_and_waiting(self) -> (Int, Int) {
   report = @kernel.report()
   (report.held_locks, report.lock_waiters)
 }
+
+// Five commands ask for lock 0, the third of them exclusive, and a sixth for lock 1. Each erases.
+pub fn readers_and_writer() -> LockRig {
+  var table = StepTable<Drive>.new()
+  reader = locked_erase(edit table, 0, :shared)
+  writer = locked_erase(edit table, 0, :exclusive)
+  other = locked_erase(edit table, 1, :exclusive)
+  LockRig.new(table, [reader, reader, writer, reader, reader, other])
+}
