@@ -25,6 +25,11 @@ internal fn Scheduler.take_lock(edit self, task: u16, lock: Int, mode: LockMode)
   @lines[lock].push(edit @records, task)
 }
 
+internal fn Scheduler.release_lock(edit self, task: u16) fails Fault {
+  if @has_spawned() or not @owns_lock(task) { fail :cannot_release_lock }
+  @pass_lock_on(task)
+}
+
 // A lock goes straight to the task that has waited longest, if that can have it now.
 fn Scheduler.pass_lock_on(edit self, holder: u16) {
   @serve(@locks.release(holder, @records[holder].parent))

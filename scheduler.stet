@@ -60,6 +60,7 @@ pub type Fault =
   | buffer_is_busy
   | no_such_lock
   | out_of_order
+  | cannot_release_lock
 
 Fault is Shown {
   fn text(self) -> Text {
@@ -75,6 +76,8 @@ Fault is Shown {
       :buffer_is_busy => "a step used a buffer that's busy with another task's read or program"
       :no_such_lock => "a step named a lock that isn't below Limits.locks"
       :out_of_order => "a step asked for a lock out of order"
+      :cannot_release_lock =>
+        "a step released a lock, and its task has none of its own or has spawned"
     }
   }
 }

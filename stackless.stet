@@ -198,6 +198,14 @@ pub fn Task.release_buffer(edit self) fails Fault {
   @scheduler.release_buffer(@scheduler.running)
 }
 
+// Gives up the task's own lock before the task ends, and keeps any buffer. It fails once the step
+// has spawned, since the children work under that lock.
+pub fn Task.release_lock(edit self) fails Fault {
+  claim never panics
+
+  @scheduler.release_lock(@scheduler.running)
+}
+
 // Whether an abort took the task out of line, so that it never got the buffer that it waited for,
 // or its transfer never started. Only a cleanup can see this be true. It isn't a failure, and it
 // doesn't pass to a parent.

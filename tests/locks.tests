@@ -139,3 +139,69 @@ test "an end wakes the buffer's waiter, then the lock's, and then the parent" {
   expect rig.times() == [3060, 3000, 3060, 3060]
   expect rig.drive.trail == ["3.0 erases", "2.0 erases", "0.0 erases"]
 }
+
+fn unlock(edit _drive: Drive, edit task: Task) -> Next {
+  task.release_lock()
+  :go_on
+}
+
+fn read_own_channel(edit _drive: Drive, edit task: Task) -> Next { :read(task.command, 0) }
+
+fn unlock_and_program(edit _drive: Drive, edit task: Task) -> Next {
+  task.release_lock()
+  :program(task.command, 1)
+}
+
+test "a step can give up its lock early, and keep its buffer" {
+  var table = StepTable<Drive>.new()
+  move =
+    routine(edit table, [lock(0, :exclusive), take_buffer, read_own_channel, unlock_and_program])
+  var rig = LockRig.new(table, [move, move])
+  expect rig.times() == [660, 720]
+}
+
+fn start_over(edit _drive: Drive, edit task: Task) -> Next {
+  task.release_lock()
+  task.release_buffer()
+  :take_lock(0, :exclusive)
+}
+
+test "a task that has given up its lock and its buffer is bound only by its ancestors' locks" {
+  var table = StepTable<Drive>.new()
+  steps: List<Step<Drive>> = [lock(2, each(LockMode.all)), take_buffer, start_over]
+  child = routine(edit table, steps)
+  expect fault_of(table, steps) is none
+  expect fault_of(table, [lock(1, :shared), split(_, _, [child])]) == :out_of_order
+}
+
+fn spawn_and_unlock(edit drive: Drive, edit task: Task, child: Routine, catches: Bool) -> Next {
+  task.spawn(child, [1, 0, 0])
+  task.release_lock() catch fault {
+    if not catches { fail fault }
+    drive.trail.push(fault.name)
+  }
+
+  :join
+}
+
+test "a lock can't be given up by a task that has none of its own, or after a spawn" {
+  var table = StepTable<Drive>.new()
+  take_lock = lock(0, each(LockMode.all))
+  unlocker = routine(edit table, [unlock])
+  idler = routine(edit table, [])
+  expect fault_of(table, [unlock]) == :cannot_release_lock
+  expect fault_of(table, [take_lock, unlock, unlock]) == :cannot_release_lock
+  expect fault_of(table, [take_lock, split(_, _, [unlocker])]) == :cannot_release_lock
+  expect fault_of(table, [take_lock, spawn_and_unlock(_, _, idler, false)]) == :cannot_release_lock
+}
+
+test "a step that catches that failure still has its lock while its child works" {
+  var table = StepTable<Drive>.new()
+  child = routine(edit table, [erase])
+  parent = routine(edit table, [lock(0, :exclusive), spawn_and_unlock(_, _, child, true)])
+  other = locked_erase(edit table, 0, :shared)
+  var rig = LockRig.new(table, [parent, other])
+  expect rig.run(until: 100us) == [] and rig.held_and_waiting() == (1, 1)
+  expect rig.drive.trail == ["cannot_release_lock", "0.1 erases"]
+  expect rig.times() == [3000, 6000]
+}
