@@ -52,3 +52,10 @@ fn Scheduler.serve(edit self, lock: u16) {
 internal inline fn Scheduler.serve_backlog(edit self) {
   if @backlog.pop() is some(lock) { @serve(lock) }
 }
+
+// Those behind the task are left to the backlog, so none moves up before the abort is over.
+fn Scheduler.leave_line(edit self, task: u16) {
+  lock = @locks.withdraw(task, @records[task].parent)
+  @lines[lock].remove(edit @records, task)
+  @backlog.add(lock)
+}

@@ -48,3 +48,11 @@ internal fn Locks.release(edit self, task: u16, parent: u16) -> u16 {
   if @all[lock].holders == 0 { @held -= 1 }
   lock
 }
+
+// Returns the lock that the task waited for.
+internal fn Locks.withdraw(edit self, task: u16, parent: u16) -> u16 {
+  lock = @levels[task] - 1
+  @levels[task] = @levels[parent]
+  @waiters -= 1
+  lock
+}

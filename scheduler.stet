@@ -358,7 +358,7 @@ internal fn Scheduler.fault(edit self, fault: Fault) {
 }
 
 // Stops a command, and cancels those of its tasks that wait in a queue, so that they can end. It
-// frees nothing itself: a buffer is released only when its owner ends.
+// frees nothing itself: a buffer or a lock is released only when its owner ends.
 internal fn Scheduler.abort(edit self, id: Int) -> Bool {
   proved require @is_sound(), @running == no_task
   claim never panics
@@ -416,6 +416,7 @@ fn Scheduler.cancel_wait(edit self, task: u16) {
   claim every id, command in old @commands { @commands[id].stop == command.stop }
 
   match @records[task].status {
+    :awaiting_shared | :awaiting_exclusive => @leave_line(task)
     :awaiting_buffer => @leave_buffer_queue(task)
     :awaiting_read | :awaiting_program => {
       @busy.remove(task, @records[task].buffer)
@@ -424,7 +425,6 @@ fn Scheduler.cancel_wait(edit self, task: u16) {
     :awaiting_erase => @leave_channel(task)
     // The hardware can't be interrupted, and a parent has to outlast its children.
     :on_flash | :joining => return
-    :awaiting_shared | :awaiting_exclusive => return
     :not_waiting | :canceled => return
   }
 

@@ -206,9 +206,9 @@ pub fn Task.release_lock(edit self) fails Fault {
   @scheduler.release_lock(@scheduler.running)
 }
 
-// Whether an abort took the task out of line, so that it never got the buffer that it waited for,
-// or its transfer never started. Only a cleanup can see this be true. It isn't a failure, and it
-// doesn't pass to a parent.
+// Whether an abort took the task out of line, so that it never got the lock or the buffer that it
+// waited for, or its transfer never started. Only a cleanup can see this be true. It isn't a
+// failure, and it doesn't pass to a parent.
 pub fn Task.is_canceled(self) -> Bool {
   claim never panics
   claim result == @scheduler.is_canceled(@scheduler.running)
@@ -427,10 +427,10 @@ pub inline fn Kernel.dispatch(edit self, edit firmware: Firmware) -> Event {
 }
 
 // Stops a command, so that it runs no more steps and starts no more transfers. It completes once
-// the hardware has finished those that it had started, and keeps their buffers until then. One
-// that has faulted still completes as faulted. Returns false if no command with this id is in
-// flight. It takes time in proportion to the command's tasks, counting the children that have ended
-// but haven't been joined.
+// the hardware has finished those that it had started, and keeps their buffers and locks until
+// then. One that has faulted still completes as faulted. Returns false if no command with this id
+// is in flight. It takes time in proportion to the command's tasks, counting the children that have
+// ended but haven't been joined.
 pub fn Kernel.abort(edit self, id: Int) -> Bool {
   spec before = old @task.scheduler
 
