@@ -4,7 +4,7 @@ part of scheduler
 
 // A parent can't take or release a lock while it has children, so its level stays as they found it.
 fn Scheduler.owns_lock(self, task: u16) -> Bool {
-  @locks.levels[task] != @locks.levels[@records[task].parent]
+  not @lines.is_empty() and @locks.levels[task] != @locks.levels[@records[task].parent]
 }
 
 // The holder of a lock only ever depends on tasks that wait for a higher lock or for a buffer, and

@@ -24,7 +24,10 @@ internal fn Locks.allows(self, lock: u16, mode: LockMode) -> Bool {
   @all[lock].holders == 0 or (mode is :shared and @all[lock].mode is :shared)
 }
 
-internal fn Locks.inherit(edit self, task: u16, parent: u16) { @levels[task] = @levels[parent] }
+// With no locks every level stays 0, and it's quicker to leave them alone.
+internal fn Locks.inherit(edit self, task: u16, parent: u16) {
+  if not @all.is_empty() { @levels[task] = @levels[parent] }
+}
 
 internal fn Locks.ask(edit self, task: u16, lock: u16) {
   @levels[task] = lock + 1
