@@ -1,7 +1,7 @@
 // A slow, plain kernel, written from the rules. It keeps one list of tasks, and searches that for
 // everything that the real kernel links or counts. It uses only the package's data types.
 import stackless {
-  Fault, Limits, Next, Operation, Outcome, Refusal, Report, command_bytes, record_bytes,
+  Fault, Limits, LockMode, Next, Operation, Outcome, Refusal, Report, command_bytes, record_bytes,
 }
 
 pub type Release = keep | before_spawning | after_spawning
@@ -14,6 +14,7 @@ pub data Child { shape: Shape, declared: Size }
 pub data Plan {
   recovers: Bool = false,
   release: Release = :keep,
+  unlock: Release = :keep,
   spawns: List<Child> = [],
   jump: Int? = none,
   next: Next = :join,
@@ -34,7 +35,15 @@ pub data Turn {
 pub data Request { operation: Operation, channel: Int, page: u32, buffer: u16?, command: Int }
 pub type Effect = idle | ran | start(Request) | completed(Int, Outcome) | faulted(Int, Fault)
 
-type Wait = for_turn | for_children | for_buffer | for_channel(Request) | for_hardware(Request)
+pub data Hold { lock: Int, mode: LockMode }
+
+type Wait =
+  | for_turn
+  | for_children
+  | for_lock(Hold)
+  | for_buffer
+  | for_channel(Request)
+  | for_hardware(Request)
 
 type Job {
   name: Int,
@@ -46,6 +55,7 @@ type Job {
   wait: Wait = :for_turn,
   since: Int = 0,
   own_buffer: u16? = none,
+  own_lock: Hold? = none,
   has_failed: Bool = false,
   is_canceled: Bool = false,
 }
@@ -56,6 +66,8 @@ pub type Model {
   free_buffers: List<u16>,
   jobs: List<Job> = [],
   stops: Map<Int, Outcome> = Map(),
+  // The locks whose lines have lost a task. Each dispatch tries to hand out the first of these.
+  changed_lines: List<Int> = [],
   names: Int = 0,
   clock: Int = 0,
   peak_commands: Int = 0,
@@ -123,7 +135,12 @@ pub fn Model.submit(edit self, id: Int, shape: Shape, children: Size) -> Refusal
 }
 
 pub fn Model.dispatch(edit self, plan: Plan) -> (Turn?, Effect) {
-  name = @longest_waiting(wait => wait is :for_turn) else return (none, :idle)
+  if not @changed_lines.is_empty() { @hand_out_lock(@changed_lines.remove(0)) }
+  name = @longest_waiting(wait => wait is :for_turn) else {
+    expect not @jobs.any(job => job.wait is :for_lock(_) and @could_have_lock(job.name))
+    return (none, :idle)
+  }
+
   job = copy @job(name)
   Job { shape, position, has_failed, is_canceled, .. } = job
   turn = Turn {
@@ -156,6 +173,7 @@ fn Model.follow(edit self, name: Int, plan: Plan) -> Effect fails Fault {
   job = copy @job(name)
   if plan.recovers { @job(name).has_failed = false }
   if plan.release is :before_spawning { @release(name) }
+  if plan.unlock is :before_spawning { @unlock(name) }
   for at, child in plan.spawns {
     if child.shape.is_foreign { fail :no_such_routine }
     if plan.spawns[..=at].sum(each => 1 + each.declared) > job.declared { fail :too_many_children }
@@ -163,13 +181,14 @@ fn Model.follow(edit self, name: Int, plan: Plan) -> Effect fails Fault {
   }
 
   if plan.release is :after_spawning { @release(name) }
+  if plan.unlock is :after_spawning { @unlock(name) }
   if plan.jump is some(position) and not 0 <= position < job.shape.steps { fail :no_such_step }
   if @has_children(name) and plan.next is not :join { fail :not_joined }
   @job(name).position = plan.jump else job.position + 1
   match plan.next {
     :go_on => @set_wait(name, :for_turn)
     :join => @set_wait(name, if @has_children(name) { :for_children } else { :for_turn })
-    :take_lock(_, _) => panic("the random firmware takes no locks yet")
+    :take_lock(lock, mode) => @take_lock(name, Hold { lock, mode })
     :take_buffer => {
       if @has_buffer(name) { fail :second_buffer }
       if @limits.buffers == 0 { fail :no_buffer }
@@ -202,6 +221,52 @@ fn Model.hand_out_buffer(edit self) {
   name = @longest_waiting(wait => wait is :for_buffer) else return
   @job(name).own_buffer = @free_buffers.pop()
   @set_wait(name, :for_turn)
+}
+
+// The locks that a task and its ancestors hold.
+fn Model.locks_over(self, name: Int) -> List<Int> {
+  var locks = if @job(name).parent is some(parent) { @locks_over(parent) } else { List<Int>() }
+  if @job(name).own_lock is some(hold) { locks.push(hold.lock) }
+  locks
+}
+
+fn Model.take_lock(edit self, name: Int, hold: Hold) fails Fault {
+  if hold.lock < 0 or hold.lock >= @limits.locks { fail :no_such_lock }
+  if @job(name).own_lock is not none or @has_buffer(name) { fail :out_of_order }
+  if @locks_over(name).any(held => held >= hold.lock) { fail :out_of_order }
+  @set_wait(name, :for_lock(hold))
+  if @could_have_lock(name) { @give_lock(name) }
+}
+
+// The task is the first in its line, and no holder is in its way.
+fn Model.could_have_lock(self, name: Int) -> Bool {
+  :for_lock(wanted) = @job(name).wait else return false
+  holds = @jobs.filter_map(job => job.own_lock).filter(hold => hold.lock == wanted.lock)
+  @first_in_line(wanted.lock) == name
+    and holds.all(hold => hold.mode is :shared and wanted.mode is :shared)
+}
+
+fn Model.first_in_line(self, lock: Int) -> Int? {
+  @longest_waiting(wait => wait is :for_lock(hold) and hold.lock == lock)
+}
+
+fn Model.give_lock(edit self, name: Int) {
+  :for_lock(hold) = @job(name).wait else panic("task {name} wants no lock")
+  @job(name).own_lock = hold
+  @set_wait(name, :for_turn)
+}
+
+fn Model.hand_out_lock(edit self, lock: Int) {
+  if @first_in_line(lock) is some(name) and @could_have_lock(name) {
+    @give_lock(name)
+    @changed_lines.push_unique(lock)
+  }
+}
+
+fn Model.unlock(edit self, name: Int) fails Fault {
+  if @has_children(name) { fail :cannot_release_lock }
+  hold = @job(name).own_lock.take() else fail :cannot_release_lock
+  @hand_out_lock(hold.lock)
 }
 
 fn Model.request(edit self, name: Int, operation: Operation, channel: Int, page: u32) -> Effect
@@ -242,6 +307,7 @@ fn Model.end(edit self, name: Int) -> Effect {
   @jobs.retain(other => other.name != name)
   if job.own_buffer is some(buffer) { @free_buffers.push(buffer) }
   @hand_out_buffer()
+  if job.own_lock is some(hold) { @hand_out_lock(hold.lock) }
   parent = job.parent else {
     outcome: Outcome = if job.has_failed { :failed } else { :succeeded }
     return :completed(job.command, @stops.swap_remove(job.command) else outcome)
@@ -257,7 +323,8 @@ pub fn Model.abort(edit self, id: Int) -> Bool {
   if jobs.is_empty() { return false }
   if not @stops.has(id) { @stops[id] = :aborted }
   for job in jobs {
-    if job.wait is :for_buffer | :for_channel(_) {
+    if job.wait is :for_lock(hold) { @changed_lines.push_unique(hold.lock) }
+    if job.wait is :for_lock(_) | :for_buffer | :for_channel(_) {
       @job(job.name).is_canceled = true
       @set_wait(job.name, :for_turn)
     }
@@ -289,6 +356,8 @@ pub fn Model.report(edit self) -> Report {
     reserved_records: @reserved(),
     peak_reserved_records: @peak_reserved,
     free_buffers: @free_buffers.size,
+    held_locks: Set.of(@jobs.filter_map(job => job.own_lock?.lock)).size,
+    lock_waiters: @jobs.count(job => job.wait is :for_lock(_)),
     blocked_commands: blocked.size,
     blocked_bytes: blocked.sum(),
     peak_bytes_per_blocked_command: @peak_blocked,

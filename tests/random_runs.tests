@@ -2,10 +2,10 @@
 // Beside that comparison, the firmware and the hardware watch for harm without asking the model.
 import random
 import stackless {
-  Cleanup, Event, Fault, Kernel, Limits, Next, NoTransfer, Operation, Routine, StepTable, Task,
-  Transfer,
+  Cleanup, Event, Fault, Kernel, Limits, LockMode, Next, NoTransfer, Operation, Routine, StepTable,
+  Task, Transfer,
 }
-import ./model { Child, Effect, Model, Plan, Request, Shape, Turn }
+import ./model { Child, Effect, Hold, Model, Plan, Request, Shape, Turn }
 
 // A transfer that a step asked for, and that the hardware hasn't finished.
 data Order {
@@ -33,6 +33,9 @@ type Firmware {
   // The channels that steps use, and the first number that the kernel has no channel for.
   channels: List<Int>,
   channel_limit: Int,
+  // The same for the locks.
+  locks: List<Int>,
+  lock_limit: Int,
   // These are by a routine's number. The last is from another table.
   shapes: List<Shape> = [],
   routines: List<Routine> = [],
@@ -50,6 +53,12 @@ type Firmware {
   faulted: Set<u32> = Set(),
   // What was last written to each owner's buffer.
   contents: Map<u32, u64> = Map(),
+  // The lock that each task has asked for and not given up, and the ones that tasks are sure to
+  // hold.
+  asked: Map<u32, Hold> = Map(),
+  holds: Map<u32, Hold> = Map(),
+  // The tasks whose latest step asked for a lock.
+  awaiting_lock: Set<u32> = Set(),
   is_winding_down: Bool = false,
   harms: List<Text> = [],
 }
@@ -117,6 +126,50 @@ fn Firmware.choose_plan(edit self, has_buffer: Bool, steps: Int, position: Int) 
   plan
 }
 
+// The highest lock that a task's ancestors have asked for, or -1.
+fn Firmware.lock_above(self, name: u32) -> Int {
+  (parent, _) = @births.get(name) else return -1
+  @asked.get(parent)?.lock else @lock_above(parent)
+}
+
+// Has some plans take a lock or give one up, nearly always by the rules. Low locks are the
+// likeliest, so that lines form and children have some left.
+fn Firmware.add_locking(edit self, edit plan: Plan, name: u32, has_buffer: Bool) {
+  mode = @pick([LockMode.shared, :shared, :exclusive])
+  allowed = @locks.filter(lock => lock > @lock_above(name))
+  if @rng.chance(0.03) {
+    plan.unlock = @pick(model.Release.all)
+  } else if @rng.chance(0.03) {
+    plan.next = :take_lock(@pick(@locks + [-1, @lock_limit]), mode)
+  } else if @asked.has(name) {
+    if @rng.chance(0.2) { plan.unlock = :before_spawning }
+  } else if not has_buffer and not allowed.is_empty() and @rng.chance(0.7) {
+    plan.spawns = []
+    plan.next = :take_lock(if @rng.chance(0.7) { allowed[0] } else { @pick(allowed) }, mode)
+  }
+}
+
+// A task that has a turn after it asked for a lock holds it, unless it was canceled or faulted.
+fn Firmware.check_lock(edit self, task: Task, routine: Int) {
+  name = task.saved[0]
+  hold = @asked.get(name) else return
+  if task.is_canceled() or @faulted.has(name) { return }
+  for other, held in @holds {
+    if other != name and held.lock == hold.lock and (held.mode, hold.mode) != (:shared, :shared) {
+      @harms.push("tasks {name} and {other} both hold lock {hold.lock}")
+    }
+  }
+
+  // With no cleanup, a task could end unseen.
+  if @shapes[routine].has_cleanup { @holds[name] = hold }
+}
+
+// The task may have had its last turn.
+fn Firmware.forget(edit self, name: u32) {
+  _ = @parents.swap_remove(name)
+  _ = @holds.swap_remove(name)
+}
+
 // Each owner stamps its buffer with its name, so a buffer with two owners loses a stamp.
 fn check_in(edit firmware: Firmware, task: Task, routine: Int, is_cleanup: Bool) {
   [name, owner, is_new] = task.saved
@@ -137,6 +190,7 @@ fn check_in(edit firmware: Firmware, task: Task, routine: Int, is_cleanup: Bool)
   }
 
   firmware.turns.increment(name)
+  firmware.check_lock(task, routine)
   if firmware.parents.any((_, parent) => parent == name) {
     firmware.harms.push("task {name} resumed before its last child ended")
   }
@@ -173,16 +227,20 @@ fn improvise(edit firmware: Firmware, edit task: Task, routine: Int, position: I
     plan.next = :program(channel, page)
   }
 
+  if not firmware.locks.is_empty() { firmware.add_locking(edit plan, name, task.saved[1] != 0) }
   if firmware.is_winding_down { plan = Plan { ..plan, spawns: [], next: :done } }
   firmware.plan = plan
   if plan.recovers { task.has_failed = false }
   if plan.release is :before_spawning { release(edit task) }
+  if plan.unlock is :before_spawning { unlock(edit firmware, edit task) }
   spawn_children(edit firmware, edit task, plan.spawns)
   if plan.release is :after_spawning { release(edit task) }
+  if plan.unlock is :after_spawning { unlock(edit firmware, edit task) }
+  firmware.note_lock(name, plan.next)
   if plan.next is :take_buffer and task.saved[1] == 0 { task.saved = [name, name, 1] }
   if plan.jump is some(target) { task.go_to(target) }
   is_last = plan.jump is none and position == steps - 1
-  if is_last or plan.next is :done | :failed { _ = firmware.parents.swap_remove(name) }
+  if is_last or plan.next is :done | :failed { firmware.forget(name) }
   firmware.note_order(task, plan.next)
   plan.next
 }
@@ -192,6 +250,13 @@ fn Firmware.scribble(edit self, edit task: Task) {
   edit bytes = task.buffer() catch _ { return }
   bytes.store_le32(4, u32.wrap(@rng.next()))
   @contents[task.saved[1]] = bytes.load_le64(0)
+}
+
+fn Firmware.note_lock(edit self, name: u32, next: Next) {
+  _ = @awaiting_lock.swap_remove(name)
+  :take_lock(lock, mode) = next else return
+  @asked[name] = Hold { lock, mode }
+  @awaiting_lock.add(name)
 }
 
 fn Firmware.note_order(edit self, task: Task, next: Next) {
@@ -234,15 +299,25 @@ fn release(edit task: Task) {
   task.saved[1] = 0
 }
 
+fn unlock(edit firmware: Firmware, edit task: Task) {
+  task.release_lock()
+  _ = firmware.asked.swap_remove(task.saved[0])
+  _ = firmware.holds.swap_remove(task.saved[0])
+}
+
 fn clean_up(edit firmware: Firmware, task: Task, routine: Int) {
   check_in(edit firmware, task, routine, is_cleanup: true)
   [name, _, is_new] = task.saved
-  _ = firmware.parents.swap_remove(name)
+  firmware.forget(name)
 
   // A step that faulted never waited for what it asked for.
   lacks_buffer = is_new == 1 and (task.buffer().size catch _ { 0 }) == 0
   lacks_transfer = firmware.orders.swap_remove(name) is not none
-  if task.is_canceled() != ((lacks_buffer or lacks_transfer) and not firmware.faulted.has(name)) {
+  is_lacking = (lacks_buffer or lacks_transfer) and not firmware.faulted.has(name)
+
+  // Only the model knows whether a lock came before the abort. `check_lock` watches a task that's
+  // told that it did.
+  if task.is_canceled() != is_lacking and not firmware.awaiting_lock.has(name) {
     firmware.harms.push("task {name} was misled about its last wait")
   }
 }
@@ -346,6 +421,7 @@ fn Run.compare(edit self) {
 
 type Records = u16 where it <= 24
 type Buffers = u16 where it <= 3
+type LockCount = Int where 1 <= it <= 4
 
 // Spaces some numbers out, so that they're either also records' numbers or alike in their low bits.
 // Returns them with the limit that they're below.
@@ -354,13 +430,35 @@ fn spaced(edit rng: random.Rng, count: Int) -> (List<Int>, u16) {
   (List.filled_by(Size(count), at => at * gap), u16((count - 1) * gap + 1))
 }
 
-fn run_at_random(seed: u32, records: u16, buffers: u16, spread: Int = 3) {
+fn run_at_random(seed: u32, records: u16, buffers: u16, spread: Int = 3, lock_count: Int = 0) {
   var rng = random.stream(seed, 0)
   (ids, commands) = spaced(edit rng, 5)
   channel_count = rng.between(1, 6)
   (channels, channel_limit) = spaced(edit rng, channel_count)
-  limits = Limits { commands, records, buffers, buffer_size: 8, channels: channel_limit }
-  var firmware = Firmware { rng: random.stream(seed, 1), spread, channels, channel_limit }
+  (locks, lock_limit) = if lock_count == 0 {
+    (List<Int>(), u16(0))
+  } else {
+    spaced(edit rng, lock_count)
+  }
+
+  limits = Limits {
+    commands,
+    records,
+    buffers,
+    buffer_size: 8,
+    channels: channel_limit,
+    locks: lock_limit,
+  }
+
+  var firmware = Firmware {
+    rng: random.stream(seed, 1),
+    spread,
+    channels,
+    channel_limit,
+    locks,
+    lock_limit,
+  }
+
   table = firmware.build_table()
   var run = Run { kernel: Kernel.new(table, limits), firmware, model: Model.new(limits) }
 
@@ -392,6 +490,7 @@ fn run_at_random(seed: u32, records: u16, buffers: u16, spread: Int = 3) {
   report = run.kernel.report()
   expect run.in_flight.is_empty() and run.firmware.parents.is_empty()
   expect report.records == 0 and report.reserved_records == 0 and report.free_buffers == buffers
+  expect report.held_locks == 0 and report.lock_waiters == 0
 }
 
 test "the kernel agrees with the model at any size" (
@@ -411,4 +510,16 @@ test "the kernel agrees with the model while children split again and again" (
   buffers: Buffers,
 ) {
   run_at_random(seed, records: 64, buffers: 3 * buffers, spread: 8)
+}
+
+test "the kernel agrees with the model while commands compete for locks" {
+  run_at_random(u32(each(0..40)), records: 24, buffers: 2, lock_count: each(1, 3))
+}
+
+test "the kernel agrees with the model while children lock under their ancestors' locks" (
+  seed: u32,
+  buffers: Buffers,
+  lock_count: LockCount,
+) {
+  run_at_random(seed, records: 128, buffers, spread: 6, lock_count)
 }
