@@ -6,6 +6,9 @@
 pub const record_bytes = 36
 pub const command_bytes = 8
 
+// A lock's count of holders and their mode, the ends of its line, and its link in the backlog.
+pub const lock_bytes = 9
+
 // A command is blocked while all of its tasks wait for a lock, a buffer, a channel, the hardware or
 // their children. Its bytes are its entry and the records that it's using. Peaks are since the
 // kernel was made.

@@ -23,9 +23,10 @@ pub type Report = report.Report
 pub type Saved = records.Saved
 pub type Transfer = scheduler.Transfer
 
-// The memory that a kernel takes for each of Limits.records, and for each of Limits.commands.
+// The memory that a kernel takes for each of Limits.records, Limits.commands and Limits.locks.
 pub const record_bytes = report.record_bytes
 pub const command_bytes = report.command_bytes
+pub const lock_bytes = report.lock_bytes
 
 // What a task does after a step. Unless it ends, it resumes at the following step of its routine,
 // or where `go_to` said. A task that resumes after its last step is done.

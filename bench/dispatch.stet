@@ -19,6 +19,11 @@ fn count_join(edit tally: Tally, edit _task: Task) -> Next {
   :done
 }
 
+// There's only one lock, and one page in a thousand needs it exclusive.
+fn take_lock(edit _tally: Tally, edit task: Task) -> Next {
+  :take_lock(0, if task.saved[0] % 1000 == 0 { :exclusive } else { :shared })
+}
+
 fn take_buffer(edit _tally: Tally, edit _task: Task) -> Next { :take_buffer }
 
 fn read_page(edit _tally: Tally, edit task: Task) -> Next {
@@ -30,7 +35,7 @@ fn count_page(edit tally: Tally, edit _task: Task) -> Next {
   :done
 }
 
-data Load { commands: u16, children: u16, buffers: u16 }
+data Load { commands: u16, children: u16, buffers: u16, has_lock: Bool = false }
 
 data Wrong { what: Text }
 
@@ -40,7 +45,12 @@ Wrong is Shown {
 
 fn new_kernel(load: Load) -> (Kernel<Tally>, Routine) {
   var table = StepTable<Tally>.new()
-  child = table.routine([take_buffer, read_page, count_page])
+  child = if load.has_lock {
+    table.routine([take_lock, take_buffer, read_page, count_page])
+  } else {
+    table.routine([take_buffer, read_page, count_page])
+  }
+
   parent = table.routine([split(_, _, child), count_join])
   limits = Limits {
     commands: load.commands,
@@ -48,6 +58,7 @@ fn new_kernel(load: Load) -> (Kernel<Tally>, Routine) {
     buffers: load.buffers,
     buffer_size: 16,
     channels,
+    locks: u16(Int(load.has_lock)),
   }
 
   (Kernel.new(table, limits), parent)
@@ -89,8 +100,9 @@ fn time_dispatches(load: Load) -> F64 {
   if tally != Tally { pages: total * load.children, joins: total } { fail Wrong { what: "tally" } }
   if report.records != 0 or report.free_buffers != load.buffers { fail Wrong { what: "leftovers" } }
   if report.peak_records != Int(load.commands) * (1 + load.children) { fail Wrong { what: "peak" } }
+  lock = if load.has_lock { " and a lock" } else { "" }
   Console.print(
-    "{load.commands} commands of {load.children} children, {load.buffers} buffers: {nanoseconds.to_fixed(1)} ns a dispatch"
+    "{load.commands} commands of {load.children} children, {load.buffers} buffers{lock}: {nanoseconds.to_fixed(1)} ns a dispatch"
   )
 
   nanoseconds
@@ -125,6 +137,8 @@ fn main() {
     Load { commands: max_records / 5, children: 4, buffers: 128 },
     Load { commands: max_records / 2, children: 1, buffers: max_records },
     Load { commands: 1, children: max_records - 1, buffers: 1 },
+    Load { commands: max_records / 2, children: 1, buffers: 128, has_lock: true },
+    Load { commands: 1, children: max_records - 1, buffers: 128, has_lock: true },
   ] {
     // This leaves room for a busy machine. A dispatch that searched would be hundreds of times
     // slower.

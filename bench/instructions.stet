@@ -3,7 +3,7 @@
 //
 // Usage: instructions TASKS
 
-import stackless { Event, Kernel, Limits, Next, Routine, Step, StepTable, Task }
+import stackless { Event, Kernel, Limits, LockMode, Next, Routine, Step, StepTable, Task }
 
 fn counted_submit(edit kernel: Kernel<Int>, id: Int, routine: Routine, tasks: u16) {
   kernel.submit(id, routine, [u32(tasks - 1), 0, 0], children: tasks - 1)
@@ -43,6 +43,17 @@ fn release(edit _steps: Int, edit task: Task) -> Next {
   :go_on
 }
 
+fn unlock(edit _steps: Int, edit task: Task) -> Next {
+  task.release_lock()
+  :go_on
+}
+
+// Each group of commands has a lock. One of them asks for it exclusive, and the others shared.
+fn lock_in_groups(edit _steps: Int, edit task: Task, group: u16, writer: u16) -> Next {
+  mode: LockMode = if task.command % group == writer { :exclusive } else { :shared }
+  :take_lock(task.command / group, mode)
+}
+
 fn ask(edit steps: Int, edit _task: Task, next: Next) -> Next {
   steps += 1
   next
@@ -56,8 +67,15 @@ fn add_loads(edit table: StepTable<Int>, tasks: u16) -> List<(Routine, u16, u16)
   sharer = table.routine([take_buffer, split(_, _, table.routine([ask(_, _, :program(0, 0))]))])
   clasher = table.routine([take_buffer, split(_, _, table.routine([read]))])
   faulty = table.routine([take_buffer, read, take_buffer])
+  erase: Step<Int> = ask(_, _, :erase(1, 0))
+  locker = table.routine([ask(_, _, :take_lock(1, :exclusive)), take_buffer, read])
   var chain = reader
   for _ in 1..tasks { chain = table.routine([descend(_, _, chain)]) }
+  var locking_chain = locker
+  for _ in 1..tasks {
+    locking_chain = table.routine([descend(_, _, locking_chain)])
+  }
+
   [
     (reader, tasks, 1),
     (table.routine([split(_, _, reader)]), 1, tasks),
@@ -66,6 +84,12 @@ fn add_loads(edit table: StepTable<Int>, tasks: u16) -> List<(Routine, u16, u16)
     (sharer, 1, tasks),
     (clasher, 1, tasks),
     (chain, 1, tasks),
+    (locker, tasks, 1),
+    (table.routine([ask(_, _, :take_lock(0, :shared)), split(_, _, locker)]), 1, tasks),
+    (table.routine([lock_in_groups(_, _, tasks, 0), erase]), tasks, 1),
+    (table.routine([lock_in_groups(_, _, tasks, 1), erase, unlock]), tasks, 1),
+    (table.routine([lock_in_groups(_, _, 4, 1), erase]), tasks, 1),
+    (locking_chain, 1, tasks),
   ]
 }
 
@@ -73,17 +97,25 @@ fn settle(edit kernel: Kernel<Int>, edit steps: Int) {
   while counted_dispatch(edit kernel, edit steps) is not :idle {}
 }
 
-fn run(tasks: u16, buffers: u16, is_aborted: Bool) {
+fn run(tasks: u16, buffers: u16, aborted: [Int]) {
   var table = StepTable<Int>.new(), steps = 0
   loads = add_loads(edit table, tasks)
-  limits = Limits { commands: tasks, records: tasks, buffers, buffer_size: 1, channels: 2 }
+  limits = Limits {
+    commands: tasks,
+    records: tasks,
+    buffers,
+    buffer_size: 1,
+    channels: 2,
+    locks: tasks,
+  }
+
   var kernel = Kernel.new(table, limits)
   for (routine, commands, tasks_each) in loads {
+    // With nothing to abort, this would repeat another run.
+    if aborted.first() is some(first) and first >= commands { continue }
     for id in 0..commands { counted_submit(edit kernel, id, routine, tasks_each) }
     settle(edit kernel, edit steps)
-    if is_aborted {
-      for id in 0..commands { _ = kernel.abort(id) }
-    }
+    for id in aborted { _ = kernel.abort(id) }
 
     loop {
       settle(edit kernel, edit steps)
@@ -101,9 +133,13 @@ fn main() -> u8 {
     return 2
   }
 
+  // Aborting just the writers opens their lines to all of the readers behind them.
+  all = List.filled_by(tasks, id => Int(id))
+  writers = all.filter(id => id % 4 == 1)
+
   // With few buffers the tasks wait for those, and with many they wait for the channels.
   for buffers in [2, tasks] {
-    for is_aborted in [false, true] { run(tasks, buffers, is_aborted) }
+    for aborted in [List<Int>(), all, writers] { run(tasks, buffers, aborted) }
   }
 
   0

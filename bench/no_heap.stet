@@ -7,6 +7,7 @@ import stackless { Event, Kernel, Limits, Next, Routine, Saved, StepTable, Task,
 pub data Order {
   child: (Routine, Saved, Size)?,
   releases: Bool,
+  unlocks: Bool,
   reads_buffer: Bool,
   position: Int?,
   next: Next,
@@ -15,6 +16,7 @@ pub data Order {
 fn obey(edit order: Order, edit task: Task) -> Next {
   if order.child is some((routine, saved, children)) { task.spawn(routine, saved, children) }
   if order.releases { task.release_buffer() }
+  if order.unlocks { task.release_lock() }
   if order.position is some(position) { task.go_to(position) }
   if order.reads_buffer { _ = task.buffer().first() }
   order.next
@@ -61,6 +63,7 @@ fn main() {
   var order = Order {
     child: none,
     releases: false,
+    unlocks: false,
     reads_buffer: false,
     position: none,
     next: :erase(0, 0),

@@ -1,6 +1,6 @@
 // Checks the sizes that a kernel reports against the memory that this process really takes.
 
-import stackless { Kernel, Limits, StepTable, command_bytes, record_bytes }
+import stackless { Kernel, Limits, StepTable, command_bytes, lock_bytes, record_bytes }
 import unix { Process }
 
 // The system's count of a process's memory can be off by a few megabytes. With this many items that
@@ -32,7 +32,9 @@ fn main() -> u8 {
   _ = measure(edit kept, Limits { commands: count, records: 0 })
   per_command = measure(edit kept, Limits { commands: count, records: 0 })
   per_record = measure(edit kept, Limits { commands: 0, records: count })
+  per_lock = measure(edit kept, Limits { commands: 0, records: 0, locks: count })
   is_command_right = agrees("a command", per_command, command_bytes)
   is_record_right = agrees("a record", per_record, record_bytes)
-  if is_command_right and is_record_right { 0 } else { 1 }
+  is_lock_right = agrees("a lock", per_lock, lock_bytes)
+  if is_command_right and is_record_right and is_lock_right { 0 } else { 1 }
 }
