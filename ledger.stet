@@ -5,7 +5,8 @@
 // no queue, as a parent does for its children.
 internal spec type Place = nowhere | running | aside | queued(Int)
 
-// The numbers of the queues. A channel's is `channel_queues` plus its own.
+// The numbers of the queues. A channel's is `channel_queues` plus its own, and the locks' lines
+// come after those.
 internal const ready_queue = 0
 internal const buffer_queue = 1
 internal const channel_queues = 2
@@ -125,13 +126,13 @@ internal proof fn has_tasks(ledger: Ledger, command: Int) {
     == every job in ledger.jobs { job.command != command or job.place is :nowhere }
 }
 
-internal spec fn Ledger.new(records: Int, commands: Int, channels: Int) -> Ledger {
+internal spec fn Ledger.new(records: Int, commands: Int, channels: Int, locks: Int) -> Ledger {
   require 1 <= records <= 0x1_0000
   claim result.jobs.size == records
 
   Ledger {
     jobs: range_list(0, records).map(_ => Job {}),
-    queues: range_list(0, channel_queues + channels).map(_ => []),
+    queues: range_list(0, channel_queues + channels + locks).map(_ => []),
     tallies: range_list(0, commands).map(_ => Tally {}),
     totals: Totals {},
   }

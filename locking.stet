@@ -10,52 +10,186 @@ fn Scheduler.owns_lock(self, task: u16) -> Bool {
 // The holder of a lock only ever depends on tasks that wait for a higher lock or for a buffer, and
 // the holder of a buffer on neither. So the waiting always ends.
 internal fn Scheduler.take_lock(edit self, task: u16, lock: Int, mode: LockMode) fails Fault {
+  spec stake = Stake { lock, mode }
+
+  proved require @is_sound(), @runs_alone(task)
+  claim never panics
+  claim @is_sound(), @running == if succeeds { no_task } else { task }
+  claim if not 0 <= lock < @lines.size {
+    fails :no_such_lock
+  } else if (old self).is_in_order(task, lock) {
+    succeeds
+  } else {
+    fails :out_of_order
+  }
+
+  // A request passes no other, and waits only if it has to.
+  claim if fails {
+    identical(self, old self)
+  } else if (old self).line(lock) == [] and (old @locks).is_open(lock, mode) {
+    @lock_of(task) == stake and @ready_tasks() == (old self).ready_tasks() + [task]
+  } else {
+    @awaited_lock(task) == stake and @line(lock) == (old self).line(lock) + [task]
+  }
+
   if not 0 <= lock < @lines.size { fail :no_such_lock }
+  proof level_is_highest(@tree, @locks, task, lock)
   if @owns_lock(task) or lock < @locks.levels[task] or @records[task].buffer != no_buffer {
     fail :out_of_order
   }
 
-  @locks.ask(task, u16(lock))
+  proof allows_if_open(@locks, u16(lock), mode)
   if @lines[lock].first == no_task and @locks.allows(u16(lock), mode) {
-    @locks.grant(task, mode)
-    return @go_on(task)
+    @take_open_lock(task, u16(lock), mode)
+  } else {
+    @join_line(task, u16(lock), mode)
   }
+}
 
+fn Scheduler.take_open_lock(edit self, task: u16, lock: u16, mode: LockMode) {
+  proved require @is_sound(),
+    @may_ask(task, lock),
+    @lines[lock].first == no_task,
+    @locks.allows(lock, mode)
+  claim never panics
+  claim @is_sound(), @running == no_task, disturbs_no_task(old self, self)
+  claim @lock_of(task) == Stake { lock, mode }, @ready_tasks() == (old self).ready_tasks() + [task]
+
+  proof childless(@tree, task)
+  @locks.ask(task, lock, mode)
+  @locks.grant(task, mode)
+  prove are_locks_ordered(@tree.nodes, @locks)
+  prove @do_waits_match()
+  prove @are_lines_served(except: -1)
+  @go_on(task)
+}
+
+fn Scheduler.join_line(edit self, task: u16, lock: u16, mode: LockMode) {
+  proved require @is_sound(), @may_ask(task, lock)
+  proved require @lines[lock].first != no_task or not @locks.allows(lock, mode)
+  claim never panics
+  claim @is_sound(), @running == no_task, disturbs_no_task(old self, self)
+  claim @awaited_lock(task) == Stake { lock, mode }, @line(lock) == (old self).line(lock) + [task]
+
+  proof childless(@tree, task)
+  prove every line in @lines { line.first != task }
   @suspend(task, awaiting_lock(mode))
   @lines[lock].push(edit @records, task)
+  @ledger = proof_only(@ledger.moved(task, :queued(@lock_queues() + lock)))
+  @locks.ask(task, lock, mode)
+  prove @is_linked()
+  prove @do_records_match()
+  prove @do_loans_match()
+  prove @do_waits_match()
+  prove @are_tasks_counted() and @are_totals_kept()
+  prove are_locks_ordered(@tree.nodes, @locks)
+  prove @are_lines_served(except: -1)
 }
 
 internal fn Scheduler.release_lock(edit self, task: u16) fails Fault {
+  proved require @is_sound(), task == @running
+  claim never panics
+  claim @is_sound(), @running == task
+  claim succeeds == ((old self).lock_of(task) is not none and old @spawned.children == 0)
+  claim if succeeds { @lock_of(task) is none } else { identical(self, old self) }
+  claim keeps_locks(old self, self, except: task)
+
   if @has_spawned() or not @owns_lock(task) { fail :cannot_release_lock }
   @pass_lock_on(task)
 }
 
 // A lock goes straight to the task that has waited longest, if that can have it now.
 fn Scheduler.pass_lock_on(edit self, holder: u16) {
+  proved require @is_sound(), @runs_alone(holder), @lock_of(holder) is not none
+  claim never panics
+  claim @is_sound(), @lock_of(holder) is none, keeps_locks(old self, self, except: holder)
+  claim keeps_transfers(old self, self), keeps_waits(old self, self)
+  claim leaves_hardware_alone(old self, self), @records[holder] == (old @records)[holder]
+  claim every task, record in old @records {
+    record.status.lock_mode is not none or @records[task].status == record.status
+  }
+
   @serve(@locks.release(holder, @records[holder].parent))
 }
 
 // Gives a lock to the first task in its line, if there's one and it can have it.
 fn Scheduler.serve(edit self, lock: u16) {
+  spec first = (old @lines)[lock].first
+
+  proved require @is_accounted_for(), @are_lines_served(except: lock), lock < @lines.size
+  proved require @spawned.children == 0
+  claim never panics
+  claim @is_sound()
+  claim keeps_transfers(old self, self), keeps_waits(old self, self)
+  claim keeps_locks(old self, self, except: -1), @lock_of(@running) == (old self).lock_of(@running)
+  claim leaves_hardware_alone(old self, self)
+  claim @running == no_task or @records[@running] == (old @records)[@running]
+  claim if (old self).can_move_up(lock) {
+    (old self).line(lock) == [first] + @line(lock)
+      and @locks.holds == (old @locks.holds).with_item_at(first, (old self).awaited_lock(first))
+      and @ready_tasks() == (old self).ready_tasks() + [first]
+      and keeps_statuses(old self, self, except: first)
+      and @backlog.queued.size <= old @backlog.queued.size + 1
+  } else {
+    identical(self, old self)
+  }
+
   task = @lines[lock].first
   mode = @records[task].status.lock_mode else return
   if not @locks.allows(lock, mode) { return }
   _ = @lines[lock].pop(@records)
+  @ledger = proof_only(@ledger.taken(@lock_queues() + lock, at: 0))
   @locks.grant(task, mode)
   @wake(task)
   @backlog.add(lock)
+  prove @is_linked()
+  prove @do_records_match()
+  prove @do_loans_match()
+  prove @do_waits_match()
+  prove @are_tasks_counted() and @are_totals_kept()
+  prove are_locks_ordered(@tree.nodes, @locks)
+  prove @are_lines_served(except: -1)
 }
 
 // Each dispatch starts by serving one lock of the backlog, so that any number of shared requests
 // get in, and no dispatch is long. A lock only joins the backlog as a task is made ready, so there
 // are enough dispatches for all of them before the next idle one.
 internal inline fn Scheduler.serve_backlog(edit self) {
+  proved require @is_sound(), @running == no_task
+  claim never panics
+  claim @is_sound(), @running == no_task, @is_backlog_ahead()
+  claim (@ready_tasks() == []) == ((old self).ready_tasks() == [])
+
   if @backlog.pop() is some(lock) { @serve(lock) }
 }
 
 // Those behind the task are left to the backlog, so none moves up before the abort is over.
-fn Scheduler.leave_line(edit self, task: u16) {
+fn Scheduler.cancel_lock_wait(edit self, task: u16) {
+  proved require @is_sound(), @running == no_task, @awaited_lock(task) is not none
+  claim never panics
+  claim @is_sound(), @running == no_task, @is_canceled(task)
+  claim leaves_hardware_alone(old self, self), keeps_transfers(old self, self)
+  claim keeps_statuses(old self, self, except: task), @locks.holds == old @locks.holds
+  claim every id, command in old @commands { @commands[id].stop == command.stop }
+
+  proof childless(@tree, task)
   lock = @locks.withdraw(task, @records[task].parent)
-  @lines[lock].remove(edit @records, task)
+  prove are_locks_ordered(@tree.nodes, @locks)
   @backlog.add(lock)
+  @leave_line(task, lock)
+  prove @are_lines_served(except: -1)
+  @wake_canceled(task)
+  proof canceling_keeps_matches(old self, self, task)
+}
+
+fn Scheduler.leave_line(edit self, task: u16, lock: u16) {
+  proved require @is_linked(),
+    task < @records.size,
+    @ledger.jobs[task].place == :queued(@lock_queues() + lock)
+  claim never panics
+  claim @is_linked()
+  claim @ledger == (old @ledger).withdrawn(task), only_relinks(old self, self, except: -1)
+
+  @lines[lock].remove(edit @records, task)
+  @ledger = proof_only(@ledger.withdrawn(task))
 }

@@ -1,9 +1,12 @@
 // Counts the tasks that hold each lock, and knows which lock each task holds or waits for.
 
-import ./records { LockMode }
+import ./records { LockMode, no_task }
 
 // All of a lock's holders have it in the same mode.
 type Lock { holders: u16 = 0, mode: LockMode = :shared }
+
+// A task's own lock, which it holds or is in line for.
+internal spec data Stake { lock: Int, mode: LockMode }
 
 internal type Locks {
   internal readonly all: List<Lock>,
@@ -14,48 +17,169 @@ internal type Locks {
   // How many locks have a holder, and how many tasks are in line for one.
   internal readonly held: u16 = 0,
   internal readonly waiters: u16 = 0,
+  // What each task holds, and what each is in line for.
+  internal readonly holds: ProofOnly<List<Stake?>>,
+  internal readonly waits: ProofOnly<List<Stake?>>,
+}
+  claim 1 <= @levels.size <= 0x1_0000, @holds.size == @levels.size, @waits.size == @levels.size
+  claim @all.size <= 0xffff, @levels[no_task] == 0, @holds[no_task] is none, @waits[no_task] is none
+  claim do_stakes_fit(@all, @levels, @holds, @waits)
+  claim are_holders_counted(@all, @holds), are_totaled(@all, @waits, @held, @waiters)
+
+spec fn do_stakes_fit(all: [Lock], levels: [u16], holds: [Stake?], waits: [Stake?]) -> Bool {
+  opaque
+
+  holds.size == levels.size and waits.size == levels.size and every task, level in levels {
+    level <= all.size
+      and (if holds[task] is some(hold) {
+        level == hold.lock + 1 and all.get(hold.lock)?.mode == hold.mode
+      })
+      and (if waits[task] is some(wait) { level == wait.lock + 1 > 0 and holds[task] is none })
+  }
+}
+
+spec fn are_holders_counted(all: [Lock], holds: [Stake?]) -> Bool {
+  opaque
+
+  every number, lock in all {
+    lock.holders == holds.count(hold => hold?.lock == number)
+      and (lock.holders <= 1 or lock.mode is :shared)
+  }
+}
+
+spec fn are_totaled(all: [Lock], waits: [Stake?], held: Int, waiters: Int) -> Bool {
+  opaque
+
+  held == all.count(lock => lock.holders > 0) and waiters == waits.count(wait => wait is not none)
 }
 
 internal fn Locks.new(locks: u16, tasks: u16) -> Locks {
-  Locks { all: List.filled(locks, Lock {}), levels: List.filled(Int(tasks) + 1, u16(0)) }
+  Locks {
+    all: List.filled(locks, Lock {}),
+    levels: List.filled(Int(tasks) + 1, u16(0)),
+    holds: proof_only(range_list(0, tasks + 1).map(_ => none)),
+    waits: proof_only(range_list(0, tasks + 1).map(_ => none)),
+  }
 }
 
 internal fn Locks.allows(self, lock: u16, mode: LockMode) -> Bool {
+  proved require lock < @all.size
+
   @all[lock].holders == 0 or (mode is :shared and @all[lock].mode is :shared)
+}
+
+internal spec fn Locks.has_no_stake(self, task: Int) -> Bool {
+  no_task < task < @levels.size and @holds[task] is none and @waits[task] is none
 }
 
 // With no locks every level stays 0, and it's quicker to leave them alone.
 internal fn Locks.inherit(edit self, task: u16, parent: u16) {
+  proved require @has_no_stake(task), parent < @levels.size
+  claim never panics
+  claim @levels == (old @levels).with_item_at(task, (old @levels)[parent])
+
   if not @all.is_empty() { @levels[task] = @levels[parent] }
 }
 
-internal fn Locks.ask(edit self, task: u16, lock: u16) {
+internal fn Locks.ask(edit self, task: u16, lock: u16, mode: LockMode) {
+  proved require @has_no_stake(task), lock < @all.size
+  claim never panics
+
   @levels[task] = lock + 1
   @waiters += 1
+  @waits = proof_only(@waits.with_item_at(task, Stake { lock, mode }))
 }
 
 // Gives a task the lock that it has asked for.
 internal fn Locks.grant(edit self, task: u16, mode: LockMode) {
+  proved require task < @waits.size
+  proved require @waits[task] is some(wait)
+    and wait.mode == mode
+    and 0 <= wait.lock < @all.size
+    and @allows(u16(wait.lock), mode)
+  claim never panics
+  claim every number, lock in old @all {
+    (old @waits)[task]?.lock == number or @all[number] == lock
+  }
+
   edit lock = @all[@levels[task] - 1]
   if lock.holders == 0 { @held += 1 }
   lock.holders += 1
   lock.mode = mode
   @waiters -= 1
+  @holds = proof_only(@holds.with_item_at(task, @waits[task]))
+  @waits = proof_only(@waits.with_item_at(task, none))
 }
 
 // Returns the lock that the task held.
 internal fn Locks.release(edit self, task: u16, parent: u16) -> u16 {
+  proved require task < @holds.size, @holds[task] is not none, parent < @levels.size
+  claim never panics
+  claim (old @holds)[task]?.lock == result, result < @all.size
+
   lock = @levels[task] - 1
   @levels[task] = @levels[parent]
   @all[lock].holders -= 1
   if @all[lock].holders == 0 { @held -= 1 }
+  @holds = proof_only(@holds.with_item_at(task, none))
   lock
 }
 
 // Returns the lock that the task waited for.
 internal fn Locks.withdraw(edit self, task: u16, parent: u16) -> u16 {
+  proved require task < @waits.size, @waits[task] is not none, parent < @levels.size
+  claim never panics
+  claim (old @waits)[task]?.lock == result, result < @all.size
+
   lock = @levels[task] - 1
   @levels[task] = @levels[parent]
   @waiters -= 1
+  @waits = proof_only(@waits.with_item_at(task, none))
   lock
+}
+
+internal spec fn Locks.could_grant(self, task: Int, lock: Int) -> Bool {
+  0 <= task < @waits.size
+    and 0 <= lock < @all.size
+    and @waits[task] is some(wait)
+    and wait.lock == lock
+    and (@all[lock].holders == 0 or (wait.mode is :shared and @all[lock].mode is :shared))
+}
+
+// No holder of the lock is in the way of a task that wants it in this mode.
+internal spec fn Locks.is_open(self, lock: Int, mode: LockMode) -> Bool {
+  every each in @holds {
+    if each is some(hold) and hold.lock == lock { hold.mode is :shared and mode is :shared }
+  }
+}
+
+internal proof fn allows_if_open(locks: Locks, lock: u16, mode: LockMode) {
+  require lock < locks.all.size
+  claim locks.allows(lock, mode) == locks.is_open(lock, mode)
+}
+
+internal spec fn Locks.is_held(self, lock: Int) -> Bool {
+  any hold in @holds { hold?.lock == lock }
+}
+
+internal spec fn Locks.count_held(self) -> Int {
+  range_list(0, @all.size).count(lock => @is_held(lock))
+}
+
+internal proof fn totals_are_right(locks: Locks) {
+  claim locks.held == locks.count_held()
+  claim locks.waiters == locks.waits.count(wait => wait is not none)
+
+  prove every number, lock in locks.all { (lock.holders > 0) == locks.is_held(number) }
+}
+
+internal proof fn none_held(locks: Locks) {
+  require every hold in locks.holds { hold is none }
+  claim locks.held == 0
+}
+
+// While a task holds a lock exclusive, no other holds it.
+internal proof fn sole_writer(locks: Locks, writer: Int, lock: Int) {
+  require 0 <= writer < locks.holds.size, locks.holds[writer] == Stake { lock, mode: :exclusive }
+  claim every task, hold in locks.holds { task == writer or hold?.lock != lock }
 }

@@ -136,6 +136,7 @@ internal spec fn Scheduler.is_new(self, limits: Limits) -> Bool {
   @records.size - 1 == limits.records
     and @commands.size == limits.commands
     and @channels.size == limits.channels
+    and @lines.size == limits.locks
     and @buffers.free == @buffers.numbers.size == limits.buffers
     and @reserved == 0
 }
@@ -215,12 +216,15 @@ internal spec fn Scheduler.is_reported_by(self, report: Report) -> Bool {
     and report.blocked_bytes == blocked_commands * command_bytes + blocked_tasks * record_bytes
     and reserves_declarations(@tree.nodes, report.reserved_records)
     and report.free_buffers == @tree.owners.count(owner => owner == no_task)
+    and report.held_locks == @locks.count_held()
+    and report.lock_waiters == @locks.waits.count(wait => wait is not none)
 }
 
-// Whether a task is queued for a buffer or a channel, which it doesn't have yet.
+// Whether a task is queued for a lock, a buffer or a channel, which it doesn't have yet.
 spec fn Scheduler.awaits_turn(self, task: Int) -> Bool {
   @records.get(task) is some(record)
-    and record.status is :awaiting_buffer | :awaiting_read | :awaiting_program | :awaiting_erase
+    and record.status is :awaiting_shared | :awaiting_exclusive | :awaiting_buffer | :awaiting_read
+      | :awaiting_program | :awaiting_erase
 }
 
 internal spec fn Scheduler.is_canceled(self, task: Int) -> Bool {
@@ -233,15 +237,16 @@ spec fn keeps_statuses(before: Scheduler, after: Scheduler, except: Int) -> Bool
   }
 }
 
-// A task leaves its line only with the buffer or the channel that it waited for. None is canceled,
-// and one that was before still is, unless it has had its turn.
+// A task leaves its line only with the lock, the buffer or the channel that it waited for. None is
+// canceled, and one that was before still is, unless it has had its turn.
 internal spec fn keeps_waits(before: Scheduler, after: Scheduler) -> Bool {
   after.records.size == before.records.size and every task, record in before.records {
     Record { status, buffer, .. } = after.records[task]
     status == record.status or match record.status {
       :awaiting_buffer => status is :not_waiting and buffer != no_buffer
       :awaiting_read | :awaiting_program | :awaiting_erase => status is :on_flash
-      :awaiting_shared | :awaiting_exclusive => status is :not_waiting
+      :awaiting_shared | :awaiting_exclusive =>
+        status is :not_waiting and after.lock_of(task) == before.awaited_lock(task)
       :canceled => task == before.running or not before.is_live(task)
       :on_flash | :joining | :not_waiting => status is not :canceled
     }
@@ -254,8 +259,8 @@ spec fn stops_no_other(before: Scheduler, after: Scheduler, id: Int) -> Bool {
   }
 }
 
-// Each of the command's tasks that was in line for a buffer or a channel is canceled. No other task
-// has had its wait cut short or been canceled, and no other command has been stopped.
+// Each of the command's tasks that was in line for a lock, a buffer or a channel is canceled. No
+// other task has had its wait cut short or been canceled, and no other command has been stopped.
 internal spec fn has_stopped(before: Scheduler, after: Scheduler, id: Int) -> Bool {
   after.commands.get(id) is some(command)
     and command.stop == (before.stop_of(id) else :aborted)
@@ -274,6 +279,7 @@ internal spec fn Scheduler.is_done_or_awaits_hardware(self) -> Bool {
   (any channel in 0..@channels.size { @transfer_on(channel) is not none })
     or ((every task in 0..@records.size { not @is_live(task) })
       and @reserved == 0
+      and @locks.held == 0
       and @buffers.free == @buffers.numbers.size)
 }
 
@@ -287,10 +293,21 @@ proof fn no_deadlock(scheduler: Scheduler) {
 
     prove every task, node in scheduler.tree.nodes {
       if node.stage is :active {
-        scheduler.ledger.jobs[task].place == :queued(buffer_queue) and node.buffer == no_buffer
+        (scheduler.ledger.jobs[task].place == :queued(buffer_queue)
+            or scheduler.locks.waits[task] is not none)
+          and node.buffer == no_buffer
       }
     }
 
     has_holder(scheduler.tree)
+
+    // So every buffer is free, and only the locks are left to wait for.
+    prove scheduler.buffers.free == scheduler.buffers.numbers.size
+    awaited_locks_are_held(scheduler)
+    if scheduler.tree.nodes.find_where(node => node.is_live()) is some(task) {
+      not_all_await_locks(scheduler.tree, scheduler.locks, task)
+    }
+
+    none_held(scheduler.locks)
   }
 }

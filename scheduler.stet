@@ -1,11 +1,11 @@
 // Keeps the records of the tasks in flight, and decides which one runs next. It knows nothing of
 // what a step does, so it isn't generic, and its claims hold for any firmware.
 
-import ./backlog { Backlog }
+import ./backlog { Backlog, has_none }
 import ./blocked { Blocked, TaskCount }
 import ./busy { BusyBuffers, Loan, sole_reader }
 import ./ledger { Ledger, Tally, Totals, buffer_queue, channel_queues, has_tasks, ready_queue }
-import ./locks { Locks }
+import ./locks { Locks, Stake, allows_if_open, none_held, totals_are_right }
 import ./records {
   LockMode, Operation, ReadyQueue, Record, Saved, Status, WaitQueue, awaiting, awaiting_lock,
   no_buffer, no_task, unlink,
@@ -13,11 +13,11 @@ import ./records {
 import ./report { Report, command_bytes, record_bytes }
 import ./rings { Rings, Seat }
 import ./tree {
-  Tree, ends_last, has_child, has_holder, has_ring, owner_of, reserves_declarations, ring_of,
-  sole_holder, spare_is_free,
+  Node, Tree, childless, ends_last, has_child, has_holder, has_ring, owner_of, parent_is_older,
+  reserves_declarations, ring_of, sole_holder, spare_is_free,
 }
 
-part locking, rules, soundness
+part lock_rules, locking, rules, soundness
 
 // All of a kernel's memory is allocated from these when it's made. Records refer to each other by
 // 16-bit numbers, which is what keeps them small.
@@ -151,7 +151,7 @@ internal type Scheduler {
   buffers: Buffers,
   busy: BusyBuffers,
   channels: List<Channel>,
-  locks: Locks,
+  internal readonly locks: Locks,
   // The tasks that wait for each lock.
   lines: List<WaitQueue>,
   // The locks whose lines have lost a task since they were last served.
@@ -164,6 +164,7 @@ internal type Scheduler {
   // Only a request starts a transfer, and only an interrupt ends one or starts the next.
   claim every pub method except [request, finish_transfer] { keeps_transfers(old self, self) }
   claim every pub method except [abort] { keeps_waits(old self, self) }
+  claim every pub method except [release_lock, end] { keeps_locks(old self, self, except: -1) }
 
 internal fn Scheduler.new(limits: Limits) -> Scheduler {
   claim never panics
@@ -180,7 +181,9 @@ internal fn Scheduler.new(limits: Limits) -> Scheduler {
     locks: Locks.new(limits.locks, limits.records),
     lines: List.filled(limits.locks, WaitQueue()),
     backlog: Backlog.new(limits.locks),
-    ledger: proof_only(Ledger.new(limits.records + 1, limits.commands, limits.channels)),
+    ledger: proof_only(
+      Ledger.new(limits.records + 1, limits.commands, limits.channels, limits.locks)
+    ),
     tree: proof_only(Tree.new(limits.records + 1, limits.commands, limits.buffers)),
   }
 }
@@ -215,11 +218,20 @@ internal fn Scheduler.admit(edit self, id: Int, step: u16, saved: Saved, childre
   @counts.commands += 1
   @counts.peak_commands = max(@counts.peak_commands, @counts.commands)
   proof spare_is_free(@tree, no_task)
+  prove @rings.seating.seats[no_task] == Seat { ring: no_task, at: 0 }
+    and @rings.seating.sizes[no_task] > 1
   task = @rings.split_off(no_task)
   @tree = proof_only(@tree.admitted(task, id, children))
   @commands[id] = Command { tasks: TaskCount(1), newest: task }
   @counts.add_records(1)
   @create(task, Record { saved, step, command: u16(id), declared: u16(children) })
+  prove @do_records_match()
+  prove @does_tree_match()
+  prove @do_loans_match()
+  prove @do_waits_match()
+  prove are_locks_ordered(@tree.nodes, @locks)
+  prove @are_tasks_counted() and @are_totals_kept()
+  prove @are_lines_served(except: -1)
 }
 
 // What the running step has left of its task's declaration.
@@ -247,13 +259,21 @@ internal fn Scheduler.spawn(edit self, parent: u16, step: u16, saved: Saved, chi
   proof spare_is_free(@tree, parent)
   @tree = proof_only(@tree.spawned(@spawned.last, parent, children))
   @create(@spawned.last, Record { saved, step, command, parent, declared: u16(children), buffer })
+  prove @do_records_match()
+  prove @does_tree_match()
+  prove @do_loans_match()
+  prove @do_waits_match()
+  prove are_locks_ordered(@tree.nodes, @locks)
+  prove @are_tasks_counted() and @are_totals_kept()
+  prove @are_lines_served(except: -1)
 }
 
 internal fn Scheduler.has_spawned(self) -> Bool { @spawned.children > 0 }
 
 fn Scheduler.create(edit self, task: u16, record: Record) {
   proved require @is_linked(), 0 < task < @records.size, @ledger.jobs[task].place is :nowhere
-  proved require record.command < @commands.size
+  proved require record.command < @commands.size, record.parent < @records.size
+  proved require @locks.has_no_stake(task)
   claim never panics
   claim @is_linked()
 
@@ -265,16 +285,20 @@ fn Scheduler.create(edit self, task: u16, record: Record) {
 
 // Returns the task that has been ready the longest. The caller has to say what becomes of it.
 internal fn Scheduler.start_next(edit self) -> u16? {
-  proved require @is_sound(), @running == no_task
+  proved require @is_sound(), @running == no_task, @is_backlog_ahead()
   claim never panics
   claim @is_sound(), @running == (result else no_task), result != no_task
   claim (old self).ready_tasks() == if result is some(task) { [task] + @ready_tasks() } else { [] }
 
   // No task runs before its last child has ended.
   claim if result is some(task) { not @has_children(task) }
-  claim if result is none { @is_done_or_awaits_hardware() }
+  claim if result is none { @is_done_or_awaits_hardware() and @has_served_all() }
 
-  proof if @ready.last == no_task { no_deadlock(self) }
+  proof if @ready.last == no_task {
+    no_deadlock(self)
+    awaited_locks_are_held(self)
+  }
+
   task = try @ready.pop(edit @records)
   @running = task
   @ledger = proof_only(@ledger.taken(ready_queue, at: 0))
@@ -366,6 +390,9 @@ internal fn Scheduler.abort(edit self, id: Int) -> Bool {
   claim leaves_hardware_alone(old self, self), result == (old self).is_in_flight(id)
   claim if result { has_stopped(old self, self, id) } else { identical(self, old self) }
 
+  // No task loses a lock, and none moves up.
+  claim @locks.holds == old @locks.holds
+
   proof if 0 <= id < @commands.size {
     in_flight(@ledger, @tree, id)
     has_ring(@tree, id)
@@ -395,7 +422,7 @@ internal fn Scheduler.abort(edit self, id: Int) -> Bool {
     }
 
     invariant leaves_hardware_alone(old self, self), keeps_transfers(old self, self)
-    invariant stops_no_other(old self, self, id)
+    invariant stops_no_other(old self, self, id), @locks.holds == old @locks.holds
 
     task = @rings.after(task)
     @cancel_wait(task)
@@ -412,11 +439,11 @@ fn Scheduler.cancel_wait(edit self, task: u16) {
   claim leaves_hardware_alone(old self, self), keeps_transfers(old self, self)
   claim @records[task].status
     == if (old self).awaits_turn(task) { :canceled } else { (old @records)[task].status }
-  claim keeps_statuses(old self, self, except: task)
+  claim keeps_statuses(old self, self, except: task), @locks.holds == old @locks.holds
   claim every id, command in old @commands { @commands[id].stop == command.stop }
 
   match @records[task].status {
-    :awaiting_shared | :awaiting_exclusive => @leave_line(task)
+    :awaiting_shared | :awaiting_exclusive => return @cancel_lock_wait(task)
     :awaiting_buffer => @leave_buffer_queue(task)
     :awaiting_read | :awaiting_program => {
       @busy.remove(task, @records[task].buffer)
@@ -428,25 +455,22 @@ fn Scheduler.cancel_wait(edit self, task: u16) {
     :not_waiting | :canceled => return
   }
 
-  // The task is still counted as waiting, so waking it can't overflow a count.
-  prove @ledger.jobs[task] == ledger.Job { place: :aside, command: @records[task].command }
-  prove @are_tasks_counted() and @are_totals_kept()
+  @wake_canceled(task)
+  proof canceling_keeps_matches(old self, self, task)
+}
+
+fn Scheduler.wake_canceled(edit self, task: u16) {
+  proved require @is_linked(), @are_tasks_counted(), @are_totals_kept(), task < @records.size
+  proved require @running == no_task, @spawned.children == 0
+  proved require @ledger.jobs[task] == ledger.Job { place: :aside, command: @records[task].command }
+  claim never panics
+  claim @is_linked(), @are_tasks_counted(), @are_totals_kept(), @is_canceled(task)
+  claim @ledger == (old @ledger).moved(task, :queued(ready_queue))
+  claim only_relinks(old self, self, except: task)
+  claim every id, command in old @commands { @commands[id].stop == command.stop }
+
   @wake(task)
   @records[task].status = :canceled
-
-  // As one goal, these are too much for the prover in a program that imports the package.
-  prove keeps_statuses(old self, self, except: task)
-  prove @is_linked()
-  prove @do_records_match()
-  prove @are_tasks_counted() and @are_totals_kept()
-
-  // Just this task's loan has ended.
-  prove @busy.loans[task] is none
-  prove every other in 0..@records.size {
-    other == task or @loan_of(other) == (old self).loan_of(other)
-  }
-
-  prove @do_loans_match()
 }
 
 fn Scheduler.leave_buffer_queue(edit self, task: u16) {
@@ -455,6 +479,7 @@ fn Scheduler.leave_buffer_queue(edit self, task: u16) {
     @ledger.jobs[task].place == :queued(buffer_queue)
   claim never panics
   claim @is_linked()
+  claim @ledger == (old @ledger).withdrawn(task), only_relinks(old self, self, except: -1)
 
   @buffers.waiting.remove(edit @records, task)
   @ledger = proof_only(@ledger.withdrawn(task))
@@ -465,10 +490,11 @@ fn Scheduler.leave_buffer_queue(edit self, task: u16) {
 fn Scheduler.leave_channel(edit self, task: u16) {
   proved require @is_linked(), task < @records.size
   proved require @ledger.jobs[task].place is :queued(queue)
-    and queue >= channel_queues
+    and channel_queues <= queue < @lock_queues()
     and @ledger.queues[queue][0] != task
   claim never panics
-  claim @is_linked()
+  claim @is_linked(), keeps_channels(old self, self)
+  claim @ledger == (old @ledger).withdrawn(task), only_relinks(old self, self, except: -1)
 
   if edit @channels.get(@records[task].next) is some(channel) and channel.queue.last == task {
     channel.queue.remove_last(edit @records)
@@ -562,6 +588,9 @@ fn Scheduler.pass_on(edit self, owner: u16) {
     @records[owner].parent == (old @records)[owner].parent,
     @records[owner].command == (old @records)[owner].command
   claim keeps_transfers(old self, self), keeps_waits(old self, self)
+  claim every task, record in old @records {
+    record.status is :awaiting_buffer or @records[task].status == record.status
+  }
 
   // The hardware isn't using the buffer, since no other task has it.
   claim every channel in 0..@channels.size {
@@ -584,10 +613,24 @@ fn Scheduler.pass_on(edit self, owner: u16) {
     prove @do_records_match()
     prove @does_tree_match()
     prove @do_loans_match()
+    prove @do_waits_match()
+    prove are_locks_ordered(@tree.nodes, @locks)
     prove @are_tasks_counted() and @are_totals_kept()
+    prove is_free_stack_right(@buffers.numbers, @buffers.free, @tree.owners)
+    prove @are_joins_pending()
+    prove @backlog.queued.size <= @ledger.queues[ready_queue].size
+    prove @are_lines_served(except: -1)
+    prove @is_sound()
   } else {
     @buffers.numbers[@buffers.free] = buffer
     @buffers.free += 1
+    prove @is_linked()
+    prove @do_records_match()
+    prove @do_loans_match()
+    prove @do_waits_match()
+    prove are_locks_ordered(@tree.nodes, @locks)
+    prove is_free_stack_right(@buffers.numbers, @buffers.free, @tree.owners)
+    prove @is_sound()
   }
 }
 
@@ -636,7 +679,16 @@ internal fn Scheduler.request(
   is_idle = @channels[channel].queue.first == no_task
   @channels[channel].queue.push(edit @records, task, label: u16(channel))
   @ledger = proof_only(@ledger.moved(task, :queued(channel_queues + channel)))
-  if is_idle { @start_transfer(task, operation, u16(channel)) } else { none }
+  started: Transfer? = if is_idle { @start_transfer(task, operation, u16(channel)) } else { none }
+
+  // As one goal, these are too much for the prover.
+  prove keeps_statuses(old self, self, except: task)
+  prove @is_linked()
+  prove @do_records_match()
+  prove @do_loans_match()
+  prove @do_waits_match()
+  prove @are_tasks_counted() and @are_totals_kept()
+  started
 }
 
 fn Scheduler.start_transfer(edit self, task: u16, operation: Operation, channel: u16) -> Transfer {
@@ -679,6 +731,7 @@ internal fn Scheduler.finish_transfer(edit self, channel: Int, is_ok: Bool) -> T
   prove @is_linked()
   prove @do_records_match()
   prove @do_loans_match()
+  prove @do_waits_match()
   prove @are_tasks_counted() and @are_totals_kept()
   next
 }
@@ -698,10 +751,12 @@ internal inline fn Scheduler.end(edit self, task: u16, has_failed: Bool) -> Comp
   claim @is_sound(), @running == no_task
   claim @is_in_flight((old @records)[task].command) == (result is none)
   claim if result is some(completion) { completion.command == (old @records)[task].command }
+  claim keeps_locks(old self, self, except: task), @lock_of(task) is none
 
   parent = @records[task].parent
   if @owns_buffer(task) { @pass_on(task) }
   if @owns_lock(task) { @pass_lock_on(task) }
+  prove keeps_waits(old self, self)
   if parent == no_task { return @complete(task, has_failed) }
   @end_child(task, has_failed)
   none
@@ -713,7 +768,8 @@ fn Scheduler.end_child(edit self, task: u16, has_failed: Bool) {
   proved require @is_sound(),
     @runs_alone(task),
     @records[task].parent != no_task,
-    not @owns_buffer(task)
+    not @owns_buffer(task),
+    @lock_of(task) is none
   claim never panics
   claim @is_sound(), @running == no_task
   claim keeps_transfers(old self, self), keeps_statuses(old self, self, except: waiter)
@@ -748,7 +804,8 @@ fn Scheduler.leave_parent(edit self, task: u16, has_failed: Bool) {
   proved require @is_sound(),
     @runs_alone(task),
     @records[task].parent != no_task,
-    not @owns_buffer(task)
+    not @owns_buffer(task),
+    @lock_of(task) is none
   claim never panics
   claim @is_consistent() and @still_counts_task((old @records)[task].command)
   claim @running == no_task, keeps_transfers(old self, self)
@@ -803,10 +860,12 @@ fn Scheduler.complete(edit self, task: u16, has_failed: Bool) -> Completion {
   proved require @is_sound(),
     @runs_alone(task),
     @records[task].parent == no_task,
-    not @owns_buffer(task)
+    not @owns_buffer(task),
+    @lock_of(task) is none
   claim never panics
   claim @is_sound(), @running == no_task
   claim result.command == (old @records)[task].command, not @is_in_flight(result.command)
+  claim @records == old @records
 
   record = @records[task]
   proof ends_last(@tree, task, @rings.after(task))
@@ -833,6 +892,7 @@ internal fn Scheduler.report(self) -> Report {
   claim never panics
   claim @is_reported_by(result)
 
+  proof totals_are_right(@locks)
   peak = @counts.blocked.peak_records()
   Report {
     commands: @counts.commands,

@@ -5,7 +5,16 @@
 part of scheduler
 
 internal spec fn Scheduler.is_sound(self) -> Bool {
-  @is_consistent() and @are_tasks_counted() and @are_totals_kept() and @are_joins_pending()
+  @is_accounted_for() and @are_lines_served(except: -1)
+}
+
+// The part that holds even between a lock's release and the serving of its line.
+spec fn Scheduler.is_accounted_for(self) -> Bool {
+  @is_consistent()
+    and @are_tasks_counted()
+    and @are_totals_kept()
+    and @are_joins_pending()
+    and @backlog.queued.size <= @ledger.queues[ready_queue].size
 }
 
 // The part that holds even halfway through the end of a child.
@@ -15,6 +24,8 @@ spec fn Scheduler.is_consistent(self) -> Bool {
     and @do_records_match()
     and @does_tree_match()
     and @do_loans_match()
+    and @do_waits_match()
+    and are_locks_ordered(@tree.nodes, @locks)
     and is_free_stack_right(@buffers.numbers, @buffers.free, @tree.owners)
     and (@buffers.waiting.first == no_task or @buffers.free == 0 < @buffers.numbers.size)
 }
@@ -30,11 +41,17 @@ spec fn Scheduler.has_sizes(self) -> Bool {
     and @busy.uses.size == @buffers.numbers.size
     and @ledger.tallies.size == @commands.size
     and @tree.newest.size == @commands.size
-    and @ledger.queues.size == channel_queues + @channels.size
+    and @ledger.queues.size == @lock_queues() + @lines.size
+    and @locks.levels.size == @records.size
+    and @locks.all.size == @lines.size
+    and @backlog.next.size == @lines.size
     and @channels.size <= 0xffff
     and @commands.size <= 0xffff
     and @running < @records.size
 }
+
+// The number of the ledger's queue for lock 0.
+spec fn Scheduler.lock_queues(self) -> Int { channel_queues + @channels.size }
 
 spec fn has_ends(queue: WaitQueue, tasks: [u16]) -> Bool {
   if tasks.size == 0 {
@@ -42,6 +59,13 @@ spec fn has_ends(queue: WaitQueue, tasks: [u16]) -> Bool {
   } else {
     queue.first == tasks[0] and queue.last == tasks[tasks.size - 1]
   }
+}
+
+spec fn do_lines_match(lines: [WaitQueue], queues: [List<u16>], lock_queues: Int) -> Bool {
+  opaque
+
+  0 <= lock_queues <= queues.size - lines.size
+    and every lock, line in lines { has_ends(line, queues[lock_queues + lock]) }
 }
 
 // What `previous` and `next` mean for a task that's in a queue.
@@ -61,6 +85,7 @@ spec fn Scheduler.are_queues_linked(self) -> Bool {
       @records[no_task].next == ready[0] and @ready.last == ready[ready.size - 1]
     })
     and has_ends(@buffers.waiting, @ledger.queues[buffer_queue])
+    and do_lines_match(@lines, @ledger.queues, @lock_queues())
     and every number, channel in @channels {
       has_ends(channel.queue, @ledger.queues[channel_queues + number])
         and (channel.queue.last == no_task or @records[channel.queue.last].next == number)
@@ -126,6 +151,8 @@ spec fn Scheduler.do_records_match(self) -> Bool {
         :queued(queue) if queue == ready_queue => record.status is :not_waiting | :canceled
         :queued(queue) if queue == buffer_queue =>
           record.status is :awaiting_buffer and record.buffer == no_buffer
+        :queued(queue) if queue >= @lock_queues() =>
+          record.status.lock_mode is not none and record.buffer == no_buffer
         :queued(queue) => is_on_channel(record, task, @channels[queue - channel_queues])
       }
   }
@@ -156,6 +183,57 @@ spec fn Scheduler.does_tree_match(self) -> Bool {
 
 spec fn Scheduler.do_loans_match(self) -> Bool {
   every task, loan in @busy.loans { loan == @loan_of(task) }
+}
+
+spec fn Scheduler.do_waits_match(self) -> Bool {
+  are_waiters_in_line(@locks.waits, @records, @ledger.jobs, @lock_queues())
+}
+
+spec fn are_waiters_in_line(
+  waits: [Stake?],
+  records: [Record],
+  jobs: [ledger.Job],
+  lock_queues: Int,
+) -> Bool {
+  opaque
+
+  records.size == waits.size and jobs.size == waits.size and every task, each in waits {
+    records[task].status.lock_mode == each?.mode
+      and if each is some(wait) { jobs[task].place == :queued(lock_queues + wait.lock) }
+  }
+}
+
+// A task is above its parent's level if it holds or awaits a lock, and otherwise it's at that
+// level.
+spec fn are_locks_ordered(nodes: [Node], locks: Locks) -> Bool {
+  opaque
+
+  nodes.size == locks.levels.size and every task, node in nodes {
+    0 <= node.parent < nodes.size
+      and if locks.holds[task] is none and locks.waits[task] is none {
+        not node.is_live() or locks.levels[task] == locks.levels[node.parent]
+      } else {
+        node.is_live() and locks.levels[task] > locks.levels[node.parent]
+      }
+  }
+}
+
+// If the first task in a line could have its lock, then that lock is in the backlog.
+spec fn Scheduler.are_lines_served(self, except: Int) -> Bool {
+  are_open_lines_queued(@lines, @locks, @backlog, except)
+}
+
+spec fn are_open_lines_queued(
+  lines: [WaitQueue],
+  locks: Locks,
+  backlog: Backlog,
+  except: Int,
+) -> Bool {
+  opaque
+
+  every lock, line in lines {
+    lock == except or backlog.has(lock) or not locks.could_grant(line.first, lock)
+  }
 }
 
 // The stack has each buffer that has no owner, once.
@@ -193,4 +271,47 @@ spec fn Scheduler.is_unqueued(self, task: u16) -> Bool {
 // The running task has no children, and so is free to wait or to end.
 internal spec fn Scheduler.runs_alone(self, task: u16) -> Bool {
   task != no_task and task == @running and @spawned.children == 0
+}
+
+// The records are as they were, but for the links of the queued tasks and for one task's status.
+spec fn only_relinks(before: Scheduler, after: Scheduler, except: Int) -> Bool {
+  after.records.size == before.records.size and every task, record in before.records {
+    Record { previous, next, status, .. } = after.records[task]
+    after.records[task] == Record { ..record, previous, next, status }
+      and (task == except or status == record.status)
+      and (task == except
+        or before.ledger.jobs.get(task)?.place != :aside
+        or (previous == record.previous and next == record.next))
+  }
+}
+
+spec fn keeps_channels(before: Scheduler, after: Scheduler) -> Bool {
+  after.channels.size == before.channels.size and every number, channel in before.channels {
+    after.channels[number].queue.first == channel.queue.first
+      and after.channels[number].operation == channel.operation
+  }
+}
+
+// This is too much for the prover where it can also see how the links were changed.
+proof fn canceling_keeps_matches(before: Scheduler, after: Scheduler, task: u16) {
+  require before.has_sizes(), after.has_sizes(), task < before.records.size
+  require before.do_records_match(), before.do_loans_match(), before.do_waits_match()
+  require before.awaits_turn(task), after.is_canceled(task)
+  require only_relinks(before, after, except: task), keeps_channels(before, after)
+  require after.running == before.running, after.tree.nodes == before.tree.nodes
+  require every other, job in before.ledger.jobs {
+    if other == task {
+      after.ledger.jobs[task] == ledger.Job { ..job, place: :queued(ready_queue) }
+        and after.busy.loans[task] is none
+        and after.locks.waits[task] is none
+    } else {
+      after.ledger.jobs[other] == job
+        and after.busy.loans[other] == before.busy.loans[other]
+        and after.locks.waits[other] == before.locks.waits[other]
+    }
+  }
+
+  claim after.do_records_match()
+  claim after.do_loans_match()
+  claim after.do_waits_match()
 }

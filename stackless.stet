@@ -7,8 +7,8 @@ import fnv
 import ./records { no_task }
 import ./report
 import ./scheduler {
-  Scheduler, has_admitted, has_spawned_child, has_stopped, keeps_other_transfers, keeps_transfers,
-  keeps_waits, leaves_hardware_alone,
+  Scheduler, has_admitted, has_spawned_child, has_stopped, keeps_locks, keeps_other_transfers,
+  keeps_transfers, keeps_waits, leaves_hardware_alone,
 }
 
 pub type Completion = scheduler.Completion
@@ -138,6 +138,9 @@ pub unique type Task {
   // Nothing that a step does to its task can disturb a transfer.
   claim every pub method except [buffer] { keeps_transfers(old @scheduler, @scheduler) }
   claim every pub method except [buffer] { identical(@memory, old @memory) }
+  claim every pub method except [buffer, release_lock] {
+    keeps_locks(old @scheduler, @scheduler, except: -1)
+  }
 
 type BufferMemory { bytes: List<u8>, buffer_size: u32 }
 
@@ -203,6 +206,7 @@ pub fn Task.release_buffer(edit self) fails Fault {
 // has spawned, since the children work under that lock.
 pub fn Task.release_lock(edit self) fails Fault {
   claim never panics
+  claim keeps_locks(old @scheduler, @scheduler, except: @scheduler.running)
 
   @scheduler.release_lock(@scheduler.running)
 }
@@ -250,6 +254,13 @@ inline fn Task.carry_out(edit self, record: u16, next: Next) -> Event fails Faul
   claim if succeeds and result is :completed(completion) {
     not @scheduler.is_in_flight(completion.command)
   }
+
+  // Only a task that ends loses its lock.
+  claim keeps_locks(
+    old @scheduler,
+    @scheduler,
+    except: if succeeds and next is :done | :failed { record } else { -1 },
+  )
 
   // The caller is told when a command's first task ends.
   claim if succeeds {
@@ -301,7 +312,7 @@ fn Task.fault(edit self, record: u16, fault: Fault) -> Event {
   proved require @is_running(record)
   claim never panics
   claim @scheduler.running == no_task, keeps_transfers(old @scheduler, @scheduler)
-  claim keeps_waits(old @scheduler, @scheduler)
+  claim keeps_waits(old @scheduler, @scheduler), keeps_locks(old @scheduler, @scheduler, except: -1)
   claim result == :faulted(id, fault), @scheduler.stop_of(id) == :faulted(fault)
 
   @save(record)
@@ -413,6 +424,7 @@ inline fn Entry.run(
 pub inline fn Kernel.dispatch(edit self, edit firmware: Firmware) -> Event {
   claim (result is :idle) == ((old @task.scheduler).ready_tasks() == [])
   claim if result is :idle { @task.scheduler.is_done_or_awaits_hardware() }
+  claim if result is :idle { @task.scheduler.has_served_all() }
   claim if result is :completed(completion) { not @task.scheduler.is_in_flight(completion.command) }
   claim if result is :start(transfer) { @task.scheduler.transfer_on(transfer.channel) == transfer }
   claim if result is :faulted(id, fault) { @task.scheduler.stop_of(id) == :faulted(fault) }
@@ -439,6 +451,7 @@ pub fn Kernel.abort(edit self, id: Int) -> Bool {
   claim result == before.is_in_flight(id)
   claim if result { has_stopped(before, @task.scheduler, id) } else { identical(@task, old @task) }
   claim leaves_hardware_alone(before, @task.scheduler), keeps_transfers(before, @task.scheduler)
+  claim @task.scheduler.locks.holds == before.locks.holds
 
   @task.scheduler.abort(id)
 }

@@ -508,7 +508,7 @@ internal spec fn Tree.completed(self, task: Int) -> Tree {
   }
 }
 
-proof fn childless(tree: Tree, task: Int) {
+internal proof fn childless(tree: Tree, task: Int) {
   require 0 < task < tree.nodes.size, tree.nodes[task].children == 0
   claim every child in tree.nodes { not child.is_live() or child.parent != task }
   claim lent_by(tree.nodes, task) == 0
@@ -566,12 +566,12 @@ internal proof fn has_ring(tree: Tree, command: Int) {
 }
 
 // A number that's smaller for a parent than for its live children.
-spec fn Tree.rank(self, task: Int) -> Int {
+internal spec fn Tree.rank(self, task: Int) -> Int {
   seat = @seating.seats.get(task) else return 0
   if seat.ring == no_task { @nodes.size } else { seat.at }
 }
 
-proof fn parent_is_older(tree: Tree, task: Int) {
+internal proof fn parent_is_older(tree: Tree, task: Int) {
   spec parent = tree.nodes[task].parent
 
   require 0 <= task < tree.nodes.size and tree.nodes[task].is_live() and parent != no_task

@@ -136,10 +136,11 @@ fn main() -> u8 {
   // Aborting just the writers opens their lines to all of the readers behind them.
   all = List.filled_by(tasks, id => Int(id))
   writers = all.filter(id => id % 4 == 1)
+  aborts = [List<Int>(), all, writers]
 
   // With few buffers the tasks wait for those, and with many they wait for the channels.
   for buffers in [2, tasks] {
-    for aborted in [List<Int>(), all, writers] { run(tasks, buffers, aborted) }
+    for aborted in aborts { run(tasks, buffers, aborted) }
   }
 
   0

@@ -1,0 +1,147 @@
+// The words that the claims about locks are written in, and what follows for the locks from a
+// scheduler's being sound.
+
+part of scheduler
+
+// The task's own lock, once it has been given that.
+internal spec fn Scheduler.lock_of(self, task: Int) -> Stake? {
+  if 0 <= task < @locks.holds.size { @locks.holds[task] } else { none }
+}
+
+spec fn Scheduler.awaited_lock(self, task: Int) -> Stake? {
+  if 0 <= task < @locks.waits.size { @locks.waits[task] } else { none }
+}
+
+// The tasks that wait for a lock, in the order that they asked.
+spec fn Scheduler.line(self, lock: Int) -> [u16] {
+  @ledger.queues.get(@lock_queues() + lock) else []
+}
+
+// Each task but one still holds any lock that it did, in the same mode.
+internal spec fn keeps_locks(before: Scheduler, after: Scheduler, except: Int) -> Bool {
+  after.locks.holds.size == before.locks.holds.size and every task, hold in before.locks.holds {
+    task == except or hold is none or after.locks.holds[task] == hold
+  }
+}
+
+spec fn disturbs_no_task(before: Scheduler, after: Scheduler) -> Bool {
+  keeps_transfers(before, after)
+    and keeps_waits(before, after)
+    and keeps_locks(before, after, except: -1)
+}
+
+// The running task has passed the checks of `take_lock`.
+spec fn Scheduler.may_ask(self, task: u16, lock: u16) -> Bool {
+  @runs_alone(task)
+    and @locks.has_no_stake(task)
+    and @locks.levels[task] <= lock < @lines.size
+    and @records.get(task)?.buffer == no_buffer
+}
+
+// The first task in a lock's line could have that lock now.
+spec fn Scheduler.can_move_up(self, lock: Int) -> Bool {
+  @lines.get(lock) is some(line) and @locks.could_grant(line.first, lock)
+}
+
+internal spec fn Scheduler.has_served_all(self) -> Bool {
+  every lock in 0..@lines.size { not @can_move_up(lock) }
+}
+
+// The backlog can spare one of the ready tasks.
+internal spec fn Scheduler.is_backlog_ahead(self) -> Bool {
+  @backlog.queued.size == 0 or @backlog.queued.size < @ready_tasks().size
+}
+
+// The task has no buffer, and no lock but its ancestors', which are all lower than this one.
+spec fn Scheduler.is_in_order(self, task: Int, lock: Int) -> Bool {
+  @records.get(task)?.buffer == no_buffer
+    and @lock_of(task) is none
+    and is_above_ancestors(@tree, @locks, task, lock)
+}
+
+spec fn is_above_ancestors(tree: Tree, locks: Locks, task: Int, lock: Int) -> Bool {
+  opaque
+
+  every holder, each in locks.holds {
+    if each is some(hold) and tree.descends_from(task, holder) { hold.lock < lock }
+  }
+}
+
+// A task's level stands for all the locks that it and its ancestors hold.
+proof fn level_is_highest(tree: Tree, locks: Locks, task: Int, lock: Int) {
+  require are_locks_ordered(tree.nodes, locks), tree.nodes.size == locks.levels.size, lock >= 0
+  require 0 <= task < tree.nodes.size, tree.nodes[task].is_live(), locks.waits[task] is none
+  require every other, node in tree.nodes { node.children == 0 or locks.waits[other] is none }
+  decreases tree.rank(task)
+
+  claim (lock >= locks.levels[task]) == is_above_ancestors(tree, locks, task, lock)
+
+  parent = tree.nodes[task].parent
+  unfold is_above_ancestors(tree, locks, task, lock)
+  if parent != no_task {
+    parent_is_older(tree, task)
+    has_child(tree, parent)
+    level_is_highest(tree, locks, parent, lock)
+    unfold is_above_ancestors(tree, locks, parent, lock)
+    prove every holder in 0..tree.nodes.size {
+      tree.descends_from(task, holder) == (holder == task or tree.descends_from(parent, holder))
+    }
+  } else {
+    prove every holder in 0..tree.nodes.size {
+      tree.descends_from(task, holder) == (holder == task)
+    }
+  }
+}
+
+// With no task ready, each line's first task has a holder in its way.
+proof fn awaited_locks_are_held(scheduler: Scheduler) {
+  require scheduler.is_sound(), scheduler.ready_tasks() == []
+  claim scheduler.has_served_all()
+  claim every each in scheduler.locks.waits {
+    if each is some(wait) { scheduler.locks.is_held(wait.lock) }
+  }
+
+  has_none(scheduler.backlog)
+  prove scheduler.has_served_all()
+  prove every lock, line in scheduler.lines {
+    if line.first != no_task { scheduler.locks.is_held(lock) }
+  } by {
+    prove scheduler.awaited_lock(line.first)?.lock == lock
+    prove not scheduler.can_move_up(lock)
+    allows_if_open(scheduler.locks, u16(lock), :exclusive)
+  }
+}
+
+// If every task were joining or in line for a lock that's held, then there'd be no end to going
+// from a parent to its child, and from a waiter to its lock's holder. But that only ever leads to a
+// higher lock, or further down a tree.
+proof fn not_all_await_locks(tree: Tree, locks: Locks, task: Int) {
+  require are_locks_ordered(tree.nodes, locks), tree.nodes.size == locks.levels.size
+  require 0 <= task < tree.nodes.size
+  require every node in tree.nodes { node.stage is not :joining or node.children > 0 }
+  require every other, node in tree.nodes {
+    (node.stage is :active) == (locks.waits[other] is not none)
+  }
+
+  require every each in locks.waits {
+    if each is some(wait) { locks.is_held(wait.lock) }
+  }
+
+  decreases (0xffff - locks.levels[task]) * 0x2_0000
+    + if locks.waits[task] is none { tree.nodes.size - tree.rank(task) } else { 0x1_ffff }
+
+  claim not tree.nodes[task].is_live()
+
+  if not tree.nodes[task].is_live() { return }
+  if locks.waits[task] is some(wait) {
+    if locks.holds.find_where(hold => hold?.lock == wait.lock) is some(holder) {
+      not_all_await_locks(tree, locks, holder)
+    }
+  } else {
+    has_child(tree, task)
+    if tree.nodes.find_where(child => child.is_live() and child.parent == task) is some(child) {
+      parent_is_older(tree, child)
+      not_all_await_locks(tree, locks, child)
+    }
+  }
+}
