@@ -674,21 +674,52 @@ internal fn Scheduler.request(
     @busy.add(task, buffer, operation)
   }
 
-  @suspend(task, awaiting(operation))
-  @records[task].awaited = page
   is_idle = @channels[channel].queue.first == no_task
-  @channels[channel].queue.push(edit @records, task, label: u16(channel))
-  @ledger = proof_only(@ledger.moved(task, :queued(channel_queues + channel)))
+  @join_channel(task, operation, u16(channel))
+  @records[task].awaited = page
   started: Transfer? = if is_idle { @start_transfer(task, operation, u16(channel)) } else { none }
 
-  // As one goal, these are too much for the prover.
+  // As one goal, these are too much for the prover in a program that imports the package.
   prove keeps_statuses(old self, self, except: task)
   prove @is_linked()
   prove @do_records_match()
   prove @do_loans_match()
   prove @do_waits_match()
   prove @are_tasks_counted() and @are_totals_kept()
+  prove @does_tree_match()
+  prove @backlog.queued.size <= @ledger.queues[ready_queue].size
+  prove @are_lines_served(except: -1)
+  prove @is_sound()
   started
+}
+
+fn Scheduler.join_channel(edit self, task: u16, operation: Operation, channel: u16) {
+  proved require @is_linked(), @are_tasks_counted(), @are_totals_kept()
+  proved require @runs_alone(task), channel < @channels.size
+  proved require @ledger.jobs[task]
+    == ledger.Job { place: :running, command: @records[task].command }
+  claim never panics
+  claim @is_linked(), @are_tasks_counted(), @are_totals_kept(), @running == no_task
+  claim @ledger.jobs == (old @ledger.jobs).with_item_at(task, ledger.Job {
+    ..(old @ledger.jobs)[task],
+    place: :queued(channel_queues + channel),
+  })
+
+  claim @ready_tasks() == (old self).ready_tasks()
+  claim only_relinks(old self, self, except: task), @records[task].status == awaiting(operation)
+  claim @channels.size == old @channels.size and every number, earlier in old @channels {
+    @channels[number].operation == earlier.operation
+      and @channels[number].queue.first
+        == if number == channel and earlier.queue.first == no_task {
+          task
+        } else {
+          earlier.queue.first
+        }
+  }
+
+  @suspend(task, awaiting(operation))
+  @channels[channel].queue.push(edit @records, task, label: channel)
+  @ledger = proof_only(@ledger.moved(task, :queued(channel_queues + channel)))
 }
 
 fn Scheduler.start_transfer(edit self, task: u16, operation: Operation, channel: u16) -> Transfer {
