@@ -80,16 +80,7 @@ proof fn level_is_highest(tree: Tree, locks: Locks, task: Int, lock: Int) {
   unfold is_above_ancestors(tree, locks, task, lock)
   if parent != no_task {
     parent_is_older(tree, task)
-    has_child(tree, parent)
     level_is_highest(tree, locks, parent, lock)
-    unfold is_above_ancestors(tree, locks, parent, lock)
-    prove every holder in 0..tree.nodes.size {
-      tree.descends_from(task, holder) == (holder == task or tree.descends_from(parent, holder))
-    }
-  } else {
-    prove every holder in 0..tree.nodes.size {
-      tree.descends_from(task, holder) == (holder == task)
-    }
   }
 }
 

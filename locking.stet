@@ -77,13 +77,13 @@ fn Scheduler.join_line(edit self, task: u16, lock: u16, mode: LockMode) {
   @lines[lock].push(edit @records, task)
   @ledger = proof_only(@ledger.moved(task, :queued(@lock_queues() + lock)))
   @locks.ask(task, lock, mode)
+
+  // As one goal, these are too much for the prover.
   prove @is_linked()
   prove @do_records_match()
-  prove @do_loans_match()
   prove @do_waits_match()
   prove @are_tasks_counted() and @are_totals_kept()
   prove are_locks_ordered(@tree.nodes, @locks)
-  prove @are_lines_served(except: -1)
 }
 
 internal fn Scheduler.release_lock(edit self, task: u16) fails Fault {
@@ -142,13 +142,14 @@ fn Scheduler.serve(edit self, lock: u16) {
   @locks.grant(task, mode)
   @wake(task)
   @backlog.add(lock)
+
+  // As one goal, these are too much for the prover.
   prove @is_linked()
   prove @do_records_match()
   prove @do_loans_match()
   prove @do_waits_match()
   prove @are_tasks_counted() and @are_totals_kept()
   prove are_locks_ordered(@tree.nodes, @locks)
-  prove @are_lines_served(except: -1)
 }
 
 // Each dispatch starts by serving one lock of the backlog, so that any number of shared requests

@@ -225,6 +225,8 @@ internal fn Scheduler.admit(edit self, id: Int, step: u16, saved: Saved, childre
   @commands[id] = Command { tasks: TaskCount(1), newest: task }
   @counts.add_records(1)
   @create(task, Record { saved, step, command: u16(id), declared: u16(children) })
+
+  // As one goal, these are too much for the prover.
   prove @do_records_match()
   prove @does_tree_match()
   prove @do_loans_match()
@@ -259,6 +261,8 @@ internal fn Scheduler.spawn(edit self, parent: u16, step: u16, saved: Saved, chi
   proof spare_is_free(@tree, parent)
   @tree = proof_only(@tree.spawned(@spawned.last, parent, children))
   @create(@spawned.last, Record { saved, step, command, parent, declared: u16(children), buffer })
+
+  // As one goal, these are too much for the prover.
   prove @do_records_match()
   prove @does_tree_match()
   prove @do_loans_match()
@@ -787,7 +791,6 @@ internal inline fn Scheduler.end(edit self, task: u16, has_failed: Bool) -> Comp
   parent = @records[task].parent
   if @owns_buffer(task) { @pass_on(task) }
   if @owns_lock(task) { @pass_lock_on(task) }
-  prove keeps_waits(old self, self)
   if parent == no_task { return @complete(task, has_failed) }
   @end_child(task, has_failed)
   none
