@@ -27,8 +27,8 @@ None.
     gives the lock up after any cleanup.
 14. Each lock serves its requests in the order that they came, and a dispatch is never idle while the
     first in a line could have its lock.
-15. A task has at most one lock of its own, with a higher number than all that its ancestors hold, and
-    never asks for one while it has a buffer.
+15. A task has at most one lock of its own, with a higher number than all that its ancestors hold,
+    and never asks for one while it has a buffer.
 16. An abort takes all of its command's tasks out of the locks' lines before any task moves up.
 
 ## Other rules that a user would notice

@@ -2,8 +2,8 @@
 
 A firmware kernel, as a Stet package, that keeps thousands of storage commands in flight with no
 stack for any of them. A task is a 36-byte record that holds its next step and three saved values.
-Tasks split into children, wait for buffers and flash channels, and join again. An abort waits for
-the hardware. Simulated flash comes with it.
+Tasks split into children, wait for locks, buffers and flash channels, and join again. An abort waits
+for the hardware. Simulated flash comes with it.
 
 Add it with `stet add DIR firmware/stackless`, where DIR is this folder. This program reads four
 pages side by side:
@@ -63,10 +63,11 @@ the following step. After its last step, it's done.
 | A step returns | The task |
 |-|-|
 | `:go_on` | lets the other ready tasks run |
+| `:take_lock(number, mode)` | waits for a lock, `:shared` or `:exclusive`. See Locks, below |
 | `:take_buffer` | waits for a buffer. It may have one, which its children share |
 | `:read(channel, page)`, `:program(…)`, `:erase(…)` | waits for the channel, and then the hardware |
 | `:join` | waits for the children that this step made with `task.spawn` |
-| `:done`, `:failed` | ends, and gives up its buffer |
+| `:done`, `:failed` | ends, and gives up its buffer and its lock |
 
 - `task.go_to(position)` resumes elsewhere in the routine, for a loop or a retry.
   `task.release_buffer()` gives up a buffer early.
@@ -85,21 +86,90 @@ the following step. After its last step, it's done.
   started still happen.
 - If a command is aborted or faults, each of its tasks runs its routine's cleanup in place of its next
   step: `table.routine(steps, on_stop: clean_up)`.
-- In a cleanup, `task.is_canceled()` says that an abort took the task out of line, so it never got the
-  buffer that it waited for, or its transfer never started. A task that was ready, on the hardware or
-  joining isn't canceled, even if its children are. An abort leaves `has_failed` alone, so a program
-  that failed can be told from one that was never tried.
+- In a cleanup, `task.is_canceled()` says that an abort took the task out of line, so it never got
+  the lock or the buffer that it waited for, or its transfer never started. A task that was ready,
+  on the hardware or joining isn't canceled, even if its children are. An abort leaves `has_failed`
+  alone, so a program that failed can be told from one that was never tried.
 - A routine from another table is refused by `submit` and faults a `spawn`, as `:no_such_routine`.
   Tables are told apart by a 32-bit hash of their own names and their steps', which leaves out a
   step's module and the values that are stored with it. So if you have several tables, give each its
   own name, as in `StepTable<Drive>.new("left")`, and don't make one by copying another.
+
+## Locks
+`Limits.locks` gives a kernel locks, numbered from 0. Any number of tasks may hold one shared, or
+one task may hold it exclusive. In this program, three commands each add 1 to the same byte, and no
+update is lost:
+
+```stet
+import firmware/stackless { Kernel, Limits, Next, StepTable, Task }
+import firmware/stackless/flash { Flash }
+
+data Drive { mapped: u32 = 0, newest: u32 = 0 }  // Where the data is, and the last page used.
+
+fn lock(edit _drive: Drive, edit _task: Task) -> Next { :take_lock(0, :exclusive) }
+fn take_buffer(edit _drive: Drive, edit _task: Task) -> Next { :take_buffer }
+fn read_page(edit drive: Drive, edit _task: Task) -> Next { :read(0, drive.mapped) }
+
+fn rewrite(edit drive: Drive, edit task: Task) -> Next {
+  if task.has_failed { return :failed }
+  byte = task.buffer()[0] +% 1
+  task.buffer()[0] = byte
+  drive.newest += 1
+  task.saved = [drive.newest, byte, 0]
+  :program(0, drive.newest)
+}
+
+fn remap(edit drive: Drive, edit task: Task) -> Next {
+  if not task.has_failed { drive.mapped = task.saved[0] }
+  :done  // This gives up the lock.
+}
+
+fn main() {
+  var table = StepTable<Drive>.new()
+  update = table.routine([lock, take_buffer, read_page, rewrite, remap])
+
+  limits = Limits { commands: 3, records: 3, buffers: 2, channels: 1, locks: 1 }
+  var kernel = Kernel.new(table, limits), flash = Flash.new(), drive = Drive {}
+  for id in 0..3 { kernel.submit(id, update) }
+  while flash.run(edit kernel, edit drive) is some(completion) {
+    Console.print("wrote {completion.saved[1]} at {flash.now.micros()} us")
+  }
+}
+```
+```text
+wrote 0 at 660 us
+wrote 1 at 1320 us
+wrote 2 at 1980 us
+```
+
+Locks are taken in order, so that tasks never wait for each other:
+- A task has at most one lock of its own. It keeps that through its transfers and joins, so its
+  children work under it.
+- That lock's number has to be higher than all that the task's ancestors hold, whatever the modes.
+  So a parent can lock a block, and its children its pages.
+- Locks come before buffers. A task that has a buffer, even its parent's, may not ask for one.
+
+A request that breaks one of those faults as `:out_of_order`, even if the lock is free. A number
+outside the limits faults as `:no_such_lock`, which comes first, and `:not_joined` comes before
+both.
+
+- Each lock serves its requests in the order that they came, so a shared one never passes an
+  exclusive one. A task that gets its lock goes behind the ready tasks. Shared requests at the front
+  of a line get in one at each dispatch, and all before a dispatch is idle.
+- A task gives up its lock when it ends, however it ends, and after any cleanup.
+  `task.release_lock()` gives it up early, and keeps any buffer. That fails with
+  `:cannot_release_lock`, and changes nothing, if the task has no lock of its own or the step has
+  already spawned.
+- An abort cancels all of its command's tasks that are in line, and those behind them move up in the
+  dispatches that follow. A task that has been given its lock keeps it until it ends, so nobody gets
+  at a page that an aborted command is still programming.
 
 ## The kernel
 | Call | What it does |
 |-|-|
 | `submit(id, routine, saved, children)` | Reserves `1 + children` records and admits the command, or fails. Grandchildren count. After `:no_room`, try again when a command completes. |
 | `abort(id)` | Stops a command. It completes once the hardware has finished its transfers, as `:aborted` unless it had faulted. |
-| `report()` | Current and peak records, and bytes per blocked command. |
+| `report()` | Current and peak records, bytes per blocked command, `held_locks`, and the `lock_waiters` that are in line. |
 | `dispatch(edit firmware)` | Runs one step, and returns `:idle`, `:ran`, `:start(transfer)`, `:completed(completion)` or `:faulted(id, reason)`. |
 | `transfer_bytes(channel)` | The buffer that the hardware may use for a channel's transfer. |
 | `finish_transfer(channel, is_ok)` | Reports an interrupt, and returns the channel's next transfer, which you have to start. |
@@ -112,13 +182,16 @@ each faulted command, and cancels nothing by itself. Without the abort, every re
 that the command has in line still happens.
 
 A kernel allocates everything when it's made. It can have up to 65,535 each of commands, records,
-buffers and channels, and a table holds 65,536 steps, less one for each routine. Adding more panics.
+buffers, channels and locks, and a table holds 65,536 steps, less one for each routine. Adding more
+panics.
 
 ## Speed and size
-A kernel takes 36 bytes for each record, 8 for each command and 5 for each buffer, beside what the
-buffers hold. When last measured, a dispatch took 10 to 16 ns with anything from 20 to 65,535 records
-in use, and the call that aborts 65,535 tasks took 0.14 ms. test/largest.sh repeats those timings.
-What the proofs keep takes no memory and no time.
+A kernel takes 36 bytes for each record, 8 for each command, 9 for each lock and 5 for each buffer,
+beside what the buffers hold. On a quiet machine, a dispatch took 10 to 16 ns with anything from 20
+to 65,535 records in use, and the call that aborts 65,535 tasks took 0.14 ms. Locks have since added
+about 3% for firmware that has none, and a dispatch takes about as long with tens of thousands of
+tasks in line for one. test/largest.sh repeats those timings. What the proofs keep takes no memory
+and no time.
 
 bench/busy_drive/ is the load that it's tuned on: 5 million reads, writes and garbage collections on
 49,152 records, with retries and aborts. That took 2.2 to 4.6 s, depending on the hardware's pace and
@@ -149,57 +222,70 @@ and a tree of tasks, which only proofs read. The scheduler knows nothing of your
 - **A parent resumes once, after its last child ends.** That child's end puts the parent at the back
   of the ready queue, and any other child's leaves it waiting. No task is in two queues or in one
   twice, and none is dispatched while it has children.
+- **An exclusive lock has one holder.** While a task holds a lock exclusive, no other holds it. No
+  call of the scheduler takes a lock from a task, or changes its mode, but that task's own
+  `release_lock` or its end, which always does. An abort changes no lock's holders. `release_lock`
+  succeeds exactly when the task has its own lock and the step hasn't spawned, and otherwise changes
+  nothing.
+- **Locks are taken in order, and in turn.** A request is accepted exactly when the lock exists, the
+  task has no buffer and no lock of its own, and its ancestors' locks are all lower. It gets the
+  lock at once if the line is empty and no holder is in its way, and otherwise goes to the back.
+  Serving a line only ever lets in its first task. `dispatch` never returns `:idle` while the first
+  in a line could have its lock.
 - **An abort cancels just the tasks that are in line.** It cancels each of its command's tasks that
-  waits for a buffer or a channel, wakes no other task, and stops no other command. It doesn't hide
-  a fault. No other call of the scheduler cancels a task, or takes one out of line without its buffer
-  or its channel. A new task isn't canceled, and a canceled one stays so until its turn.
+  waits for a lock, a buffer or a channel, wakes no other task, and stops no other command. It
+  doesn't hide a fault. No other call of the scheduler cancels a task, or takes one out of line
+  without what it waited for. A new task isn't canceled, and a canceled one stays so until its turn.
 - **A fault's event is true.** The command that it names has been stopped for that reason, and
   stopping it canceled nothing.
 - **Tasks never all wait for each other.** If `dispatch` returns `:idle`, then some transfer has yet
-  to end, or else no command is in flight and every record and buffer is free. A command has no
+  to end, or else no command is in flight and every record, buffer and lock is free. A command has no
   tasks left once it's returned as completed.
-- **The report's current counts are right:** commands, records, reserved records, free buffers, and
-  the blocked commands and their bytes, given the two sizes.
+- **The report's current counts are right:** commands, records, reserved records, free buffers, held
+  locks, the tasks in line for one, and the blocked commands and their bytes, given the two sizes.
 - **The scheduler never panics.** Nor do `submit`, `abort`, `finish_transfer`, `report`, `spawn`,
-  `go_to`, `is_canceled` or `release_buffer`.
+  `go_to`, `is_canceled`, `release_buffer` or `release_lock`.
 
 `dispatch`, `submit`, `finish_transfer` and `abort` are also proved to come to an end, and never to
 allocate or free memory. That's shown for a firmware that can make each call on its task,
 return anything and fault. What your own steps do is up to you.
 
 If you put a claim on a function that calls the kernel, your own `stet prove` proves the invariant
-again, which takes about a minute the first time. slow/importer.sh tries that.
+again, which takes a few minutes the first time. slow/importer.sh tries that.
 
 ## What's only tested
-The proofs stop at which task has which record, buffer and channel. These are only tested:
+The proofs stop at which task has which record, lock, buffer and channel. These are only tested:
 - that a task resumes at the right step with its saved values, that a stopped one runs its cleanup,
   that failures reach parents and an abort adds none, and that a command completes with the right
   outcome
 - that a transfer has the operation, channel and page that its step asked for, and that buffers and
   channels are served in order
+- that a task asks for the lock and mode that its step returned, that a lock is given up after its
+  holder's cleanup, that an end wakes the buffer's waiter, the lock's and the parent in that order,
+  and that a canceled task leaves the rest of its line in order
 - that every command does complete in the end, and that an aborted one starts no more transfers
-- that `dispatch` itself, which puts the proved calls together, ends no transfer, cancels no task, and
-  returns every start, completion and fault that they give it
+- that `dispatch` itself, which puts the proved calls together, ends no transfer, cancels no task,
+  takes away no lock, and returns every start, completion and fault that they give it
 - that a command faults at most once, and that `Flash.run` then aborts it at once
 - that `task.buffer()` goes by its check, that it and `transfer_bytes` give the right bytes for a
   buffer, and so that a page gets those that its buffer had when the program was asked for
 - that another table's routine has another fingerprint. It doesn't if the tables have the same name,
   and their steps do too
 - that a table keeps one copy of what's stored with each step and cleanup
-- the simulated flash, the report's peaks, and its two sizes, which are measured in an optimized
-  build
+- the simulated flash, the report's peaks, and the sizes of a record, a command and a lock, which are
+  measured in an optimized build
 
-Random firmware, with several routines and up to six channels, and aborts and interrupts at random
-times, is compared with a plain model after every call, and watched for harm. Other tests try large
-numbers in each of a record's fields, and compare the simulated flash with a model. The busy drive
-has to give the digests of transfers, completions and reports that it gave before the kernel was
-tuned.
+Random firmware, with several routines, up to six channels and four locks, and aborts and interrupts
+at random times, is compared with a plain model after every call, and watched for harm. Other tests
+try large numbers in each of a record's fields, and compare the simulated flash with a model. The
+busy drive has to give the digests of transfers, completions and reports that it gave before the
+kernel was tuned.
 
 Constant time is measured, and not proved. test/constant_time.sh counts the instructions of each
-dispatch, submit, spawn and interrupt in a development build, under long queues, wide joins and deep
-trees. The longest has to take exactly as many with 256 tasks as with 16. It needs valgrind, and is
-skipped without it. test/largest.sh fails if an optimized dispatch with every record in use takes
-ten times as long as one with 20.
+dispatch, submit, spawn and interrupt in a development build, under long queues, long lines for
+locks, wide joins and deep trees. The longest has to take exactly as many with 256 tasks as with 16.
+It needs valgrind, and is skipped without it. test/largest.sh fails if an optimized dispatch with
+every record in use takes ten times as long as one with 20.
 
 Three things are checked at run time, and would panic: that a task's step and its cleanup are in the
 table, that a buffer's bytes are in the kernel's memory, and that a step hasn't swapped its `Task`

@@ -1,6 +1,7 @@
 #!/bin/sh
-# Releases the README's example as a program of its own, with a claim about a call of the kernel.
-# That proves the package's invariants again, with none of proofs/found/, which takes a minute.
+# Releases the README's first example as a program of its own, with a claim about a call of the
+# kernel. That proves the package's invariants again, with none of proofs/found/, which takes a few
+# minutes. It also runs the second example.
 set -e
 package=$(pwd)
 app=$(mktemp -d)
@@ -10,7 +11,16 @@ mkdir src
 cp "$package/package.stet" .
 stet add "$package" firmware/stackless
 
-awk '/^```/ { is_code = /stet/; next } is_code' "$package/README.md" |
+# Prints the README's nth block in this language.
+block() {
+  awk -v language="$1" -v n="$2" \
+    '/^```/ { is_wanted = $0 ~ language && ++seen == n; next } is_wanted' "$package/README.md"
+}
+
+block stet 2 > src/main.stet
+[ "$(stet run src/main.stet)" = "$(block text 2)" ]
+
+block stet 1 |
   sed -e 's/^data Drive/must only panic explicitly\n\n&/' -e 's/bytes_read: Int/bytes_read: i128/' \
     -e 's/^  var kernel = .*/&\n  _ = steps_run(edit kernel)/' > src/main.stet
 cat >> src/main.stet <<'END'
@@ -24,4 +34,4 @@ fn steps_run(edit kernel: Kernel<Drive>) -> Int {
 END
 
 stet release
-[ "$(out/main)" = "$(awk '/^```/ { is_output = /text/; next } is_output' "$package/README.md")" ]
+[ "$(out/main)" = "$(block text 1)" ]
