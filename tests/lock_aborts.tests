@@ -80,3 +80,21 @@ test "one abort can open many lines, and all move up before a dispatch is idle" 
     == [(1, :aborted), (2, :succeeded), (3, :succeeded)]
   expect kernel.report().held_locks == 300 and kernel.report().lock_waiters == 0
 }
+
+test "an abort empties the longest line, and leaves the lock with its holder" {
+  var table = StepTable<Trail>.new(), trail = Trail()
+  child = table.routine([
+    note(_, _, "lock", :take_lock(0, :exclusive)),
+    note(_, _, "erase", :erase(0, 0)),
+  ])
+  parent = table.routine([helpers.split(_, _, child, 0xfffe, 0)])
+  var kernel = Kernel.new(table, Limits { commands: 1, records: 0xffff, channels: 1, locks: 1 })
+  kernel.submit(0, parent, children: 0xfffe)
+  expect settle(edit kernel, edit trail).size == 1 and kernel.report().lock_waiters == 0xfffd
+
+  expect kernel.abort(0) and kernel.report().lock_waiters == 0
+  expect settle(edit kernel, edit trail) == [] and kernel.report().held_locks == 1
+  expect kernel.finish_transfer(0) is none
+  expect outcomes(settle(edit kernel, edit trail)) == [(0, :aborted)]
+  expect kernel.report().held_locks == 0
+}
