@@ -1,7 +1,12 @@
 # Notes
 
 ## Open questions
-None.
+- **What should happen when two holders of a lock both ask to upgrade?** The ticket would have each
+  wait for the other forever, which breaks rule 4, and letting either in would break rule 17. So a
+  request to upgrade a lock that another task is already waiting to upgrade faults as
+  `:out_of_order`, as it did before there were upgrades. Its task then ends and gives up the lock,
+  and the first upgrade goes ahead. Would you rather it had a fault of its own, or that its step
+  could try again?
 
 ## Rules that must always hold
 1. A command is admitted only when records are reserved for it and all of its declared children, so
@@ -18,18 +23,20 @@ None.
 8. A kernel runs a routine only if it's from the table that the kernel was given, as far as their
    fingerprints can tell. An importer doesn't have to grant a port or name its tables.
 9. The dispatch in which a step faults says so, once for each faulted command, and cancels nothing.
-10. A cleanup sees that its task was canceled exactly when the task waited for a buffer or a lock
-    that it never got, or a transfer that never started. An abort leaves `has_failed` alone.
+10. A cleanup sees that its task was canceled exactly when the task waited for a buffer, a lock or an
+    upgrade that it never got, or a transfer that never started. An abort leaves `has_failed` alone.
 11. No step or cleanup sees or changes a busy buffer, and a read never shares its buffer with another
     transfer, so a page gets the bytes that its buffer had when the program was asked for.
-12. While a task holds a lock exclusive, no other holds it.
+12. While a task holds a lock exclusive, whether by an upgrade or not, no other holds it.
 13. A task never loses its lock before it gives it up or ends, even after an abort. When it ends, it
     gives the lock up after any cleanup.
-14. Each lock serves its requests in the order that they came, and a dispatch is never idle while the
-    first in a line could have its lock.
+14. Each lock serves its requests in the order that they came, except that an upgrade goes first. A
+    dispatch is never idle while the first in a line could have its lock.
 15. A task has at most one lock of its own, with a higher number than all that its ancestors hold,
-    and never asks for one while it has a buffer.
+    and never asks for one, or for an upgrade, while it has a buffer.
 16. An abort takes all of its command's tasks out of the locks' lines before any task moves up.
+17. From when a task gets a lock shared until it gives it up or ends, no other task holds it
+    exclusive, so what it read before an upgrade is still true afterwards.
 
 ## Other rules that a user would notice
 - A command declares the most descendants that it has at one time. A child that splits again gets its
@@ -54,7 +61,10 @@ None.
   waiter, and then the parent.
 - Giving up a lock lets in the first in its line at once, if that can have it. Those behind it, and
   those behind a canceled task, get in one at a time, at the start of later dispatches, and the locks
-  take turns at that. Until then they're still in line, for the report and for an abort.
+  take turns at that. Until then they're still in line, for the report and for an abort, and an
+  upgrade passes them.
+- An upgrade keeps another from waiting only while it's in line itself. Once an abort has canceled
+  it, another holder may ask, and waits for the canceled task to end.
 - An abort undoes nothing, so a program or an erase that has started still happens.
 - A command that's aborted before it completes always completes as aborted, unless it had faulted.
 - An id names whatever command has it now, so don't abort an id after its completion was returned.
