@@ -33,20 +33,27 @@ internal fn Scheduler.take_lock(edit self, task: u16, lock: Int, mode: LockMode)
   }
 
   if not 0 <= lock < @lines.size { fail :no_such_lock }
+  if @records[task].buffer != no_buffer { fail :out_of_order }
+  if @owns_lock(task) { return @upgrade(task, u16(lock), mode) }
   proof level_is_highest(@tree, @locks, task, lock)
-  if @owns_lock(task) or lock < @locks.levels[task] or @records[task].buffer != no_buffer {
-    fail :out_of_order
-  }
+  if lock < @locks.levels[task] { fail :out_of_order }
 
   proof allows_if_open(@locks, u16(lock), mode)
   if @lines[lock].first == no_task and @locks.allows(u16(lock), mode) {
-    @take_open_lock(task, u16(lock), mode)
+    @take_open_lock(task, u16(lock), mode, is_upgrade: false)
   } else {
     @join_line(task, u16(lock), mode)
   }
 }
 
-fn Scheduler.take_open_lock(edit self, task: u16, lock: u16, mode: LockMode) {
+// A task that has its own lock may only ask for that one, exclusive, and only if it has it shared.
+fn Scheduler.upgrade(edit self, task: u16, lock: u16, mode: LockMode) fails Fault {
+  if mode is :shared or not @locks.is_shared_by(task, lock) { fail :out_of_order }
+  if not @locks.allows(lock, mode, is_upgrade: true) { fail :out_of_order }
+  @take_open_lock(task, lock, mode, is_upgrade: true)
+}
+
+fn Scheduler.take_open_lock(edit self, task: u16, lock: u16, mode: LockMode, is_upgrade: Bool) {
   proved require @is_sound(),
     @may_ask(task, lock),
     @lines[lock].first == no_task,
@@ -57,7 +64,7 @@ fn Scheduler.take_open_lock(edit self, task: u16, lock: u16, mode: LockMode) {
 
   proof childless(@tree, task)
   @locks.ask(task, lock, mode)
-  @locks.grant(task, mode)
+  @locks.grant(task, mode, is_upgrade)
   prove are_locks_ordered(@tree.nodes, @locks)
   prove @do_waits_match()
   prove @are_lines_served(except: -1)
@@ -139,7 +146,7 @@ fn Scheduler.serve(edit self, lock: u16) {
   if not @locks.allows(lock, mode) { return }
   _ = @lines[lock].pop(@records)
   @ledger = proof_only(@ledger.taken(@lock_queues() + lock, at: 0))
-  @locks.grant(task, mode)
+  @locks.grant(task, mode, is_upgrade: false)
   @wake(task)
   @backlog.add(lock)
 

@@ -62,10 +62,19 @@ internal fn Locks.new(locks: u16, tasks: u16) -> Locks {
   }
 }
 
-internal fn Locks.allows(self, lock: u16, mode: LockMode) -> Bool {
+// A task that upgrades is one of the holders, and isn't in its own way.
+internal fn Locks.allows(self, lock: u16, mode: LockMode, is_upgrade: Bool = false) -> Bool {
   proved require lock < @all.size
 
-  @all[lock].holders == 0 or (mode is :shared and @all[lock].mode is :shared)
+  @all[lock].holders == Int(is_upgrade) or (mode is :shared and @all[lock].mode is :shared)
+}
+
+// Whether the lock that a task holds is this one, and is shared.
+internal fn Locks.is_shared_by(self, holder: u16, lock: u16) -> Bool {
+  proved require holder < @holds.size, @holds[holder] is not none, lock < @all.size
+  claim result == (@holds[holder] == Stake { lock, mode: :shared })
+
+  @levels[holder] == lock + 1 and @all[lock].mode is :shared
 }
 
 internal spec fn Locks.has_no_stake(self, task: Int) -> Bool {
@@ -91,12 +100,13 @@ internal fn Locks.ask(edit self, task: u16, lock: u16, mode: LockMode) {
 }
 
 // Gives a task the lock that it has asked for.
-internal fn Locks.grant(edit self, task: u16, mode: LockMode) {
+internal fn Locks.grant(edit self, task: u16, mode: LockMode, is_upgrade: Bool) {
   proved require task < @waits.size
   proved require @waits[task] is some(wait)
     and wait.mode == mode
     and 0 <= wait.lock < @all.size
-    and @allows(u16(wait.lock), mode)
+    and @allows(u16(wait.lock), mode, is_upgrade)
+  proved require is_upgrade == (@holds[task] is not none)
   claim never panics
   claim every number, lock in old @all {
     (old @waits)[task]?.lock == number or @all[number] == lock
@@ -104,7 +114,7 @@ internal fn Locks.grant(edit self, task: u16, mode: LockMode) {
 
   edit lock = @all[@levels[task] - 1]
   if lock.holders == 0 { @held += 1 }
-  lock.holders += 1
+  if not is_upgrade { lock.holders += 1 }
   lock.mode = mode
   @waiters -= 1
   @holds = proof_only(@holds.with_item_at(task, @waits[task]))

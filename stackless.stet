@@ -36,7 +36,8 @@ pub type Next =
   // Waits until the last of the children that this step spawned has ended.
   | join
   // Waits for the lock with this number, which the task holds until it releases it or ends. The
-  // task can't have a buffer or a lock of its own, and its ancestors' locks have to be lower.
+  // task can't have a buffer or a lock of its own, and its ancestors' locks have to be lower. But
+  // a task with no buffer whose own lock is shared may ask for that one exclusive, to upgrade it.
   | take_lock(Int, LockMode)
   // Waits for a buffer, which the task holds until it releases it or ends.
   | take_buffer

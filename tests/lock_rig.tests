@@ -1,6 +1,6 @@
 // A kernel with four locks, two buffers and eight channels, on fresh simulated flash whose steps
 // take next to no time. Every routine has a cleanup.
-import stackless { Kernel, Limits, LockMode, Next, Outcome, Routine, Step, StepTable, Task }
+import stackless { Fault, Kernel, Limits, LockMode, Next, Outcome, Routine, Step, StepTable, Task }
 import stackless/flash { Flash, Options }
 
 pub const limits = Limits { commands: 8, records: 32, buffers: 2, channels: 8, locks: 4 }
@@ -28,6 +28,11 @@ pub fn ask(edit _drive: Drive, edit _task: Task, next: Next) -> Next { next }
 pub fn lock(number: Int, mode: LockMode) -> Step<Drive> { ask(_, _, :take_lock(number, mode)) }
 
 pub fn take_buffer(edit _drive: Drive, edit _task: Task) -> Next { :take_buffer }
+
+pub fn unlock(edit _drive: Drive, edit task: Task) -> Next {
+  task.release_lock()
+  :go_on
+}
 
 // Each erase has a channel of its own.
 pub fn erase(edit drive: Drive, edit task: Task) -> Next {
@@ -79,6 +84,17 @@ pub fn LockRig.times(edit self) -> List<Int> {
 pub fn LockRig.held_and_waiting(self) -> (Int, Int) {
   report = @kernel.report()
   (report.held_locks, report.lock_waiters)
+}
+
+// Runs one command by itself, which has to leave no lock held, and returns its fault.
+pub fn fault_of(take table: StepTable<Drive>, steps: [Step<Drive>]) -> Fault? {
+  command = routine(edit table, steps)
+  var rig = LockRig.new(table, [command])
+  [(_, outcome, _)] = rig.run() else panic("the command didn't complete")
+  expect rig.held_and_waiting() == (0, 0)
+  if outcome is :faulted(fault) { return fault }
+  expect outcome == :succeeded
+  none
 }
 
 // Five commands ask for lock 0, the third of them exclusive, and a sixth for lock 1. Each erases.

@@ -1,5 +1,7 @@
-import stackless { Fault, Kernel, Limits, LockMode, Next, Routine, Step, StepTable, Task }
-import ./lock_rig { Drive, LockRig, ask, erase, lock, locked_erase, routine, split, take_buffer }
+import stackless { Kernel, Limits, LockMode, Next, Routine, Step, StepTable, Task }
+import ./lock_rig {
+  Drive, LockRig, ask, erase, fault_of, lock, locked_erase, routine, split, take_buffer, unlock,
+}
 
 fn read_mapped(edit drive: Drive, edit _task: Task) -> Next { :read(0, drive.mapped) }
 
@@ -52,17 +54,6 @@ test "a child's lock has to be higher than its parent's, whatever the modes" {
   expect rig.run() == [(0, :faulted(:out_of_order), 0), (1, :succeeded, 3000)]
 }
 
-// Runs one command by itself, which has to leave no lock held, and returns its fault.
-fn fault_of(take table: StepTable<Drive>, steps: [Step<Drive>]) -> Fault? {
-  command = routine(edit table, steps)
-  var rig = LockRig.new(table, [command])
-  [(_, outcome, _)] = rig.run() else panic("the command didn't complete")
-  expect rig.held_and_waiting() == (0, 0)
-  if outcome is :faulted(fault) { return fault }
-  expect outcome == :succeeded
-  none
-}
-
 test "a number outside the limits is no such lock, even if it's also out of order" {
   first = each(Next.go_on, Next.take_buffer, Next.take_lock(2, :shared))
   second = lock(each(4, -1, 0xffff, 0x1_0000, Int.min_value()), each(LockMode.all))
@@ -77,11 +68,14 @@ test "a kernel has no locks unless its limits say so" {
   expect kernel.dispatch(edit drive) == :faulted(0, :no_such_lock)
 }
 
-test "a task that has a lock or a buffer may not ask for a lock" {
+test "a task that has a lock or a buffer may not ask for a lock, but for an upgrade" {
   var table = StepTable<Drive>.new()
-  request = lock(3, each(LockMode.all))
+  mode = each(LockMode.all)
+  request = lock(3, mode)
   child = routine(edit table, [request])
-  expect fault_of(table, [lock(each(2, 3), :shared), request]) == :out_of_order
+  expect fault_of(table, [lock(2, :shared), request]) == :out_of_order
+  expect fault_of(table, [lock(3, :shared), request])
+    == if mode is :exclusive { none } else { :out_of_order }
   expect fault_of(table, [take_buffer, request]) == :out_of_order
   expect fault_of(table, [take_buffer, split(_, _, [child])]) == :out_of_order
 }
@@ -138,11 +132,6 @@ test "an end wakes the buffer's waiter, then the lock's, and then the parent" {
   rig.kernel.submit(3, buffer_waiter)
   expect rig.times() == [3060, 3000, 3060, 3060]
   expect rig.drive.trail == ["3.0 erases", "2.0 erases", "0.0 erases"]
-}
-
-fn unlock(edit _drive: Drive, edit task: Task) -> Next {
-  task.release_lock()
-  :go_on
 }
 
 fn read_own_channel(edit _drive: Drive, edit task: Task) -> Next { :read(task.command, 0) }

@@ -232,10 +232,21 @@ fn Model.locks_over(self, name: Int) -> List<Int> {
 
 fn Model.take_lock(edit self, name: Int, hold: Hold) fails Fault {
   if hold.lock < 0 or hold.lock >= @limits.locks { fail :no_such_lock }
-  if @job(name).own_lock is not none or @has_buffer(name) { fail :out_of_order }
+  if @has_buffer(name) { fail :out_of_order }
+  if @job(name).own_lock == Hold { ..hold, mode: :shared } and hold.mode is :exclusive {
+    return @upgrade(name, hold)
+  }
+
+  if @job(name).own_lock is not none { fail :out_of_order }
   if @locks_over(name).any(held => held >= hold.lock) { fail :out_of_order }
   @set_wait(name, :for_lock(hold))
   if @could_have_lock(name) { @give_lock(name) }
+}
+
+fn Model.upgrade(edit self, name: Int, hold: Hold) fails Fault {
+  if @jobs.any(job => job.name != name and job.own_lock?.lock == hold.lock) { fail :out_of_order }
+  @set_wait(name, :for_lock(hold))
+  @give_lock(name)
 }
 
 // The task is the first in its line, and no holder is in its way.
