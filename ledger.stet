@@ -172,6 +172,18 @@ internal spec fn Ledger.moved(self, task: u16, place: Place) -> Ledger {
   Ledger { jobs, queues, tallies, totals }
 }
 
+// Puts a task that's aside at the front of a queue that it waits in.
+internal spec fn Ledger.put_first(self, task: u16, queue: Int) -> Ledger {
+  require task < @jobs.size and @jobs[task].place is :aside, ready_queue < queue < @queues.size
+  claim result.is_shaped_like(self)
+
+  Ledger {
+    ..self,
+    jobs: @jobs.with_item_at(task, Job { ..@jobs[task], place: :queued(queue) }),
+    queues: @queues.with_item_at(queue, [task] + @queues[queue]),
+  }
+}
+
 // Takes a task out of a queue. If it was ready then it's running, and otherwise it's aside.
 internal spec fn Ledger.taken(self, queue: Int, at: Int) -> Ledger {
   require 0 <= queue < @queues.size and 0 <= at < @queues[queue].size

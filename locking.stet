@@ -49,9 +49,17 @@ internal fn Scheduler.take_lock(edit self, task: u16, lock: Int, mode: LockMode)
 // A task that has its own lock may only ask for that one, exclusive, and only if it has it shared.
 fn Scheduler.upgrade(edit self, task: u16, lock: u16, mode: LockMode) fails Fault {
   if mode is :shared or not @locks.is_shared_by(task, lock) { fail :out_of_order }
-  if not @locks.allows(lock, mode, is_upgrade: true) { fail :out_of_order }
-  @take_open_lock(task, lock, mode, is_upgrade: true)
+
+  // Two upgrades would wait for each other forever. One that's waiting is first in its line.
+  if @awaits_upgrade(@lines[lock].first) { fail :out_of_order }
+  if @locks.allows(lock, mode, is_upgrade: true) {
+    @take_open_lock(task, lock, mode, is_upgrade: true)
+  } else {
+    @head_line(task, lock)
+  }
 }
+
+fn Scheduler.awaits_upgrade(self, task: u16) -> Bool { @records[task].status is :awaiting_upgrade }
 
 fn Scheduler.take_open_lock(edit self, task: u16, lock: u16, mode: LockMode, is_upgrade: Bool) {
   proved require @is_sound(),
@@ -91,6 +99,14 @@ fn Scheduler.join_line(edit self, task: u16, lock: u16, mode: LockMode) {
   prove @do_waits_match()
   prove @are_tasks_counted() and @are_totals_kept()
   prove are_locks_ordered(@tree.nodes, @locks)
+}
+
+// Has a task wait for its upgrade ahead of the whole line, which may be waiting for that task.
+fn Scheduler.head_line(edit self, task: u16, lock: u16) {
+  @suspend(task, :awaiting_upgrade)
+  @lines[lock].push_front(edit @records, task)
+  @ledger = proof_only(@ledger.put_first(task, @lock_queues() + lock))
+  @locks.ask(task, lock, :exclusive)
 }
 
 internal fn Scheduler.release_lock(edit self, task: u16) fails Fault {
@@ -143,10 +159,11 @@ fn Scheduler.serve(edit self, lock: u16) {
 
   task = @lines[lock].first
   mode = @records[task].status.lock_mode else return
-  if not @locks.allows(lock, mode) { return }
+  is_upgrade = @awaits_upgrade(task)
+  if not @locks.allows(lock, mode, is_upgrade) { return }
   _ = @lines[lock].pop(@records)
   @ledger = proof_only(@ledger.taken(@lock_queues() + lock, at: 0))
-  @locks.grant(task, mode, is_upgrade: false)
+  @locks.grant(task, mode, is_upgrade)
   @wake(task)
   @backlog.add(lock)
 
@@ -181,7 +198,7 @@ fn Scheduler.cancel_lock_wait(edit self, task: u16) {
   claim every id, command in old @commands { @commands[id].stop == command.stop }
 
   proof childless(@tree, task)
-  lock = @locks.withdraw(task, @records[task].parent)
+  lock = @locks.withdraw(task, @records[task].parent, is_upgrade: @awaits_upgrade(task))
   prove are_locks_ordered(@tree.nodes, @locks)
   @backlog.add(lock)
   @leave_line(task, lock)

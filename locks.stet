@@ -135,14 +135,15 @@ internal fn Locks.release(edit self, task: u16, parent: u16) -> u16 {
   lock
 }
 
-// Returns the lock that the task waited for.
-internal fn Locks.withdraw(edit self, task: u16, parent: u16) -> u16 {
+// Returns the lock that the task waited for. If that was an upgrade, it still has the lock shared.
+internal fn Locks.withdraw(edit self, task: u16, parent: u16, is_upgrade: Bool) -> u16 {
   proved require task < @waits.size, @waits[task] is not none, parent < @levels.size
+  proved require is_upgrade == (@holds[task] is not none)
   claim never panics
   claim (old @waits)[task]?.lock == result, result < @all.size
 
   lock = @levels[task] - 1
-  @levels[task] = @levels[parent]
+  if not is_upgrade { @levels[task] = @levels[parent] }
   @waiters -= 1
   @waits = proof_only(@waits.with_item_at(task, none))
   lock

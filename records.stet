@@ -26,6 +26,7 @@ internal table Status | request: Operation? | lock_mode: LockMode? {
   awaiting_buffer     | none                | none
   awaiting_shared     | none                | :shared
   awaiting_exclusive  | none                | :exclusive
+  awaiting_upgrade    | none                | :exclusive
   on_flash            | none                | none
   joining             | none                | none
   not_waiting         | none                | none
@@ -103,6 +104,14 @@ internal fn WaitQueue.push(edit self, edit records: [Record], task: u16, label: 
   records[task].next = label
   @last = task
   if @first == no_task { @first = task } else { records[last].next = task }
+}
+
+// This is for a queue that has no use for a label.
+internal fn WaitQueue.push_front(edit self, edit records: [Record], task: u16) {
+  first = @first
+  records[task].next = first
+  @first = task
+  if first == no_task { @last = task } else { records[first].previous = task }
 }
 
 internal fn WaitQueue.pop(edit self, records: [Record]) -> u16? {

@@ -1,6 +1,13 @@
 type Number = u16 where 1 <= it <= 5
 type Side = left | right
-type Change = push(Side, Number) | pop(Side) | remove(Side, Number) | make_ready(Number) | run
+
+type Change =
+  | push(Side, Number)
+  | push_front(Number)
+  | pop(Side)
+  | remove(Side, Number)
+  | make_ready(Number)
+  | run
 
 fn drained(queue: WaitQueue, records: [Record]) -> List<u16> {
   var rest = queue, tasks = List<u16>()
@@ -21,6 +28,11 @@ test "queues that share their records behave like lists" (changes: List<Change>)
       :push(side, task) => if not queued.has(task) {
         queues[Int(side)].push(edit records, task, label: u16(Int(side)))
         lists[Int(side)].push(task)
+      }
+      // Only the left queue's label is the default one.
+      :push_front(task) => if not queued.has(task) {
+        queues[0].push_front(edit records, task)
+        lists[0].insert(0, task)
       }
       :pop(side) => expect queues[Int(side)].pop(records) == pop_front(edit lists[Int(side)])
       :remove(side, task) => if lists[Int(side)].has(task) {

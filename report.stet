@@ -23,7 +23,7 @@ pub data Report {
   free_buffers: Int,
   // A lock counts once, however many tasks share it.
   held_locks: Int = 0,
-  // The tasks that are in line for a lock.
+  // The tasks that are in line for a lock, or for an upgrade.
   lock_waiters: Int = 0,
   blocked_commands: Int,
   blocked_bytes: Int,

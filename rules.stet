@@ -223,8 +223,8 @@ internal spec fn Scheduler.is_reported_by(self, report: Report) -> Bool {
 // Whether a task is queued for a lock, a buffer or a channel, which it doesn't have yet.
 spec fn Scheduler.awaits_turn(self, task: Int) -> Bool {
   @records.get(task) is some(record)
-    and record.status is :awaiting_shared | :awaiting_exclusive | :awaiting_buffer | :awaiting_read
-      | :awaiting_program | :awaiting_erase
+    and record.status is :awaiting_shared | :awaiting_exclusive | :awaiting_upgrade
+      | :awaiting_buffer | :awaiting_read | :awaiting_program | :awaiting_erase
 }
 
 internal spec fn Scheduler.is_canceled(self, task: Int) -> Bool {
@@ -245,7 +245,7 @@ internal spec fn keeps_waits(before: Scheduler, after: Scheduler) -> Bool {
     status == record.status or match record.status {
       :awaiting_buffer => status is :not_waiting and buffer != no_buffer
       :awaiting_read | :awaiting_program | :awaiting_erase => status is :on_flash
-      :awaiting_shared | :awaiting_exclusive =>
+      :awaiting_shared | :awaiting_exclusive | :awaiting_upgrade =>
         status is :not_waiting and after.lock_of(task) == before.awaited_lock(task)
       :canceled => task == before.running or not before.is_live(task)
       :on_flash | :joining | :not_waiting => status is not :canceled

@@ -447,7 +447,7 @@ fn Scheduler.cancel_wait(edit self, task: u16) {
   claim every id, command in old @commands { @commands[id].stop == command.stop }
 
   match @records[task].status {
-    :awaiting_shared | :awaiting_exclusive => return @cancel_lock_wait(task)
+    :awaiting_shared | :awaiting_exclusive | :awaiting_upgrade => return @cancel_lock_wait(task)
     :awaiting_buffer => @leave_buffer_queue(task)
     :awaiting_read | :awaiting_program => {
       @busy.remove(task, @records[task].buffer)

@@ -37,7 +37,8 @@ pub type Next =
   | join
   // Waits for the lock with this number, which the task holds until it releases it or ends. The
   // task can't have a buffer or a lock of its own, and its ancestors' locks have to be lower. But
-  // a task with no buffer whose own lock is shared may ask for that one exclusive, to upgrade it.
+  // a task with no buffer whose own lock is shared may ask for that one exclusive, to upgrade it,
+  // unless another task is already waiting to.
   | take_lock(Int, LockMode)
   // Waits for a buffer, which the task holds until it releases it or ends.
   | take_buffer
@@ -212,9 +213,9 @@ pub fn Task.release_lock(edit self) fails Fault {
   @scheduler.release_lock(@scheduler.running)
 }
 
-// Whether an abort took the task out of line, so that it never got the lock or the buffer that it
-// waited for, or its transfer never started. Only a cleanup can see this be true. It isn't a
-// failure, and it doesn't pass to a parent.
+// Whether an abort took the task out of line, so that it never got the lock, the upgrade or the
+// buffer that it waited for, or its transfer never started. Only a cleanup can see this be true. It
+// isn't a failure, and it doesn't pass to a parent.
 pub fn Task.is_canceled(self) -> Bool {
   claim never panics
   claim result == @scheduler.is_canceled(@scheduler.running)

@@ -234,31 +234,32 @@ fn Model.take_lock(edit self, name: Int, hold: Hold) fails Fault {
   if hold.lock < 0 or hold.lock >= @limits.locks { fail :no_such_lock }
   if @has_buffer(name) { fail :out_of_order }
   if @job(name).own_lock == Hold { ..hold, mode: :shared } and hold.mode is :exclusive {
-    return @upgrade(name, hold)
+    if @upgrader(hold.lock) is not none { fail :out_of_order }
+  } else {
+    if @job(name).own_lock is not none { fail :out_of_order }
+    if @locks_over(name).any(held => held >= hold.lock) { fail :out_of_order }
   }
 
-  if @job(name).own_lock is not none { fail :out_of_order }
-  if @locks_over(name).any(held => held >= hold.lock) { fail :out_of_order }
   @set_wait(name, :for_lock(hold))
   if @could_have_lock(name) { @give_lock(name) }
 }
 
-fn Model.upgrade(edit self, name: Int, hold: Hold) fails Fault {
-  if @jobs.any(job => job.name != name and job.own_lock?.lock == hold.lock) { fail :out_of_order }
-  @set_wait(name, :for_lock(hold))
-  @give_lock(name)
+// The task that waits for this lock while it holds it.
+fn Model.upgrader(self, lock: Int) -> Int? {
+  @jobs.first_where(job => job.wait is :for_lock(_) and job.own_lock?.lock == lock)?.name
 }
 
-// The task is the first in its line, and no holder is in its way.
+// The task is the first in its line, and no other holder is in its way.
 fn Model.could_have_lock(self, name: Int) -> Bool {
   :for_lock(wanted) = @job(name).wait else return false
-  holds = @jobs.filter_map(job => job.own_lock).filter(hold => hold.lock == wanted.lock)
+  others = @jobs.filter(job => job.name != name)
+  holds = others.filter_map(job => job.own_lock).filter(hold => hold.lock == wanted.lock)
   @first_in_line(wanted.lock) == name
     and holds.all(hold => hold.mode is :shared and wanted.mode is :shared)
 }
 
 fn Model.first_in_line(self, lock: Int) -> Int? {
-  @longest_waiting(wait => wait is :for_lock(hold) and hold.lock == lock)
+  @upgrader(lock) else @longest_waiting(wait => wait is :for_lock(hold) and hold.lock == lock)
 }
 
 fn Model.give_lock(edit self, name: Int) {

@@ -1,6 +1,7 @@
-import stackless { LockMode, Step, StepTable }
+import stackless { Kernel, Limits, LockMode, Routine, Step, StepTable }
+import ./helpers { Trail, note, outcomes, settle }
 import ./lock_rig {
-  Drive, LockRig, erase, fault_of, lock, locked_erase, routine, split, take_buffer, unlock,
+  Drive, LockRig, ask, erase, fault_of, lock, locked_erase, routine, split, take_buffer, unlock,
 }
 
 test "a lock's only holder is upgraded at once, and goes behind the ready tasks" {
@@ -14,7 +15,7 @@ test "a lock's only holder is upgraded at once, and goes behind the ready tasks"
 
 test "an upgrade passes the lock's line, and keeps later requests out" {
   var table = StepTable<Drive>.new()
-  upgrader = routine(edit table, [lock(0, :shared), lock(0, :exclusive), erase])
+  upgrader = upgraded_erase(edit table)
   writer = locked_erase(edit table, 0, :exclusive)
   reader = locked_erase(edit table, 0, :shared)
   has_line = each(false, true)
@@ -57,4 +58,155 @@ test "any other request by a task that has a lock is still out of order" {
 test "a task that gives up an upgraded lock may take a lower one" {
   lower = lock(0, each(LockMode.all))
   expect fault_of(StepTable.new(), [lock(1, :shared), lock(1, :exclusive), unlock, lower]) is none
+}
+
+fn upgraded_erase(edit table: StepTable<Drive>) -> Routine {
+  routine(edit table, [lock(0, :shared), lock(0, :exclusive), erase])
+}
+
+test "an upgrade waits for the other holders, ahead of the line" {
+  var table = StepTable<Drive>.new()
+  upgrader = upgraded_erase(edit table)
+  reader = locked_erase(edit table, 0, :shared)
+  writer = locked_erase(edit table, 0, :exclusive)
+  var rig = LockRig.new(table, [upgrader, reader, writer, reader])
+  expect rig.run(until: 100us) == [] and rig.held_and_waiting() == (1, 3)
+  expect rig.kernel.report().blocked_commands == 4
+  expect rig.times() == [6000, 3000, 9000, 12_000] and rig.kernel.report().blocked_commands == 0
+}
+
+// At 100 us, command 0 waits to upgrade, 1 has the lock shared and is erasing, and 2 is in line.
+fn upgrade_between_readers() -> LockRig {
+  var table = StepTable<Drive>.new()
+  upgrader = upgraded_erase(edit table)
+  reader = locked_erase(edit table, 0, :shared)
+  var rig = LockRig.new(table, [upgrader, reader])
+  expect rig.run(until: 50us) == []
+  rig.kernel.submit(2, reader)
+  expect rig.run(until: 100us) == []
+  rig
+}
+
+test "a shared request lines up behind an upgrade" {
+  var rig = upgrade_between_readers()
+  expect rig.times() == [6000, 3000, 9000]
+}
+
+test "an upgrade waits for an aborted holder to end" {
+  var rig = upgrade_between_readers()
+  expect rig.kernel.abort(1)
+  expect rig.run() == [(1, :aborted, 3000), (0, :succeeded, 6000), (2, :succeeded, 9000)]
+}
+
+test "an abort cancels an upgrade that's waiting, and those behind it move up" {
+  var rig = upgrade_between_readers()
+  expect rig.kernel.abort(0)
+  expect rig.run() == [(0, :aborted, 100), (1, :succeeded, 3000), (2, :succeeded, 3100)]
+  expect rig.drive.trail == ["1.0 erases", "0.0 canceled", "2.0 erases"]
+  expect rig.held_and_waiting() == (0, 0)
+}
+
+test "an abort after an upgrade cancels nothing, and leaves the lock exclusive" {
+  var rig = upgrade_between_readers()
+  expect rig.run(until: 3100us) == [(1, :succeeded, 3000)] and rig.kernel.abort(0)
+  expect rig.run() == [(0, :aborted, 6000), (2, :succeeded, 9000)]
+  expect rig.drive.trail == ["1.0 erases", "0.0 erases", "0.0 stopped", "2.0 erases"]
+}
+
+test "a task whose upgrade was canceled keeps its shared lock through its cleanup" {
+  var table = StepTable<Drive>.new(), drive = Drive {}
+  upgrader = upgraded_erase(edit table)
+  holder =
+    routine(edit table, [lock(0, :shared), ask(_, _, :erase(7, 0)), lock(0, :exclusive), erase])
+  var kernel = Kernel.new(table, lock_rig.limits)
+  kernel.submit(0, upgrader)
+  kernel.submit(1, holder)
+  while kernel.dispatch(edit drive) is not :idle {}
+
+  // The other holder runs first. It may upgrade now, but has to wait for the canceled task.
+  expect kernel.finish_transfer(7) is none and kernel.abort(0)
+  expect kernel.dispatch(edit drive) == :ran and kernel.report().lock_waiters == 1
+  while kernel.dispatch(edit drive) is not :idle {}
+  expect drive.trail == ["0.0 canceled", "1.0 erases"]
+}
+
+test "an abort can take out the task that an upgrade has passed" {
+  var table = StepTable<Drive>.new()
+  upgrader = upgraded_erase(edit table)
+  reader = locked_erase(edit table, 0, :shared)
+  writer = locked_erase(edit table, 0, :exclusive)
+  var rig = LockRig.new(table, [upgrader, reader, writer, writer])
+  expect rig.run(until: 100us) == [] and rig.kernel.abort(2)
+  expect rig.run(until: 101us) == [(2, :aborted, 100)]
+  expect rig.times() == [6000, 3000, 9000]
+}
+
+test "a holder that gives its lock up early lets the upgrade in at once" {
+  var table = StepTable<Drive>.new()
+  upgrader = upgraded_erase(edit table)
+  reader = routine(edit table, [lock(0, :shared), erase, unlock, erase])
+  var rig = LockRig.new(table, [upgrader, reader])
+  expect rig.times() == [6000, 6000]
+  expect rig.drive.trail == ["1.0 erases", "0.0 erases", "1.0 erases"]
+}
+
+test "a second upgrade of a lock faults, since the two would wait for each other" {
+  var table = StepTable<Drive>.new()
+  upgrader = upgraded_erase(edit table)
+  writer = locked_erase(edit table, 0, :exclusive)
+  var rig = LockRig.new(table, [upgrader, upgrader, upgrader, writer])
+  expect rig.run() == [
+    (1, :faulted(:out_of_order), 0),
+    (2, :faulted(:out_of_order), 0),
+    (0, :succeeded, 3000),
+    (3, :succeeded, 6000),
+  ]
+
+  expect rig.drive.trail == ["1.0 stopped", "2.0 stopped", "0.0 erases", "3.0 erases"]
+}
+
+test "upgrades of different locks may wait at the same time" {
+  var table = StepTable<Drive>.new()
+  first = upgraded_erase(edit table)
+  second = routine(edit table, [
+    lock(1, :shared),
+    ask(_, _, :go_on),
+    ask(_, _, :go_on),
+    lock(1, :exclusive),
+    erase,
+  ])
+  child = locked_erase(edit table, 1, :shared)
+  parent = routine(edit table, [lock(0, :shared), split(_, _, [child])])
+  var rig = LockRig.new(table, [first, parent, second])
+  expect rig.run(until: 100us) == [] and rig.held_and_waiting() == (2, 2)
+  expect rig.times() == [6000, 3000, 6000]
+}
+
+test "an upgrade waits for the most holders that there can be" {
+  var table = StepTable<Trail>.new(), trail = Trail()
+  share: Step<Trail> = note(_, _, "share", :take_lock(0, :shared))
+  upgrader = table.routine([
+    share,
+    note(_, _, "upgrade", :take_lock(0, :exclusive)),
+    note(_, _, "upgraded", :done),
+  ])
+  reader = table.routine([share, note(_, _, "erase", :erase(0, 0))])
+  var kernel = Kernel.new(table, Limits { ..lock_rig.limits, commands: 0xffff, records: 0xffff })
+  for id in 0..0xffff {
+    kernel.submit(id, if id == 0 { upgrader } else { reader })
+  }
+
+  expect outcomes(settle(edit kernel, edit trail)) == []
+  report = kernel.report()
+  expect (report.held_locks, report.lock_waiters, report.blocked_commands) == (1, 1, 0xffff)
+
+  trail.clear()
+  for id in 1..0xfffe {
+    _ = kernel.finish_transfer(0)
+    expect outcomes(settle(edit kernel, edit trail)) == [(u16(id), :succeeded)]
+  }
+
+  expect trail == [] and kernel.finish_transfer(0) is none
+  expect outcomes(settle(edit kernel, edit trail)) == [(0xfffe, :succeeded), (0, :succeeded)]
+  expect trail == ["upgraded 0"] and kernel.report().held_locks == 0
 }
