@@ -59,6 +59,9 @@ type Firmware {
   holds: Map<u32, Hold> = Map(),
   // The tasks whose latest step asked for a lock.
   awaiting_lock: Set<u32> = Set(),
+  // The task that last had each lock exclusive, and the one that each holder last saw there.
+  writers: Map<Int, u32> = Map(),
+  writers_seen: Map<u32, (Int, u32?)> = Map(),
   is_winding_down: Bool = false,
   harms: List<Text> = [],
 }
@@ -132,8 +135,8 @@ fn Firmware.lock_above(self, name: u32) -> Int {
   @asked.get(parent)?.lock else @lock_above(parent)
 }
 
-// Has some plans take a lock or give one up, nearly always by the rules. Low locks are the
-// likeliest, so that lines form and children have some left.
+// Has some plans take a lock, upgrade it or give it up, nearly always by the rules. Low locks are
+// the likeliest, so that lines form and children have some left.
 fn Firmware.add_locking(edit self, edit plan: Plan, name: u32, has_buffer: Bool) {
   mode = @pick([LockMode.shared, :shared, :exclusive])
   allowed = @locks.filter(lock => lock > @lock_above(name))
@@ -141,8 +144,13 @@ fn Firmware.add_locking(edit self, edit plan: Plan, name: u32, has_buffer: Bool)
     plan.unlock = @pick(model.Release.all)
   } else if @rng.chance(0.03) {
     plan.next = :take_lock(@pick(@locks + [-1, @lock_limit]), mode)
-  } else if @asked.has(name) {
-    if @rng.chance(0.2) { plan.unlock = :before_spawning }
+  } else if @asked.get(name) is some(hold) {
+    if @rng.chance(0.2) {
+      plan.unlock = :before_spawning
+    } else if hold.mode is :shared and @rng.chance(if has_buffer { 0.03 } else { 0.3 }) {
+      plan.spawns = []
+      plan.next = :take_lock(hold.lock, :exclusive)
+    }
   } else if not has_buffer and not allowed.is_empty() and @rng.chance(0.7) {
     plan.spawns = []
     plan.next = :take_lock(if @rng.chance(0.7) { allowed[0] } else { @pick(allowed) }, mode)
@@ -152,6 +160,10 @@ fn Firmware.add_locking(edit self, edit plan: Plan, name: u32, has_buffer: Bool)
 // A task that has a turn after it asked for a lock holds it, unless it was canceled or faulted.
 fn Firmware.check_lock(edit self, task: Task, routine: Int) {
   name = task.saved[0]
+  if @writers_seen.get(name) is some((lock, writer)) and @writers.get(lock) != writer {
+    @harms.push("lock {lock} had another writer while task {name} held it")
+  }
+
   hold = @asked.get(name) else return
   if task.is_canceled() or @faulted.has(name) { return }
   for other, held in @holds {
@@ -159,6 +171,9 @@ fn Firmware.check_lock(edit self, task: Task, routine: Int) {
       @harms.push("tasks {name} and {other} both hold lock {hold.lock}")
     }
   }
+
+  if hold.mode is :exclusive { @writers[hold.lock] = name }
+  @writers_seen[name] = (hold.lock, @writers.get(hold.lock))
 
   // With no cleanup, a task could end unseen.
   if @shapes[routine].has_cleanup { @holds[name] = hold }
@@ -303,6 +318,7 @@ fn unlock(edit firmware: Firmware, edit task: Task) {
   task.release_lock()
   _ = firmware.asked.swap_remove(task.saved[0])
   _ = firmware.holds.swap_remove(task.saved[0])
+  _ = firmware.writers_seen.swap_remove(task.saved[0])
 }
 
 fn clean_up(edit firmware: Firmware, task: Task, routine: Int) {
