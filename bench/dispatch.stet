@@ -24,6 +24,11 @@ fn take_lock(edit _tally: Tally, edit task: Task) -> Next {
   :take_lock(0, if task.saved[0] % 1000 == 0 { :exclusive } else { :shared })
 }
 
+// The page after each of those is read under a lock that's upgraded.
+fn upgrade(edit _tally: Tally, edit task: Task) -> Next {
+  if task.saved[0] % 1000 == 1 { :take_lock(0, :exclusive) } else { :go_on }
+}
+
 fn take_buffer(edit _tally: Tally, edit _task: Task) -> Next { :take_buffer }
 
 fn read_page(edit _tally: Tally, edit task: Task) -> Next {
@@ -35,7 +40,13 @@ fn count_page(edit tally: Tally, edit _task: Task) -> Next {
   :done
 }
 
-data Load { commands: u16, children: u16, buffers: u16, has_lock: Bool = false }
+data Load {
+  commands: u16,
+  children: u16,
+  buffers: u16,
+  has_lock: Bool = false,
+  upgrades: Bool = false,
+}
 
 data Wrong { what: Text }
 
@@ -45,7 +56,9 @@ Wrong is Shown {
 
 fn new_kernel(load: Load) -> (Kernel<Tally>, Routine) {
   var table = StepTable<Tally>.new()
-  child = if load.has_lock {
+  child = if load.upgrades {
+    table.routine([take_lock, upgrade, take_buffer, read_page, count_page])
+  } else if load.has_lock {
     table.routine([take_lock, take_buffer, read_page, count_page])
   } else {
     table.routine([take_buffer, read_page, count_page])
@@ -100,7 +113,7 @@ fn time_dispatches(load: Load) -> F64 {
   if tally != Tally { pages: total * load.children, joins: total } { fail Wrong { what: "tally" } }
   if report.records != 0 or report.free_buffers != load.buffers { fail Wrong { what: "leftovers" } }
   if report.peak_records != Int(load.commands) * (1 + load.children) { fail Wrong { what: "peak" } }
-  lock = if load.has_lock { " and a lock" } else { "" }
+  lock = if load.upgrades { " and upgrades" } else if load.has_lock { " and a lock" } else { "" }
   Console.print(
     "{load.commands} commands of {load.children} children, {load.buffers} buffers{lock}: {nanoseconds.to_fixed(1)} ns a dispatch"
   )
@@ -139,6 +152,7 @@ fn main() {
     Load { commands: 1, children: max_records - 1, buffers: 1 },
     Load { commands: max_records / 2, children: 1, buffers: 128, has_lock: true },
     Load { commands: 1, children: max_records - 1, buffers: 128, has_lock: true },
+    Load { commands: 1, children: max_records - 1, buffers: 128, has_lock: true, upgrades: true },
   ] {
     // This leaves room for a busy machine. A dispatch that searched would be hundreds of times
     // slower.

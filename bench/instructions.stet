@@ -54,6 +54,11 @@ fn lock_in_groups(edit _steps: Int, edit task: Task, group: u16, writer: u16) ->
   :take_lock(task.command / group, mode)
 }
 
+// The second command upgrades lock 0, and the others erase.
+fn upgrade_or_erase(edit _steps: Int, edit task: Task) -> Next {
+  if task.command == 1 { :take_lock(0, :exclusive) } else { :erase(1, 0) }
+}
+
 fn ask(edit steps: Int, edit _task: Task, next: Next) -> Next {
   steps += 1
   next
@@ -69,6 +74,7 @@ fn add_loads(edit table: StepTable<Int>, tasks: u16) -> List<(Routine, u16, u16)
   faulty = table.routine([take_buffer, read, take_buffer])
   erase: Step<Int> = ask(_, _, :erase(1, 0))
   locker = table.routine([ask(_, _, :take_lock(1, :exclusive)), take_buffer, read])
+  share: Step<Int> = ask(_, _, :take_lock(0, :shared))
   var chain = reader
   for _ in 1..tasks { chain = table.routine([descend(_, _, chain)]) }
   var locking_chain = locker
@@ -85,10 +91,12 @@ fn add_loads(edit table: StepTable<Int>, tasks: u16) -> List<(Routine, u16, u16)
     (clasher, 1, tasks),
     (chain, 1, tasks),
     (locker, tasks, 1),
-    (table.routine([ask(_, _, :take_lock(0, :shared)), split(_, _, locker)]), 1, tasks),
+    (table.routine([share, split(_, _, locker)]), 1, tasks),
     (table.routine([lock_in_groups(_, _, tasks, 0), erase]), tasks, 1),
     (table.routine([lock_in_groups(_, _, tasks, 1), erase, unlock]), tasks, 1),
     (table.routine([lock_in_groups(_, _, 4, 1), erase]), tasks, 1),
+    (table.routine([share, ask(_, _, :take_lock(0, :exclusive)), erase]), tasks, 1),
+    (table.routine([lock_in_groups(_, _, tasks, tasks / 2), upgrade_or_erase]), tasks, 1),
     (locking_chain, 1, tasks),
   ]
 }
