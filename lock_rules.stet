@@ -17,24 +17,36 @@ spec fn Scheduler.line(self, lock: Int) -> [u16] {
   @ledger.queues.get(@lock_queues() + lock) else []
 }
 
-// Each task but one still holds any lock that it did, in the same mode.
+// Each task but one still holds any lock that it did, in the same mode unless it has been given the
+// upgrade that it waited for.
 internal spec fn keeps_locks(before: Scheduler, after: Scheduler, except: Int) -> Bool {
   after.locks.holds.size == before.locks.holds.size and every task, hold in before.locks.holds {
-    task == except or hold is none or after.locks.holds[task] == hold
+    task == except
+      or hold is none
+      or after.locks.holds[task] == hold
+      or (before.locks.waits[task] is some(wait) and after.locks.holds[task] == wait)
   }
 }
 
-spec fn disturbs_no_task(before: Scheduler, after: Scheduler) -> Bool {
-  keeps_transfers(before, after)
-    and keeps_waits(before, after)
-    and keeps_locks(before, after, except: -1)
+// The task still holds any lock that it did, though perhaps exclusive now.
+internal spec fn keeps_or_upgrades(before: Scheduler, after: Scheduler, task: Int) -> Bool {
+  if before.lock_of(task) is some(hold) {
+    after.lock_of(task) == hold or after.lock_of(task) == Stake { ..hold, mode: :exclusive }
+  }
 }
 
-// The running task has passed the checks of `take_lock`.
-spec fn Scheduler.may_ask(self, task: u16, lock: u16) -> Bool {
+spec fn disturbs_no_other(before: Scheduler, after: Scheduler, task: Int) -> Bool {
+  keeps_transfers(before, after)
+    and keeps_waits(before, after)
+    and keeps_locks(before, after, except: task)
+}
+
+// The running task has passed the checks of `take_lock`, or of `upgrade` if it has a lock.
+spec fn Scheduler.may_ask(self, task: u16, lock: u16, mode: LockMode) -> Bool {
   @runs_alone(task)
-    and @locks.has_no_stake(task)
-    and @locks.levels[task] <= lock < @lines.size
+    and @locks.can_ask(task, lock, mode)
+    and lock < @lines.size
+    and (@lock_of(task) is not none or @locks.levels[task] <= lock)
     and @records.get(task)?.buffer == no_buffer
 }
 
@@ -57,6 +69,32 @@ spec fn Scheduler.is_in_order(self, task: Int, lock: Int) -> Bool {
   @records.get(task)?.buffer == no_buffer
     and @lock_of(task) is none
     and is_above_ancestors(@tree, @locks, task, lock)
+}
+
+// The task has no buffer, and wants exclusive the lock that it has shared, which no task is waiting
+// to upgrade.
+spec fn Scheduler.may_upgrade(self, task: Int, lock: Int, mode: LockMode) -> Bool {
+  @records.get(task)?.buffer == no_buffer
+    and @lock_of(task) == Stake { lock, mode: :shared }
+    and mode is :exclusive
+    and not @is_being_upgraded(lock)
+}
+
+spec fn Scheduler.is_being_upgraded(self, lock: Int) -> Bool {
+  any task, hold in @locks.holds { hold?.lock == lock and @locks.waits[task] is not none }
+}
+
+// The task has gone behind the ready tasks with its lock exclusive, if it was the only holder.
+// Otherwise it still has the lock shared, and waits ahead of the whole line.
+spec fn has_asked_to_upgrade(before: Scheduler, after: Scheduler, task: u16, lock: Int) -> Bool {
+  stake = Stake { lock, mode: :exclusive }
+  if before.locks.has_other_holder(lock, task) {
+    after.lock_of(task) == before.lock_of(task)
+      and after.awaited_lock(task) == stake
+      and after.line(lock) == [task] + before.line(lock)
+  } else {
+    after.lock_of(task) == stake and after.ready_tasks() == before.ready_tasks() + [task]
+  }
 }
 
 spec fn is_above_ancestors(tree: Tree, locks: Locks, task: Int, lock: Int) -> Bool {
@@ -84,22 +122,29 @@ proof fn level_is_highest(tree: Tree, locks: Locks, task: Int, lock: Int) {
   }
 }
 
-// With no task ready, each line's first task has a holder in its way.
+// With no task ready, each line's first task has a holder in its way. That one isn't waiting for an
+// upgrade, since it would be first itself.
 proof fn awaited_locks_are_held(scheduler: Scheduler) {
   require scheduler.is_sound(), scheduler.ready_tasks() == []
   claim scheduler.has_served_all()
   claim every each in scheduler.locks.waits {
-    if each is some(wait) { scheduler.locks.is_held(wait.lock) }
+    if each is some(wait) { scheduler.locks.has_working_holder(wait.lock) }
   }
 
   has_none(scheduler.backlog)
   prove scheduler.has_served_all()
   prove every lock, line in scheduler.lines {
-    if line.first != no_task { scheduler.locks.is_held(lock) }
+    if line.first != no_task { scheduler.locks.has_working_holder(lock) }
   } by {
     prove scheduler.awaited_lock(line.first)?.lock == lock
     prove not scheduler.can_move_up(lock)
-    allows_if_open(scheduler.locks, u16(lock), :exclusive)
+    if scheduler.lock_of(line.first) is none {
+      allows_if_open(scheduler.locks, u16(lock), :exclusive)
+    } else {
+      allows_upgrade_if_alone(scheduler.locks, line.first, u16(lock))
+    }
+
+    prove scheduler.locks.has_other_holder(lock, line.first)
   }
 }
 
@@ -115,7 +160,7 @@ proof fn not_all_await_locks(tree: Tree, locks: Locks, task: Int) {
   }
 
   require every each in locks.waits {
-    if each is some(wait) { locks.is_held(wait.lock) }
+    if each is some(wait) { locks.has_working_holder(wait.lock) }
   }
 
   decreases (0xffff - locks.levels[task]) * 0x2_0000
@@ -125,7 +170,8 @@ proof fn not_all_await_locks(tree: Tree, locks: Locks, task: Int) {
 
   if not tree.nodes[task].is_live() { return }
   if locks.waits[task] is some(wait) {
-    if locks.holds.find_where(hold => hold?.lock == wait.lock) is some(holder) {
+    tasks = range_list(0, locks.holds.size)
+    if tasks.find_where(other => locks.is_working_holder(other, wait.lock)) is some(holder) {
       not_all_await_locks(tree, locks, holder)
     }
   } else {

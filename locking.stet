@@ -8,7 +8,8 @@ fn Scheduler.owns_lock(self, task: u16) -> Bool {
 }
 
 // The holder of a lock only ever depends on tasks that wait for a higher lock or for a buffer, and
-// the holder of a buffer on neither. So the waiting always ends.
+// the holder of a buffer on neither. One holder may also wait for the others, to upgrade. So the
+// waiting always ends.
 internal fn Scheduler.take_lock(edit self, task: u16, lock: Int, mode: LockMode) fails Fault {
   spec stake = Stake { lock, mode }
 
@@ -17,15 +18,19 @@ internal fn Scheduler.take_lock(edit self, task: u16, lock: Int, mode: LockMode)
   claim @is_sound(), @running == if succeeds { no_task } else { task }
   claim if not 0 <= lock < @lines.size {
     fails :no_such_lock
-  } else if (old self).is_in_order(task, lock) {
+  } else if (old self).is_in_order(task, lock) or (old self).may_upgrade(task, lock, mode) {
     succeeds
   } else {
     fails :out_of_order
   }
 
-  // A request passes no other, and waits only if it has to.
+  claim keeps_locks(old self, self, except: task)
+
+  // Only an upgrade passes another request, and either waits only if it has to.
   claim if fails {
     identical(self, old self)
+  } else if (old self).lock_of(task) is not none {
+    has_asked_to_upgrade(old self, self, task, lock)
   } else if (old self).line(lock) == [] and (old @locks).is_open(lock, mode) {
     @lock_of(task) == stake and @ready_tasks() == (old self).ready_tasks() + [task]
   } else {
@@ -48,10 +53,22 @@ internal fn Scheduler.take_lock(edit self, task: u16, lock: Int, mode: LockMode)
 
 // A task that has its own lock may only ask for that one, exclusive, and only if it has it shared.
 fn Scheduler.upgrade(edit self, task: u16, lock: u16, mode: LockMode) fails Fault {
+  proved require @is_sound(), @runs_alone(task), @lock_of(task) is not none
+  proved require lock < @lines.size, @records[task].buffer == no_buffer
+  claim never panics
+  claim @is_sound(), @running == if succeeds { no_task } else { task }
+  claim succeeds == (old self).may_upgrade(task, lock, mode)
+  claim if succeeds {
+    has_asked_to_upgrade(old self, self, task, lock) and disturbs_no_other(old self, self, task)
+  } else {
+    identical(self, old self)
+  }
+
   if mode is :shared or not @locks.is_shared_by(task, lock) { fail :out_of_order }
 
   // Two upgrades would wait for each other forever. One that's waiting is first in its line.
   if @awaits_upgrade(@lines[lock].first) { fail :out_of_order }
+  proof allows_upgrade_if_alone(@locks, task, lock)
   if @locks.allows(lock, mode, is_upgrade: true) {
     @take_open_lock(task, lock, mode, is_upgrade: true)
   } else {
@@ -62,12 +79,11 @@ fn Scheduler.upgrade(edit self, task: u16, lock: u16, mode: LockMode) fails Faul
 fn Scheduler.awaits_upgrade(self, task: u16) -> Bool { @records[task].status is :awaiting_upgrade }
 
 fn Scheduler.take_open_lock(edit self, task: u16, lock: u16, mode: LockMode, is_upgrade: Bool) {
-  proved require @is_sound(),
-    @may_ask(task, lock),
-    @lines[lock].first == no_task,
-    @locks.allows(lock, mode)
+  proved require @is_sound(), @may_ask(task, lock, mode), @locks.allows(lock, mode, is_upgrade)
+  proved require is_upgrade == (@lock_of(task) is not none)
+  proved require is_upgrade or @lines[lock].first == no_task
   claim never panics
-  claim @is_sound(), @running == no_task, disturbs_no_task(old self, self)
+  claim @is_sound(), @running == no_task, disturbs_no_other(old self, self, task)
   claim @lock_of(task) == Stake { lock, mode }, @ready_tasks() == (old self).ready_tasks() + [task]
 
   proof childless(@tree, task)
@@ -80,10 +96,10 @@ fn Scheduler.take_open_lock(edit self, task: u16, lock: u16, mode: LockMode, is_
 }
 
 fn Scheduler.join_line(edit self, task: u16, lock: u16, mode: LockMode) {
-  proved require @is_sound(), @may_ask(task, lock)
+  proved require @is_sound(), @may_ask(task, lock, mode), @lock_of(task) is none
   proved require @lines[lock].first != no_task or not @locks.allows(lock, mode)
   claim never panics
-  claim @is_sound(), @running == no_task, disturbs_no_task(old self, self)
+  claim @is_sound(), @running == no_task, disturbs_no_other(old self, self, task)
   claim @awaited_lock(task) == Stake { lock, mode }, @line(lock) == (old self).line(lock) + [task]
 
   proof childless(@tree, task)
@@ -103,10 +119,49 @@ fn Scheduler.join_line(edit self, task: u16, lock: u16, mode: LockMode) {
 
 // Has a task wait for its upgrade ahead of the whole line, which may be waiting for that task.
 fn Scheduler.head_line(edit self, task: u16, lock: u16) {
+  proved require @is_sound(), @may_ask(task, lock, :exclusive), @lock_of(task) is not none
+  proved require not @awaits_upgrade(@lines[lock].first)
+  proved require not @locks.allows(lock, :exclusive, is_upgrade: true)
+  claim never panics
+  claim @is_sound(), @running == no_task, disturbs_no_other(old self, self, task)
+  claim @lock_of(task) == (old self).lock_of(task)
+  claim @awaited_lock(task) == Stake { lock, mode: :exclusive }
+  claim @line(lock) == [task] + (old self).line(lock)
+
+  proof childless(@tree, task)
+  prove every line in @lines { line.first != task }
+  @suspend_first_in_line(task, lock)
+  @locks.ask(task, lock, :exclusive)
+
+  // As one goal, these are too much for the prover.
+  prove @is_linked()
+  prove @do_records_match()
+  prove @do_waits_match()
+  prove @are_tasks_counted() and @are_totals_kept()
+  prove are_locks_ordered(@tree.nodes, @locks)
+}
+
+fn Scheduler.suspend_first_in_line(edit self, task: u16, lock: u16) {
+  proved require @is_linked(), @are_tasks_counted(), @are_totals_kept()
+  proved require @runs_alone(task), lock < @lines.size
+  proved require @ledger.jobs[task]
+    == ledger.Job { place: :running, command: @records[task].command }
+  claim never panics
+  claim @is_linked(), @are_tasks_counted(), @are_totals_kept(), @running == no_task
+  claim @ledger.jobs == (old @ledger.jobs).with_item_at(task, ledger.Job {
+    ..(old @ledger.jobs)[task],
+    place: :queued(@lock_queues() + lock),
+  })
+
+  claim @ready_tasks() == (old self).ready_tasks(), @line(lock) == [task] + (old self).line(lock)
+  claim only_relinks(old self, self, except: task), @records[task].status is :awaiting_upgrade
+  claim @lines.size == old @lines.size and every number, line in old @lines {
+    @lines[number].first == if number == lock { task } else { line.first }
+  }
+
   @suspend(task, :awaiting_upgrade)
   @lines[lock].push_front(edit @records, task)
   @ledger = proof_only(@ledger.put_first(task, @lock_queues() + lock))
-  @locks.ask(task, lock, :exclusive)
 }
 
 internal fn Scheduler.release_lock(edit self, task: u16) fails Fault {
@@ -214,6 +269,9 @@ fn Scheduler.leave_line(edit self, task: u16, lock: u16) {
   claim never panics
   claim @is_linked()
   claim @ledger == (old @ledger).withdrawn(task), only_relinks(old self, self, except: -1)
+  claim @lines.size == old @lines.size and every number, line in old @lines {
+    line.first == task or @lines[number].first == line.first
+  }
 
   @lines[lock].remove(edit @records, task)
   @ledger = proof_only(@ledger.withdrawn(task))

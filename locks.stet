@@ -5,7 +5,7 @@ import ./records { LockMode, no_task }
 // All of a lock's holders have it in the same mode.
 type Lock { holders: u16 = 0, mode: LockMode = :shared }
 
-// A task's own lock, which it holds or is in line for.
+// A task's own lock, which it holds or is in line for. It's both while it waits for an upgrade.
 internal spec data Stake { lock: Int, mode: LockMode }
 
 internal type Locks {
@@ -34,7 +34,10 @@ spec fn do_stakes_fit(all: [Lock], levels: [u16], holds: [Stake?], waits: [Stake
       and (if holds[task] is some(hold) {
         level == hold.lock + 1 and all.get(hold.lock)?.mode == hold.mode
       })
-      and (if waits[task] is some(wait) { level == wait.lock + 1 > 0 and holds[task] is none })
+      and (if waits[task] is some(wait) {
+        level == wait.lock + 1 > 0
+          and (holds[task] is none or (holds[task]?.mode == :shared and wait.mode is :exclusive))
+      })
   }
 }
 
@@ -81,6 +84,14 @@ internal spec fn Locks.has_no_stake(self, task: Int) -> Bool {
   no_task < task < @levels.size and @holds[task] is none and @waits[task] is none
 }
 
+// The task waits for nothing, and either has no lock or is asking to upgrade the one that it has.
+internal spec fn Locks.can_ask(self, task: Int, lock: Int, mode: LockMode) -> Bool {
+  no_task < task < @levels.size
+    and @waits[task] is none
+    and (@holds[task] is none
+      or (@holds[task] == Stake { lock, mode: :shared } and mode is :exclusive))
+}
+
 // With no locks every level stays 0, and it's quicker to leave them alone.
 internal fn Locks.inherit(edit self, task: u16, parent: u16) {
   proved require @has_no_stake(task), parent < @levels.size
@@ -91,7 +102,7 @@ internal fn Locks.inherit(edit self, task: u16, parent: u16) {
 }
 
 internal fn Locks.ask(edit self, task: u16, lock: u16, mode: LockMode) {
-  proved require @has_no_stake(task), lock < @all.size
+  proved require @can_ask(task, lock, mode), lock < @all.size
   claim never panics
 
   @levels[task] = lock + 1
@@ -124,6 +135,7 @@ internal fn Locks.grant(edit self, task: u16, mode: LockMode, is_upgrade: Bool) 
 // Returns the lock that the task held.
 internal fn Locks.release(edit self, task: u16, parent: u16) -> u16 {
   proved require task < @holds.size, @holds[task] is not none, parent < @levels.size
+  proved require @waits[task] is none
   claim never panics
   claim (old @holds)[task]?.lock == result, result < @all.size
 
@@ -154,7 +166,8 @@ internal spec fn Locks.could_grant(self, task: Int, lock: Int) -> Bool {
     and 0 <= lock < @all.size
     and @waits[task] is some(wait)
     and wait.lock == lock
-    and (@all[lock].holders == 0 or (wait.mode is :shared and @all[lock].mode is :shared))
+    and (@all[lock].holders == Int(@holds[task] is not none)
+      or (wait.mode is :shared and @all[lock].mode is :shared))
 }
 
 // No holder of the lock is in the way of a task that wants it in this mode.
@@ -171,6 +184,24 @@ internal proof fn allows_if_open(locks: Locks, lock: u16, mode: LockMode) {
 
 internal spec fn Locks.is_held(self, lock: Int) -> Bool {
   any hold in @holds { hold?.lock == lock }
+}
+
+internal spec fn Locks.has_other_holder(self, lock: Int, task: Int) -> Bool {
+  any other, hold in @holds { other != task and hold?.lock == lock }
+}
+
+internal proof fn allows_upgrade_if_alone(locks: Locks, task: Int, lock: u16) {
+  require 0 <= task < locks.holds.size, locks.holds[task]?.lock == lock, lock < locks.all.size
+  claim locks.allows(lock, :exclusive, is_upgrade: true) == not locks.has_other_holder(lock, task)
+}
+
+// The task holds the lock, and isn't waiting to upgrade it.
+internal spec fn Locks.is_working_holder(self, task: Int, lock: Int) -> Bool {
+  0 <= task < @holds.size and @holds[task]?.lock == lock and @waits[task] is none
+}
+
+internal spec fn Locks.has_working_holder(self, lock: Int) -> Bool {
+  any task in 0..@holds.size { @is_working_holder(task, lock) }
 }
 
 internal spec fn Locks.count_held(self) -> Int {
@@ -193,4 +224,12 @@ internal proof fn none_held(locks: Locks) {
 internal proof fn sole_writer(locks: Locks, writer: Int, lock: Int) {
   require 0 <= writer < locks.holds.size, locks.holds[writer] == Stake { lock, mode: :exclusive }
   claim every task, hold in locks.holds { task == writer or hold?.lock != lock }
+}
+
+// While a task holds a lock, even if it's waiting to upgrade it, no other holds it exclusive.
+internal proof fn no_other_writer(locks: Locks, holder: Int, lock: Int) {
+  require 0 <= holder < locks.holds.size, locks.holds[holder]?.lock == lock
+  claim every task, hold in locks.holds {
+    task == holder or hold != Stake { lock, mode: :exclusive }
+  }
 }

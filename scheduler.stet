@@ -5,7 +5,9 @@ import ./backlog { Backlog, has_none }
 import ./blocked { Blocked, TaskCount }
 import ./busy { BusyBuffers, Loan, sole_reader }
 import ./ledger { Ledger, Tally, Totals, buffer_queue, channel_queues, has_tasks, ready_queue }
-import ./locks { Locks, Stake, allows_if_open, none_held, totals_are_right }
+import ./locks {
+  Locks, Stake, allows_if_open, allows_upgrade_if_alone, none_held, totals_are_right,
+}
 import ./records {
   LockMode, Operation, ReadyQueue, Record, Saved, Status, WaitQueue, awaiting, awaiting_lock,
   no_buffer, no_task, unlink,
@@ -164,7 +166,9 @@ internal type Scheduler {
   // Only a request starts a transfer, and only an interrupt ends one or starts the next.
   claim every pub method except [request, finish_transfer] { keeps_transfers(old self, self) }
   claim every pub method except [abort] { keeps_waits(old self, self) }
-  claim every pub method except [release_lock, end] { keeps_locks(old self, self, except: -1) }
+  claim every pub method except [take_lock, release_lock, end] {
+    keeps_locks(old self, self, except: -1)
+  }
 
 internal fn Scheduler.new(limits: Limits) -> Scheduler {
   claim never panics

@@ -187,6 +187,20 @@ spec fn Scheduler.do_loans_match(self) -> Bool {
 
 spec fn Scheduler.do_waits_match(self) -> Bool {
   are_waiters_in_line(@locks.waits, @records, @ledger.jobs, @lock_queues())
+    and are_upgrades_first(@locks, @records, @lines)
+}
+
+// A task that waits for the lock that it holds is first in its line, so a lock has at most one.
+spec fn are_upgrades_first(locks: Locks, records: [Record], lines: [WaitQueue]) -> Bool {
+  opaque
+
+  records.size == locks.waits.size and every task, each in locks.waits {
+    (records[task].status is :awaiting_upgrade)
+        == (each is not none and locks.holds[task] is not none)
+      and if each is some(wait) and locks.holds[task] is not none {
+        lines.get(wait.lock)?.first == task
+      }
+  }
 }
 
 spec fn are_waiters_in_line(
@@ -299,6 +313,11 @@ proof fn canceling_keeps_matches(before: Scheduler, after: Scheduler, task: u16)
   require before.awaits_turn(task), after.is_canceled(task)
   require only_relinks(before, after, except: task), keeps_channels(before, after)
   require after.running == before.running, after.tree.nodes == before.tree.nodes
+  require after.locks.holds == before.locks.holds, after.lines.size == before.lines.size
+  require every lock, line in before.lines {
+    line.first == task or after.lines[lock].first == line.first
+  }
+
   require every other, job in before.ledger.jobs {
     if other == task {
       after.ledger.jobs[task] == ledger.Job { ..job, place: :queued(ready_queue) }

@@ -7,8 +7,8 @@ import fnv
 import ./records { no_task }
 import ./report
 import ./scheduler {
-  Scheduler, has_admitted, has_spawned_child, has_stopped, keeps_locks, keeps_other_transfers,
-  keeps_transfers, keeps_waits, leaves_hardware_alone,
+  Scheduler, has_admitted, has_spawned_child, has_stopped, keeps_locks, keeps_or_upgrades,
+  keeps_other_transfers, keeps_transfers, keeps_waits, leaves_hardware_alone,
 }
 
 pub type Completion = scheduler.Completion
@@ -257,12 +257,14 @@ inline fn Task.carry_out(edit self, record: u16, next: Next) -> Event fails Faul
     not @scheduler.is_in_flight(completion.command)
   }
 
-  // Only a task that ends loses its lock.
+  // Only a task that ends loses its lock, and only one that asks has its lock upgraded.
   claim keeps_locks(
     old @scheduler,
     @scheduler,
-    except: if succeeds and next is :done | :failed { record } else { -1 },
+    except: if succeeds and next is :done | :failed | :take_lock(_, _) { record } else { -1 },
   )
+
+  claim if next is :take_lock(_, _) { keeps_or_upgrades(old @scheduler, @scheduler, record) }
 
   // The caller is told when a command's first task ends.
   claim if succeeds {
