@@ -63,7 +63,7 @@ the following step. After its last step, it's done.
 | A step returns | The task |
 |-|-|
 | `:go_on` | lets the other ready tasks run |
-| `:take_lock(number, mode)` | waits for a lock, `:shared` or `:exclusive`. See Locks, below |
+| `:take_lock(number, mode)` | waits for a lock, `:shared` or `:exclusive`, or for an upgrade. See Locks, below |
 | `:take_buffer` | waits for a buffer. It may have one, which its children share |
 | `:read(channel, page)`, `:program(…)`, `:erase(…)` | waits for the channel, and then the hardware |
 | `:join` | waits for the children that this step made with `task.spawn` |
@@ -87,9 +87,9 @@ the following step. After its last step, it's done.
 - If a command is aborted or faults, each of its tasks runs its routine's cleanup in place of its next
   step: `table.routine(steps, on_stop: clean_up)`.
 - In a cleanup, `task.is_canceled()` says that an abort took the task out of line, so it never got
-  the lock or the buffer that it waited for, or its transfer never started. A task that was ready,
-  on the hardware or joining isn't canceled, even if its children are. An abort leaves `has_failed`
-  alone, so a program that failed can be told from one that was never tried.
+  the lock, the upgrade or the buffer that it waited for, or its transfer never started. A task that
+  was ready, on the hardware or joining isn't canceled, even if its children are. An abort leaves
+  `has_failed` alone, so a program that failed can be told from one that was never tried.
 - A routine from another table is refused by `submit` and faults a `spawn`, as `:no_such_routine`.
   Tables are told apart by a 32-bit hash of their own names and their steps', which leaves out a
   step's module and the values that are stored with it. So if you have several tables, give each its
@@ -144,7 +144,7 @@ wrote 2 at 1980 us
 
 Locks are taken in order, so that tasks never wait for each other:
 - A task has at most one lock of its own. It keeps that through its transfers and joins, so its
-  children work under it.
+  children work under it. It may ask for no other, and for that one only to upgrade it (see below).
 - That lock's number has to be higher than all that the task's ancestors hold, whatever the modes.
   So a parent can lock a block, and its children its pages.
 - Locks come before buffers. A task that has a buffer, even its parent's, may not ask for one.
@@ -153,9 +153,9 @@ A request that breaks one of those faults as `:out_of_order`, even if the lock i
 outside the limits faults as `:no_such_lock`, which comes first, and `:not_joined` comes before
 both.
 
-- Each lock serves its requests in the order that they came, so a shared one never passes an
-  exclusive one. A task that gets its lock goes behind the ready tasks. Shared requests at the front
-  of a line get in one at each dispatch, and all before a dispatch is idle.
+- Each lock serves its requests in the order that they came, but for upgrades, so a shared one never
+  passes an exclusive one. A task that gets its lock goes behind the ready tasks. Shared requests at
+  the front of a line get in one at each dispatch, and all before a dispatch is idle.
 - A task gives up its lock when it ends, however it ends, and after any cleanup.
   `task.release_lock()` gives it up early, and keeps any buffer. That fails with
   `:cannot_release_lock`, and changes nothing, if the task has no lock of its own or the step has
@@ -163,6 +163,25 @@ both.
 - An abort cancels all of its command's tasks that are in line, and those behind them move up in the
   dispatches that follow. A task that has been given its lock keeps it until it ends, so nobody gets
   at a page that an aborted command is still programming.
+
+### Upgrades
+A task whose own lock is shared may ask for that same lock exclusive, with the usual
+`:take_lock(number, :exclusive)`. No other task holds it exclusive in between, so what the task read
+is still true afterwards. Garbage collection can take a lock shared, copy a page while hosts go on
+reading it, give up its buffer, upgrade, and point the map at the copy. tests/moves.tests does that.
+
+- If the task is the only holder, it's upgraded at once. Otherwise it keeps the lock shared, and
+  waits ahead of the lock's whole line until the last other holder gives it up. New requests line
+  up behind it, and the report counts it in `lock_waiters`.
+- Either way it then goes behind the ready tasks, and is like any other exclusive holder.
+- **Only one task at a time can wait to upgrade a lock,** since two would wait for each other
+  forever. A second request faults as `:out_of_order`, and the first goes ahead once that task has
+  ended. So don't let two tasks that will upgrade share a lock, or else be ready to clean up after
+  the faulted command and submit it again.
+- An abort cancels an upgrade that's waiting. The task keeps its shared lock until it ends, and
+  those behind it move up.
+- It's out of order to upgrade with a buffer, or to ask for an ancestor's lock, for one's own as
+  shared, or for one that the task has exclusive.
 
 ## The kernel
 | Call | What it does |
@@ -190,8 +209,8 @@ A kernel takes 36 bytes for each record, 8 for each command, 9 for each lock and
 beside what the buffers hold. On a quiet machine, a dispatch took 10 to 16 ns with anything from 20
 to 65,535 records in use, and the call that aborts 65,535 tasks took 0.14 ms. Locks have since added
 about 3% for firmware that has none, and a dispatch takes about as long with tens of thousands of
-tasks in line for one. test/largest.sh repeats those timings. What the proofs keep takes no memory
-and no time.
+tasks in line for one. Upgrades added under 1% to the instructions of firmware that makes none.
+test/largest.sh repeats those timings. What the proofs keep takes no memory and no time.
 
 bench/busy_drive/ is the load that it's tuned on: 5 million reads, writes and garbage collections on
 49,152 records, with retries and aborts. That took 2.2 to 4.6 s, depending on the hardware's pace and
@@ -222,20 +241,26 @@ and a tree of tasks, which only proofs read. The scheduler knows nothing of your
 - **A parent resumes once, after its last child ends.** That child's end puts the parent at the back
   of the ready queue, and any other child's leaves it waiting. No task is in two queues or in one
   twice, and none is dispatched while it has children.
-- **An exclusive lock has one holder.** While a task holds a lock exclusive, no other holds it. No
-  call of the scheduler takes a lock from a task, or changes its mode, but that task's own
-  `release_lock` or its end, which always does. An abort changes no lock's holders. `release_lock`
-  succeeds exactly when the task has its own lock and the step hasn't spawned, and otherwise changes
-  nothing.
-- **Locks are taken in order, and in turn.** A request is accepted exactly when the lock exists, the
-  task has no buffer and no lock of its own, and its ancestors' locks are all lower. It gets the
-  lock at once if the line is empty and no holder is in its way, and otherwise goes to the back.
-  Serving a line only ever lets in its first task. `dispatch` never returns `:idle` while the first
-  in a line could have its lock.
+- **An exclusive lock has one holder.** While a task holds a lock exclusive, whether by an upgrade
+  or not, no other holds it. No call of the scheduler takes a lock from a task but that task's own
+  `release_lock` or its end, which always does, and none changes its mode but for an upgrade that it
+  asked for. An abort changes no lock's holders. `release_lock` succeeds exactly when the task has
+  its own lock and the step hasn't spawned, and otherwise changes nothing.
+- **Locks are taken in order, and in turn.** A request from a task with no lock of its own is
+  accepted exactly when the lock exists, the task has no buffer, and its ancestors' locks are all
+  lower. It gets the lock at once if the line is empty and no holder is in its way, and otherwise
+  goes to the back. Serving a line only ever lets in its first task. `dispatch` never returns
+  `:idle` while the first in a line could have its lock, or its upgrade.
+- **No writer gets in before an upgrade.** A request from a task that has its own lock is accepted
+  exactly when it's for that lock exclusive, the task has it shared and has no buffer, and no other
+  task is waiting to upgrade it. The only holder is upgraded at once. Any other keeps the lock
+  shared, and is first in its line for as long as it waits. While a task holds a lock, no other
+  holds it exclusive.
 - **An abort cancels just the tasks that are in line.** It cancels each of its command's tasks that
-  waits for a lock, a buffer or a channel, wakes no other task, and stops no other command. It
-  doesn't hide a fault. No other call of the scheduler cancels a task, or takes one out of line
-  without what it waited for. A new task isn't canceled, and a canceled one stays so until its turn.
+  waits for a lock, an upgrade, a buffer or a channel, wakes no other task, and stops no other
+  command. It doesn't hide a fault. No other call of the scheduler cancels a task, or takes one out
+  of line without what it waited for. A new task isn't canceled, and a canceled one stays so until
+  its turn.
 - **A fault's event is true.** The command that it names has been stopped for that reason, and
   stopping it canceled nothing.
 - **Tasks never all wait for each other.** If `dispatch` returns `:idle`, then some transfer has yet
@@ -263,6 +288,7 @@ The proofs stop at which task has which record, lock, buffer and channel. These 
 - that a task asks for the lock and mode that its step returned, that a lock is given up after its
   holder's cleanup, that an end wakes the buffer's waiter, the lock's and the parent in that order,
   and that a canceled task leaves the rest of its line in order
+- that a waiting upgrade is granted in the very dispatch in which the last other holder gives up
 - that every command does complete in the end, and that an aborted one starts no more transfers
 - that `dispatch` itself, which puts the proved calls together, ends no transfer, cancels no task,
   takes away no lock, and returns every start, completion and fault that they give it
@@ -283,9 +309,9 @@ kernel was tuned.
 
 Constant time is measured, and not proved. test/constant_time.sh counts the instructions of each
 dispatch, submit, spawn and interrupt in a development build, under long queues, long lines for
-locks, wide joins and deep trees. The longest has to take exactly as many with 256 tasks as with 16.
-It needs valgrind, and is skipped without it. test/largest.sh fails if an optimized dispatch with
-every record in use takes ten times as long as one with 20.
+locks, upgrades, wide joins and deep trees. The longest has to take exactly as many with 256 tasks
+as with 16. It needs valgrind, and is skipped without it. test/largest.sh fails if an optimized
+dispatch with every record in use takes ten times as long as one with 20.
 
 Three things are checked at run time, and would panic: that a task's step and its cleanup are in the
 table, that a buffer's bytes are in the kernel's memory, and that a step hasn't swapped its `Task`
