@@ -47,7 +47,7 @@ internal fn Scheduler.take_lock(edit self, task: u16, lock: Int, mode: LockMode)
   if @lines[lock].first == no_task and @locks.allows(u16(lock), mode) {
     @take_open_lock(task, u16(lock), mode, is_upgrade: false)
   } else {
-    @join_line(task, u16(lock), mode)
+    @join_line(task, u16(lock), mode, is_upgrade: false)
   }
 }
 
@@ -72,7 +72,7 @@ fn Scheduler.upgrade(edit self, task: u16, lock: u16, mode: LockMode) fails Faul
   if @locks.allows(lock, mode, is_upgrade: true) {
     @take_open_lock(task, lock, mode, is_upgrade: true)
   } else {
-    @head_line(task, lock)
+    @join_line(task, lock, mode, is_upgrade: true)
   }
 }
 
@@ -95,53 +95,42 @@ fn Scheduler.take_open_lock(edit self, task: u16, lock: u16, mode: LockMode, is_
   @go_on(task)
 }
 
-fn Scheduler.join_line(edit self, task: u16, lock: u16, mode: LockMode) {
-  proved require @is_sound(), @may_ask(task, lock, mode), @lock_of(task) is none
-  proved require @lines[lock].first != no_task or not @locks.allows(lock, mode)
+fn Scheduler.join_line(edit self, task: u16, lock: u16, mode: LockMode, is_upgrade: Bool) {
+  spec earlier = (old self).line(lock)
+
+  proved require @is_sound(), @may_ask(task, lock, mode)
+  proved require is_upgrade == (@lock_of(task) is not none)
+  proved require if is_upgrade {
+    not @awaits_upgrade(@lines[lock].first) and not @locks.allows(lock, mode, is_upgrade)
+  } else {
+    @lines[lock].first != no_task or not @locks.allows(lock, mode)
+  }
+
   claim never panics
   claim @is_sound(), @running == no_task, disturbs_no_other(old self, self, task)
-  claim @awaited_lock(task) == Stake { lock, mode }, @line(lock) == (old self).line(lock) + [task]
+  claim @lock_of(task) == (old self).lock_of(task), @awaited_lock(task) == Stake { lock, mode }
+  claim @line(lock) == if is_upgrade { [task] + earlier } else { earlier + [task] }
 
   proof childless(@tree, task)
   prove every line in @lines { line.first != task }
-  @suspend(task, awaiting_lock(mode))
-  @lines[lock].push(edit @records, task)
-  @ledger = proof_only(@ledger.moved(task, :queued(@lock_queues() + lock)))
+  @suspend_in_line(task, lock, if is_upgrade { :awaiting_upgrade } else { awaiting_lock(mode) })
   @locks.ask(task, lock, mode)
 
   // As one goal, these are too much for the prover.
   prove @is_linked()
   prove @do_records_match()
+  prove @do_loans_match()
   prove @do_waits_match()
   prove @are_tasks_counted() and @are_totals_kept()
   prove are_locks_ordered(@tree.nodes, @locks)
+  prove @are_lines_served(except: -1)
 }
 
-// Has a task wait for its upgrade ahead of the whole line, which may be waiting for that task.
-fn Scheduler.head_line(edit self, task: u16, lock: u16) {
-  proved require @is_sound(), @may_ask(task, lock, :exclusive), @lock_of(task) is not none
-  proved require not @awaits_upgrade(@lines[lock].first)
-  proved require not @locks.allows(lock, :exclusive, is_upgrade: true)
-  claim never panics
-  claim @is_sound(), @running == no_task, disturbs_no_other(old self, self, task)
-  claim @lock_of(task) == (old self).lock_of(task)
-  claim @awaited_lock(task) == Stake { lock, mode: :exclusive }
-  claim @line(lock) == [task] + (old self).line(lock)
+// An upgrade goes ahead of the whole line, which may be waiting for that very task.
+fn Scheduler.suspend_in_line(edit self, task: u16, lock: u16, status: Status) {
+  spec earlier = (old self).line(lock)
+  spec is_upgrade = status is :awaiting_upgrade
 
-  proof childless(@tree, task)
-  prove every line in @lines { line.first != task }
-  @suspend_first_in_line(task, lock)
-  @locks.ask(task, lock, :exclusive)
-
-  // As one goal, these are too much for the prover.
-  prove @is_linked()
-  prove @do_records_match()
-  prove @do_waits_match()
-  prove @are_tasks_counted() and @are_totals_kept()
-  prove are_locks_ordered(@tree.nodes, @locks)
-}
-
-fn Scheduler.suspend_first_in_line(edit self, task: u16, lock: u16) {
   proved require @is_linked(), @are_tasks_counted(), @are_totals_kept()
   proved require @runs_alone(task), lock < @lines.size
   proved require @ledger.jobs[task]
@@ -153,15 +142,24 @@ fn Scheduler.suspend_first_in_line(edit self, task: u16, lock: u16) {
     place: :queued(@lock_queues() + lock),
   })
 
-  claim @ready_tasks() == (old self).ready_tasks(), @line(lock) == [task] + (old self).line(lock)
-  claim only_relinks(old self, self, except: task), @records[task].status is :awaiting_upgrade
+  claim @ready_tasks() == (old self).ready_tasks()
+  claim @line(lock) == if is_upgrade { [task] + earlier } else { earlier + [task] }
+  claim only_relinks(old self, self, except: task), @records[task].status == status
   claim @lines.size == old @lines.size and every number, line in old @lines {
-    @lines[number].first == if number == lock { task } else { line.first }
+    @lines[number].first
+      == if number == lock and (is_upgrade or line.first == no_task) { task } else { line.first }
   }
 
-  @suspend(task, :awaiting_upgrade)
-  @lines[lock].push_front(edit @records, task)
-  @ledger = proof_only(@ledger.put_first(task, @lock_queues() + lock))
+  @suspend(task, status)
+  if status is :awaiting_upgrade {
+    @lines[lock].push_front(edit @records, task)
+    @ledger = proof_only(@ledger.put_first(task, @lock_queues() + lock))
+    prove @is_linked()
+  } else {
+    @lines[lock].push(edit @records, task)
+    @ledger = proof_only(@ledger.moved(task, :queued(@lock_queues() + lock)))
+    prove @is_linked()
+  }
 }
 
 internal fn Scheduler.release_lock(edit self, task: u16) fails Fault {
@@ -215,20 +213,39 @@ fn Scheduler.serve(edit self, lock: u16) {
   task = @lines[lock].first
   mode = @records[task].status.lock_mode else return
   is_upgrade = @awaits_upgrade(task)
+  prove @awaited_lock(task) == Stake { lock, mode } and is_upgrade == (@lock_of(task) is not none)
   if not @locks.allows(lock, mode, is_upgrade) { return }
+  @locks.grant(task, mode, is_upgrade)
+  @wake_first(lock)
+  @backlog.add(lock)
+  proof serving_keeps_matches(old self, self, lock, task)
+}
+
+fn Scheduler.wake_first(edit self, lock: u16) {
+  spec first = (old @lines)[lock].first
+
+  proved require @is_linked(), @are_tasks_counted(), @are_totals_kept(), @spawned.children == 0
+  proved require lock < @lines.size, no_task < first < @records.size
+  proved require @ledger.jobs[first].command == @records[first].command
+  proved require @running == no_task or @ledger.jobs[@running].place is :running
+  claim never panics
+  claim @is_linked(), @are_tasks_counted(), @are_totals_kept()
+  claim @ledger.jobs == (old @ledger.jobs).with_item_at(first, ledger.Job {
+    ..(old @ledger.jobs)[first],
+    place: :queued(ready_queue),
+  })
+
+  claim @ready_tasks() == (old self).ready_tasks() + [first]
+  claim (old self).line(lock) == [first] + @line(lock)
+  claim only_relinks(old self, self, except: first), @records[first].status is :not_waiting
+  claim @running == no_task or @records[@running] == (old @records)[@running]
+  claim @lines.size == old @lines.size
+    and every number, line in old @lines { number == lock or @lines[number] == line }
+
+  task = @lines[lock].first
   _ = @lines[lock].pop(@records)
   @ledger = proof_only(@ledger.taken(@lock_queues() + lock, at: 0))
-  @locks.grant(task, mode, is_upgrade)
   @wake(task)
-  @backlog.add(lock)
-
-  // As one goal, these are too much for the prover.
-  prove @is_linked()
-  prove @do_records_match()
-  prove @do_loans_match()
-  prove @do_waits_match()
-  prove @are_tasks_counted() and @are_totals_kept()
-  prove are_locks_ordered(@tree.nodes, @locks)
 }
 
 // Each dispatch starts by serving one lock of the backlog, so that any number of shared requests

@@ -123,6 +123,10 @@ internal fn Locks.grant(edit self, task: u16, mode: LockMode, is_upgrade: Bool) 
     (old @waits)[task]?.lock == number or @all[number] == lock
   }
 
+  claim @all.size == old @all.size, @levels == old @levels
+  claim @holds == (old @holds).with_item_at(task, (old @waits)[task])
+  claim @waits == (old @waits).with_item_at(task, none)
+
   edit lock = @all[@levels[task] - 1]
   if lock.holders == 0 { @held += 1 }
   if not is_upgrade { lock.holders += 1 }

@@ -334,3 +334,34 @@ proof fn canceling_keeps_matches(before: Scheduler, after: Scheduler, task: u16)
   claim after.do_loans_match()
   claim after.do_waits_match()
 }
+
+// So is this, for a task that has been given its lock.
+proof fn serving_keeps_matches(before: Scheduler, after: Scheduler, lock: Int, task: u16) {
+  require before.has_sizes(), after.has_sizes(), after.lines.size == before.lines.size
+  require before.do_records_match(), before.do_loans_match(), before.do_waits_match()
+  require are_locks_ordered(before.tree.nodes, before.locks), before.are_lines_served(except: lock)
+  require before.lines.get(lock)?.first == task, before.awaited_lock(task)?.lock == lock
+  require only_relinks(before, after, except: task), after.channels == before.channels
+  require after.records[task].status is :not_waiting, after.backlog.has(lock)
+  require after.running == before.running, after.tree.nodes == before.tree.nodes
+  require after.busy.loans == before.busy.loans, after.locks.levels == before.locks.levels
+  require after.locks.waits == before.locks.waits.with_item_at(task, none)
+  require after.locks.holds == before.locks.holds.with_item_at(task, before.locks.waits[task])
+  require after.ledger.jobs == before.ledger.jobs.with_item_at(task, ledger.Job {
+    ..before.ledger.jobs[task],
+    place: :queued(ready_queue),
+  })
+
+  require every other, line in before.lines {
+    other == lock
+      or (after.lines[other] == line
+        and after.locks.all[other] == before.locks.all[other]
+        and after.backlog.has(other) == before.backlog.has(other))
+  }
+
+  claim after.do_records_match()
+  claim after.do_loans_match()
+  claim after.do_waits_match()
+  claim are_locks_ordered(after.tree.nodes, after.locks)
+  claim after.are_lines_served(except: -1)
+}
