@@ -86,7 +86,6 @@ fn Scheduler.take_open_lock(edit self, task: u16, lock: u16, mode: LockMode, is_
   claim @is_sound(), @running == no_task, disturbs_no_other(old self, self, task)
   claim @lock_of(task) == Stake { lock, mode }, @ready_tasks() == (old self).ready_tasks() + [task]
 
-  proof childless(@tree, task)
   @locks.ask(task, lock, mode)
   @locks.grant(task, mode, is_upgrade)
   prove are_locks_ordered(@tree.nodes, @locks)
