@@ -13,10 +13,11 @@ symbol() { nm tmp/instructions | grep -o "instructions\.$1#.*"; }
 # Prints the most instructions that one call of this function took, with this many tasks. Callgrind
 # counts only inside it, and writes out its count each time that it returns.
 longest() {
-  valgrind -q --tool=callgrind --combine-dumps=yes --callgrind-out-file=tmp/instructions.out \
+  counts=$(mktemp tmp/instructions.XXXXXX)
+  valgrind -q --tool=callgrind --combine-dumps=yes --callgrind-out-file="$counts" \
     --toggle-collect="$1" --dump-after="$1" $3 tmp/instructions "$2"
-  awk '/^summary:/ && $2 > most { most = $2 } END { print most + 0 }' tmp/instructions.out
-  rm tmp/instructions.out
+  awk '/^summary:/ && $2 > most { most = $2 } END { print most + 0 }' "$counts"
+  rm "$counts"
 }
 
 check() {
@@ -26,7 +27,12 @@ check() {
   [ "$few" -gt 0 ] && [ "$few" -eq "$many" ]
 }
 
-check submit
-check spawn
-check interrupt
-check dispatch "--toggle-collect=$(symbol uncounted_loop)"
+# One after another, these can take over a minute.
+check submit & checks=$!
+check spawn & checks="$checks $!"
+check interrupt & checks="$checks $!"
+check dispatch "--toggle-collect=$(symbol uncounted_loop)" & checks="$checks $!"
+
+status=0
+for pid in $checks; do wait "$pid" || status=1; done
+exit $status
