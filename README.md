@@ -175,9 +175,11 @@ reading it, give up its buffer, upgrade, and point the map at the copy. tests/mo
   up behind it, and the report counts it in `lock_waiters`.
 - Either way it then goes behind the ready tasks, and is like any other exclusive holder.
 - **Only one task at a time can wait to upgrade a lock,** since two would wait for each other
-  forever. A second request faults as `:out_of_order`, and the first goes ahead once that task has
-  ended. So don't let two tasks that will upgrade share a lock, or else be ready to clean up after
-  the faulted command and submit it again.
+  forever. A second request faults as `:out_of_order`, which stops its whole command. If the first
+  is another command's, it goes on waiting for the other holders, and you can clean up after the
+  faulted command and submit it again. If both are one command's, both are stopped, and trying again
+  can end the same way every time. So never let two of a command's tasks share a lock that they'll
+  both upgrade.
 - An abort cancels an upgrade that's waiting. The task keeps its shared lock until it ends, and
   those behind it move up.
 - It's out of order to upgrade with a buffer, or to ask for an ancestor's lock, for one's own as
@@ -220,74 +222,79 @@ on how busy the machine was, in 1.8 MB. Its hardware never touches the 2 MB of b
 
 ## What's proved
 These hold over a whole run, for any limits, any order of submits, dispatches, aborts and
-interrupts, and any firmware whose steps keep the `Task` that they're given. They rest on one
-invariant, in soundness.stet, which every call keeps. It ties the real fields to a ledger of queues
-and a tree of tasks, which only proofs read. The scheduler knows nothing of your types, and
-`Kernel`'s generic calls are proved for those used here.
+interrupts, and any firmware whose steps don't swap their `Task` for another kernel's.
 
-- **A declared child always gets a record.** `submit` admits a command exactly when its routine's
-  fingerprint matches, its id is free and its records fit beside those already reserved. `spawn`
-  succeeds exactly when the fingerprint matches and the child fits in what the step has left of its
-  task's declaration. The new task is just as it was asked for, and a refusal changes nothing.
+They're proved of the *scheduler*, the part of the kernel that keeps track of which task has which
+record, lock, buffer and channel. `dispatch` and the calls on a `Task` hand your steps' requests to
+it. That they hand on the right ones is mostly only tested, as the next section says.
+
+- **A declared child always gets a record.** `submit` admits a command exactly when its id is free,
+  its records fit beside those already reserved, and its routine has the hash of the kernel's own.
+  `spawn` succeeds exactly when the hash matches and the child fits in what's left of the number that
+  its parent declared. The new task is just as it was asked for, and a refusal changes nothing.
 - **The hardware keeps its buffer.** No submit, abort or fault ends or changes a transfer, and nor
   does anything that a step calls or asks for. Until `finish_transfer` ends it, its buffer isn't
-  free, and only the task that took it and that task's descendants have it. A channel has one
-  transfer at a time. A request is accepted exactly when its channel exists and it has and may use any
-  buffer that it needs, and starts at once exactly when that channel is idle.
+  free, and only the task that took it and that task's descendants have it.
+- **A channel has one transfer at a time.** A transfer is accepted exactly when its channel exists
+  and, unless it's an erase, its task has a buffer that it may use. It starts at once exactly when
+  that channel is idle.
 - **A busy buffer is left to its transfers.** The check that `task.buffer()` makes passes exactly when
   the task has a buffer with no read or program in line or on the hardware. No other call on a task
   changes a buffer's bytes. Transfers may use a buffer together exactly when all are programs, so a
   read never shares one.
-- **A parent resumes once, after its last child ends.** That child's end puts the parent at the back
-  of the ready queue, and any other child's leaves it waiting. No task is in two queues or in one
-  twice, and none is dispatched while it has children.
+- **A parent resumes once, after its last child ends.** That child's end puts the parent behind the
+  ready tasks, and any other child's leaves it waiting. No task is queued twice, and none runs while
+  it has children.
 - **An exclusive lock has one holder.** While a task holds a lock exclusive, whether by an upgrade
-  or not, no other holds it. No call of the scheduler takes a lock from a task but that task's own
-  `release_lock` or its end, which always does, and none changes its mode but for an upgrade that it
-  asked for. An abort changes no lock's holders. `release_lock` succeeds exactly when the task has
-  its own lock and the step hasn't spawned, and otherwise changes nothing.
+  or not, no other holds it.
+- **A task keeps its lock until it gives it up or ends,** even after an abort, and its end always
+  gives it up. The mode changes only by an upgrade that the task asked for. It may give the lock up
+  early exactly when that's its own and the step hasn't spawned, and a refusal changes nothing.
 - **Locks are taken in order, and in turn.** A request from a task with no lock of its own is
   accepted exactly when the lock exists, the task has no buffer, and its ancestors' locks are all
   lower. It gets the lock at once if the line is empty and no holder is in its way, and otherwise
-  goes to the back. Serving a line only ever lets in its first task. `dispatch` never returns
-  `:idle` while the first in a line could have its lock, or its upgrade.
+  goes to the back. Serving a line lets in only its first task. `dispatch` never returns `:idle`
+  while the first in a line could have its lock, or its upgrade.
 - **No writer gets in before an upgrade.** A request from a task that has its own lock is accepted
   exactly when it's for that lock exclusive, the task has it shared and has no buffer, and no other
   task is waiting to upgrade it. The only holder is upgraded at once. Any other keeps the lock
-  shared, and is first in its line for as long as it waits. While a task holds a lock, no other
-  holds it exclusive.
+  shared, and is first in its line for as long as it waits.
 - **An abort cancels just the tasks that are in line.** It cancels each of its command's tasks that
   waits for a lock, an upgrade, a buffer or a channel, wakes no other task, and stops no other
-  command. It doesn't hide a fault. No other call of the scheduler cancels a task, or takes one out
-  of line without what it waited for. A new task isn't canceled, and a canceled one stays so until
-  its turn.
-- **A fault's event is true.** The command that it names has been stopped for that reason, and
-  stopping it canceled nothing.
+  command. It doesn't hide a fault. Nothing else cancels a task, or takes one out of line without
+  what it waited for.
+- **A faulted command has been stopped.** If `dispatch` returns `:faulted(id, reason)`, that command
+  is marked as stopped with that same reason. Stopping it cancels nothing.
 - **Tasks never all wait for each other.** If `dispatch` returns `:idle`, then some transfer has yet
   to end, or else no command is in flight and every record, buffer and lock is free. A command has no
   tasks left once it's returned as completed.
 - **The report's current counts are right:** commands, records, reserved records, free buffers, held
-  locks, the tasks in line for one, and the blocked commands and their bytes, given the two sizes.
+  locks, the tasks in line for one, and blocked commands. So are their bytes, if `record_bytes` and
+  `command_bytes` are.
 - **The scheduler never panics.** Nor do `submit`, `abort`, `finish_transfer`, `report`, `spawn`,
-  `go_to`, `is_canceled`, `release_buffer` or `release_lock`.
+  `go_to`, `is_canceled`, `release_buffer` or `release_lock`. That isn't proved of `dispatch`,
+  `task.buffer()` or `transfer_bytes`, whose run-time checks are at the end of this page.
 
 `dispatch`, `submit`, `finish_transfer` and `abort` are also proved to come to an end, and never to
 allocate or free memory. That's shown for a firmware that can make each call on its task,
 return anything and fault. What your own steps do is up to you.
 
+The rules rest on one invariant, in soundness.stet, which every call keeps. The scheduler's proofs
+hold for any type of firmware, and those of `Kernel`'s calls are for the types used in this package.
 If you put a claim on a function that calls the kernel, your own `stet prove` proves the invariant
 again, which takes a few minutes the first time. slow/importer.sh tries that.
 
 ## What's only tested
-The proofs stop at which task has which record, lock, buffer and channel. These are only tested:
-- that a task resumes at the right step with its saved values, that a stopped one runs its cleanup,
-  that failures reach parents and an abort adds none, and that a command completes with the right
-  outcome
-- that a transfer has the operation, channel and page that its step asked for, and that buffers and
-  channels are served in order
-- that a task asks for the lock and mode that its step returned, that a lock is given up after its
-  holder's cleanup, that an end wakes the buffer's waiter, the lock's and the parent in that order,
-  and that a canceled task leaves the rest of its line in order
+No proof covers these:
+- that the scheduler is asked for just what a step returned, such as the same lock and mode or the
+  same operation, channel and page, and that `task.release_lock()` and `task.release_buffer()` do
+  call it
+- that a refusal or a fault gives the right reason, such as `:too_large` and not `:no_room`
+- that a task resumes at the right step with its saved values, that failures reach parents and an
+  abort adds none, and that a command completes with the right outcome
+- that a stopped task runs its cleanup, which sees whether it was canceled, and still has its lock
+- that buffers and channels are served in order, that an end wakes the buffer's waiter, the lock's
+  and the parent in that order, and that a canceled task leaves the rest of its line in order
 - that a waiting upgrade is granted in the very dispatch in which the last other holder gives up
 - that every command does complete in the end, and that an aborted one starts no more transfers
 - that `dispatch` itself, which puts the proved calls together, ends no transfer, cancels no task,
@@ -295,11 +302,11 @@ The proofs stop at which task has which record, lock, buffer and channel. These 
 - that a command faults at most once, and that `Flash.run` then aborts it at once
 - that `task.buffer()` goes by its check, that it and `transfer_bytes` give the right bytes for a
   buffer, and so that a page gets those that its buffer had when the program was asked for
-- that another table's routine has another fingerprint. It doesn't if the tables have the same name,
-  and their steps do too
+- that another table's routine has another hash. It doesn't if the tables have the same name, and
+  their steps do too
 - that a table keeps one copy of what's stored with each step and cleanup
-- the simulated flash, the report's peaks, and the sizes of a record, a command and a lock, which are
-  measured in an optimized build
+- the simulated flash, the report's peaks and its mean bytes per blocked command, and the sizes of a
+  record, a command and a lock, which are measured in an optimized build
 
 Random firmware, with several routines, up to six channels and four locks, and aborts and interrupts
 at random times, is compared with a plain model after every call, and watched for harm. Other tests
@@ -315,5 +322,4 @@ dispatch with every record in use takes ten times as long as one with 20.
 
 Three things are checked at run time, and would panic: that a task's step and its cleanup are in the
 table, that a buffer's bytes are in the kernel's memory, and that a step hasn't swapped its `Task`
-for another kernel's. That last check goes by the routine's fingerprint, so it's only as sure as
-that is.
+for another kernel's. That last check goes by the routine's hash, so it's only as sure as that is.
