@@ -48,6 +48,10 @@ pub type Flash {
   pages: Map<Address, List<u8>> = Map(),
   failures_left: Map<Address, Size> = Map(),
 }
+  // Only `perform` gives a page bytes. The other two are its callers.
+  claim every method except [perform, finish_due, run] {
+    every address, bytes in @pages { (old @pages).get(address) == bytes }
+  }
 
 pub fn Flash.new(options: Options = Options {}) -> Flash { Flash { options } }
 
@@ -119,9 +123,24 @@ fn Flash.finish_due<Firmware>(edit self, edit kernel: Kernel<Firmware>) {
   }
 }
 
+spec fn is_programming<Firmware>(kernel: Kernel<Firmware>, address: Address, bytes: [u8]) -> Bool {
+  (channel, page) = address
+  kernel.transfer_in_progress(channel) is some(transfer)
+    and transfer.operation is :program
+    and transfer.page == page
+    and kernel.transfer_bytes(channel) == bytes
+}
+
 // Bytes move at the very end of a transfer, which is when a buffer that was freed early does the
 // most damage. Returns whether the transfer succeeded.
 fn Flash.perform<Firmware>(edit self, edit kernel: Kernel<Firmware>, transfer: Transfer) -> Bool {
+  proved require kernel.transfer_in_progress(transfer.channel) == transfer
+
+  // A page only gets bytes that the kernel was programming to it, whichever kernel that is.
+  claim every page, stored in @pages {
+    (old @pages).get(page) == stored or is_programming(old kernel, page, stored)
+  }
+
   address = (transfer.channel, transfer.page)
   if transfer.page >= @options.pages_per_channel { return false }
   if edit @failures_left.get(address) is some(times) and times > 0 {

@@ -734,8 +734,21 @@ fn Scheduler.start_transfer(edit self, task: u16, operation: Operation, channel:
   edit record = @records[task]
   record.status = :on_flash
   @channels[channel].operation = operation
+  transfer_for(record, operation, channel)
+}
+
+fn transfer_for(record: Record, operation: Operation, channel: u16) -> Transfer {
   buffer: u16? = if operation is :erase { none } else { record.buffer }
   Transfer { operation, channel, page: record.awaited, buffer, command: record.command }
+}
+
+internal fn Scheduler.transfer_in_progress(self, channel: u16) -> Transfer? {
+  proved require @is_sound()
+  claim never panics
+  claim result == @transfer_on(channel)
+
+  Channel { queue, operation } = try @channels.get(channel)
+  if queue.first == no_task { none } else { transfer_for(@records[queue.first], operation, channel) }
 }
 
 // The buffer that the hardware is using on this channel.

@@ -460,6 +460,12 @@ pub fn Kernel.abort(edit self, id: Int) -> Bool {
   @task.scheduler.abort(id)
 }
 
+internal fn Kernel.transfer_in_progress(self, channel: u16) -> Transfer? {
+  claim result == @task.scheduler.transfer_on(channel)
+
+  @task.scheduler.transfer_in_progress(channel)
+}
+
 // The bytes that the hardware may read or fill for the transfer that's in progress on a channel.
 pub fn Kernel.transfer_bytes(self, channel: Int) -> edit [u8]? {
   @task.memory.buffer(try @task.scheduler.buffer_on(channel))

@@ -1,4 +1,5 @@
 // A restart runs the same simulated flash with a new kernel.
+import random
 import runtime
 import sim
 import stackless { Kernel, Limits, Next, Operation, Outcome, Routine, StepTable, Task }
@@ -136,4 +137,84 @@ test "a restart drops a transfer on each of the most channels that there can be"
   for id in 0..0xffff { drive.submit(id, :erase, page: 0, channel: u16(id)) }
   endings = drive.run()
   expect endings.size == 0xffff and endings.all(ending => ending == (:succeeded, 3100us))
+}
+
+data Order { id: Int, operation: Operation, channel: u16, page: u32, byte: u8, ends: Duration }
+
+// The flash as README.md describes it. `orders` are the commands in flight.
+type Model {
+  orders: List<Order> = [],
+  pages: Map<(u16, u32), u8> = Map(),
+  failing: Set<(u16, u32)> = Set(),
+}
+
+table time_of(operation: Operation) -> Duration {
+  :read    => 60us
+  :program => 600us
+  :erase   => 3ms
+}
+
+// Returns whether the transfer succeeds. All of a channel's pages are in one block.
+fn Model.perform(edit self, order: Order) -> Bool {
+  address = (order.channel, order.page)
+  if @failing.swap_remove(address) { return false }
+  match order.operation {
+    :read => {}
+    :program if @pages.has(address) => return false
+    :program => @pages[address] = order.byte
+    :erase => @pages.retain((other, _) => other.0 != order.channel)
+  }
+
+  true
+}
+
+// A transfer that ends just as a run does is finished, but its command completes in the next run.
+fn Model.run(edit self, from: Duration, until: Duration, edit endings: List<(Outcome, Duration)>) {
+  for order in @orders.sorted_by(each => (each.ends, each.channel)) {
+    if from < order.ends <= until {
+      endings.push((if @perform(order) { :succeeded } else { :failed }, order.ends))
+    }
+  }
+
+  @orders.retain(order => order.ends >= until)
+}
+
+test "with restarts at any times, the flash has just what its finished transfers left" (seed: u32) {
+  var rng = random.stream(seed, 0), drive = Drive.new(), model = Model {}
+  for _ in 0..20 {
+    var expected = List<(Outcome, Duration)>(), endings = List<(Outcome, Duration)>()
+    for _ in 0..rng.below(12) {
+      now = drive.flash.now
+      id = rng.below(limits.commands)
+      (channel, page) = (u16(rng.below(2)), u32(rng.below(4)))
+      if rng.chance(0.1) {
+        drive.flash.fail_next(channel, page)
+        model.failing.add((channel, page))
+      }
+
+      if not model.orders.any(order => order.id == id) {
+        operation = [Operation.read, :program, :program, :erase][rng.below(4)]
+        byte = u8(rng.below(erased))
+        starts = model.orders.last_where(order => order.channel == channel)?.ends else now
+        ends = starts + time_of(operation)
+        drive.submit(id, operation, page, byte, channel)
+        model.orders.push(Order { id, operation, channel, page, byte, ends })
+      }
+
+      until = now + [1us, 59us, 60us, 599us, 600us, 3ms][rng.below(6)]
+      endings += drive.run(until)
+      model.run(from: now, until, edit expected)
+    }
+
+    expect endings == expected.filter(ending => ending.1 < drive.flash.now)
+    _ = drive.restart(at: drive.flash.now)
+    model.orders.clear()
+  }
+
+  for channel in u16(0)..2 {
+    for page in u32(0)..4 {
+      drive.flash.fail_next(channel, page, times: 0)
+      expect drive.read(page, channel) == (model.pages.get((channel, page)) else erased)
+    }
+  }
 }
