@@ -37,6 +37,7 @@
 16. An abort takes all of its command's tasks out of the locks' lines before any task moves up.
 17. From when a task gets a lock shared until it gives it up or ends, no other task holds it
     exclusive, so what it read before an upgrade is still true afterwards.
+18. A simulated page only gets bytes that were to be programmed to it, even across restarts.
 
 ## Other rules that a user would notice
 - A command declares the most descendants that it has at one time. A child that splits again gets its
@@ -70,3 +71,6 @@
 - An id names whatever command has it now, so don't abort an id after its completion was returned.
 - In the simulated flash, a transfer that fails changes nothing, and every 20 dispatches take 1 us
   unless its options say otherwise.
+- The simulated flash takes two transfers to be the same if their operations, channels, pages,
+  buffers and commands are. It doesn't know one kernel from another, so running an old one after a
+  restart panics only once a transfer that it lacks comes due.

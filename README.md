@@ -206,6 +206,17 @@ A kernel allocates everything when it's made. It can have up to 65,535 each of c
 buffers, channels and locks, and a table holds 65,536 steps, less one for each routine. Adding more
 panics.
 
+## Restarts
+To simulate a restart, run the flash `until` some time, and then go on running it with a new kernel.
+Give that kernel the same `buffer_size`, which is the size of a page.
+
+- When the flash is run with a kernel that has no transfer in progress, it first drops any that it
+  hasn't finished, as a power cut would. They change no page, and use up none of the failures that
+  `fail_next` planned. Its pages and its clock stay.
+- **The old kernel can't be resumed,** since its tasks would wait for transfers that are gone. If a
+  transfer comes due, and the kernel doesn't have the same one in progress on that channel, the run
+  panics before that transfer changes a page or a buffer.
+
 ## Speed and size
 A kernel takes 36 bytes for each record, 8 for each command, 9 for each lock and 5 for each buffer,
 beside what the buffers hold. On a quiet machine, a dispatch took 10 to 16 ns with anything from 20
@@ -271,6 +282,10 @@ it. That they hand on the right ones is mostly only tested, as the next section 
 - **The report's current counts are right:** commands, records, reserved records, free buffers, held
   locks, the tasks in line for one, and blocked commands. So are their bytes, if `record_bytes` and
   `command_bytes` are.
+- **A simulated page only gets bytes that were to be programmed to it,** even across restarts. When
+  the flash finishes a transfer, a page can only gain the `transfer_bytes` of a program that the
+  kernel has in progress for that page. This one is proved of the flash, and holds because the flash
+  checks each transfer that comes due, and panics if the kernel doesn't have it.
 - **The scheduler never panics.** Nor do `submit`, `abort`, `finish_transfer`, `report`, `spawn`,
   `go_to`, `is_canceled`, `release_buffer` or `release_lock`. That isn't proved of `dispatch`,
   `task.buffer()` or `transfer_bytes`, whose run-time checks are at the end of this page.
@@ -305,14 +320,15 @@ No proof covers these:
 - that another table's routine has another hash. It doesn't if the tables have the same name, and
   their steps do too
 - that a table keeps one copy of what's stored with each step and cleanup
-- the simulated flash, the report's peaks and its mean bytes per blocked command, and the sizes of a
-  record, a command and a lock, which are measured in an optimized build
+- the rest of the simulated flash, such as what a restart drops and keeps
+- the report's peaks and its mean bytes per blocked command, and the sizes of a record, a command
+  and a lock, which are measured in an optimized build
 
 Random firmware, with several routines, up to six channels and four locks, and aborts and interrupts
 at random times, is compared with a plain model after every call, and watched for harm. Other tests
-try large numbers in each of a record's fields, and compare the simulated flash with a model. The
-busy drive has to give the digests of transfers, completions and reports that it gave before the
-kernel was tuned.
+try large numbers in each of a record's fields, and compare the simulated flash with a model, with
+and without restarts. The busy drive has to give the digests of transfers, completions and reports
+that it gave before the kernel was tuned.
 
 Constant time is measured, and not proved. test/constant_time.sh counts the instructions of each
 dispatch, submit, spawn and interrupt in a development build, under long queues, long lines for
@@ -320,6 +336,6 @@ locks, upgrades, wide joins and deep trees. The longest has to take exactly as m
 as with 16. It needs valgrind, and is skipped without it. test/largest.sh fails if an optimized
 dispatch with every record in use takes ten times as long as one with 20.
 
-Three things are checked at run time, and would panic: that a task's step and its cleanup are in the
-table, that a buffer's bytes are in the kernel's memory, and that a step hasn't swapped its `Task`
-for another kernel's. That last check goes by the routine's hash, so it's only as sure as that is.
+The kernel checks three things at run time, and would panic: that a task's step and its cleanup are
+in the table, that a buffer's bytes are in its memory, and that a step hasn't swapped its `Task` for
+another kernel's. That last check goes by the routine's hash, so it's only as sure as that is.

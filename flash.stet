@@ -62,14 +62,17 @@ pub fn Flash.fail_next(edit self, channel: u16, page: u32, times: Size = 1) {
 
 // Runs the firmware until a command completes, and returns its completion. It returns none once the
 // clock reaches `until`, or without one, once there's nothing left to do. It aborts a command as
-// soon as it faults. Use a Flash with just one kernel, and leave that kernel's dispatches and
-// transfers to it.
+// soon as it faults. Leave the kernel's dispatches and transfers to it.
+//
+// A run with a new kernel is a restart, which drops the transfers that haven't finished. The old
+// kernel can't be resumed: a run panics if its kernel doesn't have a transfer that comes due.
 pub fn Flash.run<Firmware>(
   edit self,
   edit kernel: Kernel<Firmware>,
   edit firmware: Firmware,
   until: Duration? = none,
 ) -> Completion? {
+  if @is_restart(kernel) { @busy.clear() }
   loop {
     @finish_due(edit kernel)
     if until is some(limit) and @now >= limit { return none }
@@ -93,6 +96,13 @@ pub fn Flash.run<Firmware>(
   }
 }
 
+// The flash has transfers in progress, and the kernel has none. One of the flash's own channels is
+// tried first, so that an ordinary run doesn't search them all.
+fn Flash.is_restart<Firmware>(self, kernel: Kernel<Firmware>) -> Bool {
+  first = @busy.peek() else return false
+  kernel.transfer_in_progress(first.transfer.channel) is none and not kernel.has_transfers()
+}
+
 // The time that an idle processor sleeps until.
 fn Flash.next_stop(self, until: Duration?) -> Duration? {
   first = @busy.peek() else return until
@@ -113,10 +123,14 @@ fn Flash.start(edit self, transfer: Transfer) {
 fn Flash.finish_due<Firmware>(edit self, edit kernel: Kernel<Firmware>) {
   while @busy.peek() is some(first) and first.until <= @now {
     transfer = first.transfer
+    if kernel.transfer_in_progress(transfer.channel) != transfer {
+      panic("the kernel doesn't have the transfer that's due, as when it's resumed after a restart")
+    }
+
     @busy.pop(ends_first)
     is_ok = @perform(edit kernel, transfer)
     next = kernel.finish_transfer(transfer.channel, is_ok) catch _ {
-      panic("only this Flash finishes its kernel's transfers")
+      panic("a transfer that's in progress can be finished")
     }
 
     if next is some(waiting) { @start(waiting) }

@@ -748,7 +748,20 @@ internal fn Scheduler.transfer_in_progress(self, channel: u16) -> Transfer? {
   claim result == @transfer_on(channel)
 
   Channel { queue, operation } = try @channels.get(channel)
-  if queue.first == no_task { none } else { transfer_for(@records[queue.first], operation, channel) }
+  if queue.first == no_task {
+    none
+  } else {
+    transfer_for(@records[queue.first], operation, channel)
+  }
+}
+
+// This may look at every channel.
+internal fn Scheduler.has_transfers(self) -> Bool {
+  proved require @is_sound()
+  claim never panics
+  claim result == any channel in 0..@channels.size { @transfer_on(channel) is not none }
+
+  @channels.any(channel => channel.queue.first != no_task)
 }
 
 // The buffer that the hardware is using on this channel.

@@ -466,6 +466,9 @@ internal fn Kernel.transfer_in_progress(self, channel: u16) -> Transfer? {
   @task.scheduler.transfer_in_progress(channel)
 }
 
+// Whether any transfer is in progress. This may look at every channel.
+internal fn Kernel.has_transfers(self) -> Bool { @task.scheduler.has_transfers() }
+
 // The bytes that the hardware may read or fill for the transfer that's in progress on a channel.
 pub fn Kernel.transfer_bytes(self, channel: Int) -> edit [u8]? {
   @task.memory.buffer(try @task.scheduler.buffer_on(channel))
