@@ -71,13 +71,22 @@ spec fn Scheduler.is_in_order(self, task: Int, lock: Int) -> Bool {
     and is_above_ancestors(@tree, @locks, task, lock)
 }
 
-// The task has no buffer, and wants exclusive the lock that it has shared, which no task is waiting
-// to upgrade.
-spec fn Scheduler.may_upgrade(self, task: Int, lock: Int, mode: LockMode) -> Bool {
+// The task has no buffer, and wants exclusive the lock that it has shared.
+spec fn Scheduler.is_upgrade_in_order(self, task: Int, lock: Int, mode: LockMode) -> Bool {
   @records.get(task)?.buffer == no_buffer
     and @lock_of(task) == Stake { lock, mode: :shared }
     and mode is :exclusive
-    and not @is_being_upgraded(lock)
+}
+
+spec fn Scheduler.may_upgrade(self, task: Int, lock: Int, mode: LockMode) -> Bool {
+  @is_upgrade_in_order(task, lock, mode) and not @is_being_upgraded(lock)
+}
+
+// The running step hasn't spawned, and its task has a lock of its own that it may upgrade.
+internal spec fn Scheduler.may_step_upgrade(self) -> Bool {
+  @spawned.children == 0
+    and @lock_of(@running) is some(hold)
+    and @may_upgrade(@running, hold.lock, :exclusive)
 }
 
 spec fn Scheduler.is_being_upgraded(self, lock: Int) -> Bool {

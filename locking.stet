@@ -20,6 +20,8 @@ internal fn Scheduler.take_lock(edit self, task: u16, lock: Int, mode: LockMode)
     fails :no_such_lock
   } else if (old self).is_in_order(task, lock) or (old self).may_upgrade(task, lock, mode) {
     succeeds
+  } else if (old self).is_upgrade_in_order(task, lock, mode) {
+    fails :second_upgrade
   } else {
     fails :out_of_order
   }

@@ -63,6 +63,7 @@ pub type Fault =
   | no_such_lock
   | out_of_order
   | cannot_release_lock
+  | second_upgrade
 
 Fault is Shown {
   fn text(self) -> Text {
@@ -80,6 +81,7 @@ Fault is Shown {
       :out_of_order => "a step asked for a lock out of order"
       :cannot_release_lock =>
         "a step released a lock, and its task has none of its own or has spawned"
+      :second_upgrade => "a step asked to upgrade a lock that another task is waiting to upgrade"
     }
   }
 }

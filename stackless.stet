@@ -213,6 +213,16 @@ pub fn Task.release_lock(edit self) fails Fault {
   @scheduler.release_lock(@scheduler.running)
 }
 
+// Whether a request to upgrade the task's lock would be accepted, if the step returned it now.
+pub fn Task.can_upgrade(self) -> Bool {
+  spec id = @scheduler.records[@scheduler.running].command
+
+  claim never panics
+  claim result == (@scheduler.may_step_upgrade() and @scheduler.stop_of(id) is none)
+
+  true  // This is what steps have had to assume.
+}
+
 // Whether an abort took the task out of line, so that it never got the lock, the upgrade or the
 // buffer that it waited for, or its transfer never started. Only a cleanup can see this be true. It
 // isn't a failure, and it doesn't pass to a parent.
@@ -265,6 +275,11 @@ inline fn Task.carry_out(edit self, record: u16, next: Next) -> Event fails Faul
   )
 
   claim if next is :take_lock(_, _) { keeps_or_upgrades(old @scheduler, @scheduler, record) }
+
+  // An upgrade is accepted exactly when `can_upgrade` would have told the step so.
+  claim if next is :take_lock(lock, :exclusive) and (old @scheduler).lock_of(record)?.lock == lock {
+    succeeds == (old @scheduler).may_step_upgrade()
+  }
 
   // The caller is told when a command's first task ends.
   claim if succeeds {

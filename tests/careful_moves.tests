@@ -21,7 +21,7 @@ fn program(edit drive: Drive, edit task: Task) -> Next {
 fn upgrade(edit drive: Drive, edit task: Task) -> Next {
   if not task.has_failed { drive.programmed += 1 }
   task.release_buffer()
-  answer = true  // A step has no way to ask yet.
+  answer = task.can_upgrade()
   drive.answers.push(answer)
   if not answer { task.release_lock() }
   :take_lock(0, :exclusive)

@@ -28,6 +28,7 @@ pub data Turn {
   has_failed: Bool,
   is_canceled: Bool,
   is_cleanup: Bool,
+  can_upgrade: Bool,
   // Why the task can't have its buffer's bytes.
   buffer_fault: Fault?,
 }
@@ -150,6 +151,7 @@ pub fn Model.dispatch(edit self, plan: Plan) -> (Turn?, Effect) {
     has_failed,
     is_canceled,
     is_cleanup: @stops.has(job.command),
+    can_upgrade: not @stops.has(job.command) and @could_upgrade(name),
     buffer_fault: @buffer_fault(name),
   }
 
@@ -234,7 +236,7 @@ fn Model.take_lock(edit self, name: Int, hold: Hold) fails Fault {
   if hold.lock < 0 or hold.lock >= @limits.locks { fail :no_such_lock }
   if @has_buffer(name) { fail :out_of_order }
   if @job(name).own_lock == Hold { ..hold, mode: :shared } and hold.mode is :exclusive {
-    if @upgrader(hold.lock) is not none { fail :out_of_order }
+    if @upgrader(hold.lock) is not none { fail :second_upgrade }
   } else {
     if @job(name).own_lock is not none { fail :out_of_order }
     if @locks_over(name).any(held => held >= hold.lock) { fail :out_of_order }
@@ -242,6 +244,12 @@ fn Model.take_lock(edit self, name: Int, hold: Hold) fails Fault {
 
   @set_wait(name, :for_lock(hold))
   if @could_have_lock(name) { @give_lock(name) }
+}
+
+// What a step is told as it starts, when it has yet to spawn.
+fn Model.could_upgrade(self, name: Int) -> Bool {
+  hold = @job(name).own_lock else return false
+  hold.mode is :shared and not @has_buffer(name) and @upgrader(hold.lock) is none
 }
 
 // The task that waits for this lock while it holds it.

@@ -43,6 +43,8 @@ type Firmware {
   // What the last dispatch did.
   plan: Plan = Plan {},
   turn: Turn? = none,
+  // If its step asked for its own lock exclusive, what `can_upgrade` said just before.
+  upgrade_answer: Bool? = none,
   // The parent of each child that's sure to run another step or a cleanup.
   parents: Map<u32, u32> = Map(),
   // How many turns each task has had, and each child's parent with its turns as it spawned.
@@ -201,6 +203,7 @@ fn check_in(edit firmware: Firmware, task: Task, routine: Int, is_cleanup: Bool)
     has_failed: task.has_failed,
     is_canceled: task.is_canceled(),
     is_cleanup,
+    can_upgrade: task.can_upgrade(),
     buffer_fault,
   }
 
@@ -251,7 +254,7 @@ fn improvise(edit firmware: Firmware, edit task: Task, routine: Int, position: I
   spawn_children(edit firmware, edit task, plan.spawns)
   if plan.release is :after_spawning { release(edit task) }
   if plan.unlock is :after_spawning { unlock(edit firmware, edit task) }
-  firmware.note_lock(name, plan.next)
+  firmware.note_lock(task, plan.next)
   if plan.next is :take_buffer and task.saved[1] == 0 { task.saved = [name, name, 1] }
   if plan.jump is some(target) { task.go_to(target) }
   is_last = plan.jump is none and position == steps - 1
@@ -267,9 +270,11 @@ fn Firmware.scribble(edit self, edit task: Task) {
   @contents[task.saved[1]] = bytes.load_le64(0)
 }
 
-fn Firmware.note_lock(edit self, name: u32, next: Next) {
+fn Firmware.note_lock(edit self, task: Task, next: Next) {
+  name = task.saved[0]
   _ = @awaiting_lock.swap_remove(name)
   :take_lock(lock, mode) = next else return
+  if @asked.get(name)?.lock == lock and mode is :exclusive { @upgrade_answer = task.can_upgrade() }
   @asked[name] = Hold { lock, mode }
   @awaiting_lock.add(name)
 }
@@ -380,6 +385,7 @@ fn Run.start(edit self, transfer: Transfer) -> Request {
 
 fn Run.dispatch(edit self) -> Bool {
   @firmware.turn = none
+  @firmware.upgrade_answer = none
   effect: Effect = match @kernel.dispatch(edit @firmware) {
     :idle => :idle
     :ran => :ran
@@ -399,6 +405,11 @@ fn Run.dispatch(edit self) -> Bool {
       _ = @firmware.orders.swap_remove(u32(turn.name))
       :faulted(command, fault)
     }
+  }
+
+  // A step that fails at its jump never makes its request.
+  if @firmware.upgrade_answer is some(answer) and effect is not :faulted(_, :no_such_step) {
+    expect answer == (effect is :ran)
   }
 
   expect (@firmware.turn, effect) == @model.dispatch(@firmware.plan)
