@@ -1,13 +1,5 @@
 # Notes
 
-## Open questions
-- **What should happen when two holders of a lock both ask to upgrade?** The ticket would have each
-  wait for the other forever, which breaks rule 4, and letting either in would break rule 17. So a
-  request to upgrade a lock that another task is already waiting to upgrade faults as
-  `:out_of_order`, as it did before there were upgrades. Its task then ends and gives up the lock,
-  and the first upgrade goes ahead. Would you rather it had a fault of its own, or that its step
-  could try again?
-
 ## Rules that must always hold
 1. A command is admitted only when records are reserved for it and all of its declared children, so
    a child that was declared always gets a record.
@@ -38,6 +30,7 @@
 17. From when a task gets a lock shared until it gives it up or ends, no other task holds it
     exclusive, so what it read before an upgrade is still true afterwards.
 18. A simulated page only gets bytes that were to be programmed to it, even across restarts.
+19. A step is told that it could upgrade exactly when that request would be accepted.
 
 ## Other rules that a user would notice
 - A command declares the most descendants that it has at one time. A child that splits again gets its

@@ -175,11 +175,11 @@ reading it, give up its buffer, upgrade, and point the map at the copy. tests/mo
   up behind it, and the report counts it in `lock_waiters`.
 - Either way it then goes behind the ready tasks, and is like any other exclusive holder.
 - **Only one task at a time can wait to upgrade a lock,** since two would wait for each other
-  forever. A second request faults as `:out_of_order`, which stops its whole command. If the first
-  is another command's, it goes on waiting for the other holders, and you can clean up after the
-  faulted command and submit it again. If both are one command's, both are stopped, and trying again
-  can end the same way every time. So never let two of a command's tasks share a lock that they'll
-  both upgrade.
+  forever. A request that's refused only for that reason faults as `:second_upgrade`, which stops its
+  whole command. So ask first.
+- `task.can_upgrade()` is true exactly when the task's own lock is shared, it has no buffer, the step
+  hasn't spawned, and no other task is waiting to upgrade that lock. Asking never fails, and changes
+  nothing, so a yes is only good for the step that asked. A cleanup is told no.
 - An abort cancels an upgrade that's waiting. The task keeps its shared lock until it ends, and
   those behind it move up.
 - It's out of order to upgrade with a buffer, or to ask for an ancestor's lock, for one's own as
@@ -270,6 +270,8 @@ it. That they hand on the right ones is mostly only tested, as the next section 
   exactly when it's for that lock exclusive, the task has it shared and has no buffer, and no other
   task is waiting to upgrade it. The only holder is upgraded at once. Any other keeps the lock
   shared, and is first in its line for as long as it waits.
+- **A step is told that it could upgrade exactly when that request would be accepted,** if the step
+  returned it with no more calls on its task. A task of a stopped command is told no.
 - **An abort cancels just the tasks that are in line.** It cancels each of its command's tasks that
   waits for a lock, an upgrade, a buffer or a channel, wakes no other task, and stops no other
   command. It doesn't hide a fault. Nothing else cancels a task, or takes one out of line without
@@ -287,8 +289,8 @@ it. That they hand on the right ones is mostly only tested, as the next section 
   kernel has in progress for that page. This one is proved of the flash, and holds because the flash
   checks each transfer that comes due, and panics if the kernel doesn't have it.
 - **The scheduler never panics.** Nor do `submit`, `abort`, `finish_transfer`, `report`, `spawn`,
-  `go_to`, `is_canceled`, `release_buffer` or `release_lock`. That isn't proved of `dispatch`,
-  `task.buffer()` or `transfer_bytes`, whose run-time checks are at the end of this page.
+  `go_to`, `can_upgrade`, `is_canceled`, `release_buffer` or `release_lock`. That isn't proved of
+  `dispatch`, `task.buffer()` or `transfer_bytes`, whose run-time checks are at the end of this page.
 
 `dispatch`, `submit`, `finish_transfer` and `abort` are also proved to come to an end, and never to
 allocate or free memory. That's shown for a firmware that can make each call on its task,

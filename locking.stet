@@ -69,13 +69,26 @@ fn Scheduler.upgrade(edit self, task: u16, lock: u16, mode: LockMode) fails Faul
   if mode is :shared or not @locks.is_shared_by(task, lock) { fail :out_of_order }
 
   // Two upgrades would wait for each other forever. One that's waiting is first in its line.
-  if @awaits_upgrade(@lines[lock].first) { fail :out_of_order }
+  if @awaits_upgrade(@lines[lock].first) { fail :second_upgrade }
   proof allows_upgrade_if_alone(@locks, task, lock)
   if @locks.allows(lock, mode, is_upgrade: true) {
     @take_open_lock(task, lock, mode, is_upgrade: true)
   } else {
     @join_line(task, lock, mode, is_upgrade: true)
   }
+}
+
+// A task of a stopped command is in its cleanup, which can ask for nothing.
+internal fn Scheduler.can_upgrade(self, task: u16) -> Bool {
+  proved require @is_sound(), task == @running
+  claim never panics
+  claim result == (@may_step_upgrade() and @stop_of(@records[task].command) is none)
+
+  Record { command, buffer, .. } = @records[task]
+  if not @owns_lock(task) or @is_stopped(command) { return false }
+  if buffer != no_buffer or @has_spawned() { return false }
+  lock = @locks.levels[task] - 1
+  @locks.is_shared_by(task, lock) and not @awaits_upgrade(@lines[lock].first)
 }
 
 fn Scheduler.awaits_upgrade(self, task: u16) -> Bool { @records[task].status is :awaiting_upgrade }

@@ -38,7 +38,7 @@ pub type Next =
   // Waits for the lock with this number, which the task holds until it releases it or ends. The
   // task can't have a buffer or a lock of its own, and its ancestors' locks have to be lower. But
   // a task with no buffer whose own lock is shared may ask for that one exclusive, to upgrade it,
-  // unless another task is already waiting to.
+  // unless another task is already waiting to. `task.can_upgrade()` says whether it may.
   | take_lock(Int, LockMode)
   // Waits for a buffer, which the task holds until it releases it or ends.
   | take_buffer
@@ -213,14 +213,16 @@ pub fn Task.release_lock(edit self) fails Fault {
   @scheduler.release_lock(@scheduler.running)
 }
 
-// Whether a request to upgrade the task's lock would be accepted, if the step returned it now.
+// Whether a request to upgrade the task's lock would be accepted, if the step returned it now. That
+// is when its own lock is shared, it has no buffer, the step hasn't spawned, and no other task is
+// waiting to upgrade that lock. By a later step, one may be. A cleanup is told no.
 pub fn Task.can_upgrade(self) -> Bool {
   spec id = @scheduler.records[@scheduler.running].command
 
   claim never panics
   claim result == (@scheduler.may_step_upgrade() and @scheduler.stop_of(id) is none)
 
-  true  // This is what steps have had to assume.
+  @scheduler.can_upgrade(@scheduler.running)
 }
 
 // Whether an abort took the task out of line, so that it never got the lock, the upgrade or the

@@ -59,6 +59,11 @@ fn upgrade_or_erase(edit _steps: Int, edit task: Task) -> Next {
   if task.command == 1 { :take_lock(0, :exclusive) } else { :erase(1, 0) }
 }
 
+fn upgrade_or_line_up(edit _steps: Int, edit task: Task) -> Next {
+  if not task.can_upgrade() { task.release_lock() }
+  :take_lock(0, :exclusive)
+}
+
 fn ask(edit steps: Int, edit _task: Task, next: Next) -> Next {
   steps += 1
   next
@@ -97,6 +102,7 @@ fn add_loads(edit table: StepTable<Int>, tasks: u16) -> List<(Routine, u16, u16)
     (table.routine([lock_in_groups(_, _, 4, 1), erase]), tasks, 1),
     (table.routine([share, ask(_, _, :take_lock(0, :exclusive)), erase]), tasks, 1),
     (table.routine([lock_in_groups(_, _, tasks, tasks / 2), upgrade_or_erase]), tasks, 1),
+    (table.routine([share, upgrade_or_line_up]), tasks, 1),
     (locking_chain, 1, tasks),
   ]
 }

@@ -17,6 +17,7 @@ fn obey(edit order: Order, edit task: Task) -> Next {
   if order.child is some((routine, saved, children)) { task.spawn(routine, saved, children) }
   if order.releases { task.release_buffer() }
   if order.unlocks { task.release_lock() }
+  order.unlocks = not task.can_upgrade()
   if order.position is some(position) { task.go_to(position) }
   if order.reads_buffer { _ = task.buffer().first() }
   order.next

@@ -1,5 +1,5 @@
 // A careful move copies a page under a shared lock, and asks before it upgrades.
-import stackless { Kernel, Limits, Next, Outcome, Routine, StepTable, Task }
+import stackless { Fault, Kernel, Limits, Next, Outcome, Routine, StepTable, Task }
 import stackless/flash { Flash, Options }
 
 data Drive { newest: u32 = 0, answers: List<Bool> = [], programmed: Int = 0, remaps: Int = 0 }
@@ -10,7 +10,7 @@ fn take_buffer(edit _drive: Drive, edit _task: Task) -> Next { :take_buffer }
 fn erase(edit _drive: Drive, edit _task: Task) -> Next { :erase(2, 0) }
 fn clean_up(edit _drive: Drive, _task: Task) {}
 
-// A move saves its number.
+// A move saves its number and its Manner.
 fn read_page(edit _drive: Drive, edit task: Task) -> Next { :read(task.saved[0] % 8, 0) }
 
 fn program(edit drive: Drive, edit task: Task) -> Next {
@@ -18,12 +18,16 @@ fn program(edit drive: Drive, edit task: Task) -> Next {
   :program(task.saved[0] % 8, drive.newest)
 }
 
+// The last two ask to upgrade whatever they're told.
+type Manner = careful | stubborn | keeps_buffer
+
 fn upgrade(edit drive: Drive, edit task: Task) -> Next {
+  manner = Manner.all[task.saved[1]]
   if not task.has_failed { drive.programmed += 1 }
-  task.release_buffer()
+  if manner is not :keeps_buffer { task.release_buffer() }
   answer = task.can_upgrade()
   drive.answers.push(answer)
-  if not answer { task.release_lock() }
+  if not answer and manner is :careful { task.release_lock() }
   :take_lock(0, :exclusive)
 }
 
@@ -88,4 +92,16 @@ test "a move that's told no goes behind a writer that's in line" {
   expect bench.run(until: 100us) == []
   bench.kernel.submit(2, bench.writer)
   expect bench.run() == [(0, :succeeded, 660us), (2, :succeeded, 3660us), (1, :succeeded, 3660us)]
+}
+
+test "a move that upgrades although it was told no faults, and holds up no other" {
+  (manner, fault) =
+    each((Manner.stubborn, Fault.second_upgrade), (Manner.keeps_buffer, Fault.out_of_order))
+  var bench = Bench.new()
+  bench.kernel.submit(0, bench.move)
+  bench.kernel.submit(1, bench.move, [1, u32(Int(manner)), 0])
+  expect bench.run(until: 100us) == []
+  bench.kernel.submit(2, bench.writer)
+  expect bench.run()
+    == [(1, :faulted(fault), 660us), (0, :succeeded, 660us), (2, :succeeded, 3660us)]
 }

@@ -101,7 +101,7 @@ test "each read sees the write before it, whatever moves are going on" (spaced: 
   // Only a move can be refused, and only for an earlier one that had yet to be upgraded.
   for id, (outcome, time) in endings {
     if outcome is :succeeded { continue }
-    expect jobs[id].0 is :move and outcome == :faulted(:out_of_order)
+    expect jobs[id].0 is :move and outcome == :faulted(:second_upgrade)
     expect any other in 0..id {
       jobs[other].0 is :move and endings[other].0 is :succeeded and endings[other].1 >= time
     }

@@ -1,4 +1,4 @@
-import stackless { Kernel, Limits, LockMode, Routine, Step, StepTable }
+import stackless { Fault, Kernel, Limits, LockMode, Next, Routine, Step, StepTable, Task }
 import ./helpers { Trail, note, outcomes, settle }
 import ./lock_rig {
   Drive, LockRig, ask, erase, fault_of, lock, locked_erase, routine, split, take_buffer, unlock,
@@ -156,13 +156,35 @@ test "a second upgrade of a lock faults, since the two would wait for each other
   writer = locked_erase(edit table, 0, :exclusive)
   var rig = LockRig.new(table, [upgrader, upgrader, upgrader, writer])
   expect rig.run() == [
-    (1, :faulted(:out_of_order), 0),
-    (2, :faulted(:out_of_order), 0),
+    (1, :faulted(:second_upgrade), 0),
+    (2, :faulted(:second_upgrade), 0),
     (0, :succeeded, 3000),
     (3, :succeeded, 6000),
   ]
 
   expect rig.drive.trail == ["1.0 stopped", "2.0 stopped", "0.0 erases", "3.0 erases"]
+}
+
+fn spawn_and_upgrade(edit _drive: Drive, edit task: Task, child: Routine) -> Next {
+  task.spawn(child)
+  :take_lock(0, :exclusive)
+}
+
+test "a request with another mistake gets that one's fault, though an upgrade is waiting" {
+  var table = StepTable<Drive>.new()
+  upgrader = upgraded_erase(edit table)
+  child = routine(edit table, [])
+  mistakes: List<(Step<Drive>, Fault)> = [
+    (lock(0, :shared), :out_of_order),
+    (lock(1, :exclusive), :out_of_order),
+    (lock(4, :exclusive), :no_such_lock),
+    (spawn_and_upgrade(_, _, child), :not_joined),
+  ]
+
+  (mistake, fault) = mistakes[each(0..4)]
+  other = routine(edit table, [lock(0, :shared), mistake])
+  var rig = LockRig.new(table, [upgrader, other])
+  expect rig.run() == [(1, :faulted(fault), 0), (0, :succeeded, 3000)]
 }
 
 test "upgrades of different locks may wait at the same time" {
@@ -209,4 +231,54 @@ test "an upgrade waits for the most holders that there can be" {
   expect trail == [] and kernel.finish_transfer(0) is none
   expect outcomes(settle(edit kernel, edit trail)) == [(0xfffe, :succeeded), (0, :succeeded)]
   expect trail == ["upgraded 0"] and kernel.report().held_locks == 0
+}
+
+fn note_answer(edit drive: Drive, task: Task) {
+  drive.trail.push(if task.can_upgrade() { "yes" } else { "no" })
+}
+
+// A step that spawns these children, and then asks whether it could upgrade.
+fn inquire(edit drive: Drive, edit task: Task, children: [Routine]) -> Next {
+  next = split(edit drive, edit task, children)
+  note_answer(edit drive, task)
+  next
+}
+
+// Runs one command by itself, which has to succeed.
+fn answers_to(take table: StepTable<Drive>, steps: [Step<Drive>]) -> List<Text> {
+  command = routine(edit table, steps)
+  var rig = LockRig.new(table, [command])
+  expect rig.times() == [0]
+  rig.drive.trail
+}
+
+test "a step is told yes only if its own lock is shared, with no buffer and no children" {
+  var table = StepTable<Drive>.new()
+  asking: Step<Drive> = inquire(_, _, [])
+  reading = lock(each(0, 3), :shared)
+  quiet_child = routine(edit table, [])
+  asking_child = routine(edit table, [asking])
+  expect answers_to(table, [asking]) == ["no"]
+  expect answers_to(table, [lock(0, :exclusive), asking]) == ["no"]
+  expect answers_to(table, [reading, take_buffer, asking]) == ["no"]
+  expect answers_to(table, [reading, inquire(_, _, [quiet_child]), asking]) == ["no", "yes"]
+  expect answers_to(table, [reading, split(_, _, [asking_child])]) == ["no"]
+  expect answers_to(table, [reading, asking, unlock, asking]) == ["yes", "no"]
+}
+
+fn ask_twice_and_erase(edit drive: Drive, edit task: Task) -> Next {
+  for _ in 0..2 { note_answer(edit drive, task) }
+  :erase(0, 0)
+}
+
+test "asking holds up no other task, and a cleanup is told no" {
+  var table = StepTable<Drive>.new()
+  asker = table.routine([lock(0, :shared), ask_twice_and_erase], note_answer)
+  reader = routine(edit table, [lock(0, :shared)])
+  var rig = LockRig.new(table, [asker])
+  expect rig.run(until: 100us) == [] and rig.held_and_waiting() == (1, 0)
+  rig.kernel.submit(1, reader)
+  expect rig.run(until: 200us) == [(1, :succeeded, 100)]
+  expect rig.kernel.abort(0) and rig.run() == [(0, :aborted, 3000)]
+  expect rig.drive.trail == ["yes", "yes", "no"]
 }
