@@ -185,6 +185,78 @@ reading it, give up its buffer, upgrade, and point the map at the copy. tests/mo
 - It's out of order to upgrade with a buffer, or to ask for an ancestor's lock, for one's own as
   shared, or for one that the task has exclusive.
 
+A move that's told no can give up its lock, ask for it exclusive, and check the map again, since a
+writer may have got in between. In this program, three moves share a lock, and each programs just
+one page. A host trims the second one's sector while it's in line, so that move leaves the map alone:
+
+```stet
+import firmware/stackless { Kernel, Limits, Next, StepTable, Task }
+import firmware/stackless/flash { Flash }
+
+// Each sector's page, and the last page used.
+data Drive { map: [u32; 3] = [1, 2, 3], newest: u32 = 3 }
+
+const trimmed = 0
+
+fn share(edit _drive: Drive, edit _task: Task) -> Next { :take_lock(0, :shared) }
+fn exclude(edit _drive: Drive, edit _task: Task) -> Next { :take_lock(0, :exclusive) }
+fn take_buffer(edit _drive: Drive, edit _task: Task) -> Next { :take_buffer }
+
+// A move saves its sector, the page that it copies, and the copy.
+fn read_page(edit drive: Drive, edit task: Task) -> Next {
+  task.saved[1] = drive.map[task.saved[0]]
+  if task.saved[1] == trimmed { :done } else { :read(0, task.saved[1]) }
+}
+
+fn program_copy(edit drive: Drive, edit task: Task) -> Next {
+  if task.has_failed { return :failed }
+  drive.newest += 1
+  task.saved[2] = drive.newest
+  :program(0, drive.newest)
+}
+
+fn upgrade(edit _drive: Drive, edit task: Task) -> Next {
+  if task.has_failed { return :failed }
+  task.release_buffer()
+  if not task.can_upgrade() { task.release_lock() }
+  :take_lock(0, :exclusive)
+}
+
+fn remap(edit drive: Drive, edit task: Task) -> Next {
+  [sector, source, target] = task.saved
+  if drive.map[sector] == source { drive.map[sector] = target }
+  :done
+}
+
+fn trim(edit drive: Drive, edit task: Task) -> Next {
+  drive.map[task.saved[0]] = trimmed
+  :done
+}
+
+fn main() {
+  var table = StepTable<Drive>.new()
+  mover = table.routine([share, take_buffer, read_page, program_copy, upgrade, remap])
+  trimmer = table.routine([exclude, trim])
+
+  limits = Limits { commands: 4, records: 4, buffers: 3, channels: 1, locks: 1 }
+  var kernel = Kernel.new(table, limits), flash = Flash.new(), drive = Drive {}
+  for sector in u32(0)..3 { kernel.submit(sector, mover, saved: [sector, 0, 0]) }
+  kernel.submit(3, trimmer, saved: [1, 0, 0])
+  while flash.run(edit kernel, edit drive) is some(completion) {
+    Console.print("{completion.command} {completion.outcome}: {drive.map}")
+  }
+}
+```
+```text
+0 succeeded: [4, 2, 3]
+3 succeeded: [4, 0, 3]
+1 succeeded: [4, 0, 3]
+2 succeeded: [4, 0, 6]
+```
+
+If the old page could be erased and used for the same sector while the move is in line, compare a
+count of that sector's writes, and not its page.
+
 ## The kernel
 | Call | What it does |
 |-|-|

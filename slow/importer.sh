@@ -1,7 +1,7 @@
 #!/bin/sh
 # Releases the README's first example as a program of its own, with a claim about a call of the
 # kernel. That proves the package's invariants again, with none of proofs/found/, which takes a few
-# minutes. It also runs the second example.
+# minutes. It also runs the other examples.
 set -e
 package=$(pwd)
 app=$(mktemp -d)
@@ -17,8 +17,10 @@ block() {
     '/^```/ { is_wanted = $0 ~ language && ++seen == n; next } is_wanted' "$package/README.md"
 }
 
-block stet 2 > src/main.stet
-[ "$(stet run src/main.stet)" = "$(block text 2)" ]
+for n in 2 3; do
+  block stet $n > src/main.stet
+  [ "$(stet run src/main.stet)" = "$(block text $n)" ]
+done
 
 block stet 1 |
   sed -e 's/^data Drive/must only panic explicitly\n\n&/' -e 's/bytes_read: Int/bytes_read: i128/' \

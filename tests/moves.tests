@@ -15,7 +15,8 @@ fn exclude(edit _drive: Drive, edit _task: Task) -> Next { :take_lock(0, :exclus
 fn take_buffer(edit _drive: Drive, edit _task: Task) -> Next { :take_buffer }
 fn clean_up(edit _drive: Drive, _task: Task) {}
 
-fn read_mapped(edit drive: Drive, edit _task: Task) -> Next {
+fn read_mapped(edit drive: Drive, edit task: Task) -> Next {
+  task.saved[2] = drive.mapped.page
   :read(drive.mapped.channel, drive.mapped.page)
 }
 
@@ -26,7 +27,7 @@ fn note_byte(edit drive: Drive, edit task: Task) -> Next {
 
 fn program(edit drive: Drive, edit task: Task, channel: u32) -> Next {
   drive.newest += 1
-  task.saved = [channel, drive.newest, 0]
+  task.saved = [channel, drive.newest, task.saved[2]]
   :program(channel, drive.newest)
 }
 
@@ -45,7 +46,17 @@ fn remap(edit drive: Drive, edit task: Task) -> Next {
   :done
 }
 
-type Job = move | read | write(u8)
+fn upgrade_or_line_up(edit _drive: Drive, edit task: Task) -> Next {
+  task.release_buffer()
+  if not task.can_upgrade() { task.release_lock() }
+  :take_lock(0, :exclusive)
+}
+
+fn remap_if_unchanged(edit drive: Drive, edit task: Task) -> Next {
+  if drive.mapped.page == task.saved[2] { remap(edit drive, edit task) } else { :done }
+}
+
+type Job = move | careful_move | read | write(u8)
 
 // Submits each job at its time in microseconds. Returns their outcomes and times, in the same
 // order, and the bytes that the reads saw.
@@ -53,6 +64,10 @@ fn run(jobs: [(Job, Int)]) -> (List<(Outcome, Int)>, List<u8>) {
   var table = StepTable<Drive>.new(), drive = Drive {}
   move =
     table.routine([share, take_buffer, read_mapped, program(_, _, 1), upgrade, remap], clean_up)
+  careful_move = table.routine(
+    [share, take_buffer, read_mapped, program(_, _, 1), upgrade_or_line_up, remap_if_unchanged],
+    clean_up,
+  )
   reader = table.routine([share, take_buffer, read_mapped, note_byte], clean_up)
   writer = table.routine([exclude, take_buffer, write, remap], clean_up)
   count = u16(jobs.size)
@@ -69,6 +84,7 @@ fn run(jobs: [(Job, Int)]) -> (List<(Outcome, Int)>, List<u8>) {
     (job, _) = jobs.get(id) else break
     match job {
       :move => kernel.submit(id, move)
+      :careful_move => kernel.submit(id, careful_move)
       :read => kernel.submit(id, reader)
       :write(byte) => kernel.submit(id, writer, [byte, 0, 0])
     }
@@ -98,12 +114,14 @@ test "each read sees the write before it, whatever moves are going on" (spaced: 
   (endings, seen) = run(jobs)
   expect seen == expected
 
-  // Only a move can be refused, and only for an earlier one that had yet to be upgraded.
+  // Only a move that doesn't ask can be refused, for an earlier one that had yet to be upgraded.
   for id, (outcome, time) in endings {
     if outcome is :succeeded { continue }
     expect jobs[id].0 is :move and outcome == :faulted(:second_upgrade)
     expect any other in 0..id {
-      jobs[other].0 is :move and endings[other].0 is :succeeded and endings[other].1 >= time
+      jobs[other].0 is :move | :careful_move
+        and endings[other].0 is :succeeded
+        and endings[other].1 >= time
     }
   }
 }
