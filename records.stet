@@ -67,6 +67,9 @@ internal data Record {
   has_failed: Bool = false,
 }
 
+// Nothing keeps this yet.
+internal fn Record.has_faulted(self) -> Bool { false }
+
 // Nothing leaves the middle of this queue, so it's linked one way. Its first task is the `next` of
 // no_task's record, so that a push has no test to make.
 internal type ReadyQueue { internal readonly last: u16 = no_task }

@@ -180,6 +180,8 @@ spec fn has_new_task(
     and record.declared == children
     and not record.has_failed
     and not after.is_canceled(task)
+    and not after.has_faulted(task)
+    and keeps_faults(before, after, except: task)
 }
 
 internal spec fn has_admitted(
@@ -229,6 +231,17 @@ spec fn Scheduler.awaits_turn(self, task: Int) -> Bool {
 
 internal spec fn Scheduler.is_canceled(self, task: Int) -> Bool {
   @records.get(task) is some(record) and record.status is :canceled
+}
+
+internal spec fn Scheduler.has_faulted(self, task: Int) -> Bool {
+  @records.get(task) is some(record) and record.has_faulted()
+}
+
+// Each task but one is marked as faulted exactly if it was before.
+internal spec fn keeps_faults(before: Scheduler, after: Scheduler, except: Int) -> Bool {
+  after.records.size == before.records.size and every task, record in before.records {
+    task == except or after.records[task].has_faulted() == record.has_faulted()
+  }
 }
 
 spec fn keeps_statuses(before: Scheduler, after: Scheduler, except: Int) -> Bool {

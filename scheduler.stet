@@ -171,6 +171,7 @@ internal type Scheduler {
   claim every pub method except [take_lock, release_lock, end] {
     keeps_locks(old self, self, except: -1)
   }
+  claim every pub method except [admit, spawn, fault] { keeps_faults(old self, self, except: -1) }
 
 internal fn Scheduler.new(limits: Limits) -> Scheduler {
   claim never panics
@@ -387,6 +388,7 @@ internal fn Scheduler.fault(edit self, fault: Fault) {
   proved require @is_sound(), @running != no_task
   claim never panics
   claim @is_sound(), @running == old @running, @is_stopped(@records[@running].command)
+  claim @has_faulted(@running), keeps_faults(old self, self, except: @running)
 
   @commands[@records[@running].command].stop = :faulted(fault)
 }

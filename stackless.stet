@@ -7,8 +7,8 @@ import fnv
 import ./records { no_task }
 import ./report
 import ./scheduler {
-  Scheduler, has_admitted, has_spawned_child, has_stopped, keeps_locks, keeps_or_upgrades,
-  keeps_other_transfers, keeps_transfers, keeps_waits, leaves_hardware_alone,
+  Scheduler, has_admitted, has_spawned_child, has_stopped, keeps_faults, keeps_locks,
+  keeps_or_upgrades, keeps_other_transfers, keeps_transfers, keeps_waits, leaves_hardware_alone,
 }
 
 pub type Completion = scheduler.Completion
@@ -143,6 +143,10 @@ pub unique type Task {
   claim every pub method except [buffer, release_lock] {
     keeps_locks(old @scheduler, @scheduler, except: -1)
   }
+  // A call that fails marks no fault, since its step may catch that.
+  claim every pub method except [buffer, spawn] {
+    keeps_faults(old @scheduler, @scheduler, except: -1)
+  }
 
 type BufferMemory { bytes: List<u8>, buffer_size: u32 }
 
@@ -235,6 +239,16 @@ pub fn Task.is_canceled(self) -> Bool {
   @scheduler.records[@scheduler.running].status is :canceled
 }
 
+// Whether it was this task's step that stopped its command, by failing or by a request that was
+// refused. If so, the step at `position` has run, at least in part. Only a cleanup can see this be
+// true. It doesn't pass to a parent, and an abort doesn't clear it.
+pub fn Task.has_faulted(self) -> Bool {
+  claim never panics
+  claim result == @scheduler.has_faulted(@scheduler.running)
+
+  @scheduler.records[@scheduler.running].has_faulted()
+}
+
 fn Task.load<Firmware>(edit self, record: u16, entry: Entry<Firmware>) {
   proved require @is_running(record)
 
@@ -263,6 +277,7 @@ inline fn Task.carry_out(edit self, record: u16, next: Next) -> Event fails Faul
   proved require @is_running(record)
   claim never panics
   claim @scheduler.running == if succeeds { no_task } else { record }
+  claim keeps_faults(old @scheduler, @scheduler, except: -1)
 
   claim if succeeds { result is :ran | :start(_) | :completed(_) }
   claim if succeeds and result is :completed(completion) {
@@ -335,6 +350,7 @@ fn Task.fault(edit self, record: u16, fault: Fault) -> Event {
   claim @scheduler.running == no_task, keeps_transfers(old @scheduler, @scheduler)
   claim keeps_waits(old @scheduler, @scheduler), keeps_locks(old @scheduler, @scheduler, except: -1)
   claim result == :faulted(id, fault), @scheduler.stop_of(id) == :faulted(fault)
+  claim @scheduler.has_faulted(record), keeps_faults(old @scheduler, @scheduler, except: record)
 
   @save(record)
   @resume_at(@position)

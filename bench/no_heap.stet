@@ -23,7 +23,9 @@ fn obey(edit order: Order, edit task: Task) -> Next {
   order.next
 }
 
-fn clean_up(edit order: Order, task: Task) { order.reads_buffer = not task.is_canceled() }
+fn clean_up(edit order: Order, task: Task) {
+  order.reads_buffer = not task.is_canceled() and not task.has_faulted()
+}
 
 pub fn dispatch(edit kernel: Kernel<Order>, edit order: Order) -> Event {
   claim terminates

@@ -6,6 +6,7 @@ fn describe(edit drive: Drive, task: Task) {
   var line = "{task.saved[0]} at {task.position}"
   if task.has_failed { line += ", failed" }
   if task.is_canceled() { line += ", canceled" }
+  if task.has_faulted() { line += ", faulted" }
   drive.trail.push(line)
 }
 

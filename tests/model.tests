@@ -27,6 +27,7 @@ pub data Turn {
   position: Int,
   has_failed: Bool,
   is_canceled: Bool,
+  has_faulted: Bool,
   is_cleanup: Bool,
   can_upgrade: Bool,
   // Why the task can't have its buffer's bytes.
@@ -59,6 +60,7 @@ type Job {
   own_lock: Hold? = none,
   has_failed: Bool = false,
   is_canceled: Bool = false,
+  has_faulted: Bool = false,
 }
 
 pub type Model {
@@ -143,13 +145,14 @@ pub fn Model.dispatch(edit self, plan: Plan) -> (Turn?, Effect) {
   }
 
   job = copy @job(name)
-  Job { shape, position, has_failed, is_canceled, .. } = job
+  Job { shape, position, has_failed, is_canceled, has_faulted, .. } = job
   turn = Turn {
     name,
     routine: shape.number,
     position,
     has_failed,
     is_canceled,
+    has_faulted,
     is_cleanup: @stops.has(job.command),
     can_upgrade: not @stops.has(job.command) and @could_upgrade(name),
     buffer_fault: @buffer_fault(name),
@@ -164,6 +167,7 @@ pub fn Model.dispatch(edit self, plan: Plan) -> (Turn?, Effect) {
   effect = @follow(name, plan) catch fault {
     @stops[job.command] = :faulted(fault)
     @job(name).position = position
+    @job(name).has_faulted = true
     @set_wait(name, if @has_children(name) { :for_children } else { :for_turn })
     Effect.faulted(job.command, fault)
   }

@@ -202,6 +202,7 @@ fn check_in(edit firmware: Firmware, task: Task, routine: Int, is_cleanup: Bool)
     position: task.position,
     has_failed: task.has_failed,
     is_canceled: task.is_canceled(),
+    has_faulted: task.has_faulted(),
     is_cleanup,
     can_upgrade: task.can_upgrade(),
     buffer_fault,
@@ -330,6 +331,9 @@ fn clean_up(edit firmware: Firmware, task: Task, routine: Int) {
   check_in(edit firmware, task, routine, is_cleanup: true)
   [name, _, is_new] = task.saved
   firmware.forget(name)
+  if task.has_faulted() != firmware.faulted.has(name) {
+    firmware.harms.push("task {name} was misled about whether its step faulted")
+  }
 
   // A step that faulted never waited for what it asked for.
   lacks_buffer = is_new == 1 and (task.buffer().size catch _ { 0 }) == 0
