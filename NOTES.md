@@ -31,6 +31,7 @@
     exclusive, so what it read before an upgrade is still true afterwards.
 18. A simulated page only gets bytes that were to be programmed to it, even across restarts.
 19. A step is told that it could upgrade exactly when that request would be accepted.
+20. A cleanup sees that its task's step faulted exactly when it did.
 
 ## Other rules that a user would notice
 - A command declares the most descendants that it has at one time. A child that splits again gets its

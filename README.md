@@ -90,6 +90,10 @@ the following step. After its last step, it's done.
   the lock, the upgrade or the buffer that it waited for, or its transfer never started. A task that
   was ready, on the hardware or joining isn't canceled, even if its children are. An abort leaves
   `has_failed` alone, so a program that failed can be told from one that was never tried.
+- In a cleanup, `task.has_faulted()` says that it was this task's step that stopped the command, by
+  failing or by a request that was refused, even if it had spawned. So the step at `task.position`
+  has run, at least in part, and may have left changes to undo. It doesn't pass to a parent, and an
+  abort doesn't clear it. A step that catches a failure hasn't faulted.
 - A routine from another table is refused by `submit` and faults a `spawn`, as `:no_such_routine`.
   Tables are told apart by a 32-bit hash of their own names and their steps', which leaves out a
   step's module and the values that are stored with it. So if you have several tables, give each its
@@ -350,6 +354,9 @@ it. That they hand on the right ones is mostly only tested, as the next section 
   what it waited for.
 - **A faulted command has been stopped.** If `dispatch` returns `:faulted(id, reason)`, that command
   is marked as stopped with that same reason. Stopping it cancels nothing.
+- **Only the task that faulted is marked as faulted.** A fault marks the running task, a new task
+  starts unmarked, and nothing else in the scheduler sets or clears a mark, even an abort or a
+  child's end. `task.has_faulted()` returns that mark.
 - **Tasks never all wait for each other.** If `dispatch` returns `:idle`, then some transfer has yet
   to end, or else no command is in flight and every record, buffer and lock is free. A command has no
   tasks left once it's returned as completed.
@@ -361,8 +368,9 @@ it. That they hand on the right ones is mostly only tested, as the next section 
   kernel has in progress for that page. This one is proved of the flash, and holds because the flash
   checks each transfer that comes due, and panics if the kernel doesn't have it.
 - **The scheduler never panics.** Nor do `submit`, `abort`, `finish_transfer`, `report`, `spawn`,
-  `go_to`, `can_upgrade`, `is_canceled`, `release_buffer` or `release_lock`. That isn't proved of
-  `dispatch`, `task.buffer()` or `transfer_bytes`, whose run-time checks are at the end of this page.
+  `go_to`, `can_upgrade`, `is_canceled`, `has_faulted`, `release_buffer` or `release_lock`. That
+  isn't proved of `dispatch`, `task.buffer()` or `transfer_bytes`, whose run-time checks are at the
+  end of this page.
 
 `dispatch`, `submit`, `finish_transfer` and `abort` are also proved to come to an end, and never to
 allocate or free memory. That's shown for a firmware that can make each call on its task,
@@ -381,7 +389,8 @@ No proof covers these:
 - that a refusal or a fault gives the right reason, such as `:too_large` and not `:no_room`
 - that a task resumes at the right step with its saved values, that failures reach parents and an
   abort adds none, and that a command completes with the right outcome
-- that a stopped task runs its cleanup, which sees whether it was canceled, and still has its lock
+- that a stopped task runs its cleanup, which sees whether it was canceled or faulted, and still has
+  its lock
 - that buffers and channels are served in order, that an end wakes the buffer's waiter, the lock's
   and the parent in that order, and that a canceled task leaves the rest of its line in order
 - that a waiting upgrade is granted in the very dispatch in which the last other holder gives up

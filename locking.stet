@@ -194,6 +194,7 @@ fn Scheduler.pass_lock_on(edit self, holder: u16) {
   claim never panics
   claim @is_sound(), @lock_of(holder) is none, keeps_locks(old self, self, except: holder)
   claim keeps_transfers(old self, self), keeps_waits(old self, self)
+  claim keeps_faults(old self, self, except: -1)
   claim leaves_hardware_alone(old self, self), @records[holder] == (old @records)[holder]
   claim every task, record in old @records {
     record.status.lock_mode is not none or @records[task].status == record.status
@@ -211,6 +212,7 @@ fn Scheduler.serve(edit self, lock: u16) {
   claim never panics
   claim @is_sound()
   claim keeps_transfers(old self, self), keeps_waits(old self, self)
+  claim keeps_faults(old self, self, except: -1)
   claim keeps_locks(old self, self, except: -1), @lock_of(@running) == (old self).lock_of(@running)
   claim leaves_hardware_alone(old self, self)
   claim @running == no_task or @records[@running] == (old @records)[@running]

@@ -44,6 +44,28 @@ internal table awaiting_lock(mode: LockMode) -> Status {
   :exclusive => :awaiting_exclusive
 }
 
+// Whether a task has failed, and whether its own step has faulted. A record has room for only one
+// Bool, so these share a byte.
+internal type Marks { bits: u8 = 0 }
+
+const failed_bit: u8 = 1
+const faulted_bit: u8 = 2
+
+internal fn Marks.has_failed(self) -> Bool { (@bits & failed_bit) != 0 }
+internal fn Marks.has_faulted(self) -> Bool { (@bits & faulted_bit) != 0 }
+
+internal fn Marks.set_failed(edit self, has_failed: Bool) {
+  claim @has_failed() == has_failed, @has_faulted() == (old self).has_faulted()
+
+  @bits = (@bits & faulted_bit) | if has_failed { failed_bit } else { 0 }
+}
+
+internal fn Marks.set_faulted(edit self) {
+  claim @has_faulted(), @has_failed() == (old self).has_failed()
+
+  @bits |= faulted_bit
+}
+
 // All that's kept of a task between its steps. It's exactly 32 bytes, or half a cache line, which
 // is why three fields have a meaning that depends on the status. soundness.stet proves each
 // meaning.
@@ -64,11 +86,8 @@ internal data Record {
   // The task owns this unless its parent has it too.
   buffer: u16 = no_buffer,
   status: Status = :not_waiting,
-  has_failed: Bool = false,
+  marks: Marks = Marks {},
 }
-
-// Nothing keeps this yet.
-internal fn Record.has_faulted(self) -> Bool { false }
 
 // Nothing leaves the middle of this queue, so it's linked one way. Its first task is the `next` of
 // no_task's record, so that a push has no test to make.

@@ -178,7 +178,7 @@ spec fn has_new_task(
     and record.step == step
     and record.saved == saved
     and record.declared == children
-    and not record.has_failed
+    and not record.marks.has_failed()
     and not after.is_canceled(task)
     and not after.has_faulted(task)
     and keeps_faults(before, after, except: task)
@@ -234,13 +234,13 @@ internal spec fn Scheduler.is_canceled(self, task: Int) -> Bool {
 }
 
 internal spec fn Scheduler.has_faulted(self, task: Int) -> Bool {
-  @records.get(task) is some(record) and record.has_faulted()
+  @records.get(task) is some(record) and record.marks.has_faulted()
 }
 
 // Each task but one is marked as faulted exactly if it was before.
 internal spec fn keeps_faults(before: Scheduler, after: Scheduler, except: Int) -> Bool {
   after.records.size == before.records.size and every task, record in before.records {
-    task == except or after.records[task].has_faulted() == record.has_faulted()
+    task == except or after.records[task].marks.has_faulted() == record.marks.has_faulted()
   }
 }
 

@@ -329,11 +329,11 @@ internal fn Scheduler.save(edit self, task: u16, saved: Saved, has_failed: Bool)
   proved require @is_sound(), task == @running
   claim never panics
   claim @is_sound(), @running == old @running
-  claim @records[task].saved == saved, @records[task].has_failed == has_failed
+  claim @records[task].saved == saved, @records[task].marks.has_failed() == has_failed
 
   edit record = @records[task]
   record.saved = saved
-  record.has_failed = has_failed
+  record.marks.set_failed(has_failed)
 }
 
 fn Scheduler.make_ready(edit self, task: u16) {
@@ -383,7 +383,7 @@ internal fn Scheduler.is_stopped(self, command: u16) -> Bool {
   @commands[command].stop is not none
 }
 
-// Stops the running task's command.
+// Stops the running task's command, and marks that task as the one that faulted.
 internal fn Scheduler.fault(edit self, fault: Fault) {
   proved require @is_sound(), @running != no_task
   claim never panics
@@ -391,6 +391,7 @@ internal fn Scheduler.fault(edit self, fault: Fault) {
   claim @has_faulted(@running), keeps_faults(old self, self, except: @running)
 
   @commands[@records[@running].command].stop = :faulted(fault)
+  @records[@running].marks.set_faulted()
 }
 
 // Stops a command, and cancels those of its tasks that wait in a queue, so that they can end. It
@@ -600,6 +601,7 @@ fn Scheduler.pass_on(edit self, owner: u16) {
     @records[owner].parent == (old @records)[owner].parent,
     @records[owner].command == (old @records)[owner].command
   claim keeps_transfers(old self, self), keeps_waits(old self, self)
+  claim keeps_faults(old self, self, except: -1)
   claim every task, record in old @records {
     record.status is :awaiting_buffer or @records[task].status == record.status
   }
@@ -789,11 +791,12 @@ internal fn Scheduler.finish_transfer(edit self, channel: Int, is_ok: Bool) -> T
   claim @transfer_on(channel) == if succeeds { result } else { none }
 
   if not 0 <= channel < @channels.size { fail NoTransfer { channel } }
-  task = @channels[channel].queue.pop(@records) else fail NoTransfer { channel }
-  @ledger = proof_only(@ledger.taken(channel_queues + channel, at: 0))
+  task = @channels[channel].queue.first
+  if task == no_task { fail NoTransfer { channel } }
+  if not is_ok { @records[task].marks.set_failed(true) }
+  prove @is_sound()
   if @channels[channel].operation is not :erase { @busy.remove(task, @records[task].buffer) }
-  if not is_ok { @records[task].has_failed = true }
-  @wake(task)
+  @wake_from_channel(task, u16(channel))
   next = @start_waiting(u16(channel))
 
   // As one goal, these are too much for the prover in a program that imports the package.
@@ -803,6 +806,28 @@ internal fn Scheduler.finish_transfer(edit self, channel: Int, is_ok: Bool) -> T
   prove @do_waits_match()
   prove @are_tasks_counted() and @are_totals_kept()
   next
+}
+
+fn Scheduler.wake_from_channel(edit self, task: u16, channel: u16) {
+  proved require @is_linked(), @are_tasks_counted(), @are_totals_kept()
+  proved require @running == no_task, @spawned.children == 0, no_task < task < @records.size
+  proved require @channels.get(channel)?.queue.first == task
+  proved require @ledger.jobs[task].command == @records[task].command
+  claim never panics
+  claim @is_linked(), @are_tasks_counted(), @are_totals_kept()
+  claim @ledger.jobs == (old @ledger.jobs).with_item_at(task, ledger.Job {
+    ..(old @ledger.jobs)[task],
+    place: :queued(ready_queue),
+  })
+
+  claim @ready_tasks() == (old self).ready_tasks() + [task]
+  claim only_relinks(old self, self, except: task), @records[task].status is :not_waiting
+  claim @channels.size == old @channels.size
+    and every number, earlier in old @channels { number == channel or @channels[number] == earlier }
+
+  _ = @channels[channel].queue.pop(@records)
+  @ledger = proof_only(@ledger.taken(channel_queues + channel, at: 0))
+  @wake(task)
 }
 
 // Starts the transfer that's first in line for a channel that has just been freed, if there is one.
@@ -842,6 +867,7 @@ fn Scheduler.end_child(edit self, task: u16, has_failed: Bool) {
   claim @is_sound(), @running == no_task
   claim keeps_transfers(old self, self), keeps_statuses(old self, self, except: waiter)
   claim (old self).is_joining(waiter), not @is_canceled(waiter)
+  claim keeps_faults(old self, self, except: -1)
 
   // The parent is made ready, once, if this was its last child, and otherwise it goes on waiting.
   claim not @is_live(task), @is_in_flight((old @records)[task].command)
@@ -884,7 +910,7 @@ fn Scheduler.leave_parent(edit self, task: u16, has_failed: Bool) {
   @ledger = proof_only(@ledger.moved(task, :nowhere))
   @tree = proof_only(@tree.child_ended(task))
   edit record = @records[@records[task].parent]
-  if has_failed { record.has_failed = true }
+  if has_failed { record.marks.set_failed(true) }
   record.awaited -= 1
 }
 

@@ -246,7 +246,7 @@ pub fn Task.has_faulted(self) -> Bool {
   claim never panics
   claim result == @scheduler.has_faulted(@scheduler.running)
 
-  @scheduler.records[@scheduler.running].has_faulted()
+  @scheduler.records[@scheduler.running].marks.has_faulted()
 }
 
 fn Task.load<Firmware>(edit self, record: u16, entry: Entry<Firmware>) {
@@ -254,7 +254,7 @@ fn Task.load<Firmware>(edit self, record: u16, entry: Entry<Firmware>) {
 
   stored = @scheduler.records[record]
   @saved = stored.saved
-  @has_failed = stored.has_failed
+  @has_failed = stored.marks.has_failed()
   @command = stored.command
   @position = entry.position
   @routine = entry.routine
