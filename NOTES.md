@@ -37,10 +37,8 @@
 - A command declares the most descendants that it has at one time. A child that splits again gets its
   share from its parent's number when it's spawned.
 - The parent in a stopped command is woken once, after its last child ends, to run its cleanup.
-- "Bytes per blocked command" are the records that a command holds while none of its tasks can run,
-  and its entry in the table of commands. Buffers are left out, and so are records that are only
-  reserved, as a child's is once it has ended. The report has both the mean right now and the most
-  that one command ever held.
+- The report gives the bytes per blocked command both as the mean right now, and as the most that one
+  command ever held while none of its tasks could run.
 - Tuning may change the report's bytes, so a caller should use `record_bytes` and `command_bytes`, and
   not their values.
 - Ready tasks, tasks that wait for a buffer and each channel's requests are served in the order that

@@ -45,12 +45,14 @@ fn main() {
   }
 
   report = kernel.report()
-  Console.print("{report.peak_records} records, {report.peak_bytes_per_blocked_command} bytes")
+  Console.print("{report.peak_reserved_records} records reserved")
+  Console.print("{report.peak_bytes_per_blocked_command} bytes per blocked command")
 }
 ```
 ```text
 succeeded: 16384 bytes in 60 us
-5 records, 188 bytes
+5 records reserved
+188 bytes per blocked command
 ```
 
 demo/ is a larger drive, with writes, retries, aborts and 3,276 commands in flight. Run it with
@@ -266,7 +268,7 @@ count of that sector's writes, and not its page.
 |-|-|
 | `submit(id, routine, saved, children)` | Reserves `1 + children` records and admits the command, or fails. Grandchildren count. After `:no_room`, try again when a command completes. |
 | `abort(id)` | Stops a command. It completes once the hardware has finished its transfers, as `:aborted` unless it had faulted. |
-| `report()` | Current and peak records, bytes per blocked command, `held_locks`, and the `lock_waiters` that are in line. |
+| `report()` | Current and peak records, both in use and reserved, bytes per blocked command, `held_locks`, and the `lock_waiters` that are in line. |
 | `dispatch(edit firmware)` | Runs one step, and returns `:idle`, `:ran`, `:start(transfer)`, `:completed(completion)` or `:faulted(id, reason)`. |
 | `transfer_bytes(channel)` | The buffer that the hardware may use for a channel's transfer. |
 | `finish_transfer(channel, is_ok)` | Reports an interrupt, and returns the channel's next transfer, which you have to start. |
@@ -300,6 +302,15 @@ to 65,535 records in use, and the call that aborts 65,535 tasks took 0.14 ms. Lo
 about 3% for firmware that has none, and a dispatch takes about as long with tens of thousands of
 tasks in line for one. Upgrades added under 1% to the instructions of firmware that makes none.
 test/largest.sh repeats those timings. What the proofs keep takes no memory and no time.
+
+**Size `Limits.records` by the report's `peak_reserved_records`,** since a command is admitted by what
+it declares. `peak_records` counts only those in use, so a command that declares 999 children and
+spawns none has a peak of 1, and needs 1,000.
+
+The bytes per blocked command are just the records that its tasks are using, and its entry in the
+table of commands. They leave out its buffers and locks, and the records that are only reserved, as
+a child's is before it's spawned and after it has ended. So that same command is reported as 44
+bytes, while it keeps 36,000 bytes of records from the others.
 
 bench/busy_drive/ is the load that it's tuned on: 5 million reads, writes and garbage collections on
 49,152 records, with retries and aborts. That took 2.2 to 4.6 s, depending on the hardware's pace and

@@ -17,7 +17,7 @@ pub data Report {
   peak_commands: Int,
   records: Int,
   peak_records: Int,
-  // These include the records that are in use.
+  // These include the records that are in use. Size Limits.records by this peak.
   reserved_records: Int,
   peak_reserved_records: Int,
   free_buffers: Int,

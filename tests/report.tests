@@ -60,3 +60,17 @@ test "a command that always has a task to run is never counted as blocked" {
   expect settle(edit kernel, edit trail).size == 1
   expect kernel.report().peak_records == 4 and kernel.report().peak_bytes_per_blocked_command == 0
 }
+
+test "the peak of reserved records is what a kernel needs, however few were used" {
+  var table = StepTable<Trail>.new(), trail = Trail()
+  eraser = table.routine([note(_, _, "erase", :erase(0, 0))])
+  var kernel = Kernel.new(table, Limits { ..limits, records: 1000 })
+  kernel.submit(0, eraser, children: 999)
+  _ = settle(edit kernel, edit trail)
+  report = kernel.report()
+  expect report.peak_records == 1 and report.peak_reserved_records == 1000
+  expect report.peak_bytes_per_blocked_command == 44
+
+  var smaller = Kernel.new(table, Limits { ..limits, records: 999 })
+  expect smaller.submit(0, eraser, children: 999) fails :too_large
+}
