@@ -5,6 +5,9 @@ stack for any of them. A task is a 36-byte record that holds its next step and t
 Tasks split into children, wait for locks, buffers and flash channels, and join again. An abort waits
 for the hardware. Simulated flash comes with it.
 
+**It needs an allocator,** so a `--freestanding` build is refused. A step table and a kernel allocate
+as they're made, and the simulated flash does as it runs. A kernel allocates nothing after that.
+
 Add it with `stet add DIR firmware/stackless`, where DIR is this folder. This program reads four
 pages side by side:
 
