@@ -65,4 +65,4 @@
   unless its options say otherwise.
 - The simulated flash takes two transfers to be the same if their operations, channels, pages,
   buffers and commands are. It doesn't know one kernel from another, so running an old one after a
-  restart panics only once a transfer that it lacks comes due.
+  restart panics only if a transfer comes due that the old kernel doesn't have.

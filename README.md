@@ -377,10 +377,10 @@ it. That they hand on the right ones is mostly only tested, as the next section 
 - **The report's current counts are right:** commands, records, reserved records, free buffers, held
   locks, the tasks in line for one, and blocked commands. So are their bytes, if `record_bytes` and
   `command_bytes` are.
-- **A simulated page only gets bytes that were to be programmed to it,** even across restarts. When
-  the flash finishes a transfer, a page can only gain the `transfer_bytes` of a program that the
-  kernel has in progress for that page. This one is proved of the flash, and holds because the flash
-  checks each transfer that comes due, and panics if the kernel doesn't have it.
+- **A simulated transfer only gives a page bytes that were to be programmed to it,** even across
+  restarts. They're the `transfer_bytes` of a program that the kernel has in progress for that page.
+  This one is about the flash, and is checked on every transfer: the run panics if the kernel
+  doesn't have the one that's due.
 - **The scheduler never panics.** Nor do `submit`, `abort`, `finish_transfer`, `report`, `spawn`,
   `go_to`, `can_upgrade`, `is_canceled`, `has_faulted`, `release_buffer` or `release_lock`. That
   isn't proved of `dispatch`, `task.buffer()` or `transfer_bytes`, whose run-time checks are at the
@@ -417,7 +417,8 @@ No proof covers these:
 - that another table's routine has another hash. It doesn't if the tables have the same name, and
   their steps do too
 - that a table keeps one copy of what's stored with each step and cleanup
-- the rest of the simulated flash, such as what a restart drops and keeps
+- the rest of the simulated flash, such as what a restart drops and keeps, and that a run changes
+  pages only by its transfers
 - the report's peaks and its mean bytes per blocked command, and the sizes of a record, a command
   and a lock, which are measured in an optimized build
 
