@@ -3,35 +3,34 @@
 ## Rules that must always hold
 1. A command is admitted only when records are reserved for it and all of its declared children, so
    a child that was declared always gets a record.
-2. A buffer is never given to another task while the hardware is using it, even after an abort.
-3. A parent resumes exactly once, after its last child ends.
-4. Every admitted command completes exactly once, and gives back all of its records, buffers and
+2. A parent resumes exactly once, after its last child ends.
+3. Every admitted command completes exactly once, and gives back all of its records, buffers and
    locks. No use of locks, buffers, children and aborts leaves one waiting forever, as long as steps
    come to an end and the hardware answers.
-5. A channel carries one transfer at a time, and an aborted command starts no more of them.
-6. A dispatch takes constant time and allocates nothing, however many commands are in flight or
-   tasks wait for a lock, and even when its step faults.
-7. The report's records and bytes are the real ones.
-8. A kernel runs a routine only if it's from the table that the kernel was given, as far as their
-   fingerprints can tell. An importer doesn't have to grant a port or name its tables.
-9. The dispatch in which a step faults says so, once for each faulted command, and cancels nothing.
-10. A cleanup sees that its task was canceled exactly when the task waited for a buffer, a lock or an
-    upgrade that it never got, or a transfer that never started. An abort leaves `has_failed` alone.
-11. No step or cleanup sees or changes a busy buffer, and a read never shares its buffer with another
-    transfer, so a page gets the bytes that its buffer had when the program was asked for.
-12. While a task holds a lock exclusive, whether by an upgrade or not, no other holds it.
-13. A task never loses its lock before it gives it up or ends, even after an abort. When it ends, it
-    gives the lock up after any cleanup.
-14. Each lock serves its requests in the order that they came, except that an upgrade goes first. A
+4. A busy buffer is left to its transfers, even after an abort. It's never given to another task, no
+   step or cleanup sees or changes it, and a read never shares it with another transfer.
+5. A page gets only the bytes that a buffer had when a program of that page was asked for with it,
+   even across restarts of the simulated flash.
+6. A channel carries one transfer at a time, and an aborted command starts no more of them.
+7. While a task holds a lock in either mode, no other holds it exclusive. So an exclusive lock has
+   one holder, and what a task read before an upgrade is still true afterwards.
+8. A task never loses its lock before it gives it up or ends, even after an abort or while it waits
+   for an upgrade. When it ends, it gives the lock up after any cleanup.
+9. A task has at most one lock of its own, with a higher number than all that its ancestors hold,
+   and never asks for one, or for an upgrade, while it has a buffer.
+10. Each lock serves its requests in the order that they came, except that an upgrade goes first. An
+    abort takes all of its command's tasks out of the locks' lines before any task moves up. A
     dispatch is never idle while the first in a line could have its lock.
-15. A task has at most one lock of its own, with a higher number than all that its ancestors hold,
-    and never asks for one, or for an upgrade, while it has a buffer.
-16. An abort takes all of its command's tasks out of the locks' lines before any task moves up.
-17. From when a task gets a lock shared until it gives it up or ends, no other task holds it
-    exclusive, so what it read before an upgrade is still true afterwards.
-18. A simulated page only gets bytes that were to be programmed to it, even across restarts.
-19. A step is told that it could upgrade exactly when that request would be accepted.
-20. A cleanup sees that its task's step faulted exactly when it did.
+11. A step is told that it could upgrade exactly when that request would be accepted.
+12. The dispatch in which a step faults says so, once for each faulted command, and cancels nothing.
+    A cleanup sees that its task's step faulted exactly when it did.
+13. A cleanup sees that its task was canceled exactly when the task waited for a buffer, a lock or an
+    upgrade that it never got, or a transfer that never started. An abort leaves `has_failed` alone.
+14. A kernel runs a routine only if it's from the table that the kernel was given, as far as their
+    fingerprints can tell. An importer doesn't have to grant a port or name its tables.
+15. A dispatch takes constant time and allocates nothing, however many commands are in flight or
+    tasks wait for a lock, and even when its step faults.
+16. The report's records and bytes are the real ones.
 
 ## Other rules that a user would notice
 - A command declares the most descendants that it has at one time. A child that splits again gets its
