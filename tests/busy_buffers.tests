@@ -1,6 +1,6 @@
 import stackless { Kernel, Next, Outcome, StepTable, Task }
 import ./helpers { Trail, note, program_on, release, spawn_each, take_buffer, transfers }
-import ./rig { Rig, erased }
+import ./rig { Rig, erased, small_limits }
 
 // Page 0 gets 1s, and page 1 gets 2s.
 fn fill_and_program(edit _trail: Trail, edit task: Task) -> Next {
@@ -13,11 +13,11 @@ test "a child can't fill the buffer that its sibling is programming" {
   var table = StepTable<Trail>.new()
   child = table.routine([fill_and_program])
   write = table.routine([take_buffer, spawn_each(_, _, [child, child])])
-  var drive = Rig.new(table)
-  drive.kernel.submit(0, write, children: 2)
+  var rig = Rig.new(table, Trail())
+  rig.kernel.submit(0, write, children: 2)
 
-  expect drive.finish() == (:faulted(:buffer_is_busy), 600us)
-  expect drive.read([0, 1]) == [1, erased]
+  expect rig.finish() == (0, :faulted(:buffer_is_busy), 600us)
+  expect rig.read_pages([0, 1]) == [1, erased]
 }
 
 fn program_if_free(edit trail: Trail, edit task: Task) -> Next {
@@ -28,11 +28,11 @@ test "a step that catches a busy buffer goes on" {
   var table = StepTable<Trail>.new()
   child = table.routine([program_if_free])
   write = table.routine([take_buffer, spawn_each(_, _, [child, child])])
-  var drive = Rig.new(table)
-  drive.kernel.submit(0, write, children: 2)
+  var rig = Rig.new(table, Trail())
+  rig.kernel.submit(0, write, children: 2)
 
-  expect drive.finish() == (:succeeded, 600us)
-  expect drive.read([0, 1]) == [1, erased]
+  expect rig.finish() == (0, :succeeded, 600us)
+  expect rig.read_pages([0, 1]) == [1, erased]
 }
 
 fn fill(edit _trail: Trail, edit task: Task, byte: u8) -> Next {
@@ -53,11 +53,11 @@ test "children can mirror a page from one buffer" {
   var table = StepTable<Trail>.new()
   child = table.routine([program_on(_, _, 0)])
   mirror = table.routine([take_buffer, fill(_, _, 7), spawn_each(_, _, [child; 3]), look_and_go_on])
-  var drive = Rig.new(table)
-  drive.kernel.submit(0, mirror, children: 3)
+  var rig = Rig.new(table, Trail())
+  rig.kernel.submit(0, mirror, children: 3)
 
-  expect drive.finish() == (:succeeded, 1800us) and drive.trail == ["7"]
-  expect drive.read([0, 1, 2]) == [7, 7, 7]
+  expect rig.finish() == (0, :succeeded, 1800us) and rig.firmware == ["7"]
+  expect rig.read_pages([0, 1, 2]) == [7, 7, 7]
 }
 
 const pairs: List<(Next, Next, Outcome)> = [
@@ -76,15 +76,15 @@ test "a transfer that's still in line shares its buffer only if both are program
   eraser = table.routine([note(_, _, "erase", :erase(0, 0))])
   children = [first, second].map(next => table.routine([note(_, _, "child", next)]))
   parent = table.routine([take_buffer, spawn_each(_, _, children)])
-  var drive = Rig.new(table)
-  drive.kernel.submit(0, eraser)
-  drive.kernel.submit(1, parent, children: 2)
+  var rig = Rig.new(table, Trail())
+  rig.kernel.submit(0, eraser)
+  rig.kernel.submit(1, parent, children: 2)
 
   if outcome is :succeeded {
-    expect drive.finish() == (:succeeded, 3ms) and drive.finish().0 == :succeeded
+    expect rig.finish() == (0, :succeeded, 3ms) and rig.finish().1 == :succeeded
   } else {
     // It would have had to wait for a transfer that started.
-    expect drive.finish() == (outcome, 0us) and drive.finish() == (:succeeded, 3ms)
+    expect rig.finish() == (1, outcome, 0us) and rig.finish() == (0, :succeeded, 3ms)
   }
 }
 
@@ -94,7 +94,7 @@ test "a buffer is busy until the last of its programs is finished, even if they 
   right = table.routine([program_on(_, _, 1)])
   watcher = table.routine(List.filled(9, look_and_go_on(_, _)))
   parent = table.routine([take_buffer, spawn_each(_, _, [left, right, watcher])])
-  var kernel = Kernel.new(table, rig.limits)
+  var kernel = Kernel.new(table, small_limits)
   kernel.submit(0, parent, children: 3)
   expect transfers(List.filled_by(5, _ => kernel.dispatch(edit trail))).size == 2
 
@@ -111,20 +111,20 @@ test "a cleanup can't see a buffer that the hardware still has through a sibling
   var table = StepTable<Trail>.new()
   child = table.routine([program_on(_, _, 0)], look)
   mirror = table.routine([take_buffer, fill(_, _, 7), spawn_each(_, _, [child, child])], look)
-  var drive = Rig.new(table)
-  drive.kernel.submit(0, mirror, children: 2)
-  expect drive.flash.run(edit drive.kernel, edit drive.trail, until: 100us) is none
+  var rig = Rig.new(table, Trail())
+  rig.kernel.submit(0, mirror, children: 2)
+  expect rig.run(until: 100us) == []
 
-  expect drive.kernel.abort(0) and drive.finish() == (:aborted, 600us)
-  expect drive.trail == ["buffer_is_busy", "7", "7"]
+  expect rig.kernel.abort(0) and rig.finish() == (0, :aborted, 600us)
+  expect rig.firmware == ["buffer_is_busy", "7", "7"]
 }
 
 test "a child that releases a busy buffer is told that it's shared" {
   var table = StepTable<Trail>.new()
   children = [table.routine([program_on(_, _, 0)]), table.routine([release])]
   parent = table.routine([take_buffer, spawn_each(_, _, children)])
-  var drive = Rig.new(table)
-  drive.kernel.submit(0, parent, children: 2)
+  var rig = Rig.new(table, Trail())
+  rig.kernel.submit(0, parent, children: 2)
 
-  expect drive.finish() == (:faulted(:buffer_is_shared), 600us)
+  expect rig.finish() == (0, :faulted(:buffer_is_shared), 600us)
 }

@@ -1,6 +1,6 @@
 import stackless { Kernel, Limits, StepTable, Task }
 import ./helpers { Trail, outcomes, program_on, settle, spawn_each, take_buffer }
-import ./rig { Rig, erased }
+import ./rig { Rig, erased, small_limits }
 
 fn note_if_written(edit trail: Trail, task: Task) {
   if task.position == 2 and not task.has_failed and not task.is_canceled() {
@@ -12,13 +12,13 @@ test "cleanups can tell which pages an aborted write programmed" {
   var table = StepTable<Trail>.new()
   child = table.routine([take_buffer, program_on(_, _, 0)], note_if_written)
   write = table.routine([spawn_each(_, _, [child, child])])
-  var drive = Rig.new(table)
-  drive.kernel.submit(0, write, children: 2)
-  expect drive.flash.run(edit drive.kernel, edit drive.trail, until: 100us) is none
-  expect drive.kernel.abort(0) and drive.finish() == (:aborted, 600us)
+  var rig = Rig.new(table, Trail())
+  rig.kernel.submit(0, write, children: 2)
+  expect rig.run(until: 100us) == []
+  expect rig.kernel.abort(0) and rig.finish() == (0, :aborted, 600us)
 
-  expect drive.read([0, 1]) == [0, erased]
-  expect drive.trail == ["wrote 0"]
+  expect rig.read_pages([0, 1]) == [0, erased]
+  expect rig.firmware == ["wrote 0"]
 }
 
 fn describe(edit trail: Trail, task: Task, role: Str) {
@@ -33,16 +33,16 @@ test "an abort cancels just the tasks that are in line, and that isn't a failure
   var table = StepTable<Trail>.new()
   child = table.routine([take_buffer, program_on(_, _, 0)], describe(_, _, "child"))
   write = table.routine([spawn_each(_, _, [child; 3])], describe(_, _, "parent"))
-  var drive = Rig.new(table)
+  var rig = Rig.new(table, Trail())
   is_worn = each(false, true)
-  if is_worn { drive.flash.fail_next(channel: 0, page: 0) }
-  drive.kernel.submit(0, write, children: 3)
-  expect drive.flash.run(edit drive.kernel, edit drive.trail, until: 100us) is none
-  expect drive.kernel.abort(0) and drive.kernel.abort(0)
-  expect drive.finish() == (:aborted, 600us)
+  if is_worn { rig.flash.fail_next(channel: 0, page: 0) }
+  rig.kernel.submit(0, write, children: 3)
+  expect rig.run(until: 100us) == []
+  expect rig.kernel.abort(0) and rig.kernel.abort(0)
+  expect rig.finish() == (0, :aborted, 600us)
 
   failed = if is_worn { ", failed" } else { "" }
-  expect drive.trail == [
+  expect rig.firmware == [
     "child 1, canceled, 4 bytes",
     "child 2, canceled, 0 bytes",
     "child 0{failed}, 4 bytes",
@@ -51,19 +51,19 @@ test "an abort cancels just the tasks that are in line, and that isn't a failure
 
   // These get the same four records.
   for id in 0..4 {
-    drive.kernel.submit(id, write, [7, 0, 0], children: 3)
-    expect drive.kernel.abort(id)
+    rig.kernel.submit(id, write, [7, 0, 0], children: 3)
+    expect rig.kernel.abort(id)
   }
 
-  for _ in 0..4 { expect drive.finish().0 == :aborted }
-  expect drive.trail[4..] == List.filled(4, "parent 7, 0 bytes")
-  expect drive.read([0, 1, 2]) == [if is_worn { erased } else { 0 }, erased, erased]
+  for _ in 0..4 { expect rig.finish().1 == :aborted }
+  expect rig.firmware[4..] == List.filled(4, "parent 7, 0 bytes")
+  expect rig.read_pages([0, 1, 2]) == [if is_worn { erased } else { 0 }, erased, erased]
 }
 
 test "a task that has just been handed its buffer isn't canceled" {
   var table = StepTable<Trail>.new(), trail = Trail()
   taker = table.routine([take_buffer], describe(_, _, "taker"))
-  var kernel = Kernel.new(table, Limits { ..rig.limits, buffers: 1 })
+  var kernel = Kernel.new(table, Limits { ..small_limits, buffers: 1 })
   for id in 0..2 { kernel.submit(id, taker, [u32(id), 0, 0]) }
   expect outcomes(List.filled_by(3, _ => kernel.dispatch(edit trail))) == [(0, :succeeded)]
 

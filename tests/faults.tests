@@ -1,7 +1,7 @@
 import stackless { Kernel, Next, Routine, StepTable, Task }
 import stackless/flash { Options }
 import ./helpers { Trail, note, outcomes, program_on, settle, spawn_each, take_buffer, transfers }
-import ./rig { Rig, erased }
+import ./rig { Rig, erased, small_limits }
 
 const pages_per_block = 256
 
@@ -26,23 +26,23 @@ test "on simulated flash, a fault stops the erases that are in line" {
   var table = StepTable<Trail>.new()
   eraser = add_faulty_eraser(edit table)
   writer = table.routine([take_buffer, program_on(_, _, 0)])
-  var drive = Rig.new(table)
+  var rig = Rig.new(table, Trail())
   for page in first_pages() {
-    drive.kernel.submit(0, writer, [page, 0, 0])
-    expect drive.finish().0 == :succeeded
+    rig.kernel.submit(0, writer, [page, 0, 0])
+    expect rig.finish().1 == :succeeded
   }
 
-  start = drive.flash.now
-  drive.kernel.submit(1, eraser, children: 101)
-  expect drive.finish() == (:faulted(:no_such_channel), start + 3000us)
-  expect drive.trail == List.filled_by(99, at => "canceled {at + 1}")
-  expect drive.read(first_pages()) == List.filled(1, erased) + List.filled(99, 0)
+  start = rig.flash.now
+  rig.kernel.submit(1, eraser, children: 101)
+  expect rig.finish() == (1, :faulted(:no_such_channel), start + 3000us)
+  expect rig.firmware == List.filled_by(99, at => "canceled {at + 1}")
+  expect rig.read_pages(first_pages()) == List.filled(1, erased) + List.filled(99, 0)
 }
 
 test "a dispatch tells of a fault once, and cancels nothing" {
   var table = StepTable<Trail>.new(), trail = Trail()
   eraser = add_faulty_eraser(edit table)
-  var kernel = Kernel.new(table, rig.limits)
+  var kernel = Kernel.new(table, small_limits)
   kernel.submit(1, eraser, children: 101)
   var events = List.filled_by(102, _ => kernel.dispatch(edit trail))
   expect events[101] == :faulted(1, :no_such_channel)
@@ -82,11 +82,11 @@ test "the flash starts a command's transfers until it faults, and then none" (
   children.push(table.routine([fault_later(_, _, u32(each(0..12)))]))
   parent = table.routine([take_buffer, spawn_each(_, _, children)])
   options = Options { program_time: program_time * 1us, dispatches_per_microsecond: 1 }
-  var drive = Rig.new(table, options)
-  drive.kernel.submit(1, parent, children: children.size)
-  expect drive.finish().0 == :faulted(:second_buffer)
+  var rig = Rig.new(table, Trail(), small_limits, options)
+  rig.kernel.submit(1, parent, children: children.size)
+  expect rig.finish().1 == :faulted(:second_buffer)
 
-  fault_time = drive.trail.size - 1
-  expect drive.read(numbers)
+  fault_time = rig.firmware.size - 1
+  expect rig.read_pages(numbers)
     == numbers.map(page => if page * program_time < fault_time { 0 } else { erased })
 }

@@ -1,29 +1,66 @@
-import stackless { Kernel, Limits, Next, Outcome, Routine, StepTable, Task }
-import stackless/flash { Flash, Options }
-import ./helpers { Trail, take_buffer }
+import stackless { Limits, Next, Operation, Outcome, StepTable, Task }
+import stackless/flash { Options }
+import ./helpers { Trail, note, read_from, take_buffer }
+import ./rig { Rig, erased }
 
-// A command saves a channel, a page and a byte.
-type Bench {
-  kernel: Kernel<Trail>,
-  flash: Flash,
-  read: Routine,
-  program: Routine,
-  erase: Routine,
-  poll: Routine,
+const limits = Limits { commands: 3, records: 3, buffers: 3, buffer_size: 2, channels: 2 }
+const options = Options { pages_per_channel: 10, pages_per_block: 4 }
+
+fn outcome_of(
+  edit rig: Rig<Trail>,
+  operation: Operation,
+  page: u32,
+  byte: u8 = 0,
+  channel: u16 = 0,
+) -> Outcome {
+  rig.submit_transfer(0, operation, page, byte, channel)
+  (_, outcome, _) = rig.finish()
+  outcome
 }
 
-fn start_read(edit _trail: Trail, edit task: Task) -> Next { :read(task.saved[0], task.saved[1]) }
-fn start_erase(edit _trail: Trail, edit task: Task) -> Next { :erase(task.saved[0], task.saved[1]) }
+test "a page is programmed once, until its block is erased" {
+  var rig = Rig.new(StepTable.new(), Trail(), limits, options)
+  for page in [u8(3), 4, 7, 8] {
+    expect outcome_of(edit rig, :program, page, byte: page, channel: 1) == :succeeded
+  }
 
-fn start_program(edit _trail: Trail, edit task: Task) -> Next {
-  task.buffer().fill(u8(task.saved[2]))
-  :program(task.saved[0], task.saved[1])
+  expect outcome_of(edit rig, :program, page: 4, byte: 40) == :succeeded
+  expect outcome_of(edit rig, :program, page: 4, byte: 99, channel: 1) == :failed
+  expect rig.read(4, channel: 1) == 4
+
+  expect outcome_of(edit rig, :erase, page: 5, channel: 1) == :succeeded
+  expect rig.read_pages([3, 4, 7, 8], channel: 1) == [3, erased, erased, 8]
+  expect rig.read(4) == 40
+  expect outcome_of(edit rig, :program, page: 4, byte: 99, channel: 1) == :succeeded
 }
 
-fn save_byte(edit trail: Trail, edit task: Task) -> Next {
-  trail.push("read")
-  task.saved[2] = task.buffer()[1]
-  :done
+test "a transfer fails past the last page, or as often as it was told to" {
+  var rig = Rig.new(StepTable.new(), Trail(), limits, options)
+  operation = each(Operation.all)
+  expect outcome_of(edit rig, operation, page: 10) == :failed
+  rig.flash.fail_next(0, 9, times: 2)
+  expect outcome_of(edit rig, operation, page: 9, channel: 1) == :succeeded
+  expect List.filled_by(3, _ => outcome_of(edit rig, operation, page: 9))
+    == [:failed, :failed, :succeeded]
+}
+
+test "channels work side by side, and each takes its transfers in turn" {
+  var rig = Rig.new(StepTable.new(), Trail(), limits, options)
+  rig.submit_transfer(0, :program, page: 0)
+  rig.submit_transfer(1, :read, page: 0)
+  rig.submit_transfer(2, :erase, page: 0, channel: 1)
+  expect rig.run() == [(0, :succeeded, 600us), (1, :succeeded, 660us), (2, :succeeded, 3ms)]
+}
+
+test "an aborted program completes only when the flash does, and its page is written" {
+  var rig = Rig.new(StepTable.new(), Trail(), limits, options)
+  rig.submit_transfer(0, :program, page: 0, byte: 7)
+  rig.submit_transfer(1, :program, page: 1, byte: 8)
+  expect rig.run(until: 100us) == [] and rig.flash.now == 100us
+
+  expect rig.kernel.abort(0) and rig.kernel.abort(1)
+  expect rig.run(until: 1s) == [(1, :aborted, 100us), (0, :aborted, 600us)] and rig.flash.now == 1s
+  expect rig.read_pages([0, 1]) == [7, erased]
 }
 
 fn wait_for_a_read(edit trail: Trail, edit task: Task) -> Next {
@@ -31,82 +68,12 @@ fn wait_for_a_read(edit trail: Trail, edit task: Task) -> Next {
   if trail.is_empty() { :go_on } else { :done }
 }
 
-fn Bench.new() -> Bench {
-  var table = StepTable<Trail>.new()
-  read = table.routine([take_buffer, start_read, save_byte])
-  program = table.routine([take_buffer, start_program])
-  erase = table.routine([start_erase])
-  poll = table.routine([wait_for_a_read])
-  limits = Limits { commands: 3, records: 3, buffers: 3, buffer_size: 2, channels: 2 }
-  flash = Flash.new(Options { pages_per_channel: 10, pages_per_block: 4 })
-  Bench { kernel: Kernel.new(table, limits), flash, read, program, erase, poll }
-}
-
-// Runs one command, and returns its outcome and its byte.
-fn Bench.do(edit self, routine: Routine, saved: [u32; 3]) -> (Outcome, u32) {
-  var trail = Trail()
-  @kernel.submit(0, routine, saved)
-  completion = @flash.run(edit @kernel, edit trail) else panic("the command never completed")
-  (completion.outcome, completion.saved[2])
-}
-
-// Returns each completion's id and time.
-fn Bench.timeline(edit self, until: Duration? = none) -> List<(u16, Duration)> {
-  var trail = Trail(), times = List<(u16, Duration)>()
-  while @flash.run(edit @kernel, edit trail, until) is some(completion) {
-    times.push((completion.command, @flash.now))
-  }
-
-  times
-}
-
-test "a page is programmed once, until its block is erased" {
-  var bench = Bench.new()
-  for page in [u32(3), 4, 7, 8] {
-    expect bench.do(bench.program, [1, page, page]).0 == :succeeded
-  }
-
-  expect bench.do(bench.program, [0, 4, 40]).0 == :succeeded
-  expect bench.do(bench.program, [1, 4, 99]).0 == :failed
-  expect bench.do(bench.read, [1, 4, 0]) == (:succeeded, 4)
-
-  expect bench.do(bench.erase, [1, 5, 0]).0 == :succeeded
-  expect [u32(3), 4, 7, 8].map(page => bench.do(bench.read, [1, page, 0]).1) == [3, 0xff, 0xff, 8]
-  expect bench.do(bench.read, [0, 4, 0]) == (:succeeded, 40)
-  expect bench.do(bench.program, [1, 4, 99]).0 == :succeeded
-}
-
-test "a transfer fails past the last page, or as often as it was told to" {
-  var bench = Bench.new()
-  routine = each(bench.read, bench.program, bench.erase)
-  expect bench.do(routine, [0, 10, 0]).0 == :failed
-  bench.flash.fail_next(0, 9, times: 2)
-  expect bench.do(routine, [1, 9, 0]).0 == :succeeded
-  expect List.filled_by(3, _ => bench.do(routine, [0, 9, 0]).0) == [:failed, :failed, :succeeded]
-}
-
-test "channels work side by side, and each takes its transfers in turn" {
-  var bench = Bench.new()
-  bench.kernel.submit(0, bench.program, [0, 0, 0])
-  bench.kernel.submit(1, bench.read, [0, 0, 0])
-  bench.kernel.submit(2, bench.erase, [1, 0, 0])
-  expect bench.timeline() == [(0, 600us), (1, 660us), (2, 3ms)]
-}
-
-test "an aborted program completes only when the flash does, and its page is written" {
-  var bench = Bench.new()
-  bench.kernel.submit(0, bench.program, [0, 0, 7])
-  bench.kernel.submit(1, bench.program, [0, 1, 8])
-  expect bench.timeline(until: 100us) == [] and bench.flash.now == 100us
-
-  expect bench.kernel.abort(0) and bench.kernel.abort(1)
-  expect bench.timeline(until: 1s) == [(1, 100us), (0, 600us)] and bench.flash.now == 1s
-  expect bench.do(bench.read, [0, 0, 0]).1 == 7 and bench.do(bench.read, [0, 1, 0]).1 == 0xff
-}
-
 test "a step that polls doesn't stop the clock" {
-  var bench = Bench.new()
-  bench.kernel.submit(0, bench.poll)
-  bench.kernel.submit(1, bench.read)
-  expect bench.timeline() == [(1, 60us), (0, 60us)]
+  var table = StepTable<Trail>.new()
+  poller = table.routine([wait_for_a_read])
+  reader = table.routine([take_buffer, read_from(_, _, 0), note(_, _, "read", :done)])
+  var rig = Rig.new(table, Trail(), limits, options)
+  rig.kernel.submit(0, poller)
+  rig.kernel.submit(1, reader)
+  expect rig.run() == [(1, :succeeded, 60us), (0, :succeeded, 60us)]
 }

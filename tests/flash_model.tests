@@ -1,14 +1,20 @@
 // Compares the simulated flash with a list of its pages, under any options.
 import random
-import stackless { Kernel, Limits, Next, Operation, StepTable, Task }
-import stackless/flash { Flash, Options }
+import stackless { Limits, Next, Operation, StepTable, Task }
+import stackless/flash { Options }
+import ./helpers { take_buffer }
+import ./rig { Rig }
 
 type Few = u8 where 1 <= it <= 6
 
 // If it has `failures`, that many transfers of its page are told to fail, starting with this one.
-data Order { operation: Operation, channel: u16, page: u32, byte: u8, failures: Size? }
-
-fn take_buffer(edit _order: Order, edit _task: Task) -> Next { :take_buffer }
+data Order {
+  operation: Operation = :read,
+  channel: u16 = 0,
+  page: u32 = 0,
+  byte: u8 = 0,
+  failures: Size? = none,
+}
 
 fn start(edit order: Order, edit task: Task) -> Next {
   task.buffer().fill(order.byte)
@@ -79,12 +85,12 @@ test "the flash keeps its pages and its time as a plain model does" (
     dispatches_per_microsecond: pace,
   }
 
-  var table = StepTable<Order>.new(), flash = Flash.new(options), model = Model { options }
+  var table = StepTable<Order>.new(), model = Model { options }
   routine = table.routine([take_buffer, start, keep_byte])
   limits = Limits { commands: 1, records: 1, buffers: 1, buffer_size: 1, channels: 2 }
-  var kernel = Kernel.new(table, limits)
+  var rig = Rig.new(table, Order {}, limits, options)
   for count in 1..=100 {
-    var order = Order {
+    order = Order {
       operation: Operation.all[rng.below(3)],
       channel: u16(rng.below(2)),
       page: options.pages_per_channel - u32(rng.below(7)),
@@ -93,12 +99,13 @@ test "the flash keeps its pages and its time as a plain model does" (
     }
 
     expected = model.perform(order)
-    if order.failures is some(times) { flash.fail_next(order.channel, order.page, times) }
-    kernel.submit(0, routine)
-    completion = flash.run(edit kernel, edit order) else panic("the command never completed")
-    expect (completion.outcome is :succeeded, order.byte) == expected
+    if order.failures is some(times) { rig.flash.fail_next(order.channel, order.page, times) }
+    rig.firmware = order
+    rig.kernel.submit(0, routine)
+    (_, outcome, _) = rig.finish()
+    expect (outcome is :succeeded, rig.firmware.byte) == expected
 
     // Each command takes three dispatches.
-    expect flash.now == model.busy_time + 3 * count / pace * 1us
+    expect rig.flash.now == model.busy_time + 3 * count / pace * 1us
   }
 }

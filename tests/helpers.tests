@@ -44,7 +44,7 @@ pub fn transfers(events: [Event]) -> List<Transfer> {
   events.filter_map(event => if event is :start(transfer) { transfer } else { none })
 }
 
-pub fn take_buffer(edit _trail: Trail, edit _task: Task) -> Next { :take_buffer }
+pub fn take_buffer<Firmware>(edit _firmware: Firmware, edit _task: Task) -> Next { :take_buffer }
 
 // A step that reads the page in its task's first saved value.
 pub fn read_from(edit _trail: Trail, edit task: Task, channel: Int) -> Next {

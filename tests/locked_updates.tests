@@ -1,5 +1,6 @@
-import stackless { Kernel, Limits, Next, Outcome, Step, StepTable, Task }
-import stackless/flash { Flash }
+import stackless { Limits, Next, Outcome, StepTable, Task }
+import ./helpers { take_buffer }
+import ./rig { Rig }
 
 const counters = 16
 
@@ -7,7 +8,6 @@ const counters = 16
 data Drive { map: [u32; counters] = [0; counters], newest: u32 = 0, total: Int = 0 }
 
 fn lock(edit _drive: Drive, edit task: Task) -> Next { :take_lock(task.saved[0], :exclusive) }
-fn take_buffer(edit _drive: Drive, edit _task: Task) -> Next { :take_buffer }
 
 fn read(edit drive: Drive, edit task: Task) -> Next {
   :read(task.saved[0], drive.map[task.saved[0]])
@@ -35,7 +35,7 @@ fn add_to_total(edit drive: Drive, edit task: Task) -> Next {
 }
 
 test "4,000 updates of 16 pages all survive, but for those that fault or are aborted" {
-  var table = StepTable<Drive>.new(), flash = Flash.new(), drive = Drive {}
+  var table = StepTable<Drive>.new()
   update = table.routine([lock, take_buffer, read, rewrite, remap])
   buffer_first = table.routine([take_buffer, lock, read, rewrite, remap])
   check = table.routine([take_buffer, read, add_to_total])
@@ -48,28 +48,28 @@ test "4,000 updates of 16 pages all survive, but for those that fault or are abo
     locks: counters,
   }
 
-  var kernel = Kernel.new(table, limits), expected = List.filled(4000, Outcome.succeeded)
+  var rig = Rig.new(table, Drive {}, limits), expected = List.filled(4000, Outcome.succeeded)
   has_faults = each(false, true)
   for id in 0..4000 {
     is_faulty = has_faults and id % 3 == 0
-    kernel.submit(id, if is_faulty { buffer_first } else { update }, [u32(id % counters), 0, 0])
+    rig.kernel.submit(id, if is_faulty { buffer_first } else { update }, [u32(id % counters), 0, 0])
     if is_faulty { expected[id] = :faulted(:out_of_order) }
   }
 
   has_aborts = each(false, true)
-  while flash.run(edit kernel, edit drive) is some(completion) {
-    id = Int(completion.command)
-    expect completion.outcome == expected[id]
+  for _ in 0..4000 {
+    (id, outcome, _) = rig.finish()
+    expect outcome == expected[id]
 
     // These are at every stage, from far back in a line to on the hardware.
     victim = id + 1 + id % 40
-    if has_aborts and completion.outcome is :succeeded and id % 7 == 0 and kernel.abort(victim) {
+    if has_aborts and outcome is :succeeded and id % 7 == 0 and rig.kernel.abort(victim) {
       expected[victim] = :aborted
     }
   }
 
-  expect kernel.report().commands == 0
-  for counter in 0..counters { kernel.submit(counter, check, [u32(counter), 0, 0]) }
-  while flash.run(edit kernel, edit drive) is not none {}
-  expect drive.total == expected.count(outcome => outcome is :succeeded)
+  expect rig.run() == [] and rig.kernel.report().commands == 0
+  for counter in 0..counters { rig.kernel.submit(counter, check, [u32(counter), 0, 0]) }
+  _ = rig.run()
+  expect rig.firmware.total == expected.count(outcome => outcome is :succeeded)
 }

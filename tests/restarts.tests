@@ -2,106 +2,34 @@
 import random
 import runtime
 import sim
-import stackless { Kernel, Limits, Next, Operation, Outcome, Routine, StepTable, Task }
+import stackless { Limits, Operation, Outcome, StepTable }
 import tasks
-import stackless/flash { Flash, Options }
-import ./helpers { Trail, take_buffer }
-import ./rig { erased }
+import ./helpers { Trail }
+import ./rig { Ending, Rig, erased, quick_steps }
 
 const limits = Limits { commands: 4, records: 4, buffers: 8, buffer_size: 4, channels: 8, locks: 4 }
 
-// A command saves a channel, a page and a byte.
-fn start_read(edit _trail: Trail, edit task: Task) -> Next { :read(task.saved[0], task.saved[1]) }
-fn start_erase(edit _trail: Trail, edit task: Task) -> Next { :erase(task.saved[0], task.saved[1]) }
-
-fn start_program(edit _trail: Trail, edit task: Task) -> Next {
-  task.buffer().fill(u8(task.saved[2]))
-  :program(task.saved[0], task.saved[1])
-}
-
-fn save_byte(edit _trail: Trail, edit task: Task) -> Next {
-  first = task.buffer()[0]
-  task.saved[2] = first
-  if task.buffer().all(byte => byte == first) { :done } else { :failed }
-}
-
-fn clean_up(edit _trail: Trail, _task: Task) {}
-
-// Returns a kernel, and its routine for each operation.
-fn boot(sizes: Limits) -> (Kernel<Trail>, [Routine; 3]) {
-  var table = StepTable<Trail>.new()
-  read = table.routine([take_buffer, start_read, save_byte], clean_up)
-  program = table.routine([take_buffer, start_program], clean_up)
-  erase = table.routine([start_erase], clean_up)
-  (Kernel.new(table, sizes), [read, program, erase])
-}
-
-type Drive { kernel: Kernel<Trail>, routines: [Routine; 3], sizes: Limits, flash: Flash }
-
-fn Drive.new(sizes: Limits = limits) -> Drive {
-  (kernel, routines) = boot(sizes)
-  flash = Flash.new(Options { dispatches_per_microsecond: 1_000_000 })
-  Drive { kernel, routines, sizes, flash }
-}
-
-fn Drive.submit(
-  edit self,
-  id: Int,
-  operation: Operation,
-  page: u32,
-  byte: u8 = 0,
-  channel: u16 = 0,
-) {
-  @kernel.submit(id, @routines[Int(operation)], [channel, page, byte])
-}
-
-// Returns the outcome and the time of each command that completes.
-fn Drive.run(edit self, until: Duration? = none) -> List<(Outcome, Duration)> {
-  var trail = Trail(), endings = List<(Outcome, Duration)>()
-  while @flash.run(edit @kernel, edit trail, until) is some(completion) {
-    endings.push((completion.outcome, @flash.now))
-  }
-
-  endings
-}
-
-// Returns the old kernel.
-fn Drive.restart(edit self, at: Duration) -> Kernel<Trail> {
-  _ = @run(until: at)
-  (kernel, _) = boot(@sizes)
-  replace(edit @kernel, kernel)
-}
-
-// The byte that fills a page.
-fn Drive.read(edit self, page: u32, channel: u16 = 0) -> Int {
-  var trail = Trail()
-  @submit(0, :read, page, channel: channel)
-  completion = @flash.run(edit @kernel, edit trail) else panic("the read never completed")
-  expect completion.outcome == :succeeded
-  completion.saved[2]
-}
-
 test "a restart drops a program that the flash hasn't finished, and keeps one that it has" {
   (time, first_page) = each((100us, erased), (599us, erased), (600us, 11))
-  var drive = Drive.new()
-  drive.submit(0, :program, page: 1, byte: 11)
-  _ = drive.restart(at: time)
-  drive.submit(0, :program, page: 2, byte: 22)
-  expect drive.run() == [(:succeeded, time + 600us)]
-  expect drive.read(1) == first_page and drive.read(2) == 22
+  var rig = Rig.new(StepTable.new(), Trail(), limits, quick_steps)
+  rig.submit_transfer(0, :program, page: 1, byte: 11)
+  _ = rig.restart(at: time)
+  rig.submit_transfer(0, :program, page: 2, byte: 22)
+  expect rig.run() == [(0, :succeeded, time + 600us)]
+  expect rig.read(1) == first_page and rig.read(2) == 22
 }
 
 test "running the old kernel again panics, and says why" {
   sim.allow_panics(1)
   channel = each(u16(0), 1)
   message: Text = tasks.isolated(() => {
-    var drive = Drive.new()
-    drive.submit(0, :program, page: 1, byte: 11)
-    earlier = drive.restart(at: 100us)
-    drive.submit(0, :program, page: 2, byte: 22, channel)
-    _ = drive.run(until: 200us)
-    drive.kernel = earlier
-    "{drive.run()}"
+    var rig = Rig.new(StepTable.new(), Trail(), limits, quick_steps)
+    rig.submit_transfer(0, :program, page: 1, byte: 11)
+    earlier = rig.restart(at: 100us)
+    rig.submit_transfer(0, :program, page: 2, byte: 22, channel)
+    _ = rig.run(until: 200us)
+    rig.kernel = earlier
+    "{rig.run()}"
   }) catch tasks.StopReport(_) {
     runtime.last_stop()?.message else ""
   }
@@ -110,33 +38,33 @@ test "running the old kernel again panics, and says why" {
 }
 
 test "a restart drops an erase, and doesn't wait for it" {
-  var drive = Drive.new()
-  drive.submit(0, :program, page: 1, byte: 11)
-  _ = drive.run(until: 600us)
-  drive.submit(1, :erase, page: 1)
-  _ = drive.restart(at: 1000us)
-  expect drive.run() == [] and drive.flash.now == 1000us
-  expect drive.run(until: 5000us) == [] and drive.read(1) == 11
+  var rig = Rig.new(StepTable.new(), Trail(), limits, quick_steps)
+  rig.submit_transfer(0, :program, page: 1, byte: 11)
+  _ = rig.run(until: 600us)
+  rig.submit_transfer(1, :erase, page: 1)
+  _ = rig.restart(at: 1000us)
+  expect rig.run() == [] and rig.flash.now == 1000us
+  expect rig.run(until: 5000us) == [] and rig.read(1) == 11
 }
 
 test "a transfer that's dropped uses up no planned failure" {
-  var drive = Drive.new()
-  drive.flash.fail_next(channel: 0, page: 1)
-  drive.submit(0, :program, page: 1)
-  _ = drive.restart(at: 100us)
-  drive.submit(0, :program, page: 1)
-  expect drive.run() == [(:failed, 700us)]
-  drive.submit(0, :program, page: 1)
-  expect drive.run() == [(:succeeded, 1300us)]
+  var rig = Rig.new(StepTable.new(), Trail(), limits, quick_steps)
+  rig.flash.fail_next(channel: 0, page: 1)
+  rig.submit_transfer(0, :program, page: 1)
+  _ = rig.restart(at: 100us)
+  rig.submit_transfer(0, :program, page: 1)
+  expect rig.run() == [(0, :failed, 700us)]
+  rig.submit_transfer(0, :program, page: 1)
+  expect rig.run() == [(0, :succeeded, 1300us)]
 }
 
 test "a restart drops a transfer on each of the most channels that there can be" {
-  var drive = Drive.new(Limits { ..limits, commands: 0xffff, records: 0xffff, channels: 0xffff })
-  for id in 0..0xffff { drive.submit(id, :erase, page: 0, channel: u16(id)) }
-  _ = drive.restart(at: 100us)
-  for id in 0..0xffff { drive.submit(id, :erase, page: 0, channel: u16(id)) }
-  endings = drive.run()
-  expect endings.size == 0xffff and endings.all(ending => ending == (:succeeded, 3100us))
+  largest = Limits { ..limits, commands: 0xffff, records: 0xffff, channels: 0xffff }
+  var rig = Rig.new(StepTable.new(), Trail(), largest, quick_steps)
+  for id in 0..0xffff { rig.submit_transfer(id, :erase, page: 0, channel: u16(id)) }
+  _ = rig.restart(at: 100us)
+  for id in 0..0xffff { rig.submit_transfer(id, :erase, page: 0, channel: u16(id)) }
+  expect rig.run() == List.filled_by(0xffff, id => (Int(id), Outcome.succeeded, 3100us))
 }
 
 data Order { id: Int, operation: Operation, channel: u16, page: u32, byte: u8, ends: Duration }
@@ -169,10 +97,10 @@ fn Model.perform(edit self, order: Order) -> Bool {
 }
 
 // A transfer that ends just as a run does is finished, but its command completes in the next run.
-fn Model.run(edit self, from: Duration, until: Duration, edit endings: List<(Outcome, Duration)>) {
+fn Model.run(edit self, from: Duration, until: Duration, edit endings: List<Ending>) {
   for order in @orders.sorted_by(each => (each.ends, each.channel)) {
     if from < order.ends <= until {
-      endings.push((if @perform(order) { :succeeded } else { :failed }, order.ends))
+      endings.push((order.id, if @perform(order) { :succeeded } else { :failed }, order.ends))
     }
   }
 
@@ -180,15 +108,16 @@ fn Model.run(edit self, from: Duration, until: Duration, edit endings: List<(Out
 }
 
 test "with restarts at any times, the flash has just what its finished transfers left" (seed: u32) {
-  var rng = random.stream(seed, 0), drive = Drive.new(), model = Model {}
+  var rng = random.stream(seed, 0), model = Model {}
+  var rig = Rig.new(StepTable.new(), Trail(), limits, quick_steps)
   for _ in 0..20 {
-    var expected = List<(Outcome, Duration)>(), endings = List<(Outcome, Duration)>()
+    var expected = List<Ending>(), endings = List<Ending>()
     for _ in 0..rng.below(12) {
-      now = drive.flash.now
+      now = rig.flash.now
       id = rng.below(limits.commands)
       (channel, page) = (u16(rng.below(2)), u32(rng.below(4)))
       if rng.chance(0.1) {
-        drive.flash.fail_next(channel, page)
+        rig.flash.fail_next(channel, page)
         model.failing.add((channel, page))
       }
 
@@ -197,24 +126,24 @@ test "with restarts at any times, the flash has just what its finished transfers
         byte = u8(rng.below(erased))
         starts = model.orders.last_where(order => order.channel == channel)?.ends else now
         ends = starts + time_of(operation)
-        drive.submit(id, operation, page, byte, channel)
+        rig.submit_transfer(id, operation, page, byte, channel)
         model.orders.push(Order { id, operation, channel, page, byte, ends })
       }
 
       until = now + [1us, 59us, 60us, 599us, 600us, 3ms][rng.below(6)]
-      endings += drive.run(until)
+      endings += rig.run(until)
       model.run(from: now, until, edit expected)
     }
 
-    expect endings == expected.filter(ending => ending.1 < drive.flash.now)
-    _ = drive.restart(at: drive.flash.now)
+    expect endings == expected.filter(((_, _, time)) => time < rig.flash.now)
+    _ = rig.restart(at: rig.flash.now)
     model.orders.clear()
   }
 
   for channel in u16(0)..2 {
     for page in u32(0)..4 {
-      drive.flash.fail_next(channel, page, times: 0)
-      expect drive.read(page, channel) == (model.pages.get((channel, page)) else erased)
+      rig.flash.fail_next(channel, page, times: 0)
+      expect rig.read(page, channel) == (model.pages.get((channel, page)) else erased)
     }
   }
 }
