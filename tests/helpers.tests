@@ -1,4 +1,5 @@
-// A firmware for tests, whose state is a log of the steps that ran.
+// The steps that tests share. Most are for a firmware whose state is a log of the steps that ran.
+// rig.tests runs them on simulated flash, and lock_helpers.tests has more for tests of locks.
 import stackless { Completion, Event, Kernel, Next, Outcome, Routine, Task, Transfer }
 
 pub type Trail = List<Text>
@@ -43,6 +44,8 @@ pub fn split(
 pub fn transfers(events: [Event]) -> List<Transfer> {
   events.filter_map(event => if event is :start(transfer) { transfer } else { none })
 }
+
+pub fn ask<Firmware>(edit _firmware: Firmware, edit _task: Task, next: Next) -> Next { next }
 
 pub fn take_buffer<Firmware>(edit _firmware: Firmware, edit _task: Task) -> Next { :take_buffer }
 

@@ -1,6 +1,7 @@
 import stackless { Limits, Next, Outcome, StepTable, Task }
 import ./helpers { take_buffer }
-import ./rig { Rig }
+import ./lock_helpers { lock_limits }
+import ./rig { Rig, quick_steps }
 
 const counters = 16
 
@@ -32,6 +33,20 @@ fn remap(edit drive: Drive, edit task: Task) -> Next {
 fn add_to_total(edit drive: Drive, edit task: Task) -> Next {
   drive.total += count_in(task)
   :done
+}
+
+test "updates of one page take turns, and none is lost" {
+  var table = StepTable<Drive>.new()
+  update = table.routine([lock, take_buffer, read, rewrite, remap])
+  check = table.routine([take_buffer, read, add_to_total])
+  var rig = Rig.new(table, Drive {}, lock_limits, quick_steps)
+  for id in 0..3 { rig.kernel.submit(id, update) }
+  expect rig.run(until: 100us) == [] and rig.held_and_waiting() == (1, 2)
+  expect rig.kernel.report().blocked_commands == 3 and rig.kernel.report().free_buffers == 1
+  expect rig.times() == [660us, 1320us, 1980us]
+
+  rig.kernel.submit(0, check)
+  expect rig.times() == [2040us] and rig.firmware.total == 3
 }
 
 test "4,000 updates of 16 pages all survive, but for those that fault or are aborted" {

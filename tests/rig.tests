@@ -69,6 +69,20 @@ fn Rig.next_completion(edit self) -> Completion {
   @flash.run(edit @kernel, edit @firmware) else panic("no command completed")
 }
 
+// Runs the commands that are left, which have to succeed. Returns their times, in order of id.
+pub fn Rig.times(edit self) -> List<Duration> {
+  endings = @run()
+  expect endings.all(((_, outcome, _)) => outcome is :succeeded)
+  expect @held_and_waiting() == (0, 0) and @kernel.report().commands == 0
+  endings.sorted_by(((id, _, _)) => id).map(((_, _, time)) => time)
+}
+
+// How many locks are held, and how many tasks are in line for one.
+pub fn Rig.held_and_waiting(self) -> (Int, Int) {
+  report = @kernel.report()
+  (report.held_locks, report.lock_waiters)
+}
+
 // Runs until this time, and then goes on with a new kernel. Returns the old one.
 pub fn Rig.restart(edit self, at: Duration) -> Kernel<Firmware> {
   _ = @run(until: at)

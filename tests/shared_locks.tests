@@ -1,11 +1,11 @@
 import stackless { Kernel, Limits, Step, StepTable }
 import ./helpers { Trail, note, outcomes, settle }
-import ./lock_rig { readers_and_writer }
+import ./lock_helpers { lock_limits, readers_and_writer }
 
 test "shared requests get in together, but never pass an exclusive one" {
   var rig = readers_and_writer()
   expect rig.run(until: 100us) == [] and rig.held_and_waiting() == (2, 3)
-  expect rig.times() == [3000, 3000, 6000, 9000, 9000, 3000]
+  expect rig.times() == [3000us, 3000us, 6000us, 9000us, 9000us, 3000us]
 }
 
 test "the longest line of shared requests gets in before a dispatch is idle, and in order" {
@@ -14,7 +14,7 @@ test "the longest line of shared requests gets in before a dispatch is idle, and
   erase: Step<Trail> = note(_, _, "erase", :erase(0, 0))
   writer = table.routine([note(_, _, "lock", :take_lock(lock, :exclusive)), erase])
   reader = table.routine([note(_, _, "lock", :take_lock(lock, :shared)), erase])
-  limits = Limits { ..lock_rig.limits, commands: 0xffff, records: 0xffff, locks }
+  limits = Limits { ..lock_limits, commands: 0xffff, records: 0xffff, locks }
   var kernel = Kernel.new(table, limits)
   for id in 0..0xffff {
     kernel.submit(id, if id == 0 { writer } else { reader })
