@@ -1,5 +1,7 @@
 import stackless { Kernel, Next, Outcome, StepTable, Task }
-import ./helpers { Trail, note, program_on, release, spawn_each, take_buffer, transfers }
+import ./helpers {
+  Trail, fill, look, look_and_go_on, note, program_on, release, spawn_each, take_buffer, transfers,
+}
 import ./rig { Rig, erased, small_limits }
 
 // Page 0 gets 1s, and page 1 gets 2s.
@@ -33,20 +35,6 @@ test "a step that catches a busy buffer goes on" {
 
   expect rig.finish() == (0, :succeeded, 600us)
   expect rig.read_pages([0, 1]) == [1, erased]
-}
-
-fn fill(edit _trail: Trail, edit task: Task, byte: u8) -> Next {
-  task.buffer().fill(byte)
-  :go_on
-}
-
-fn look(edit trail: Trail, task: Task) {
-  trail.push("{task.buffer()[0]}" catch fault { fault.name })
-}
-
-fn look_and_go_on(edit trail: Trail, edit task: Task) -> Next {
-  look(edit trail, task)
-  :go_on
 }
 
 test "children can mirror a page from one buffer" {

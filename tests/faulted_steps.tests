@@ -1,18 +1,10 @@
 // A cleanup can tell whether its own task's step faulted.
 import stackless { Next, Routine, Step, StepTable, Task }
-import ./helpers { Trail, ask }
+import ./helpers { Trail, ask, describe_stop }
 import ./lock_helpers { spawn_children, submit_all }
 
-fn describe(edit trail: Trail, task: Task) {
-  var line = "{task.saved[0]} at {task.position}"
-  if task.has_failed { line += ", failed" }
-  if task.is_canceled() { line += ", canceled" }
-  if task.has_faulted() { line += ", faulted" }
-  trail.push(line)
-}
-
 fn asking(edit table: StepTable<Trail>, next: Next) -> Routine {
-  table.routine([ask(_, _, next)], describe)
+  table.routine([ask(_, _, next)], describe_stop)
 }
 
 fn go_astray(edit _trail: Trail, edit task: Task) -> Next {
@@ -26,7 +18,7 @@ test "a cleanup can tell a step that faulted from one that never ran" {
   command = if is_refused {
     asking(edit table, :erase(99, 0))
   } else {
-    table.routine([go_astray], describe)
+    table.routine([go_astray], describe_stop)
   }
 
   var rig = submit_all(table, [command])
@@ -43,7 +35,7 @@ fn recover_and_erase(edit trail: Trail, edit task: Task) -> Next {
 
 test "a step that catches a failure hasn't faulted" {
   var table = StepTable<Trail>.new()
-  command = table.routine([recover_and_erase], describe)
+  command = table.routine([recover_and_erase], describe_stop)
   var rig = submit_all(table, [command])
   expect rig.run(until: 100us) == [] and rig.kernel.abort(0)
   expect rig.run() == [(0, :aborted, 3000us)] and rig.firmware == ["0 at 1"]
@@ -52,7 +44,7 @@ test "a step that catches a failure hasn't faulted" {
 test "a child's fault isn't its siblings' or its parent's" {
   var table = StepTable<Trail>.new()
   children = [0, 0, 0, 99].map(channel => asking(edit table, :erase(channel, 0)))
-  parent = table.routine([spawn_children(_, _, children)], describe)
+  parent = table.routine([spawn_children(_, _, children)], describe_stop)
   var rig = submit_all(table, [])
   rig.kernel.submit(0, parent, children: 4)
   expect rig.run() == [(0, :faulted(:no_such_channel), 3000us)]
@@ -63,7 +55,7 @@ test "a child's fault isn't its siblings' or its parent's" {
 test "a parent that faults after it has spawned sees that, and its child doesn't" {
   var table = StepTable<Trail>.new()
   child = asking(edit table, :erase(0, 0))
-  parent = table.routine([spawn_children(_, _, [child, child])], describe)
+  parent = table.routine([spawn_children(_, _, [child, child])], describe_stop)
   var rig = submit_all(table, [])
   rig.kernel.submit(0, parent, children: 1)
   expect rig.run() == [(0, :faulted(:too_many_children), 0us)]
@@ -72,8 +64,8 @@ test "a parent that faults after it has spawned sees that, and its child doesn't
 
 test "a fault hides no earlier failure, which still passes to the parent" {
   var table = StepTable<Trail>.new()
-  child = table.routine([ask(_, _, :erase(0, 0)), ask(_, _, :erase(99, 0))], describe)
-  parent = table.routine([spawn_children(_, _, [child])], describe)
+  child = table.routine([ask(_, _, :erase(0, 0)), ask(_, _, :erase(99, 0))], describe_stop)
+  parent = table.routine([spawn_children(_, _, [child])], describe_stop)
   var rig = submit_all(table, [parent])
   rig.flash.fail_next(channel: 0, page: 0)
   expect rig.run() == [(0, :faulted(:no_such_channel), 3000us)]

@@ -69,3 +69,27 @@ pub fn release(edit _trail: Trail, edit task: Task) -> Next {
   task.release_buffer()
   :go_on
 }
+
+pub fn fill(edit _trail: Trail, edit task: Task, byte: u8) -> Next {
+  task.buffer().fill(byte)
+  :go_on
+}
+
+// Logs the first byte of the task's buffer, or why it can't be seen.
+pub fn look(edit trail: Trail, task: Task) {
+  trail.push("{task.buffer()[0]}" catch fault { fault.name })
+}
+
+pub fn look_and_go_on(edit trail: Trail, edit task: Task) -> Next {
+  look(edit trail, task)
+  :go_on
+}
+
+// A cleanup that logs its task's first saved value and what it sees, as in "2 at 1, canceled".
+pub fn describe_stop(edit trail: Trail, task: Task) {
+  var line = "{task.saved[0]} at {task.position}"
+  if task.has_failed { line += ", failed" }
+  if task.is_canceled() { line += ", canceled" }
+  if task.has_faulted() { line += ", faulted" }
+  trail.push(line)
+}

@@ -23,6 +23,11 @@ pub fn unlock(edit _trail: Trail, edit task: Task) -> Next {
   :go_on
 }
 
+// Logs whether the task could upgrade its lock.
+pub fn note_answer(edit trail: Trail, task: Task) {
+  trail.push(if task.can_upgrade() { "yes" } else { "no" })
+}
+
 // Each erase has a channel of its own.
 pub fn erase(edit trail: Trail, edit task: Task) -> Next {
   channel = trail.count(line => line.ends_with(" erases"))

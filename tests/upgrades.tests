@@ -1,7 +1,8 @@
 import stackless { Fault, Kernel, Limits, LockMode, Next, Routine, Step, StepTable, Task }
 import ./helpers { Trail, ask, note, outcomes, settle, take_buffer }
 import ./lock_helpers {
-  erase, fault_of, lock, lock_limits, locked_erase, routine, spawn_children, submit_all, unlock,
+  erase, fault_of, lock, lock_limits, locked_erase, note_answer, routine, spawn_children,
+  submit_all, unlock,
 }
 import ./rig { Rig }
 
@@ -238,10 +239,6 @@ test "an upgrade waits for the most holders that there can be" {
   expect trail == [] and kernel.finish_transfer(0) is none
   expect outcomes(settle(edit kernel, edit trail)) == [(0xfffe, :succeeded), (0, :succeeded)]
   expect trail == ["upgraded 0"] and kernel.report().held_locks == 0
-}
-
-fn note_answer(edit trail: Trail, task: Task) {
-  trail.push(if task.can_upgrade() { "yes" } else { "no" })
 }
 
 // A step that spawns these children, and then asks whether it could upgrade.
