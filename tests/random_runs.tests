@@ -2,10 +2,11 @@
 // Beside that comparison, the firmware and the hardware watch for harm without asking the model.
 import random
 import stackless {
-  Cleanup, Event, Fault, Kernel, Limits, LockMode, Next, NoTransfer, Operation, Routine, StepTable,
-  Task, Transfer,
+  Cleanup, Event, Fault, Kernel, Limits, Next, NoTransfer, Operation, Routine, StepTable, Task,
+  Transfer,
 }
 import ./model { Child, Effect, Hold, Model, Plan, Request, Shape, Turn }
+import ./random_plans { Planner, Situation }
 
 // A transfer that a step asked for, and that the hardware hasn't finished.
 data Order {
@@ -27,17 +28,8 @@ fn Order.uses_buffer_of(self, owner: u32) -> Bool {
 
 // A task saves its name, the name of its buffer's owner (or 0), and whether that buffer is new.
 type Firmware {
-  rng: random.Rng,
-  // A child declares fewer descendants than this.
-  spread: Int,
-  // The channels that steps use, and the first number that the kernel has no channel for.
-  channels: List<Int>,
-  channel_limit: Int,
-  // The same for the locks.
-  locks: List<Int>,
-  lock_limit: Int,
-  // These are by a routine's number. The last is from another table.
-  shapes: List<Shape> = [],
+  planner: Planner,
+  // These are by a routine's number.
   routines: List<Routine> = [],
   names: u32 = 0,
   // What the last dispatch did.
@@ -64,98 +56,39 @@ type Firmware {
   // The task that last had each lock exclusive, and the one that each holder last saw there.
   writers: Map<Int, u32> = Map(),
   writers_seen: Map<u32, (Int, u32?)> = Map(),
-  is_winding_down: Bool = false,
   harms: List<Text> = [],
 }
 
-// Makes a table of a few routines, which may be empty or long, and may have no cleanup.
 fn Firmware.build_table(edit self) -> StepTable<Firmware> {
-  var table = StepTable<Firmware>.new()
-  for number in 0..@rng.between(1, 6) {
-    steps = @pick([0, 1, 1, 2, 2, 3, 3, 4, 5, 300])
-    has_cleanup = @rng.chance(0.7)
+  var own = StepTable<Firmware>.new(), other = StepTable<Firmware>.new("other")
+  @planner.draw_routines()
+  for Shape { number, steps, has_cleanup, is_foreign } in @planner.shapes {
     on_stop: Cleanup<Firmware>? = if has_cleanup { clean_up(_, _, number) } else { none }
-    @shapes.push(Shape { number, steps, has_cleanup, is_foreign: false })
+    edit table = if is_foreign { other } else { own }
     @routines.push(
       table.routine(List.filled_by(Size(steps), at => improvise(_, _, number, at)), on_stop)
     )
   }
 
-  var other = StepTable<Firmware>.new("other")
-  @shapes.push(Shape { number: @shapes.size, steps: 1, has_cleanup: false, is_foreign: true })
-  @routines.push(other.routine([improvise(_, _, -1, 0)]))
-  table
+  own
 }
 
-fn Firmware.pick<T: Copy>(edit self, choices: [T]) -> T {
-  @rng.choice(choices) else panic("there's always a choice")
+// The highest lock that a task's ancestors have asked for.
+fn Firmware.ancestors_lock(self, name: u32) -> Int? {
+  (parent, _) = try @births.get(name)
+  @asked.get(parent)?.lock else @ancestors_lock(parent)
 }
 
-fn Firmware.choose_shape(edit self) -> Shape {
-  own = @shapes.size - 1
-  @shapes[if @rng.chance(0.01) { own } else { @rng.below(own) }]
-}
-
-fn Firmware.choose_children(edit self, count: Int, spread: Int) -> List<Child> {
-  List.filled_by(Size(count), _ => Child {
-    shape: @choose_shape(),
-    declared: Size(@rng.below(spread)),
-  })
-}
-
-// Most plans keep the kernel's rules, so that commands live long enough to get in each other's way.
-fn Firmware.choose_plan(edit self, has_buffer: Bool, steps: Int, position: Int) -> Plan {
-  channel = @pick(@channels)
-  page = u32.wrap(@rng.next())
-  var plan = Plan { recovers: @rng.chance(0.3) }
-  if @rng.chance(if position == steps - 1 { 0.9 } else { 0.3 }) { plan.jump = @rng.below(steps) }
-
-  if @rng.chance(0.03) {
-    plan.release = @pick(model.Release.all)
-    plan.spawns = @choose_children(@rng.below(3), 3)
-    if @rng.chance(0.2) { plan.jump = @pick([-1, steps]) }
-    plan.next =
-      @pick([Next.join, :go_on, :take_buffer, :read(channel, page), :erase(@channel_limit, page)])
-    return plan
-  }
-
-  match @rng.below(12) {
-    0..=3 => plan.spawns = @choose_children(@rng.below(4), @spread)
-    4..=6 => plan.next = if has_buffer { :read(channel, page) } else { :take_buffer }
-    7 => plan.next = if has_buffer { :program(channel, page) } else { :go_on }
-    8 => plan.next = :erase(channel, page)
-    9 => plan.next = :failed
-    else => plan.next = :done
-  }
-
-  plan
-}
-
-// The highest lock that a task's ancestors have asked for, or -1.
-fn Firmware.lock_above(self, name: u32) -> Int {
-  (parent, _) = @births.get(name) else return -1
-  @asked.get(parent)?.lock else @lock_above(parent)
-}
-
-// Has some plans take a lock, upgrade it or give it up, nearly always by the rules. Low locks are
-// the likeliest, so that lines form and children have some left.
-fn Firmware.add_locking(edit self, edit plan: Plan, name: u32, has_buffer: Bool) {
-  mode = @pick([LockMode.shared, :shared, :exclusive])
-  allowed = @locks.filter(lock => lock > @lock_above(name))
-  if @rng.chance(0.03) {
-    plan.unlock = @pick(model.Release.all)
-  } else if @rng.chance(0.03) {
-    plan.next = :take_lock(@pick(@locks + [-1, @lock_limit]), mode)
-  } else if @asked.get(name) is some(hold) {
-    if @rng.chance(0.2) {
-      plan.unlock = :before_spawning
-    } else if hold.mode is :shared and @rng.chance(if has_buffer { 0.03 } else { 0.3 }) {
-      plan.spawns = []
-      plan.next = :take_lock(hold.lock, :exclusive)
-    }
-  } else if not has_buffer and not allowed.is_empty() and @rng.chance(0.7) {
-    plan.spawns = []
-    plan.next = :take_lock(if @rng.chance(0.7) { allowed[0] } else { @pick(allowed) }, mode)
+fn Firmware.situation_of(self, task: Task, steps: Int) -> Situation {
+  [name, owner, _] = task.saved
+  Situation {
+    steps,
+    position: task.position,
+    has_buffer: owner != 0,
+    owns_buffer: owner == name,
+    is_buffer_busy: @is_busy(owner),
+    own_lock: @asked.get(name),
+    ancestors_lock: @ancestors_lock(name),
   }
 }
 
@@ -178,7 +111,7 @@ fn Firmware.check_lock(edit self, task: Task, routine: Int) {
   @writers_seen[name] = (hold.lock, @writers.get(hold.lock))
 
   // With no cleanup, a task could end unseen.
-  if @shapes[routine].has_cleanup { @holds[name] = hold }
+  if @planner.shapes[routine].has_cleanup { @holds[name] = hold }
 }
 
 // The task may have had its last turn.
@@ -233,21 +166,8 @@ fn improvise(edit firmware: Firmware, edit task: Task, routine: Int, position: I
   task.saved[2] = 0
   firmware.scribble(edit task)
 
-  steps = firmware.shapes[routine].steps
-  var plan = firmware.choose_plan(task.saved[1] != 0, steps, position)
-  if task.saved[1] == name and firmware.rng.chance(0.2) and plan.next is :join | :erase(_, _) {
-    plan.release = :before_spawning
-  }
-
-  // Most reads of a busy buffer become programs, which have a chance of being accepted.
-  if plan.next is :read(channel, page)
-      and firmware.is_busy(task.saved[1])
-      and firmware.rng.chance(0.7) {
-    plan.next = :program(channel, page)
-  }
-
-  if not firmware.locks.is_empty() { firmware.add_locking(edit plan, name, task.saved[1] != 0) }
-  if firmware.is_winding_down { plan = Plan { ..plan, spawns: [], next: :done } }
+  steps = firmware.planner.shapes[routine].steps
+  plan = firmware.planner.draw_plan(firmware.situation_of(task, steps))
   firmware.plan = plan
   if plan.recovers { task.has_failed = false }
   if plan.release is :before_spawning { release(edit task) }
@@ -267,7 +187,7 @@ fn improvise(edit firmware: Firmware, edit task: Task, routine: Int, position: I
 // Changes what follows the stamp, if the kernel allows it.
 fn Firmware.scribble(edit self, edit task: Task) {
   edit bytes = task.buffer() catch _ { return }
-  bytes.store_le32(4, u32.wrap(@rng.next()))
+  bytes.store_le32(4, u32.wrap(@planner.rng.next()))
   @contents[task.saved[1]] = bytes.load_le64(0)
 }
 
@@ -304,7 +224,7 @@ fn spawn_children(edit firmware: Firmware, edit task: Task, children: [Child]) {
     task.spawn(routine, [firmware.names + 1, owner, 0], child.declared) catch fault {
       // A step may make do with the children that fit.
       firmware.plan.spawns.truncate(at + 1)
-      if firmware.rng.chance(0.05) { fail fault }
+      if firmware.planner.rng.chance(0.05) { fail fault }
       firmware.plan.spawns.truncate(at)
       return
     }
@@ -360,7 +280,7 @@ type Run {
 }
 
 fn Run.submit(edit self, id: Int, children: Size) {
-  shape = @firmware.choose_shape()
+  shape = @firmware.planner.draw_shape()
   routine = @firmware.routines[shape.number]
   refusal = @model.submit(id, shape, children)
   @kernel.submit(id, routine, [@firmware.names + 1, 0, 0], children) catch reason {
@@ -417,7 +337,7 @@ fn Run.dispatch(edit self) -> Bool {
   }
 
   expect (@firmware.turn, effect) == @model.dispatch(@firmware.plan)
-  if effect is :faulted(command, _) and @firmware.rng.chance(0.5) { @abort(command) }
+  if effect is :faulted(command, _) and @firmware.planner.rng.chance(0.5) { @abort(command) }
   effect is not :idle
 }
 
@@ -481,7 +401,7 @@ fn run_at_random(seed: u32, records: u16, buffers: u16, spread: Int = 3, lock_co
     locks: lock_limit,
   }
 
-  var firmware = Firmware {
+  planner = Planner {
     rng: random.stream(seed, 1),
     spread,
     channels,
@@ -490,6 +410,7 @@ fn run_at_random(seed: u32, records: u16, buffers: u16, spread: Int = 3, lock_co
     lock_limit,
   }
 
+  var firmware = Firmware { planner }
   table = firmware.build_table()
   var run = Run { kernel: Kernel.new(table, limits), firmware, model: Model.new(limits) }
 
@@ -508,7 +429,7 @@ fn run_at_random(seed: u32, records: u16, buffers: u16, spread: Int = 3, lock_co
   }
 
   // Once steps stop asking for more, every command has to complete and give everything back.
-  run.firmware.is_winding_down = true
+  run.firmware.planner.is_winding_down = true
   loop {
     if not run.dispatch() {
       channel = run.stamps.keys().first() else break
