@@ -4,6 +4,7 @@
 pub module
 
 import fnv
+import ./public_types
 import ./records { no_task }
 import ./report
 import ./scheduler {
@@ -11,17 +12,17 @@ import ./scheduler {
   keeps_or_upgrades, keeps_other_transfers, keeps_transfers, keeps_waits, leaves_hardware_alone,
 }
 
-pub type Completion = scheduler.Completion
-pub type Fault = scheduler.Fault
-pub type Limits = scheduler.Limits
+pub type Completion = public_types.Completion
+pub type Fault = public_types.Fault
+pub type Limits = public_types.Limits
 pub type LockMode = records.LockMode
-pub type NoTransfer = scheduler.NoTransfer
+pub type NoTransfer = public_types.NoTransfer
 pub type Operation = records.Operation
-pub type Outcome = scheduler.Outcome
-pub type Refusal = scheduler.Refusal
+pub type Outcome = public_types.Outcome
+pub type Refusal = public_types.Refusal
 pub type Report = report.Report
 pub type Saved = records.Saved
-pub type Transfer = scheduler.Transfer
+pub type Transfer = public_types.Transfer
 
 // The memory that a kernel takes for each of Limits.records, Limits.commands and Limits.locks.
 pub const record_bytes = report.record_bytes
