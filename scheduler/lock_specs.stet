@@ -106,7 +106,7 @@ spec fn has_asked_to_upgrade(before: Scheduler, after: Scheduler, task: u16, loc
   }
 }
 
-spec fn is_above_ancestors(tree: Tree, locks: Locks, task: Int, lock: Int) -> Bool {
+spec fn is_above_ancestors(tree: Tree, locks: LockTable, task: Int, lock: Int) -> Bool {
   opaque
 
   every holder, each in locks.holds {
@@ -115,7 +115,7 @@ spec fn is_above_ancestors(tree: Tree, locks: Locks, task: Int, lock: Int) -> Bo
 }
 
 // A task's level stands for all the locks that it and its ancestors hold.
-proof fn level_is_highest(tree: Tree, locks: Locks, task: Int, lock: Int) {
+proof fn level_is_highest(tree: Tree, locks: LockTable, task: Int, lock: Int) {
   require are_locks_ordered(tree.nodes, locks), tree.nodes.size == locks.levels.size, lock >= 0
   require 0 <= task < tree.nodes.size, tree.nodes[task].is_live(), locks.waits[task] is none
   require every other, node in tree.nodes { node.children == 0 or locks.waits[other] is none }
@@ -160,7 +160,7 @@ proof fn awaited_locks_are_held(scheduler: Scheduler) {
 // If every task were joining or in line for a lock that's held, then there'd be no end to going
 // from a parent to its child, and from a waiter to its lock's holder. But that only ever leads to a
 // higher lock, or further down a tree.
-proof fn not_all_await_locks(tree: Tree, locks: Locks, task: Int) {
+proof fn not_all_await_locks(tree: Tree, locks: LockTable, task: Int) {
   require are_locks_ordered(tree.nodes, locks), tree.nodes.size == locks.levels.size
   require 0 <= task < tree.nodes.size
   require every node in tree.nodes { node.stage is not :joining or node.children > 0 }

@@ -8,7 +8,7 @@ type Lock { holders: u16 = 0, mode: LockMode = :shared }
 // A task's own lock, which it holds or is in line for. It's both while it waits for an upgrade.
 internal spec data Stake { lock: Int, mode: LockMode }
 
-internal type Locks {
+internal type LockTable {
   internal readonly all: List<Lock>,
   // A task's level is one more than the number of the lock that it holds or waits for. With none of
   // its own it has its parent's level, and no_task's is 0. So a task may ask for the locks from its
@@ -56,8 +56,8 @@ spec fn are_totaled(all: [Lock], waits: [Stake?], held: Int, waiters: Int) -> Bo
   held == all.count(lock => lock.holders > 0) and waiters == waits.count(wait => wait is not none)
 }
 
-internal fn Locks.new(locks: u16, tasks: u16) -> Locks {
-  Locks {
+internal fn LockTable.new(locks: u16, tasks: u16) -> LockTable {
+  LockTable {
     all: List.filled(locks, Lock {}),
     levels: List.filled(Int(tasks) + 1, u16(0)),
     holds: proof_only(range_list(0, tasks + 1).map(_ => none)),
@@ -66,26 +66,26 @@ internal fn Locks.new(locks: u16, tasks: u16) -> Locks {
 }
 
 // A task that upgrades is one of the holders, and isn't in its own way.
-internal fn Locks.allows(self, lock: u16, mode: LockMode, is_upgrade: Bool = false) -> Bool {
+internal fn LockTable.allows(self, lock: u16, mode: LockMode, is_upgrade: Bool = false) -> Bool {
   proved require lock < @all.size
 
   @all[lock].holders == Int(is_upgrade) or (mode is :shared and @all[lock].mode is :shared)
 }
 
 // Whether the lock that a task holds is this one, and is shared.
-internal fn Locks.is_shared_by(self, holder: u16, lock: u16) -> Bool {
+internal fn LockTable.is_shared_by(self, holder: u16, lock: u16) -> Bool {
   proved require holder < @holds.size, @holds[holder] is not none, lock < @all.size
   claim result == (@holds[holder] == Stake { lock, mode: :shared })
 
   @levels[holder] == lock + 1 and @all[lock].mode is :shared
 }
 
-internal spec fn Locks.has_no_stake(self, task: Int) -> Bool {
+internal spec fn LockTable.has_no_stake(self, task: Int) -> Bool {
   no_task < task < @levels.size and @holds[task] is none and @waits[task] is none
 }
 
 // The task waits for nothing, and either has no lock or is asking to upgrade the one that it has.
-internal spec fn Locks.can_ask(self, task: Int, lock: Int, mode: LockMode) -> Bool {
+internal spec fn LockTable.can_ask(self, task: Int, lock: Int, mode: LockMode) -> Bool {
   no_task < task < @levels.size
     and @waits[task] is none
     and (@holds[task] is none
@@ -93,7 +93,7 @@ internal spec fn Locks.can_ask(self, task: Int, lock: Int, mode: LockMode) -> Bo
 }
 
 // With no locks every level stays 0, and it's quicker to leave them alone.
-internal fn Locks.inherit(edit self, task: u16, parent: u16) {
+internal fn LockTable.inherit(edit self, task: u16, parent: u16) {
   proved require @has_no_stake(task), parent < @levels.size
   claim never panics
   claim @levels == (old @levels).with_item_at(task, (old @levels)[parent])
@@ -101,7 +101,7 @@ internal fn Locks.inherit(edit self, task: u16, parent: u16) {
   if not @all.is_empty() { @levels[task] = @levels[parent] }
 }
 
-internal fn Locks.ask(edit self, task: u16, lock: u16, mode: LockMode) {
+internal fn LockTable.ask(edit self, task: u16, lock: u16, mode: LockMode) {
   proved require @can_ask(task, lock, mode), lock < @all.size
   claim never panics
 
@@ -111,7 +111,7 @@ internal fn Locks.ask(edit self, task: u16, lock: u16, mode: LockMode) {
 }
 
 // Gives a task the lock that it has asked for.
-internal fn Locks.grant(edit self, task: u16, mode: LockMode, is_upgrade: Bool) {
+internal fn LockTable.grant(edit self, task: u16, mode: LockMode, is_upgrade: Bool) {
   proved require task < @waits.size
   proved require @waits[task] is some(wait)
     and wait.mode == mode
@@ -137,7 +137,7 @@ internal fn Locks.grant(edit self, task: u16, mode: LockMode, is_upgrade: Bool) 
 }
 
 // Returns the lock that the task held.
-internal fn Locks.release(edit self, task: u16, parent: u16) -> u16 {
+internal fn LockTable.release(edit self, task: u16, parent: u16) -> u16 {
   proved require task < @holds.size, @holds[task] is not none, parent < @levels.size
   proved require @waits[task] is none
   claim never panics
@@ -152,7 +152,7 @@ internal fn Locks.release(edit self, task: u16, parent: u16) -> u16 {
 }
 
 // Returns the lock that the task waited for. If that was an upgrade, it still has the lock shared.
-internal fn Locks.withdraw(edit self, task: u16, parent: u16, is_upgrade: Bool) -> u16 {
+internal fn LockTable.withdraw(edit self, task: u16, parent: u16, is_upgrade: Bool) -> u16 {
   proved require task < @waits.size, @waits[task] is not none, parent < @levels.size
   proved require is_upgrade == (@holds[task] is not none)
   claim never panics
@@ -165,7 +165,7 @@ internal fn Locks.withdraw(edit self, task: u16, parent: u16, is_upgrade: Bool) 
   lock
 }
 
-internal spec fn Locks.could_grant(self, task: Int, lock: Int) -> Bool {
+internal spec fn LockTable.could_grant(self, task: Int, lock: Int) -> Bool {
   0 <= task < @waits.size
     and 0 <= lock < @all.size
     and @waits[task] is some(wait)
@@ -175,63 +175,63 @@ internal spec fn Locks.could_grant(self, task: Int, lock: Int) -> Bool {
 }
 
 // No holder of the lock is in the way of a task that wants it in this mode.
-internal spec fn Locks.is_open(self, lock: Int, mode: LockMode) -> Bool {
+internal spec fn LockTable.is_open(self, lock: Int, mode: LockMode) -> Bool {
   every each in @holds {
     if each is some(hold) and hold.lock == lock { hold.mode is :shared and mode is :shared }
   }
 }
 
-internal proof fn allows_if_open(locks: Locks, lock: u16, mode: LockMode) {
+internal proof fn allows_if_open(locks: LockTable, lock: u16, mode: LockMode) {
   require lock < locks.all.size
   claim locks.allows(lock, mode) == locks.is_open(lock, mode)
 }
 
-internal spec fn Locks.is_held(self, lock: Int) -> Bool {
+internal spec fn LockTable.is_held(self, lock: Int) -> Bool {
   any hold in @holds { hold?.lock == lock }
 }
 
-internal spec fn Locks.has_other_holder(self, lock: Int, task: Int) -> Bool {
+internal spec fn LockTable.has_other_holder(self, lock: Int, task: Int) -> Bool {
   any other, hold in @holds { other != task and hold?.lock == lock }
 }
 
-internal proof fn allows_upgrade_if_alone(locks: Locks, task: Int, lock: u16) {
+internal proof fn allows_upgrade_if_alone(locks: LockTable, task: Int, lock: u16) {
   require 0 <= task < locks.holds.size, locks.holds[task]?.lock == lock, lock < locks.all.size
   claim locks.allows(lock, :exclusive, is_upgrade: true) == not locks.has_other_holder(lock, task)
 }
 
 // The task holds the lock, and isn't waiting to upgrade it.
-internal spec fn Locks.is_working_holder(self, task: Int, lock: Int) -> Bool {
+internal spec fn LockTable.is_working_holder(self, task: Int, lock: Int) -> Bool {
   0 <= task < @holds.size and @holds[task]?.lock == lock and @waits[task] is none
 }
 
-internal spec fn Locks.has_working_holder(self, lock: Int) -> Bool {
+internal spec fn LockTable.has_working_holder(self, lock: Int) -> Bool {
   any task in 0..@holds.size { @is_working_holder(task, lock) }
 }
 
-internal spec fn Locks.count_held(self) -> Int {
+internal spec fn LockTable.count_held(self) -> Int {
   range_list(0, @all.size).count(lock => @is_held(lock))
 }
 
-internal proof fn totals_are_right(locks: Locks) {
+internal proof fn totals_are_right(locks: LockTable) {
   claim locks.held == locks.count_held()
   claim locks.waiters == locks.waits.count(wait => wait is not none)
 
   prove every number, lock in locks.all { (lock.holders > 0) == locks.is_held(number) }
 }
 
-internal proof fn none_held(locks: Locks) {
+internal proof fn none_held(locks: LockTable) {
   require every hold in locks.holds { hold is none }
   claim locks.held == 0
 }
 
 // While a task holds a lock exclusive, no other holds it.
-internal proof fn sole_writer(locks: Locks, writer: Int, lock: Int) {
+internal proof fn sole_writer(locks: LockTable, writer: Int, lock: Int) {
   require 0 <= writer < locks.holds.size, locks.holds[writer] == Stake { lock, mode: :exclusive }
   claim every task, hold in locks.holds { task == writer or hold?.lock != lock }
 }
 
 // While a task holds a lock, even if it's waiting to upgrade it, no other holds it exclusive.
-internal proof fn no_other_writer(locks: Locks, holder: Int, lock: Int) {
+internal proof fn no_other_writer(locks: LockTable, holder: Int, lock: Int) {
   require 0 <= holder < locks.holds.size, locks.holds[holder]?.lock == lock
   claim every task, hold in locks.holds {
     task == holder or hold != Stake { lock, mode: :exclusive }

@@ -191,7 +191,7 @@ spec fn Scheduler.do_waits_match(self) -> Bool {
 }
 
 // A task that waits for the lock that it holds is first in its line, so a lock has at most one.
-spec fn are_upgrades_first(locks: Locks, records: [Record], lines: [WaitQueue]) -> Bool {
+spec fn are_upgrades_first(locks: LockTable, records: [Record], lines: [WaitQueue]) -> Bool {
   opaque
 
   records.size == locks.waits.size and every task, each in locks.waits {
@@ -219,7 +219,7 @@ spec fn are_waiters_in_line(
 
 // A task is above its parent's level if it holds or awaits a lock, and otherwise it's at that
 // level.
-spec fn are_locks_ordered(nodes: [Node], locks: Locks) -> Bool {
+spec fn are_locks_ordered(nodes: [Node], locks: LockTable) -> Bool {
   opaque
 
   nodes.size == locks.levels.size and every task, node in nodes {
@@ -239,7 +239,7 @@ spec fn Scheduler.are_lines_served(self, except: Int) -> Bool {
 
 spec fn are_open_lines_queued(
   lines: [WaitQueue],
-  locks: Locks,
+  locks: LockTable,
   backlog: Backlog,
   except: Int,
 ) -> Bool {
