@@ -5,11 +5,11 @@
 // no queue, as a parent does for its children.
 internal spec type Place = nowhere | running | aside | queued(Int)
 
-// The numbers of the queues. A channel's is `channel_queues` plus its own, and the locks' lines
-// come after those.
+// The numbers of the queues. A channel's is `first_channel_queue` plus its own, and the locks'
+// lines come after those.
 internal const ready_queue = 0
 internal const buffer_queue = 1
-internal const channel_queues = 2
+internal const first_channel_queue = 2
 
 internal spec fn Place.is_runnable(self) -> Bool {
   self is :running or self == :queued(ready_queue)
@@ -132,7 +132,7 @@ internal spec fn Ledger.new(records: Int, commands: Int, channels: Int, locks: I
 
   Ledger {
     jobs: range_list(0, records).map(_ => Job {}),
-    queues: range_list(0, channel_queues + channels + locks).map(_ => []),
+    queues: range_list(0, first_channel_queue + channels + locks).map(_ => []),
     tallies: range_list(0, commands).map(_ => Tally {}),
     totals: Totals {},
   }

@@ -6,7 +6,7 @@
 import ./backlog { Backlog, has_none }
 import ./blocked { Blocked, TaskCount }
 import ./busy { BusyBuffers, Loan, sole_reader }
-import ./ledger { Ledger, Tally, Totals, buffer_queue, channel_queues, has_tasks, ready_queue }
+import ./ledger { Ledger, Tally, Totals, buffer_queue, first_channel_queue, has_tasks, ready_queue }
 import ./lock_table {
   LockTable, Stake, allows_if_open, allows_upgrade_if_alone, none_held, totals_are_right,
 }
@@ -56,7 +56,9 @@ internal type Scheduler {
   tree: ProofOnly<Tree>,
 }
   // Only a request starts a transfer, and only an interrupt ends one or starts the next.
-  claim every pub method except [request, finish_transfer] { keeps_transfers(old self, self) }
+  claim every pub method except [request_transfer, finish_transfer] {
+    keeps_transfers(old self, self)
+  }
   claim every pub method except [abort] { keeps_waits(old self, self) }
   claim every pub method except [take_lock, release_lock, end] {
     keeps_locks(old self, self, except: -1)
@@ -99,7 +101,7 @@ fn Scheduler.create(edit self, task: u16, record: Record) {
 }
 
 // Returns the task that has been ready the longest. The caller has to say what becomes of it.
-internal fn Scheduler.start_next(edit self) -> u16? {
+internal fn Scheduler.start_next_task(edit self) -> u16? {
   proved require @is_sound(), @running == no_task, @is_backlog_ahead()
   claim never panics
   claim @is_sound(), @running == (result else no_task), result != no_task
@@ -190,7 +192,7 @@ internal inline fn Scheduler.end(edit self, task: u16, has_failed: Bool) -> Comp
   claim keeps_locks(old self, self, except: task), @lock_of(task) is none
 
   parent = @records[task].parent
-  if @owns_buffer(task) { @pass_on(task) }
+  if @owns_buffer(task) { @pass_buffer_on(task) }
   if @owns_lock(task) { @pass_lock_on(task) }
   if parent == no_task { return @complete(task, has_failed) }
   @end_child(task, has_failed)

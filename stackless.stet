@@ -338,7 +338,7 @@ fn Task.request(edit self, record: u16, operation: Operation, channel: Int, page
     fails Fault {
   proved require @scheduler.runs_alone(record)
 
-  transfer = @scheduler.request(record, operation, channel, page) else return :ran
+  transfer = @scheduler.request_transfer(record, operation, channel, page) else return :ran
   :start(transfer)
 }
 
@@ -469,7 +469,7 @@ pub inline fn Kernel.dispatch(edit self, edit firmware: Firmware) -> Event {
 
   edit task = @task
   task.scheduler.serve_backlog()
-  record = task.scheduler.start_next() else return :idle
+  record = task.scheduler.start_next_task() else return :idle
   entry = @entries[task.scheduler.records[record].step]
   task.load(record, entry)
   task.carry_out(record, entry.run(@entries, edit firmware, edit task)) catch fault {

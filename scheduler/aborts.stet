@@ -86,9 +86,9 @@ fn Scheduler.cancel_wait(edit self, task: u16) {
     :awaiting_buffer => @leave_buffer_queue(task)
     :awaiting_read | :awaiting_program => {
       @busy.remove(task, @records[task].buffer)
-      @leave_channel(task)
+      @leave_channel_queue(task)
     }
-    :awaiting_erase => @leave_channel(task)
+    :awaiting_erase => @leave_channel_queue(task)
     // The hardware can't be interrupted, and a parent has to outlast its children.
     :on_flash | :joining => return
     :not_waiting | :canceled => return

@@ -54,11 +54,11 @@ internal fn Scheduler.release_buffer(edit self, task: u16) fails Fault {
 
   if @records[task].buffer == no_buffer { fail :no_buffer }
   if @has_spawned() or not @owns_buffer(task) { fail :buffer_is_shared }
-  @pass_on(task)
+  @pass_buffer_on(task)
 }
 
 // A buffer goes straight to the task that has waited longest, so that no later one can take it.
-fn Scheduler.pass_on(edit self, owner: u16) {
+fn Scheduler.pass_buffer_on(edit self, owner: u16) {
   proved require @is_sound(), @runs_alone(owner), @owns_buffer(owner)
   claim never panics
   claim @is_sound(),

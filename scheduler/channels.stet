@@ -6,7 +6,7 @@ part of scheduler
 type Channel { queue: WaitQueue = WaitQueue(), operation: Operation = :read }
 
 // Returns the transfer to start, or none if the task has to wait for the channel.
-internal fn Scheduler.request(
+internal fn Scheduler.request_transfer(
   edit self,
   task: u16,
   operation: Operation,
@@ -46,7 +46,7 @@ internal fn Scheduler.request(
   }
 
   is_idle = @channels[channel].queue.first == no_task
-  @join_channel(task, operation, u16(channel))
+  @suspend_for_channel(task, operation, u16(channel))
   @records[task].awaited = page
   started: Transfer? = if is_idle { @start_transfer(task, operation, u16(channel)) } else { none }
 
@@ -64,7 +64,7 @@ internal fn Scheduler.request(
   started
 }
 
-fn Scheduler.join_channel(edit self, task: u16, operation: Operation, channel: u16) {
+fn Scheduler.suspend_for_channel(edit self, task: u16, operation: Operation, channel: u16) {
   proved require @is_linked(), @are_tasks_counted(), @are_totals_kept()
   proved require @runs_alone(task), channel < @channels.size
   proved require @ledger.jobs[task]
@@ -73,7 +73,7 @@ fn Scheduler.join_channel(edit self, task: u16, operation: Operation, channel: u
   claim @is_linked(), @are_tasks_counted(), @are_totals_kept(), @running == no_task
   claim @ledger.jobs == (old @ledger.jobs).with_item_at(task, ledger.Job {
     ..(old @ledger.jobs)[task],
-    place: :queued(channel_queues + channel),
+    place: :queued(first_channel_queue + channel),
   })
 
   claim @ready_tasks() == (old self).ready_tasks()
@@ -90,7 +90,7 @@ fn Scheduler.join_channel(edit self, task: u16, operation: Operation, channel: u
 
   @suspend(task, awaiting(operation))
   @channels[channel].queue.push(edit @records, task, label: channel)
-  @ledger = proof_only(@ledger.moved(task, :queued(channel_queues + channel)))
+  @ledger = proof_only(@ledger.moved(task, :queued(first_channel_queue + channel)))
 }
 
 fn Scheduler.start_transfer(edit self, task: u16, operation: Operation, channel: u16) -> Transfer {
@@ -154,7 +154,7 @@ internal fn Scheduler.finish_transfer(edit self, channel: Int, is_ok: Bool) -> T
   prove @is_sound()
   if @channels[channel].operation is not :erase { @busy.remove(task, @records[task].buffer) }
   @wake_from_channel(task, u16(channel))
-  next = @start_waiting(u16(channel))
+  next = @start_next_transfer(u16(channel))
 
   // As one goal, these are too much for the prover in a program that imports the package.
   prove @is_linked()
@@ -183,12 +183,12 @@ fn Scheduler.wake_from_channel(edit self, task: u16, channel: u16) {
     and every number, earlier in old @channels { number == channel or @channels[number] == earlier }
 
   _ = @channels[channel].queue.pop(@records)
-  @ledger = proof_only(@ledger.taken(channel_queues + channel, at: 0))
+  @ledger = proof_only(@ledger.taken(first_channel_queue + channel, at: 0))
   @wake(task)
 }
 
 // Starts the transfer that's first in line for a channel that has just been freed, if there is one.
-fn Scheduler.start_waiting(edit self, channel: u16) -> Transfer? {
+fn Scheduler.start_next_transfer(edit self, channel: u16) -> Transfer? {
   task = @channels[channel].queue.first
   if task == no_task { return none }
   operation = @records[task].status.request else panic("only a task with a request gets a channel")
@@ -197,10 +197,10 @@ fn Scheduler.start_waiting(edit self, channel: u16) -> Transfer? {
 
 // Only the last task in a channel's queue knows its channel, and only that one needs to.
 // Another's `next` may happen to be a channel's number, but it won't be that channel's last task.
-fn Scheduler.leave_channel(edit self, task: u16) {
+fn Scheduler.leave_channel_queue(edit self, task: u16) {
   proved require @is_linked(), task < @records.size
   proved require @ledger.jobs[task].place is :queued(queue)
-    and channel_queues <= queue < @lock_queues()
+    and first_channel_queue <= queue < @first_lock_queue()
     and @ledger.queues[queue][0] != task
   claim never panics
   claim @is_linked(), keeps_channels(old self, self)

@@ -14,7 +14,7 @@ spec fn Scheduler.awaited_lock(self, task: Int) -> Stake? {
 
 // The tasks that wait for a lock, in the order that they asked.
 spec fn Scheduler.line(self, lock: Int) -> [u16] {
-  @ledger.queues.get(@lock_queues() + lock) else []
+  @ledger.queues.get(@first_lock_queue() + lock) else []
 }
 
 // Each task but one still holds any lock that it did, in the same mode unless it has been given the

@@ -49,7 +49,7 @@ internal fn Scheduler.take_lock(edit self, task: u16, lock: Int, mode: LockMode)
   if @lines[lock].first == no_task and @locks.allows(u16(lock), mode) {
     @take_open_lock(task, u16(lock), mode, is_upgrade: false)
   } else {
-    @join_line(task, u16(lock), mode, is_upgrade: false)
+    @wait_for_lock(task, u16(lock), mode, is_upgrade: false)
   }
 }
 
@@ -74,7 +74,7 @@ fn Scheduler.upgrade(edit self, task: u16, lock: u16, mode: LockMode) fails Faul
   if @locks.allows(lock, mode, is_upgrade: true) {
     @take_open_lock(task, lock, mode, is_upgrade: true)
   } else {
-    @join_line(task, lock, mode, is_upgrade: true)
+    @wait_for_lock(task, lock, mode, is_upgrade: true)
   }
 }
 
@@ -109,7 +109,7 @@ fn Scheduler.take_open_lock(edit self, task: u16, lock: u16, mode: LockMode, is_
   @go_on(task)
 }
 
-fn Scheduler.join_line(edit self, task: u16, lock: u16, mode: LockMode, is_upgrade: Bool) {
+fn Scheduler.wait_for_lock(edit self, task: u16, lock: u16, mode: LockMode, is_upgrade: Bool) {
   spec earlier = (old self).line(lock)
 
   proved require @is_sound(), @may_ask(task, lock, mode)
@@ -127,7 +127,7 @@ fn Scheduler.join_line(edit self, task: u16, lock: u16, mode: LockMode, is_upgra
 
   proof childless(@tree, task)
   prove every line in @lines { line.first != task }
-  @suspend_in_line(task, lock, if is_upgrade { :awaiting_upgrade } else { awaiting_lock(mode) })
+  @suspend_for_lock(task, lock, if is_upgrade { :awaiting_upgrade } else { awaiting_lock(mode) })
   @locks.ask(task, lock, mode)
 
   // As one goal, these are too much for the prover.
@@ -141,7 +141,7 @@ fn Scheduler.join_line(edit self, task: u16, lock: u16, mode: LockMode, is_upgra
 }
 
 // An upgrade goes ahead of the whole line, which may be waiting for that very task.
-fn Scheduler.suspend_in_line(edit self, task: u16, lock: u16, status: Status) {
+fn Scheduler.suspend_for_lock(edit self, task: u16, lock: u16, status: Status) {
   spec earlier = (old self).line(lock)
   spec is_upgrade = status is :awaiting_upgrade
 
@@ -153,7 +153,7 @@ fn Scheduler.suspend_in_line(edit self, task: u16, lock: u16, status: Status) {
   claim @is_linked(), @are_tasks_counted(), @are_totals_kept(), @running == no_task
   claim @ledger.jobs == (old @ledger.jobs).with_item_at(task, ledger.Job {
     ..(old @ledger.jobs)[task],
-    place: :queued(@lock_queues() + lock),
+    place: :queued(@first_lock_queue() + lock),
   })
 
   claim @ready_tasks() == (old self).ready_tasks()
@@ -167,11 +167,11 @@ fn Scheduler.suspend_in_line(edit self, task: u16, lock: u16, status: Status) {
   @suspend(task, status)
   if status is :awaiting_upgrade {
     @lines[lock].push_front(edit @records, task)
-    @ledger = proof_only(@ledger.put_first(task, @lock_queues() + lock))
+    @ledger = proof_only(@ledger.put_first(task, @first_lock_queue() + lock))
     prove @is_linked()
   } else {
     @lines[lock].push(edit @records, task)
-    @ledger = proof_only(@ledger.moved(task, :queued(@lock_queues() + lock)))
+    @ledger = proof_only(@ledger.moved(task, :queued(@first_lock_queue() + lock)))
     prove @is_linked()
   }
 }
@@ -200,11 +200,11 @@ fn Scheduler.pass_lock_on(edit self, holder: u16) {
     record.status.lock_mode is not none or @records[task].status == record.status
   }
 
-  @serve(@locks.release(holder, @records[holder].parent))
+  @serve_lock_line(@locks.release(holder, @records[holder].parent))
 }
 
 // Gives a lock to the first task in its line, if there's one and it can have it.
-fn Scheduler.serve(edit self, lock: u16) {
+fn Scheduler.serve_lock_line(edit self, lock: u16) {
   spec first = (old @lines)[lock].first
 
   proved require @is_accounted_for(), @are_lines_served(except: lock), lock < @lines.size
@@ -232,12 +232,12 @@ fn Scheduler.serve(edit self, lock: u16) {
   prove @awaited_lock(task) == Stake { lock, mode } and is_upgrade == (@lock_of(task) is not none)
   if not @locks.allows(lock, mode, is_upgrade) { return }
   @locks.grant(task, mode, is_upgrade)
-  @wake_first(lock)
+  @wake_from_lock_line(lock)
   @backlog.add(lock)
   proof serving_keeps_matches(old self, self, lock, task)
 }
 
-fn Scheduler.wake_first(edit self, lock: u16) {
+fn Scheduler.wake_from_lock_line(edit self, lock: u16) {
   spec first = (old @lines)[lock].first
 
   proved require @is_linked(), @are_tasks_counted(), @are_totals_kept(), @spawned.children == 0
@@ -260,7 +260,7 @@ fn Scheduler.wake_first(edit self, lock: u16) {
 
   task = @lines[lock].first
   _ = @lines[lock].pop(@records)
-  @ledger = proof_only(@ledger.taken(@lock_queues() + lock, at: 0))
+  @ledger = proof_only(@ledger.taken(@first_lock_queue() + lock, at: 0))
   @wake(task)
 }
 
@@ -273,7 +273,7 @@ internal inline fn Scheduler.serve_backlog(edit self) {
   claim @is_sound(), @running == no_task, @is_backlog_ahead()
   claim (@ready_tasks() == []) == ((old self).ready_tasks() == [])
 
-  if @backlog.pop() is some(lock) { @serve(lock) }
+  if @backlog.pop() is some(lock) { @serve_lock_line(lock) }
 }
 
 // Those behind the task are left to the backlog, so none moves up before the abort is over.
@@ -289,16 +289,16 @@ fn Scheduler.cancel_lock_wait(edit self, task: u16) {
   lock = @locks.withdraw(task, @records[task].parent, is_upgrade: @awaits_upgrade(task))
   prove are_locks_ordered(@tree.nodes, @locks)
   @backlog.add(lock)
-  @leave_line(task, lock)
+  @leave_lock_line(task, lock)
   prove @are_lines_served(except: -1)
   @wake_canceled(task)
   proof canceling_keeps_matches(old self, self, task)
 }
 
-fn Scheduler.leave_line(edit self, task: u16, lock: u16) {
+fn Scheduler.leave_lock_line(edit self, task: u16, lock: u16) {
   proved require @is_linked(),
     task < @records.size,
-    @ledger.jobs[task].place == :queued(@lock_queues() + lock)
+    @ledger.jobs[task].place == :queued(@first_lock_queue() + lock)
   claim never panics
   claim @is_linked()
   claim @ledger == (old @ledger).withdrawn(task), only_relinks(old self, self, except: -1)

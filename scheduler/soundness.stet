@@ -41,7 +41,7 @@ spec fn Scheduler.has_sizes(self) -> Bool {
     and @busy.uses.size == @buffers.numbers.size
     and @ledger.tallies.size == @commands.size
     and @tree.newest.size == @commands.size
-    and @ledger.queues.size == @lock_queues() + @lines.size
+    and @ledger.queues.size == @first_lock_queue() + @lines.size
     and @locks.levels.size == @records.size
     and @locks.all.size == @lines.size
     and @backlog.next.size == @lines.size
@@ -51,7 +51,7 @@ spec fn Scheduler.has_sizes(self) -> Bool {
 }
 
 // The number of the ledger's queue for lock 0.
-spec fn Scheduler.lock_queues(self) -> Int { channel_queues + @channels.size }
+spec fn Scheduler.first_lock_queue(self) -> Int { first_channel_queue + @channels.size }
 
 spec fn has_ends(queue: WaitQueue, tasks: [u16]) -> Bool {
   if tasks.size == 0 {
@@ -61,11 +61,11 @@ spec fn has_ends(queue: WaitQueue, tasks: [u16]) -> Bool {
   }
 }
 
-spec fn do_lines_match(lines: [WaitQueue], queues: [List<u16>], lock_queues: Int) -> Bool {
+spec fn do_lines_match(lines: [WaitQueue], queues: [List<u16>], first_lock_queue: Int) -> Bool {
   opaque
 
-  0 <= lock_queues <= queues.size - lines.size
-    and every lock, line in lines { has_ends(line, queues[lock_queues + lock]) }
+  0 <= first_lock_queue <= queues.size - lines.size
+    and every lock, line in lines { has_ends(line, queues[first_lock_queue + lock]) }
 }
 
 // What `previous` and `next` mean for a task that's in a queue.
@@ -85,9 +85,9 @@ spec fn Scheduler.are_queues_linked(self) -> Bool {
       @records[no_task].next == ready[0] and @ready.last == ready[ready.size - 1]
     })
     and has_ends(@buffers.waiting, @ledger.queues[buffer_queue])
-    and do_lines_match(@lines, @ledger.queues, @lock_queues())
+    and do_lines_match(@lines, @ledger.queues, @first_lock_queue())
     and every number, channel in @channels {
-      has_ends(channel.queue, @ledger.queues[channel_queues + number])
+      has_ends(channel.queue, @ledger.queues[first_channel_queue + number])
         and (channel.queue.last == no_task or @records[channel.queue.last].next == number)
     }
 }
@@ -151,9 +151,9 @@ spec fn Scheduler.do_records_match(self) -> Bool {
         :queued(queue) if queue == ready_queue => record.status is :not_waiting | :canceled
         :queued(queue) if queue == buffer_queue =>
           record.status is :awaiting_buffer and record.buffer == no_buffer
-        :queued(queue) if queue >= @lock_queues() =>
+        :queued(queue) if queue >= @first_lock_queue() =>
           record.status.lock_mode is not none and record.buffer == no_buffer
-        :queued(queue) => is_on_channel(record, task, @channels[queue - channel_queues])
+        :queued(queue) => is_on_channel(record, task, @channels[queue - first_channel_queue])
       }
   }
 }
@@ -186,7 +186,7 @@ spec fn Scheduler.do_loans_match(self) -> Bool {
 }
 
 spec fn Scheduler.do_waits_match(self) -> Bool {
-  are_waiters_in_line(@locks.waits, @records, @ledger.jobs, @lock_queues())
+  are_waiters_in_line(@locks.waits, @records, @ledger.jobs, @first_lock_queue())
     and are_upgrades_first(@locks, @records, @lines)
 }
 
@@ -207,13 +207,13 @@ spec fn are_waiters_in_line(
   waits: [Stake?],
   records: [Record],
   jobs: [ledger.Job],
-  lock_queues: Int,
+  first_lock_queue: Int,
 ) -> Bool {
   opaque
 
   records.size == waits.size and jobs.size == waits.size and every task, each in waits {
     records[task].status.lock_mode == each?.mode
-      and if each is some(wait) { jobs[task].place == :queued(lock_queues + wait.lock) }
+      and if each is some(wait) { jobs[task].place == :queued(first_lock_queue + wait.lock) }
   }
 }
 

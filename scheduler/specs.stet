@@ -55,7 +55,7 @@ internal spec fn keeps_other_transfers(before: Scheduler, after: Scheduler, exce
 spec fn Scheduler.loan_of(self, task: Int) -> Loan? {
   Record { status, buffer, .. } = try @records.get(task)
   operation = if status is :on_flash and @ledger.jobs.get(task)?.place is some(:queued(queue)) {
-    try @channels.get(queue - channel_queues)?.operation
+    try @channels.get(queue - first_channel_queue)?.operation
   } else {
     try status.request
   }
