@@ -1,6 +1,6 @@
 // Counts the tasks that hold each lock, and knows which lock each task holds or waits for.
 
-import ./records { LockMode, no_task }
+import ./records { LockMode, LockRequest, no_task }
 
 // All of a lock's holders have it in the same mode.
 type Lock { holders: u16 = 0, mode: LockMode = :shared }
@@ -65,11 +65,16 @@ internal fn LockTable.new(locks: u16, tasks: u16) -> LockTable {
   }
 }
 
-// A task that upgrades is one of the holders, and isn't in its own way.
-internal fn LockTable.allows(self, lock: u16, mode: LockMode, is_upgrade: Bool = false) -> Bool {
+// No other holder is in the way of this request.
+internal fn LockTable.allows(self, lock: u16, request: LockRequest) -> Bool {
   proved require lock < @all.size
 
-  @all[lock].holders == Int(is_upgrade) or (mode is :shared and @all[lock].mode is :shared)
+  Lock { holders, mode } = @all[lock]
+  match request {
+    :shared => holders == 0 or mode is :shared
+    :exclusive => holders == 0
+    :upgrade => holders == 1
+  }
 }
 
 // Whether the lock that a task holds is this one, and is shared.
@@ -84,12 +89,19 @@ internal spec fn LockTable.has_no_stake(self, task: Int) -> Bool {
   no_task < task < @levels.size and @holds[task] is none and @waits[task] is none
 }
 
-// The task waits for nothing, and either has no lock or is asking to upgrade the one that it has.
-internal spec fn LockTable.can_ask(self, task: Int, lock: Int, mode: LockMode) -> Bool {
+// The task waits for nothing. It has this lock shared if it's to upgrade, and otherwise has none.
+internal spec fn LockTable.suits_hold(self, task: Int, lock: Int, request: LockRequest) -> Bool {
   no_task < task < @levels.size
     and @waits[task] is none
-    and (@holds[task] is none
-      or (@holds[task] == Stake { lock, mode: :shared } and mode is :exclusive))
+    and @holds[task] == if request is :upgrade { Stake { lock, mode: :shared } } else { none }
+}
+
+// What a task has asked of the lock that it's in line for.
+internal spec fn LockTable.request_of(self, task: Int) -> LockRequest? {
+  if not 0 <= task < @waits.size { return none }
+  wait = try @waits[task]
+  if @holds[task] is not none { return :upgrade }
+  if wait.mode is :shared { :shared } else { :exclusive }
 }
 
 // With no locks every level stays 0, and it's quicker to leave them alone.
@@ -101,36 +113,29 @@ internal fn LockTable.inherit(edit self, task: u16, parent: u16) {
   if not @all.is_empty() { @levels[task] = @levels[parent] }
 }
 
-internal fn LockTable.ask(edit self, task: u16, lock: u16, mode: LockMode) {
-  proved require @can_ask(task, lock, mode), lock < @all.size
+internal fn LockTable.ask(edit self, task: u16, lock: u16, request: LockRequest) {
+  proved require @suits_hold(task, lock, request), lock < @all.size
   claim never panics
 
   @levels[task] = lock + 1
   @waiters += 1
-  @waits = proof_only(@waits.with_item_at(task, Stake { lock, mode }))
+  @waits = proof_only(@waits.with_item_at(task, Stake { lock, mode: request.mode }))
 }
 
 // Gives a task the lock that it has asked for.
-internal fn LockTable.grant(edit self, task: u16, mode: LockMode, is_upgrade: Bool) {
-  proved require task < @waits.size
-  proved require @waits[task] is some(wait)
-    and wait.mode == mode
-    and 0 <= wait.lock < @all.size
-    and @allows(u16(wait.lock), mode, is_upgrade)
-  proved require is_upgrade == (@holds[task] is not none)
+internal fn LockTable.grant(edit self, task: u16, number: u16, request: LockRequest) {
+  proved require @request_of(task) == request, @waits[task]?.lock == number
+  proved require number < @all.size, @allows(number, request)
   claim never panics
-  claim every number, lock in old @all {
-    (old @waits)[task]?.lock == number or @all[number] == lock
-  }
-
+  claim every other, lock in old @all { other == number or @all[other] == lock }
   claim @all.size == old @all.size, @levels == old @levels
   claim @holds == (old @holds).with_item_at(task, (old @waits)[task])
   claim @waits == (old @waits).with_item_at(task, none)
 
-  edit lock = @all[@levels[task] - 1]
+  edit lock = @all[number]
   if lock.holders == 0 { @held += 1 }
-  if not is_upgrade { lock.holders += 1 }
-  lock.mode = mode
+  lock.holders = if request is :shared { lock.holders + 1 } else { 1 }
+  lock.mode = request.mode
   @waiters -= 1
   @holds = proof_only(@holds.with_item_at(task, @waits[task]))
   @waits = proof_only(@waits.with_item_at(task, none))
@@ -151,15 +156,13 @@ internal fn LockTable.release(edit self, task: u16, parent: u16) -> u16 {
   lock
 }
 
-// Returns the lock that the task waited for. If that was an upgrade, it still has the lock shared.
-internal fn LockTable.withdraw(edit self, task: u16, parent: u16, is_upgrade: Bool) -> u16 {
-  proved require task < @waits.size, @waits[task] is not none, parent < @levels.size
-  proved require is_upgrade == (@holds[task] is not none)
+// Takes back a task's request, and returns the lock that it was for. The task keeps its level.
+internal fn LockTable.withdraw(edit self, task: u16) -> u16 {
+  proved require task < @waits.size, @waits[task] is not none
   claim never panics
   claim (old @waits)[task]?.lock == result, result < @all.size
 
   lock = @levels[task] - 1
-  if not is_upgrade { @levels[task] = @levels[parent] }
   @waiters -= 1
   @waits = proof_only(@waits.with_item_at(task, none))
   lock
@@ -181,9 +184,9 @@ internal spec fn LockTable.is_open(self, lock: Int, mode: LockMode) -> Bool {
   }
 }
 
-internal proof fn allows_if_open(locks: LockTable, lock: u16, mode: LockMode) {
-  require lock < locks.all.size
-  claim locks.allows(lock, mode) == locks.is_open(lock, mode)
+internal proof fn allows_if_open(locks: LockTable, lock: u16, request: LockRequest) {
+  require lock < locks.all.size, request is not :upgrade
+  claim locks.allows(lock, request) == locks.is_open(lock, request.mode)
 }
 
 internal spec fn LockTable.is_held(self, lock: Int) -> Bool {
@@ -196,7 +199,7 @@ internal spec fn LockTable.has_other_holder(self, lock: Int, task: Int) -> Bool 
 
 internal proof fn allows_upgrade_if_alone(locks: LockTable, task: Int, lock: u16) {
   require 0 <= task < locks.holds.size, locks.holds[task]?.lock == lock, lock < locks.all.size
-  claim locks.allows(lock, :exclusive, is_upgrade: true) == not locks.has_other_holder(lock, task)
+  claim locks.allows(lock, :upgrade) == not locks.has_other_holder(lock, task)
 }
 
 // The task holds the lock, and isn't waiting to upgrade it.
@@ -224,13 +227,8 @@ internal proof fn none_held(locks: LockTable) {
   claim locks.held == 0
 }
 
-// While a task holds a lock exclusive, no other holds it.
-internal proof fn sole_writer(locks: LockTable, writer: Int, lock: Int) {
-  require 0 <= writer < locks.holds.size, locks.holds[writer] == Stake { lock, mode: :exclusive }
-  claim every task, hold in locks.holds { task == writer or hold?.lock != lock }
-}
-
-// While a task holds a lock, even if it's waiting to upgrade it, no other holds it exclusive.
+// While a task holds a lock, even if it's waiting to upgrade it, no other holds it exclusive. So
+// an exclusive lock has one holder.
 internal proof fn no_other_writer(locks: LockTable, holder: Int, lock: Int) {
   require 0 <= holder < locks.holds.size, locks.holds[holder]?.lock == lock
   claim every task, hold in locks.holds {

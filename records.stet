@@ -16,17 +16,25 @@ pub type Operation = read | program | erase
 // Any number of tasks may hold a lock shared, or one may hold it exclusive.
 pub type LockMode = shared | exclusive
 
+// What a task may ask of a lock, and how it will then hold it. Only a task that has the lock shared
+// asks for an upgrade.
+internal table LockRequest | mode: LockMode {
+  shared                   | :shared
+  exclusive                | :exclusive
+  upgrade                  | :exclusive
+}
+
 // A task that's ready or running, or has ended, is `not_waiting`, or `canceled` if an abort took it
-// out of line. `request` is what a task awaits its channel for, and `lock_mode` is how it wants the
-// lock that it awaits. As a case's payload, either would take a second byte.
-internal table Status | request: Operation? | lock_mode: LockMode? {
+// out of line. `request` is what a task awaits its channel for, and `lock_request` is what it has
+// asked of the lock that it awaits. As a case's payload, either would take a second byte.
+internal table Status | request: Operation? | lock_request: LockRequest? {
   awaiting_read       | :read               | none
   awaiting_program    | :program            | none
   awaiting_erase      | :erase              | none
   awaiting_buffer     | none                | none
   awaiting_shared     | none                | :shared
   awaiting_exclusive  | none                | :exclusive
-  awaiting_upgrade    | none                | :exclusive
+  awaiting_upgrade    | none                | :upgrade
   on_flash            | none                | none
   joining             | none                | none
   not_waiting         | none                | none
@@ -39,9 +47,10 @@ internal table awaiting(operation: Operation) -> Status {
   :erase   => :awaiting_erase
 }
 
-internal table awaiting_lock(mode: LockMode) -> Status {
+internal table awaiting_lock(request: LockRequest) -> Status {
   :shared    => :awaiting_shared
   :exclusive => :awaiting_exclusive
+  :upgrade   => :awaiting_upgrade
 }
 
 // Whether a task has failed, and whether its own step has faulted. A record has room for only one

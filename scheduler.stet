@@ -3,6 +3,7 @@
 //
 // This file has its state, and how a task is created, runs, waits and ends.
 
+import hint
 import ./backlog { Backlog, has_none }
 import ./blocked { Blocked, TaskCount }
 import ./busy { BusyBuffers, Loan, sole_reader }
@@ -12,8 +13,8 @@ import ./lock_table {
 }
 import ./public_types { Completion, Fault, Limits, NoTransfer, Outcome, Refusal, Transfer }
 import ./records {
-  LockMode, Operation, ReadyQueue, Record, Saved, Status, WaitQueue, awaiting, awaiting_lock,
-  no_buffer, no_task, unlink,
+  LockMode, LockRequest, Operation, ReadyQueue, Record, Saved, Status, WaitQueue, awaiting,
+  awaiting_lock, no_buffer, no_task, unlink,
 }
 import ./report { Report, command_bytes, record_bytes }
 import ./rings { Rings, Seat }

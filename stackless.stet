@@ -225,7 +225,7 @@ pub fn Task.can_upgrade(self) -> Bool {
   spec id = @scheduler.records[@scheduler.running].command
 
   claim never panics
-  claim result == (@scheduler.may_step_upgrade() and @scheduler.stop_of(id) is none)
+  claim result == (@scheduler.would_accept_upgrade() and @scheduler.stop_of(id) is none)
 
   @scheduler.can_upgrade(@scheduler.running)
 }
@@ -296,7 +296,7 @@ inline fn Task.carry_out(edit self, record: u16, next: Next) -> Event fails Faul
 
   // An upgrade is accepted exactly when `can_upgrade` would have told the step so.
   claim if next is :take_lock(lock, :exclusive) and (old @scheduler).lock_of(record)?.lock == lock {
-    succeeds == (old @scheduler).may_step_upgrade()
+    succeeds == (old @scheduler).would_accept_upgrade()
   }
 
   // The caller is told when a command's first task ends.

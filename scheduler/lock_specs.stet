@@ -41,13 +41,17 @@ spec fn disturbs_no_other(before: Scheduler, after: Scheduler, task: Int) -> Boo
     and keeps_locks(before, after, except: task)
 }
 
-// The running task has passed the checks of `take_lock`, or of `upgrade` if it has a lock.
-spec fn Scheduler.may_ask(self, task: u16, lock: u16, mode: LockMode) -> Bool {
+// What's known of the running task once `check_lock_request` has returned this request.
+spec fn Scheduler.has_passed_checks(self, task: u16, lock: Int, request: LockRequest) -> Bool {
   @runs_alone(task)
-    and @locks.can_ask(task, lock, mode)
-    and lock < @lines.size
-    and (@lock_of(task) is not none or @locks.levels[task] <= lock)
+    and @locks.suits_hold(task, lock, request)
+    and 0 <= lock < @lines.size
     and @records.get(task)?.buffer == no_buffer
+    and if request is :upgrade {
+      @records.get(@lines[lock].first)?.status != :awaiting_upgrade
+    } else {
+      @locks.levels[task] <= lock
+    }
 }
 
 // The first task in a lock's line could have that lock now.
@@ -65,28 +69,25 @@ internal spec fn Scheduler.is_backlog_ahead(self) -> Bool {
 }
 
 // The task has no buffer, and no lock but its ancestors', which are all lower than this one.
-spec fn Scheduler.is_in_order(self, task: Int, lock: Int) -> Bool {
+spec fn Scheduler.asks_for_higher_lock(self, task: Int, lock: Int) -> Bool {
   @records.get(task)?.buffer == no_buffer
     and @lock_of(task) is none
     and is_above_ancestors(@tree, @locks, task, lock)
 }
 
 // The task has no buffer, and wants exclusive the lock that it has shared.
-spec fn Scheduler.is_upgrade_in_order(self, task: Int, lock: Int, mode: LockMode) -> Bool {
+spec fn Scheduler.asks_for_upgrade(self, task: Int, lock: Int, mode: LockMode) -> Bool {
   @records.get(task)?.buffer == no_buffer
     and @lock_of(task) == Stake { lock, mode: :shared }
     and mode is :exclusive
 }
 
-spec fn Scheduler.may_upgrade(self, task: Int, lock: Int, mode: LockMode) -> Bool {
-  @is_upgrade_in_order(task, lock, mode) and not @is_being_upgraded(lock)
-}
-
-// The running step hasn't spawned, and its task has a lock of its own that it may upgrade.
-internal spec fn Scheduler.may_step_upgrade(self) -> Bool {
+// The running step hasn't spawned, and could ask for an upgrade that no other task is waiting for.
+internal spec fn Scheduler.would_accept_upgrade(self) -> Bool {
   @spawned.children == 0
     and @lock_of(@running) is some(hold)
-    and @may_upgrade(@running, hold.lock, :exclusive)
+    and @asks_for_upgrade(@running, hold.lock, :exclusive)
+    and not @is_being_upgraded(hold.lock)
 }
 
 spec fn Scheduler.is_being_upgraded(self, lock: Int) -> Bool {
@@ -95,7 +96,7 @@ spec fn Scheduler.is_being_upgraded(self, lock: Int) -> Bool {
 
 // The task has gone behind the ready tasks with its lock exclusive, if it was the only holder.
 // Otherwise it still has the lock shared, and waits ahead of the whole line.
-spec fn has_asked_to_upgrade(before: Scheduler, after: Scheduler, task: u16, lock: Int) -> Bool {
+spec fn is_upgraded_or_first(before: Scheduler, after: Scheduler, task: u16, lock: Int) -> Bool {
   stake = Stake { lock, mode: :exclusive }
   if before.locks.has_other_holder(lock, task) {
     after.lock_of(task) == before.lock_of(task)

@@ -1,4 +1,4 @@
-// How tasks take locks, wait in line for them and give them up.
+// How tasks take and upgrade locks, wait in line for them and give them up.
 
 part of scheduler
 
@@ -18,10 +18,10 @@ internal fn Scheduler.take_lock(edit self, task: u16, lock: Int, mode: LockMode)
   claim @is_sound(), @running == if succeeds { no_task } else { task }
   claim if not 0 <= lock < @lines.size {
     fails :no_such_lock
-  } else if (old self).is_in_order(task, lock) or (old self).may_upgrade(task, lock, mode) {
+  } else if (old self).asks_for_higher_lock(task, lock) {
     succeeds
-  } else if (old self).is_upgrade_in_order(task, lock, mode) {
-    fails :second_upgrade
+  } else if (old self).asks_for_upgrade(task, lock, mode) {
+    if (old self).is_being_upgraded(lock) { fails :second_upgrade } else { succeeds }
   } else {
     fails :out_of_order
   }
@@ -32,103 +32,98 @@ internal fn Scheduler.take_lock(edit self, task: u16, lock: Int, mode: LockMode)
   claim if fails {
     identical(self, old self)
   } else if (old self).lock_of(task) is not none {
-    has_asked_to_upgrade(old self, self, task, lock)
+    is_upgraded_or_first(old self, self, task, lock)
   } else if (old self).line(lock) == [] and (old @locks).is_open(lock, mode) {
     @lock_of(task) == stake and @ready_tasks() == (old self).ready_tasks() + [task]
   } else {
     @awaited_lock(task) == stake and @line(lock) == (old self).line(lock) + [task]
   }
 
-  if not 0 <= lock < @lines.size { fail :no_such_lock }
-  if @records[task].buffer != no_buffer { fail :out_of_order }
-  if @owns_lock(task) { return @upgrade(task, u16(lock), mode) }
-  proof level_is_highest(@tree, @locks, task, lock)
-  if lock < @locks.levels[task] { fail :out_of_order }
-
-  proof allows_if_open(@locks, u16(lock), mode)
-  if @lines[lock].first == no_task and @locks.allows(u16(lock), mode) {
-    @take_open_lock(task, u16(lock), mode, is_upgrade: false)
+  hint.no_inline()  // Inside a dispatch, this would slow down firmware that takes no locks.
+  request = @check_lock_request(task, lock, mode)
+  proof if request is :upgrade {
+    allows_upgrade_if_alone(@locks, task, u16(lock))
   } else {
-    @wait_for_lock(task, u16(lock), mode, is_upgrade: false)
+    allows_if_open(@locks, u16(lock), request)
+  }
+
+  if @needs_no_wait(u16(lock), request) {
+    @take_open_lock(task, u16(lock), request)
+  } else {
+    @wait_for_lock(task, u16(lock), request)
   }
 }
 
-// A task that has its own lock may only ask for that one, exclusive, and only if it has it shared.
-fn Scheduler.upgrade(edit self, task: u16, lock: u16, mode: LockMode) fails Fault {
-  proved require @is_sound(), @runs_alone(task), @lock_of(task) is not none
-  proved require lock < @lines.size, @records[task].buffer == no_buffer
-  claim never panics
-  claim @is_sound(), @running == if succeeds { no_task } else { task }
-  claim succeeds == (old self).may_upgrade(task, lock, mode)
-  claim if succeeds {
-    has_asked_to_upgrade(old self, self, task, lock) and disturbs_no_other(old self, self, task)
-  } else {
-    identical(self, old self)
+// Returns what a task is asking of a lock, or fails if that breaks a rule.
+fn Scheduler.check_lock_request(self, task: u16, lock: Int, mode: LockMode) -> LockRequest
+    fails Fault {
+  proved require @is_sound(), @runs_alone(task)
+
+  if not 0 <= lock < @lines.size { fail :no_such_lock }
+  if @records[task].buffer != no_buffer { fail :out_of_order }
+  if @owns_lock(task) {
+    if mode is :shared or not @locks.is_shared_by(task, u16(lock)) { fail :out_of_order }
+
+    // Two upgrades would wait for each other forever. One that's waiting is first in its line.
+    if @awaits_upgrade(@lines[lock].first) { fail :second_upgrade }
+    return :upgrade
   }
 
-  if mode is :shared or not @locks.is_shared_by(task, lock) { fail :out_of_order }
-
-  // Two upgrades would wait for each other forever. One that's waiting is first in its line.
-  if @awaits_upgrade(@lines[lock].first) { fail :second_upgrade }
-  proof allows_upgrade_if_alone(@locks, task, lock)
-  if @locks.allows(lock, mode, is_upgrade: true) {
-    @take_open_lock(task, lock, mode, is_upgrade: true)
-  } else {
-    @wait_for_lock(task, lock, mode, is_upgrade: true)
-  }
+  proof level_is_highest(@tree, @locks, task, lock)
+  if lock < @locks.levels[task] { fail :out_of_order }
+  if mode is :shared { :shared } else { :exclusive }
 }
 
 // A task of a stopped command is in its cleanup, which can ask for nothing.
 internal fn Scheduler.can_upgrade(self, task: u16) -> Bool {
   proved require @is_sound(), task == @running
   claim never panics
-  claim result == (@may_step_upgrade() and @stop_of(@records[task].command) is none)
+  claim result == (@would_accept_upgrade() and @stop_of(@records[task].command) is none)
 
-  Record { command, buffer, .. } = @records[task]
-  if not @owns_lock(task) or @is_stopped(command) { return false }
-  if buffer != no_buffer or @has_spawned() { return false }
-  lock = @locks.levels[task] - 1
-  @locks.is_shared_by(task, lock) and not @awaits_upgrade(@lines[lock].first)
+  if not @owns_lock(task) or @is_stopped(@records[task].command) or @has_spawned() { return false }
+  _ = @check_lock_request(task, @locks.levels[task] - 1, :exclusive) catch _ { return false }
+  true
 }
 
 fn Scheduler.awaits_upgrade(self, task: u16) -> Bool { @records[task].status is :awaiting_upgrade }
 
-fn Scheduler.take_open_lock(edit self, task: u16, lock: u16, mode: LockMode, is_upgrade: Bool) {
-  proved require @is_sound(), @may_ask(task, lock, mode), @locks.allows(lock, mode, is_upgrade)
-  proved require is_upgrade == (@lock_of(task) is not none)
-  proved require is_upgrade or @lines[lock].first == no_task
+// An upgrade passes the whole line, which may be waiting for that very task.
+fn Scheduler.needs_no_wait(self, lock: u16, request: LockRequest) -> Bool {
+  proved require @has_sizes(), lock < @lines.size
+
+  (request is :upgrade or @lines[lock].first == no_task) and @locks.allows(lock, request)
+}
+
+fn Scheduler.take_open_lock(edit self, task: u16, lock: u16, request: LockRequest) {
+  proved require @is_sound(), @has_passed_checks(task, lock, request), @needs_no_wait(lock, request)
   claim never panics
   claim @is_sound(), @running == no_task, disturbs_no_other(old self, self, task)
-  claim @lock_of(task) == Stake { lock, mode }, @ready_tasks() == (old self).ready_tasks() + [task]
+  claim @lock_of(task) == Stake { lock, mode: request.mode }
+  claim @ready_tasks() == (old self).ready_tasks() + [task]
 
-  @locks.ask(task, lock, mode)
-  @locks.grant(task, mode, is_upgrade)
+  @locks.ask(task, lock, request)
+  @locks.grant(task, lock, request)
   prove are_locks_ordered(@tree.nodes, @locks)
   prove @do_waits_match()
   prove @are_lines_served(except: -1)
   @go_on(task)
 }
 
-fn Scheduler.wait_for_lock(edit self, task: u16, lock: u16, mode: LockMode, is_upgrade: Bool) {
+fn Scheduler.wait_for_lock(edit self, task: u16, lock: u16, request: LockRequest) {
   spec earlier = (old self).line(lock)
 
-  proved require @is_sound(), @may_ask(task, lock, mode)
-  proved require is_upgrade == (@lock_of(task) is not none)
-  proved require if is_upgrade {
-    not @awaits_upgrade(@lines[lock].first) and not @locks.allows(lock, mode, is_upgrade)
-  } else {
-    @lines[lock].first != no_task or not @locks.allows(lock, mode)
-  }
-
+  proved require @is_sound(), @has_passed_checks(task, lock, request)
+  proved require not @needs_no_wait(lock, request)
   claim never panics
   claim @is_sound(), @running == no_task, disturbs_no_other(old self, self, task)
-  claim @lock_of(task) == (old self).lock_of(task), @awaited_lock(task) == Stake { lock, mode }
-  claim @line(lock) == if is_upgrade { [task] + earlier } else { earlier + [task] }
+  claim @lock_of(task) == (old self).lock_of(task)
+  claim @awaited_lock(task) == Stake { lock, mode: request.mode }
+  claim @line(lock) == if request is :upgrade { [task] + earlier } else { earlier + [task] }
 
   proof childless(@tree, task)
   prove every line in @lines { line.first != task }
-  @suspend_for_lock(task, lock, if is_upgrade { :awaiting_upgrade } else { awaiting_lock(mode) })
-  @locks.ask(task, lock, mode)
+  @suspend_for_lock(task, lock, request)
+  @locks.ask(task, lock, request)
 
   // As one goal, these are too much for the prover.
   prove @is_linked()
@@ -140,10 +135,8 @@ fn Scheduler.wait_for_lock(edit self, task: u16, lock: u16, mode: LockMode, is_u
   prove @are_lines_served(except: -1)
 }
 
-// An upgrade goes ahead of the whole line, which may be waiting for that very task.
-fn Scheduler.suspend_for_lock(edit self, task: u16, lock: u16, status: Status) {
+fn Scheduler.suspend_for_lock(edit self, task: u16, lock: u16, request: LockRequest) {
   spec earlier = (old self).line(lock)
-  spec is_upgrade = status is :awaiting_upgrade
 
   proved require @is_linked(), @are_tasks_counted(), @are_totals_kept()
   proved require @runs_alone(task), lock < @lines.size
@@ -157,15 +150,19 @@ fn Scheduler.suspend_for_lock(edit self, task: u16, lock: u16, status: Status) {
   })
 
   claim @ready_tasks() == (old self).ready_tasks()
-  claim @line(lock) == if is_upgrade { [task] + earlier } else { earlier + [task] }
-  claim only_relinks(old self, self, except: task), @records[task].status == status
+  claim @line(lock) == if request is :upgrade { [task] + earlier } else { earlier + [task] }
+  claim only_relinks(old self, self, except: task), @records[task].status == awaiting_lock(request)
   claim @lines.size == old @lines.size and every number, line in old @lines {
     @lines[number].first
-      == if number == lock and (is_upgrade or line.first == no_task) { task } else { line.first }
+      == if number == lock and (request is :upgrade or line.first == no_task) {
+        task
+      } else {
+        line.first
+      }
   }
 
-  @suspend(task, status)
-  if status is :awaiting_upgrade {
+  @suspend(task, awaiting_lock(request))
+  if request is :upgrade {
     @lines[lock].push_front(edit @records, task)
     @ledger = proof_only(@ledger.put_first(task, @first_lock_queue() + lock))
     prove @is_linked()
@@ -197,7 +194,7 @@ fn Scheduler.pass_lock_on(edit self, holder: u16) {
   claim keeps_faults(old self, self, except: -1)
   claim leaves_hardware_alone(old self, self), @records[holder] == (old @records)[holder]
   claim every task, record in old @records {
-    record.status.lock_mode is not none or @records[task].status == record.status
+    record.status.lock_request is not none or @records[task].status == record.status
   }
 
   @serve_lock_line(@locks.release(holder, @records[holder].parent))
@@ -227,11 +224,10 @@ fn Scheduler.serve_lock_line(edit self, lock: u16) {
   }
 
   task = @lines[lock].first
-  mode = @records[task].status.lock_mode else return
-  is_upgrade = @awaits_upgrade(task)
-  prove @awaited_lock(task) == Stake { lock, mode } and is_upgrade == (@lock_of(task) is not none)
-  if not @locks.allows(lock, mode, is_upgrade) { return }
-  @locks.grant(task, mode, is_upgrade)
+  request = @records[task].status.lock_request else return
+  prove @awaited_lock(task)?.lock == lock and @locks.request_of(task) == request
+  if not @locks.allows(lock, request) { return }
+  @locks.grant(task, lock, request)
   @wake_from_lock_line(lock)
   @backlog.add(lock)
   proof serving_keeps_matches(old self, self, lock, task)
@@ -276,7 +272,8 @@ internal inline fn Scheduler.serve_backlog(edit self) {
   if @backlog.pop() is some(lock) { @serve_lock_line(lock) }
 }
 
-// Those behind the task are left to the backlog, so none moves up before the abort is over.
+// A task that was to upgrade keeps its shared lock. Those behind it are left to the backlog, so
+// none moves up before the abort is over.
 fn Scheduler.cancel_lock_wait(edit self, task: u16) {
   proved require @is_sound(), @running == no_task, @awaited_lock(task) is not none
   claim never panics
@@ -286,7 +283,8 @@ fn Scheduler.cancel_lock_wait(edit self, task: u16) {
   claim every id, command in old @commands { @commands[id].stop == command.stop }
 
   proof childless(@tree, task)
-  lock = @locks.withdraw(task, @records[task].parent, is_upgrade: @awaits_upgrade(task))
+  lock = @locks.withdraw(task)
+  if not @awaits_upgrade(task) { @locks.inherit(task, @records[task].parent) }
   prove are_locks_ordered(@tree.nodes, @locks)
   @backlog.add(lock)
   @leave_lock_line(task, lock)

@@ -152,7 +152,7 @@ spec fn Scheduler.do_records_match(self) -> Bool {
         :queued(queue) if queue == buffer_queue =>
           record.status is :awaiting_buffer and record.buffer == no_buffer
         :queued(queue) if queue >= @first_lock_queue() =>
-          record.status.lock_mode is not none and record.buffer == no_buffer
+          record.status.lock_request is not none and record.buffer == no_buffer
         :queued(queue) => is_on_channel(record, task, @channels[queue - first_channel_queue])
       }
   }
@@ -212,7 +212,7 @@ spec fn are_waiters_in_line(
   opaque
 
   records.size == waits.size and jobs.size == waits.size and every task, each in waits {
-    records[task].status.lock_mode == each?.mode
+    records[task].status.lock_request?.mode == each?.mode
       and if each is some(wait) { jobs[task].place == :queued(first_lock_queue + wait.lock) }
   }
 }
