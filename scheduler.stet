@@ -62,9 +62,9 @@ internal type Scheduler {
   }
   claim every pub method except [abort] { keeps_waits(old self, self) }
   claim every pub method except [take_lock, release_lock, end] {
-    keeps_locks(old self, self, except: -1)
+    keeps_locks(old self, self, except: none)
   }
-  claim every pub method except [admit, spawn, fault] { keeps_faults(old self, self, except: -1) }
+  claim every pub method except [admit, spawn, fault] { keeps_faults(old self, self, except: none) }
 
 internal fn Scheduler.new(limits: Limits) -> Scheduler {
   claim never panics

@@ -142,11 +142,11 @@ pub unique type Task {
   claim every pub method except [buffer] { keeps_transfers(old @scheduler, @scheduler) }
   claim every pub method except [buffer] { identical(@memory, old @memory) }
   claim every pub method except [buffer, release_lock] {
-    keeps_locks(old @scheduler, @scheduler, except: -1)
+    keeps_locks(old @scheduler, @scheduler, except: none)
   }
   // A call that fails marks no fault, since its step may catch that.
   claim every pub method except [buffer, spawn] {
-    keeps_faults(old @scheduler, @scheduler, except: -1)
+    keeps_faults(old @scheduler, @scheduler, except: none)
   }
 
 type BufferMemory { bytes: List<u8>, buffer_size: u32 }
@@ -278,7 +278,7 @@ inline fn Task.carry_out(edit self, record: u16, next: Next) -> Event fails Faul
   proved require @is_running(record)
   claim never panics
   claim @scheduler.running == if succeeds { no_task } else { record }
-  claim keeps_faults(old @scheduler, @scheduler, except: -1)
+  claim keeps_faults(old @scheduler, @scheduler, except: none)
 
   claim if succeeds { result is :ran | :start(_) | :completed(_) }
   claim if succeeds and result is :completed(completion) {
@@ -289,7 +289,7 @@ inline fn Task.carry_out(edit self, record: u16, next: Next) -> Event fails Faul
   claim keeps_locks(
     old @scheduler,
     @scheduler,
-    except: if succeeds and next is :done | :failed | :take_lock(_, _) { record } else { -1 },
+    except: if succeeds and next is :done | :failed | :take_lock(_, _) { record } else { none },
   )
 
   claim if next is :take_lock(_, _) { keeps_or_upgrades(old @scheduler, @scheduler, record) }
@@ -349,7 +349,8 @@ fn Task.fault(edit self, record: u16, fault: Fault) -> Event {
   proved require @is_running(record)
   claim never panics
   claim @scheduler.running == no_task, keeps_transfers(old @scheduler, @scheduler)
-  claim keeps_waits(old @scheduler, @scheduler), keeps_locks(old @scheduler, @scheduler, except: -1)
+  claim keeps_waits(old @scheduler, @scheduler),
+    keeps_locks(old @scheduler, @scheduler, except: none)
   claim result == :faulted(id, fault), @scheduler.stop_of(id) == :faulted(fault)
   claim @scheduler.has_faulted(record), keeps_faults(old @scheduler, @scheduler, except: record)
 

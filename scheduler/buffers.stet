@@ -66,7 +66,7 @@ fn Scheduler.pass_buffer_on(edit self, owner: u16) {
     @records[owner].parent == (old @records)[owner].parent,
     @records[owner].command == (old @records)[owner].command
   claim keeps_transfers(old self, self), keeps_waits(old self, self)
-  claim keeps_faults(old self, self, except: -1)
+  claim keeps_faults(old self, self, except: none)
   claim every task, record in old @records {
     record.status is :awaiting_buffer or @records[task].status == record.status
   }
@@ -98,7 +98,7 @@ fn Scheduler.pass_buffer_on(edit self, owner: u16) {
     prove is_free_stack_right(@buffers.numbers, @buffers.free, @tree.owners)
     prove @are_joins_pending()
     prove @backlog.queued.size <= @ledger.queues[ready_queue].size
-    prove @are_lines_served(except: -1)
+    prove @are_lines_served(except: none)
     prove @is_sound()
   } else {
     @buffers.numbers[@buffers.free] = buffer
@@ -119,7 +119,7 @@ fn Scheduler.leave_buffer_queue(edit self, task: u16) {
     @ledger.jobs[task].place == :queued(buffer_queue)
   claim never panics
   claim @is_linked()
-  claim @ledger == (old @ledger).withdrawn(task), only_relinks(old self, self, except: -1)
+  claim @ledger == (old @ledger).withdrawn(task), only_relinks(old self, self, except: none)
 
   @buffers.waiting.remove(edit @records, task)
   @ledger = proof_only(@ledger.withdrawn(task))

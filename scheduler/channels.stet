@@ -22,7 +22,7 @@ internal fn Scheduler.request_transfer(
   claim keeps_other_transfers(
     old self,
     self,
-    except: if succeeds and result is not none { channel } else { -1 },
+    except: if succeeds and result is not none { channel } else { none },
   )
   claim if succeeds and result is some(transfer) {
     @transfer_on(channel) == transfer
@@ -59,7 +59,7 @@ internal fn Scheduler.request_transfer(
   prove @are_tasks_counted() and @are_totals_kept()
   prove @does_tree_match()
   prove @backlog.queued.size <= @ledger.queues[ready_queue].size
-  prove @are_lines_served(except: -1)
+  prove @are_lines_served(except: none)
   prove @is_sound()
   started
 }
@@ -204,7 +204,7 @@ fn Scheduler.leave_channel_queue(edit self, task: u16) {
     and @ledger.queues[queue][0] != task
   claim never panics
   claim @is_linked(), keeps_channels(old self, self)
-  claim @ledger == (old @ledger).withdrawn(task), only_relinks(old self, self, except: -1)
+  claim @ledger == (old @ledger).withdrawn(task), only_relinks(old self, self, except: none)
 
   if edit @channels.get(@records[task].next) is some(channel) and channel.queue.last == task {
     channel.queue.remove_last(edit @records)

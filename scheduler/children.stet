@@ -39,7 +39,7 @@ internal fn Scheduler.spawn(edit self, parent: u16, step: u16, saved: Saved, chi
   prove @do_waits_match()
   prove are_locks_ordered(@tree.nodes, @locks)
   prove @are_tasks_counted() and @are_totals_kept()
-  prove @are_lines_served(except: -1)
+  prove @are_lines_served(except: none)
 }
 
 internal fn Scheduler.has_spawned(self) -> Bool { @spawned.children > 0 }
@@ -78,7 +78,7 @@ fn Scheduler.end_child(edit self, task: u16, has_failed: Bool) {
   claim @is_sound(), @running == no_task
   claim keeps_transfers(old self, self), keeps_statuses(old self, self, except: waiter)
   claim (old self).is_joining(waiter), not @is_canceled(waiter)
-  claim keeps_faults(old self, self, except: -1)
+  claim keeps_faults(old self, self, except: none)
 
   // The parent is made ready, once, if this was its last child, and otherwise it goes on waiting.
   claim not @is_live(task), @is_in_flight((old @records)[task].command)
@@ -105,7 +105,7 @@ fn Scheduler.leave_parent(edit self, task: u16, has_failed: Bool) {
   claim never panics
   claim @is_consistent() and @still_counts_task((old @records)[task].command)
   claim @running == no_task, keeps_transfers(old self, self)
-  claim keeps_statuses(old self, self, except: -1)
+  claim keeps_statuses(old self, self, except: none)
   claim @ledger == (old @ledger).moved(task, :nowhere), @tree == (old @tree).child_ended(task)
 
   @running = no_task

@@ -56,7 +56,7 @@ internal fn Scheduler.admit(edit self, id: Int, step: u16, saved: Saved, childre
   prove @do_waits_match()
   prove are_locks_ordered(@tree.nodes, @locks)
   prove @are_tasks_counted() and @are_totals_kept()
-  prove @are_lines_served(except: -1)
+  prove @are_lines_served(except: none)
 }
 
 fn Scheduler.complete(edit self, task: u16, has_failed: Bool) -> Completion {

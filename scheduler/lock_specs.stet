@@ -17,9 +17,9 @@ spec fn Scheduler.line(self, lock: Int) -> [u16] {
   @ledger.queues.get(@first_lock_queue() + lock) else []
 }
 
-// Each task but one still holds any lock that it did, in the same mode unless it has been given the
-// upgrade that it waited for.
-internal spec fn keeps_locks(before: Scheduler, after: Scheduler, except: Int) -> Bool {
+// Each task but `except` still holds any lock that it did, in the same mode unless it has been
+// given the upgrade that it waited for.
+internal spec fn keeps_locks(before: Scheduler, after: Scheduler, except: Int?) -> Bool {
   after.locks.holds.size == before.locks.holds.size and every task, hold in before.locks.holds {
     task == except
       or hold is none

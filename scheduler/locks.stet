@@ -105,7 +105,7 @@ fn Scheduler.take_open_lock(edit self, task: u16, lock: u16, request: LockReques
   @locks.grant(task, lock, request)
   prove are_locks_ordered(@tree.nodes, @locks)
   prove @do_waits_match()
-  prove @are_lines_served(except: -1)
+  prove @are_lines_served(except: none)
   @go_on(task)
 }
 
@@ -132,7 +132,7 @@ fn Scheduler.wait_for_lock(edit self, task: u16, lock: u16, request: LockRequest
   prove @do_waits_match()
   prove @are_tasks_counted() and @are_totals_kept()
   prove are_locks_ordered(@tree.nodes, @locks)
-  prove @are_lines_served(except: -1)
+  prove @are_lines_served(except: none)
 }
 
 fn Scheduler.suspend_for_lock(edit self, task: u16, lock: u16, request: LockRequest) {
@@ -191,7 +191,7 @@ fn Scheduler.pass_lock_on(edit self, holder: u16) {
   claim never panics
   claim @is_sound(), @lock_of(holder) is none, keeps_locks(old self, self, except: holder)
   claim keeps_transfers(old self, self), keeps_waits(old self, self)
-  claim keeps_faults(old self, self, except: -1)
+  claim keeps_faults(old self, self, except: none)
   claim leaves_hardware_alone(old self, self), @records[holder] == (old @records)[holder]
   claim every task, record in old @records {
     record.status.lock_request is not none or @records[task].status == record.status
@@ -209,8 +209,9 @@ fn Scheduler.serve_lock_line(edit self, lock: u16) {
   claim never panics
   claim @is_sound()
   claim keeps_transfers(old self, self), keeps_waits(old self, self)
-  claim keeps_faults(old self, self, except: -1)
-  claim keeps_locks(old self, self, except: -1), @lock_of(@running) == (old self).lock_of(@running)
+  claim keeps_faults(old self, self, except: none)
+  claim keeps_locks(old self, self, except: none),
+    @lock_of(@running) == (old self).lock_of(@running)
   claim leaves_hardware_alone(old self, self)
   claim @running == no_task or @records[@running] == (old @records)[@running]
   claim if (old self).can_move_up(lock) {
@@ -288,7 +289,7 @@ fn Scheduler.cancel_lock_wait(edit self, task: u16) {
   prove are_locks_ordered(@tree.nodes, @locks)
   @backlog.add(lock)
   @leave_lock_line(task, lock)
-  prove @are_lines_served(except: -1)
+  prove @are_lines_served(except: none)
   @wake_canceled(task)
   proof canceling_keeps_matches(old self, self, task)
 }
@@ -299,7 +300,7 @@ fn Scheduler.leave_lock_line(edit self, task: u16, lock: u16) {
     @ledger.jobs[task].place == :queued(@first_lock_queue() + lock)
   claim never panics
   claim @is_linked()
-  claim @ledger == (old @ledger).withdrawn(task), only_relinks(old self, self, except: -1)
+  claim @ledger == (old @ledger).withdrawn(task), only_relinks(old self, self, except: none)
   claim @lines.size == old @lines.size and every number, line in old @lines {
     line.first == task or @lines[number].first == line.first
   }

@@ -5,7 +5,7 @@
 part of scheduler
 
 internal spec fn Scheduler.is_sound(self) -> Bool {
-  @is_accounted_for() and @are_lines_served(except: -1)
+  @is_accounted_for() and @are_lines_served(except: none)
 }
 
 // The part that holds even between a lock's release and the serving of its line.
@@ -233,7 +233,7 @@ spec fn are_locks_ordered(nodes: [Node], locks: LockTable) -> Bool {
 }
 
 // If the first task in a line could have its lock, then that lock is in the backlog.
-spec fn Scheduler.are_lines_served(self, except: Int) -> Bool {
+spec fn Scheduler.are_lines_served(self, except: Int?) -> Bool {
   are_open_lines_queued(@lines, @locks, @backlog, except)
 }
 
@@ -241,7 +241,7 @@ spec fn are_open_lines_queued(
   lines: [WaitQueue],
   locks: LockTable,
   backlog: Backlog,
-  except: Int,
+  except: Int?,
 ) -> Bool {
   opaque
 
@@ -288,7 +288,7 @@ internal spec fn Scheduler.runs_alone(self, task: u16) -> Bool {
 }
 
 // The records are as they were, but for the links of the queued tasks and for one task's status.
-spec fn only_relinks(before: Scheduler, after: Scheduler, except: Int) -> Bool {
+spec fn only_relinks(before: Scheduler, after: Scheduler, except: Int?) -> Bool {
   after.records.size == before.records.size and every task, record in before.records {
     Record { previous, next, status, .. } = after.records[task]
     after.records[task] == Record { ..record, previous, next, status }
@@ -363,5 +363,5 @@ proof fn serving_keeps_matches(before: Scheduler, after: Scheduler, lock: Int, t
   claim after.do_loans_match()
   claim after.do_waits_match()
   claim are_locks_ordered(after.tree.nodes, after.locks)
-  claim after.are_lines_served(except: -1)
+  claim after.are_lines_served(except: none)
 }

@@ -39,11 +39,11 @@ internal spec fn Scheduler.transfer_on(self, channel: Int) -> Transfer? {
 }
 
 internal spec fn keeps_transfers(before: Scheduler, after: Scheduler) -> Bool {
-  keeps_other_transfers(before, after, except: -1)
+  keeps_other_transfers(before, after, except: none)
 }
 
-// Each channel but one has the same transfer for the same task, or still has none.
-internal spec fn keeps_other_transfers(before: Scheduler, after: Scheduler, except: Int) -> Bool {
+// Each channel but `except` has the same transfer for the same task, or still has none.
+internal spec fn keeps_other_transfers(before: Scheduler, after: Scheduler, except: Int?) -> Bool {
   after.channels.size == before.channels.size and every number, channel in before.channels {
     number == except
       or (after.channels[number].queue.first == channel.queue.first
@@ -237,14 +237,14 @@ internal spec fn Scheduler.has_faulted(self, task: Int) -> Bool {
   @records.get(task) is some(record) and record.marks.has_faulted()
 }
 
-// Each task but one is marked as faulted exactly if it was before.
-internal spec fn keeps_faults(before: Scheduler, after: Scheduler, except: Int) -> Bool {
+// Each task but `except` is marked as faulted exactly if it was before.
+internal spec fn keeps_faults(before: Scheduler, after: Scheduler, except: Int?) -> Bool {
   after.records.size == before.records.size and every task, record in before.records {
     task == except or after.records[task].marks.has_faulted() == record.marks.has_faulted()
   }
 }
 
-spec fn keeps_statuses(before: Scheduler, after: Scheduler, except: Int) -> Bool {
+spec fn keeps_statuses(before: Scheduler, after: Scheduler, except: Int?) -> Bool {
   after.records.size == before.records.size and every task, record in before.records {
     task == except or after.records[task].status == record.status
   }
