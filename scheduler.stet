@@ -7,7 +7,9 @@ import hint
 import ./backlog { Backlog, has_none }
 import ./blocked { Blocked, TaskCount }
 import ./busy { BusyBuffers, Loan, sole_reader }
-import ./ledger { Ledger, Tally, Totals, buffer_queue, first_channel_queue, has_tasks, ready_queue }
+import ./ledger {
+  Job, Ledger, Place, Tally, Totals, buffer_queue, first_channel_queue, has_tasks, ready_queue,
+}
 import ./lock_table {
   LockTable, Stake, allows_if_open, allows_upgrade_if_alone, none_held, totals_are_right,
 }

@@ -99,11 +99,11 @@ fn Scheduler.cancel_wait(edit self, task: u16) {
 }
 
 fn Scheduler.wake_canceled(edit self, task: u16) {
-  proved require @is_linked(), @are_tasks_counted(), @are_totals_kept(), task < @records.size
+  proved require @is_linked_and_counted(), task < @records.size
   proved require @running == no_task, @spawned.children == 0
-  proved require @ledger.jobs[task] == ledger.Job { place: :aside, command: @records[task].command }
+  proved require @is_placed(task, :aside)
   claim never panics
-  claim @is_linked(), @are_tasks_counted(), @are_totals_kept(), @is_canceled(task)
+  claim @is_linked_and_counted(), @is_canceled(task)
   claim @ledger == (old @ledger).moved(task, :queued(ready_queue))
   claim only_relinks(old self, self, except: task)
   claim every id, command in old @commands { @commands[id].stop == command.stop }

@@ -65,17 +65,12 @@ internal fn Scheduler.request_transfer(
 }
 
 fn Scheduler.suspend_for_channel(edit self, task: u16, operation: Operation, channel: u16) {
-  proved require @is_linked(), @are_tasks_counted(), @are_totals_kept()
+  proved require @is_linked_and_counted()
   proved require @runs_alone(task), channel < @channels.size
-  proved require @ledger.jobs[task]
-    == ledger.Job { place: :running, command: @records[task].command }
+  proved require @is_placed(task, :running)
   claim never panics
-  claim @is_linked(), @are_tasks_counted(), @are_totals_kept(), @running == no_task
-  claim @ledger.jobs == (old @ledger.jobs).with_item_at(task, ledger.Job {
-    ..(old @ledger.jobs)[task],
-    place: :queued(first_channel_queue + channel),
-  })
-
+  claim @is_linked_and_counted(), @running == no_task
+  claim only_queues(old self, self, task, first_channel_queue + channel)
   claim @ready_tasks() == (old self).ready_tasks()
   claim only_relinks(old self, self, except: task), @records[task].status == awaiting(operation)
   claim @channels.size == old @channels.size and every number, earlier in old @channels {
@@ -166,17 +161,13 @@ internal fn Scheduler.finish_transfer(edit self, channel: Int, is_ok: Bool) -> T
 }
 
 fn Scheduler.wake_from_channel(edit self, task: u16, channel: u16) {
-  proved require @is_linked(), @are_tasks_counted(), @are_totals_kept()
+  proved require @is_linked_and_counted()
   proved require @running == no_task, @spawned.children == 0, no_task < task < @records.size
   proved require @channels.get(channel)?.queue.first == task
   proved require @ledger.jobs[task].command == @records[task].command
   claim never panics
-  claim @is_linked(), @are_tasks_counted(), @are_totals_kept()
-  claim @ledger.jobs == (old @ledger.jobs).with_item_at(task, ledger.Job {
-    ..(old @ledger.jobs)[task],
-    place: :queued(ready_queue),
-  })
-
+  claim @is_linked_and_counted()
+  claim only_queues(old self, self, task, ready_queue)
   claim @ready_tasks() == (old self).ready_tasks() + [task]
   claim only_relinks(old self, self, except: task), @records[task].status is :not_waiting
   claim @channels.size == old @channels.size

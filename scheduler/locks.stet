@@ -138,17 +138,12 @@ fn Scheduler.wait_for_lock(edit self, task: u16, lock: u16, request: LockRequest
 fn Scheduler.suspend_for_lock(edit self, task: u16, lock: u16, request: LockRequest) {
   spec earlier = (old self).line(lock)
 
-  proved require @is_linked(), @are_tasks_counted(), @are_totals_kept()
+  proved require @is_linked_and_counted()
   proved require @runs_alone(task), lock < @lines.size
-  proved require @ledger.jobs[task]
-    == ledger.Job { place: :running, command: @records[task].command }
+  proved require @is_placed(task, :running)
   claim never panics
-  claim @is_linked(), @are_tasks_counted(), @are_totals_kept(), @running == no_task
-  claim @ledger.jobs == (old @ledger.jobs).with_item_at(task, ledger.Job {
-    ..(old @ledger.jobs)[task],
-    place: :queued(@first_lock_queue() + lock),
-  })
-
+  claim @is_linked_and_counted(), @running == no_task
+  claim only_queues(old self, self, task, @first_lock_queue() + lock)
   claim @ready_tasks() == (old self).ready_tasks()
   claim @line(lock) == if request is :upgrade { [task] + earlier } else { earlier + [task] }
   claim only_relinks(old self, self, except: task), @records[task].status == awaiting_lock(request)
@@ -237,17 +232,13 @@ fn Scheduler.serve_lock_line(edit self, lock: u16) {
 fn Scheduler.wake_from_lock_line(edit self, lock: u16) {
   spec first = (old @lines)[lock].first
 
-  proved require @is_linked(), @are_tasks_counted(), @are_totals_kept(), @spawned.children == 0
+  proved require @is_linked_and_counted(), @spawned.children == 0
   proved require lock < @lines.size, no_task < first < @records.size
   proved require @ledger.jobs[first].command == @records[first].command
   proved require @running == no_task or @ledger.jobs[@running].place is :running
   claim never panics
-  claim @is_linked(), @are_tasks_counted(), @are_totals_kept()
-  claim @ledger.jobs == (old @ledger.jobs).with_item_at(first, ledger.Job {
-    ..(old @ledger.jobs)[first],
-    place: :queued(ready_queue),
-  })
-
+  claim @is_linked_and_counted()
+  claim only_queues(old self, self, first, ready_queue)
   claim @ready_tasks() == (old self).ready_tasks() + [first]
   claim (old self).line(lock) == [first] + @line(lock)
   claim only_relinks(old self, self, except: first), @records[first].status is :not_waiting

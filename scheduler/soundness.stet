@@ -206,7 +206,7 @@ spec fn are_upgrades_first(locks: LockTable, records: [Record], lines: [WaitQueu
 spec fn are_waiters_in_line(
   waits: [Stake?],
   records: [Record],
-  jobs: [ledger.Job],
+  jobs: [Job],
   first_lock_queue: Int,
 ) -> Bool {
   opaque
@@ -278,6 +278,17 @@ proof fn in_flight(ledger: Ledger, tree: Tree, id: Int) {
 
 spec fn Scheduler.is_linked(self) -> Bool { @has_sizes() and @are_queues_linked() }
 
+// The part that a helper keeps as it moves a task into a queue or out of one.
+spec fn Scheduler.is_linked_and_counted(self) -> Bool {
+  @is_linked() and @are_tasks_counted() and @are_totals_kept()
+}
+
+// The ledger has the task in this place, and in the command that its record names.
+spec fn Scheduler.is_placed(self, task: u16, place: Place) -> Bool {
+  task < @records.size == @ledger.jobs.size
+    and @ledger.jobs[task] == Job { place, command: @records[task].command }
+}
+
 spec fn Scheduler.is_unqueued(self, task: u16) -> Bool {
   task < @ledger.jobs.size and @ledger.jobs[task].place is :running | :aside
 }
@@ -285,6 +296,13 @@ spec fn Scheduler.is_unqueued(self, task: u16) -> Bool {
 // The running task has no children, and so is free to wait or to end.
 internal spec fn Scheduler.runs_alone(self, task: u16) -> Bool {
   task != no_task and task == @running and @spawned.children == 0
+}
+
+// The ledger has this task in this queue, and every other where it was.
+spec fn only_queues(before: Scheduler, after: Scheduler, task: u16, queue: Int) -> Bool {
+  jobs = before.ledger.jobs
+  task < jobs.size
+    and after.ledger.jobs == jobs.with_item_at(task, Job { ..jobs[task], place: :queued(queue) })
 }
 
 // The records are as they were, but for the links of the queued tasks and for one task's status.
@@ -320,7 +338,7 @@ proof fn canceling_keeps_matches(before: Scheduler, after: Scheduler, task: u16)
 
   require every other, job in before.ledger.jobs {
     if other == task {
-      after.ledger.jobs[task] == ledger.Job { ..job, place: :queued(ready_queue) }
+      after.ledger.jobs[task] == Job { ..job, place: :queued(ready_queue) }
         and after.busy.loans[task] is none
         and after.locks.waits[task] is none
     } else {
@@ -347,11 +365,7 @@ proof fn serving_keeps_matches(before: Scheduler, after: Scheduler, lock: Int, t
   require after.busy.loans == before.busy.loans, after.locks.levels == before.locks.levels
   require after.locks.waits == before.locks.waits.with_item_at(task, none)
   require after.locks.holds == before.locks.holds.with_item_at(task, before.locks.waits[task])
-  require after.ledger.jobs == before.ledger.jobs.with_item_at(task, ledger.Job {
-    ..before.ledger.jobs[task],
-    place: :queued(ready_queue),
-  })
-
+  require only_queues(before, after, task, ready_queue)
   require every other, line in before.lines {
     other == lock
       or (after.lines[other] == line
