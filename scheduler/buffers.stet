@@ -79,38 +79,47 @@ fn Scheduler.pass_buffer_on(edit self, owner: u16) {
   proof sole_holder(@tree, owner)
   @tree = proof_only(@tree.released_buffer(owner))
   buffer = replace(edit @records[owner].buffer, no_buffer)
-  if @buffers.waiting.pop(@records) is some(task) {
-    // This queue can be so long that its tasks' records, and their parents', have left the cache.
-    @records.prefetch(@buffers.waiting.first)
-    @records.prefetch(@records[task].parent)
+  prove @buffers.free + 1 == @tree.owners.count(each => each == no_task)
+  if @wake_from_buffer_queue() is some(task) {
     @records[task].buffer = buffer
     @tree = proof_only(@tree.given_buffer(task, buffer))
-    @ledger = proof_only(@ledger.taken(buffer_queue, at: 0))
-    @wake(task)
-
-    // As one goal, these take the prover several times as long.
-    prove @do_records_match()
-    prove @does_tree_match()
-    prove @do_loans_match()
-    prove @do_waits_match()
-    prove are_locks_ordered(@tree.nodes, @locks)
-    prove @are_tasks_counted() and @are_totals_kept()
-    prove is_free_stack_right(@buffers.numbers, @buffers.free, @tree.owners)
-    prove @are_joins_pending()
-    prove @backlog.queued.size <= @ledger.queues[ready_queue].size
-    prove @are_lines_served(except: none)
-    prove @is_sound()
+    proof sound_by_parts(self)
   } else {
     @buffers.numbers[@buffers.free] = buffer
     @buffers.free += 1
-    prove @is_linked()
-    prove @do_records_match()
-    prove @do_loans_match()
-    prove @do_waits_match()
-    prove are_locks_ordered(@tree.nodes, @locks)
-    prove is_free_stack_right(@buffers.numbers, @buffers.free, @tree.owners)
-    prove @is_sound()
+    proof sound_by_parts(self)
   }
+}
+
+// Returns the task that it woke, if any was waiting.
+fn Scheduler.wake_from_buffer_queue(edit self) -> u16? {
+  spec first = old @buffers.waiting.first
+
+  proved require @is_linked_and_counted(), @spawned.children == 0
+  proved require first == no_task or @is_placed(first, :queued(buffer_queue))
+  claim never panics
+  claim @is_linked_and_counted()
+  claim if first == no_task {
+    result is none and identical(self, old self)
+  } else {
+    result == first
+  }
+
+  claim if result is some(task) {
+    only_queues(old self, self, task, ready_queue)
+      and @ready_tasks() == (old self).ready_tasks() + [task]
+      and only_relinks(old self, self, except: task)
+      and @records[task].status is :not_waiting
+  }
+
+  task = try @buffers.waiting.pop(@records)
+
+  // This queue can be so long that its tasks' records, and their parents', have left the cache.
+  @records.prefetch(@buffers.waiting.first)
+  @records.prefetch(@records[task].parent)
+  @ledger = proof_only(@ledger.taken(buffer_queue, at: 0))
+  @wake(task)
+  task
 }
 
 fn Scheduler.leave_buffer_queue(edit self, task: u16) {

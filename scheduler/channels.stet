@@ -49,18 +49,8 @@ internal fn Scheduler.request_transfer(
   @suspend_for_channel(task, operation, u16(channel))
   @records[task].awaited = page
   started: Transfer? = if is_idle { @start_transfer(task, operation, u16(channel)) } else { none }
-
-  // As one goal, these are too much for the prover in a program that imports the package.
   prove keeps_statuses(old self, self, except: task)
-  prove @is_linked()
-  prove @do_records_match()
-  prove @do_loans_match()
-  prove @do_waits_match()
-  prove @are_tasks_counted() and @are_totals_kept()
-  prove @does_tree_match()
-  prove @backlog.queued.size <= @ledger.queues[ready_queue].size
-  prove @are_lines_served(except: none)
-  prove @is_sound()
+  proof sound_by_parts(self)
   started
 }
 
@@ -150,13 +140,14 @@ internal fn Scheduler.finish_transfer(edit self, channel: Int, is_ok: Bool) -> T
   if @channels[channel].operation is not :erase { @busy.remove(task, @records[task].buffer) }
   @wake_from_channel(task, u16(channel))
   next = @start_next_transfer(u16(channel))
+  prove every other, record in old @records {
+    other == task
+      or other == @channels[channel].queue.first
+      or @records[other].status == record.status
+  }
 
-  // As one goal, these are too much for the prover in a program that imports the package.
-  prove @is_linked()
   prove @do_records_match()
-  prove @do_loans_match()
-  prove @do_waits_match()
-  prove @are_tasks_counted() and @are_totals_kept()
+  proof sound_by_parts(self)
   next
 }
 

@@ -31,15 +31,7 @@ internal fn Scheduler.spawn(edit self, parent: u16, step: u16, saved: Saved, chi
   proof spare_is_free(@tree, parent)
   @tree = proof_only(@tree.spawned(@spawned.last, parent, children))
   @create(@spawned.last, Record { saved, step, command, parent, declared: u16(children), buffer })
-
-  // As one goal, these are too much for the prover.
-  prove @do_records_match()
-  prove @does_tree_match()
-  prove @do_loans_match()
-  prove @do_waits_match()
-  prove are_locks_ordered(@tree.nodes, @locks)
-  prove @are_tasks_counted() and @are_totals_kept()
-  prove @are_lines_served(except: none)
+  proof sound_by_parts(self)
 }
 
 internal fn Scheduler.has_spawned(self) -> Bool { @spawned.children > 0 }
@@ -64,6 +56,7 @@ internal fn Scheduler.join(edit self, task: u16) {
   record.previous = before
   record.next = last
   @suspend(task, :joining)
+  proof sound_by_parts(self)
 }
 
 fn Scheduler.end_child(edit self, task: u16, has_failed: Bool) {

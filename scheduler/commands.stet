@@ -48,15 +48,7 @@ internal fn Scheduler.admit(edit self, id: Int, step: u16, saved: Saved, childre
   @commands[id] = Command { tasks: TaskCount(1), newest: task }
   @counts.add_records(1)
   @create(task, Record { saved, step, command: u16(id), declared: u16(children) })
-
-  // As one goal, these are too much for the prover.
-  prove @do_records_match()
-  prove @does_tree_match()
-  prove @do_loans_match()
-  prove @do_waits_match()
-  prove are_locks_ordered(@tree.nodes, @locks)
-  prove @are_tasks_counted() and @are_totals_kept()
-  prove @are_lines_served(except: none)
+  proof sound_by_parts(self)
 }
 
 fn Scheduler.complete(edit self, task: u16, has_failed: Bool) -> Completion {

@@ -124,15 +124,9 @@ fn Scheduler.wait_for_lock(edit self, task: u16, lock: u16, request: LockRequest
   prove every line in @lines { line.first != task }
   @suspend_for_lock(task, lock, request)
   @locks.ask(task, lock, request)
-
-  // As one goal, these are too much for the prover.
-  prove @is_linked()
-  prove @do_records_match()
-  prove @do_loans_match()
-  prove @do_waits_match()
-  prove @are_tasks_counted() and @are_totals_kept()
-  prove are_locks_ordered(@tree.nodes, @locks)
-  prove @are_lines_served(except: none)
+  prove are_waiters_in_line(@locks.waits, @records, @ledger.jobs, @first_lock_queue())
+  prove are_upgrades_first(@locks, @records, @lines)
+  proof sound_by_parts(self)
 }
 
 fn Scheduler.suspend_for_lock(edit self, task: u16, lock: u16, request: LockRequest) {
@@ -146,7 +140,7 @@ fn Scheduler.suspend_for_lock(edit self, task: u16, lock: u16, request: LockRequ
   claim only_queues(old self, self, task, @first_lock_queue() + lock)
   claim @ready_tasks() == (old self).ready_tasks()
   claim @line(lock) == if request is :upgrade { [task] + earlier } else { earlier + [task] }
-  claim only_relinks(old self, self, except: task), @records[task].status == awaiting_lock(request)
+  claim only_relinks(old self, self, except: task), @records[task].status.lock_request == request
   claim @lines.size == old @lines.size and every number, line in old @lines {
     @lines[number].first
       == if number == lock and (request is :upgrade or line.first == no_task) {

@@ -14,7 +14,7 @@ spec fn Scheduler.is_accounted_for(self) -> Bool {
     and @are_tasks_counted()
     and @are_totals_kept()
     and @are_joins_pending()
-    and @backlog.queued.size <= @ledger.queues[ready_queue].size
+    and @is_backlog_covered()
 }
 
 // The part that holds even halfway through the end of a child.
@@ -26,8 +26,36 @@ spec fn Scheduler.is_consistent(self) -> Bool {
     and @do_loans_match()
     and @do_waits_match()
     and are_locks_ordered(@tree.nodes, @locks)
-    and is_free_stack_right(@buffers.numbers, @buffers.free, @tree.owners)
+    and @are_free_buffers_right()
+}
+
+// After a large change, `is_sound` is too much for the prover as one goal, above all in a program
+// that imports the package. Citing this has it prove the parts one at a time.
+proof fn sound_by_parts(scheduler: Scheduler) {
+  require scheduler.is_linked()
+  require scheduler.do_records_match()
+  require scheduler.does_tree_match()
+  require scheduler.do_loans_match()
+  require scheduler.do_waits_match()
+  require are_locks_ordered(scheduler.tree.nodes, scheduler.locks)
+  require scheduler.are_tasks_counted() and scheduler.are_totals_kept()
+  require scheduler.are_free_buffers_right()
+  require scheduler.are_joins_pending()
+  require scheduler.is_backlog_covered()
+  require scheduler.are_lines_served(except: none)
+  claim scheduler.is_sound()
+}
+
+spec fn Scheduler.are_free_buffers_right(self) -> Bool {
+  is_free_stack_right(@buffers.numbers, @buffers.free, @tree.owners)
     and (@buffers.waiting.first == no_task or @buffers.free == 0 < @buffers.numbers.size)
+}
+
+// There's a ready task, and so a dispatch to come, for each lock in the backlog.
+spec fn Scheduler.is_backlog_covered(self) -> Bool {
+  require @has_sizes()
+
+  @backlog.queued.size <= @ledger.queues[ready_queue].size
 }
 
 spec fn Scheduler.are_joins_pending(self) -> Bool {
