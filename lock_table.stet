@@ -11,10 +11,10 @@ internal spec data Stake { lock: Int, mode: LockMode }
 internal type LockTable {
   internal readonly all: List<Lock>,
   // A task's level is one more than the number of the lock that it holds or waits for. With none of
-  // its own it has its parent's level, and no_task's is 0. So a task may ask for the locks from its
-  // level up. These are kept apart from the records, which have no room.
+  // its own it has its parent's level, and may ask for the locks from there up. no_task's is 0.
+  // These are kept apart from the records, which have no room.
   internal readonly levels: List<u16>,
-  // How many locks have a holder, and how many tasks are in line for one.
+  // How many locks have a holder, and how many tasks are in line for one or for an upgrade.
   internal readonly held: u16 = 0,
   internal readonly waiters: u16 = 0,
   // What each task holds, and what each is in line for.
@@ -104,7 +104,8 @@ internal spec fn LockTable.request_of(self, task: Int) -> LockRequest? {
   if wait.mode is :shared { :shared } else { :exclusive }
 }
 
-// With no locks every level stays 0, and it's quicker to leave them alone.
+// Gives a task its parent's level. With no locks every level stays 0, and it's quicker to leave
+// them alone.
 internal fn LockTable.inherit(edit self, task: u16, parent: u16) {
   proved require @has_no_stake(task), parent < @levels.size
   claim never panics
@@ -122,7 +123,7 @@ internal fn LockTable.ask(edit self, task: u16, lock: u16, request: LockRequest)
   @waits = proof_only(@waits.with_item_at(task, Stake { lock, mode: request.mode }))
 }
 
-// Gives a task the lock that it has asked for.
+// Gives a task the lock or the upgrade that it has asked for.
 internal fn LockTable.grant(edit self, task: u16, number: u16, request: LockRequest) {
   proved require @request_of(task) == request, @waits[task]?.lock == number
   proved require number < @all.size, @allows(number, request)

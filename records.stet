@@ -75,9 +75,9 @@ internal fn Marks.set_faulted(edit self) {
   @bits |= faulted_bit
 }
 
-// All that's kept of a task between its steps. It's exactly 32 bytes, or half a cache line, which
-// is why three fields have a meaning that depends on the status. soundness.stet proves each
-// meaning.
+// What's kept of a task between its steps, but for its link in a ring and its level among the
+// locks. It's exactly 32 bytes, or half a cache line, which is why three fields have a meaning that
+// depends on the status. scheduler/soundness.stet proves each meaning.
 internal data Record {
   saved: Saved = [0; 3],
   // The page that the task awaits a channel for, or how many children it's still joining.

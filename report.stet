@@ -1,4 +1,4 @@
-// What a kernel says about its use of memory.
+// What a kernel says about its use of records, buffers and locks.
 
 // A task's record, with its link in a ring and its level among the locks, and a command's entry in
 // the table of commands. A package can't ask for a type's size, so test/sizes.sh measures these in
@@ -9,9 +9,9 @@ pub const command_bytes = 8
 // A lock's count of holders and their mode, the ends of its line, and its link in the backlog.
 pub const lock_bytes = 9
 
-// A command is blocked while all of its tasks wait for a lock, a buffer, a channel, the hardware or
-// their children. Its bytes are its entry and the records that it's using. Peaks are since the
-// kernel was made.
+// A command is blocked while all of its tasks wait for a lock, an upgrade, a buffer, a channel, the
+// hardware or their children. Its bytes are its entry and the records that it's using. Peaks are
+// since the kernel was made.
 pub data Report {
   commands: Int,
   peak_commands: Int,

@@ -39,7 +39,7 @@ internal type Scheduler {
   // find them. The free records are in a ring with no_task. A step's children move between the two
   // together, so one that has ended keeps its place until the join, for which time it's reserved.
   rings: Rings,
-  // The task whose step is running, if any.
+  // The task whose step or cleanup is running, if any.
   internal readonly running: u16 = no_task,
   spawned: Spawned = Spawned {},
   ready: ReadyQueue = ReadyQueue(),
@@ -49,7 +49,7 @@ internal type Scheduler {
   busy: BusyBuffers,
   channels: List<Channel>,
   internal readonly locks: LockTable,
-  // The tasks that wait for each lock.
+  // The tasks that wait for each lock, or to upgrade it.
   lines: List<WaitQueue>,
   // The locks whose lines have lost a task since they were last served.
   backlog: Backlog,
@@ -185,7 +185,8 @@ fn Scheduler.wake(edit self, task: u16) {
   @make_ready(task)
 }
 
-// Ends the running task. If it was its command's first, then it's also the last.
+// Ends the running task, which gives up its own buffer and lock. If it was its command's first,
+// then it's also the last.
 internal inline fn Scheduler.end(edit self, task: u16, has_failed: Bool) -> Completion? {
   proved require @is_sound(), @runs_alone(task)
   claim never panics

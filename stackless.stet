@@ -57,8 +57,9 @@ pub type Next =
 pub type Step<Firmware> = fn(edit Firmware, edit Task) -> Next fails Fault
 
 // Runs in place of a task's next step if its command was aborted or has faulted. By then the task's
-// children have ended, the hardware is done with it, and it still has any buffer that it got.
-// `task.is_canceled()` says whether an abort cut its last wait short.
+// children have ended, the hardware is done with it, and it still has any lock and buffer that it
+// got. `task.is_canceled()` says whether an abort cut its last wait short, and `task.has_faulted()`
+// whether it was its own step that faulted.
 pub type Cleanup<Firmware> = fn(edit Firmware, Task)
 
 // A run of steps in a StepTable. A kernel refuses one that isn't from the table that it was given,
@@ -120,16 +121,17 @@ pub fn StepTable.routine(
   routine
 }
 
-// The task that's running, as its step sees it. A kernel has just one, which it loads from a record
-// before each step. It owns the scheduler and the buffers, since that's how a step's calls reach
-// them.
+// The task that's running, as its step or its cleanup sees it. A kernel has just one, which it
+// loads from a record at each dispatch. It owns the scheduler and the buffers, since that's how a
+// step's calls reach them.
 pub unique type Task {
   pub saved: Saved = [0; 3],
   // A failed transfer or child sets this. It stays set until a step clears it, so a task that
   // ignores a failure ends as failed.
   pub has_failed: Bool = false,
   pub readonly command: u16 = 0,
-  // The step's position in its routine, from 0.
+  // The step's position in its routine, from 0. A cleanup sees that of the step that would have
+  // run next, or that faulted.
   pub readonly position: u16 = 0,
   routine: Routine = Routine { first: 0, size: 0, fingerprint: 0 },
   // The routine of each entry in the kernel's table, which a task isn't generic enough to hold.
@@ -459,7 +461,8 @@ inline fn Entry.run(
   next
 }
 
-// Runs one step of the task that has been ready the longest.
+// Runs one step of the task that has been ready the longest, or its cleanup if its command has been
+// stopped. It may first give one waiting task its lock.
 pub inline fn Kernel.dispatch(edit self, edit firmware: Firmware) -> Event {
   claim (result is :idle) == ((old @task.scheduler).ready_tasks() == [])
   claim if result is :idle { @task.scheduler.is_done_or_awaits_hardware() }
@@ -478,11 +481,11 @@ pub inline fn Kernel.dispatch(edit self, edit firmware: Firmware) -> Event {
   }
 }
 
-// Stops a command, so that it runs no more steps and starts no more transfers. It completes once
-// the hardware has finished those that it had started, and keeps their buffers and locks until
-// then. One that has faulted still completes as faulted. Returns false if no command with this id
-// is in flight. It takes time in proportion to the command's tasks, counting the children that have
-// ended but haven't been joined.
+// Stops a command, so that it runs no more steps and starts no more transfers, and cancels those of
+// its tasks that are in line. It completes once the hardware has finished the transfers that it had
+// started, and keeps their buffers and locks until then. One that has faulted still completes as
+// faulted. Returns false if no command with this id is in flight. It takes time in proportion to
+// the command's tasks, counting the children that have ended but haven't been joined.
 pub fn Kernel.abort(edit self, id: Int) -> Bool {
   spec before = old @task.scheduler
 

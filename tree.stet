@@ -1,5 +1,6 @@
 // An account of which task is whose child, which only proofs read. It says how a command's reserved
-// records are shared out among its tasks, and where the rings keep each task's children.
+// records are shared out among its tasks, where the rings keep each task's children, and which task
+// owns each buffer.
 
 import ./records { no_buffer, no_task }
 import ./rings { Seat, Seating }

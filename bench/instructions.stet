@@ -1,5 +1,6 @@
-// Makes each kind of call on a kernel with long queues, wide joins and deep trees, for
-// test/constant_time.sh to count the instructions of every one. It finds them by the names below.
+// Makes each kind of call on a kernel with long queues, long lines for locks, upgrades, wide joins
+// and deep trees, for test/constant_time.sh to count the instructions of every one. It finds them
+// by the names below.
 //
 // Usage: instructions TASKS
 

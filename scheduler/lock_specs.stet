@@ -12,7 +12,8 @@ spec fn Scheduler.awaited_lock(self, task: Int) -> Stake? {
   if 0 <= task < @locks.waits.size { @locks.waits[task] } else { none }
 }
 
-// The tasks that wait for a lock, in the order that they asked.
+// The tasks that wait for a lock. Any upgrade is first, and the rest are in the order that they
+// asked.
 spec fn Scheduler.line(self, lock: Int) -> [u16] {
   @ledger.queues.get(@first_lock_queue() + lock) else []
 }
@@ -54,7 +55,7 @@ spec fn Scheduler.has_passed_checks(self, task: u16, lock: Int, request: LockReq
     }
 }
 
-// The first task in a lock's line could have that lock now.
+// The first task in a lock's line could have that lock, or its upgrade, now.
 spec fn Scheduler.can_move_up(self, lock: Int) -> Bool {
   @lines.get(lock) is some(line) and @locks.could_grant(line.first, lock)
 }

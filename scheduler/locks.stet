@@ -1,4 +1,5 @@
-// How tasks take and upgrade locks, wait in line for them and give them up.
+// How tasks take and upgrade locks, wait in line for them and give them up. lock_table.stet counts
+// their holders.
 
 part of scheduler
 
@@ -54,7 +55,7 @@ internal fn Scheduler.take_lock(edit self, task: u16, lock: Int, mode: LockMode)
   }
 }
 
-// Returns what a task is asking of a lock, or fails if that breaks a rule.
+// Returns what the running task is asking of a lock, or fails if that breaks a rule.
 fn Scheduler.check_lock_request(self, task: u16, lock: Int, mode: LockMode) -> LockRequest
     fails Fault {
   proved require @is_sound(), @runs_alone(task)
@@ -174,7 +175,8 @@ internal fn Scheduler.release_lock(edit self, task: u16) fails Fault {
   @pass_lock_on(task)
 }
 
-// A lock goes straight to the task that has waited longest, if that can have it now.
+// A lock goes straight to the first task in its line, if that can have it now. It's the one that
+// waits to upgrade, or else the one that has waited longest.
 fn Scheduler.pass_lock_on(edit self, holder: u16) {
   proved require @is_sound(), @runs_alone(holder), @lock_of(holder) is not none
   claim never panics

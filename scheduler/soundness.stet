@@ -352,7 +352,8 @@ spec fn keeps_channels(before: Scheduler, after: Scheduler) -> Bool {
   }
 }
 
-// This is too much for the prover where it can also see how the links were changed.
+// Canceling a task keeps the records in step with the ledger, the loans and the locks. That's too
+// much for the prover where it can also see how the links were changed.
 proof fn canceling_keeps_matches(before: Scheduler, after: Scheduler, task: u16) {
   require before.has_sizes(), after.has_sizes(), task < before.records.size
   require before.do_records_match(), before.do_loans_match(), before.do_waits_match()
@@ -381,7 +382,7 @@ proof fn canceling_keeps_matches(before: Scheduler, after: Scheduler, task: u16)
   claim after.do_waits_match()
 }
 
-// So is this, for a task that has been given its lock.
+// The same goes for giving a task its lock, or its upgrade.
 proof fn serving_keeps_matches(before: Scheduler, after: Scheduler, lock: Int, task: u16) {
   require before.has_sizes(), after.has_sizes(), after.lines.size == before.lines.size
   require before.do_records_match(), before.do_loans_match(), before.do_waits_match()

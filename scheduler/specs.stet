@@ -209,7 +209,7 @@ internal spec fn has_spawned_child(
     and after.spawned.records == before.spawned.records + 1 + children
 }
 
-// All of a report but its peaks is what a count of the tasks, commands and buffers would give.
+// All of a report but its peaks is what a count of the tasks, commands, buffers and locks gives.
 internal spec fn Scheduler.is_reported_by(self, report: Report) -> Bool {
   Totals { tasks, commands, blocked_tasks, blocked_commands } = @ledger.totals
   report.records == tasks
@@ -222,7 +222,8 @@ internal spec fn Scheduler.is_reported_by(self, report: Report) -> Bool {
     and report.lock_waiters == @locks.waits.count(wait => wait is not none)
 }
 
-// Whether a task is queued for a lock, a buffer or a channel, which it doesn't have yet.
+// Whether a task is queued for a lock, an upgrade, a buffer or a channel, which it doesn't have
+// yet.
 spec fn Scheduler.awaits_turn(self, task: Int) -> Bool {
   @records.get(task) is some(record)
     and record.status is :awaiting_shared | :awaiting_exclusive | :awaiting_upgrade
@@ -250,8 +251,8 @@ spec fn keeps_statuses(before: Scheduler, after: Scheduler, except: Int?) -> Boo
   }
 }
 
-// A task leaves its line only with the lock, the buffer or the channel that it waited for. None is
-// canceled, and one that was before still is, unless it has had its turn.
+// A task leaves its line only with the lock, the upgrade, the buffer or the channel that it waited
+// for. None is canceled, and one that was before still is, unless it has had its turn.
 internal spec fn keeps_waits(before: Scheduler, after: Scheduler) -> Bool {
   after.records.size == before.records.size and every task, record in before.records {
     Record { status, buffer, .. } = after.records[task]
@@ -272,8 +273,8 @@ spec fn stops_no_other(before: Scheduler, after: Scheduler, id: Int) -> Bool {
   }
 }
 
-// Each of the command's tasks that was in line for a lock, a buffer or a channel is canceled. No
-// other task has had its wait cut short or been canceled, and no other command has been stopped.
+// Each of the command's tasks that awaited its turn is canceled. No other task has had its wait cut
+// short or been canceled, and no other command has been stopped.
 internal spec fn has_stopped(before: Scheduler, after: Scheduler, id: Int) -> Bool {
   after.commands.get(id) is some(command)
     and command.stop == (before.stop_of(id) else :aborted)
