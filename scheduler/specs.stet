@@ -222,8 +222,7 @@ internal spec fn Scheduler.is_reported_by(self, report: Report) -> Bool {
     and report.lock_waiters == @locks.waits.count(wait => wait is not none)
 }
 
-// Whether a task is queued for a lock, an upgrade, a buffer or a channel, which it doesn't have
-// yet.
+// Whether a task is in line for a lock, an upgrade, a buffer or a channel.
 spec fn Scheduler.awaits_turn(self, task: Int) -> Bool {
   @records.get(task) is some(record)
     and record.status is :awaiting_shared | :awaiting_exclusive | :awaiting_upgrade
