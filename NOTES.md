@@ -3,7 +3,7 @@
 ## Rules that must always hold
 1. A command is admitted only when records are reserved for it and all of its declared children, so
    a child that was declared always gets a record.
-2. A parent resumes exactly once, after its last child ends.
+2. A parent resumes exactly once, after its last child ends, even if that's to run its cleanup.
 3. Every admitted command completes exactly once, and gives back all of its records, buffers and
    locks. No use of locks, buffers, children and aborts leaves one waiting forever, as long as steps
    come to an end and the hardware answers.
@@ -33,9 +33,6 @@
 16. The report's records and bytes are the real ones.
 
 ## Other rules that a user would notice
-- A command declares the most descendants that it has at one time. A child that splits again gets its
-  share from its parent's number when it's spawned.
-- The parent in a stopped command is woken once, after its last child ends, to run its cleanup.
 - The report gives the bytes per blocked command both as the mean right now, and as the most that one
   command ever held while none of its tasks could run.
 - Tuning may change the report's bytes, so a caller should use `record_bytes` and `command_bytes`, and
@@ -45,20 +42,16 @@
 - A refused command isn't queued, so a caller that lets small commands pass a large one can starve it.
 - A routine that's added to a table after its kernel was made is refused, as another table's is.
 - A command's reservation is held until it completes, even if its children have all ended.
-- A step that spawns has to return `:join`, so a parent never runs beside its children.
 - A child's failure doesn't stop its siblings.
-- Children that share a buffer can't release it, or take another.
 - A buffer isn't cleared between its holders.
 - If a task's end makes several tasks ready, the buffer's waiter goes first, then the lock's first
   waiter, and then the parent.
 - Giving up a lock lets in the first in its line at once, if that can have it. Those behind it, and
-  those behind a canceled task, get in one at a time, at the start of later dispatches, and the locks
-  take turns at that. Until then they're still in line, for the report and for an abort, and an
-  upgrade passes them.
+  those behind a canceled task, get in at the start of later dispatches, and the locks take turns at
+  that. Until then they're still in line, for the report and for an abort, and an upgrade passes them.
 - An upgrade keeps another from waiting only while it's in line itself. Once an abort has canceled
   it, another holder may ask, and waits for the canceled task to end.
 - An abort undoes nothing, so a program or an erase that has started still happens.
-- A command that's aborted before it completes always completes as aborted, unless it had faulted.
 - An id names whatever command has it now, so don't abort an id after its completion was returned.
 - In the simulated flash, a transfer that fails changes nothing, and every 20 dispatches take 1 us
   unless its options say otherwise.

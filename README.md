@@ -1,15 +1,18 @@
 # stackless
 
-A firmware kernel, as a Stet package, that keeps thousands of storage commands in flight with no
-stack for any of them. A task is a 36-byte record that holds its next step and three saved values.
-Tasks split into children, wait for locks, buffers and flash channels, and join again. An abort waits
-for the hardware. Simulated flash comes with it.
+This Stet package is a kernel for the firmware of a solid-state drive. A drive's controller has far
+more commands in flight than it has room for stacks, so the kernel runs each one as a *task*: a
+36-byte record that holds its next step and three saved values. You write the steps. Tasks can split
+into children, and wait for locks, buffers and flash channels. The package also has simulated flash
+to run your firmware on.
 
 **It needs an allocator,** so a `--freestanding` build is refused. A step table and a kernel allocate
 as they're made, and the simulated flash does as it runs. A kernel allocates nothing after that.
 
-Add it with `stet add DIR firmware/stackless`, where DIR is this folder. This program reads four
-pages side by side:
+## A first program
+Add the package to your project with `stet add DIR firmware/stackless`, where DIR is this folder.
+Save this program as src/main.stet, and run it with `stet run src/main.stet`. It builds a table of
+steps, makes a kernel, and submits one command, whose children read four pages side by side.
 
 ```stet
 import firmware/stackless { Kernel, Limits, Next, Routine, StepTable, Task }
@@ -58,51 +61,117 @@ succeeded: 16384 bytes in 60 us
 188 bytes per blocked command
 ```
 
-demo/ is a larger drive, with writes, retries, aborts and 3,276 commands in flight. Run it with
-`stet build demo/main.stet -o tmp/demo && tmp/demo`.
+demo/ is a larger drive, with writes, retries, aborts and 3,276 commands in flight. Run it from this
+folder with `stet build demo/main.stet -o tmp/demo && tmp/demo`.
+
+## The kernel
+`Kernel.new(table, limits)` allocates all the memory that the kernel will use. A kernel can have up
+to 65,535 each of commands, records, buffers, channels and locks. A table holds 65,536 steps, less
+one for each routine, and adding more panics.
+
+`kernel.submit(id, routine, saved, children)` admits a command, under an id that you choose.
+`children` declares the most descendants that it will have at one time, grandchildren included. The
+kernel reserves `1 + children` records for it, so a declared child always gets one. If it can't admit
+the command, the call fails with the first of these that applies:
+
+| Refusal | Why |
+|-|-|
+| `:no_such_routine` | The routine isn't from this kernel's table. |
+| `:no_such_id` | The id is negative, or isn't below `Limits.commands`. |
+| `:id_in_use` | A command with that id is still in flight. |
+| `:too_large` | The command needs more records than the kernel has. |
+| `:no_room` | Too few records are unreserved just now. Try again when a command completes. |
+
+`kernel.abort(id)` stops a command, and returns false if none with that id is in flight. The command
+runs no more steps and starts no more transfers, but keeps its buffers and locks until the hardware
+has finished the transfers that it had started. It then completes as `:aborted`, unless it had
+faulted.
+
+`kernel.report()` gives the current and peak numbers of records, both in use and reserved, and the
+bytes per blocked command. It also counts the `held_locks`, and the `lock_waiters` that are in line.
+
+`Flash.run` runs the kernel until a command completes. It makes these three calls for you:
+
+| Call | What it does |
+|-|-|
+| `dispatch(edit firmware)` | It runs one step, and returns `:idle`, `:ran`, `:start(transfer)`, `:completed(completion)` or `:faulted(id, reason)`. |
+| `transfer_bytes(channel)` | It gives the buffer that the hardware may use for a channel's transfer. |
+| `finish_transfer(channel, is_ok)` | It reports an interrupt, and returns the channel's next transfer, which you have to start. |
+
+**If you drive your own hardware, call `abort(id)` as soon as a dispatch returns
+`:faulted(id, reason)`,** before you finish or start any other transfer. That event comes once for
+each faulted command, and cancels nothing by itself. Without the abort, every read, program and erase
+that the command has in line still happens. bench/busy_drive/ drives hardware of its own.
 
 ## Steps
 A routine is a list of steps. A step returns what its task does next, and the task then resumes at
 the following step. After its last step, it's done.
 
-| A step returns | The task |
+| A step returns | What happens |
 |-|-|
-| `:go_on` | lets the other ready tasks run |
-| `:take_lock(number, mode)` | waits for a lock, `:shared` or `:exclusive`, or for an upgrade. See Locks, below |
-| `:take_buffer` | waits for a buffer. It may have one, which its children share |
-| `:read(channel, page)`, `:program(…)`, `:erase(…)` | waits for the channel, and then the hardware |
-| `:join` | waits for the children that this step made with `task.spawn` |
-| `:done`, `:failed` | ends, and gives up its buffer and its lock |
+| `:go_on` | The task lets the other ready tasks run. |
+| `:take_lock(number, mode)` | It waits for a lock, `:shared` or `:exclusive`, or for an upgrade. See Locks, below. |
+| `:take_buffer` | It waits for a buffer. It may have one, which its children share. |
+| `:read(channel, page)`, `:program(…)`, `:erase(…)` | It waits for the channel, and then for the hardware. These are *transfers*. |
+| `:join` | It waits for the children that this step spawned. |
+| `:done`, `:failed` | It ends, and gives up its buffer and its lock. |
 
-- `task.go_to(position)` resumes elsewhere in the routine, for a loop or a retry.
-  `task.release_buffer()` gives up a buffer early.
-- A buffer is *busy* from when a read or a program is asked for with it, until that transfer is
-  finished or an abort takes it out of line. An erase makes no buffer busy. While a buffer is busy,
-  `task.buffer()` fails with `:buffer_is_busy`, in steps and cleanups alike, and a step that catches
-  that goes on. Asking for a read or a program with it gives the same fault, unless another applies
-  too. But any number of programs may use it together, so that children can mirror a page.
-- Between transfers, children that share a buffer have to take turns by themselves. If one fills it and
-  programs in a later step, or reads a page and then uses the bytes, a sibling can change them in
-  between, with no fault. If they each have a page of their own, let each take its own buffer, as
-  above, and not their parent.
+- `task.spawn(routine, saved, children)` starts a child. The child, and the descendants that it
+  declares, count against what its parent declared.
+- `task.go_to(position)` has the task resume elsewhere in its routine, for a loop or a retry.
+- `task.release_buffer()` gives up a buffer early.
 - A failed transfer or child sets `task.has_failed`. Unless a step clears it, the task ends as failed.
-- A step that breaks a rule, as by spawning a child that wasn't declared, stops its own command,
-  which completes as `:faulted(reason)`. `Flash.run` aborts it at once, so only the transfers that had
-  started still happen.
-- If a command is aborted or faults, each of its tasks runs its routine's cleanup in place of its next
-  step: `table.routine(steps, on_stop: clean_up)`.
-- In a cleanup, `task.is_canceled()` says that an abort took the task out of line, so it never got
-  the lock, the upgrade or the buffer that it waited for, or its transfer never started. A task that
-  was ready, on the hardware or joining isn't canceled, even if its children are. An abort leaves
-  `has_failed` alone, so a program that failed can be told from one that was never tried.
-- In a cleanup, `task.has_faulted()` says that it was this task's step that stopped the command, by
-  failing or by a request that was refused, even if it had spawned. So the step at `task.position`
-  has run, at least in part, and may have left changes to undo. It doesn't pass to a parent, and an
-  abort doesn't clear it. A step that catches a failure hasn't faulted.
-- A routine from another table is refused by `submit` and faults a `spawn`, as `:no_such_routine`.
-  Tables are told apart by a 32-bit hash of their own names and their steps', which leaves out a
-  step's module and the values that are stored with it. So if you have several tables, give each its
-  own name, as in `StepTable<Drive>.new("left")`, and don't make one by copying another.
+- A buffer is *busy* from when a read or a program is asked for with it, until that transfer is
+  finished or an abort takes it out of line. An erase makes no buffer busy. No step or cleanup may
+  see a busy buffer, and no other transfer may use it. But any number of programs may use a buffer
+  together, so that children can mirror a page.
+- **Between transfers, children that share a buffer have to take turns by themselves.** If one fills
+  it and programs in a later step, or reads a page and then uses the bytes, a sibling can change them
+  in between, with no fault. If they each have a page of their own, let each take its own buffer, as
+  above, and not their parent.
+- **If you have several tables, give each its own name,** as in `StepTable<Drive>.new("left")`, and
+  don't make one by copying another. A kernel refuses another table's routine, but it tells tables
+  apart by a 32-bit hash of their own names and their steps'. That leaves out a step's module, and
+  the values that are stored with it.
+
+## Faults
+A step that breaks a rule *faults*. That stops its own command, which completes as
+`:faulted(reason)`. `Flash.run` aborts it at once, so only the transfers that had started still
+happen. If it's a call on the task that breaks the rule, that call fails with the reason, and a step
+that catches the failure goes on, and hasn't faulted.
+
+If several of these apply to one call or request, it gets the first.
+
+| Reason | What the step did |
+|-|-|
+| `:not_joined` | It spawned children, and returned something other than `:join`. |
+| `:no_such_step` | It called `go_to` with a position outside its routine. |
+| `:no_such_routine` | It spawned a routine from another table. |
+| `:too_many_children` | It spawned more than its task declared. |
+| `:no_such_channel` | It named a channel outside the limits. |
+| `:no_buffer` | It used or released a buffer when its task had none, or asked for one in a kernel that has none. |
+| `:second_buffer` | It asked for a buffer when its task had one, even its parent's. |
+| `:buffer_is_shared` | It released its parent's buffer, or its own after it had spawned. |
+| `:buffer_is_busy` | It called `task.buffer()` on a busy buffer, or asked for a transfer that can't share it. |
+| `:no_such_lock` | It named a lock outside the limits. |
+| `:out_of_order` | It asked for a lock against the order that Locks describes, even if the lock was free. |
+| `:second_upgrade` | It asked to upgrade a lock that another task was waiting to upgrade. |
+| `:cannot_release_lock` | It released a lock when its task had none of its own, or after it had spawned. |
+
+## Cleanups
+If a command is aborted or faults, each of its tasks runs its routine's cleanup in place of its next
+step. You give a routine one with `table.routine(steps, on_stop: clean_up)`. The task's children have
+ended by then, and it still has any lock and buffer that it got.
+
+- `task.is_canceled()` says that an abort took the task out of line, so it never got the lock, the
+  upgrade or the buffer that it waited for, or its transfer never started. A task that was ready, on
+  the hardware or joining isn't canceled, even if its children are. An abort leaves `has_failed`
+  alone, so a program that failed can be told from one that was never tried.
+- `task.has_faulted()` says that it was this task's step that stopped the command, by failing or by a
+  request that was refused, even if it had spawned. So the step at `task.position` has run, at least
+  in part, and may have left changes to undo. It doesn't pass to a parent, and an abort doesn't clear
+  it.
+- `task.buffer()` fails with `:buffer_is_busy` here too, if another task's transfer has the buffer.
 
 ## Locks
 `Limits.locks` gives a kernel locks, numbered from 0. Any number of tasks may hold one shared, or
@@ -158,17 +227,13 @@ Locks are taken in order, so that tasks never wait for each other:
   So a parent can lock a block, and its children its pages.
 - Locks come before buffers. A task that has a buffer, even its parent's, may not ask for one.
 
-A request that breaks one of those faults as `:out_of_order`, even if the lock is free. A number
-outside the limits faults as `:no_such_lock`, which comes first, and `:not_joined` comes before
-both.
-
+A request that breaks one of those faults as `:out_of_order`. The rest are served as follows:
 - Each lock serves its requests in the order that they came, but for upgrades, so a shared one never
   passes an exclusive one. A task that gets its lock goes behind the ready tasks. Shared requests at
   the front of a line get in one at each dispatch, and all before a dispatch is idle.
 - A task gives up its lock when it ends, however it ends, and after any cleanup.
-  `task.release_lock()` gives it up early, and keeps any buffer. That fails with
-  `:cannot_release_lock`, and changes nothing, if the task has no lock of its own or the step has
-  already spawned.
+  `task.release_lock()` gives it up early, and keeps any buffer. If that call fails, it changes
+  nothing.
 - An abort cancels all of its command's tasks that are in line, and those behind them move up in the
   dispatches that follow. A task that has been given its lock keeps it until it ends, so nobody gets
   at a page that an aborted command is still programming.
@@ -266,27 +331,6 @@ fn main() {
 If the old page could be erased and used for the same sector while the move is in line, compare a
 count of that sector's writes, and not its page.
 
-## The kernel
-| Call | What it does |
-|-|-|
-| `submit(id, routine, saved, children)` | Reserves `1 + children` records and admits the command, or fails. Grandchildren count. After `:no_room`, try again when a command completes. |
-| `abort(id)` | Stops a command. It completes once the hardware has finished its transfers, as `:aborted` unless it had faulted. |
-| `report()` | Current and peak records, both in use and reserved, bytes per blocked command, `held_locks`, and the `lock_waiters` that are in line. |
-| `dispatch(edit firmware)` | Runs one step, and returns `:idle`, `:ran`, `:start(transfer)`, `:completed(completion)` or `:faulted(id, reason)`. |
-| `transfer_bytes(channel)` | The buffer that the hardware may use for a channel's transfer. |
-| `finish_transfer(channel, is_ok)` | Reports an interrupt, and returns the channel's next transfer, which you have to start. |
-
-`Flash.run` makes the last three calls for you. bench/busy_drive/ drives hardware of its own.
-
-**If you drive your own hardware, call `abort(id)` as soon as a dispatch returns
-`:faulted(id, reason)`,** before you finish or start any other transfer. That event comes once for
-each faulted command, and cancels nothing by itself. Without the abort, every read, program and erase
-that the command has in line still happens.
-
-A kernel allocates everything when it's made. It can have up to 65,535 each of commands, records,
-buffers, channels and locks, and a table holds 65,536 steps, less one for each routine. Adding more
-panics.
-
 ## Restarts
 To simulate a restart, run the flash `until` some time, and then go on running it with a new kernel.
 Give that kernel the same `buffer_size`, which is the size of a page.
@@ -300,11 +344,7 @@ Give that kernel the same `buffer_size`, which is the size of a page.
 
 ## Speed and size
 A kernel takes 36 bytes for each record, 8 for each command, 9 for each lock and 5 for each buffer,
-beside what the buffers hold. On a quiet machine, a dispatch took 10 to 16 ns with anything from 20
-to 65,535 records in use, and the call that aborts 65,535 tasks took 0.14 ms. Locks have since added
-about 3% for firmware that has none, and a dispatch takes about as long with tens of thousands of
-tasks in line for one. Upgrades added under 1% to the instructions of firmware that makes none.
-test/largest.sh repeats those timings. What the proofs keep takes no memory and no time.
+beside what the buffers hold. What the proofs keep takes no memory and no time.
 
 **Size `Limits.records` by the report's `peak_reserved_records`,** since a command is admitted by what
 it declares. `peak_records` counts only those in use, so a command that declares 999 children and
@@ -315,9 +355,14 @@ table of commands. They leave out its buffers and locks, and the records that ar
 a child's is before it's spawned and after it has ended. So that same command is reported as 44
 bytes, while it keeps 36,000 bytes of records from the others.
 
-bench/busy_drive/ is the load that it's tuned on: 5 million reads, writes and garbage collections on
-49,152 records, with retries and aborts. That took 2.2 to 4.6 s, depending on the hardware's pace and
-on how busy the machine was, in 1.8 MB. Its hardware never touches the 2 MB of buffers.
+These times are from a shared machine, where they vary by up to a factor of two between runs. A
+dispatch takes 19 to 38 ns with anything from 20 to 65,535 records in use, even with tens of thousands
+of tasks in line for a lock. The call that aborts 65,535 tasks takes 0.2 to 0.4 ms. test/largest.sh
+repeats those timings.
+
+bench/busy_drive/ is the load that the kernel is tuned on. It has 5 million reads, writes and garbage
+collections on 49,152 records, with retries and aborts. That takes 5 to 7 s, depending on the
+hardware's pace, in 2 MB of memory. Its hardware never touches the further 2 MB of buffers.
 
 `dispatch` is inlined where it's called, so call it from one loop if the size of your code matters.
 
@@ -390,10 +435,11 @@ it. That they hand on the right ones is mostly only tested, as the next section 
 allocate or free memory. That's shown for a firmware that can make each call on its task,
 return anything and fault. What your own steps do is up to you.
 
-The rules rest on one invariant, in soundness.stet, which every call keeps. The scheduler's proofs
-hold for any type of firmware, and those of `Kernel`'s calls are for the types used in this package.
-If you put a claim on a function that calls the kernel, your own `stet prove` proves the invariant
-again, which takes a few minutes the first time. slow/importer.sh tries that.
+The rules rest on one invariant, in scheduler/soundness.stet, which every call keeps. The
+scheduler's proofs hold for any type of firmware, and those of `Kernel`'s calls are for the types used
+in this package. If you put a claim on a function that calls the kernel, your own `stet prove` proves
+the invariant again, which takes a few minutes the first time. slow/importer.sh tries that, and runs
+this page's examples.
 
 ## What's only tested
 No proof covers these:
