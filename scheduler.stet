@@ -3,7 +3,6 @@
 //
 // This file has its state, and how a task is created, runs, waits and ends.
 
-import hint
 import ./backlog { Backlog, has_none }
 import ./blocked { Blocked, TaskCount }
 import ./busy { BusyBuffers, Loan, sole_reader }

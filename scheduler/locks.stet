@@ -40,7 +40,6 @@ internal fn Scheduler.take_lock(edit self, task: u16, lock: Int, mode: LockMode)
     @awaited_lock(task) == stake and @line(lock) == (old self).line(lock) + [task]
   }
 
-  hint.no_inline()  // Inside a dispatch, this would slow down firmware that takes no locks.
   request = @check_lock_request(task, lock, mode)
   proof if request is :upgrade {
     allows_upgrade_if_alone(@locks, task, u16(lock))
